@@ -1,0 +1,43 @@
+// Which station responds to each lot on one side of a street.
+import ./numbers { Span }
+import ./sweep { Ranged }
+
+// A station's full name, such as "alder/7".
+pub type Station = Text where not it.is_empty(), "can't be blank"
+
+pub type Coverage { pub readonly rows: List<Ranged<Station>> = [] }
+  // The rows are in order, and no lot is in two of them.
+  claim every j in 0..@rows.size {
+    every i in 0..j { @rows[i].span.end <= @rows[j].span.start }
+  }
+
+pub fn Coverage.new() -> Coverage { Coverage {} }
+
+pub spec fn Coverage.sends(self, station: Station, lot: Int) -> Bool {
+  any row in @rows { row.span.has(lot) and row.value == station }
+}
+
+pub proof fn no_lot_has_two_stations(coverage: Coverage, lot: Int, one: Station, other: Station) {
+  claim if coverage.sends(one, lot) and coverage.sends(other, lot) { one == other }
+}
+
+// Returns the lot after the last one that has a station.
+pub fn Coverage.end(self) -> Int { @rows.last()?.span.end else 0 }
+
+// Gives a station a span that comes after all the others. If it carries on from the last row, the
+// two are joined, so the rows don't depend on where a county happens to split its segments.
+pub fn Coverage.add(edit self, span: Span, station: Station) {
+  proved require @end() <= span.start
+  claim @end() == span.end
+  claim every lot: Int {
+    every other: Station {
+      @sends(other, lot) == ((old self).sends(other, lot) or (span.has(lot) and other == station))
+    }
+  }
+
+  if @rows.last() is some(last) and last.span.end == span.start and last.value == station {
+    @rows[@rows.size - 1].span = Span { start: last.span.start, end: span.end }
+  } else {
+    @rows.push(Ranged { span, value: station })
+  }
+}
