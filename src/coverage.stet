@@ -17,6 +17,10 @@ pub spec fn Coverage.sends(self, station: Station, lot: Int) -> Bool {
   any row in @rows { row.span.has(lot) and row.value == station }
 }
 
+pub spec fn Coverage.serves(self, lot: Int) -> Bool {
+  any row in @rows { row.span.has(lot) }
+}
+
 pub proof fn no_lot_has_two_stations(coverage: Coverage, lot: Int, one: Station, other: Station) {
   claim if coverage.sends(one, lot) and coverage.sends(other, lot) { one == other }
 }
@@ -29,6 +33,7 @@ pub fn Coverage.end(self) -> Int { @rows.last()?.span.end else 0 }
 pub fn Coverage.add(edit self, span: Span, station: Station) {
   proved require @end() <= span.start
   claim @end() == span.end
+  claim every lot: Int { @serves(lot) == ((old self).serves(lot) or span.has(lot)) }
   claim every lot: Int {
     every other: Station {
       @sends(other, lot) == ((old self).sends(other, lot) or (span.has(lot) and other == station))
