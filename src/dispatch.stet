@@ -19,6 +19,10 @@ pub fn in_order(places: [StreetSide]) -> List<StreetSide> {
 
 pub data Table { sides: Map<StreetSide, Coverage> = Map() }
 
+pub fn Table.coverage_of(self, place: StreetSide) -> Coverage {
+  @sides.get(place) else Coverage.new()
+}
+
 data Row {
   town: Name,
   street: Name,
