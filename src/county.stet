@@ -1,0 +1,76 @@
+// Downloads a county's listing, a page at a time, and makes sure that it's all there.
+import error
+import json { Json }
+import web
+import ./segments { Segment }
+
+const page_size = 1000
+
+pub data County { name: Text, site: web.Site }
+
+// All of one edition of a county's segments. Only `download` can make one.
+pub type Listing {
+  pub readonly county: Text,
+  pub readonly edition: Text,
+  pub readonly segments: List<Segment>,
+}
+
+data Page { county: Text, edition: Text, total: Int, segments: List<Segment> }
+Page is Json
+
+pub fn County.download(self) -> Listing fails error.Error {
+  // Every page came, all from one edition, and they add up to the total that each of them gave.
+  claim if succeeds { fetch_page never failed }
+  claim if succeeds {
+    every fetch_page(_, _) returned page {
+      page.county == @name and page.edition == result.edition and page.total == result.segments.size
+    }
+  }
+
+  claim if succeeds { result.segments.size > 0 }
+
+  api = web.Client { site: @site, timeout: 60s, retry: web.Retry { first_delay: 1s } }
+  first = fetch_page(api, 0)
+  if first.county != @name {
+    fail error.other("the server lists the county {first.county}")
+  }
+
+  // A county has streets, so an empty listing is an export that failed.
+  if first.total <= 0 { fail error.other("the listing is empty") }
+
+  var received = copy first.segments
+  while received.size < first.total {
+    page = fetch_page(api, received.size)
+    if page.county != first.county or page.edition != first.edition or page.total != first.total {
+      fail error.other("the listing changed during the download")
+    }
+
+    if page.segments.is_empty() {
+      fail error.other("the listing stopped after {received.size} of {first.total} segments")
+    }
+
+    received.extend(page.segments)
+  }
+
+  if received.size > first.total {
+    fail error.other("the server sent {received.size} segments, but its total is {first.total}")
+  }
+
+  // If pages shift or repeat, the count can come out right with some segments missing.
+  if repeated_id(received) is some(id) { fail error.other("segment {id} came twice") }
+
+  Listing { county: @name, edition: first.edition, segments: received }
+}
+
+fn fetch_page(api: web.Client, offset: Int) -> Page fails error.Error {
+  api.get_json<Page>("/segments?offset={offset}&limit={page_size}")
+}
+
+fn repeated_id(received: [Segment]) -> Text? {
+  var seen = Set<Text>()
+  for segment in received {
+    if not seen.add(segment.id) { return segment.id }
+  }
+
+  none
+}
