@@ -1,0 +1,40 @@
+// The lines that a reviewer reads. Each starts with a word that says what it is, to search by.
+import printf
+import ./changes { Change }
+import ./dispatch { StreetSide }
+import ./survey { Finding }
+import ./verdict { Claim }
+
+pub fn finding_line(place: StreetSide, finding: Finding) -> Text {
+  piece = finding.piece
+  details = piece.first.map(item => claim_text(item.value))
+    + piece.second.map(item => "agreement {item.value.id} names {item.value.station}")
+  heading = "{finding.kind.name}: {place.describe(piece.span)}"
+  if details.is_empty() { heading } else { "{heading}: {details.join("; ")}" }
+}
+
+fn claim_text(made: Claim) -> Text {
+  "{made.county} segment {made.segment} names {made.station else "no station"}"
+}
+
+pub fn change_line(place: StreetSide, change: Change) -> Text {
+  "change: {place.describe(change.span)}: {change.before else "none"} -> {change.after else "none"}"
+}
+
+pub fn findings_summary(findings: [(StreetSide, Finding)]) -> Text {
+  counts = survey.Kind.all.map(kind => {
+    "{findings.count(((_, finding)) => finding.kind == kind)} {kind.name}"
+  })
+
+  "findings: {counts.join(", ")}"
+}
+
+pub fn changes_summary(found: [(StreetSide, Change)]) -> Text {
+  losses = found.count(((_, change)) => change.is_loss())
+  "changes: {found.size.with_noun("range", "ranges")}, {losses} left with no station"
+}
+
+// Ids and station codes are the counties' text, which mustn't be able to forge or hide a line.
+pub fn printable(lines: [Text]) -> Text {
+  lines.map(line => printf.replace_control_chars(line) + "\n").join("")
+}
