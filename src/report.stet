@@ -1,9 +1,15 @@
 // The lines that a reviewer reads. Each starts with a word that says what it is, to search by.
 import printf
 import ./changes { Change }
+import ./county { Listing }
 import ./dispatch { StreetSide }
 import ./survey { Finding }
 import ./verdict { Claim }
+
+pub fn listing_line(listing: Listing) -> Text {
+  size = listing.segments.size.with_noun("segment", "segments")
+  "listing: {listing.county}, edition {listing.edition}, {size}"
+}
 
 pub fn finding_line(place: StreetSide, finding: Finding) -> Text {
   piece = finding.piece

@@ -1,0 +1,82 @@
+// What the vendor declares: the two counties, the former street names and the boundary agreements.
+import error
+import json { Json }
+import settings
+import system
+import web
+import ./county { County }
+import ./coverage { Station }
+import ./dispatch { StreetSide }
+import ./names { Name }
+import ./numbers { HouseNumber, Side }
+import ./renames { Rename, Renames }
+import ./sweep { Ranged }
+import ./verdict { Agreement }
+
+pub data Config {
+  counties: (County, County),
+  renames: Renames,
+  agreements: List<(StreetSide, Ranged<Agreement>)>,
+}
+
+// The config file, as it's written.
+pub data Declared {
+  counties: List<DeclaredCounty>,
+  former_names: List<DeclaredRename> = [],
+  agreements: List<DeclaredAgreement> = [],
+}
+
+pub Declared is Json
+
+pub data DeclaredCounty { name: CountyName, url: system.Setting }
+pub data DeclaredRename { town: Text, former: Text, current: Text }
+
+pub data DeclaredAgreement {
+  id: Text,
+  town: Text,
+  street: Text,
+  side: Side,
+  from: HouseNumber,
+  to: HouseNumber,
+  station: FullStation,
+  instead_of: Rivals,
+}
+
+pub type CountyName = Text
+  where not it.is_blank() and not it.has('/'), "can't be blank or have a slash"
+
+pub type FullStation = Station where it.has('/'), "must be COUNTY/STATION"
+pub type Rivals = List<FullStation> where not it.is_empty(), "must name a station"
+
+pub fn Declared.checked(self) -> Config fails error.Error {
+  [first, second] = @counties[..] else fail error.other("there have to be exactly two counties")
+  if first.name == second.name { fail error.other("both counties are called {first.name}") }
+
+  Config {
+    counties: (first.checked(), second.checked()),
+    renames: Renames(@former_names.map(declared => declared.checked())),
+    agreements: @agreements.map(declared => declared.checked()),
+  }
+}
+
+fn DeclaredCounty.checked(self) -> County fails error.Error {
+  url = settings.parse_url(@url)
+    else fail error.other("the url of {@name} isn't an http or https URL")
+  County { name: @name, site: web.site(url) }
+}
+
+fn DeclaredRename.checked(self) -> Rename fails error.Error {
+  Rename { town: name_of(@town), former: name_of(@former), current: name_of(@current) }
+}
+
+fn DeclaredAgreement.checked(self) -> (StreetSide, Ranged<Agreement>) fails error.Error {
+  span = numbers.span_on(@side, @from, @to)
+    else fail error.other("agreement {@id} has to start and end on {@side} numbers")
+  place = StreetSide { town: name_of(@town), street: name_of(@street), side: @side }
+  instead_of: List<Station> = @instead_of.map(rival => rival)
+  (place, Ranged { span, value: Agreement { id: @id, station: @station, instead_of } })
+}
+
+fn name_of(written: Str) -> Name fails error.Error {
+  names.standard(written) else fail error.other("a town or a street has a blank name")
+}
