@@ -92,21 +92,22 @@ fn download(source: County) -> Listing fails Failure {
 
 // Logs every segment that can't be read before it fails, so that the county can mend them together.
 fn claims_of(listing: Listing) -> List<(StreetSide, Ranged<Claim>)> fails Failure {
+  name = system.unquoted_line(listing.county)
   var claims = List<(StreetSide, Ranged<Claim>)>(), is_readable = true
   for segment in listing.segments {
     claims.append(segment.claims(listing.county) catch problem {
-      Log.line("{listing.county} segment {segment.id}: {system.unquoted_line(problem.message)}")
+      Log.line("{name} segment {segment.id}: {system.unquoted_line(problem.message)}")
       is_readable = false
       continue
     })
   }
 
   if not is_readable {
-    fail Failure { exit: :bad_listing, message: "{listing.county} has segments that can't be read" }
+    fail Failure { exit: :bad_listing, message: "{name} has segments that can't be read" }
   }
 
   if claims.is_empty() {
-    fail Failure { exit: :bad_listing, message: "{listing.county} lists no house numbers" }
+    fail Failure { exit: :bad_listing, message: "{name} lists no house numbers" }
   }
 
   claims

@@ -15,13 +15,18 @@ const example_config: Str = embed "../example/config.json"
 data Served { county: Text, edition: Text, total: Int, segments: List<json.RawJson> }
 Served is json.Json
 
-shared type Counties { birch: Text = birch_listing }
+shared type Counties {
+  birch: Text = birch_listing,
+  last_pages: Map<Text, FakeResponse> = Map(),  // what a county sends in place of its last page
+}
 
 // A page has two segments, whatever limit is asked for.
 Counties is Peers {
   fn respond(edit self, request: PeerRequest) -> FakeResponse {
     expect request.route == ["GET", "segments"]
     offset = request.query["offset"].to_int() else panic("the offset is a number")
+    if offset == 2 and @last_pages.get(request.peer) is some(broken) { return broken }
+
     listing = if request.peer == "alder" { alder_listing } else { @birch[..] }
     var page = json.try_decode<Served>(listing) else panic("the fake's listing is valid")
     page.segments = copy page.segments[offset..].first_items(2)
@@ -30,6 +35,8 @@ Counties is Peers {
 }
 
 fn Counties.edit_birch(edit self, from: Str, to: Str) { @birch = @birch.replace(from, to) }
+
+fn Counties.break_last_page(edit self, name: Str, page: FakeResponse) { @last_pages[name] = page }
 
 with Peers = Counties {}
 
@@ -135,5 +142,68 @@ test "a mistake in the config is refused" {
     write_file("config.json", config_text().replace(from, to))
     run = run_command(refresh_command)
     expect run.exit_code == 2 and run.stderr.contains(message) and is_untouched()
+  })
+}
+
+// ## When something goes wrong
+
+test "a county that fails on its last page replaces nothing" {
+  county_name = each("alder", "birch")
+  last_page = each(
+    FakeResponse { status: 500 },
+    FakeResponse { status: 0 },
+    FakeResponse { delay_ms: 600_000 },
+    FakeResponse { body: "<html>Down for maintenance</html>" },
+    FakeResponse { body: `{"county": "birch", "edition": "118", "total": 3, "segments": []}` },
+  )
+  with_counties(() => {
+    Peers.break_last_page(county_name, last_page)
+    run = run_command(refresh_command)
+    expect run.exit_code == 3 and run.stdout == "" and is_untouched()
+    expect run.stderr.contains("can't download {county_name}")
+  })
+}
+
+test "every unreadable segment is named, and nothing is replaced" {
+  with_counties(() => {
+    Peers.edit_birch(`"to": 199`, `"to": 200`)
+    Peers.edit_birch("N. MAIN ST", "")
+    run = run_command(refresh_command)
+    expect run.exit_code == 3 and is_untouched()
+    expect run.stderr.contains("birch segment B2: a range mixes odd and even")
+    expect run.stderr.contains("birch segment B3: it has house numbers but no street name")
+  })
+}
+
+test "a listing that has lost its ranges replaces nothing" {
+  with_counties(() => {
+    Peers.edit_birch(`"left"`, `"l"`)
+    Peers.edit_birch(`"right"`, `"r"`)
+    expect run_command(refresh_command)
+      == CommandResult { exit_code: 3, stderr: "street-ranges: birch lists no house numbers\n" }
+    expect is_untouched()
+  })
+}
+
+test "a damaged table or a mistyped folder isn't taken for a first run" {
+  with_counties(() => {
+    expect run_command("refresh --tables tabels --config config.json").exit_code == 4
+
+    write_file("tables/table.csv", old_table + "MILLTON,CO LINE RD,odd,299,301,birch/1\n")
+    run = run_command(refresh_command)
+    expect run.exit_code == 4 and run.stderr.contains("table.csv is damaged")
+    expect read_file("tables/candidate.csv") == old_table
+  })
+}
+
+test "whatever fails in the network or the machine, the candidate is the old one or the whole new one" {
+  with_counties(() => {
+    run = simulate(() => run_command(refresh_command))
+    candidate = read_file("tables/candidate.csv")
+    expect candidate == example_table or (candidate == old_table and run.exit_code > 1)
+    expect read_file("tables/table.csv") == old_table
+
+    expect run_command(refresh_command).exit_code == 1
+    expect read_file("tables/candidate.csv") == example_table
   })
 }
