@@ -1,4 +1,5 @@
 // street-ranges refresh --tables FOLDER --config FILE
+// street-ranges promote --tables FOLDER --candidate ID [--allow-losses]
 //
 // Assembles two counties' street listings into one dispatch table. README.md has the formats.
 import cli
@@ -21,19 +22,35 @@ claim before tables.Tables.save_candidate(_, _) {
   County.download.calls.size == 2 and County.download never failed
 }
 
+// There's no other way to change a file.
+claim never uses files except [
+  files.read,
+  tables.open,
+  tables.Tables.save_candidate,
+  tables.Tables.promote,
+]
+
 // Assembles two counties' street listings into one dispatch table.
 data Options { command: Command }
 
 type Command =
   | refresh(Refresh)  // download the listings, write a candidate table and list what would change
+  | promote(Promote)  // make the reviewed candidate the table in use
 
 data Refresh {
   tables: cli.File,  // the folder that holds table.csv and candidate.csv
   config: cli.File,  // the counties, former street names and boundary agreements
 }
 
+data Promote {
+  tables: cli.File,    // the folder that holds table.csv and candidate.csv
+  candidate: Text,     // the id on the last line of the refresh's report
+  allow_losses: Bool,  // go ahead even if some addresses would lose their station
+}
+
 Options is cli.Cli { command as "COMMAND" }
 Refresh is cli.Cli { tables as "--tables FOLDER" }
+Promote is cli.Cli { tables as "--tables FOLDER", candidate as "--candidate ID" }
 
 table Exit        | code: u8 {
   done            | 0
@@ -41,11 +58,14 @@ table Exit        | code: u8 {
   bad_config      | 2
   bad_listing     | 3
   bad_files       | 4
+  refused         | 5
 }
 
 type Failure { exit: Exit, message: LogLine }
 
 fn refresh(folder: Path) -> Exit {
+  claim tables.Tables.promote never called
+
   declared = load_config() catch e { fail Failure { exit: :bad_config, message: "{e}" } }
 
   // The folder is held during the downloads, or a slow run could overwrite a newer candidate.
@@ -77,7 +97,7 @@ fn refresh(folder: Path) -> Exit {
 
 fn load_config() -> Config {
   declared = settings.load(() => {
-    :refresh(options) = cli.given<Options>().command
+    :refresh(options) = cli.given<Options>().command else panic("only refresh has a config")
     settings.read_json<config.Declared>(options.config.path())
   })
 
@@ -113,10 +133,35 @@ fn claims_of(listing: Listing) -> List<(StreetSide, Ranged<Claim>)> fails Failur
   claims
 }
 
+fn promote(folder: Path, id: Str, allow_losses: Bool) -> Exit {
+  saved = tables.open(folder)
+  candidate = saved.reviewed(id) else fail Failure {
+    exit: :refused,
+    message: "the candidate isn't {id}, so refresh and review again",
+  }
+
+  found = changes.between(saved.current(), candidate.lookup)
+  losses = found.filter(((_, change)) => change.is_loss())
+  if not losses.is_empty() and not allow_losses {
+    io.write_stdout(
+      report.printable(losses.map(((place, loss)) => report.change_line(place, loss)))
+    )
+    fail Failure {
+      exit: :refused,
+      message: "some addresses would lose their station, which needs --allow-losses",
+    }
+  }
+
+  saved.promote(candidate)
+  io.write_stdout(report.printable([report.changes_summary(found), "promoted: {id}"]))
+  :done
+}
+
 fn main() -> u8 {
   options = cli.read<Options>("street-ranges") catch e { return cli.report(e) }
   exit = match options.command {
     :refresh(given) => refresh(given.tables.path())
+    :promote(given) => promote(given.tables.path(), given.candidate, given.allow_losses)
   } catch e {
     return match e {
       Failure(failure) => io.report(failure.exit.code, "street-ranges: {failure.message}")

@@ -1,7 +1,8 @@
 // These tests run the real main against two fake counties, which serve the listings in example/.
 import json
 import server/scenarios {
-  CommandResult, FakeResponse, PeerRequest, Peers, peer_address, read_file, run_command, write_file,
+  CommandResult, check_all_or_nothing, check_concurrent, remove_file, FakeResponse, PeerRequest,
+  Peers, peer_address, read_file, run_command, write_file,
 }
 
 with scenarios
@@ -205,5 +206,78 @@ test "whatever fails in the network or the machine, the candidate is the old one
 
     expect run_command(refresh_command).exit_code == 1
     expect read_file("tables/candidate.csv") == example_table
+  })
+}
+
+// ## Promoting
+
+fn promote_command(id: Str = example_id) -> Text { "promote --tables tables --candidate {id}" }
+
+// Refreshes, and returns the candidate's id.
+fn refreshed() -> Text {
+  last_line = run_command(refresh_command).stdout.lines().last() else panic("there's a report")
+  last_line.trim_prefix("candidate: ")
+}
+
+test "the first candidate becomes the table, and then nothing would change" {
+  with_counties(() => {
+    remove_file("tables/table.csv")
+    expect run_command(promote_command(refreshed())) == CommandResult {
+      stdout: "changes: 11 ranges, 0 left with no station\npromoted: {example_id}\n",
+    }
+
+    expect read_file("tables/table.csv") == example_table
+    expect run_command(refresh_command).stdout.contains("\nchanges: 0 ranges,")
+  })
+}
+
+test "a candidate that was replaced after its review isn't promoted" {
+  with_counties(() => {
+    reviewed = refreshed()
+    Peers.edit_birch(`"station": "3"`, `"station": "4"`)
+    expect refreshed() != reviewed
+    expect run_command(promote_command(reviewed)).exit_code == 5
+    expect read_file("tables/table.csv") == old_table
+  })
+}
+
+test "a candidate that has been cut short isn't promoted" {
+  with_counties(() => {
+    write_file(
+      "tables/candidate.csv",
+      example_table.trim_suffix("MILLTON,N MAIN ST,odd,61,99,birch/3\n"),
+    )
+    expect run_command(promote_command() + " --allow-losses").exit_code == 5
+    expect read_file("tables/table.csv") == old_table
+  })
+}
+
+test "a new conflict only takes an address's station away if that's allowed" {
+  with_counties(() => {
+    Peers.edit_birch(`"to": 251`, `"to": 241`)
+    command = promote_command(refreshed())
+    run = run_command(command)
+    expect run.exit_code == 5 and read_file("tables/table.csv") == old_table
+    expect run.stdout == "change: MILLTON, CO LINE RD, odd 241-249: alder/1 -> none\n"
+
+    expect run_command(command + " --allow-losses").exit_code == 0
+    expect read_file("tables/table.csv") == read_file("tables/candidate.csv")
+  })
+}
+
+test "a kill, a power cut or a failing disk leaves the old table or the whole new one" {
+  with_counties(() => {
+    write_file("tables/candidate.csv", example_table)
+    check_all_or_nothing(promote_command())
+  })
+}
+
+test "a refresh and a promotion at once act as if one ran after the other" {
+  commands: [Text] = [refresh_command, promote_command()]
+  first = each(0, 1)
+  with_counties(() => {
+    write_file("tables/candidate.csv", example_table)
+    Peers.edit_birch(`"station": "3"`, `"station": "4"`)
+    check_concurrent(commands[first], commands[1 - first])
   })
 }

@@ -26,5 +26,21 @@ pub fn Tables.save_candidate(self, candidate: Table) -> Text fails io.Error {
   id_of(text)
 }
 
+// The candidate that was reviewed under some id. Only `Tables.reviewed` can make one.
+pub type Reviewed { pub readonly lookup: Table, text: Text }
+
+// Returns none if the candidate has been replaced, edited or damaged since it was given this id.
+pub fn Tables.reviewed(self, id: Str) -> Reviewed? fails io.Error | error.Error {
+  text = io.read_text("{@folder}/candidate.csv")
+  if id_of(text) != id { return none }
+  lookup = dispatch.from_csv(text) catch e { fail error.other("candidate.csv is damaged: {e}") }
+  Reviewed { lookup, text }
+}
+
+// The candidate stays where it is, so a promotion that was interrupted can simply be run again.
+pub fn Tables.promote(self, candidate: Reviewed) fails io.Error {
+  io.save("{@folder}/table.csv", candidate.text)
+}
+
 // An id is a hash of the file, so it names exactly what was reviewed.
 fn id_of(text: Str) -> Text { codec.hex(sha256.sha256(text)[..8]) }
