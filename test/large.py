@@ -1,0 +1,92 @@
+#!/usr/bin/env python3
+"""Runs the built program over real HTTP, on two counties of 200,000 segments each.
+
+Both list one highway of 50,000 blocks, in opposite directions and under different names.
+"""
+import json
+import os
+import pathlib
+import subprocess
+import sys
+import time
+
+STREETS, BLOCKS, HIGHWAY_BLOCKS = 7_500, 20, 50_000
+port = os.environ["PORT"]
+
+
+def block(street, town, number, station, is_reversed=False):
+    odd, even = (
+        {"town": town, "from": number * 100 + low, "to": number * 100 + low + 98, "station": station}
+        for low in (1, 0)
+    )
+    if is_reversed:
+        odd, even = ({**side, "from": side["to"], "to": side["from"]} for side in (even, odd))
+    return {"id": f"{street}/{number}", "street": street, "left": odd, "right": even}
+
+
+def write_listing(county, highway):
+    segments = highway + [
+        block(f"{street}th Street", county, number, str(number))
+        for street in range(STREETS)
+        for number in range(BLOCKS)
+    ]
+    listing = {"county": county, "edition": "1", "total": len(segments), "segments": segments}
+    pathlib.Path(f"{county}.json").write_text(json.dumps(listing))
+
+
+def run(expected_code, *arguments):
+    started = time.monotonic()
+    command = [os.environ["PROGRAM"], *arguments, "--tables", "tables"]
+    done = subprocess.run(command, capture_output=True, text=True)
+    print(f"{arguments[0]}: exit code {done.returncode} in {time.monotonic() - started:.1f} s")
+    assert done.returncode == expected_code, done.stderr
+    return done.stdout.splitlines()
+
+
+def refresh(expected_code):
+    return run(expected_code, "refresh", "--config", "config.json")
+
+
+highway = range(HIGHWAY_BLOCKS)
+write_listing("alder", [block("Highway 9", "Border", n, "1") for n in highway])
+write_listing("birch", [block("OLD POST RD", "BORDER", n, "1", True) for n in reversed(highway)])
+pathlib.Path("config.json").write_text(json.dumps({
+    "counties": [
+        {"name": name, "url": f"http://127.0.0.1:{port}/{name}"} for name in ("alder", "birch")
+    ],
+    "former_names": [{"town": "Border", "former": "Old Post Road", "current": "Hwy 9"}],
+    "agreements": [{
+        "id": "1", "town": "Border", "street": "Hwy 9", "side": "odd",
+        "from": 1, "to": HIGHWAY_BLOCKS * 100 - 1, "station": "birch/1", "instead_of": ["alder/1"],
+    }],
+}))
+os.mkdir("tables")
+
+serve = pathlib.Path(__file__).resolve().parent.parent / "example" / "serve.py"
+server = subprocess.Popen([sys.executable, serve, port, "."], stdout=subprocess.PIPE)
+try:
+    server.stdout.readline()
+    rows = 2 * STREETS * BLOCKS * 2 + 2
+    *_, findings, changes, candidate = refresh(1)
+    assert findings == (
+        f"findings: {HIGHWAY_BLOCKS} conflict, 0 unassigned, 0 gap, 0 against_agreement, "
+        f"{HIGHWAY_BLOCKS} settled"
+    ), findings
+    assert changes == f"changes: {rows:,} ranges, 0 left with no station", changes
+
+    run(0, "promote", "--candidate", candidate.removeprefix("candidate: "))
+    table = pathlib.Path("tables/table.csv").read_text()
+    assert table.count("\n") == rows + 1
+    assert [row for row in table.splitlines() if row.startswith("BORDER,")] == [
+        "BORDER,HWY 9,odd,1,4999999,birch/1",
+        "BORDER,OLD POST RD,odd,1,4999999,birch/1",
+    ]
+    assert refresh(1)[-2] == "changes: 0 ranges, 0 left with no station"
+finally:
+    server.kill()
+    server.wait()
+
+# The counties can't be reached now.
+assert refresh(3) == []
+assert pathlib.Path("tables/table.csv").read_text() == table
+assert pathlib.Path("tables/candidate.csv").read_text() == table
