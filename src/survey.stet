@@ -22,6 +22,17 @@ pub fn survey(claims: [Ranged<Claim>], agreements: [Ranged<Agreement>]) -> Surve
     }
   }
 
+  // If two stations claim an address and no agreement covers it, neither is quietly chosen.
+  claim every lot: Int {
+    every one: Station {
+      every other: Station {
+        if result.coverage.sends(one, lot) and is_claimed_by(other, lot, claims) and other != one {
+          any item in agreements { item.span.has(lot) and item.value.station == one }
+        }
+      }
+    }
+  }
+
   // Nobody is left without a station unnoticed.
   claim every lot: Int {
     if is_within_listing(lot, claims) {
