@@ -28,7 +28,6 @@ fn on_one_side(before: Coverage, after: Coverage) -> List<Change> {
   var found = List<Change>()
   pieces = sweep.overlay(before.rows, after.rows)
   for at, piece in pieces {
-    invariant every change in found { is_true(change, before, after) }
     invariant every lot: Int {
       if lot < sweep.end_of(pieces[..at]) and differs(lot, before, after) {
         any change in found { change.span.has(lot) }

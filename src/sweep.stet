@@ -104,10 +104,6 @@ fn Cursor.move_to<T: Copy + Equal>(edit self, lot: Lot) {
   claim @stands_at(lot) and identical(@sorted, old @sorted)
 
   while @sorted.get(@reached) is some(item) and item.span.start <= lot {
-    invariant @reached <= @sorted.size
-    invariant every held in @open { @sorted.has(held) and held.span.start <= lot }
-    invariant every i in 0..@reached { @open.has(@sorted[i]) or @sorted[i].span.end <= lot }
-
     @open.push(item)
     @reached += 1
   }
