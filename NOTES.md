@@ -3,9 +3,9 @@
 ## Open questions
 SPEC.md is a brief, so these were decided without the owner.
 
-- **What do the counties' servers send?** No format is given. Both are taken to serve the same paged JSON, with no sign-in. A county that differs needs its own reader.
+- **What do the counties' servers send?** No format is given. Both are taken to serve the paged JSON in README.md, with no sign-in. A county that differs needs its own reader.
 - **What makes two addresses the same?** Town, street and number, since two towns can each have a 12 Main St. So the counties have to give a border address the same postal town. If they don't, it's taken for two addresses, and no conflict is found.
-- **Who responds while a conflict is unsettled?** Nobody, as far as the candidate goes. Keeping the old station would settle the conflict without an agreement.
+- **Who responds while a conflict is unsettled?** Nobody, as far as the candidate goes. Keeping the old station would settle the conflict without an agreement. So `promote` needs `--allow-losses` if the address has a station today.
 - **Should one unreadable segment stop a refresh?** It does, because leaving it out could hide a conflict. The county has to mend it first.
 
 ## Rules that must always hold
@@ -15,3 +15,16 @@ SPEC.md is a brief, so these were decided without the owner.
 4. Every listed address either has a station or is reported, and so is every gap between listed addresses.
 5. Every address whose station would change is listed, and no other is.
 6. A partial download never replaces the last complete table, or the last candidate.
+
+## Other rules
+- A listing with no segments, or with no house numbers, counts as a failed download.
+- Two stations of the same county that claim an address are a conflict too, and an agreement can settle it.
+- A listing with no station doesn't conflict with one that names a station.
+- Station codes and county names are compared exactly. A listing's spaces around them are dropped.
+- An agreement never gives a station to numbers that it doesn't claim. One for numbers that nobody lists is ignored, except inside a gap.
+- A side of a street that neither county lists isn't a gap, since many streets have houses on one side only.
+- A direction that is a street's whole name isn't abbreviated, so North St and N St are different streets.
+- A former name applies to the whole street within one town, and can lead on through later renames. It can't have two current names, or lead back to itself.
+- Findings are given under a street's current name. Changes compare the tables' rows as they're spelled, so a renamed street's are listed under each of its names.
+- The tables' folder has to exist. If it has no table.csv, every range is listed as new.
+- Runs on the same folder take turns. A page gets four tries of up to 60 s each, if the connection fails or the server is busy.
