@@ -20,7 +20,7 @@ SPEC.md is a brief, so these were decided without the owner.
 - A listing with no segments, or with no house numbers, counts as a failed download.
 - Two stations of the same county that claim an address are a conflict too, and an agreement can settle it.
 - A listing with no station doesn't conflict with one that names a station.
-- Station codes and county names are compared exactly. A listing's spaces around them are dropped.
+- Station codes and county names are compared exactly. Spaces around a segment's `station` and `station_county` are dropped.
 - An agreement never gives a station to numbers that it doesn't claim. One for numbers that nobody lists is ignored, except inside a gap.
 - A side of a street that neither county lists isn't a gap, since many streets have houses on one side only.
 - A direction that is a street's whole name isn't abbreviated, so North St and N St are different streets.
