@@ -17,6 +17,7 @@ data Served { county: Text, edition: Text, total: Int, segments: List<json.RawJs
 Served is json.Json
 
 shared type Counties {
+  alder: Text = alder_listing,
   birch: Text = birch_listing,
   last_pages: Map<Text, FakeResponse> = Map(),  // what a county sends in place of its last page
 }
@@ -28,7 +29,7 @@ Counties is Peers {
     offset = request.query["offset"].to_int() else panic("the offset is a number")
     if offset == 2 and @last_pages.get(request.peer) is some(broken) { return broken }
 
-    listing = if request.peer == "alder" { alder_listing } else { @birch[..] }
+    listing = if request.peer == "alder" { @alder[..] } else { @birch[..] }
     var page = json.try_decode<Served>(listing) else panic("the fake's listing is valid")
     page.segments = copy page.segments[offset..].first_items(2)
     FakeResponse { body: json.encode(page) }
@@ -36,6 +37,23 @@ Counties is Peers {
 }
 
 fn Counties.edit_birch(edit self, from: Str, to: Str) { @birch = @birch.replace(from, to) }
+
+// Has both counties list the odd numbers from 1 to 9 and no others, each for its own station 1.
+fn Counties.list_only(edit self, alder: Spelled, birch: Spelled) {
+  @alder = one_segment("alder", alder, 1, 9)
+  @birch = one_segment("birch", birch, 9, 1)
+}
+
+data Spelled { town: Text = "Millton", street: Text }
+
+fn one_segment(name: Str, place: Spelled, from: Int, to: Int) -> Text {
+  """
+    \{"county": "{name}", "edition": "1", "total": 1, "segments": [
+      \{"id": "1", "street": "{place.street}",
+       "left": \{"town": "{place.town}", "from": {from}, "to": {to}, "station": "1"}}
+    ]}
+    """
+}
 
 fn Counties.break_last_page(edit self, name: Str, page: FakeResponse) { @last_pages[name] = page }
 
@@ -143,6 +161,142 @@ test "a mistake in the config is refused" {
     write_file("config.json", config_text().replace(from, to))
     run = run_command(refresh_command)
     expect run.exit_code == 2 and run.stderr.contains(message) and is_untouched()
+  })
+}
+
+// ## Spellings
+
+// Alder's spelling, Birch's and the table's.
+const spelling_pairs: List<(Text, Text, Text)> = [
+  ("County Road 12", "CR 12", "CO RD 12"),
+  ("North County Road 12", "N C.R. 12", "N CO RD 12"),
+  ("State Route 9", "SR-9", "STATE RTE 9"),
+  ("Fox Hollow", "Fox Holw", "FOX HOLLOW"),
+  ("Cedar Hill Rd", "Cedar Hl Rd", "CEDAR HILL RD"),
+  ("Old North Main St", "Old N Main St", "OLD N MAIN ST"),
+  ("Main St North Ext", "Main St N Ext", "MAIN ST N EXT"),
+  ("N. E. Main St", "Northeast Main St", "NE MAIN ST"),
+  ("Main St North West", "Main St NW", "MAIN ST NW"),
+  ("Twenty-First St", "21st St", "21ST ST"),
+]
+
+// Replaces the config's former names and agreements.
+fn declare(former_names: [(Text, Text)], agreements: Str = "") {
+  (counties, _) = config_text().cut_text(`"former_names"`)
+  declared = former_names.map(((former, current)) => {
+    "\{\"town\": \"Millton\", \"former\": \"{former}\", \"current\": \"{current}\"}"
+  })
+
+  write_file(
+    "config.json",
+    "{counties}\"former_names\": [{declared.join(",")}], \"agreements\": [{agreements}]}",
+  )
+}
+
+fn expect_only_conflict(place: Str) {
+  run = run_command(refresh_command)
+  expect run.stdout.lines().filter(line => line.starts_with("conflict: "))
+    == ["conflict: {place}, odd 1-9: alder segment 1 names alder/1; birch segment 1 names birch/1"]
+  expect run.exit_code == 1 and read_file("tables/candidate.csv") == header
+}
+
+test "a street that the counties spell differently is a conflict, and gets no rows" {
+  (alder, birch, in_table) = spelling_pairs[each(0..spelling_pairs.size)]
+  with_counties(() => {
+    Peers.list_only(Spelled { street: alder }, Spelled { street: birch })
+    expect_only_conflict("MILLTON, {in_table}")
+  })
+}
+
+test "a town that the counties spell differently is one town" {
+  with_counties(() => {
+    Peers.list_only(
+      Spelled { town: "Old North Harbor", street: "Main St" },
+      Spelled { town: "Old N Hbr", street: "Main St" },
+    )
+    expect_only_conflict("OLD N HARBOR, MAIN ST")
+  })
+}
+
+test "an agreement settles a conflict however it spells the street and the town" {
+  with_counties(() => {
+    Peers.list_only(
+      Spelled { town: "Fox Hollow", street: "County Road 12" },
+      Spelled { town: "Fox Hollow", street: "CR 12" },
+    )
+    declare([], """
+      \{"id": "1", "town": "Fox Holw", "street": "Cnty Rt 12", "side": "odd", "from": 1, "to": 9,
+       "station": "birch/1", "instead_of": ["alder/1"]}
+      """)
+    expect run_command(refresh_command).exit_code == 0
+    expect read_file("tables/candidate.csv") == header + "FOX HOLLOW,CO RD 12,odd,1,9,birch/1\n"
+  })
+}
+
+test "other spellings are different streets, until one is declared a former name" {
+  with_counties(() => {
+    Peers.list_only(Spelled { street: "Martin Luther King Blvd" }, Spelled { street: "MLK Blvd" })
+    expect run_command(refresh_command).exit_code == 0
+    expect read_file("tables/candidate.csv")
+      == header
+        + "MILLTON,MARTIN LUTHER KING BLVD,odd,1,9,alder/1\n"
+        + "MILLTON,MLK BLVD,odd,1,9,birch/1\n"
+
+    declare([("MLK Blvd", "Martin Luther King Blvd")])
+    expect_only_conflict("MILLTON, MARTIN LUTHER KING BLVD")
+  })
+}
+
+test "a row that the table in use spells another way is listed as lost and gained" {
+  with_counties(() => {
+    write_file("tables/table.csv", header + "MILLTON,CR 12,odd,1,9,alder/1\n")
+    Peers.list_only(Spelled { street: "CR 12" }, Spelled { street: "Main St" })
+    expect run_command(refresh_command).stdout.lines().filter(line => line.contains(" 12,")) == [
+      "change: MILLTON, CO RD 12, odd 1-9: none -> alder/1",
+      "change: MILLTON, CR 12, odd 1-9: alder/1 -> none",
+    ]
+  })
+}
+
+const refresh_without_tables = "refresh --tables missing --config config.json"
+
+test "two spellings of a former name can't have different current names" {
+  (first, second, in_table) = each(
+    ("County Road 12", "CR 12", "CO RD 12"),
+    ("State Rd. 9", "SR-9", "STATE RTE 9"),
+    ("North Fox Hollow", "N Fox Holw", "N FOX HOLLOW"),
+    ("Old North Main St", "Old N Main St", "OLD N MAIN ST"),
+    ("N. E. Main St", "Northeast Main St", "NE MAIN ST"),
+    ("Forty-Second Street", "42nd St", "42ND ST"),
+    ("North Grove", "N Grv", "N GROVE"),
+  )
+  with_counties(() => {
+    declare([(first, "Oak 1 Rd"), (second, "Oak 2 Rd")])
+    run = run_command(refresh_without_tables)
+    expect run.exit_code == 2 and run.stdout == ""
+    expect run.stderr.contains("{in_table} in MILLTON has two current names")
+  })
+}
+
+test "former names that only look alike can have different current names" {
+  formers = [
+    "North St",
+    "N St",
+    "Avenue N",
+    "Avenue North",
+    "North East St",
+    "NE St",
+    "King Sr Dr",
+    "King State Route Dr",
+    "N S Main St",
+    "N Main St",
+    "Cedar Hl",
+    "Cedar Hls",
+  ]
+  with_counties(() => {
+    declare(List.filled_by(formers.size, i => (copy formers[i], "Oak {i + 1} Rd")))
+    run = run_command(refresh_without_tables)
+    expect run.exit_code == 4 and run.stdout == "" and run.stderr.contains("missing")
   })
 }
 
