@@ -193,6 +193,13 @@ fn declare(former_names: [(Text, Text)], agreements: Str = "") {
   )
 }
 
+fn agreement_on(place: Spelled) -> Text {
+  """
+    \{"id": "1", "town": "{place.town}", "street": "{place.street}", "side": "odd",
+     "from": 1, "to": 9, "station": "birch/1", "instead_of": ["alder/1"]}
+    """
+}
+
 fn expect_only_conflict(place: Str) {
   run = run_command(refresh_command)
   expect run.stdout.lines().filter(line => line.starts_with("conflict: "))
@@ -224,12 +231,75 @@ test "an agreement settles a conflict however it spells the street and the town"
       Spelled { town: "Fox Hollow", street: "County Road 12" },
       Spelled { town: "Fox Hollow", street: "CR 12" },
     )
-    declare([], """
-      \{"id": "1", "town": "Fox Holw", "street": "Cnty Rt 12", "side": "odd", "from": 1, "to": 9,
-       "station": "birch/1", "instead_of": ["alder/1"]}
-      """)
+    declare([], agreement_on(Spelled { town: "Fox Holw", street: "Cnty Rt 12" }))
     expect run_command(refresh_command).exit_code == 0
     expect read_file("tables/candidate.csv") == header + "FOX HOLLOW,CO RD 12,odd,1,9,birch/1\n"
+  })
+}
+
+// What names are made of, with the table's spelling and the others that README.md gives.
+table Part     | in_table: Str  | others: Str {
+  north        | "N"            | "North|N."
+  east         | "E"            | "East|E."
+  south        | "S"            | "South|S."
+  west         | "W"            | "West|W."
+  northwest    | "NW"           | "Northwest|North West|N. W.|N.W.|North-W"
+  southeast    | "SE"           | "Southeast|South East|S E|S.E.|S East"
+  street       | "ST"           | "Street|Str."
+  county_road  | "CO RD 12"     | "CR 12|C.R. 12|County Road 12|County Route 12|Cnty Rt. 12"
+  state_route  | "STATE RTE 9A" | "SR-9A|S.R. 9a|State Route 9A|State Road 9A|State Rd 9A"
+  hollow       | "HOLLOW"       | "Holw|Hollow"
+  hills        | "HILLS"        | "Hls.|Hills"
+  third        | "3RD"          | "Third|3rd"
+  thirtieth    | "30TH"         | "Thirtieth|30th"
+  forty_second | "42ND"         | "Forty-Second|Forty Second|Forty 2nd|42nd"
+}
+
+// `choices` picks a spelling for each of Alder, Birch and the config.
+data Drawn { part: Part, choices: [u8; 3] }
+
+// The word that's neither a direction nor a kind of road can be anywhere in the name.
+data DrawnName { before: List<Drawn>, after: List<Drawn> }
+
+fn Drawn.written_by(self, writer: Int) -> Text {
+  spellings = "{@part.others}|{@part.in_table}".split('|').map(spelling => copy spelling)
+  spellings[Int(@choices[writer]) % spellings.size]
+}
+
+fn DrawnName.written_by(self, writer: Int) -> Text {
+  before = @before.map(drawn => drawn.written_by(writer))
+  after = @after.map(drawn => drawn.written_by(writer))
+  "{before.join(" ")} Oak {after.join(" ")}"
+}
+
+fn DrawnName.in_table(self) -> Text { "{joined(@before)} OAK{joined(@after)}".trim() }
+
+fn joined(parts: [Drawn]) -> Text {
+  var text = ""
+  for i, drawn in parts {
+    is_one_direction =
+      i > 0 and parts[i - 1].part is :north | :south and drawn.part is :east | :west
+    text.add(if is_one_direction { drawn.part.in_table } else { " {drawn.part.in_table}" })
+  }
+
+  text
+}
+
+test "however each part of a name is spelled, an address has one station or none" (
+  town: DrawnName,
+  street: DrawnName,
+) {
+  with_counties(() => {
+    Peers.list_only(
+      Spelled { town: town.written_by(0), street: street.written_by(0) },
+      Spelled { town: town.written_by(1), street: street.written_by(1) },
+    )
+    expect_only_conflict("{town.in_table()}, {street.in_table()}")
+
+    declare([], agreement_on(Spelled { town: town.written_by(2), street: street.written_by(2) }))
+    expect run_command(refresh_command).exit_code == 0
+    expect read_file("tables/candidate.csv")
+      == header + "{town.in_table()},{street.in_table()},odd,1,9,birch/1\n"
   })
 }
 

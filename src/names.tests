@@ -26,9 +26,146 @@ test "a direction is abbreviated beside any name" {
   expect standard("East North Street") == "E NORTH ST"
 }
 
+// Whatever stands beside it, `written` is `in_table`.
+fn expect_spelled(written: Str, in_table: Str) {
+  expect standard(written) == in_table
+  expect standard("{written} Road") == "{in_table} RD"
+  expect standard("North {written}") == "N {in_table}"
+  expect standard("Old {written} West Street") == "OLD {in_table} W ST"
+}
+
+test "a numbered county road or state route has one spelling" {
+  for number in ["12", "9A", "0"] {
+    expect_spelled("CR {number}", "CO RD {number}")
+    expect_spelled("SR {number}", "STATE RTE {number}")
+    for road in ["Road", "Rd", "Route", "Rte", "Rt"] {
+      for county in ["County", "Cnty", "Co"] {
+        expect_spelled("{county} {road} {number}", "CO RD {number}")
+      }
+
+      expect_spelled("State {road} {number}", "STATE RTE {number}")
+    }
+  }
+}
+
+test "only a number directly after it makes a county road or a state route" {
+  expect_spelled("King Sr", "KING SR")
+  expect_spelled("Cr Oak 12", "CR OAK 12")
+  expect_spelled("12 Cr", "12 CR")
+  expect_spelled("County Route A1", "CO RTE A1")
+  expect_spelled("State Road", "STATE RD")
+  expect_spelled("State Highway 9", "STATE HWY 9")
+  expect_spelled("Oak Route 9", "OAK RTE 9")
+}
+
+const spelled_in_full = """
+  Beach BCH, Bend BND, Bluff BLF, Bridge BRG, Brook BRK, Canyon CYN, Causeway CSWY, Commons CMNS,
+  Corners CORS, Crest CRST, Estates ESTS, Falls FLS, Field FLD, Forest FRST, Fork FRK, Garden GDN,
+  Gardens GDNS, Glen GLN, Green GRN, Grove GRV, Harbor HBR, Haven HVN, Hill HL, Hills HLS,
+  Hollow HOLW, Knoll KNL, Landing LNDG, Manor MNR, Meadow MDW, Meadows MDWS, Orchard ORCH,
+  Ranch RNCH, River RIV, Shore SHR, Spring SPG, Summit SMT, Trace TRCE, View VW, Village VLG
+  """
+
+test "some abbreviations are spelled in full" {
+  for pair in spelled_in_full.split(',') {
+    (word, _) = pair.trim().cut(' ')
+    for spelling in pair.words() { expect_spelled(spelling, word.upper_ascii()) }
+  }
+}
+
+test "every ordinal up to Ninety-Ninth is written in digits" {
+  small = """
+    First Second Third Fourth Fifth Sixth Seventh Eighth Ninth Tenth Eleventh Twelfth Thirteenth
+    Fourteenth Fifteenth Sixteenth Seventeenth Eighteenth Nineteenth
+    """.words()
+    .list()
+  stems = ["Twent", "Thirt", "Fort", "Fift", "Sixt", "Sevent", "Eight", "Ninet"]
+  for n in 1..=99 {
+    written: Text = if n < 20 {
+      small[n - 1]
+    } else if n % 10 == 0 {
+      "{stems[n / 10 - 2]}ieth"
+    } else {
+      "{stems[n / 10 - 2]}y-{small[n % 10 - 1]}"
+    }
+
+    ending = if n / 10 == 1 or n % 10 > 3 { "TH" } else { ["TH", "ST", "ND", "RD"][n % 10] }
+    expect_spelled(written, "{n}{ending}")
+  }
+}
+
+test "a number that isn't part of an ordinal stays as it is" {
+  expect_spelled("Forty Acres", "FORTY ACRES")
+  expect_spelled("Twenty Tenth", "TWENTY 10TH")
+  expect_spelled("Twenty 21st", "TWENTY 21ST")
+  expect_spelled("Twenty 1", "TWENTY 1")
+}
+
+test "only N or S and then E or W make one direction" {
+  expect standard("North South East West Main") == "N SE W MAIN"
+  expect standard("East North Main") == "E N MAIN"
+  expect standard("North Northeast Main") == "N NE MAIN"
+  expect standard("North Main East") == "N MAIN E"
+}
+
+test "a name of only directions and kinds of road keeps the direction that names it" {
+  expect standard("North East Street") == "N EAST ST"
+  expect standard("N E St") == "N E ST"
+  expect standard("North Street North West") == "N ST NORTH W"
+  expect standard("North Saint") == "NORTH ST"
+}
+
+// Words that the rules join to their neighbors, each in two spellings that always match.
+const pieces: List<(Text, Text)> = [
+  ("", ""),
+  ("Twenty", "Twenty"),
+  ("First", "1st"),
+  ("12", "12"),
+  ("County", "Cnty"),
+  ("State", "State"),
+  ("Road", "Rd"),
+  ("Route", "Rt"),
+  ("C.R.", "CR"),
+  ("S.R.", "SR"),
+  ("Saint", "Street"),
+  ("Doctor", "Drive"),
+  ("North", "North"),
+  ("S.", "S"),
+  ("East", "East"),
+  ("W.", "W"),
+]
+
+test "spellings of a word match beside any other words, and the table's spelling is standard" {
+  a = pieces[each(0..pieces.size)]
+  for b in pieces {
+    for c in pieces {
+      name = standard("{a.0} {b.0} {c.0}") else continue
+      expect standard(name) == name
+      expect standard("{a.1} {b.0} {c.0}") == name
+      expect standard("{a.0} {b.1} {c.0}") == name
+      expect standard("{a.0} {b.0} {c.1}") == name
+    }
+  }
+}
+
 test "a name with no words is refused" { expect standard(each("", " ", "...", "-, '")) is none }
 
-type Word = north | n | street | st | saint | main | first
+type Word =
+  | north
+  | n
+  | east
+  | w
+  | street
+  | st
+  | saint
+  | main
+  | twenty
+  | first
+  | county
+  | route
+  | cr
+  | sr
+  | hl
 
 test "a standard name is its own standard spelling" (words: List<Word>) {
   name = standard(words.map(word => copy word.name).join(" ")) else return
@@ -38,4 +175,9 @@ test "a standard name is its own standard spelling" (words: List<Word>) {
 test "any text gives a name that's safe to print" (written: Text) {
   name = standard(written) else return
   expect name.char_list().all(c => not c.is_unsafe_to_print())
+}
+
+test "any text gives a name that's its own standard spelling" (written: Text) {
+  name = standard(written) else return
+  expect standard(name) == name
 }
