@@ -344,7 +344,7 @@ test "two spellings of a former name can't have different current names" {
     declare([(first, "Oak 1 Rd"), (second, "Oak 2 Rd")])
     run = run_command(refresh_without_tables)
     expect run.exit_code == 2 and run.stdout == ""
-    expect run.stderr.contains("{in_table} in MILLTON has two current names")
+    expect run.stderr.contains("\"{in_table}\" in MILLTON has two current names")
   })
 }
 

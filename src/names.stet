@@ -26,6 +26,20 @@ const other_words: Map<Text, Text> = by_spelling([
   "4TH FOURTH", "5TH FIFTH", "6TH SIXTH", "7TH SEVENTH", "8TH EIGHTH", "9TH NINTH", "10TH TENTH",
   "11TH ELEVENTH", "12TH TWELFTH", "13TH THIRTEENTH", "14TH FOURTEENTH", "15TH FIFTEENTH",
   "16TH SIXTEENTH", "17TH SEVENTEENTH", "18TH EIGHTEENTH", "19TH NINETEENTH", "20TH TWENTIETH",
+  "30TH THIRTIETH", "40TH FORTIETH", "50TH FIFTIETH", "60TH SIXTIETH", "70TH SEVENTIETH",
+  "80TH EIGHTIETH", "90TH NINETIETH",
+
+  // The table spells these in full.
+  "BEACH BCH", "BEND BND", "BLUFF BLF", "BRIDGE BRG", "BROOK BRK", "CANYON CYN", "CAUSEWAY CSWY",
+  "COMMONS CMNS", "CORNERS CORS", "CREST CRST", "ESTATES ESTS", "FALLS FLS", "FIELD FLD",
+  "FOREST FRST", "FORK FRK", "GARDEN GDN", "GARDENS GDNS", "GLEN GLN", "GREEN GRN", "GROVE GRV",
+  "HARBOR HBR", "HAVEN HVN", "HILL HL", "HILLS HLS", "HOLLOW HOLW", "KNOLL KNL", "LANDING LNDG",
+  "MANOR MNR", "MEADOW MDW", "MEADOWS MDWS", "ORCHARD ORCH", "RANCH RNCH", "RIVER RIV", "SHORE SHR",
+  "SPRING SPG", "SUMMIT SMT", "TRACE TRCE", "VIEW VW", "VILLAGE VLG",
+])
+
+const tens_digits: Map<Text, Text> = by_spelling([
+  "2 TWENTY", "3 THIRTY", "4 FORTY", "5 FIFTY", "6 SIXTY", "7 SEVENTY", "8 EIGHTY", "9 NINETY",
 ])
 
 // Maps each word of a group to the group's first.
@@ -41,11 +55,82 @@ fn by_spelling(groups: [Str]) -> Map<Text, Text> {
 
 // Returns a name in capitals, abbreviated and without punctuation, or none if that leaves nothing.
 pub fn standard(written: Str) -> Name? {
-  var words = split_words(written).map(word => abbreviated(word))
+  // Each step sees the words as the steps before it spelled them, so that it can't tell apart two
+  // spellings that they made one, such as "CR First" and "CR 1st".
+  var words = split_words(written).map(word => standard_word(word))
   if words.is_empty() { return none }
 
-  // A direction is only abbreviated where it qualifies a name. In "North St" it is the name, and
-  // "N St" is another street.
+  words = spell_routes(join_pairs(words, compound_ordinal))
+  if words.all(word => directions.has(word) or street_types.has(word)) {
+    abbreviate_outer_directions(edit words)
+  } else {
+    for edit word in words {
+      if directions.get(word) is some(short_form) { word = short_form }
+    }
+
+    words = join_pairs(words, compound_direction)
+  }
+
+  Name.of(words.join(" "))
+}
+
+// Replaces each two neighbors with the word that they make, if they make one.
+fn join_pairs(take words: List<Text>, compound: fn(Str, Str) -> Text?) -> List<Text> {
+  var joined = List<Text>()
+  for word in take words {
+    if joined.last() is some(previous) and compound(previous, word) is some(both) {
+      joined[joined.size - 1] = both
+    } else {
+      joined.push(word)
+    }
+  }
+
+  joined
+}
+
+fn compound_ordinal(tens: Str, units: Str) -> Text? {
+  if units is not "1ST" | "2ND" | "3RD" | "4TH" | "5TH" | "6TH" | "7TH" | "8TH" | "9TH" {
+    return none
+  }
+
+  "{try tens_digits.get(tens)}{units}"
+}
+
+fn compound_direction(first: Str, second: Str) -> Text? {
+  if first is "N" | "S" and second is "E" | "W" { "{first}{second}" } else { none }
+}
+
+// A route is only known by the number after it, since the SR of "King Sr Dr" is no state route.
+fn spell_routes(take words: List<Text>) -> List<Text> {
+  var spelled = List<Text>()
+  for word in take words {
+    if word[0].is_digit() and route_at_end(spelled) is some((size, route)) {
+      spelled.truncate(spelled.size - size)
+      spelled.append(route)
+    }
+
+    spelled.push(word)
+  }
+
+  spelled
+}
+
+// Returns how many of the last words name a kind of route, and its standard spelling.
+fn route_at_end(words: [Text]) -> (Size, List<Text>)? {
+  match words {
+    [.., "CR"] => (1, ["CO", "RD"])
+    [.., "CO", "RD" | "RTE"] => (2, ["CO", "RD"])
+    [.., "SR"] => (1, ["STATE", "RTE"])
+    [.., "STATE", "RD" | "RTE"] => (2, ["STATE", "RTE"])
+    else => none
+  }
+}
+
+// Among nothing but directions and kinds of road, a direction is only abbreviated where it
+// qualifies a name. In "North St" it is the name, and "N St" is another street.
+fn abbreviate_outer_directions(edit words: [Text]) {
+  require not words.is_empty()
+
   var name_size = words.size
   if directions.get(words[name_size - 1]) is some(suffix) and has_name(words[..name_size - 1]) {
     name_size -= 1
@@ -55,11 +140,9 @@ pub fn standard(written: Str) -> Name? {
   if directions.get(words[0]) is some(prefix) and has_name(words[1..name_size]) {
     words[0] = prefix
   }
-
-  Name.of(words.join(" "))
 }
 
-// Whether these words could name a street by themselves, as "Main St" or "Broadway" could.
+// Whether these words could name a street by themselves, as "Court St" or "North" could.
 fn has_name(words: [Text]) -> Bool {
   match words {
     [] => false
@@ -68,7 +151,7 @@ fn has_name(words: [Text]) -> Bool {
   }
 }
 
-fn abbreviated(word: Str) -> Text { street_types.get(word) else other_words.get(word) else word }
+fn standard_word(word: Str) -> Text { street_types.get(word) else other_words.get(word) else word }
 
 fn split_words(written: Str) -> List<Text> {
   var spaced = ""
