@@ -7,6 +7,7 @@ SPEC.md is a brief, so these were decided without the owner.
 - **What makes two addresses the same?** Town, street and number, since two towns can each have a 12 Main St. So the counties have to give a border address the same postal town. If they don't, it's taken for two addresses, and no conflict is found.
 - **Who responds while a conflict is unsettled?** Nobody, as far as the candidate goes. Keeping the old station would settle the conflict without an agreement. So `promote` needs `--allow-losses` if the address has a station today.
 - **Should one unreadable segment stop a refresh?** It does, because leaving it out could hide a conflict. The county has to mend it first.
+- **Should CR12, C. R. 12, C.R.12 and Twentyfirst match too?** They don't, since the owner's rules for spellings don't name them. Declaring a former name joins such a street, but nothing joins two spellings of a town.
 
 ## Rules that must always hold
 1. No address has two stations in a table.
@@ -15,6 +16,8 @@ SPEC.md is a brief, so these were decided without the owner.
 4. Every listed address either has a station or is reported, and so is every gap between listed addresses.
 5. Every address whose station would change is listed, and no other is.
 6. A partial download never replaces the last complete table, or the last candidate.
+7. An address never gets two stations because the counties chose different spellings that README.md gives for one name.
+8. Names that match go on matching when a spelling rule is added, and a name as the candidate spells it is its own standard spelling.
 
 ## Other rules
 - A listing with no segments, or with no house numbers, counts as a failed download.
@@ -23,7 +26,8 @@ SPEC.md is a brief, so these were decided without the owner.
 - Station codes and county names are compared exactly. Spaces around a segment's `station` and `station_county` are dropped.
 - An agreement never gives a station to numbers that it doesn't claim. One for numbers that nobody lists is ignored, except inside a gap.
 - A side of a street that neither county lists isn't a gap, since many streets have houses on one side only.
-- A direction that is a street's whole name isn't abbreviated, so North St and N St are different streets.
+- An ordinal in words counts as a route's number, so CR First is `CO RD 1ST`.
+- An ordinal can be partly in digits, so Twenty 1st St is `21ST ST`.
 - A former name applies to the whole street within one town, and can lead on through later renames. It can't have two current names, or lead back to itself.
 - Findings are given under a street's current name. Changes compare the tables' rows as they're spelled, so a renamed street's are listed under each of its names.
 - The tables' folder has to exist. If it has no table.csv, every range is listed as new.

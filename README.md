@@ -48,7 +48,20 @@ Once you've reviewed it, make that candidate the table:
 - `parity`, which is `odd`, `even` or `both`. It can be left out if `from` and `to` are both odd or both even.
 - `station`, if one responds, and `station_county` if it's another county's.
 
-**A table** is CSV, with the columns `town,street,side,from,to,station`. Names are in capitals and abbreviated, as in `N MAIN ST` (src/names.stet has the words), and a station is written with its county, as in `alder/1`. A renamed street has its rows under its former names too, so callers who use one are still found.
+**A table** is CSV, with the columns `town,street,side,from,to,station`. Names have their standard spelling, as in `N MAIN ST`, and a station is written with its county, as in `alder/1`. A renamed street has its rows under its former names too, so callers who use one are still found.
+
+## Spellings
+Two streets or towns are the same if they have the same standard spelling, whether they're in a listing, a former name or an agreement. It's in capitals and without apostrophes. Commas, hyphens and periods separate words, except that a word of initials, such as `C.R.`, stays one.
+
+- **Kinds of road** are abbreviated. They're Alley, Avenue, Boulevard, Bypass, Circle, Court, Cove, Crescent, Crossing, Drive, Expressway, Extension, Freeway, Highway, Lane, Loop, Parkway, Pike, Place, Plaza, Road, Route, Square, Street, Terrace, Trail, Turnpike and Way. So are some other words, such as County, Mount and Saint. src/names.stet has their short forms.
+- **These words are spelled in full,** in place of the abbreviation after each: Beach BCH, Bend BND, Bluff BLF, Bridge BRG, Brook BRK, Canyon CYN, Causeway CSWY, Commons CMNS, Corners CORS, Crest CRST, Estates ESTS, Falls FLS, Field FLD, Forest FRST, Fork FRK, Garden GDN, Gardens GDNS, Glen GLN, Green GRN, Grove GRV, Harbor HBR, Haven HVN, Hill HL, Hills HLS, Hollow HOLW, Knoll KNL, Landing LNDG, Manor MNR, Meadow MDW, Meadows MDWS, Orchard ORCH, Ranch RNCH, River RIV, Shore SHR, Spring SPG, Summit SMT, Trace TRCE, View VW, Village VLG.
+- **Ordinals** are written in digits up to Ninety-Ninth, so Twenty-First St is `21ST ST`.
+- **Numbered routes.** Directly before a word that starts with a digit, County Road, County Route and CR are `CO RD`, and State Route, State Road and SR are `STATE RTE`. Short forms count too, as in Cnty Rt 12. Elsewhere CR and SR stay as they are.
+- **Directions.** If a name has a word that's neither a direction nor a kind of road, every direction in it is abbreviated, and N or S directly followed by E or W is one direction. So Old North Main St is `OLD N MAIN ST`, and N. E. Main St is `NE MAIN ST`. In any other name, only a direction at either end is abbreviated, and not if the rest is nothing or just one kind of road. So North Court St is `N CT ST`, but North St and N St stay apart, as do Avenue North and Avenue N. Saint and Doctor count as kinds of road here, since they're `ST` and `DR`.
+
+No list catches every spelling. **Other spellings count as different streets,** so MLK Blvd and Martin Luther King Blvd each get their own rows, and no conflict between them is found. Nor are CR12 and C. R. 12 taken for CR 12. To join two spellings of a street, declare one a former name of the other in the config.
+
+The table in use is read and compared as it's spelled. A row of it that these rules respell is listed as lost and gained, so `promote` needs `--allow-losses`.
 
 ## What's proved, and what's tested
 Proved, for one side of one street:
@@ -63,7 +76,7 @@ Proved, for the whole program:
 - A download only succeeds if all its pages came, name the right county and one edition, and add up to their total. A county that leaves segments out and lowers its total to match can't be told from one with fewer streets. That shows as changes, which `promote` holds back if addresses would lose their station.
 
 Only tested:
-- Spellings, former names, and sorting claims into streets and sides. Generated listings are compared with a model that takes one address at a time.
+- Spellings, former names, and sorting claims into streets and sides. Generated listings are compared with a model that takes one address at a time, and generated spellings of a town and a street go through whole refreshes.
 - Finding a repeated segment, reading the config, reading and writing the CSV, gathering the sides' changes, and printing the report.
 - `promote`'s refusals, two runs at once, and that a failing network, a kill, a power cut or a failing disk leaves each file old or wholly new.
 - Size: test/large.py refreshes 400,000 segments, in about 10 s and 650 MB. Ranges that all overlap on one side of one street cost more, by the square of their number: 2,000 take 240 MB.
