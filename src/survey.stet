@@ -40,6 +40,16 @@ pub fn survey(claims: [Ranged<Claim>], agreements: [Ranged<Agreement>]) -> Surve
     }
   }
 
+  // Each finding is of the right kind, and none is left out.
+  claim every lot: Int {
+    every kind: Kind {
+      has_finding(kind, lot, result.findings) == should_report(kind, lot, claims, agreements)
+    }
+  }
+
+  // A finding names just the segments and the agreements that cover its range.
+  claim every finding in result.findings { is_cut_from(finding.piece, claims, agreements) }
+
   var found = Survey { coverage: Coverage.new(), findings: [] }
   listed_start = claims.min_by(item => item.span.start)?.span.start else return found
   listed_end = claims.max_by(item => item.span.end)?.span.end else return found
@@ -59,6 +69,15 @@ pub fn survey(claims: [Ranged<Claim>], agreements: [Ranged<Agreement>]) -> Surve
       }
     }
 
+    invariant every lot: Int {
+      every kind: Kind {
+        has_finding(kind, lot, found.findings)
+          == (lot < sweep.end_of(pieces[..at]) and should_report(kind, lot, claims, agreements))
+      }
+    }
+
+    invariant every finding in found.findings { is_cut_from(finding.piece, claims, agreements) }
+
     if piece.span.end <= listed_start or piece.span.start >= listed_end { continue }
     outcome = judge(piece, claims, agreements)
     if outcome.station() is some(station) { found.coverage.add(piece.span, station) }
@@ -73,12 +92,19 @@ fn judge(
   claims: [Ranged<Claim>],
   agreements: [Ranged<Agreement>],
 ) -> Verdict {
-  proved require sweep.are_covering(piece.first, claims, piece.span)
-  proved require sweep.are_covering(piece.second, agreements, piece.span)
+  proved require is_cut_from(piece, claims, agreements)
   claim every lot: Int {
     every station: Station {
       if piece.span.has(lot) {
         (result.station() == station) == should_respond(station, lot, claims, agreements)
+      }
+    }
+  }
+
+  claim every lot: Int {
+    every kind: Kind {
+      if piece.span.has(lot) and is_within_listing(lot, claims) {
+        (kind_of(result, piece) == kind) == should_report(kind, lot, claims, agreements)
       }
     }
   }
@@ -147,4 +173,50 @@ spec fn is_within_listing(lot: Int, claims: [Ranged<Claim>]) -> Bool {
 
 spec fn is_reported(lot: Int, findings: [Finding]) -> Bool {
   any finding in findings { finding.piece.span.has(lot) and not finding.kind.is_served }
+}
+
+spec fn has_finding(kind: Kind, lot: Int, findings: [Finding]) -> Bool {
+  any finding in findings { finding.piece.span.has(lot) and finding.kind == kind }
+}
+
+// README.md's table of findings.
+spec fn should_report(
+  kind: Kind,
+  lot: Int,
+  claims: [Ranged<Claim>],
+  agreements: [Ranged<Agreement>],
+) -> Bool {
+  is_listed = any item in claims { item.span.has(lot) }
+  is_named = any item in claims { item.span.has(lot) and item.value.station is not none }
+  is_served = any item in claims {
+    item.value.station is some(station) and should_respond(station, lot, claims, agreements)
+  }
+
+  match kind {
+    :conflict => is_contested(lot, claims) and not is_served
+    :unassigned => is_listed and not is_named
+    :gap => is_within_listing(lot, claims) and not is_listed
+    :settled => is_contested(lot, claims) and is_served
+    :against_agreement => is_named and not is_contested(lot, claims) and any item in agreements {
+      item.span.has(lot) and not is_claimed_by(item.value.station, lot, claims)
+    }
+  }
+}
+
+// Whether several stations claim the lot.
+spec fn is_contested(lot: Int, claims: [Ranged<Claim>]) -> Bool {
+  any item in claims {
+    item.span.has(lot)
+      and item.value.station is some(station)
+      and not has_only_rivals(station, [], lot, claims)
+  }
+}
+
+spec fn is_cut_from(
+  piece: Piece<Claim, Agreement>,
+  claims: [Ranged<Claim>],
+  agreements: [Ranged<Agreement>],
+) -> Bool {
+  sweep.are_covering(piece.first, claims, piece.span)
+    and sweep.are_covering(piece.second, agreements, piece.span)
 }
