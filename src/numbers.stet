@@ -20,6 +20,8 @@ pub data Span { start: Lot, end: Lot } where start < end
 pub fn Span.has(self, lot: Int) -> Bool { @start <= lot < @end }
 
 pub fn side_of(number: HouseNumber) -> Side {
+  claim (result is :even) == (number % 2 == 0)
+
   if number % 2 == 1 { :odd } else { :even }
 }
 

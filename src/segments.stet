@@ -33,6 +33,45 @@ pub table Problem | message: Str {
 // Left and right depend on which way the county drew the segment, so they're dropped here, and each
 // claim goes by whether its numbers are odd or even.
 pub fn Segment.claims(self, county: Str) -> List<(StreetSide, Ranged<Claim>)> fails Problem {
+  // Each claim has just the numbers that a frontage lists on the claim's side, and its station.
+  claim if succeeds {
+    every (place, item) in result {
+      names.standard(@street) == place.street and any listed in [@left, @right] {
+        listed is some(frontage)
+          and names.standard(frontage.town) == place.town
+          and frontage.has_just(place.side, item.span)
+          and item.value.county == county
+          and item.value.segment == @id
+          and item.value.station == frontage.full_station(county)
+      }
+    }
+  }
+
+  // Every number that's listed is claimed, in its own town and for its own station.
+  claim if succeeds {
+    every listed in [@left, @right] {
+      every number: HouseNumber {
+        if listed is some(frontage) and frontage.lists(number) {
+          any (place, item) in result {
+            place.side == numbers.side_of(number)
+              and item.span.has(number / 2)
+              and names.standard(frontage.town) == place.town
+              and item.value.station == frontage.full_station(county)
+          }
+        }
+      }
+    }
+  }
+
+  // A segment is only refused if it has houses, and a name is blank or their side is in doubt.
+  claim fails == any listed in [@left, @right] {
+    listed is some(frontage)
+      and frontage.has_houses()
+      and (names.standard(@street) is none
+        or names.standard(frontage.town) is none
+        or frontage.is_mixed())
+  }
+
   var claims = List<(StreetSide, Ranged<Claim>)>()
   for listed in [@left, @right] {
     frontage = listed else continue
@@ -50,6 +89,20 @@ pub fn Segment.claims(self, county: Str) -> List<(StreetSide, Ranged<Claim>)> fa
 }
 
 fn Frontage.spans(self) -> List<(Side, Span)> fails Problem {
+  proved require @has_houses()
+  claim fails == @is_mixed()
+  claim if succeeds {
+    every (side, span) in result { @has_just(side, span) }
+  }
+
+  claim if succeeds {
+    every number: HouseNumber {
+      if @lists(number) {
+        any (side, span) in result { side == numbers.side_of(number) and span.has(number / 2) }
+      }
+    }
+  }
+
   side: Side = match @parity {
     some(:both) =>
       return Side.all.filter_map(side => (side, try numbers.span_between(side, @from, @to)))
@@ -70,4 +123,30 @@ fn Frontage.full_station(self, listing_county: Str) -> Station? {
 fn unless_blank(text: Text?) -> Text? {
   trimmed = unicode.trim(try text)
   if trimmed.is_empty() { none } else { trimmed }
+}
+
+// ## The rules, for one number at a time
+
+spec fn Frontage.has_houses(self) -> Bool { @from != 0 or @to != 0 }
+
+spec fn Frontage.has_parity_of(self, number: Int) -> Bool {
+  match @parity {
+    some(:both) => true
+    some(:odd) => number % 2 == 1
+    some(:even) => number % 2 == 0
+    none => number % 2 == @from % 2
+  }
+}
+
+spec fn Frontage.is_mixed(self) -> Bool { not (@has_parity_of(@from) and @has_parity_of(@to)) }
+
+spec fn Frontage.lists(self, number: Int) -> Bool {
+  @has_houses() and @has_parity_of(number) and (@from <= number <= @to or @to <= number <= @from)
+}
+
+// Whether the span's lots are just those of the numbers that are listed on this side.
+spec fn Frontage.has_just(self, side: Side, span: Span) -> Bool {
+  every number: HouseNumber {
+    if numbers.side_of(number) == side { span.has(number / 2) == @lists(number) }
+  }
 }
