@@ -11,10 +11,50 @@ pub fn Change.is_loss(self) -> Bool { @after is none }
 
 // The changes are sorted by town, street, side and number.
 pub fn between(before: Table, after: Table) -> List<(StreetSide, Change)> {
-  places = Set.of(before.sides.keys() + after.sides.keys()).keys()
-  dispatch.in_order(places).flat_map(place => {
-    on_one_side(before.coverage_of(place), after.coverage_of(place)).map(change => (place, change))
-  })
+  // Every change is a real one.
+  claim every (place, change) in result {
+    is_true(change, before.coverage_of(place), after.coverage_of(place))
+  }
+
+  // None is left out, even on a street that only one of the tables has.
+  claim every place: StreetSide {
+    every lot: Int {
+      if differs(lot, before.coverage_of(place), after.coverage_of(place)) {
+        is_listed(place, lot, result)
+      }
+    }
+  }
+
+  // The losses show whether any address would be left without its station.
+  claim (any (_, change) in result { change.is_loss() }) == takes_a_station_away(before, after)
+
+  places = dispatch.in_order(Set.of(before.sides.keys() + after.sides.keys()).keys())
+  prove every place: StreetSide {
+    if before.sides.has(place) or after.sides.has(place) { places.has(place) }
+  }
+
+  var found = List<(StreetSide, Change)>()
+  for done, place in places {
+    invariant every (at, change) in found {
+      is_true(change, before.coverage_of(at), after.coverage_of(at))
+    }
+
+    invariant every at in places[..done] {
+      every lot: Int {
+        if differs(lot, before.coverage_of(at), after.coverage_of(at)) { is_listed(at, lot, found) }
+      }
+    }
+
+    invariant (any (_, change) in found { change.is_loss() })
+      == any at in places[..done] { drops_a_lot(before.coverage_of(at), after.coverage_of(at)) }
+
+    found.append(
+      on_one_side(before.coverage_of(place), after.coverage_of(place))
+        .map(change => (place, change))
+    )
+  }
+
+  found
 }
 
 fn on_one_side(before: Coverage, after: Coverage) -> List<Change> {
@@ -24,6 +64,8 @@ fn on_one_side(before: Coverage, after: Coverage) -> List<Change> {
       any change in result { change.span.has(lot) }
     }
   }
+
+  claim (any change in result { change.is_loss() }) == drops_a_lot(before, after)
 
   var found = List<Change>()
   pieces = sweep.overlay(before.rows, after.rows)
@@ -43,7 +85,32 @@ fn on_one_side(before: Coverage, after: Coverage) -> List<Change> {
     if change.before != change.after { found.push(change) }
   }
 
+  prove every change in found {
+    if change.is_loss() {
+      before.serves(change.span.start) and not after.serves(change.span.start)
+    }
+  }
+
+  prove every lot: Int {
+    if before.serves(lot) and not after.serves(lot) { differs(lot, before, after) }
+  }
+
   found
+}
+
+// Whether some address has a station before, and none after.
+pub spec fn takes_a_station_away(before: Table, after: Table) -> Bool {
+  any place: StreetSide {
+    drops_a_lot(before.coverage_of(place), after.coverage_of(place))
+  }
+}
+
+spec fn drops_a_lot(before: Coverage, after: Coverage) -> Bool {
+  any lot: Int { before.serves(lot) and not after.serves(lot) }
+}
+
+spec fn is_listed(place: StreetSide, lot: Int, found: [(StreetSide, Change)]) -> Bool {
+  any (at, change) in found { at == place and change.span.has(lot) }
 }
 
 spec fn differs(lot: Int, before: Coverage, after: Coverage) -> Bool {

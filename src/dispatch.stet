@@ -14,12 +14,16 @@ pub fn StreetSide.describe(self, span: Span) -> Text {
 }
 
 pub fn in_order(places: [StreetSide]) -> List<StreetSide> {
+  claim is_permutation(result, places)
+
   places.sorted_by(place => (place.town[..], place.street[..], Int(place.side)))
 }
 
 pub data Table { sides: Map<StreetSide, Coverage> = Map() }
 
 pub fn Table.coverage_of(self, place: StreetSide) -> Coverage {
+  claim if @sides.has(place) { result == @sides[place] } else { result.rows.is_empty() }
+
   @sides.get(place) else Coverage.new()
 }
 
