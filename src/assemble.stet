@@ -1,8 +1,9 @@
 // Puts the counties' claims together into a candidate table.
+import ./coverage { Station }
 import ./dispatch { StreetSide, Table }
 import ./numbers { Side }
 import ./renames { Renames }
-import ./survey { Finding }
+import ./survey { Finding, Kind }
 import ./sweep { Ranged }
 import ./verdict { Agreement, Claim }
 
@@ -14,32 +15,148 @@ pub fn assemble(
   agreements: [(StreetSide, Ranged<Agreement>)],
   renames: Renames,
 ) -> Candidate {
+  // An address has the station that the rules give it, from all that's said about its side of the
+  // street under any of the street's names.
+  claim every place: StreetSide {
+    has_right_stations(
+      result.lookup,
+      place,
+      about(renames.current(place), claims, renames),
+      about(renames.current(place), agreements, renames),
+    )
+  }
+
+  // The findings are just those that the rules give, under each street's current name.
+  claim every place: StreetSide {
+    has_right_findings(
+      result.findings,
+      place,
+      about(place, claims, renames),
+      about(place, agreements, renames),
+    )
+  }
+
+  // A former name has the same rows as the current one.
+  claim every place: StreetSide {
+    result.lookup.coverage_of(place) == result.lookup.coverage_of(renames.current(place))
+  }
+
   claims_on = by_side(claims, renames)
   agreements_on = by_side(agreements, renames)
 
   var lookup = Table {}, findings = List<(StreetSide, Finding)>()
-  for place in dispatch.in_order(claims_on.keys()) {
+  places = dispatch.in_order(claims_on.keys())
+  for done, place in places {
+    invariant every at: StreetSide { lookup.sides.has(at) == places[..done].has(at) }
+    invariant every (at, _) in findings { places[..done].has(at) }
+    invariant every at in places[..done] {
+      has_right_stations(lookup, at, about(at, claims, renames), about(at, agreements, renames))
+    }
+
+    invariant every at in places[..done] {
+      has_right_findings(findings, at, about(at, claims, renames), about(at, agreements, renames))
+    }
+
     found = survey.survey(claims_on[place], agreements_on.get(place) else [])
     lookup.sides[place] = found.coverage
-    for finding in found.findings { findings.push((place, finding)) }
+    findings.append(found.findings.map(finding => (place, finding)))
+  }
+
+  prove every at: StreetSide { places.has(at) == claims_on.has(at) }
+  prove every at: StreetSide {
+    has_right_stations(lookup, at, about(at, claims, renames), about(at, agreements, renames))
   }
 
   add_former_names(edit lookup, renames)
   Candidate { lookup, findings }
 }
 
-fn by_side<T: Copy>(items: [(StreetSide, T)], renames: Renames) -> Map<StreetSide, List<T>> {
+fn by_side<T: Copy + Equal>(
+  items: [(StreetSide, T)],
+  renames: Renames,
+) -> Map<StreetSide, List<T>> {
+  claim every place: StreetSide { (result.get(place) else []) == about(place, items, renames) }
+  claim every place, _ in result { not renames.latest.has((place.town, place.street)) }
+
   var groups = Map<StreetSide, List<T>>()
-  for (place, item) in items { groups.get_or_insert(renames.current(place), []).push(item) }
+  for done, (place, item) in items {
+    invariant every at: StreetSide {
+      (groups.get(at) else []) == about(at, items[..done], renames)
+    }
+
+    invariant every at, _ in groups { not renames.latest.has((at.town, at.street)) }
+
+    groups.get_or_insert(renames.current(place), []).push(item)
+  }
+
   groups
 }
 
 // Callers go on using a street's old name for years, so it gets the same rows as the new one.
 fn add_former_names(edit lookup: Table, renames: Renames) {
+  proved require every place, _ in lookup.sides {
+    not renames.latest.has((place.town, place.street))
+  }
+
+  claim every place: StreetSide {
+    lookup.sides.get(place) == (old lookup).sides.get(renames.current(place))
+  }
+
   for (town, former), current in renames.latest {
+    invariant every place: StreetSide {
+      lookup.sides.get(place) == (old lookup).sides.get(
+        if _rest.has((place.town, place.street)) { place } else { renames.current(place) }
+      )
+    }
+
     for side in Side.all {
       stations = lookup.sides.get(StreetSide { town, street: current, side }) else continue
       lookup.sides[StreetSide { town, street: former, side }] = stations
     }
+  }
+}
+
+// ## The rules, for one side of one street
+
+// The items on a side of a street, whether they give its current name or a former one.
+spec fn about<T: Exact>(place: StreetSide, items: [(StreetSide, T)], renames: Renames) -> [T] {
+  items.filter(((at, _)) => renames.current(at) == place).map(((_, item)) => item)
+}
+
+spec fn has_right_stations(
+  lookup: Table,
+  place: StreetSide,
+  claims: [Ranged<Claim>],
+  agreements: [Ranged<Agreement>],
+) -> Bool {
+  every lot: Int {
+    every station: Station {
+      lookup.coverage_of(place).sends(station, lot)
+        == survey.should_respond(station, lot, claims, agreements)
+    }
+  }
+}
+
+spec fn has_right_findings(
+  findings: [(StreetSide, Finding)],
+  place: StreetSide,
+  claims: [Ranged<Claim>],
+  agreements: [Ranged<Agreement>],
+) -> Bool {
+  every lot: Int {
+    every kind: Kind {
+      is_found(kind, place, lot, findings) == survey.should_report(kind, lot, claims, agreements)
+    }
+  }
+}
+
+spec fn is_found(
+  kind: Kind,
+  place: StreetSide,
+  lot: Int,
+  findings: [(StreetSide, Finding)],
+) -> Bool {
+  any (at, finding) in findings {
+    at == place and finding.piece.span.has(lot) and finding.kind == kind
   }
 }

@@ -157,7 +157,7 @@ spec fn is_agreed(
     }
 }
 
-spec fn should_respond(
+pub spec fn should_respond(
   station: Station,
   lot: Int,
   claims: [Ranged<Claim>],
@@ -180,7 +180,7 @@ spec fn has_finding(kind: Kind, lot: Int, findings: [Finding]) -> Bool {
 }
 
 // README.md's table of findings.
-spec fn should_report(
+pub spec fn should_report(
   kind: Kind,
   lot: Int,
   claims: [Ranged<Claim>],
@@ -212,7 +212,7 @@ spec fn is_contested(lot: Int, claims: [Ranged<Claim>]) -> Bool {
   }
 }
 
-spec fn is_cut_from(
+pub spec fn is_cut_from(
   piece: Piece<Claim, Agreement>,
   claims: [Ranged<Claim>],
   agreements: [Ranged<Agreement>],
