@@ -49,6 +49,8 @@ pub type FullStation = Station where it.has('/'), "must be COUNTY/STATION"
 pub type Rivals = List<FullStation> where not it.is_empty(), "must name a station"
 
 pub fn Declared.checked(self) -> Config fails error.Error {
+  claim if succeeds { result.counties.0.name != result.counties.1.name }
+
   [first, second] = @counties[..] else fail error.other("there have to be exactly two counties")
   if first.name == second.name { fail error.other("both counties are called {first.name}") }
 

@@ -27,7 +27,7 @@ pub fn County.download(self) -> Listing fails error.Error {
     }
   }
 
-  claim if succeeds { result.segments.size > 0 }
+  claim if succeeds { result.county == @name and result.segments.size > 0 }
 
   api = web.Client { site: @site, timeout: 60s, retry: web.Retry { first_delay: 1s } }
   first = fetch_page(api, 0)

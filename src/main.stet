@@ -22,6 +22,29 @@ claim before tables.Tables.save_candidate(_, _) {
   County.download.calls.size == 2 and County.download never failed
 }
 
+// The candidate is assembled from all the claims of two different counties, and no others, with the
+// config's agreements and former names.
+claim before tables.Tables.save_candidate(_, lookup) {
+  last load_config returned declared
+    and last assemble.assemble(claims, agreements, renames) returned candidate
+    and identical(lookup, candidate.lookup)
+    and agreements == declared.agreements
+    and identical(renames, declared.renames)
+    and any claims_of(first) returned firsts {
+      any claims_of(second) returned seconds {
+        claims == firsts + seconds
+          and first.county == declared.counties.0.name
+          and second.county == declared.counties.1.name
+          and first.county != second.county
+      }
+    }
+}
+
+// Those claims are read from the listings just as they were downloaded.
+claim before claims_of(listing) {
+  any County.download(_) returned whole { identical(whole, listing) }
+}
+
 // There's no other way to change a file.
 claim never uses files except [
   files.read,
@@ -96,6 +119,8 @@ fn refresh(folder: Path) -> Exit {
 }
 
 fn load_config() -> Config {
+  claim if succeeds { result.counties.0.name != result.counties.1.name }
+
   declared = settings.load(() => {
     :refresh(options) = cli.given<Options>().command else panic("only refresh has a config")
     settings.read_json<config.Declared>(options.config.path())
@@ -105,6 +130,8 @@ fn load_config() -> Config {
 }
 
 fn download(source: County) -> Listing fails Failure {
+  claim if succeeds { result.county == source.name }
+
   source.download() catch e {
     fail Failure { exit: :bad_listing, message: "can't download {source.name}: {e}" }
   }
@@ -112,9 +139,38 @@ fn download(source: County) -> Listing fails Failure {
 
 // Logs every segment that can't be read before it fails, so that the county can mend them together.
 fn claims_of(listing: Listing) -> List<(StreetSide, Ranged<Claim>)> fails Failure {
+  // No segment is skipped, and nothing is added.
+  claim if succeeds {
+    every segment in listing.segments {
+      segment.claims(listing.county) returns made and every item in made { result.has(item) }
+    }
+  }
+
+  claim if succeeds {
+    every item in result {
+      any segment in listing.segments {
+        segment.claims(listing.county) returns made and made.has(item)
+      }
+    }
+  }
+
+  claim if succeeds { not result.is_empty() }
+
   name = system.unquoted_line(listing.county)
   var claims = List<(StreetSide, Ranged<Claim>)>(), is_readable = true
-  for segment in listing.segments {
+  for at, segment in listing.segments {
+    invariant if is_readable {
+      every earlier in listing.segments[..at] {
+        earlier.claims(listing.county) returns made and every item in made { claims.has(item) }
+      }
+    }
+
+    invariant every item in claims {
+      any earlier in listing.segments {
+        earlier.claims(listing.county) returns made and made.has(item)
+      }
+    }
+
     claims.append(segment.claims(listing.county) catch problem {
       Log.line("{name} segment {segment.id}: {system.unquoted_line(problem.message)}")
       is_readable = false

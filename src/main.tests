@@ -389,6 +389,15 @@ test "a county that fails on its last page replaces nothing" {
   })
 }
 
+test "one county's listing, sent twice, doesn't stand in for the other's" {
+  with_counties(() => {
+    write_file("config.json", config_text().replace(peer_address("birch"), peer_address("alder")))
+    run = run_command(refresh_command)
+    expect run.exit_code == 3 and run.stdout == "" and is_untouched()
+    expect run.stderr.contains("can't download birch: the server lists the county alder")
+  })
+}
+
 test "every unreadable segment is named, and nothing is replaced" {
   with_counties(() => {
     Peers.edit_birch(`"to": 199`, `"to": 200`)
