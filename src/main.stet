@@ -45,6 +45,21 @@ claim before claims_of(listing) {
   any County.download(_) returned whole { identical(whole, listing) }
 }
 
+// Only the candidate whose id is on the command line is promoted. Unless the command line allows
+// losses, it leaves a station to every address that has one in the table in use.
+claim before tables.Tables.promote(_, candidate) {
+  any cli.read<Options>(_, _, _, _, _) returned options {
+    options.command is :promote(given)
+      and candidate.has_id(given.candidate)
+      and (given.allow_losses
+        or (last tables.Tables.current returned current
+          and not changes.takes_a_station_away(current, candidate.lookup)))
+  }
+}
+
+// A run has one folder, so the table that it compares is the one that would be replaced.
+claim before tables.open(_) { tables.open never called }
+
 // There's no other way to change a file.
 claim never uses files except [
   files.read,
@@ -190,6 +205,17 @@ fn claims_of(listing: Listing) -> List<(StreetSide, Ranged<Claim>)> fails Failur
 }
 
 fn promote(folder: Path, id: Str, allow_losses: Bool) -> Exit {
+  // A promotion is only refused for a changed candidate, or for a loss that isn't allowed.
+  claim if fails Failure(_) {
+    tables.Tables.reviewed returned none
+      or (not allow_losses
+        and last tables.Tables.reviewed returned some(candidate)
+        and last tables.Tables.current returned current
+        and changes.takes_a_station_away(current, candidate.lookup))
+  }
+
+  claim if succeeds { tables.Tables.promote returned _ }
+
   saved = tables.open(folder)
   candidate = saved.reviewed(id) else fail Failure {
     exit: :refused,

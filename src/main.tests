@@ -1,9 +1,11 @@
 // These tests run the real main against two fake counties, which serve the listings in example/.
+import codec
 import json
 import server/scenarios {
   CommandResult, check_all_or_nothing, check_concurrent, remove_file, FakeResponse, PeerRequest,
   Peers, peer_address, read_file, run_command, write_file,
 }
+import sha256
 
 with scenarios
 
@@ -495,6 +497,38 @@ test "a new conflict only takes an address's station away if that's allowed" {
 
     expect run_command(command + " --allow-losses").exit_code == 0
     expect read_file("tables/table.csv") == read_file("tables/candidate.csv")
+  })
+}
+
+test "a street that was added to the table after the review isn't lost unnoticed" {
+  with_counties(() => {
+    command = promote_command(refreshed())
+    edited = old_table + "MILLTON,OAK ST,even,2,2,alder/1\n"
+    write_file("tables/table.csv", edited)
+    run = run_command(command)
+    expect run.exit_code == 5 and read_file("tables/table.csv") == edited
+    expect run.stdout == "change: MILLTON, OAK ST, even 2-2: alder/1 -> none\n"
+  })
+}
+
+test "an address that only moves to another station isn't a loss" {
+  with_counties(() => {
+    expect run_command(promote_command(refreshed())) == CommandResult {
+      stdout: "changes: 10 ranges, 0 left with no station\npromoted: {example_id}\n",
+    }
+
+    expect read_file("tables/table.csv") == example_table
+  })
+}
+
+test "a candidate that gives an address two stations isn't promoted, even by its own id" {
+  forged = example_table + "MILLTON,N MAIN ST,odd,49,49,birch/3\n"
+  id = codec.hex(sha256.sha256(forged)[..8])
+  with_counties(() => {
+    write_file("tables/candidate.csv", forged)
+    run = run_command(promote_command(id) + " --allow-losses")
+    expect run.exit_code == 4 and run.stderr.contains("candidate.csv is damaged")
+    expect read_file("tables/table.csv") == old_table
   })
 }
 

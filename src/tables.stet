@@ -8,30 +8,64 @@ import ./dispatch { Table }
 // Other runs wait for as long as one of these exists.
 pub unique type Tables { folder: Path, lock: io.Lock }
 
-pub fn open(folder: Path) -> Tables fails io.Error { Tables { folder, lock: io.lock("{folder}/") } }
+pub fn open(folder: Path) -> Tables fails io.Error {
+  claim never uses files except [io.lock]
+
+  Tables { folder, lock: io.lock("{folder}/") }
+}
+
+fn Tables.table_path(self) -> Path { "{@folder}/table.csv" }
+fn Tables.candidate_path(self) -> Path { "{@folder}/candidate.csv" }
 
 // Returns the table in use, which is empty until a candidate has been promoted.
 pub fn Tables.current(self) -> Table fails io.Error | error.Error {
-  text = io.read_text("{@folder}/table.csv") catch io.Error { reason: :missing, .. } {
-    return Table {}
+  claim before io.read_text(path, _) { path == @table_path() }
+
+  // Only a missing file counts as an empty table, or losses could go unnoticed.
+  claim if succeeds {
+    (any io.read_text(_, _) returned text { spells(text, result) })
+      or (result.sides.is_empty()
+        and any io.read_text(_, _) failed problem { problem.reason is :missing })
   }
 
+  text = io.read_text(@table_path()) catch io.Error { reason: :missing, .. } { return Table {} }
   dispatch.from_csv(text) catch e { fail error.other("table.csv is damaged: {e}") }
 }
 
 // Returns the candidate's id.
 pub fn Tables.save_candidate(self, candidate: Table) -> Text fails io.Error {
+  claim never uses files except [io.save]
+  claim before io.save(path, saved, _) {
+    path == @candidate_path() and saved == candidate.to_csv().bytes
+  }
+
+  claim if succeeds { io.save returned _ and result == id_of(candidate.to_csv()) }
+
   text = candidate.to_csv()
-  io.save("{@folder}/candidate.csv", text)
+  io.save(@candidate_path(), text)
   id_of(text)
 }
 
 // The candidate that was reviewed under some id. Only `Tables.reviewed` can make one.
 pub type Reviewed { pub readonly lookup: Table, text: Text }
+  claim spells(@text, @lookup)
+
+pub spec fn Reviewed.has_id(self, id: Str) -> Bool { id_of(@text) == id }
 
 // Returns none if the candidate has been replaced, edited or damaged since it was given this id.
 pub fn Tables.reviewed(self, id: Str) -> Reviewed? fails io.Error | error.Error {
-  text = io.read_text("{@folder}/candidate.csv")
+  claim before io.read_text(path, _) { path == @candidate_path() }
+  claim if succeeds {
+    any io.read_text(_, _) returned text {
+      if result is some(candidate) {
+        candidate.text == text and candidate.has_id(id)
+      } else {
+        id_of(text) != id
+      }
+    }
+  }
+
+  text = io.read_text(@candidate_path())
   if id_of(text) != id { return none }
   lookup = dispatch.from_csv(text) catch e { fail error.other("candidate.csv is damaged: {e}") }
   Reviewed { lookup, text }
@@ -39,8 +73,17 @@ pub fn Tables.reviewed(self, id: Str) -> Reviewed? fails io.Error | error.Error 
 
 // The candidate stays where it is, so a promotion that was interrupted can simply be run again.
 pub fn Tables.promote(self, candidate: Reviewed) fails io.Error {
-  io.save("{@folder}/table.csv", candidate.text)
+  claim never uses files except [io.save]
+  claim before io.save(path, saved, _) { path == @table_path() and saved == candidate.text.bytes }
+  claim if succeeds { io.save returned _ }
+
+  io.save(@table_path(), candidate.text)
 }
 
 // An id is a hash of the file, so it names exactly what was reviewed.
 fn id_of(text: Str) -> Text { codec.hex(sha256.sha256(text)[..8]) }
+
+// Whether the text reads as just this table.
+spec fn spells(text: Str, lookup: Table) -> Bool {
+  dispatch.from_csv(text) returns parsed and identical(parsed, lookup)
+}
