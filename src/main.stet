@@ -104,6 +104,39 @@ type Failure { exit: Exit, message: LogLine }
 fn refresh(folder: Path) -> Exit {
   claim tables.Tables.promote never called
 
+  // The changes are those from the table in use to the candidate.
+  claim before changes.between(from, to) {
+    last tables.Tables.current returned current
+      and last assemble.assemble returned candidate
+      and identical(from, current)
+      and identical(to, candidate.lookup)
+  }
+
+  // The report has a line for each finding and each change, and it's printed.
+  claim before report.printable(lines) {
+    last assemble.assemble returned candidate
+      and last changes.between returned found
+      and (every (place, finding) in candidate.findings {
+        lines.has(report.finding_line(place, finding))
+      })
+      and every (place, change) in found { lines.has(report.change_line(place, change)) }
+  }
+
+  claim if succeeds {
+    last report.printable returned text and io.printed() == text.bytes
+  }
+
+  // It only exits with 0 if there's nothing for a person to mend.
+  claim if succeeds {
+    last assemble.assemble returned candidate
+      and result
+        == if (every (_, finding) in candidate.findings { finding.kind is :settled }) {
+          :done
+        } else {
+          :needs_attention
+        }
+  }
+
   declared = load_config() catch e { fail Failure { exit: :bad_config, message: "{e}" } }
 
   // The folder is held during the downloads, or a slow run could overwrite a newer candidate.
@@ -117,8 +150,8 @@ fn refresh(folder: Path) -> Exit {
   id = saved.save_candidate(candidate.lookup)
 
   var lines: List<Text> = [report.listing_line(first), report.listing_line(second)]
-  for (place, finding) in candidate.findings { lines.push(report.finding_line(place, finding)) }
-  for (place, change) in found { lines.push(report.change_line(place, change)) }
+  lines.append(candidate.findings.map(((place, finding)) => report.finding_line(place, finding)))
+  lines.append(found.map(((place, change)) => report.change_line(place, change)))
   lines.append([
     report.findings_summary(candidate.findings),
     report.changes_summary(found),
