@@ -51,6 +51,20 @@ pub type Rivals = List<FullStation> where not it.is_empty(), "must name a statio
 pub fn Declared.checked(self) -> Config fails error.Error {
   claim if succeeds { result.counties.0.name != result.counties.1.name }
 
+  // The agreements are the declared ones, and no others.
+  claim if succeeds {
+    result.agreements.size == @agreements.size
+      and every i, (place, item) in result.agreements { @agreements[i].declares(place, item) }
+  }
+
+  // So are the former names.
+  claim if succeeds {
+    last Renames.new(given) returned made
+      and identical(made, result.renames)
+      and given.size == @former_names.size
+      and every i, rename in given { @former_names[i].declares(rename) }
+  }
+
   [first, second] = @counties[..] else fail error.other("there have to be exactly two counties")
   if first.name == second.name { fail error.other("both counties are called {first.name}") }
 
@@ -68,6 +82,8 @@ fn DeclaredCounty.checked(self) -> County fails error.Error {
 }
 
 fn DeclaredRename.checked(self) -> Rename fails error.Error {
+  claim if succeeds { @declares(result) }
+
   Rename { town: name_of(@town), former: name_of(@former), current: name_of(@current) }
 }
 
@@ -81,4 +97,24 @@ fn DeclaredAgreement.checked(self) -> (StreetSide, Ranged<Agreement>) fails erro
 
 fn name_of(written: Str) -> Name fails error.Error {
   names.standard(written) else fail error.other("a town or a street has a blank name")
+}
+
+spec fn DeclaredRename.declares(self, rename: Rename) -> Bool {
+  names.standard(@town) == rename.town
+    and names.standard(@former) == rename.former
+    and names.standard(@current) == rename.current
+}
+
+spec fn DeclaredAgreement.declares(self, place: StreetSide, item: Ranged<Agreement>) -> Bool {
+  names.standard(@town) == place.town
+    and names.standard(@street) == place.street
+    and place.side == @side
+    and item.value.id == @id
+    and item.value.station == @station
+    and item.value.instead_of == @instead_of
+    and every number: HouseNumber {
+      if numbers.side_of(number) == @side {
+        item.span.has(number / 2) == (@from <= number <= @to or @to <= number <= @from)
+      }
+    }
 }

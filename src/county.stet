@@ -29,6 +29,15 @@ pub fn County.download(self) -> Listing fails error.Error {
 
   claim if succeeds { result.county == @name and result.segments.size > 0 }
 
+  // No segment that came is dropped, and none is counted twice toward the total.
+  claim if succeeds {
+    every fetch_page(_, _) returned page {
+      every segment in page.segments { result.segments.has(segment) }
+    }
+  }
+
+  claim if succeeds { result.segments.all_distinct(segment => segment.id) }
+
   api = web.Client { site: @site, timeout: 60s, retry: web.Retry { first_delay: 1s } }
   first = fetch_page(api, 0)
   if first.county != @name {
@@ -67,6 +76,8 @@ fn fetch_page(api: web.Client, offset: Int) -> Page fails error.Error {
 }
 
 fn repeated_id(received: [Segment]) -> Text? {
+  claim (result is none) == received.all_distinct(segment => segment.id)
+
   var seen = Set<Text>()
   for segment in received {
     if not seen.add(segment.id) { return segment.id }
