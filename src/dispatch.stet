@@ -57,11 +57,17 @@ pub fn Table.to_csv(self) -> Text {
 
 // Reads a table, whose rows may be in any order. Fails if it gives any address twice.
 pub fn from_csv(text: Str) -> Table fails error.Error {
+  claim if succeeds {
+    last csv.decode<Row> returned rows and is_made_of(result, rows)
+  }
+
   var rows = csv.decode<Row>(text, ',') catch e { fail error.other("{e}") }
   rows.sort_by(row => min(row.from, row.to))
 
   var parsed = Table {}
-  for row in rows {
+  for done, row in rows {
+    invariant is_made_of(parsed, rows[..done])
+
     place = StreetSide { town: row.town, street: row.street, side: row.side }
     span = numbers.span_on(row.side, row.from, row.to) else fail error.other(
       "{row.from}-{row.to} of {row.street} in {row.town} isn't all {row.side}"
@@ -75,4 +81,25 @@ pub fn from_csv(text: Str) -> Table fails error.Error {
   }
 
   parsed
+}
+
+// Whether the table gives each address the stations that the rows give it, and no others.
+spec fn is_made_of(lookup: Table, rows: [Row]) -> Bool {
+  every place: StreetSide {
+    every lot: Int {
+      every station: Station {
+        lookup.coverage_of(place).sends(station, lot)
+          == any row in rows { row.sends(station, place, lot) }
+      }
+    }
+  }
+}
+
+spec fn Row.sends(self, station: Station, place: StreetSide, lot: Int) -> Bool {
+  number = lot * 2 + if place.side is :odd { 1 } else { 0 }
+  @town == place.town
+    and @street == place.street
+    and @side == place.side
+    and @station == station
+    and min(@from, @to) <= number <= max(@from, @to)
 }

@@ -25,6 +25,30 @@ test "a table reads back as it was written" (rows: List<(StreetSide, HouseNumber
   expect from_csv(written.to_csv()) == written
 }
 
+test "a side with many rows reads back as it was written" (
+  place: StreetSide,
+  rows: List<(u8, u8, Station)>,
+) {
+  var stations = Coverage.new()
+  for (skipped, extra, station) in rows {
+    start = stations.end() + Int(skipped)
+    stations.add(Span { start, end: start + Int(extra) + 1 }, station)
+  }
+
+  var written = Table {}
+  written.sides[place] = stations
+  expect from_csv(written.to_csv()).coverage_of(place) == stations
+}
+
+test "a county's text can't add a row or a column" {
+  text: Station =
+    each("a\nT,S,odd,3,3,b", "a\r\n", "a\r", "a,b", "\"a", " a ", "=a", "#a", "\u{feff}a")
+  var stations = Coverage.new(), written = Table {}
+  stations.add(Span { start: 0, end: 1 }, text)
+  written.sides[StreetSide { town: text, street: text, side: :odd }] = stations
+  expect from_csv(written.to_csv()) == written
+}
+
 test "a damaged table is refused" {
   rows = each(
     "A,B,odd,1,9,alder/1\nA,B,odd,9,11,birch/1\n",
