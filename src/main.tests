@@ -449,8 +449,10 @@ test "whatever fails in the network or the machine, the candidate is the old one
 fn promote_command(id: Str = example_id) -> Text { "promote --tables tables --candidate {id}" }
 
 // Refreshes, and returns the candidate's id.
-fn refreshed() -> Text {
-  last_line = run_command(refresh_command).stdout.lines().last() else panic("there's a report")
+fn refreshed() -> Text { id_in(run_command(refresh_command)) }
+
+fn id_in(run: CommandResult) -> Text {
+  last_line = run.stdout.lines().last() else panic("there's a report")
   last_line.trim_prefix("candidate: ")
 }
 
@@ -546,5 +548,146 @@ test "a refresh and a promotion at once act as if one ran after the other" {
     write_file("tables/candidate.csv", example_table)
     Peers.edit_birch(`"station": "3"`, `"station": "4"`)
     check_concurrent(commands[first], commands[1 - first])
+  })
+}
+
+// ## From the listings to the table, one address at a time
+//
+// The proofs stop at the text of the report and the files, so this reads that text as a person
+// would.
+
+const top_number = 12
+type Number = Int where 1 <= it <= top_number
+
+// The config has Mill Road as King Boulevard's former name.
+table Road | spelling: Str    | in_table: Str | today: Str {
+  king     | "King Boulevard" | "KING BLVD"   | "KING BLVD"
+  mill     | "Mill Road"      | "MILL RD"     | "KING BLVD"
+  oak      | "Oak Street"     | "OAK ST"      | "OAK ST"
+}
+
+type Code = one | two
+data Block { is_alder: Bool, road: Road, from: Number, to: Number, code: Code? }
+type Blocks = List<Block> where it.size <= 8
+
+fn Block.county(self) -> Str {
+  if @is_alder { "alder" } else { "birch" }
+}
+
+fn Block.lists(self, road: Road, number: Int) -> Bool {
+  @road.today == road.today
+    and min(@from, @to) <= number <= max(@from, @to)
+    and (number % 2 == @from % 2 or number % 2 == @to % 2)
+}
+
+// Each county also lists one house in a town of its own, since an empty listing is refused.
+fn listing_of(county_name: Str, blocks: [Block]) -> Text {
+  var listed: List<Text> = [
+    `{"id": "0", "street": "Elm", "right": {"from": 1, "to": 1, "station": "9", "town": "`
+      + county_name
+      + `"}}`,
+  ]
+  for block in blocks.filter(block => block.county() == county_name) {
+    parity = if block.from % 2 == block.to % 2 { "null" } else { `"both"` }
+    listed.push("""
+      \{"id": "{listed.size}", "street": "{block.road.spelling}",
+       "left": \{"town": "Millton", "from": {block.from}, "to": {block.to}, "parity": {parity},
+                "station": "{block.code?.name else ""}"}}
+      """)
+  }
+
+  """
+    \{"county": "{county_name}", "edition": "1", "total": {listed.size},
+     "segments": [{listed.join(",")}]}
+    """
+}
+
+fn Counties.list(edit self, blocks: [Block]) {
+  @alder = listing_of("alder", blocks)
+  @birch = listing_of("birch", blocks)
+}
+
+// Returns the address's station, or else "none", and the kind of its finding if it has one.
+fn model(blocks: [Block], road: Road, number: Int) -> (Text, List<Text>) {
+  here = blocks.filter(block => block.lists(road, number))
+  if here.is_empty() {
+    var has_lower = false, has_higher = false
+    for other in 1..=top_number {
+      if other % 2 != number % 2 or not blocks.any(block => block.lists(road, other)) { continue }
+      if other < number { has_lower = true } else { has_higher = true }
+    }
+
+    return ("none", if has_lower and has_higher { ["gap"] } else { [] })
+  }
+
+  match Set.of(here.filter_map(block => "{block.county()}/{(try block.code).name}")).keys() {
+    [] => ("none", ["unassigned"])
+    [station] => (station, [])
+    else => ("none", ["conflict"])
+  }
+}
+
+fn is_in_range(number: Int, side: Str, from: Str, to: Str) -> Bool {
+  (some(low), some(high)) = (from.to_int(), to.to_int()) else panic("a range has two numbers")
+  side == ["even", "odd"][number % 2] and low <= number <= high
+}
+
+// Returns the station of each of a file's rows that has the address.
+fn stations_in(path: Str, road: Road, number: Int) -> List<Text> {
+  (read_file(path) else panic("the file is there")).lines().filter_map(line => {
+    ["MILLTON", street, side, from, to, station] = line.split(',').list()[..] else return none
+    if street == road.in_table and is_in_range(number, side, from, to) {
+      copy station
+    } else {
+      none
+    }
+  })
+}
+
+// Returns the kind of each finding that's printed for the address, and the stations of each change.
+fn said_of(printed: Str, road: Road, number: Int) -> List<Text> {
+  printed.lines().filter_map(line => {
+    parts = line.split_text(": ").list()
+    ["MILLTON", street, range] = parts[1].split_text(", ").list()[..] else return none
+    [side, from, to] = range.split_in(ascii_set(" -")).list()[..] else panic("it has a range")
+    if street != road.in_table or not is_in_range(number, side, from, to) { return none }
+    copy parts[if parts[0] == "change" { 2 } else { 0 }]
+  })
+}
+
+test "the report, the files and the exit codes agree with a model of two refreshes" (
+  earlier: Blocks,
+  later: Blocks,
+) {
+  with_counties(() => {
+    declare([("Mill Road", "King Boulevard")])
+    Peers.list(earlier)
+    expect run_command(promote_command(refreshed()) + " --allow-losses").exit_code == 0
+    table_before = read_file("tables/table.csv")
+
+    Peers.list(later)
+    run = run_command(refresh_command)
+    var has_finding = false, has_loss = false
+    for road in Road.all {
+      for number in 0..=top_number + 2 {
+        (before, _) = model(earlier, road, number)
+        (after, findings) = model(later, road, number)
+        expect stations_in("tables/table.csv", road, number)
+          == [before].filter(one => one != "none")
+        expect stations_in("tables/candidate.csv", road, number)
+          == [after].filter(one => one != "none")
+
+        var expected: List<Text> = if road is :mill { [] } else { copy findings }
+        if before != after { expected.push("{before} -> {after}") }
+        expect said_of(run.stdout, road, number) == expected
+        has_finding = has_finding or not findings.is_empty()
+        has_loss = has_loss or (before != "none" and after == "none")
+      }
+    }
+
+    expect run.exit_code == if has_finding { 1 } else { 0 }
+    expect run_command(promote_command(id_in(run))).exit_code == if has_loss { 5 } else { 0 }
+    expect read_file("tables/table.csv")
+      == if has_loss { table_before } else { read_file("tables/candidate.csv") }
   })
 }
