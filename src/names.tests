@@ -73,6 +73,39 @@ test "some abbreviations are spelled in full" {
   }
 }
 
+// The table's spelling comes first. These have all matched, so none may be taken out.
+const kinds_of_road = """
+  ALY Alley, AVE Av Avenue, BLVD Boulevard, BYP Bypass, CIR Circle, CT Court, CV Cove,
+  CRES Crescent, XING Crossing, DR Drive Doctor, EXPY Expressway, EXT Extension, FWY Freeway,
+  HWY Highway, LN Lane, LOOP Loop, PKWY Pky Parkway, PIKE Pike, PL Place, PLZ Plaza, RD Road,
+  RTE Rt Route, SQ Square, ST Str Street Saint, TER Terr Terrace, TRL Trail, TPKE Turnpike, WAY Wy
+  """
+
+const other_short_forms = """
+  CO Cnty County, CRK Creek, CTR Center Centre, FT Fort, HTS Heights, JCT Junction, JR Junior,
+  LK Lake, MT Mount, MTN Mountain, PT Point, RDG Ridge, SPGS Springs, TWP Township, VLY Valley
+  """
+
+const short_directions =
+  "N North, S South, E East, W West, NE Northeast, NW Northwest, SE Southeast, SW Southwest"
+
+test "every kind of road, direction and other word keeps its short form" {
+  for group in each(kinds_of_road, other_short_forms, short_directions).split(',') {
+    (in_table, _) = group.trim().cut(' ')
+    for spelling in group.words() {
+      expect standard("Oak {spelling}") == "OAK {in_table}"
+      expect standard("{spelling} Oak") == "{in_table} OAK"
+    }
+  }
+}
+
+test "a direction beside just a kind of road is the street's name" {
+  for group in kinds_of_road.split(',') {
+    (in_table, _) = group.trim().cut(' ')
+    for spelling in group.words() { expect standard("North {spelling}") == "NORTH {in_table}" }
+  }
+}
+
 test "every ordinal up to Ninety-Ninth is written in digits" {
   small = """
     First Second Third Fourth Fifth Sixth Seventh Eighth Ninth Tenth Eleventh Twelfth Thirteenth
