@@ -17,6 +17,12 @@ test "pages are joined, and a busy server is asked again" {
   expect outcome([page([1, 2]), web.reply(503), page([3])]) == "1 2 3"
 }
 
+test "a page gets four tries, and no more" {
+  busy = web.reply(503)
+  expect outcome([busy, busy, busy, page([1, 2, 3])]) == "1 2 3"
+  expect outcome([busy, busy, busy, busy, page([1, 2, 3])]).contains("503")
+}
+
 test "a listing that stops early is refused" {
   expect outcome([page([1, 2]), page([])]) == "the listing stopped after 2 of 3 segments"
   expect outcome([page([1, 2]), web.reply(404)]).contains("404")

@@ -103,6 +103,7 @@ type Failure { exit: Exit, message: LogLine }
 
 fn refresh(folder: Path) -> Exit {
   claim tables.Tables.promote never called
+  claim before County.download(_) { tables.open returned _ }
 
   // The changes are those from the table in use to the candidate.
   claim before changes.between(from, to) {

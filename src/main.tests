@@ -551,6 +551,13 @@ test "a refresh and a promotion at once act as if one ran after the other" {
   })
 }
 
+test "two refreshes at once act as if one ran after the other" {
+  with_counties(() => {
+    write_file("other.json", config_text().replace("Mill Road", "Old Mill Road"))
+    check_concurrent(refresh_command, "refresh --tables tables --config other.json")
+  })
+}
+
 // ## From the listings to the table, one address at a time
 //
 // The proofs stop at the text of the report and the files, so this reads that text as a person
