@@ -6,6 +6,7 @@ import server/scenarios {
   Peers, peer_address, read_file, run_command, write_file,
 }
 import sha256
+import tasks
 
 with scenarios
 
@@ -22,6 +23,7 @@ shared type Counties {
   alder: Text = alder_listing,
   birch: Text = birch_listing,
   last_pages: Map<Text, FakeResponse> = Map(),  // what a county sends in place of its last page
+  delay_ms: Int = 0,
 }
 
 // A page has two segments, whatever limit is asked for.
@@ -34,7 +36,7 @@ Counties is Peers {
     listing = if request.peer == "alder" { @alder[..] } else { @birch[..] }
     var page = json.try_decode<Served>(listing) else panic("the fake's listing is valid")
     page.segments = copy page.segments[offset..].first_items(2)
-    FakeResponse { body: json.encode(page) }
+    FakeResponse { body: json.encode(page), delay_ms: @delay_ms }
   }
 }
 
@@ -58,6 +60,8 @@ fn one_segment(name: Str, place: Spelled, from: Int, to: Int) -> Text {
 }
 
 fn Counties.break_last_page(edit self, name: Str, page: FakeResponse) { @last_pages[name] = page }
+
+fn Counties.set_delay(edit self, delay_ms: Int) { @delay_ms = delay_ms }
 
 with Peers = Counties {}
 
@@ -555,6 +559,24 @@ test "two refreshes at once act as if one ran after the other" {
   with_counties(() => {
     write_file("other.json", config_text().replace("Mill Road", "Old Mill Road"))
     check_concurrent(refresh_command, "refresh --tables tables --config other.json")
+  })
+}
+
+test "a slow refresh doesn't overwrite the candidate of one that started later" {
+  with_counties(() => {
+    Peers.set_delay(10_000)
+    (slow_id, later_id) = tasks.all(
+      () => refreshed(),
+      () => {
+        _ = tasks.sleep(35s)  // The slow run is waiting for the last of its four pages.
+        Peers.set_delay(0)
+        Peers.edit_birch(`"station": "3"`, `"station": "4"`)
+        refreshed()
+      },
+    )
+
+    expect slow_id == example_id and later_id != example_id
+    expect read_file("tables/candidate.csv") == example_table.replace("birch/3", "birch/4")
   })
 }
 
