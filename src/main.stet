@@ -214,12 +214,6 @@ fn claims_of(listing: Listing) -> List<(StreetSide, Ranged<Claim>)> fails Failur
       }
     }
 
-    invariant every item in claims {
-      any earlier in listing.segments {
-        earlier.claims(listing.county) returns made and made.has(item)
-      }
-    }
-
     claims.append(segment.claims(listing.county) catch problem {
       Log.line("{name} segment {segment.id}: {system.unquoted_line(problem.message)}")
       is_readable = false

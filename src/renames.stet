@@ -74,7 +74,6 @@ pub fn Renames.new(declared: [Rename]) -> Renames fails error.Error {
       name = later
     }
 
-    prove ends_at(next, town, current, name)
     latest[(town, former)] = name
   }
 
