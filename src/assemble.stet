@@ -41,48 +41,6 @@ pub fn assemble(
     result.lookup.coverage_of(place) == result.lookup.coverage_of(renames.current(place))
   }
 
-  // Nobody is sent a station that didn't claim their own side of their own street.
-  claim every place: StreetSide {
-    every lot: Int {
-      every station: Station {
-        if result.lookup.coverage_of(place).sends(station, lot) {
-          any (at, item) in claims {
-            is_same_side(at, place, renames)
-              and item.span.has(lot)
-              and item.value.station == station
-          }
-        }
-      }
-    }
-  }
-
-  // No station's claim is passed over for another's, unless an agreement for that address says so.
-  claim every (place, item) in claims {
-    every lot in item.span.start..item.span.end {
-      every station: Station {
-        if result.lookup.coverage_of(place).sends(station, lot)
-            and item.value.station is some(other)
-            and other != station {
-          any (at, deal) in agreements {
-            is_same_side(at, place, renames)
-              and deal.span.has(lot)
-              and deal.value.station == station
-              and deal.value.instead_of.has(other)
-          }
-        }
-      }
-    }
-  }
-
-  // No listed address is dropped unnoticed.
-  claim every (place, item) in claims {
-    every lot in item.span.start..item.span.end {
-      result.lookup.coverage_of(place).serves(lot)
-        or is_found(:conflict, renames.current(place), lot, result.findings)
-        or is_found(:unassigned, renames.current(place), lot, result.findings)
-    }
-  }
-
   claims_on = by_side(claims, renames)
   agreements_on = by_side(agreements, renames)
 
@@ -110,47 +68,6 @@ pub fn assemble(
   }
 
   add_former_names(edit lookup, renames)
-  prove every (place, item) in claims { about(renames.current(place), claims, renames).has(item) }
-  prove every (place, item) in claims {
-    every lot in item.span.start..item.span.end {
-      lookup.coverage_of(place).serves(lot)
-        or is_found(:conflict, renames.current(place), lot, findings)
-        or is_found(:unassigned, renames.current(place), lot, findings)
-    }
-  } by {
-    none_is_dropped(
-      lookup,
-      place,
-      findings,
-      renames.current(place),
-      item,
-      about(renames.current(place), claims, renames),
-      about(renames.current(place), agreements, renames),
-    )
-  }
-
-  prove every (place, item) in claims {
-    every lot in item.span.start..item.span.end {
-      every station: Station {
-        if lookup.coverage_of(place).sends(station, lot)
-            and item.value.station is some(other)
-            and other != station {
-          any deal in about(renames.current(place), agreements, renames) {
-            deal.span.has(lot)
-              and deal.value.station == station
-              and deal.value.instead_of.has(other)
-          }
-        }
-      }
-    }
-  }
-
-  prove every place: StreetSide {
-    every deal in about(renames.current(place), agreements, renames) {
-      any (at, item) in agreements { is_same_side(at, place, renames) and item == deal }
-    }
-  }
-
   Candidate { lookup, findings }
 }
 
@@ -247,6 +164,115 @@ spec fn is_found(
 ) -> Bool {
   any (at, finding) in findings {
     at == place and finding.piece.span.has(lot) and finding.kind == kind
+  }
+}
+
+// ## What must never happen to a caller
+
+pub proof fn no_caller_is_harmed(
+  claims: [(StreetSide, Ranged<Claim>)],
+  agreements: [(StreetSide, Ranged<Agreement>)],
+  renames: Renames,
+  candidate: Candidate,
+) {
+  require identical(candidate, assemble(claims, agreements, renames))
+
+  // Nobody is sent a station that didn't claim their own side of their own street.
+  claim every place: StreetSide {
+    every lot: Int {
+      every station: Station {
+        if candidate.lookup.coverage_of(place).sends(station, lot) {
+          any (at, item) in claims {
+            is_same_side(at, place, renames)
+              and item.span.has(lot)
+              and item.value.station == station
+          }
+        }
+      }
+    }
+  }
+
+  // No station's claim is passed over for another's, unless an agreement for that address says so.
+  claim every (place, item) in claims {
+    every lot in item.span.start..item.span.end {
+      every station: Station {
+        if candidate.lookup.coverage_of(place).sends(station, lot)
+            and item.value.station is some(other)
+            and other != station {
+          any (at, deal) in agreements {
+            is_same_side(at, place, renames)
+              and deal.span.has(lot)
+              and deal.value.station == station
+              and deal.value.instead_of.has(other)
+          }
+        }
+      }
+    }
+  }
+
+  // No listed address is dropped unnoticed.
+  claim every (place, item) in claims {
+    every lot in item.span.start..item.span.end {
+      candidate.lookup.coverage_of(place).serves(lot)
+        or is_found(:conflict, renames.current(place), lot, candidate.findings)
+        or is_found(:unassigned, renames.current(place), lot, candidate.findings)
+    }
+  }
+
+  prove every place: StreetSide {
+    has_right_stations(
+      candidate.lookup,
+      place,
+      about(renames.current(place), claims, renames),
+      about(renames.current(place), agreements, renames),
+    )
+  }
+
+  prove every place: StreetSide {
+    every claimed in about(renames.current(place), claims, renames) {
+      any (at, item) in claims { is_same_side(at, place, renames) and item == claimed }
+    }
+  }
+
+  prove every (place, item) in claims { about(renames.current(place), claims, renames).has(item) }
+  prove every (place, item) in claims {
+    every lot in item.span.start..item.span.end {
+      candidate.lookup.coverage_of(place).serves(lot)
+        or is_found(:conflict, renames.current(place), lot, candidate.findings)
+        or is_found(:unassigned, renames.current(place), lot, candidate.findings)
+    }
+  } by {
+    none_is_dropped(
+      candidate.lookup,
+      place,
+      candidate.findings,
+      renames.current(place),
+      item,
+      about(renames.current(place), claims, renames),
+      about(renames.current(place), agreements, renames),
+    )
+  }
+
+  prove every (place, item) in claims {
+    every lot in item.span.start..item.span.end {
+      every station: Station {
+        if candidate.lookup.coverage_of(place).sends(station, lot)
+            and item.value.station is some(other)
+            and other != station {
+          any deal in about(renames.current(place), agreements, renames) {
+            deal.span.has(lot)
+              and deal.value.station == station
+              and deal.value.instead_of.has(other)
+          }
+        }
+      }
+    }
+  }
+
+  prove every place: StreetSide {
+    every deal in about(renames.current(place), agreements, renames) {
+      any (at, item) in agreements { is_same_side(at, place, renames) and item == deal }
+    }
   }
 }
 
