@@ -8,6 +8,7 @@ SPEC.md is a brief, so these were decided without the owner.
 - **Who responds while a conflict is unsettled?** Nobody, as far as the candidate goes. Keeping the old station would settle the conflict without an agreement. So `promote` needs `--allow-losses` if the address has a station today.
 - **Should one unreadable segment stop a refresh?** It does, because leaving it out could hide a conflict. The county has to mend it first.
 - **Should CR12, C. R. 12, C.R.12 and Twentyfirst match too?** They don't, since the owner's rules for spellings don't name them. Declaring a former name joins such a street, but nothing joins two spellings of a town.
+- **Should `promote` refuse if table.csv was edited after the review?** It doesn't, since an id only names the candidate. Losses are worked out again from the edited table, but an address that was moved to another station by hand goes back, and is only counted in the summary.
 
 ## Rules that must always hold
 1. No address has two stations in a table.
@@ -18,6 +19,7 @@ SPEC.md is a brief, so these were decided without the owner.
 6. A partial download never replaces the last complete table, or the last candidate.
 7. An address never gets two stations because the counties chose different spellings that README.md gives for one name.
 8. Names that match go on matching when a spelling rule is added, and a name as the candidate spells it is its own standard spelling.
+9. Only the candidate that was reviewed is promoted, and it takes no address's station away without `--allow-losses`.
 
 ## Other rules
 - A listing with no segments, or with no house numbers, counts as a failed download.

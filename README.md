@@ -64,19 +64,31 @@ No list catches every spelling. **Other spellings count as different streets,** 
 The table in use is read and compared as it's spelled. A row of it that these rules respell is listed as lost and gained, so `promote` needs `--allow-losses`.
 
 ## What's proved, and what's tested
-Proved, for one side of one street:
-- No number has two stations.
-- A number gets a station exactly when that's its only claimant or an agreement picks it, as described above.
-- Every number from the lowest listed to the highest has a station, or is in a conflict, unassigned or gap finding. That it's the right one of those is only tested.
-- Every number whose station differs between two tables is in a change, and every change is a real one, with the right stations.
-- A range that's read for the odd or the even side has just that side's numbers between its ends, whichever end comes first.
+The proofs take names in their standard spelling, and stop at the text of the files and the report. Those about results cover the runs that don't crash.
 
-Proved, for the whole program:
-- A candidate is only saved after two downloads, neither of which failed, and `refresh` never promotes one.
-- A download only succeeds if all its pages came, name the right county and one edition, and add up to their total. A county that leaves segments out and lowers its total to match can't be told from one with fewer streets. That shows as changes, which `promote` holds back if addresses would lose their station.
+Proved, of what's read:
+- A download only succeeds if all its pages came, name the right county and one edition, and add up to their total. It drops no segment and repeats no id. A county that leaves segments out and lowers its total to match can't be told from one with fewer streets. That shows as changes, which `promote` holds back if addresses would lose their station.
+- A segment claims just the numbers that it lists, odd ones on the odd side and even ones on the even side, whichever way it's drawn. It's refused exactly when it has houses, and a name is blank or their side is in doubt.
+- The agreements are just the config's, each with its own side and numbers.
+- The two names in a declared rename are one street, through any number of renames. A name that isn't declared a former one stays as it is.
+
+Proved, of every address in the candidate:
+- It never has two stations.
+- It gets a station exactly when that's its only claimant or an agreement picks it, as described above. Claims count under any of its street's names, and never from another street, town or side.
+- No station's claim is passed over unless an agreement for that address names both stations.
+- It has a finding exactly when the table of findings above says so, and of that kind. So a listed address with no station is a `conflict` or `unassigned`, and never a `gap`.
+- A former name has the same rows as the current one.
+- It's in a change if its station differs from that in the table in use, as is every address that only the table in use has. Every change is a real one, with the right stations.
+
+Proved, of the commands:
+- A candidate is only saved after two downloads, neither of which failed. They're of the config's two different counties, and the candidate is made from all the claims of both.
+- A refresh that ends with 0 or 1 has worded and printed each finding and each change. It ends with 0 only if every finding is `settled`. It never promotes a candidate.
+- `promote` only installs the text of a candidate whose id is on the command line. Without `--allow-losses`, every address that has a station in the table in use still has one. It refuses for no other reason, though it can fail on a damaged file or the disk.
+- Only a missing table in use counts as an empty one. A table that's read has just the addresses and stations of its rows.
 
 Only tested:
-- Spellings, former names, and sorting claims into streets and sides. Generated listings are compared with a model that takes one address at a time, and generated spellings of a town and a street go through whole refreshes.
-- Finding a repeated segment, reading the config, reading and writing the CSV, gathering the sides' changes, and printing the report.
-- `promote`'s refusals, two runs at once, and that a failing network, a kill, a power cut or a failing disk leaves each file old or wholly new.
+- Spellings, and putting a station's code together with its county. Every short form is tried, and generated spellings of a town and a street go through whole refreshes.
+- The text itself: JSON, the command line, CSV, the files' names, a candidate's id and the report's wording and order. Generated listings go through two refreshes and promotions, and the files, the report and the exit codes are compared with a model that takes one address at a time.
+- That good listings and configs are accepted, and that a config is refused for a mistake such as a former name with two current names.
+- That runs at once take turns, and that a failing network, a kill, a power cut or a failing disk leaves each file old or wholly new.
 - Size: test/large.py refreshes 400,000 segments, in about 10 s and 650 MB. Ranges that all overlap on one side of one street cost more, by the square of their number: 2,000 take 240 MB.
