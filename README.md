@@ -67,7 +67,7 @@ The table in use is read and compared as it's spelled. A row of it that these ru
 The proofs take names in their standard spelling, and stop at the text of the files and the report. Those about results cover the runs that don't crash.
 
 Proved, of what's read:
-- A download only succeeds if all its pages came, name the right county and one edition, and add up to their total. It drops no segment and repeats no id. A county that leaves segments out and lowers its total to match can't be told from one with fewer streets. That shows as changes, which `promote` holds back if addresses would lose their station.
+- A download only succeeds if all its pages came, name the right county and one edition, and add up to their total. It has just those pages' segments, and repeats no id. A county that leaves segments out and lowers its total to match can't be told from one with fewer streets. That shows as changes, which `promote` holds back if addresses would lose their station.
 - A segment claims just the numbers that it lists, odd ones on the odd side and even ones on the even side, whichever way it's drawn. It's refused exactly when it has houses, and a name is blank or their side is in doubt.
 - The agreements are just the config's, each with its own side and numbers.
 - The two names in a declared rename are one street, through any number of renames. A name that isn't declared a former one stays as it is.
@@ -82,13 +82,13 @@ Proved, of every address in the candidate:
 
 Proved, of the commands:
 - A candidate is only saved after two downloads, neither of which failed. They're of the config's two different counties, and the candidate is made from all the claims of both.
-- A refresh that ends with 0 or 1 has worded and printed each finding and each change. It ends with 0 only if every finding is `settled`. It never promotes a candidate.
+- A refresh's report has a line for each finding and each change, and the refresh only counts as done if every finding is `settled`. It never promotes a candidate.
 - `promote` only installs the text of a candidate whose id is on the command line. Without `--allow-losses`, every address that has a station in the table in use still has one. It refuses for no other reason, though it can fail on a damaged file or the disk.
-- Only a missing table in use counts as an empty one. A table that's read has just the addresses and stations of its rows.
+- A table in use that's there but can't be read is never taken for an empty one. A table that's read has just the addresses and stations of its rows.
 
 Only tested:
 - Spellings, and putting a station's code together with its county. Every short form is tried, and generated spellings of a town and a street go through whole refreshes.
-- The text itself: JSON, the command line, CSV, the files' names, a candidate's id and the report's wording and order. Generated listings go through two refreshes and promotions, and the files, the report and the exit codes are compared with a model that takes one address at a time.
+- The text itself: JSON, the command line, CSV, the files' names, a candidate's id and how the report's lines are worded, ordered and joined. Generated listings go through two refreshes and promotions, and the files, the report and the exit codes are compared with a model that takes one address at a time.
 - That good listings and configs are accepted, and that a config is refused for a mistake such as a former name with two current names.
 - That runs at once take turns, and that a failing network, a kill, a power cut or a failing disk leaves each file old or wholly new.
 - Size: test/large.py refreshes 400,000 segments, in about 10 s and 650 MB. Ranges that all overlap on one side of one street cost more, by the square of their number: 2,000 take 240 MB.

@@ -29,10 +29,16 @@ pub fn County.download(self) -> Listing fails error.Error {
 
   claim if succeeds { result.county == @name and result.segments.size > 0 }
 
-  // No segment that came is dropped, and none is counted twice toward the total.
+  // It has just the segments that came, and none is counted twice toward the total.
   claim if succeeds {
     every fetch_page(_, _) returned page {
       every segment in page.segments { result.segments.has(segment) }
+    }
+  }
+
+  claim if succeeds {
+    every segment in result.segments {
+      any fetch_page(_, _) returned page { page.segments.has(segment) }
     }
   }
 

@@ -58,7 +58,7 @@ pub fn Table.to_csv(self) -> Text {
 // Reads a table, whose rows may be in any order. Fails if it gives any address twice.
 pub fn from_csv(text: Str) -> Table fails error.Error {
   claim if succeeds {
-    last csv.decode<Row> returned rows and is_made_of(result, rows)
+    last csv.decode<Row>(text) returned rows and is_made_of(result, rows)
   }
 
   var rows = csv.decode<Row>(text, ',') catch e { fail error.other("{e}") }

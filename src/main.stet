@@ -57,6 +57,15 @@ claim before tables.Tables.promote(_, candidate) {
   }
 }
 
+// The command gets the id and the flag as they were given, so it can't refuse by a mix-up either.
+claim before promote(_, id, allow_losses) {
+  any cli.read<Options>(_, _, _, _, _) returned options {
+    options.command is :promote(given)
+      and id == given.candidate
+      and allow_losses == given.allow_losses
+  }
+}
+
 // A run has one folder, so the table that it compares is the one that would be replaced.
 claim before tables.open(_) { tables.open never called }
 
@@ -169,6 +178,9 @@ fn refresh(folder: Path) -> Exit {
 
 fn load_config() -> Config {
   claim if succeeds { result.counties.0.name != result.counties.1.name }
+  claim if succeeds {
+    last config.Declared.checked returned checked and identical(result, checked)
+  }
 
   declared = settings.load(() => {
     :refresh(options) = cli.given<Options>().command else panic("only refresh has a config")
@@ -235,7 +247,7 @@ fn claims_of(listing: Listing) -> List<(StreetSide, Ranged<Claim>)> fails Failur
 fn promote(folder: Path, id: Str, allow_losses: Bool) -> Exit {
   // A promotion is only refused for a changed candidate, or for a loss that isn't allowed.
   claim if fails Failure(_) {
-    tables.Tables.reviewed returned none
+    tables.Tables.reviewed(_, id) returned none
       or (not allow_losses
         and last tables.Tables.reviewed returned some(candidate)
         and last tables.Tables.current returned current
