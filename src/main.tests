@@ -1,5 +1,6 @@
 // These tests run the real main against two fake counties, which serve the listings in example/.
 import codec
+import file_details
 import json
 import server/scenarios {
   CommandResult, check_all_or_nothing, check_concurrent, remove_file, FakeResponse, PeerRequest,
@@ -577,6 +578,40 @@ test "a slow refresh doesn't overwrite the candidate of one that started later" 
 
     expect slow_id == example_id and later_id != example_id
     expect read_file("tables/candidate.csv") == example_table.replace("birch/3", "birch/4")
+  })
+}
+
+// ## Links in the tables' folder
+
+fn link(name: Str, target: Path) {
+  remove_file("tables/{name}")
+  scenarios.main_host().edit_disk(disk => {
+    with Fs, Disk, FileInfo, FileControl = edit disk {
+      file_details.make_symlink(target, "tables/{name}") catch e { panic("can't link: {e}") }
+    }
+  })
+}
+
+test "a refresh doesn't replace the table in use through a link" {
+  is_table_the_link = each(true, false)
+  with_counties(() => {
+    if is_table_the_link {
+      link("table.csv", "candidate.csv")
+    } else {
+      link("candidate.csv", "table.csv")
+    }
+
+    run = run_command(refresh_command)
+    expect is_untouched()
+    expect run.exit_code == 4 and run.stderr.contains("lead to the same file")
+  })
+}
+
+test "a table that's a link to nothing isn't taken for a first run" {
+  with_counties(() => {
+    link("table.csv", "moved.csv")
+    run = run_command(refresh_command)
+    expect run.exit_code == 4 and run.stdout == "" and run.stderr.contains("table.csv")
   })
 }
 
