@@ -615,6 +615,51 @@ test "a table that's a link to nothing isn't taken for a first run" {
   })
 }
 
+const file_names: List<Path> = ["table.csv", "candidate.csv", "other.csv"]
+
+// What's at one of those names. A link holds its target's position among them.
+type Entry = nothing | file | link(Int)
+
+// Returns the position of the name that this one leads to, or none for a link to nothing.
+fn end_of(entries: [Entry], start: Int) -> Int? {
+  var at = start
+  for _ in entries {
+    match entries[at] {
+      :link(target) => at = target
+      :file => return at
+      :nothing => return if at == start { at } else { none }
+    }
+  }
+
+  none
+}
+
+test "however the files are linked, only a promotion changes the table in use" {
+  choices: List<Entry> = [:nothing, :file, :link(0), :link(1), :link(2)]
+  entries = [each(choices), each(choices), each(choices)]
+  with_counties(() => {
+    for at, name in ["table.csv", "candidate.csv", "other.csv"] {
+      match entries[at] {
+        :nothing => remove_file("tables/{name}")
+        :file => write_file("tables/{name}", old_table)
+        :link(target) => link(name, file_names[target])
+      }
+    }
+
+    before = read_file("tables/table.csv")
+    run = run_command(refresh_command)
+    expect read_file("tables/table.csv") == before
+
+    (table_end, candidate_end) = (end_of(entries, 0), end_of(entries, 1))
+    if table_end is none or candidate_end is none or table_end == candidate_end {
+      expect run.exit_code == 4 and run.stdout == ""
+    } else {
+      expect run.exit_code == 1 and run_command(promote_command(id_in(run))).exit_code == 0
+      expect read_file("tables/table.csv") == example_table
+    }
+  })
+}
+
 // ## From the listings to the table, one address at a time
 //
 // The proofs stop at the text of the report and the files, so this reads that text as a person
