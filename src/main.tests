@@ -592,6 +592,17 @@ fn link(name: Str, target: Path) {
   })
 }
 
+// Unlike `read_file`, this follows links, as the dispatch system would.
+fn table_in_use() -> Text? {
+  name = scenarios.main_host().edit_disk(disk => {
+    with Fs, Disk, FileInfo, FileControl = edit disk {
+      file_details.resolve_inside_text("tables", "table.csv", :follow) catch _ { none }
+    }
+  })
+
+  read_file("tables/{try name}")
+}
+
 test "a refresh doesn't replace the table in use through a link" {
   is_table_the_link = each(true, false)
   with_counties(() => {
@@ -602,7 +613,7 @@ test "a refresh doesn't replace the table in use through a link" {
     }
 
     run = run_command(refresh_command)
-    expect is_untouched()
+    expect table_in_use() == old_table
     expect run.exit_code == 4 and run.stderr.contains("lead to the same file")
   })
 }
@@ -646,16 +657,16 @@ test "however the files are linked, only a promotion changes the table in use" {
       }
     }
 
-    before = read_file("tables/table.csv")
+    before = table_in_use()
     run = run_command(refresh_command)
-    expect read_file("tables/table.csv") == before
+    expect table_in_use() == before
 
     (table_end, candidate_end) = (end_of(entries, 0), end_of(entries, 1))
     if table_end is none or candidate_end is none or table_end == candidate_end {
       expect run.exit_code == 4 and run.stdout == ""
     } else {
       expect run.exit_code == 1 and run_command(promote_command(id_in(run))).exit_code == 0
-      expect read_file("tables/table.csv") == example_table
+      expect table_in_use() == example_table
     }
   })
 }
