@@ -19,7 +19,7 @@ SPEC.md is a brief, so these were decided without the owner.
 6. A partial download never replaces the last complete table, or the last candidate.
 7. An address never gets two stations because the counties chose different spellings that README.md gives for one name.
 8. Names that match go on matching when a spelling rule is added, and a name as the candidate spells it is its own standard spelling.
-9. Only the candidate that was reviewed is promoted, and it takes no address's station away without `--allow-losses`.
+9. A refresh never changes the table in use. Only the candidate that was reviewed is promoted, and it takes no address's station away without `--allow-losses`.
 
 ## Other rules
 - A listing with no segments, or with no house numbers, counts as a failed download.
@@ -33,4 +33,5 @@ SPEC.md is a brief, so these were decided without the owner.
 - A former name applies to the whole street within one town, and can lead on through later renames. It can't have two current names, or lead back to itself.
 - Findings are given under a street's current name. Changes compare the tables' rows as they're spelled, so a renamed street's are listed under each of its names.
 - The tables' folder has to exist. If it has no table.csv, every range is listed as new.
+- table.csv and candidate.csv can be links to files within the folder. A link to nothing or out of the folder is refused with exit code 4, and so are two names that lead to one file.
 - Runs on the same folder take turns. A page gets four tries of up to 60 s each, if the connection fails or the server is busy.

@@ -1,6 +1,7 @@
 // The folder that holds the table in use, and the candidate to replace it.
 import codec
 import error
+import file_details
 import io
 import sha256
 import ./dispatch { Table }
@@ -8,10 +9,25 @@ import ./dispatch { Table }
 // Other runs wait for as long as one of these exists.
 pub unique type Tables { folder: Path, lock: io.Lock }
 
-pub fn open(folder: Path) -> Tables fails io.Error {
-  claim never uses files except [io.lock]
+pub fn open(folder: Path) -> Tables fails io.Error | error.Error {
+  claim never uses files except [io.lock, files.read]
 
-  Tables { folder, lock: io.lock("{folder}/") }
+  lock = io.lock("{folder}/")
+
+  // A save follows links, so saving the candidate would replace the table in use.
+  if real_name(folder, "table.csv") == real_name(folder, "candidate.csv") {
+    fail error.other("table.csv and candidate.csv lead to the same file")
+  }
+
+  Tables { folder, lock }
+}
+
+// Returns the name that a file has once its links are followed. The file needn't exist, but a link
+// to nothing is refused, since a table that has gone would look like a first run.
+fn real_name(folder: Path, name: Str) -> Text fails io.Error | error.Error {
+  file_details.resolve_inside_text(folder, name, :follow) catch io.Error { reason: :missing, .. } {
+    fail error.other("{name} is a link to nothing")
+  }
 }
 
 fn Tables.table_path(self) -> Path { "{@folder}/table.csv" }
