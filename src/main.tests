@@ -518,6 +518,17 @@ test "a street that was added to the table after the review isn't lost unnoticed
   })
 }
 
+test "a station that was changed in the table after the review isn't changed back unlisted" {
+  with_counties(() => {
+    command = promote_command(refreshed())
+    edited = old_table.replace("alder/1", "alder/7")
+    write_file("tables/table.csv", edited)
+    run = run_command(command + each("", " --allow-losses"))
+    expect read_file("tables/table.csv") == edited
+    expect run.exit_code == 5 and run.stderr.contains("table.csv has changed")
+  })
+}
+
 test "an address that only moves to another station isn't a loss" {
   with_counties(() => {
     expect run_command(promote_command(refreshed())) == CommandResult {
