@@ -792,9 +792,7 @@ test "the report, the files and the exit codes agree with a model of two refresh
 ) {
   with_counties(() => {
     declare([("Mill Road", "King Boulevard")])
-    Peers.list(earlier)
-    expect run_command(promote_command(refreshed()) + " --allow-losses").exit_code == 0
-    table_before = read_file("tables/table.csv")
+    table_before = install(earlier)
 
     Peers.list(later)
     run = run_command(refresh_command)
@@ -821,4 +819,41 @@ test "the report, the files and the exit codes agree with a model of two refresh
     expect read_file("tables/table.csv")
       == if has_loss { table_before } else { read_file("tables/candidate.csv") }
   })
+}
+
+// The table may be edited, restored from a backup or replaced by another promotion in between.
+test "whatever happens to the table after the review, a promotion only makes the listed changes" (
+  earlier: Blocks,
+  later: Blocks,
+  meanwhile: Blocks,
+) {
+  with_counties(() => {
+    declare([("Mill Road", "King Boulevard")])
+    other_table = install(meanwhile)
+    reviewed_table = install(earlier)
+    Peers.list(later)
+    review = run_command(refresh_command)
+    candidate = read_file("tables/candidate.csv")
+
+    write_file("tables/table.csv", other_table)
+    run = run_command(promote_command(id_in(review)) + " --allow-losses")
+    for road in Road.all {
+      for number in 1..=top_number {
+        (before, _) = model(meanwhile, road, number)
+        after = stations_in("tables/table.csv", road, number).pop() else "none"
+        expect before == after or said_of(review.stdout, road, number).has("{before} -> {after}")
+      }
+    }
+
+    is_allowed = other_table == reviewed_table or other_table == candidate
+    expect run.exit_code == if is_allowed { 0 } else { 5 }
+    expect read_file("tables/table.csv") == if is_allowed { candidate } else { other_table }
+  })
+}
+
+// Makes these blocks the table in use, and returns its text.
+fn install(blocks: [Block]) -> Text {
+  Peers.list(blocks)
+  expect run_command(promote_command(refreshed()) + " --allow-losses").exit_code == 0
+  read_file("tables/table.csv") else panic("there's a table")
 }
