@@ -8,7 +8,6 @@ SPEC.md is a brief, so these were decided without the owner.
 - **Who responds while a conflict is unsettled?** Nobody, as far as the candidate goes. Keeping the old station would settle the conflict without an agreement. So `promote` needs `--allow-losses` if the address has a station today.
 - **Should one unreadable segment stop a refresh?** It does, because leaving it out could hide a conflict. The county has to mend it first.
 - **Should CR12, C. R. 12, C.R.12 and Twentyfirst match too?** They don't, since the owner's rules for spellings don't name them. Declaring a former name joins such a street, but nothing joins two spellings of a town.
-- **Should `promote` refuse if table.csv was edited after the review?** It doesn't, since an id only names the candidate. Losses are worked out again from the edited table, but an address that was moved to another station by hand goes back, and is only counted in the summary.
 
 ## Rules that must always hold
 1. No address has two stations in a table.
@@ -19,7 +18,7 @@ SPEC.md is a brief, so these were decided without the owner.
 6. A partial download never replaces the last complete table, or the last candidate.
 7. An address never gets two stations because the counties chose different spellings that README.md gives for one name.
 8. Names that match go on matching when a spelling rule is added, and a name as the candidate spells it is its own standard spelling.
-9. A refresh never changes the table in use. Only the candidate that was reviewed is promoted, and it takes no address's station away without `--allow-losses`.
+9. A refresh never changes the table in use. Only the candidate that was reviewed is promoted, it makes only the changes that its report listed, and it takes no address's station away without `--allow-losses`.
 
 ## Other rules
 - A listing with no segments, or with no house numbers, counts as a failed download.
@@ -32,6 +31,7 @@ SPEC.md is a brief, so these were decided without the owner.
 - An ordinal can be partly in digits, so Twenty 1st St is `21ST ST`.
 - A former name applies to the whole street within one town, and can lead on through later renames. It can't have two current names, or lead back to itself.
 - Findings are given under a street's current name. Changes compare the tables' rows as they're spelled, so a renamed street's are listed under each of its names.
+- Promoting a candidate that's already the table succeeds, and changes nothing. A table that's edited by hand needs a new refresh, whose report lists the edit being undone.
 - The tables' folder has to exist. If it has no table.csv, every range is listed as new.
 - table.csv and candidate.csv can be links to files within the folder. A link to nothing or out of the folder is refused with exit code 4, and so are two names that lead to one file.
 - Runs on the same folder take turns. A page gets four tries of up to 60 s each, if the connection fails or the server is busy.

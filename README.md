@@ -15,13 +15,13 @@ Downloads two counties' street listings and assembles them into one dispatch loo
     conflict: MILLTON, KING BLVD, odd 91-99: alder segment A2 names alder/2; birch segment B2 names birch/3
     gap: MILLTON, N MAIN ST, odd 51-59
     change: MILLTON, CO LINE RD, odd 251-299: none -> birch/1
-    candidate: 8256a9d788b75bc6
+    candidate: 8256a9d788b75bc6-0a333c8b723ba157
 
 Once you've reviewed it, make that candidate the table:
 
-    tmp/main promote --tables tmp/tables --candidate 8256a9d788b75bc6
+    tmp/main promote --tables tmp/tables --candidate 8256a9d788b75bc6-0a333c8b723ba157
 
-`promote` refuses a candidate that has changed since it was given that id. It also refuses one that would take an address's station away, unless you add `--allow-losses`.
+`promote` refuses if the candidate or the table in use has changed since the refresh that gave that id, so it only makes the changes that you reviewed. It also refuses a candidate that would take an address's station away, unless you add `--allow-losses`.
 
 | Finding | The numbers | In the candidate |
 |-|-|-|
@@ -83,7 +83,7 @@ Proved, of every address in the candidate:
 Proved, of the commands:
 - A candidate is only saved after two downloads, neither of which failed. They're of the config's two different counties, and the candidate is made from all the claims of both.
 - A refresh's report has a line for each finding and each change, and the refresh only counts as done if every finding is `settled`. It never promotes a candidate.
-- `promote` only installs the text of a candidate whose id is on the command line. Without `--allow-losses`, every address that has a station in the table in use still has one. It refuses for no other reason, though it can fail on a damaged file or the disk.
+- `promote` only installs the text of a candidate whose id is on the command line, and only over the table that the id names or one that already has the candidate's rows. Without `--allow-losses`, every address that has a station in the table in use still has one. It refuses for no other reason, though it can fail on a damaged file or the disk.
 - A table in use that's there but can't be read is never taken for an empty one. A table that's read has just the addresses and stations of its rows.
 
 Only tested:

@@ -18,13 +18,13 @@ import ./tables
 import ./verdict { Claim }
 
 // A candidate is only saved once both counties' downloads have succeeded.
-claim before tables.Tables.save_candidate(_, _) {
+claim before tables.Tables.save_candidate(_, _, _) {
   County.download.calls.size == 2 and County.download never failed
 }
 
 // The candidate is assembled from all the claims of two different counties, and no others, with the
 // config's agreements and former names.
-claim before tables.Tables.save_candidate(_, lookup) {
+claim before tables.Tables.save_candidate(_, lookup, _) {
   last load_config returned declared
     and last assemble.assemble(claims, agreements, renames) returned candidate
     and identical(lookup, candidate.lookup)
@@ -54,6 +54,15 @@ claim before tables.Tables.promote(_, candidate) {
       and (given.allow_losses
         or (last tables.Tables.current returned current
           and not changes.takes_a_station_away(current, candidate.lookup)))
+  }
+}
+
+// Unless it changes nothing, it replaces the table that it was reviewed against.
+claim before tables.Tables.promote(_, candidate) {
+  any cli.read<Options>(_, _, _, _, _) returned options {
+    options.command is :promote(given)
+      and last tables.Tables.current returned current
+      and (tables.names_table(given.candidate, current) or current == candidate.lookup)
   }
 }
 
@@ -122,6 +131,11 @@ fn refresh(folder: Path) -> Exit {
       and identical(to, candidate.lookup)
   }
 
+  // The id names those same two tables.
+  claim before tables.Tables.save_candidate(_, _, in_use) {
+    last tables.Tables.current returned current and identical(in_use, current)
+  }
+
   // The report has a line for each finding and each change, and it's printed.
   claim before report.printable(lines) {
     last assemble.assemble returned candidate
@@ -157,7 +171,7 @@ fn refresh(folder: Path) -> Exit {
   candidate =
     assemble.assemble(claims_of(first) + claims_of(second), declared.agreements, declared.renames)
   found = changes.between(current, candidate.lookup)
-  id = saved.save_candidate(candidate.lookup)
+  id = saved.save_candidate(candidate.lookup, current)
 
   var lines: List<Text> = [report.listing_line(first), report.listing_line(second)]
   lines.append(candidate.findings.map(((place, finding)) => report.finding_line(place, finding)))
@@ -245,13 +259,13 @@ fn claims_of(listing: Listing) -> List<(StreetSide, Ranged<Claim>)> fails Failur
 }
 
 fn promote(folder: Path, id: Str, allow_losses: Bool) -> Exit {
-  // A promotion is only refused for a changed candidate, or for a loss that isn't allowed.
+  // A promotion is only refused for a changed candidate or table, or for a loss that isn't allowed.
   claim if fails Failure(_) {
     tables.Tables.reviewed(_, id) returned none
-      or (not allow_losses
-        and last tables.Tables.reviewed returned some(candidate)
+      or (last tables.Tables.reviewed returned some(candidate)
         and last tables.Tables.current returned current
-        and changes.takes_a_station_away(current, candidate.lookup))
+        and ((not tables.names_table(id, current) and current != candidate.lookup)
+          or (not allow_losses and changes.takes_a_station_away(current, candidate.lookup))))
   }
 
   claim if succeeds { tables.Tables.promote returned _ }
@@ -262,7 +276,16 @@ fn promote(folder: Path, id: Str, allow_losses: Bool) -> Exit {
     message: "the candidate isn't {id}, so refresh and review again",
   }
 
-  found = changes.between(saved.current(), candidate.lookup)
+  // A promotion that got as far as replacing the table can be run again.
+  current = saved.current()
+  if not tables.names_table(id, current) and current != candidate.lookup {
+    fail Failure {
+      exit: :refused,
+      message: "table.csv has changed since {id} was made, so refresh and review again",
+    }
+  }
+
+  found = changes.between(current, candidate.lookup)
   losses = found.filter(((_, change)) => change.is_loss())
   if not losses.is_empty() and not allow_losses {
     io.write_stdout(

@@ -108,7 +108,9 @@ const example_table: Text = header
   + "MILLTON,N MAIN ST,odd,1,49,alder/1\n"
   + "MILLTON,N MAIN ST,odd,61,99,birch/3\n"
 
-const example_id = "8256a9d788b75bc6"
+// The example's id when the table in use is `old_table`, and when there's none, as in README.md.
+const example_id = "8256a9d788b75bc6-694bd5423449ea74"
+const first_id = "8256a9d788b75bc6-0a333c8b723ba157"
 
 // ## Refreshing
 
@@ -465,7 +467,7 @@ test "the first candidate becomes the table, and then nothing would change" {
   with_counties(() => {
     remove_file("tables/table.csv")
     expect run_command(promote_command(refreshed())) == CommandResult {
-      stdout: "changes: 11 ranges, 0 left with no station\npromoted: {example_id}\n",
+      stdout: "changes: 11 ranges, 0 left with no station\npromoted: {first_id}\n",
     }
 
     expect read_file("tables/table.csv") == example_table
@@ -514,7 +516,9 @@ test "a street that was added to the table after the review isn't lost unnoticed
     write_file("tables/table.csv", edited)
     run = run_command(command)
     expect run.exit_code == 5 and read_file("tables/table.csv") == edited
-    expect run.stdout == "change: MILLTON, OAK ST, even 2-2: alder/1 -> none\n"
+    expect run.stdout == "" and run.stderr.contains("table.csv has changed")
+    expect run_command(refresh_command).stdout
+      .contains("\nchange: MILLTON, OAK ST, even 2-2: alder/1 -> none\n")
   })
 }
 
@@ -526,6 +530,14 @@ test "a station that was changed in the table after the review isn't changed bac
     run = run_command(command + each("", " --allow-losses"))
     expect read_file("tables/table.csv") == edited
     expect run.exit_code == 5 and run.stderr.contains("table.csv has changed")
+  })
+}
+
+test "a table that was only saved again since the review can still be replaced" {
+  with_counties(() => {
+    command = promote_command(refreshed())
+    write_file("tables/table.csv", old_table.replace("\n", "\r\n"))
+    expect run_command(command).exit_code == 0 and read_file("tables/table.csv") == example_table
   })
 }
 
@@ -541,7 +553,7 @@ test "an address that only moves to another station isn't a loss" {
 
 test "a candidate that gives an address two stations isn't promoted, even by its own id" {
   forged = example_table + "MILLTON,N MAIN ST,odd,49,49,birch/3\n"
-  id = codec.hex(sha256.sha256(forged)[..8])
+  id = [forged, old_table].map(text => codec.hex(sha256.sha256(text)[..8])).join("-")
   with_counties(() => {
     write_file("tables/candidate.csv", forged)
     run = run_command(promote_command(id) + " --allow-losses")

@@ -48,25 +48,27 @@ pub fn Tables.current(self) -> Table fails io.Error | error.Error {
   dispatch.from_csv(text) catch e { fail error.other("table.csv is damaged: {e}") }
 }
 
-// Returns the candidate's id.
-pub fn Tables.save_candidate(self, candidate: Table) -> Text fails io.Error {
+// Returns the candidate's id. `in_use` is the table that its changes are listed against.
+pub fn Tables.save_candidate(self, candidate: Table, in_use: Table) -> Text fails io.Error {
   claim never uses files except [io.save]
   claim before io.save(path, saved, _) {
     path == @candidate_path() and saved == candidate.to_csv().bytes
   }
 
-  claim if succeeds { io.save returned _ and result == id_of(candidate.to_csv()) }
+  claim if succeeds {
+    io.save returned _ and result == id_of(candidate.to_csv(), in_use)
+  }
 
   text = candidate.to_csv()
   io.save(@candidate_path(), text)
-  id_of(text)
+  id_of(text, in_use)
 }
 
 // The candidate that was reviewed under some id. Only `Tables.reviewed` can make one.
 pub type Reviewed { pub readonly lookup: Table, text: Text }
   claim spells(@text, @lookup)
 
-pub spec fn Reviewed.has_id(self, id: Str) -> Bool { id_of(@text) == id }
+pub spec fn Reviewed.has_id(self, id: Str) -> Bool { names_candidate(id, @text) }
 
 // Returns none if the candidate has been replaced, edited or damaged since it was given this id.
 pub fn Tables.reviewed(self, id: Str) -> Reviewed? fails io.Error | error.Error {
@@ -76,13 +78,13 @@ pub fn Tables.reviewed(self, id: Str) -> Reviewed? fails io.Error | error.Error 
       if result is some(candidate) {
         candidate.text == text and candidate.has_id(id)
       } else {
-        id_of(text) != id
+        not names_candidate(id, text)
       }
     }
   }
 
   text = io.read_text(@candidate_path())
-  if id_of(text) != id { return none }
+  if not names_candidate(id, text) { return none }
   lookup = dispatch.from_csv(text) catch e { fail error.other("candidate.csv is damaged: {e}") }
   Reviewed { lookup, text }
 }
@@ -96,8 +98,14 @@ pub fn Tables.promote(self, candidate: Reviewed) fails io.Error {
   io.save(@table_path(), candidate.text)
 }
 
-// An id is a hash of the file, so it names exactly what was reviewed.
-fn id_of(text: Str) -> Text { codec.hex(sha256.sha256(text)[..8]) }
+// An id names both sides of the changes that were reviewed. It hashes the rows of the table in use
+// and not its file, so it doesn't depend on their order or on line endings.
+fn id_of(candidate: Str, in_use: Table) -> Text { "{hash(candidate)}-{hash(in_use.to_csv())}" }
+
+fn names_candidate(id: Str, candidate: Str) -> Bool { id.starts_with("{hash(candidate)}-") }
+pub fn names_table(id: Str, in_use: Table) -> Bool { id.ends_with("-{hash(in_use.to_csv())}") }
+
+fn hash(text: Str) -> Text { codec.hex(sha256.sha256(text)[..8]) }
 
 // Whether the text reads as just this table.
 spec fn spells(text: Str, lookup: Table) -> Bool {
