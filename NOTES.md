@@ -34,4 +34,5 @@ SPEC.md is a brief, so these were decided without the owner.
 - Promoting a candidate that's already the table succeeds, and changes nothing. A table that's edited by hand needs a new refresh, whose report lists the edit being undone.
 - The tables' folder has to exist. If it has no table.csv, every range is listed as new.
 - table.csv and candidate.csv can be links to files within the folder. A link to nothing or out of the folder is refused with exit code 4, and so are two names that lead to one file.
-- Runs on the same folder take turns. A page gets four tries of up to 60 s each, if the connection fails or the server is busy.
+- Runs on the same folder take turns.
+- A page gets four tries of up to 60 s each, if the connection fails or the server is busy. It isn't tried again if the server asks for a wait of over four minutes, or if it's cut off and the server gave no length. A page of over 16 MB is refused.

@@ -44,7 +44,10 @@ pub fn County.download(self) -> Listing fails error.Error {
 
   claim if succeeds { result.segments.all_distinct(segment => segment.id) }
 
-  api = web.Client { site: @site, timeout: 60s, retry: web.Retry { first_delay: 1s } }
+  // A budget would stop the retries partway through a long listing. One call at a time, with a wait
+  // before each retry, can't keep a server down.
+  retry = web.Retry { first_delay: 1s, budget: false }
+  api = web.Client { site: @site, timeout: 60s, retry }
   first = fetch_page(api, 0)
   if first.county != @name {
     fail error.other("the server lists the county {first.county}")
