@@ -187,6 +187,7 @@ const spelling_pairs: List<(Text, Text, Text)> = [
   ("N. E. Main St", "Northeast Main St", "NE MAIN ST"),
   ("Main St North West", "Main St NW", "MAIN ST NW"),
   ("Twenty-First St", "21st St", "21ST ST"),
+  ("Rock 'n' Roll Blvd", "Rock ‘n’ Roll Blvd", "ROCK N ROLL BLVD"),
 ]
 
 // Replaces the config's former names and agreements.
