@@ -181,6 +181,23 @@ test "spellings of a word match beside any other words, and the table's spelling
   }
 }
 
+const apostrophes = "'’‘ʼʻ`´＇"
+
+test "no apostrophe, wherever it stands, changes a name" (before: Text, after: Text) {
+  for mark in apostrophes.chars {
+    expect standard("{before}{mark}{after}") == standard("{before}{after}")
+  }
+}
+
+// Some characters only turn into one later, as ŉ does in capitals.
+test "no character leaves an apostrophe in a name, or a spelling that isn't standard" {
+  for code in 0..=0xffff {
+    c = Char.of(u32(code)) else continue
+    name = standard("O{c}Brien") else panic("it has letters")
+    expect standard(name) == name and not apostrophes.chars.any(mark => name.contains("{mark}"))
+  }
+}
+
 test "a name with no words is refused" { expect standard(each("", " ", "...", "-, '")) is none }
 
 type Word =
