@@ -51,7 +51,7 @@ Once you've reviewed it, make that candidate the table:
 **A table** is CSV, with the columns `town,street,side,from,to,station`. Names have their standard spelling, as in `N MAIN ST`, and a station is written with its county, as in `alder/1`. A renamed street has its rows under its former names too, so callers who use one are still found.
 
 ## Spellings
-Two streets or towns are the same if they have the same standard spelling, whether they're in a listing, a former name or an agreement. It's in capitals and without apostrophes. Commas, hyphens and periods separate words, except that a word of initials, such as `C.R.`, stays one.
+Two streets or towns are the same if they have the same standard spelling, whether they're in a listing, a former name or an agreement. It's in capitals and without apostrophes, whether they're straight, curly or typed as an accent. Commas, hyphens and periods separate words, except that a word of initials, such as `C.R.`, stays one.
 
 - **Kinds of road** are abbreviated. They're Alley, Avenue, Boulevard, Bypass, Circle, Court, Cove, Crescent, Crossing, Drive, Expressway, Extension, Freeway, Highway, Lane, Loop, Parkway, Pike, Place, Plaza, Road, Route, Square, Street, Terrace, Trail, Turnpike and Way. So are some other words, such as County, Mount and Saint. src/names.stet has their short forms.
 - **These words are spelled in full,** in place of the abbreviation after each: Beach BCH, Bend BND, Bluff BLF, Bridge BRG, Brook BRK, Canyon CYN, Causeway CSWY, Commons CMNS, Corners CORS, Crest CRST, Estates ESTS, Falls FLS, Field FLD, Forest FRST, Fork FRK, Garden GDN, Gardens GDNS, Glen GLN, Green GRN, Grove GRV, Harbor HBR, Haven HVN, Hill HL, Hills HLS, Hollow HOLW, Knoll KNL, Landing LNDG, Manor MNR, Meadow MDW, Meadows MDWS, Orchard ORCH, Ranch RNCH, River RIV, Shore SHR, Spring SPG, Summit SMT, Trace TRCE, View VW, Village VLG.

@@ -154,14 +154,17 @@ fn has_name(words: [Text]) -> Bool {
 fn standard_word(word: Str) -> Text { street_types.get(word) else other_words.get(word) else word }
 
 fn split_words(written: Str) -> List<Text> {
+  // Capitals and normal forms come first, since they can produce an apostrophe, as ŉ gives ʼN.
   var spaced = ""
-  for c in written.chars {
-    if c is '\'' | '’' or unicode.is_default_ignorable(c) { continue }
+  for c in unicode.nfd(unicode.upper(written)).chars {
+    if is_apostrophe(c) or unicode.is_default_ignorable(c) { continue }
     spaced.push_char(if c is ',' | '-' | '‐'..='―' or c.is_unsafe_to_print() { ' ' } else { c })
   }
 
-  unicode.words(unicode.nfc(unicode.upper(spaced))).flat_map(word => split_at_periods(word))
+  unicode.words(unicode.nfc(spaced)).flat_map(word => split_at_periods(word))
 }
+
+fn is_apostrophe(c: Char) -> Bool { c is '\'' | '’' | '‘' | 'ʼ' | 'ʻ' | '`' | '´' | '＇' }
 
 // Initials such as "N.W." make one word, but "St.John" is two.
 fn split_at_periods(word: Str) -> List<Text> {
