@@ -37,7 +37,7 @@ Once you've reviewed it, make that candidate the table:
 | 1 | The candidate was written, and has findings other than `settled` |
 | 2 | The command line or the config is wrong |
 | 3 | A listing was incomplete or unreadable, so nothing was written |
-| 4 | A table is damaged, or a file or the output couldn't be read or written. It's safe to run the command again |
+| 4 | A table is damaged or wrongly linked, or a file or the output couldn't be read or written. It's safe to run the command again |
 | 5 | The promotion was refused |
 
 ## Formats
@@ -57,7 +57,7 @@ Two streets or towns are the same if they have the same standard spelling, wheth
 - **These words are spelled in full,** in place of the abbreviation after each: Beach BCH, Bend BND, Bluff BLF, Bridge BRG, Brook BRK, Canyon CYN, Causeway CSWY, Commons CMNS, Corners CORS, Crest CRST, Estates ESTS, Falls FLS, Field FLD, Forest FRST, Fork FRK, Garden GDN, Gardens GDNS, Glen GLN, Green GRN, Grove GRV, Harbor HBR, Haven HVN, Hill HL, Hills HLS, Hollow HOLW, Knoll KNL, Landing LNDG, Manor MNR, Meadow MDW, Meadows MDWS, Orchard ORCH, Ranch RNCH, River RIV, Shore SHR, Spring SPG, Summit SMT, Trace TRCE, View VW, Village VLG.
 - **Ordinals** are written in digits up to Ninety-Ninth, so Twenty-First St is `21ST ST`.
 - **Numbered routes.** Directly before a word that starts with a digit, County Road, County Route and CR are `CO RD`, and State Route, State Road and SR are `STATE RTE`. Short forms count too, as in Cnty Rt 12. Elsewhere CR and SR stay as they are.
-- **Directions.** If a name has a word that's neither a direction nor a kind of road, every direction in it is abbreviated, and N or S directly followed by E or W is one direction. So Old North Main St is `OLD N MAIN ST`, and N. E. Main St is `NE MAIN ST`. In any other name, only a direction at either end is abbreviated, and not if the rest is nothing or just one kind of road. So North Court St is `N CT ST`, but North St and N St stay apart, as do Avenue North and Avenue N. Saint and Doctor count as kinds of road here, since they're `ST` and `DR`.
+- **Directions.** If a name has a word that's neither a direction nor a kind of road, every direction in it is abbreviated, and N or S directly followed by E or W is one direction. So Old North Main St is `OLD N MAIN ST`, and N. E. Main St is `NE MAIN ST`. In any other name, only a direction at either end is abbreviated, and not if the rest is nothing or just one kind of road. An abbreviated direction at the end doesn't count as part of the rest. So North Court St is `N CT ST`, but North St and N St stay apart, as do North St NW and N St NW, and Avenue North and Avenue N. Saint and Doctor count as kinds of road here, since they're `ST` and `DR`.
 
 No list catches every spelling. **Other spellings count as different streets,** so MLK Blvd and Martin Luther King Blvd each get their own rows, and no conflict between them is found. Nor are CR12 and C. R. 12 taken for CR 12. To join two spellings of a street, declare one a former name of the other in the config.
 
@@ -67,8 +67,8 @@ The table in use is read and compared as it's spelled. A row of it that these ru
 The proofs take names in their standard spelling, and stop at the text of the files and the report. Those about results cover the runs that don't crash.
 
 Proved, of what's read:
-- A download only succeeds if all its pages came, name the right county and one edition, and add up to their total. It has just those pages' segments, and repeats no id. A county that leaves segments out and lowers its total to match can't be told from one with fewer streets. That shows as changes, which `promote` holds back if addresses would lose their station.
-- A segment claims just the numbers that it lists, odd ones on the odd side and even ones on the even side, whichever way it's drawn. It's refused exactly when it has houses, and a name is blank or their side is in doubt.
+- A download only succeeds if all its pages came, name the right county and one edition, and add up to their total. It has just those pages' segments, and repeats no id. A county that leaves segments out and lowers its total to match can't be told from one with fewer streets. That shows as changes, which `promote` holds back if addresses would lose their station. But where both counties claimed an address, the conflict goes away and the other county's station gets it.
+- A segment claims just the numbers that it lists, odd ones on the odd side and even ones on the even side, whichever way it's drawn. If it has the format's fields, it's refused exactly when it has houses, and a name is blank or their side is in doubt.
 - The agreements are just the config's, each with its own side and numbers.
 - The two names in a declared rename are one street, through any number of renames. A name that isn't declared a former one stays as it is.
 
@@ -88,7 +88,8 @@ Proved, of the commands:
 
 Only tested:
 - Spellings, and putting a station's code together with its county. Every short form is tried, and generated spellings of a town and a street go through whole refreshes.
-- The text itself: JSON, the command line, CSV, the files' names, a candidate's id and how the report's lines are worded, ordered and joined. Generated listings go through two refreshes and promotions, and the files, the report and the exit codes are compared with a model that takes one address at a time.
+- The text itself: JSON, the command line, CSV, the files' names, what an id names and how the report's lines are worded, ordered and joined. Generated listings go through two refreshes and promotions, and the files, the report and the exit codes are compared with a model that takes one address at a time.
 - That good listings and configs are accepted, and that a config is refused for a mistake such as a former name with two current names.
+- That a refresh can't replace the table in use through a link, and that a link to nothing isn't taken for a first run.
 - That runs at once take turns, and that a failing network, a kill, a power cut or a failing disk leaves each file old or wholly new.
-- Size: test/large.py refreshes 400,000 segments, in about 10 s and 650 MB. Ranges that all overlap on one side of one street cost more, by the square of their number: 2,000 take 240 MB.
+- Size: test/large.py refreshes 400,000 segments, in about 10 s and 650 MB. Ranges that all overlap on one side of one street cost more, by the square of their number: 2,000 can take 540 MB, and 8,000 over 8 GB.
