@@ -45,18 +45,29 @@ fn Counties.edit_birch(edit self, from: Str, to: Str) { @birch = @birch.replace(
 
 // Has both counties list the odd numbers from 1 to 9 and no others, each for its own station 1.
 fn Counties.list_only(edit self, alder: Spelled, birch: Spelled) {
-  @alder = one_segment("alder", alder, 1, 9)
-  @birch = one_segment("birch", birch, 9, 1)
+  @list_segments(
+    [segment("1", alder.street, 1, 9, "1", alder.town)],
+    [segment("1", birch.street, 9, 1, "1", birch.town)],
+  )
 }
 
 data Spelled { town: Text = "Millton", street: Text }
 
-fn one_segment(name: Str, place: Spelled, from: Int, to: Int) -> Text {
+fn Counties.list_segments(edit self, alder: [Text], birch: [Text]) {
+  @alder = listing_text("alder", alder)
+  @birch = listing_text("birch", birch)
+}
+
+fn listing_text(name: Str, listed: [Text]) -> Text {
   """
-    \{"county": "{name}", "edition": "1", "total": 1, "segments": [
-      \{"id": "1", "street": "{place.street}",
-       "left": \{"town": "{place.town}", "from": {from}, "to": {to}, "station": "1"}}
-    ]}
+    \{"county": "{name}", "edition": "1", "total": {listed.size}, "segments": [{listed.join(",")}]}
+    """
+}
+
+fn segment(id: Str, street: Str, from: Int, to: Int, station: Str, town: Str = "Millton") -> Text {
+  """
+    \{"id": "{id}", "street": "{street}",
+     "left": \{"town": "{town}", "from": {from}, "to": {to}, "station": "{station}"}}
     """
 }
 
@@ -192,9 +203,16 @@ const spelling_pairs: List<(Text, Text, Text)> = [
 
 // Replaces the config's former names and agreements.
 fn declare(former_names: [(Text, Text)], agreements: Str = "") {
+  declare_in_towns(
+    former_names.map(((former, current)) => ("Millton", former, current)),
+    agreements,
+  )
+}
+
+fn declare_in_towns(former_names: [(Text, Text, Text)], agreements: Str = "") {
   (counties, _) = config_text().cut_text(`"former_names"`)
-  declared = former_names.map(((former, current)) => {
-    "\{\"town\": \"Millton\", \"former\": \"{former}\", \"current\": \"{current}\"}"
+  declared = former_names.map(((town, former, current)) => {
+    "\{\"town\": \"{town}\", \"former\": \"{former}\", \"current\": \"{current}\"}"
   })
 
   write_file(
@@ -377,6 +395,64 @@ test "former names that only look alike can have different current names" {
     declare(List.filled_by(formers.size, i => (copy formers[i], "Oak {i + 1} Rd")))
     run = run_command(refresh_without_tables)
     expect run.exit_code == 4 and run.stdout == "" and run.stderr.contains("missing")
+  })
+}
+
+// ## Renames that lead to no listed name
+
+// Returns the lines between the two listings' and the first change or the summary.
+fn findings_in(run: CommandResult) -> List<Text> {
+  lines = run.stdout.lines()
+  end = lines.find_where(line => line.starts_with("change: ") or line.starts_with("findings: "))
+    else panic("there's a report")
+  lines[2..end].map(line => copy line)
+}
+
+fn list_mill_and_king() {
+  Peers.list_segments(
+    [segment("A1", "Mill Road", 1, 99, "1")],
+    [segment("B1", "King Blvd", 1, 99, "3")],
+  )
+}
+
+test "a rename to a mistyped street is reported, and is still applied" {
+  with_counties(() => {
+    list_mill_and_king()
+    declare([("Mill Road", "Kign Boulevard")])
+    run = run_command(refresh_command)
+    expect run.exit_code == 1 and findings_in(run) == ["unlisted_name: MILLTON, KIGN BLVD"]
+    expect run.stdout.contains(", 1 unlisted_name\n")
+    expect read_file("tables/candidate.csv")
+      == header
+        + "MILLTON,KIGN BLVD,odd,1,99,alder/1\n"
+        + "MILLTON,KING BLVD,odd,1,99,birch/3\n"
+        + "MILLTON,MILL RD,odd,1,99,alder/1\n"
+  })
+}
+
+test "a rename in a mistyped town is reported" {
+  with_counties(() => {
+    list_mill_and_king()
+    declare_in_towns([("Milton", "Mill Road", "King Boulevard")])
+    run = run_command(refresh_command)
+    expect run.exit_code == 1 and findings_in(run) == ["unlisted_name: MILTON, KING BLVD"]
+  })
+}
+
+test "only the last name of a chain of renames needs a house" {
+  mill = segment("A1", "Mill Road", 1, 99, "1")
+  king = segment("B1", "King Blvd", 101, 199, "3")
+  chain: List<(Text, Text)> = [("Mill Road", "Dam Road"), ("Dam Road", "King Blvd")]
+  birch: List<Text> = each([king], [king, segment("B2", "Unity Way", 0, 0, "3")])
+  with_counties(() => {
+    Peers.list_segments([mill], birch)
+    declare(chain)
+    taken_up = run_command(refresh_command)
+    expect taken_up.exit_code == 0 and findings_in(taken_up) == []
+
+    declare(chain + [("King Blvd", "Unity Way")])
+    run = run_command(refresh_command)
+    expect run.exit_code == 1 and findings_in(run) == ["unlisted_name: MILLTON, UNITY WAY"]
   })
 }
 
@@ -740,10 +816,7 @@ fn listing_of(county_name: Str, blocks: [Block]) -> Text {
       """)
   }
 
-  """
-    \{"county": "{county_name}", "edition": "1", "total": {listed.size},
-     "segments": [{listed.join(",")}]}
-    """
+  listing_text(county_name, listed)
 }
 
 fn Counties.list(edit self, blocks: [Block]) {
