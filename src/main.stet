@@ -161,6 +161,15 @@ fn refresh(folder: Path) -> Exit {
         }
   }
 
+  // A rename that leads to a name with no listed house may be mistyped, and hide a conflict.
+  claim if succeeds and result is :done {
+    last load_config returned declared
+      and last assemble.assemble(claims) returned _
+      and every (town, _), name in declared.renames.latest {
+        any (place, _) in claims { place.town == town and place.street == name }
+      }
+  }
+
   declared = load_config() catch e { fail Failure { exit: :bad_config, message: "{e}" } }
 
   // The folder is held during the downloads, or a slow run could overwrite a newer candidate.

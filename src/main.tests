@@ -456,6 +456,91 @@ test "only the last name of a chain of renames needs a house" {
   })
 }
 
+// Neither table is in alphabetical order.
+table Town | spelling: Str | in_table: Str {
+  milton   | "Milton"      | "MILTON"
+  millton  | "Millton"     | "MILLTON"
+}
+
+table Street | spelling: Str    | in_table: Str {
+  unity      | "Unity Way"      | "UNITY WAY"
+  king_long  | "King Boulevard" | "KING BLVD"
+  king_short | "king blvd."     | "KING BLVD"
+  mill       | "Mill Road"      | "MILL RD"
+  dam        | "Dam Road"       | "DAM RD"
+}
+
+data Renamed { town: Town, former: Street, current: Street }
+data Named { is_alder: Bool, town: Town, street: Street, has_houses: Bool }
+type SomeRenames = List<Renamed> where it.size <= 6
+type SomeNames = List<Named> where it.size <= 6
+
+fn Renamed.changes_name(self) -> Bool { @former.in_table != @current.in_table }
+
+fn final_name(town: Town, street: Street, renames: [Renamed]) -> Text {
+  next = renames.first_where(one => {
+    one.changes_name() and one.town == town and one.former.in_table == street.in_table
+  }) else return street.in_table
+
+  final_name(town, next.current, renames)
+}
+
+// Leaves out the renames that would give a name two current names or make a circle, since a config
+// with those is refused.
+fn acceptable(drawn: [Renamed]) -> List<Renamed> {
+  var kept = List<Renamed>()
+  for one in drawn {
+    is_new = final_name(one.town, one.former, kept) == one.former.in_table
+    is_circle = final_name(one.town, one.current, kept) == one.former.in_table
+    if not one.changes_name() or (is_new and not is_circle) { kept.push(one) }
+  }
+
+  kept
+}
+
+test "whatever is renamed and listed, just the final names that have no house are reported" (
+  drawn: SomeRenames,
+  named: SomeNames,
+) {
+  renames = acceptable(drawn)
+  var expected = List<Text>()
+  for town in Town.all {
+    for name in Set.of(Street.all.map(street => copy street.in_table)) {
+      is_final = renames.any(one => {
+        one.changes_name() and one.town == town and final_name(town, one.former, renames) == name
+      })
+
+      has_house =
+        named.any(one => one.has_houses and one.town == town and one.street.in_table == name)
+      if is_final and not has_house { expected.push("unlisted_name: {town.in_table}, {name}") }
+    }
+  }
+
+  // Every house is for one station, so there's nothing else to find.
+  var alder: List<Text> = [segment("A", "Elm St", 1, 1, "1")]
+  var birch: List<Text> = [segment("B", "Ash St", 1, 1, "1")]
+  for at, one in named {
+    number = if one.has_houses { 1 } else { 0 }
+    edit listed = if one.is_alder { alder } else { birch }
+    listed.push(
+      segment("{at}", one.street.spelling, number, number, "1", one.town.spelling)
+        .replace(`"station"`, `"station_county": "cedar", "station"`)
+    )
+  }
+
+  with_counties(() => {
+    Peers.list_segments(alder, birch)
+    declare_in_towns(renames.map(one => {
+      (one.town.spelling, one.former.spelling, one.current.spelling)
+    }))
+
+    run = run_command(refresh_command)
+    expect findings_in(run) == expected.sorted()
+    expect run.stdout.contains(", {expected.size} unlisted_name\n")
+    expect run.exit_code == if expected.is_empty() { 0 } else { 1 }
+  })
+}
+
 // ## When something goes wrong
 
 test "a county that fails on its last page replaces nothing" {
