@@ -8,7 +8,6 @@ SPEC.md is a brief, so these were decided without the owner.
 - **Who responds while a conflict is unsettled?** Nobody, as far as the candidate goes. Keeping the old station would settle the conflict without an agreement. So `promote` needs `--allow-losses` if the address has a station today.
 - **Should one unreadable segment stop a refresh?** It does, because leaving it out could hide a conflict. The county has to mend it first. That includes a segment with no houses whose `street` is null, or whose 0 to 0 side has no `town`.
 - **Should CR12, C. R. 12, C.R.12 and Twentyfirst match too?** They don't, since the owner's rules for spellings don't name them. Nor does U.S.Hwy 9 match U.S. Hwy 9, or South Loop West match S Loop West. Each spelling gets its own station, with no finding. Declaring a former name joins such a street, but nothing joins two spellings of a town.
-- **Should a former name that joins nothing be reported?** It isn't. If its `town` or `current` is mistyped in the config, the two names stay different streets, their conflicts aren't found, and the refresh can exit with 0. A finding for a current name that nobody lists would catch that, but would also flag a rename that the counties haven't taken up yet.
 - **Should stations be checked against a list?** Any text counts as one, so a `station` of N/A or a `station_county` of Brich goes into the table, and only shows as a change. The config could list the real ones.
 - **Should a listing that has shrunk be refused?** It isn't, if its total matches. When a county drops its side of a conflict that way, the other's station gets the address with no agreement. It shows as a change, but not as a loss.
 - **Should a refresh have a limit on its size or time?** It has none. A server that repeats a page under a huge total is read until memory runs out, and other runs wait for the folder. Thousands of overlapping ranges on one side of a street take gigabytes, and if they conflict, each finding names all its segments: 2,000 made a report of 134 MB. The files are safe either way.
@@ -23,6 +22,7 @@ SPEC.md is a brief, so these were decided without the owner.
 7. An address never gets two stations because the counties chose different spellings that README.md gives for one name.
 8. Names that match go on matching when a spelling rule is added, and a name as the candidate spells it is its own standard spelling.
 9. A refresh never changes the table in use. Only the candidate that was reviewed is promoted, it makes only the changes that its report listed, and it takes no address's station away without `--allow-losses`.
+10. A refresh never exits with 0 while a declared rename finally leads to a name that neither county lists.
 
 ## Other rules
 - A listing with no segments, or with no house numbers, counts as a failed download.
@@ -34,6 +34,8 @@ SPEC.md is a brief, so these were decided without the owner.
 - An ordinal in words counts as a route's number, so CR First is `CO RD 1ST`.
 - An ordinal can be partly in digits, so Twenty 1st St is `21ST ST`.
 - A former name applies to the whole street within one town, and can lead on through later renames. It can't have two current names, or lead back to itself.
+- A rename between two spellings of one name is ignored, so it's never an `unlisted_name`.
+- Unlisted names are sorted by town and then street, and each is given once. A house with no station counts as listed, and a 0 to 0 side doesn't.
 - Findings are given under a street's current name. Changes compare the tables' rows as they're spelled, so a renamed street's are listed under each of its names.
 - Promoting a candidate that's already the table succeeds, and changes nothing. A table that's edited by hand needs a new refresh, whose report lists the edit being undone.
 - The tables' folder has to exist. If it has no table.csv, every range is listed as new.

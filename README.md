@@ -31,6 +31,10 @@ Once you've reviewed it, make that candidate the table:
 | `settled` | are claimed by several stations, and an agreement picks one | the agreement's station |
 | `against_agreement` | are claimed by one station, and an agreement names another | the station that claims them |
 
+After those findings comes a line such as `unlisted_name: MILLTON, KIGN BLVD` for each name that the config's renames finally lead to, if neither county lists a house under that very name in that town. The rename's `town` or `current` may be mistyped, which would hide a conflict. This finding doesn't change the candidate, and it has two limits:
+- A mistyped `former` isn't caught.
+- A rename that no county has taken up yet is reported too, unless you declare it the other way round, with the new name as `former`.
+
 | Exit code | Meaning |
 |-|-|
 | 0 | Done |
@@ -71,6 +75,7 @@ Proved, of what's read:
 - A segment claims just the numbers that it lists, odd ones on the odd side and even ones on the even side, whichever way it's drawn. If it has the format's fields, it's refused exactly when it has houses, and a name is blank or their side is in doubt.
 - The agreements are just the config's, each with its own side and numbers.
 - The two names in a declared rename are one street, through any number of renames. A name that isn't declared a former one stays as it is.
+- A name is an `unlisted_name` exactly when declared renames finally lead to it, and neither county lists a house under it in that town.
 
 Proved, of every address in the candidate:
 - It never has two stations.
@@ -82,7 +87,7 @@ Proved, of every address in the candidate:
 
 Proved, of the commands:
 - A candidate is only saved after two downloads, neither of which failed. They're of the config's two different counties, and the candidate is made from all the claims of both.
-- A refresh's report has a line for each finding and each change, and the refresh only counts as done if every finding is `settled`. It never promotes a candidate.
+- A refresh's report has a line for each finding and each change, and the refresh only counts as done if every finding is `settled`, so never while a rename leads to a name that neither county lists. It never promotes a candidate.
 - `promote` only installs the text of a candidate whose id is on the command line, and only over the table that the id names or one that already has the candidate's rows. Without `--allow-losses`, every address that has a station in the table in use still has one. It refuses for no other reason, though it can fail on a damaged file or the disk.
 - A table in use that's there but can't be read is never taken for an empty one. A table that's read has just the addresses and stations of its rows.
 

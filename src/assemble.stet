@@ -1,14 +1,18 @@
 // Puts the counties' claims together into a candidate table.
 import ./coverage { Station }
 import ./dispatch { StreetSide, Table }
+import ./names { Name }
 import ./numbers { Side }
 import ./renames { Renames }
 import ./survey { Finding, Kind }
 import ./sweep { Ranged }
 import ./verdict { Agreement, Claim }
 
-// The findings are sorted by town, street, side and number.
-pub data Candidate { lookup: Table, findings: List<(StreetSide, Finding)> }
+pub data Candidate {
+  lookup: Table,
+  findings: List<(StreetSide, Finding)>,  // sorted by town, street, side and number
+  unlisted_names: List<(Name, Name)>,     // each a town and a street, sorted
+}
 
 pub fn assemble(
   claims: [(StreetSide, Ranged<Claim>)],
@@ -41,6 +45,9 @@ pub fn assemble(
     result.lookup.coverage_of(place) == result.lookup.coverage_of(renames.current(place))
   }
 
+  // A name is reported exactly when renames finally lead to it, and no house is listed under it.
+  claim has_right_names(result.unlisted_names, claims, renames)
+
   claims_on = by_side(claims, renames)
   agreements_on = by_side(agreements, renames)
 
@@ -68,7 +75,22 @@ pub fn assemble(
   }
 
   add_former_names(edit lookup, renames)
-  Candidate { lookup, findings }
+  Candidate { lookup, findings, unlisted_names: unlisted_names(claims, renames) }
+}
+
+// A rename whose town or current name is mistyped joins nothing, and so hides conflicts. The sign
+// of one is that it leads to a name that neither county uses.
+fn unlisted_names(claims: [(StreetSide, Ranged<Claim>)], renames: Renames) -> List<(Name, Name)> {
+  claim has_right_names(result, claims, renames)
+
+  var unlisted = Set.of(renames.latest.map(((town, _), current) => (town, current)))
+  for done, (place, _) in claims {
+    invariant has_right_names(unlisted.keys(), claims[..done], renames)
+
+    _ = unlisted.swap_remove((place.town, place.street))
+  }
+
+  unlisted.keys().sorted()
 }
 
 fn by_side<T: Copy + Equal>(
@@ -164,6 +186,25 @@ spec fn is_found(
 ) -> Bool {
   any (at, finding) in findings {
     at == place and finding.piece.span.has(lot) and finding.kind == kind
+  }
+}
+
+// ## The rule for renames
+
+spec fn has_right_names(
+  unlisted: [(Name, Name)],
+  claims: [(StreetSide, Ranged<Claim>)],
+  renames: Renames,
+) -> Bool {
+  every town: Name {
+    every street: Name {
+      is_final = any (in_town, _), current in renames.latest {
+        in_town == town and current == street
+      }
+
+      has_house = any (place, _) in claims { place.town == town and place.street == street }
+      unlisted.has((town, street)) == (is_final and not has_house)
+    }
   }
 }
 

@@ -143,6 +143,9 @@ fn refresh(folder: Path) -> Exit {
       and (every (place, finding) in candidate.findings {
         lines.has(report.finding_line(place, finding))
       })
+      and (every (town, street) in candidate.unlisted_names {
+        lines.has(report.unlisted_line(town, street))
+      })
       and every (place, change) in found { lines.has(report.change_line(place, change)) }
   }
 
@@ -154,11 +157,12 @@ fn refresh(folder: Path) -> Exit {
   claim if succeeds {
     last assemble.assemble returned candidate
       and result
-        == if (every (_, finding) in candidate.findings { finding.kind is :settled }) {
-          :done
-        } else {
-          :needs_attention
-        }
+        == if candidate.unlisted_names.is_empty()
+            and (every (_, finding) in candidate.findings { finding.kind is :settled }) {
+              :done
+            } else {
+              :needs_attention
+            }
   }
 
   // A rename that leads to a name with no listed house may be mistyped, and hide a conflict.
@@ -184,19 +188,17 @@ fn refresh(folder: Path) -> Exit {
 
   var lines: List<Text> = [report.listing_line(first), report.listing_line(second)]
   lines.append(candidate.findings.map(((place, finding)) => report.finding_line(place, finding)))
+  lines.append(candidate.unlisted_names.map(((town, street)) => report.unlisted_line(town, street)))
   lines.append(found.map(((place, change)) => report.change_line(place, change)))
   lines.append([
-    report.findings_summary(candidate.findings),
+    report.findings_summary(candidate),
     report.changes_summary(found),
     "candidate: {id}",
   ])
   io.write_stdout(report.printable(lines))
 
-  if candidate.findings.all(((_, finding)) => finding.kind is :settled) {
-    :done
-  } else {
-    :needs_attention
-  }
+  is_settled = candidate.findings.all(((_, finding)) => finding.kind is :settled)
+  if is_settled and candidate.unlisted_names.is_empty() { :done } else { :needs_attention }
 }
 
 fn load_config() -> Config {

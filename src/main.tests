@@ -145,7 +145,7 @@ test "a refresh writes a candidate, lists findings and changes, and leaves the t
       "change: MILLTON, MILL RD, even 2-98: none -> alder/2",
       "change: MILLTON, N MAIN ST, odd 1-49: none -> alder/1",
       "change: MILLTON, N MAIN ST, odd 61-99: none -> birch/3",
-      "findings: 1 conflict, 0 unassigned, 1 gap, 0 against_agreement, 1 settled",
+      "findings: 1 conflict, 0 unassigned, 1 gap, 0 against_agreement, 1 settled, 0 unlisted_name",
       "changes: 10 ranges, 0 left with no station",
       "candidate: {example_id}",
     ]
@@ -334,6 +334,7 @@ test "however each part of a name is spelled, an address has one station or none
 test "other spellings are different streets, until one is declared a former name" {
   with_counties(() => {
     Peers.list_only(Spelled { street: "Martin Luther King Blvd" }, Spelled { street: "MLK Blvd" })
+    declare([])
     expect run_command(refresh_command).exit_code == 0
     expect read_file("tables/candidate.csv")
       == header
@@ -985,7 +986,9 @@ test "the report, the files and the exit codes agree with a model of two refresh
       }
     }
 
-    expect run.exit_code == if has_finding { 1 } else { 0 }
+    is_unlisted = not later.any(block => block.road is :king)
+    expect findings_in(run).has("unlisted_name: MILLTON, KING BLVD") == is_unlisted
+    expect run.exit_code == if has_finding or is_unlisted { 1 } else { 0 }
     expect run_command(promote_command(id_in(run))).exit_code == if has_loss { 5 } else { 0 }
     expect read_file("tables/table.csv")
       == if has_loss { table_before } else { read_file("tables/candidate.csv") }

@@ -36,6 +36,13 @@ pub fn Renames.new(declared: [Rename]) -> Renames fails error.Error {
     }
   }
 
+  // Each rename counts, unless it's between two spellings of one name.
+  claim if succeeds {
+    every rename in declared {
+      rename.former == rename.current or result.latest.has((rename.town, rename.former))
+    }
+  }
+
   var next = Map<(Name, Name), Name>()
   for at, rename in declared {
     invariant every earlier in declared[..at] {

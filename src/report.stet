@@ -1,8 +1,10 @@
 // The lines that a reviewer reads. Each starts with a word that says what it is, to search by.
 import printf
+import ./assemble { Candidate }
 import ./changes { Change }
 import ./county { Listing }
 import ./dispatch { StreetSide }
+import ./names { Name }
 import ./survey { Finding }
 import ./verdict { Claim }
 
@@ -23,16 +25,18 @@ fn claim_text(made: Claim) -> Text {
   "{made.county} segment {made.segment} names {made.station else "no station"}"
 }
 
+pub fn unlisted_line(town: Name, street: Name) -> Text { "unlisted_name: {town}, {street}" }
+
 pub fn change_line(place: StreetSide, change: Change) -> Text {
   "change: {place.describe(change.span)}: {change.before else "none"} -> {change.after else "none"}"
 }
 
-pub fn findings_summary(findings: [(StreetSide, Finding)]) -> Text {
+pub fn findings_summary(candidate: Candidate) -> Text {
   counts = survey.Kind.all.map(kind => {
-    "{findings.count(((_, finding)) => finding.kind == kind)} {kind.name}"
+    "{candidate.findings.count(((_, finding)) => finding.kind == kind)} {kind.name}"
   })
 
-  "findings: {counts.join(", ")}"
+  "findings: {counts.join(", ")}, {candidate.unlisted_names.size} unlisted_name"
 }
 
 pub fn changes_summary(found: [(StreetSide, Change)]) -> Text {
