@@ -1,4 +1,5 @@
-// What the vendor declares: the two counties, the former street names and the boundary agreements.
+// What the vendor declares: the two counties, the stations, the former street names and the
+// boundary agreements.
 import error
 import json { Json }
 import settings
@@ -10,11 +11,13 @@ import ./dispatch { StreetSide }
 import ./names { Name }
 import ./numbers { HouseNumber, Side }
 import ./renames { Rename, Renames }
+import ./roster { Roster }
 import ./sweep { Ranged }
 import ./verdict { Agreement }
 
 pub data Config {
   counties: (County, County),
+  roster: Roster,
   renames: Renames,
   agreements: List<(StreetSide, Ranged<Agreement>)>,
 }
@@ -22,11 +25,13 @@ pub data Config {
 // The config file, as it's written.
 pub data Declared {
   counties: List<DeclaredCounty>,
+  stations: DeclaredStations?,
   former_names: List<DeclaredRename> = [],
   agreements: List<DeclaredAgreement> = [],
 }
 
-pub Declared is Json
+// A null list of stations is a mistake, and mustn't quietly let every station through.
+pub Declared is Json { null_is_none = false }
 
 pub data DeclaredCounty { name: CountyName, url: system.Setting }
 pub data DeclaredRename { town: Text, former: Text, current: Text }
@@ -48,6 +53,15 @@ pub type CountyName = Text
 pub type FullStation = Station where it.has('/'), "must be COUNTY/STATION"
 pub type Rivals = List<FullStation> where not it.is_empty(), "must name a station"
 
+pub type DeclaredStation = Station where has_both_parts(it), "must be COUNTY/STATION"
+pub type DeclaredStations = List<DeclaredStation> where not it.is_empty(), "must name a station"
+
+// A station's own code may have a slash in it, as in "alder/N/A".
+fn has_both_parts(station: Str) -> Bool {
+  (county_name, some(code)) = station.cut('/') else return false
+  not county_name.is_blank() and not code.is_blank()
+}
+
 pub fn Declared.checked(self) -> Config fails error.Error {
   claim if succeeds { result.counties.0.name != result.counties.1.name }
 
@@ -65,13 +79,31 @@ pub fn Declared.checked(self) -> Config fails error.Error {
       and every i, rename in given { @former_names[i].declares(rename) }
   }
 
+  // If stations are listed, they're the only ones, and no agreement picks another.
+  claim if succeeds {
+    every station: Station {
+      result.roster.has(station)
+        == if @stations is some(listed) { listed.any(one => one == station) } else { true }
+    }
+  }
+
+  claim if succeeds {
+    every (_, item) in result.agreements { result.roster.has(item.value.station) }
+  }
+
   [first, second] = @counties[..] else fail error.other("there have to be exactly two counties")
   if first.name == second.name { fail error.other("both counties are called {first.name}") }
 
+  roster: Roster = match @stations {
+    some(listed) => :only(Set<Station>.of(listed.map(station => station)))
+    none => :any_station
+  }
+
   Config {
     counties: (first.checked(), second.checked()),
+    roster,
     renames: Renames(@former_names.map(declared => declared.checked())),
-    agreements: @agreements.map(declared => declared.checked()),
+    agreements: @agreements.map(declared => declared.checked(roster)),
   }
 }
 
@@ -87,7 +119,12 @@ fn DeclaredRename.checked(self) -> Rename fails error.Error {
   Rename { town: name_of(@town), former: name_of(@former), current: name_of(@current) }
 }
 
-fn DeclaredAgreement.checked(self) -> (StreetSide, Ranged<Agreement>) fails error.Error {
+fn DeclaredAgreement.checked(self, roster: Roster) -> (StreetSide, Ranged<Agreement>)
+    fails error.Error {
+  if not roster.has(@station) {
+    fail error.other("agreement {@id} names {@station}, which isn't in stations")
+  }
+
   span = numbers.span_on(@side, @from, @to)
     else fail error.other("agreement {@id} has to start and end on {@side} numbers")
   place = StreetSide { town: name_of(@town), street: name_of(@street), side: @side }

@@ -394,8 +394,7 @@ test "former names that only look alike can have different current names" {
   ]
   with_counties(() => {
     declare(List.filled_by(formers.size, i => (copy formers[i], "Oak {i + 1} Rd")))
-    run = run_command(refresh_without_tables)
-    expect run.exit_code == 4 and run.stdout == "" and run.stderr.contains("missing")
+    expect_config_accepted()
   })
 }
 
@@ -539,6 +538,80 @@ test "whatever is renamed and listed, just the final names that have no house ar
     expect findings_in(run) == expected.sorted()
     expect run.stdout.contains(", {expected.size} unlisted_name\n")
     expect run.exit_code == if expected.is_empty() { 0 } else { 1 }
+  })
+}
+
+// ## The list of stations
+
+// Adds the list to the config as it stands.
+fn declare_stations(listed: Str) {
+  declared = read_file("config.json") else panic("there's a config")
+  write_file("config.json", declared.replace(`"counties"`, "\"stations\": {listed}, \"counties\""))
+}
+
+const two_stations = `["alder/1", "birch/3"]`
+
+fn oak_agreement(station: Str, instead_of: Str) -> Text {
+  """
+    \{"id": "BA-77", "town": "Millton", "street": "Oak St", "side": "odd", "from": 1, "to": 19,
+     "station": "{station}", "instead_of": ["{instead_of}"]}
+    """
+}
+
+// The config is read first, so a run that gets as far as the missing folder has accepted it.
+fn expect_config_accepted() {
+  run = run_command(refresh_without_tables)
+  expect run.exit_code == 4 and run.stdout == "" and run.stderr.contains("missing")
+}
+
+fn expect_config_refused(naming: Str) {
+  run = run_command(refresh_without_tables)
+  expect run.exit_code == 2 and run.stdout == "" and run.stderr.contains(naming)
+}
+
+test "stations can be of any county, and can be repeated" {
+  listed = each(`["alder/1", "birch/3", "cedar/4", "alder/1"]`, `["alder/N/A"]`)
+  with_counties(() => {
+    declare([])
+    declare_stations(listed)
+    expect_config_accepted()
+  })
+}
+
+test "a list of stations has at least one, and each has a county and a code" {
+  listed = each(
+    `[]`,
+    `null`,
+    `"alder/1"`,
+    `["alder/1", "3"]`,
+    `["alder/1", 3]`,
+    `[""]`,
+    `["/3"]`,
+    `["alder/"]`,
+    `["alder/ "]`,
+  )
+  with_counties(() => {
+    declare([])
+    declare_stations(listed)
+    expect_config_refused("stations")
+  })
+}
+
+test "an agreement has to pick a listed station, spelled exactly" {
+  with_counties(() => {
+    declare([], oak_agreement(each("Birch/3", "Brich/3"), "alder/1"))
+    expect_config_accepted()
+
+    declare_stations(two_stations)
+    expect_config_refused("BA-77")
+  })
+}
+
+test "an agreement can pass over a station that isn't listed" {
+  with_counties(() => {
+    declare([], oak_agreement("birch/3", "alder/N/A"))
+    declare_stations(two_stations)
+    expect_config_accepted()
   })
 }
 
