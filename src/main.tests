@@ -71,6 +71,11 @@ fn segment(id: Str, street: Str, from: Int, to: Int, station: Str, town: Str = "
     """
 }
 
+// Makes the segment's station another county's.
+fn for_county(name: Str, listed: Str) -> Text {
+  listed.replace(`"station"`, "\"station_county\": \"{name}\", \"station\"")
+}
+
 fn Counties.break_last_page(edit self, name: Str, page: FakeResponse) { @last_pages[name] = page }
 
 fn Counties.set_delay(edit self, delay_ms: Int) { @delay_ms = delay_ms }
@@ -523,8 +528,10 @@ test "whatever is renamed and listed, just the final names that have no house ar
     number = if one.has_houses { 1 } else { 0 }
     edit listed = if one.is_alder { alder } else { birch }
     listed.push(
-      segment("{at}", one.street.spelling, number, number, "1", one.town.spelling)
-        .replace(`"station"`, `"station_county": "cedar", "station"`)
+      for_county(
+        "cedar",
+        segment("{at}", one.street.spelling, number, number, "1", one.town.spelling),
+      )
     )
   }
 
@@ -612,6 +619,85 @@ test "an agreement can pass over a station that isn't listed" {
     declare([], oak_agreement("birch/3", "alder/N/A"))
     declare_stations(two_stations)
     expect_config_accepted()
+  })
+}
+
+fn list_oak_street() {
+  Peers.list_segments(
+    [segment("A1", "Oak St", 1, 19, "N/A")],
+    [segment("B1", "Oak St", 11, 29, "3")],
+  )
+}
+
+test "an unknown station gets no rows, and still conflicts with a real one" {
+  with_counties(() => {
+    list_oak_street()
+    declare([])
+    declare_stations(two_stations)
+    run = run_command(refresh_command)
+    expect read_file("tables/candidate.csv") == header + "MILLTON,OAK ST,odd,21,29,birch/3\n"
+    expect run.exit_code == 1
+      and findings_in(run) == [
+        "unknown_station: MILLTON, OAK ST, odd 1-9: alder segment A1 names alder/N/A",
+        "conflict: MILLTON, OAK ST, odd 11-19: alder segment A1 names alder/N/A; birch segment B1 names birch/3",
+      ]
+    expect run.stdout.lines().has(
+      "findings: 1 conflict, 0 unassigned, 0 gap, 0 against_agreement, 0 settled, 1 unknown_station, 0 unlisted_name"
+    )
+  })
+}
+
+test "an agreement settles a conflict with an unknown station, but doesn't get its other numbers" {
+  with_counties(() => {
+    list_oak_street()
+    declare([], oak_agreement("birch/3", "alder/N/A"))
+    declare_stations(two_stations)
+    run = run_command(refresh_command)
+    expect read_file("tables/candidate.csv") == header + "MILLTON,OAK ST,odd,11,29,birch/3\n"
+    expect run.exit_code == 1
+      and findings_in(run) == [
+        "unknown_station: MILLTON, OAK ST, odd 1-9: alder segment A1 names alder/N/A; agreement BA-77 names birch/3",
+        "settled: MILLTON, OAK ST, odd 11-19: alder segment A1 names alder/N/A; birch segment B1 names birch/3; agreement BA-77 names birch/3",
+      ]
+  })
+}
+
+test "a station of a mistyped county is unknown, if the stations are listed" {
+  county_name = each("Brich", "Birch")
+  with_counties(() => {
+    Peers.list_segments(
+      [segment("A1", "Elm St", 1, 9, "1")],
+      [for_county(county_name, segment("B1", "Oak St", 1, 9, "3"))],
+    )
+    declare([])
+    expect run_command(refresh_command).exit_code == 0
+
+    declare_stations(two_stations)
+    run = run_command(refresh_command)
+    expect run.exit_code == 1
+      and findings_in(run)
+        == ["unknown_station: MILLTON, OAK ST, odd 1-9: birch segment B1 names {county_name}/3"]
+  })
+}
+
+test "an unknown station in the table in use is a loss like any other" {
+  id = "98ec76ffb96270b9-529cd0e3cd71da10"
+  loss = "change: MILLTON, OAK ST, odd 1-9: alder/N/A -> none\n"
+  with_counties(() => {
+    write_file(
+      "tables/table.csv",
+      header + "MILLTON,OAK ST,odd,1,9,alder/N/A\nMILLTON,OAK ST,odd,21,29,birch/3\n",
+    )
+    list_oak_street()
+    declare([])
+    declare_stations(two_stations)
+    review = run_command(refresh_command)
+    expect review.stdout.contains(loss) and id_in(review) == id
+
+    run = run_command(promote_command(id))
+    expect run.exit_code == 5 and run.stdout == loss and run.stderr.contains("--allow-losses")
+    expect run_command(promote_command(id) + " --allow-losses")
+      == CommandResult { stdout: "changes: 1 range, 1 left with no station\npromoted: {id}\n" }
   })
 }
 
