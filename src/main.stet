@@ -11,6 +11,7 @@ import ./assemble
 import ./changes
 import ./config { Config }
 import ./county { County, Listing }
+import ./coverage { Station }
 import ./dispatch { StreetSide }
 import ./report
 import ./sweep { Ranged }
@@ -38,6 +39,17 @@ claim before tables.Tables.save_candidate(_, lookup, _) {
           and first.county != second.county
       }
     }
+}
+
+// If the config lists the stations, the candidate sends no other to any address.
+claim before tables.Tables.save_candidate(_, lookup, _) {
+  last load_config returned declared and every place: StreetSide {
+    every lot: Int {
+      every station: Station {
+        if lookup.coverage_of(place).sends(station, lot) { declared.roster.has(station) }
+      }
+    }
+  }
 }
 
 // Those claims are read from the listings just as they were downloaded.

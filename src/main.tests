@@ -1154,6 +1154,41 @@ test "the report, the files and the exit codes agree with a model of two refresh
   })
 }
 
+data Real { is_alder: Bool, code: Code }
+
+test "whichever stations are listed, the others' addresses are reported and go to nobody" (
+  blocks: Blocks,
+  real: List<Real>,
+) {
+  listed: List<Text> = ["alder/9", "birch/9"]
+    + real.map(one => "{if one.is_alder { "alder" } else { "birch" }}/{one.code.name}")
+  with_counties(() => {
+    declare([("Mill Road", "King Boulevard")])
+    declare_stations(json.encode(listed))
+    remove_file("tables/table.csv")
+    Peers.list(blocks)
+    run = run_command(refresh_command)
+    var has_finding = not blocks.any(block => block.road is :king)
+    for road in Road.all {
+      for number in 0..=top_number + 2 {
+        (station, findings) = model(blocks, road, number)
+        said = said_of(run.stdout, road, number)
+        if listed.has(station) {
+          expect stations_in("tables/candidate.csv", road, number) == [station]
+          expect said == ["none -> {station}"]
+        } else {
+          expected: List<Text> = if station == "none" { copy findings } else { ["unknown_station"] }
+          expect stations_in("tables/candidate.csv", road, number) == []
+          expect said == if road is :mill { [] } else { expected }
+          has_finding = has_finding or not expected.is_empty()
+        }
+      }
+    }
+
+    expect run.exit_code == if has_finding { 1 } else { 0 }
+  })
+}
+
 // The table may be edited, restored from a backup or replaced by another promotion in between.
 test "whatever happens to the table after the review, a promotion only makes the listed changes" (
   earlier: Blocks,
