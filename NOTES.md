@@ -8,7 +8,6 @@ SPEC.md is a brief, so these were decided without the owner.
 - **Who responds while a conflict is unsettled?** Nobody, as far as the candidate goes. Keeping the old station would settle the conflict without an agreement. So `promote` needs `--allow-losses` if the address has a station today.
 - **Should one unreadable segment stop a refresh?** It does, because leaving it out could hide a conflict. The county has to mend it first. That includes a segment with no houses whose `street` is null, or whose 0 to 0 side has no `town`.
 - **Should CR12, C. R. 12, C.R.12 and Twentyfirst match too?** They don't, since the owner's rules for spellings don't name them. Nor does U.S.Hwy 9 match U.S. Hwy 9, or South Loop West match S Loop West. Each spelling gets its own station, with no finding. Declaring a former name joins such a street, but nothing joins two spellings of a town.
-- **Should stations be checked against a list?** Any text counts as one, so a `station` of N/A or a `station_county` of Brich goes into the table, and only shows as a change. The config could list the real ones.
 - **Should a listing that has shrunk be refused?** It isn't, if its total matches. When a county drops its side of a conflict that way, the other's station gets the address with no agreement. It shows as a change, but not as a loss.
 - **Should a refresh have a limit on its size or time?** It has none. A server that repeats a page under a huge total is read until memory runs out, and other runs wait for the folder. Thousands of overlapping ranges on one side of a street take gigabytes, and if they conflict, each finding names all its segments: 2,000 made a report of 134 MB. The files are safe either way.
 
@@ -23,12 +22,16 @@ SPEC.md is a brief, so these were decided without the owner.
 8. Names that match go on matching when a spelling rule is added, and a name as the candidate spells it is its own standard spelling.
 9. A refresh never changes the table in use. Only the candidate that was reviewed is promoted, it makes only the changes that its report listed, and it takes no address's station away without `--allow-losses`.
 10. A refresh never exits with 0 while a declared rename finally leads to a name that neither county lists.
+11. When the config lists the stations, the candidate names no other, and every listed address that's left out is reported.
+12. Leaving a station off that list never hands its addresses to another station.
 
 ## Other rules
 - A listing with no segments, or with no house numbers, counts as a failed download.
 - Two stations of the same county that claim an address are a conflict too, and an agreement can settle it.
 - A listing with no station doesn't conflict with one that names a station.
 - Station codes and county names are compared exactly. Spaces around a segment's `station` and `station_county` are dropped.
+- An entry in `stations` is cut at its first slash, and neither part can be blank, so alder/N/A is one and alder/ isn't. A `stations` of null is refused like an empty list.
+- An `unknown_station` line names any agreement on its numbers, as the other findings' lines do.
 - An agreement never gives a station to numbers that it doesn't claim. One for numbers that nobody lists is ignored, except inside a gap.
 - A side of a street that neither county lists isn't a gap, since many streets have houses on one side only.
 - An ordinal in words counts as a route's number, so CR First is `CO RD 1ST`.

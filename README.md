@@ -30,6 +30,7 @@ Once you've reviewed it, make that candidate the table:
 | `gap` | aren't listed, though lower and higher ones on that side are | left out |
 | `settled` | are claimed by several stations, and an agreement picks one | the agreement's station |
 | `against_agreement` | are claimed by one station, and an agreement names another | the station that claims them |
+| `unknown_station` | are claimed by one station, which isn't in the config's `stations`, whatever an agreement names | left out |
 
 After those findings comes a line such as `unlisted_name: MILLTON, KIGN BLVD` for each name that the config's renames finally lead to, if neither county lists a house under that very name in that town. The rename's `town` or `current` may be mistyped, which would hide a conflict. This finding doesn't change the candidate, and it has two limits:
 - A mistyped `former` isn't caught.
@@ -46,6 +47,11 @@ After those findings comes a line such as `unlisted_name: MILLTON, KIGN BLVD` fo
 
 ## Formats
 **The config** names the two counties, former street names and boundary agreements, as in [example/config.json](example/config.json). Keep it outside the tables' folder. An agreement covers a range on one side of a street. It settles a conflict if its `station` is among the claimants, all the others are in its `instead_of`, and no other agreement there names a different station.
+
+It may also have `"stations": ["alder/1", "birch/3", "cedar/4"]`, naming every real station, of any county. They're compared exactly. Without that list, any text counts as a station. With it:
+- A station that isn't in it gets no addresses. Against another station its claim is still a `conflict`, which only an agreement settles.
+- The list can't be empty, and each entry is COUNTY/STATION. Repeats are harmless.
+- An agreement's `station` has to be in it. Its `instead_of` may name any station, and so may the table in use.
 
 **A county's server** answers `GET URL/segments?offset=N&limit=1000` with a page like [example/alder.json](example/alder.json), which may be shorter than the limit. Every page has the same `county` (its name in the config), `edition` and `total`, and each segment has its own `id`. A segment's `left` and `right` are optional, and have:
 - `town`, and `from` and `to` in either order. 0 to 0 means no houses.
@@ -73,20 +79,21 @@ The proofs take names in their standard spelling, and stop at the text of the fi
 Proved, of what's read:
 - A download only succeeds if all its pages came, name the right county and one edition, and add up to their total. It has just those pages' segments, and repeats no id. A county that leaves segments out and lowers its total to match can't be told from one with fewer streets. That shows as changes, which `promote` holds back if addresses would lose their station. But where both counties claimed an address, the conflict goes away and the other county's station gets it.
 - A segment claims just the numbers that it lists, odd ones on the odd side and even ones on the even side, whichever way it's drawn. If it has the format's fields, it's refused exactly when it has houses, and a name is blank or their side is in doubt.
-- The agreements are just the config's, each with its own side and numbers.
+- The agreements are just the config's, each with its own side and numbers. If the config lists stations, those are just the ones that count, and no agreement picks another.
 - The two names in a declared rename are one street, through any number of renames. A name that isn't declared a former one stays as it is.
 - A name is an `unlisted_name` exactly when declared renames finally lead to it, and neither county lists a house under it in that town.
 
 Proved, of every address in the candidate:
 - It never has two stations.
-- It gets a station exactly when that's its only claimant or an agreement picks it, as described above. Claims count under any of its street's names, and never from another street, town or side.
+- It gets a station exactly when that's its only claimant or an agreement picks it, as described above, and the config's `stations`, if there's a list, has it. Claims count under any of its street's names, and never from another street, town or side.
 - No station's claim is passed over unless an agreement for that address names both stations.
-- It has a finding exactly when the table of findings above says so, and of that kind. So a listed address with no station is a `conflict` or `unassigned`, and never a `gap`.
+- Leaving a station off the list takes away that station's addresses, and changes no other's, so it never hands them to another station.
+- It has a finding exactly when the table of findings above says so, and of that kind. So a listed address with no station is a `conflict`, `unassigned` or `unknown_station`, and never a `gap`.
 - A former name has the same rows as the current one.
 - It's in a change if its station differs from that in the table in use, as is every address that only the table in use has. Every change is a real one, with the right stations.
 
 Proved, of the commands:
-- A candidate is only saved after two downloads, neither of which failed. They're of the config's two different counties, and the candidate is made from all the claims of both.
+- A candidate is only saved after two downloads, neither of which failed. They're of the config's two different counties, and the candidate is made from all the claims of both. If the config lists stations, it names no other.
 - A refresh's report has a line for each finding and each change, and the refresh only counts as done if every finding is `settled`, so never while a rename leads to a name that neither county lists. It never promotes a candidate.
 - `promote` only installs the text of a candidate whose id is on the command line, and only over the table that the id names or one that already has the candidate's rows. Without `--allow-losses`, every address that has a station in the table in use still has one. It refuses for no other reason, though it can fail on a damaged file or the disk.
 - A table in use that's there but can't be read is never taken for an empty one. A table that's read has just the addresses and stations of its rows.

@@ -4,6 +4,7 @@ import ./dispatch { StreetSide, Table }
 import ./names { Name }
 import ./numbers { Side }
 import ./renames { Renames }
+import ./roster { Roster }
 import ./survey { Finding, Kind }
 import ./sweep { Ranged }
 import ./verdict { Agreement, Claim }
@@ -18,6 +19,7 @@ pub fn assemble(
   claims: [(StreetSide, Ranged<Claim>)],
   agreements: [(StreetSide, Ranged<Agreement>)],
   renames: Renames,
+  roster: Roster,
 ) -> Candidate {
   // An address has the station that the rules give it, from all that's said about its side of the
   // street under any of the street's names.
@@ -27,6 +29,7 @@ pub fn assemble(
       place,
       about(renames.current(place), claims, renames),
       about(renames.current(place), agreements, renames),
+      roster,
     )
   }
 
@@ -37,6 +40,7 @@ pub fn assemble(
       place,
       about(place, claims, renames),
       about(place, agreements, renames),
+      roster,
     )
   }
 
@@ -57,21 +61,39 @@ pub fn assemble(
     invariant every at: StreetSide { lookup.sides.has(at) == places[..done].has(at) }
     invariant every (at, _) in findings { places[..done].has(at) }
     invariant every at in places[..done] {
-      has_right_stations(lookup, at, about(at, claims, renames), about(at, agreements, renames))
+      has_right_stations(
+        lookup,
+        at,
+        about(at, claims, renames),
+        about(at, agreements, renames),
+        roster,
+      )
     }
 
     invariant every at in places[..done] {
-      has_right_findings(findings, at, about(at, claims, renames), about(at, agreements, renames))
+      has_right_findings(
+        findings,
+        at,
+        about(at, claims, renames),
+        about(at, agreements, renames),
+        roster,
+      )
     }
 
-    found = survey.survey(claims_on[place], agreements_on.get(place) else [])
+    found = survey.survey(claims_on[place], agreements_on.get(place) else [], roster)
     lookup.sides[place] = found.coverage
     findings.append(found.findings.map(finding => (place, finding)))
   }
 
   prove every at: StreetSide { places.has(at) == claims_on.has(at) }
   prove every at: StreetSide {
-    has_right_stations(lookup, at, about(at, claims, renames), about(at, agreements, renames))
+    has_right_stations(
+      lookup,
+      at,
+      about(at, claims, renames),
+      about(at, agreements, renames),
+      roster,
+    )
   }
 
   add_former_names(edit lookup, renames)
@@ -156,11 +178,12 @@ spec fn has_right_stations(
   place: StreetSide,
   claims: [Ranged<Claim>],
   agreements: [Ranged<Agreement>],
+  roster: Roster,
 ) -> Bool {
   every lot: Int {
     every station: Station {
       lookup.coverage_of(place).sends(station, lot)
-        == survey.should_respond(station, lot, claims, agreements)
+        == survey.should_respond(station, lot, claims, agreements, roster)
     }
   }
 }
@@ -170,10 +193,12 @@ spec fn has_right_findings(
   place: StreetSide,
   claims: [Ranged<Claim>],
   agreements: [Ranged<Agreement>],
+  roster: Roster,
 ) -> Bool {
   every lot: Int {
     every kind: Kind {
-      is_found(kind, place, lot, findings) == survey.should_report(kind, lot, claims, agreements)
+      is_found(kind, place, lot, findings)
+        == survey.should_report(kind, lot, claims, agreements, roster)
     }
   }
 }
@@ -214,9 +239,10 @@ pub proof fn no_caller_is_harmed(
   claims: [(StreetSide, Ranged<Claim>)],
   agreements: [(StreetSide, Ranged<Agreement>)],
   renames: Renames,
+  roster: Roster,
   candidate: Candidate,
 ) {
-  require identical(candidate, assemble(claims, agreements, renames))
+  require identical(candidate, assemble(claims, agreements, renames, roster))
 
   // Nobody is sent a station that didn't claim their own side of their own street.
   claim every place: StreetSide {
@@ -257,6 +283,7 @@ pub proof fn no_caller_is_harmed(
       candidate.lookup.coverage_of(place).serves(lot)
         or is_found(:conflict, renames.current(place), lot, candidate.findings)
         or is_found(:unassigned, renames.current(place), lot, candidate.findings)
+        or is_found(:unknown_station, renames.current(place), lot, candidate.findings)
     }
   }
 
@@ -266,6 +293,7 @@ pub proof fn no_caller_is_harmed(
       place,
       about(renames.current(place), claims, renames),
       about(renames.current(place), agreements, renames),
+      roster,
     )
   }
 
@@ -281,6 +309,7 @@ pub proof fn no_caller_is_harmed(
       candidate.lookup.coverage_of(place).serves(lot)
         or is_found(:conflict, renames.current(place), lot, candidate.findings)
         or is_found(:unassigned, renames.current(place), lot, candidate.findings)
+        or is_found(:unknown_station, renames.current(place), lot, candidate.findings)
     }
   } by {
     none_is_dropped(
@@ -291,6 +320,7 @@ pub proof fn no_caller_is_harmed(
       item,
       about(renames.current(place), claims, renames),
       about(renames.current(place), agreements, renames),
+      roster,
     )
   }
 
@@ -308,11 +338,65 @@ pub proof fn no_caller_is_harmed(
         }
       }
     }
+  } by {
+    none_is_passed_over(
+      candidate.lookup,
+      place,
+      item,
+      about(renames.current(place), claims, renames),
+      about(renames.current(place), agreements, renames),
+      roster,
+    )
   }
 
   prove every place: StreetSide {
     every deal in about(renames.current(place), agreements, renames) {
       any (at, item) in agreements { is_same_side(at, place, renames) and item == deal }
+    }
+  }
+}
+
+// A roster only takes away the addresses of the stations that it leaves off. It hands them to
+// nobody.
+pub proof fn roster_only_takes_away(
+  claims: [(StreetSide, Ranged<Claim>)],
+  agreements: [(StreetSide, Ranged<Agreement>)],
+  renames: Renames,
+  roster: Roster,
+  checked: Candidate,
+  unchecked: Candidate,
+) {
+  require identical(checked, assemble(claims, agreements, renames, roster))
+  require identical(unchecked, assemble(claims, agreements, renames, :any_station))
+  claim every place: StreetSide {
+    every lot: Int {
+      every station: Station {
+        checked.lookup.coverage_of(place).sends(station, lot)
+          == (roster.has(station) and unchecked.lookup.coverage_of(place).sends(station, lot))
+      }
+    }
+  }
+}
+
+proof fn none_is_passed_over(
+  lookup: Table,
+  place: StreetSide,
+  item: Ranged<Claim>,
+  claims: [Ranged<Claim>],
+  agreements: [Ranged<Agreement>],
+  roster: Roster,
+) {
+  require claims.has(item)
+  require has_right_stations(lookup, place, claims, agreements, roster)
+  claim every lot in item.span.start..item.span.end {
+    every station: Station {
+      if lookup.coverage_of(place).sends(station, lot)
+          and item.value.station is some(other)
+          and other != station {
+        any deal in agreements {
+          deal.span.has(lot) and deal.value.station == station and deal.value.instead_of.has(other)
+        }
+      }
     }
   }
 }
@@ -325,13 +409,15 @@ proof fn none_is_dropped(
   item: Ranged<Claim>,
   claims: [Ranged<Claim>],
   agreements: [Ranged<Agreement>],
+  roster: Roster,
 ) {
   require claims.has(item)
-  require has_right_stations(lookup, place, claims, agreements)
-  require has_right_findings(findings, current, claims, agreements)
+  require has_right_stations(lookup, place, claims, agreements, roster)
+  require has_right_findings(findings, current, claims, agreements, roster)
   claim every lot in item.span.start..item.span.end {
     lookup.coverage_of(place).serves(lot)
       or is_found(:conflict, current, lot, findings)
       or is_found(:unassigned, current, lot, findings)
+      or is_found(:unknown_station, current, lot, findings)
   }
 }

@@ -41,7 +41,8 @@ fn Road.place(self, is_odd: Bool) -> StreetSide {
   }
 }
 
-fn assembled(listed: [Listed], agreed: [Agreed]) -> Candidate {
+// `real` is the config's list of stations, if it has one.
+fn assembled(listed: [Listed], agreed: [Agreed], real: List<Firehouse>? = none) -> Candidate {
   var claims = List<(StreetSide, Ranged<Claim>)>()
   for one in listed {
     frontage = Frontage {
@@ -65,7 +66,12 @@ fn assembled(listed: [Listed], agreed: [Agreed]) -> Candidate {
   })
 
   renames = Renames([Rename { town: "MILLTON", former: "MILL RD", current: "KING BLVD" }])
-  assemble(claims, agreements, renames)
+  roster: Roster = match real {
+    some(houses) => :only(Set.of(houses.map(house => house.station())))
+    none => :any_station
+  }
+
+  assemble(claims, agreements, renames, roster)
 }
 
 // ## The model
@@ -86,6 +92,7 @@ fn model(
   number: Int,
   listed: [Listed],
   agreed: [Agreed],
+  real: [Firehouse],
 ) -> (Firehouse?, survey.Kind?) {
   here = listings_of(road, number, listed)
   if here.is_empty() {
@@ -106,11 +113,12 @@ fn model(
 
   match Set.of(here.filter_map(one => one.house)).keys() {
     [] => (none, :unassigned)
+    [sole] if not real.has(sole) => (none, :unknown_station)
     [sole] => (sole, if deals.all(one => one.winner == sole) { none } else { :against_agreement })
     [a, b] => {
       deal = deals.first_where(one => Set.of([one.winner, one.loser]) == Set.of([a, b]))
         else return (none, :conflict)
-      if deals.all(one => one.winner == deal.winner) {
+      if real.has(deal.winner) and deals.all(one => one.winner == deal.winner) {
         (deal.winner, :settled)
       } else {
         (none, :conflict)
@@ -123,11 +131,12 @@ fn model(
 test "every address has the model's station and finding" (
   listed: List<Listed>,
   agreed: List<Agreed>,
+  real: List<Firehouse>?,
 ) {
-  candidate = assembled(listed, agreed)
+  candidate = assembled(listed, agreed, real)
   for road in Road.all {
     for number in 0..=top_number + 2 {
-      (house, kind) = model(road, number, listed, agreed)
+      (house, kind) = model(road, number, listed, agreed, real else Firehouse.all)
       place = road.place(number % 2 == 1)
       rows = candidate.lookup.coverage_of(place).rows.filter(row => row.span.has(number / 2))
       expect rows.map(row => row.value) == [house].filter_map(one => one?.station())

@@ -24,13 +24,14 @@ claim before tables.Tables.save_candidate(_, _, _) {
 }
 
 // The candidate is assembled from all the claims of two different counties, and no others, with the
-// config's agreements and former names.
+// config's agreements, former names and stations.
 claim before tables.Tables.save_candidate(_, lookup, _) {
   last load_config returned declared
-    and last assemble.assemble(claims, agreements, renames) returned candidate
+    and last assemble.assemble(claims, agreements, renames, roster) returned candidate
     and identical(lookup, candidate.lookup)
     and agreements == declared.agreements
     and identical(renames, declared.renames)
+    and identical(roster, declared.roster)
     and any claims_of(first) returned firsts {
       any claims_of(second) returned seconds {
         claims == firsts + seconds
@@ -193,8 +194,12 @@ fn refresh(folder: Path) -> Exit {
   current = saved.current()
   first = download(declared.counties.0)
   second = download(declared.counties.1)
-  candidate =
-    assemble.assemble(claims_of(first) + claims_of(second), declared.agreements, declared.renames)
+  candidate = assemble.assemble(
+    claims_of(first) + claims_of(second),
+    declared.agreements,
+    declared.renames,
+    declared.roster,
+  )
   found = changes.between(current, candidate.lookup)
   id = saved.save_candidate(candidate.lookup, current)
 

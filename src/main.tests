@@ -150,7 +150,7 @@ test "a refresh writes a candidate, lists findings and changes, and leaves the t
       "change: MILLTON, MILL RD, even 2-98: none -> alder/2",
       "change: MILLTON, N MAIN ST, odd 1-49: none -> alder/1",
       "change: MILLTON, N MAIN ST, odd 61-99: none -> birch/3",
-      "findings: 1 conflict, 0 unassigned, 1 gap, 0 against_agreement, 1 settled, 0 unlisted_name",
+      "findings: 1 conflict, 0 unassigned, 1 gap, 0 against_agreement, 1 settled, 0 unknown_station, 0 unlisted_name",
       "changes: 10 ranges, 0 left with no station",
       "candidate: {example_id}",
     ]

@@ -1,5 +1,6 @@
 // Goes along one side of a street, giving each lot its station and noting the gaps and overlaps.
 import ./coverage { Coverage, Station }
+import ./roster { Roster }
 import ./sweep { Piece, Ranged }
 import ./verdict { Agreement, Claim, Verdict }
 
@@ -10,15 +11,17 @@ pub table Kind      | is_served: Bool {
   gap               | false  // It isn't listed, though lower and higher numbers are.
   against_agreement | true   // Only one station claims it, and an agreement names another.
   settled           | true   // Several stations claim it, and an agreement picked one.
+  unknown_station   | false  // Only one station claims it, and that isn't on the roster.
 }
 
 pub data Finding { kind: Kind, piece: Piece<Claim, Agreement> }
 pub data Survey { coverage: Coverage, findings: List<Finding> }
 
-pub fn survey(claims: [Ranged<Claim>], agreements: [Ranged<Agreement>]) -> Survey {
+pub fn survey(claims: [Ranged<Claim>], agreements: [Ranged<Agreement>], roster: Roster) -> Survey {
   claim every lot: Int {
     every station: Station {
-      result.coverage.sends(station, lot) == should_respond(station, lot, claims, agreements)
+      result.coverage.sends(station, lot)
+        == should_respond(station, lot, claims, agreements, roster)
     }
   }
 
@@ -43,7 +46,8 @@ pub fn survey(claims: [Ranged<Claim>], agreements: [Ranged<Agreement>]) -> Surve
   // Each finding is of the right kind, and none is left out.
   claim every lot: Int {
     every kind: Kind {
-      has_finding(kind, lot, result.findings) == should_report(kind, lot, claims, agreements)
+      has_finding(kind, lot, result.findings)
+        == should_report(kind, lot, claims, agreements, roster)
     }
   }
 
@@ -59,7 +63,8 @@ pub fn survey(claims: [Ranged<Claim>], agreements: [Ranged<Agreement>]) -> Surve
     invariant every lot: Int {
       every station: Station {
         found.coverage.sends(station, lot)
-          == (lot < sweep.end_of(pieces[..at]) and should_respond(station, lot, claims, agreements))
+          == (lot < sweep.end_of(pieces[..at])
+            and should_respond(station, lot, claims, agreements, roster))
       }
     }
 
@@ -72,14 +77,15 @@ pub fn survey(claims: [Ranged<Claim>], agreements: [Ranged<Agreement>]) -> Surve
     invariant every lot: Int {
       every kind: Kind {
         has_finding(kind, lot, found.findings)
-          == (lot < sweep.end_of(pieces[..at]) and should_report(kind, lot, claims, agreements))
+          == (lot < sweep.end_of(pieces[..at])
+            and should_report(kind, lot, claims, agreements, roster))
       }
     }
 
     invariant every finding in found.findings { is_cut_from(finding.piece, claims, agreements) }
 
     if piece.span.end <= listed_start or piece.span.start >= listed_end { continue }
-    outcome = judge(piece, claims, agreements)
+    outcome = judge(piece, claims, agreements, roster)
     if outcome.station() is some(station) { found.coverage.add(piece.span, station) }
     if kind_of(outcome, piece) is some(kind) { found.findings.push(Finding { kind, piece }) }
   }
@@ -91,12 +97,13 @@ fn judge(
   piece: Piece<Claim, Agreement>,
   claims: [Ranged<Claim>],
   agreements: [Ranged<Agreement>],
+  roster: Roster,
 ) -> Verdict {
   proved require is_cut_from(piece, claims, agreements)
   claim every lot: Int {
     every station: Station {
       if piece.span.has(lot) {
-        (result.station() == station) == should_respond(station, lot, claims, agreements)
+        (result.station() == station) == should_respond(station, lot, claims, agreements, roster)
       }
     }
   }
@@ -104,12 +111,12 @@ fn judge(
   claim every lot: Int {
     every kind: Kind {
       if piece.span.has(lot) and is_within_listing(lot, claims) {
-        (kind_of(result, piece) == kind) == should_report(kind, lot, claims, agreements)
+        (kind_of(result, piece) == kind) == should_report(kind, lot, claims, agreements, roster)
       }
     }
   }
 
-  verdict.decide(piece.first, piece.second)
+  verdict.decide(piece.first, piece.second, roster)
 }
 
 fn kind_of(outcome: Verdict, piece: Piece<Claim, Agreement>) -> Kind? {
@@ -117,6 +124,7 @@ fn kind_of(outcome: Verdict, piece: Piece<Claim, Agreement>) -> Kind? {
     :disputed => :conflict
     :unclaimed => if piece.first.is_empty() { :gap } else { :unassigned }
     :settled(_) => :settled
+    :unknown_station => :unknown_station
     :undisputed(station) if piece.second.any(item => item.value.station != station) =>
       :against_agreement
     :undisputed(_) => none
@@ -162,8 +170,10 @@ pub spec fn should_respond(
   lot: Int,
   claims: [Ranged<Claim>],
   agreements: [Ranged<Agreement>],
+  roster: Roster,
 ) -> Bool {
-  is_claimed_by(station, lot, claims)
+  roster.has(station)
+    and is_claimed_by(station, lot, claims)
     and (has_only_rivals(station, [], lot, claims) or is_agreed(station, lot, claims, agreements))
 }
 
@@ -185,11 +195,12 @@ pub spec fn should_report(
   lot: Int,
   claims: [Ranged<Claim>],
   agreements: [Ranged<Agreement>],
+  roster: Roster,
 ) -> Bool {
   is_listed = any item in claims { item.span.has(lot) }
   is_named = any item in claims { item.span.has(lot) and item.value.station is not none }
   is_served = any item in claims {
-    item.value.station is some(station) and should_respond(station, lot, claims, agreements)
+    item.value.station is some(station) and should_respond(station, lot, claims, agreements, roster)
   }
 
   match kind {
@@ -197,7 +208,8 @@ pub spec fn should_report(
     :unassigned => is_listed and not is_named
     :gap => is_within_listing(lot, claims) and not is_listed
     :settled => is_contested(lot, claims) and is_served
-    :against_agreement => is_named and not is_contested(lot, claims) and any item in agreements {
+    :unknown_station => is_named and not is_contested(lot, claims) and not is_served
+    :against_agreement => is_served and not is_contested(lot, claims) and any item in agreements {
       item.span.has(lot) and not is_claimed_by(item.value.station, lot, claims)
     }
   }

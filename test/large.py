@@ -70,7 +70,7 @@ try:
     *_, findings, changes, candidate = refresh(1)
     assert findings == (
         f"findings: {HIGHWAY_BLOCKS} conflict, 0 unassigned, 0 gap, 0 against_agreement, "
-        f"{HIGHWAY_BLOCKS} settled, 0 unlisted_name"
+        f"{HIGHWAY_BLOCKS} settled, 0 unknown_station, 0 unlisted_name"
     ), findings
     assert changes == f"changes: {rows:,} ranges, 0 left with no station", changes
 
