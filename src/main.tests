@@ -701,6 +701,50 @@ test "an unknown station in the table in use is a loss like any other" {
   })
 }
 
+// ## Segments with no houses
+
+const elm_street = """
+  \{"id": "R2", "street": "Elm St", "left": \{"from": 0, "to": 0},
+   "right": \{"town": "Millton", "from": 1, "to": 9, "station": "1"}}
+  """
+
+fn list_ramp_and(other: Str) {
+  Peers.list_segments(
+    [segment("A1", "Mill Road", 1, 99, "1"), `{"id": "R1", "street": null}`, other],
+    [segment("B1", "King Blvd", 101, 199, "3")],
+  )
+  declare([])
+}
+
+test "a ramp with no street and an empty side with no town don't stop a refresh" {
+  with_counties(() => {
+    list_ramp_and(elm_street)
+    run = run_command(refresh_command)
+    expect run.exit_code == 0 and run.stdout.starts_with("listing: alder, edition 1, 3 segments\n")
+    expect read_file("tables/candidate.csv")
+      == header
+        + "MILLTON,ELM ST,odd,1,9,alder/1\n"
+        + "MILLTON,KING BLVD,odd,101,199,birch/3\n"
+        + "MILLTON,MILL RD,odd,1,99,alder/1\n"
+  })
+}
+
+test "houses with a null or missing name are refused, and their segment is named" {
+  (from, to, lacking) = each(
+    (`"Elm St"`, "null", "street name"),
+    (`"street": "Elm St",`, "", "street name"),
+    (`"Millton"`, "null", "town"),
+    (`"town": "Millton",`, "", "town"),
+  )
+  with_counties(() => {
+    list_ramp_and(elm_street.replace(from, to))
+    run = run_command(refresh_command)
+    expect run.exit_code == 3 and run.stdout == "" and is_untouched()
+    expect run.stderr.contains("alder segment R2: it has house numbers but no {lacking}")
+    expect not run.stderr.contains("R1")
+  })
+}
+
 // ## When something goes wrong
 
 test "a county that fails on its last page replaces nothing" {
