@@ -38,6 +38,50 @@ test "only a segment with houses needs a street and a town" {
   expect claimed(`"left":{"town":"","from":0,"to":2}`) fails Problem.no_town
 }
 
+// Every way that a county can write a name, or leave it out.
+table Written | value: Str? {
+  named       | `"Oak"`
+  blank       | `" "`
+  null        | "null"
+  missing     | none
+}
+
+fn Written.as_field(self, key: Str) -> Text {
+  if @value is some(value) { "\"{key}\":{value}," } else { "" }
+}
+
+data DrawnSide { town: Written, has_houses: Bool }
+
+fn side_field(key: Str, side: DrawnSide?, house: Int) -> Text {
+  DrawnSide { town, has_houses } = side else return ""
+  number = if has_houses { house } else { 0 }
+  "\"{key}\":\{{town.as_field("town")}\"from\":{number},\"to\":{number}},"
+}
+
+test "however a name is left out, it's only needed where there are houses" {
+  var sides: List<DrawnSide?> = [none]
+  for town in Written.all {
+    sides.append([DrawnSide { town, has_houses: false }, DrawnSide { town, has_houses: true }])
+  }
+
+  (street, left, right) = (each(Written.all), each(sides), each(sides))
+  fields = street.as_field("street") + side_field("left", left, 1) + side_field("right", right, 2)
+  segment = json.decode<Segment>("\{{fields}\"id\":\"1\"}")
+  built_up = [left, right].filter_map(side => side).filter(side => side.has_houses)
+  if not built_up.is_empty() and street is not :named {
+    expect segment.claims("alder") fails Problem.no_street
+  } else if built_up.any(side => side.town is not :named) {
+    expect segment.claims("alder") fails Problem.no_town
+  } else {
+    expect segment.claims("alder").size == built_up.size
+  }
+}
+
+test "a side still needs both of its numbers" {
+  side = each(`{}`, `{"from":0}`, `{"town":"T","to":0}`, `{"town":"T","from":null,"to":0}`)
+  expect claimed("\"left\":{side}") fails json.Error { .. }
+}
+
 test "a station is the listing county's unless it says otherwise" {
   expect claimed(`"left":{"town":"T","from":1,"to":1,"station":" 3 ","station_county":"birch"}`)
     == ["T, MAIN ST, odd 1-1 birch/3"]
