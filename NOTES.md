@@ -6,7 +6,7 @@ SPEC.md is a brief, so these were decided without the owner.
 - **What do the counties' servers send?** No format is given. Both are taken to serve the paged JSON in README.md, with no sign-in. A county that differs needs its own reader. Unknown fields are skipped, so a misspelled `station_county` gives the listing county's station with no warning.
 - **What makes two addresses the same?** Town, street and number, since two towns can each have a 12 Main St. So the counties have to give a border address the same postal town. If they don't, it's taken for two addresses, and no conflict is found.
 - **Who responds while a conflict is unsettled?** Nobody, as far as the candidate goes. Keeping the old station would settle the conflict without an agreement. So `promote` needs `--allow-losses` if the address has a station today.
-- **Should one unreadable segment stop a refresh?** It does, because leaving it out could hide a conflict. The county has to mend it first. That includes a segment with no houses whose `street` is null, or whose 0 to 0 side has no `town`.
+- **Should one unreadable segment stop a refresh?** It does, because leaving it out could hide a conflict. The county has to mend it first.
 - **Should CR12, C. R. 12, C.R.12 and Twentyfirst match too?** They don't, since the owner's rules for spellings don't name them. Nor does U.S.Hwy 9 match U.S. Hwy 9, or South Loop West match S Loop West. Each spelling gets its own station, with no finding. Declaring a former name joins such a street, but nothing joins two spellings of a town.
 - **Should a listing that has shrunk be refused?** It isn't, if its total matches. When a county drops its side of a conflict that way, the other's station gets the address with no agreement. It shows as a change, but not as a loss.
 - **Should a refresh have a limit on its size or time?** It has none. A server that repeats a page under a huge total is read until memory runs out, and other runs wait for the folder. Thousands of overlapping ranges on one side of a street take gigabytes, and if they conflict, each finding names all its segments: 2,000 made a report of 134 MB. The files are safe either way.

@@ -53,8 +53,8 @@ It may also have `"stations": ["alder/1", "birch/3", "cedar/4"]`, naming every r
 - The list can't be empty, and each entry is COUNTY/STATION. Repeats are harmless.
 - An agreement's `station` has to be in it. Its `instead_of` may name any station, and so may the table in use.
 
-**A county's server** answers `GET URL/segments?offset=N&limit=1000` with a page like [example/alder.json](example/alder.json), which may be shorter than the limit. Every page has the same `county` (its name in the config), `edition` and `total`, and each segment has its own `id`. A segment's `left` and `right` are optional, and have:
-- `town`, and `from` and `to` in either order. 0 to 0 means no houses.
+**A county's server** answers `GET URL/segments?offset=N&limit=1000` with a page like [example/alder.json](example/alder.json), which may be shorter than the limit. Every page has the same `county` (its name in the config), `edition` and `total`, and each segment has its own `id`. One with no houses, such as a ramp, counts toward the total, but its `street` can be null or left out. A segment's `left` and `right` are optional, and have:
+- `town`, and `from` and `to` in either order. 0 to 0 means no houses, and then the `town` can be null or left out.
 - `parity`, which is `odd`, `even` or `both`. It can be left out if `from` and `to` are both odd or both even.
 - `station`, if one responds, and `station_county` if it's another county's.
 
@@ -78,7 +78,7 @@ The proofs take names in their standard spelling, and stop at the text of the fi
 
 Proved, of what's read:
 - A download only succeeds if all its pages came, name the right county and one edition, and add up to their total. It has just those pages' segments, and repeats no id. A county that leaves segments out and lowers its total to match can't be told from one with fewer streets. That shows as changes, which `promote` holds back if addresses would lose their station. But where both counties claimed an address, the conflict goes away and the other county's station gets it.
-- A segment claims just the numbers that it lists, odd ones on the odd side and even ones on the even side, whichever way it's drawn. If it has the format's fields, it's refused exactly when it has houses, and a name is blank or their side is in doubt.
+- A segment claims just the numbers that it lists, odd ones on the odd side and even ones on the even side, whichever way it's drawn. If it has the format's fields, it's refused exactly when it has houses, and a name is blank, null or missing, or their side is in doubt.
 - The agreements are just the config's, each with its own side and numbers. If the config lists stations, those are just the ones that count, and no agreement picks another.
 - The two names in a declared rename are one street, through any number of renames. A name that isn't declared a former one stays as it is.
 - A name is an `unlisted_name` exactly when declared renames finally lead to it, and neither county lists a house under it in that town.

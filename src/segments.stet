@@ -3,18 +3,19 @@ import json { Json }
 import unicode
 import ./coverage { Station }
 import ./dispatch { StreetSide }
-import ./names
+import ./names { Name }
 import ./numbers { HouseNumber, Side, Span }
 import ./sweep { Ranged }
 import ./verdict { Claim }
 
-pub data Segment { id: Text, street: Text, left: Frontage?, right: Frontage? }
+// One with no houses, such as a ramp, needn't have a street.
+pub data Segment { id: Text, street: Text?, left: Frontage?, right: Frontage? }
 pub Segment is Json
 
 // The addresses along the left or the right of a segment. On a border road, the two can be in
 // different towns.
 pub data Frontage {
-  town: Text,
+  town: Text?,  // It's only needed if there are houses.
   from: HouseNumber,
   to: HouseNumber,
   parity: Parity?,  // Without one, it's that of `from` and `to`.
@@ -36,9 +37,9 @@ pub fn Segment.claims(self, county: Str) -> List<(StreetSide, Ranged<Claim>)> fa
   // Each claim has just the numbers that a frontage lists on the claim's side, and its station.
   claim if succeeds {
     every (place, item) in result {
-      names.standard(@street) == place.street and any listed in [@left, @right] {
+      standard_name(@street) == place.street and any listed in [@left, @right] {
         listed is some(frontage)
-          and names.standard(frontage.town) == place.town
+          and standard_name(frontage.town) == place.town
           and frontage.has_just(place.side, item.span)
           and item.value.county == county
           and item.value.segment == @id
@@ -55,7 +56,7 @@ pub fn Segment.claims(self, county: Str) -> List<(StreetSide, Ranged<Claim>)> fa
           any (place, item) in result {
             place.side == numbers.side_of(number)
               and item.span.has(number / 2)
-              and names.standard(frontage.town) == place.town
+              and standard_name(frontage.town) == place.town
               and item.value.station == frontage.full_station(county)
           }
         }
@@ -63,12 +64,12 @@ pub fn Segment.claims(self, county: Str) -> List<(StreetSide, Ranged<Claim>)> fa
     }
   }
 
-  // A segment is only refused if it has houses, and a name is blank or their side is in doubt.
+  // A segment is only refused if it has houses, and a name is lacking or their side is in doubt.
   claim fails == any listed in [@left, @right] {
     listed is some(frontage)
       and frontage.has_houses()
-      and (names.standard(@street) is none
-        or names.standard(frontage.town) is none
+      and (standard_name(@street) is none
+        or standard_name(frontage.town) is none
         or frontage.is_mixed())
   }
 
@@ -77,8 +78,8 @@ pub fn Segment.claims(self, county: Str) -> List<(StreetSide, Ranged<Claim>)> fa
     frontage = listed else continue
     if frontage.from == 0 and frontage.to == 0 { continue }  // Listings use 0-0 for "no houses".
 
-    street = names.standard(@street) else fail Problem.no_street
-    town = names.standard(frontage.town) else fail Problem.no_town
+    street = standard_name(@street) else fail Problem.no_street
+    town = standard_name(frontage.town) else fail Problem.no_town
     value = Claim { county, segment: @id, station: frontage.full_station(county) }
     for (side, span) in frontage.spans() {
       claims.push((StreetSide { town, street, side }, Ranged { span, value }))
@@ -119,6 +120,9 @@ fn Frontage.full_station(self, listing_county: Str) -> Station? {
   code = try unless_blank(@station)
   "{unless_blank(@station_county) else listing_county}/{code}"
 }
+
+// A name that's null or left out is like a blank one.
+fn standard_name(written: Text?) -> Name? { names.standard(try written) }
 
 fn unless_blank(text: Text?) -> Text? {
   trimmed = unicode.trim(try text)
