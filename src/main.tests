@@ -25,13 +25,21 @@ shared type Counties {
   birch: Text = birch_listing,
   last_pages: Map<Text, FakeResponse> = Map(),  // what a county sends in place of its last page
   delay_ms: Int = 0,
+  birch_ignores_offset: Bool = false,
+  birch_calls: Int = 0,
 }
 
 // A page has two segments, whatever limit is asked for.
 Counties is Peers {
   fn respond(edit self, request: PeerRequest) -> FakeResponse {
     expect request.route == ["GET", "segments"]
-    offset = request.query["offset"].to_int() else panic("the offset is a number")
+    var offset = request.query["offset"].to_int() else panic("the offset is a number")
+    if request.peer == "birch" and @birch_ignores_offset {
+      @birch_calls += 1
+      if @birch_calls > 20 { return FakeResponse { status: 404 } }  // So that a test can't hang.
+      offset = 0
+    }
+
     if offset == 2 and @last_pages.get(request.peer) is some(broken) { return broken }
 
     listing = if request.peer == "alder" { @alder[..] } else { @birch[..] }
@@ -77,6 +85,8 @@ fn for_county(name: Str, listed: Str) -> Text {
 }
 
 fn Counties.break_last_page(edit self, name: Str, page: FakeResponse) { @last_pages[name] = page }
+
+fn Counties.ignore_birch_offset(edit self) { @birch_ignores_offset = true }
 
 fn Counties.set_delay(edit self, delay_ms: Int) { @delay_ms = delay_ms }
 
@@ -761,6 +771,17 @@ test "a county that fails on its last page replaces nothing" {
     run = run_command(refresh_command)
     expect run.exit_code == 3 and run.stdout == "" and is_untouched()
     expect run.stderr.contains("can't download {county_name}")
+  })
+}
+
+test "a page that's sent for every offset is only asked for twice, whatever the total" {
+  with_counties(() => {
+    Peers.edit_birch(`"total": 3`, `"total": 1000000000`)
+    Peers.ignore_birch_offset()
+    run = run_command(refresh_command)
+    expect Peers.birch_calls == 2
+    expect run.exit_code == 3 and run.stdout == "" and is_untouched()
+    expect run.stderr.contains("can't download birch: segment B1 came twice")
   })
 }
 
