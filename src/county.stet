@@ -44,6 +44,19 @@ pub fn County.download(self) -> Listing fails error.Error {
 
   claim if succeeds { result.segments.all_distinct(segment => segment.id) }
 
+  // No page is asked for once an id has come at two positions, whatever the total says.
+  claim before fetch_page(_, _) {
+    every fetch_page(_, start) returned page {
+      every fetch_page(_, other_start) returned other_page {
+        every i, one in page.segments {
+          every j, other in other_page.segments {
+            if one.id == other.id { start + i == other_start + j }
+          }
+        }
+      }
+    }
+  }
+
   // A budget would stop the retries partway through a long listing. One call at a time, with a wait
   // before each retry, can't keep a server down.
   retry = web.Retry { first_delay: 1s, budget: false }

@@ -6,6 +6,10 @@ fn page(ids: [Int], total: Int = 3, edition: Str = "7", county: Str = "alder") -
 // Returns the ids that were downloaded, or why they weren't.
 fn outcome(take replies: List<web.SendResult>) -> Text {
   var http = web.FakeHttp { replies }
+  outcome_from(edit http)
+}
+
+fn outcome_from(edit http: web.FakeHttp) -> Text {
   alder = County { name: "alder", site: web.site("https://alder.example") }
   with Http = edit http {
     listing = alder.download() catch e { return e.operator_message() }
@@ -36,6 +40,39 @@ test "pages of different editions aren't mixed" {
 
 test "a repeated segment doesn't make up for a missing one" {
   expect outcome([page([1, 2]), page([2])]) == "segment 2 came twice"
+}
+
+type Id = Int where 0 <= it <= 20
+type Ids = List<Id> where 1 <= it.size <= 4
+
+test "wherever an id first repeats, it's named and no later page is asked for" (
+  drawn: List<Ids>,
+  is_total_huge: Bool,
+) {
+  // With this last page, some id is sure to repeat.
+  pages = drawn.map(ids => ids.map(id => Int(id))) + [[0, 0]]
+  total = if is_total_huge { 1_000_000_000 } else { pages.sum(ids => ids.size) }
+  var http = web.FakeHttp { replies: pages.map(ids => page(ids, total)) }
+  message = outcome_from(edit http)
+
+  var earlier = List<Int>()
+  for at, ids in pages {
+    for id in ids {
+      if earlier.has(id) {
+        expect http.sent.size == at + 1 and message == "segment {id} came twice"
+        return
+      }
+
+      earlier.push(id)
+    }
+  }
+
+  panic("the last page has a repeat")
+}
+
+test "a repeated id is named, whatever else is wrong with its page" {
+  later = each(page([1, 2]), page([1], edition: "8"), page([1, 3], total: 4))
+  expect outcome([page([1, 2]), later]) == "segment 1 came twice"
 }
 
 test "a total that's too low is refused" {
