@@ -9,7 +9,7 @@ SPEC.md is a brief, so these were decided without the owner.
 - **Should one unreadable segment stop a refresh?** It does, because leaving it out could hide a conflict. The county has to mend it first.
 - **Should CR12, C. R. 12, C.R.12 and Twentyfirst match too?** They don't, since the owner's rules for spellings don't name them. Nor does U.S.Hwy 9 match U.S. Hwy 9, or South Loop West match S Loop West. Each spelling gets its own station, with no finding. Declaring a former name joins such a street, but nothing joins two spellings of a town.
 - **Should a listing that has shrunk be refused?** It isn't, if its total matches. When a county drops its side of a conflict that way, the other's station gets the address with no agreement. It shows as a change, but not as a loss.
-- **Should a refresh have a limit on its size or time?** It has none. A server that repeats a page under a huge total is read until memory runs out, and other runs wait for the folder. Thousands of overlapping ranges on one side of a street take gigabytes, and if they conflict, each finding names all its segments: 2,000 made a report of 134 MB. The files are safe either way.
+- **Should a refresh have a limit on its size or time?** It has none. Thousands of overlapping ranges on one side of a street take gigabytes, and if they conflict, each finding names all its segments: 2,000 made a report of 134 MB. The files are safe either way.
 
 ## Rules that must always hold
 1. No address has two stations in a table.
@@ -27,6 +27,7 @@ SPEC.md is a brief, so these were decided without the owner.
 
 ## Other rules
 - A listing with no segments, or with no house numbers, counts as a failed download.
+- A download stops at the first page that repeats a segment's id, whether from an earlier page or its own. The message names the id, whatever else is wrong with that page's county, edition or total.
 - Two stations of the same county that claim an address are a conflict too, and an agreement can settle it.
 - A listing with no station doesn't conflict with one that names a station.
 - Station codes and county names are compared exactly. Spaces around a segment's `station` and `station_county` are dropped.

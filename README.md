@@ -77,7 +77,7 @@ The table in use is read and compared as it's spelled. A row of it that these ru
 The proofs take names in their standard spelling, and stop at the text of the files and the report. Those about results cover the runs that don't crash.
 
 Proved, of what's read:
-- A download only succeeds if all its pages came, name the right county and one edition, and add up to their total. It has just those pages' segments, and repeats no id. A county that leaves segments out and lowers its total to match can't be told from one with fewer streets. That shows as changes, which `promote` holds back if addresses would lose their station. But where both counties claimed an address, the conflict goes away and the other county's station gets it.
+- A download only succeeds if all its pages came, name the right county and one edition, and add up to their total. It has just those pages' segments, and repeats no id. Once a page has repeated an id, no further page is asked for. A county that leaves segments out and lowers its total to match can't be told from one with fewer streets. That shows as changes, which `promote` holds back if addresses would lose their station. But where both counties claimed an address, the conflict goes away and the other county's station gets it.
 - A segment claims just the numbers that it lists, odd ones on the odd side and even ones on the even side, whichever way it's drawn. If it has the format's fields, it's refused exactly when it has houses, and a name is blank, null or missing, or their side is in doubt.
 - The agreements are just the config's, each with its own side and numbers. If the config lists stations, those are just the ones that count, and no agreement picks another.
 - The two names in a declared rename are one street, through any number of renames. A name that isn't declared a former one stays as it is.

@@ -61,7 +61,9 @@ pub fn County.download(self) -> Listing fails error.Error {
   // before each retry, can't keep a server down.
   retry = web.Retry { first_delay: 1s, budget: false }
   api = web.Client { site: @site, timeout: 60s, retry }
+  var received = Received {}
   first = fetch_page(api, 0)
+  received.add(first)
   if first.county != @name {
     fail error.other("the server lists the county {first.county}")
   }
@@ -69,41 +71,52 @@ pub fn County.download(self) -> Listing fails error.Error {
   // A county has streets, so an empty listing is an export that failed.
   if first.total <= 0 { fail error.other("the listing is empty") }
 
-  var received = copy first.segments
-  while received.size < first.total {
-    page = fetch_page(api, received.size)
+  while received.segments.size < first.total {
+    invariant every fetch_page(_, start) returned page {
+      every i, segment in page.segments { received.segments.get(start + i) == segment }
+    }
+
+    page = fetch_page(api, received.segments.size)
+    received.add(page)
     if page.county != first.county or page.edition != first.edition or page.total != first.total {
       fail error.other("the listing changed during the download")
     }
 
     if page.segments.is_empty() {
-      fail error.other("the listing stopped after {received.size} of {first.total} segments")
+      fail error.other(
+        "the listing stopped after {received.segments.size} of {first.total} segments"
+      )
     }
-
-    received.extend(page.segments)
   }
 
-  if received.size > first.total {
-    fail error.other("the server sent {received.size} segments, but its total is {first.total}")
+  if received.segments.size > first.total {
+    fail error.other(
+      "the server sent {received.segments.size} segments, but its total is {first.total}"
+    )
   }
 
-  // If pages shift or repeat, the count can come out right with some segments missing.
-  if repeated_id(received) is some(id) { fail error.other("segment {id} came twice") }
-
-  Listing { county: @name, edition: first.edition, segments: received }
+  Listing { county: @name, edition: first.edition, segments: received.segments }
 }
 
 fn fetch_page(api: web.Client, offset: Int) -> Page fails error.Error {
   api.get_json<Page>("/segments?offset={offset}&limit={page_size}")
 }
 
-fn repeated_id(received: [Segment]) -> Text? {
-  claim (result is none) == received.all_distinct(segment => segment.id)
-
-  var seen = Set<Text>()
-  for segment in received {
-    if not seen.add(segment.id) { return segment.id }
+// The segments that have come so far, and their ids.
+type Received { segments: List<Segment> = [], ids: Set<Text> = Set() }
+  claim @segments.all_distinct(segment => segment.id)
+  claim every id: Text {
+    @ids.has(id) == any segment in @segments { segment.id == id }
   }
 
-  none
+// If pages shift or repeat, the count can come out right with some segments missing, or the
+// download can go on until memory runs out. So each page is checked as it comes.
+fn Received.add(edit self, page: Page) fails error.Error {
+  claim if succeeds { @segments == old @segments + page.segments }
+  claim fails == not (old @segments + page.segments).all_distinct(segment => segment.id)
+
+  for segment in page.segments {
+    if not @ids.add(segment.id) { fail error.other("segment {segment.id} came twice") }
+    @segments.push(segment)
+  }
 }
