@@ -1,15 +1,7 @@
 # Notes
 
 ## Open questions
-SPEC.md is a brief, so these were decided without the owner.
-
-- **What do the counties' servers send?** No format is given. Both are taken to serve the paged JSON in README.md, with no sign-in. A county that differs needs its own reader. Unknown fields are skipped, so a misspelled `station_county` gives the listing county's station with no warning.
-- **What makes two addresses the same?** Town, street and number, since two towns can each have a 12 Main St. So the counties have to give a border address the same postal town. If they don't, it's taken for two addresses, and no conflict is found.
-- **Who responds while a conflict is unsettled?** Nobody, as far as the candidate goes. Keeping the old station would settle the conflict without an agreement. So `promote` needs `--allow-losses` if the address has a station today.
-- **Should one unreadable segment stop a refresh?** It does, because leaving it out could hide a conflict. The county has to mend it first.
-- **Should CR12, C. R. 12, C.R.12 and Twentyfirst match too?** They don't, since the owner's rules for spellings don't name them. Nor does U.S.Hwy 9 match U.S. Hwy 9, or South Loop West match S Loop West. Each spelling gets its own station, with no finding. Declaring a former name joins such a street, but nothing joins two spellings of a town.
-- **Should a listing that has shrunk be refused?** It isn't, if its total matches. When a county drops its side of a conflict that way, the other's station gets the address with no agreement. It shows as a change, but not as a loss.
-- **Should a refresh have a limit on its size or time?** It has none. Thousands of overlapping ranges on one side of a street take gigabytes, and if they conflict, each finding names all its segments: 2,000 made a report of 134 MB. The files are safe either way.
+None.
 
 ## Rules that must always hold
 1. No address has two stations in a table.
@@ -26,6 +18,13 @@ SPEC.md is a brief, so these were decided without the owner.
 12. Leaving a station off that list never hands its addresses to another station.
 
 ## Other rules
+- Both counties serve the paged JSON in README.md, with no sign-in. Unknown fields are skipped, so a misspelled `station_county` gives the listing county's station. That's only reported if `stations` is given and doesn't have that station.
+- An address is a town, a street and a number. If the counties give a border address different towns, such as Millton and Millton Twp, it's two addresses, and no conflict is found. Nothing joins two towns.
+- CR12, C. R. 12 and C.R.12 stay apart from CR 12, as do Twentyfirst from 21st, U.S.Hwy 9 from U.S. Hwy 9, and South Loop West from S Loop West. Each gets its own station, with no finding.
+- An unsettled conflict is left out, and doesn't keep its old station. So `promote` needs `--allow-losses` if the address has a station today.
+- One unreadable segment with houses stops the refresh, because leaving it out could hide a conflict. A segment with no houses can do without its names, but any field that it has must still be well formed.
+- A listing that has shrunk is accepted if its total matches. When a county drops its side of a conflict that way, the other's station gets the address. It shows as a change, but not as a loss.
+- A refresh has no limit on its size or time, and other runs wait for the folder meanwhile. Thousands of overlapping ranges on one side of a street take gigabytes, and if they conflict, each finding names all its segments.
 - A listing with no segments, or with no house numbers, counts as a failed download.
 - A download stops at the first page that repeats a segment's id, whether from an earlier page or its own. The message names the id, whatever else is wrong with that page's county, edition or total.
 - Two stations of the same county that claim an address are a conflict too, and an agreement can settle it.

@@ -101,7 +101,8 @@ Proved, of the commands:
 Only tested:
 - Spellings, and putting a station's code together with its county. Every short form is tried, and generated spellings of a town and a street go through whole refreshes.
 - The text itself: JSON, the command line, CSV, the files' names, what an id names and how the report's lines are worded, ordered and joined. Generated listings go through two refreshes and promotions, and the files, the report and the exit codes are compared with a model that takes one address at a time.
-- That good listings and configs are accepted, and that a config is refused for a mistake such as a former name with two current names.
+- That good listings and configs are accepted, and that a config is refused for a mistake such as a former name with two current names or an empty list of stations.
+- That unlisted names are sorted and given once, and that the message for a repeated id names it.
 - That a refresh can't replace the table in use through a link, and that a link to nothing isn't taken for a first run.
 - That runs at once take turns, and that a failing network, a kill, a power cut or a failing disk leaves each file old or wholly new.
 - Size: test/large.py refreshes 400,000 segments, in about 10 s and 650 MB. Ranges that all overlap on one side of one street cost more, by the square of their number: 2,000 can take 540 MB, and 8,000 over 8 GB.
