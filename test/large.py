@@ -1,7 +1,8 @@
 #!/usr/bin/env python3
 """Runs the built program over real HTTP, on two counties of 200,000 segments each.
 
-Both list one highway of 50,000 blocks, in opposite directions and under different names.
+Both list one highway of 50,000 blocks, in opposite directions and under different names. Each
+also has a ramp. The config leaves out Birch's station 0, and renames streets that nobody lists.
 """
 import json
 import os
@@ -25,7 +26,7 @@ def block(street, town, number, station, is_reversed=False):
 
 
 def write_listing(county, highway):
-    segments = highway + [
+    segments = highway + [{"id": "ramp", "street": None}] + [
         block(f"{street}th Street", county, number, str(number))
         for street in range(STREETS)
         for number in range(BLOCKS)
@@ -54,7 +55,10 @@ pathlib.Path("config.json").write_text(json.dumps({
     "counties": [
         {"name": name, "url": f"http://127.0.0.1:{port}/{name}"} for name in ("alder", "birch")
     ],
-    "former_names": [{"town": "Border", "former": "Old Post Road", "current": "Hwy 9"}],
+    "stations": [f"alder/{n}" for n in range(BLOCKS)] + [f"birch/{n}" for n in range(1, BLOCKS)],
+    "former_names": [{"town": "Border", "former": "Old Post Road", "current": "Hwy 9"}] + [
+        {"town": "Nowhere", "former": f"Old {n} Rd", "current": f"New {n} Rd"} for n in range(STREETS)
+    ],
     "agreements": [{
         "id": "1", "town": "Border", "street": "Hwy 9", "side": "odd",
         "from": 1, "to": HIGHWAY_BLOCKS * 100 - 1, "station": "birch/1", "instead_of": ["alder/1"],
@@ -66,11 +70,12 @@ serve = pathlib.Path(__file__).resolve().parent.parent / "example" / "serve.py"
 server = subprocess.Popen([sys.executable, serve, port, "."], stdout=subprocess.PIPE)
 try:
     server.stdout.readline()
-    rows = 2 * STREETS * BLOCKS * 2 + 2
+    unknown = STREETS * 2
+    rows = 2 * STREETS * BLOCKS * 2 + 2 - unknown
     *_, findings, changes, candidate = refresh(1)
     assert findings == (
         f"findings: {HIGHWAY_BLOCKS} conflict, 0 unassigned, 0 gap, 0 against_agreement, "
-        f"{HIGHWAY_BLOCKS} settled, 0 unknown_station, 0 unlisted_name"
+        f"{HIGHWAY_BLOCKS} settled, {unknown} unknown_station, {STREETS} unlisted_name"
     ), findings
     assert changes == f"changes: {rows:,} ranges, 0 left with no station", changes
 
