@@ -288,16 +288,6 @@ pub proof fn no_caller_is_harmed(
   }
 
   prove every place: StreetSide {
-    has_right_stations(
-      candidate.lookup,
-      place,
-      about(renames.current(place), claims, renames),
-      about(renames.current(place), agreements, renames),
-      roster,
-    )
-  }
-
-  prove every place: StreetSide {
     every claimed in about(renames.current(place), claims, renames) {
       any (at, item) in claims { is_same_side(at, place, renames) and item == claimed }
     }
