@@ -48,7 +48,7 @@ After those findings comes a line such as `unlisted_name: MILLTON, KIGN BLVD` fo
 ## Formats
 **The config** names the two counties, former street names and boundary agreements, as in [example/config.json](example/config.json). Keep it outside the tables' folder. An agreement covers a range on one side of a street. It settles a conflict if its `station` is among the claimants, all the others are in its `instead_of`, and no other agreement there names a different station.
 
-It may also have `"stations": ["alder/1", "birch/3", "cedar/4"]`, naming every real station, of any county. They're compared exactly. Without that list, any text counts as a station. With it:
+The config may also have `"stations": ["alder/1", "birch/3", "cedar/4"]`, naming every real station, of any county. They're compared exactly. Without that list, any text counts as a station. With it:
 - A station that isn't in it gets no addresses. Against another station its claim is still a `conflict`, which only an agreement settles.
 - The list can't be empty, and each entry is COUNTY/STATION. Repeats are harmless.
 - An agreement's `station` has to be in it. Its `instead_of` may name any station, and so may the table in use.
@@ -94,7 +94,7 @@ Proved, of every address in the candidate:
 
 Proved, of the commands:
 - A candidate is only saved after two downloads, neither of which failed. They're of the config's two different counties, and the candidate is made from all the claims of both. If the config lists stations, it names no other.
-- A refresh's report has a line for each finding and each change, and the refresh only counts as done if every finding is `settled`, so never while a rename leads to a name that neither county lists. It never promotes a candidate.
+- A refresh's report has a line for each finding and each change, and the refresh only counts as done if every finding is `settled`, so never while a rename finally leads to a name that neither county lists. It never promotes a candidate.
 - `promote` only installs the text of a candidate whose id is on the command line, and only over the table that the id names or one that already has the candidate's rows. Without `--allow-losses`, every address that has a station in the table in use still has one. It refuses for no other reason, though it can fail on a damaged file or the disk.
 - A table in use that's there but can't be read is never taken for an empty one. A table that's read has just the addresses and stations of its rows.
 

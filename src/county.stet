@@ -44,6 +44,11 @@ pub fn County.download(self) -> Listing fails error.Error {
 
   claim if succeeds { result.segments.all_distinct(segment => segment.id) }
 
+  // No position in the listing is asked for again once it has come.
+  claim before fetch_page(_, offset) {
+    every fetch_page(_, start) returned page { start + page.segments.size <= offset }
+  }
+
   // No page is asked for once an id has come at two positions, whatever the total says.
   claim before fetch_page(_, _) {
     every fetch_page(_, start) returned page {
