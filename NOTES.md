@@ -16,15 +16,19 @@ None.
 10. A refresh never exits with 0 while a declared rename finally leads to a name that neither county lists.
 11. When the config lists the stations, the candidate names no other, and every listed address that's left out is reported.
 12. Leaving a station off that list never hands its addresses to another station.
+13. A house that stretches join has one station, or none, under all of its names.
+14. A stretch changes no address's station outside its own side and numbers, and never settles a conflict.
+15. A refresh never exits with 0 while a stretch has a name, not marked `callers_only`, under which neither county lists any of its numbers. Numbers that a name only has through a stretch don't count, here or in rule 10.
+16. A lookalike changes no row, count or exit code.
 
 ## Other rules
 - Both counties serve the paged JSON in README.md, with no sign-in. Unknown fields are skipped, so a misspelled `station_county` gives the listing county's station. That's only reported if `stations` is given and doesn't have that station.
-- An address is a town, a street and a number. If the counties give a border address different towns, such as Millton and Millton Twp, it's two addresses, and no conflict is found. Nothing joins two towns.
+- An address is a town, a street and a number. If the counties give a border address different towns, such as Millton and Millton Twp, it's two addresses, and no conflict is found unless a stretch joins them.
 - CR12, C. R. 12 and C.R.12 stay apart from CR 12, as do Twentyfirst from 21st, U.S.Hwy 9 from U.S. Hwy 9, and South Loop West from S Loop West. Each gets its own station, with no finding.
 - An unsettled conflict is left out, and doesn't keep its old station. So `promote` needs `--allow-losses` if the address has a station today.
 - One unreadable segment with houses stops the refresh, because leaving it out could hide a conflict. A segment with no houses can do without its names, but any field that it has must still be well formed.
 - A listing that has shrunk is accepted if its total matches. When a county drops its side of a conflict that way, the other's station gets the address. It shows as a change, but not as a loss.
-- A refresh has no limit on its size or time, and other runs wait for the folder meanwhile. Thousands of overlapping ranges on one side of a street take gigabytes, and if they conflict, each finding names all its segments.
+- A refresh has no limit on its size or time, and other runs wait for the folder meanwhile. Thousands of overlapping ranges on one side of a street take gigabytes, and if they conflict, each finding names all its segments. A segment in a stretch costs as much again for each name that it's joined to.
 - A listing with no segments, or with no house numbers, counts as a failed download.
 - A download stops at the first page that repeats a segment's id, whether from an earlier page or its own. The message names the id, whatever else is wrong with that page's county, edition or total.
 - Two stations of the same county that claim an address are a conflict too, and an agreement can settle it.
@@ -38,8 +42,16 @@ None.
 - An ordinal can be partly in digits, so Twenty 1st St is `21ST ST`.
 - A former name applies to the whole street within one town, and can lead on through later renames. It can't have two current names, or lead back to itself.
 - A rename between two spellings of one name is ignored, so it's never an `unlisted_name`.
-- Unlisted names are sorted by town and then street, and each is given once. A house with no station counts as listed, and a 0 to 0 side doesn't.
-- Findings are given under a street's current name. Changes compare the tables' rows as they're spelled, so a renamed street's are listed under each of its names.
+- Unlisted names are sorted by town, street and then the stretch's id, with a rename's first, and each line is given once. Ids sort as text, so S-10 comes before S-2. A house with no station counts as listed, and a 0 to 0 side doesn't.
+- Stretches can share an id. Each is checked for unlisted names by its own numbers, and for one on `both` sides, a house on either side is enough.
+- If a stretch has a street twice, in two spellings or under a former name, it's only spared an `unlisted_name` if both are marked `callers_only`.
+- A stretch whose only names are a street's former and current ones is accepted, and joins nothing.
+- Stretches that overlap or touch act as one, so a finding isn't split where they meet. Its line names a segment or an agreement once, however many stretches lead to it, and doesn't say under which name it was listed. As without stretches, a segment whose left and right both have the numbers is named for each.
+- A stretch doesn't list houses, so numbers in it that nobody lists get no row. Each name's gaps are found from its own numbers and those that it has through stretches.
+- An agreement that a stretch brings from another name can settle a conflict, like any other agreement.
+- Lookalikes are sorted by town, street, side and first number, and then by the other town. A number with no station in either town is never one, and a border town that nobody lists isn't reported.
+- A `stretches` or `border_towns` of null is refused.
+- Findings are given under a street's current name, and under each current name that a stretch joins to it. Changes compare the tables' rows as they're spelled, so a renamed street's are listed under each of its names.
 - Promoting a candidate that's already the table succeeds, and changes nothing. A table that's edited by hand needs a new refresh, whose report lists the edit being undone.
 - The tables' folder has to exist. If it has no table.csv, every range is listed as new.
 - table.csv and candidate.csv can be links to files within the folder. A link to nothing or out of the folder is refused with exit code 4, and so are two names that lead to one file.
