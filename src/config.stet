@@ -1,5 +1,5 @@
-// What the vendor declares: the two counties, the stations, the former street names and the
-// boundary agreements.
+// What the vendor declares: the two counties, the stations, the former street names, the stretches
+// and the boundary agreements.
 import error
 import json { Json }
 import settings
@@ -9,9 +9,11 @@ import ./county { County }
 import ./coverage { Station }
 import ./dispatch { StreetSide }
 import ./names { Name }
-import ./numbers { HouseNumber, Side }
+import ./numbers { HouseNumber, Side, Span }
 import ./renames { Rename, Renames }
 import ./roster { Roster }
+import ./segments { Parity }
+import ./stretches { Stretch, StretchName }
 import ./sweep { Ranged }
 import ./verdict { Agreement }
 
@@ -19,6 +21,7 @@ pub data Config {
   counties: (County, County),
   roster: Roster,
   renames: Renames,
+  stretches: List<Stretch>,
   agreements: List<(StreetSide, Ranged<Agreement>)>,
 }
 
@@ -27,6 +30,7 @@ pub data Declared {
   counties: List<DeclaredCounty>,
   stations: DeclaredStations?,
   former_names: List<DeclaredRename> = [],
+  stretches: List<DeclaredStretch> = [],
   agreements: List<DeclaredAgreement> = [],
 }
 
@@ -35,6 +39,16 @@ pub Declared is Json { null_is_none = false }
 
 pub data DeclaredCounty { name: CountyName, url: system.Setting }
 pub data DeclaredRename { town: Text, former: Text, current: Text }
+
+pub data DeclaredStretch {
+  id: Text,
+  side: Parity,
+  from: HouseNumber,
+  to: HouseNumber,
+  names: List<DeclaredName>,
+}
+
+pub data DeclaredName { town: Text, street: Text, callers_only: Bool = false }
 
 pub data DeclaredAgreement {
   id: Text,
@@ -79,6 +93,12 @@ pub fn Declared.checked(self) -> Config fails error.Error {
       and every i, rename in given { @former_names[i].declares(rename) }
   }
 
+  // And so are the stretches.
+  claim if succeeds {
+    result.stretches.size == @stretches.size
+      and every i, stretch in result.stretches { @stretches[i].declares(stretch) }
+  }
+
   // If stations are listed, they're the only ones, and no agreement picks another.
   claim if succeeds {
     every station: Station {
@@ -103,6 +123,7 @@ pub fn Declared.checked(self) -> Config fails error.Error {
     counties: (first.checked(), second.checked()),
     roster,
     renames: Renames(@former_names.map(declared => declared.checked())),
+    stretches: @stretches.map(declared => declared.checked()),
     agreements: @agreements.map(declared => declared.checked(roster)),
   }
 }
@@ -117,6 +138,40 @@ fn DeclaredRename.checked(self) -> Rename fails error.Error {
   claim if succeeds { @declares(result) }
 
   Rename { town: name_of(@town), former: name_of(@former), current: name_of(@current) }
+}
+
+fn DeclaredStretch.checked(self) -> Stretch fails error.Error {
+  claim if succeeds { @declares(result) }
+
+  spelled = @names.map(name => {
+    name.checked() else fail error.other("stretch {@id} has a blank name")
+  })
+
+  if Set.of(spelled.map(name => (name.town, name.street))).size < 2 {
+    fail error.other("stretch {@id} needs two names that differ in standard spelling")
+  }
+
+  spans = @spans() else fail error.other("stretch {@id} has to start and end on {@side} numbers")
+  Stretch { id: @id, spans, names: spelled }
+}
+
+// Returns none if an end isn't on the stretch's side.
+fn DeclaredStretch.spans(self) -> List<(Side, Span)>? {
+  side: Side = match @side {
+    :both => return Side.all.filter_map(side => (side, try numbers.span_between(side, @from, @to)))
+    :odd => :odd
+    :even => :even
+  }
+
+  [(side, try numbers.span_on(side, @from, @to))]
+}
+
+fn DeclaredName.checked(self) -> StretchName? {
+  StretchName {
+    town: try names.standard(@town),
+    street: try names.standard(@street),
+    callers_only: @callers_only,
+  }
 }
 
 fn DeclaredAgreement.checked(self, roster: Roster) -> (StreetSide, Ranged<Agreement>)
@@ -140,6 +195,21 @@ spec fn DeclaredRename.declares(self, rename: Rename) -> Bool {
   names.standard(@town) == rename.town
     and names.standard(@former) == rename.former
     and names.standard(@current) == rename.current
+}
+
+spec fn DeclaredStretch.declares(self, stretch: Stretch) -> Bool {
+  stretch.id == @id
+    and stretch.names.size == @names.size
+    and (every i, name in stretch.names {
+      names.standard(@names[i].town) == name.town
+        and names.standard(@names[i].street) == name.street
+        and @names[i].callers_only == name.callers_only
+    })
+    and every number: HouseNumber {
+      stretch.covers(numbers.side_of(number), number / 2)
+        == ((@side is :both or (@side is :even) == (number % 2 == 0))
+          and (@from <= number <= @to or @to <= number <= @from))
+    }
 }
 
 spec fn DeclaredAgreement.declares(self, place: StreetSide, item: Ranged<Agreement>) -> Bool {

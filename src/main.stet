@@ -108,7 +108,7 @@ type Command =
 
 data Refresh {
   tables: cli.File,  // the folder that holds table.csv and candidate.csv
-  config: cli.File,  // the counties, stations, former street names and boundary agreements
+  config: cli.File,  // the counties, stations, former names, stretches and boundary agreements
 }
 
 data Promote {

@@ -560,11 +560,13 @@ test "whatever is renamed and listed, just the final names that have no house ar
 
 // ## The list of stations
 
-// Adds the list to the config as it stands.
-fn declare_stations(listed: Str) {
+// Adds a field to the config as it stands.
+fn add_to_config(field: Str, value: Str) {
   declared = read_file("config.json") else panic("there's a config")
-  write_file("config.json", declared.replace(`"counties"`, "\"stations\": {listed}, \"counties\""))
+  write_file("config.json", declared.replace(`"counties"`, "\"{field}\": {value}, \"counties\""))
 }
+
+fn declare_stations(listed: Str) { add_to_config("stations", listed) }
 
 const two_stations = `["alder/1", "birch/3"]`
 
@@ -708,6 +710,67 @@ test "an unknown station in the table in use is a loss like any other" {
     expect run.exit_code == 5 and run.stdout == loss and run.stderr.contains("--allow-losses")
     expect run_command(promote_command(id) + " --allow-losses")
       == CommandResult { stdout: "changes: 1 range, 1 left with no station\npromoted: {id}\n" }
+  })
+}
+
+// ## Stretches
+
+const line_road = `{"town": "Millton", "street": "County Line Rd"}`
+const county_road = `{"town": "Fairview", "street": "CR 12"}`
+const king_boulevard = `{"town": "Millton", "street": "King Blvd"}`
+const mill_road = `{"town": "Millton", "street": "Mill Road"}`
+
+fn for_callers(name: Str) -> Text { name.replace("}", `, "callers_only": true}`) }
+
+fn stretch(id: Str, from: Int, to: Int, joined_names: [Text], side: Str = "odd") -> Text {
+  """
+    \{"id": "{id}", "side": "{side}", "from": {from}, "to": {to},
+     "names": [{joined_names.join(", ")}]}
+    """
+}
+
+fn declare_stretches(declared: [Text]) { add_to_config("stretches", "[{declared.join(", ")}]") }
+
+test "stretches can be reversed, repeated or on both sides, and there needn't be any" {
+  border = stretch("S-1", 99, 1, [line_road, county_road])
+  king_again = king_boulevard.replace("Blvd", "Boulevard")
+  renamed = stretch("S-2", 1, 100, [king_boulevard, for_callers(mill_road), king_again], "both")
+  declared: List<Text> = each([], [border, border, renamed])
+  with_counties(() => {
+    declare_stretches(declared)
+    expect_config_accepted()
+  })
+}
+
+test "a stretch with a blank name, too few names or an end on the other side is refused by its id" {
+  hope = `{"town": "Mount Hope", "street": "County Road 12"}`
+  wrong = each(
+    stretch("S-77", 1, 99, [hope, `{"town": "Mt. Hope", "street": "CR 12"}`]),
+    stretch("S-77", 1, 99, [hope, for_callers(hope)]),
+    stretch("S-77", 1, 99, [line_road], "both"),
+    stretch("S-77", 1, 99, []),
+    stretch("S-77", 1, 100, [line_road, county_road]),
+    stretch("S-77", 1, 98, [line_road, county_road], "even"),
+    stretch("S-77", 2, 98, [line_road, county_road, `{"town": "Oakton", "street": " "}`], "even"),
+    stretch("S-77", 1, 99, [line_road, county_road, `{"town": "", "street": "Border Rd"}`]),
+  )
+  with_counties(() => {
+    declare_stretches([stretch("S-1", 99, 1, [line_road, county_road]), wrong])
+    expect_config_refused("S-77")
+  })
+}
+
+test "a stretch that's malformed, or a null list of them, is refused" {
+  border = "[{stretch("S-1", 1, 99, [line_road, for_callers(county_road)])}]"
+  (wrong, message): (Text, Str) = each(
+    ("null", "stretches"),
+    (border.replace("odd", "left"), "side must be odd, even or both"),
+    (border.replace("99", "-1"), "to must be"),
+    (border.replace("callers_only", "caller_only"), "caller_only"),
+  )
+  with_counties(() => {
+    add_to_config("stretches", wrong)
+    expect_config_refused(message)
   })
 }
 
