@@ -19,6 +19,18 @@ pub data Span { start: Lot, end: Lot } where start < end
 
 pub fn Span.has(self, lot: Int) -> Bool { @start <= lot < @end }
 
+pub const all_lots = Span { start: 0, end: lot_limit }
+
+// Returns the lots that are in both spans, or none if there are none.
+pub fn Span.overlap(self, other: Span) -> Span? {
+  claim every lot: Int {
+    (result is some(both) and both.has(lot)) == (@has(lot) and other.has(lot))
+  }
+
+  (start, end) = (max(@start, other.start), min(@end, other.end))
+  if start < end { Span { start, end } } else { none }
+}
+
 pub fn side_of(number: HouseNumber) -> Side {
   claim (result is :even) == (number % 2 == 0)
 
