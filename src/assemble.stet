@@ -1,10 +1,12 @@
 // Puts the counties' claims together into a candidate table.
 import ./coverage { Station }
 import ./dispatch { StreetSide, Table }
+import ./joins { Alias, Joins }
 import ./names { Name }
 import ./numbers { Side }
 import ./renames { Renames }
 import ./roster { Roster }
+import ./stretches { Stretch, are_joined }
 import ./survey { Finding, Kind }
 import ./sweep { Ranged }
 import ./verdict { Agreement, Claim }
@@ -19,29 +21,43 @@ pub fn assemble(
   claims: [(StreetSide, Ranged<Claim>)],
   agreements: [(StreetSide, Ranged<Agreement>)],
   renames: Renames,
+  declared: [Stretch],
   roster: Roster,
 ) -> Candidate {
-  // An address has the station that the rules give it, from all that's said about its side of the
-  // street under any of the street's names.
+  // An address has the station that the rules give it, from all that's said about that house under
+  // any of its names.
   claim every place: StreetSide {
-    has_right_stations(
-      result.lookup,
-      place,
-      about(renames.current(place), claims, renames),
-      about(renames.current(place), agreements, renames),
-      roster,
-    )
+    every lot: Int {
+      every station: Station {
+        result.lookup.coverage_of(place).sends(station, lot) == survey.should_respond(
+          station,
+          lot,
+          about(renames.current(place), lot, claims, declared, renames),
+          about(renames.current(place), lot, agreements, declared, renames),
+          roster,
+        )
+      }
+    }
   }
 
   // The findings are just those that the rules give, under each street's current name.
   claim every place: StreetSide {
-    has_right_findings(
-      result.findings,
-      place,
-      about(place, claims, renames),
-      about(place, agreements, renames),
-      roster,
-    )
+    every lot: Int {
+      every kind: Kind {
+        is_found(kind, place, lot, result.findings)
+          == if kind is :gap {
+            is_gap(place, lot, claims, declared, renames)
+          } else {
+            survey.should_report(
+              kind,
+              lot,
+              about(place, lot, claims, declared, renames),
+              about(place, lot, agreements, declared, renames),
+              roster,
+            )
+          }
+      }
+    }
   }
 
   // A former name has the same rows as the current one.
@@ -52,8 +68,9 @@ pub fn assemble(
   // A name is reported exactly when renames finally lead to it, and no house is listed under it.
   claim has_right_names(result.unlisted_names, claims, renames)
 
-  claims_on = by_side(claims, renames)
-  agreements_on = by_side(agreements, renames)
+  joined = Joins(declared, renames)
+  claims_on = by_side(claims, renames, joined)
+  agreements_on = by_side(agreements, renames, joined)
 
   var lookup = Table {}, findings = List<(StreetSide, Finding)>()
   places = dispatch.in_order(claims_on.keys())
@@ -64,8 +81,8 @@ pub fn assemble(
       has_right_stations(
         lookup,
         at,
-        about(at, claims, renames),
-        about(at, agreements, renames),
+        claims_on.get(at) else [],
+        agreements_on.get(at) else [],
         roster,
       )
     }
@@ -74,8 +91,8 @@ pub fn assemble(
       has_right_findings(
         findings,
         at,
-        about(at, claims, renames),
-        about(at, agreements, renames),
+        claims_on.get(at) else [],
+        agreements_on.get(at) else [],
         roster,
       )
     }
@@ -87,13 +104,7 @@ pub fn assemble(
 
   prove every at: StreetSide { places.has(at) == claims_on.has(at) }
   prove every at: StreetSide {
-    has_right_stations(
-      lookup,
-      at,
-      about(at, claims, renames),
-      about(at, agreements, renames),
-      roster,
-    )
+    has_right_stations(lookup, at, claims_on.get(at) else [], agreements_on.get(at) else [], roster)
   }
 
   add_former_names(edit lookup, renames)
@@ -115,22 +126,27 @@ fn unlisted_names(claims: [(StreetSide, Ranged<Claim>)], renames: Renames) -> Li
   unlisted.keys().sorted()
 }
 
+// Puts each item under its street's current name, and the parts of it that stretches join under
+// their other names too.
 fn by_side<T: Copy + Equal>(
-  items: [(StreetSide, T)],
+  items: [(StreetSide, Ranged<T>)],
   renames: Renames,
-) -> Map<StreetSide, List<T>> {
-  claim every place: StreetSide { (result.get(place) else []) == about(place, items, renames) }
+  joined: Joins,
+) -> Map<StreetSide, List<Ranged<T>>> {
   claim every place, _ in result { not renames.latest.has((place.town, place.street)) }
 
-  var groups = Map<StreetSide, List<T>>()
-  for done, (place, item) in items {
-    invariant every at: StreetSide {
-      (groups.get(at) else []) == about(at, items[..done], renames)
+  var groups = Map<StreetSide, List<Ranged<T>>>(), aliases = Map<StreetSide, List<Alias>>()
+  for (listed, item) in items {
+    place = renames.current(listed)
+    if not joined.has(place) {
+      groups.get_or_insert(place, []).push(item)
+      continue
     }
 
-    invariant every at, _ in groups { not renames.latest.has((at.town, at.street)) }
-
-    groups.get_or_insert(renames.current(place), []).push(item)
+    for alias in aliases.get_or_insert_by(place, () => joined.aliases_of(place)) {
+      span = item.span.overlap(alias.span) else continue
+      groups.get_or_insert(alias.value, []).push(Ranged { span, value: item.value })
+    }
   }
 
   groups
@@ -162,15 +178,54 @@ fn add_former_names(edit lookup: Table, renames: Renames) {
 
 // ## The rules, for one side of one street
 
-// The items on a side of a street, whether they give its current name or a former one.
-spec fn about<T: Exact>(place: StreetSide, items: [(StreetSide, T)], renames: Renames) -> [T] {
-  items.filter(((at, _)) => renames.current(at) == place).map(((_, item)) => item)
+// The items under any name that's joined to this one at the lot, whether they give its current form
+// or a former one.
+spec fn about<T: Exact>(
+  place: StreetSide,
+  lot: Int,
+  items: [(StreetSide, T)],
+  declared: [Stretch],
+  renames: Renames,
+) -> [T] {
+  items
+    .filter(((at, _)) => are_joined(renames.current(at), place, lot, declared, renames))
+    .map(((_, item)) => item)
 }
 
-spec fn is_same_side(a: StreetSide, b: StreetSide, renames: Renames) -> Bool {
-  a.town == b.town
-    and a.side == b.side
-    and renames.name_today(a.town, a.street) == renames.name_today(b.town, b.street)
+spec fn is_gap(
+  place: StreetSide,
+  lot: Int,
+  claims: [(StreetSide, Ranged<Claim>)],
+  declared: [Stretch],
+  renames: Renames,
+) -> Bool {
+  not is_listed(place, lot, claims, declared, renames)
+    and (any lower: Int {
+      lower < lot and is_listed(place, lower, claims, declared, renames)
+    })
+    and any higher: Int {
+      lot < higher and is_listed(place, higher, claims, declared, renames)
+    }
+}
+
+spec fn is_listed(
+  place: StreetSide,
+  lot: Int,
+  claims: [(StreetSide, Ranged<Claim>)],
+  declared: [Stretch],
+  renames: Renames,
+) -> Bool {
+  any item in about(place, lot, claims, declared, renames) { item.span.has(lot) }
+}
+
+spec fn is_same_house(
+  a: StreetSide,
+  b: StreetSide,
+  lot: Int,
+  declared: [Stretch],
+  renames: Renames,
+) -> Bool {
+  a.side == b.side and are_joined(renames.current(a), renames.current(b), lot, declared, renames)
 }
 
 spec fn has_right_stations(
@@ -239,18 +294,19 @@ pub proof fn no_caller_is_harmed(
   claims: [(StreetSide, Ranged<Claim>)],
   agreements: [(StreetSide, Ranged<Agreement>)],
   renames: Renames,
+  declared: [Stretch],
   roster: Roster,
   candidate: Candidate,
 ) {
-  require identical(candidate, assemble(claims, agreements, renames, roster))
+  require identical(candidate, assemble(claims, agreements, renames, declared, roster))
 
-  // Nobody is sent a station that didn't claim their own side of their own street.
+  // Nobody is sent a station that didn't claim their own house, on their own side of the street.
   claim every place: StreetSide {
     every lot: Int {
       every station: Station {
         if candidate.lookup.coverage_of(place).sends(station, lot) {
           any (at, item) in claims {
-            is_same_side(at, place, renames)
+            is_same_house(at, place, lot, declared, renames)
               and item.span.has(lot)
               and item.value.station == station
           }
@@ -267,7 +323,7 @@ pub proof fn no_caller_is_harmed(
             and item.value.station is some(other)
             and other != station {
           any (at, deal) in agreements {
-            is_same_side(at, place, renames)
+            is_same_house(at, place, lot, declared, renames)
               and deal.span.has(lot)
               and deal.value.station == station
               and deal.value.instead_of.has(other)
@@ -286,64 +342,6 @@ pub proof fn no_caller_is_harmed(
         or is_found(:unknown_station, renames.current(place), lot, candidate.findings)
     }
   }
-
-  prove every place: StreetSide {
-    every claimed in about(renames.current(place), claims, renames) {
-      any (at, item) in claims { is_same_side(at, place, renames) and item == claimed }
-    }
-  }
-
-  prove every (place, item) in claims { about(renames.current(place), claims, renames).has(item) }
-  prove every (place, item) in claims {
-    every lot in item.span.start..item.span.end {
-      candidate.lookup.coverage_of(place).serves(lot)
-        or is_found(:conflict, renames.current(place), lot, candidate.findings)
-        or is_found(:unassigned, renames.current(place), lot, candidate.findings)
-        or is_found(:unknown_station, renames.current(place), lot, candidate.findings)
-    }
-  } by {
-    none_is_dropped(
-      candidate.lookup,
-      place,
-      candidate.findings,
-      renames.current(place),
-      item,
-      about(renames.current(place), claims, renames),
-      about(renames.current(place), agreements, renames),
-      roster,
-    )
-  }
-
-  prove every (place, item) in claims {
-    every lot in item.span.start..item.span.end {
-      every station: Station {
-        if candidate.lookup.coverage_of(place).sends(station, lot)
-            and item.value.station is some(other)
-            and other != station {
-          any deal in about(renames.current(place), agreements, renames) {
-            deal.span.has(lot)
-              and deal.value.station == station
-              and deal.value.instead_of.has(other)
-          }
-        }
-      }
-    }
-  } by {
-    none_is_passed_over(
-      candidate.lookup,
-      place,
-      item,
-      about(renames.current(place), claims, renames),
-      about(renames.current(place), agreements, renames),
-      roster,
-    )
-  }
-
-  prove every place: StreetSide {
-    every deal in about(renames.current(place), agreements, renames) {
-      any (at, item) in agreements { is_same_side(at, place, renames) and item == deal }
-    }
-  }
 }
 
 // A roster only takes away the addresses of the stations that it leaves off. It hands them to
@@ -352,12 +350,13 @@ pub proof fn roster_only_takes_away(
   claims: [(StreetSide, Ranged<Claim>)],
   agreements: [(StreetSide, Ranged<Agreement>)],
   renames: Renames,
+  declared: [Stretch],
   roster: Roster,
   checked: Candidate,
   unchecked: Candidate,
 ) {
-  require identical(checked, assemble(claims, agreements, renames, roster))
-  require identical(unchecked, assemble(claims, agreements, renames, :any_station))
+  require identical(checked, assemble(claims, agreements, renames, declared, roster))
+  require identical(unchecked, assemble(claims, agreements, renames, declared, :any_station))
   claim every place: StreetSide {
     every lot: Int {
       every station: Station {
@@ -365,49 +364,5 @@ pub proof fn roster_only_takes_away(
           == (roster.has(station) and unchecked.lookup.coverage_of(place).sends(station, lot))
       }
     }
-  }
-}
-
-proof fn none_is_passed_over(
-  lookup: Table,
-  place: StreetSide,
-  item: Ranged<Claim>,
-  claims: [Ranged<Claim>],
-  agreements: [Ranged<Agreement>],
-  roster: Roster,
-) {
-  require claims.has(item)
-  require has_right_stations(lookup, place, claims, agreements, roster)
-  claim every lot in item.span.start..item.span.end {
-    every station: Station {
-      if lookup.coverage_of(place).sends(station, lot)
-          and item.value.station is some(other)
-          and other != station {
-        any deal in agreements {
-          deal.span.has(lot) and deal.value.station == station and deal.value.instead_of.has(other)
-        }
-      }
-    }
-  }
-}
-
-proof fn none_is_dropped(
-  lookup: Table,
-  place: StreetSide,
-  findings: [(StreetSide, Finding)],
-  current: StreetSide,
-  item: Ranged<Claim>,
-  claims: [Ranged<Claim>],
-  agreements: [Ranged<Agreement>],
-  roster: Roster,
-) {
-  require claims.has(item)
-  require has_right_stations(lookup, place, claims, agreements, roster)
-  require has_right_findings(findings, current, claims, agreements, roster)
-  claim every lot in item.span.start..item.span.end {
-    lookup.coverage_of(place).serves(lot)
-      or is_found(:conflict, current, lot, findings)
-      or is_found(:unassigned, current, lot, findings)
-      or is_found(:unknown_station, current, lot, findings)
   }
 }

@@ -71,7 +71,7 @@ fn assembled(listed: [Listed], agreed: [Agreed], real: List<Firehouse>? = none) 
     none => :any_station
   }
 
-  assemble(claims, agreements, renames, roster)
+  assemble(claims, agreements, renames, [], roster)
 }
 
 // ## The model

@@ -24,13 +24,14 @@ claim before tables.Tables.save_candidate(_, _, _) {
 }
 
 // The candidate is assembled from all the claims of two different counties, and no others, with the
-// config's agreements, former names and stations.
+// config's agreements, former names, stretches and stations.
 claim before tables.Tables.save_candidate(_, lookup, _) {
   last load_config returned declared
-    and last assemble.assemble(claims, agreements, renames, roster) returned candidate
+    and last assemble.assemble(claims, agreements, renames, stretches, roster) returned candidate
     and identical(lookup, candidate.lookup)
     and agreements == declared.agreements
     and identical(renames, declared.renames)
+    and stretches == declared.stretches
     and identical(roster, declared.roster)
     and any claims_of(first) returned firsts {
       any claims_of(second) returned seconds {
@@ -198,6 +199,7 @@ fn refresh(folder: Path) -> Exit {
     claims_of(first) + claims_of(second),
     declared.agreements,
     declared.renames,
+    declared.stretches,
     declared.roster,
   )
   found = changes.between(current, candidate.lookup)

@@ -774,6 +774,146 @@ test "a stretch that's malformed, or a null list of them, is refused" {
   })
 }
 
+fn on_line_road(id: Str, from: Int, to: Int) -> Text {
+  segment(id, "County Line Rd", from, to, "1")
+}
+
+fn on_county_road(id: Str, from: Int, to: Int, station: Str = "3") -> Text {
+  segment(id, "CR 12", from, to, station, "Fairview")
+}
+
+// The rows are given without the header.
+fn expect_refresh(exit_code: Int, findings: [Text], rows: [Text]) -> CommandResult {
+  remove_file("tables/table.csv")
+  run = run_command(refresh_command)
+  expect findings_in(run) == findings
+  expect read_file("tables/candidate.csv") == header + rows.map(row => row + "\n").join("")
+  expect run.exit_code == exit_code
+  run
+}
+
+// Returns a finding's lines for County Line Rd and CR 12.
+fn under_both(kind: Str, rest: Str) -> List<Text> {
+  ["{kind}: FAIRVIEW, CO RD 12, odd {rest}", "{kind}: MILLTON, CO LINE RD, odd {rest}"]
+}
+
+const both_segments = "alder segment A1 names alder/1; birch segment B1 names birch/3"
+
+test "houses that a stretch joins are a conflict under each name, and the others stay apart" {
+  has_even_side = each(false, true)
+  declared: List<Text> = each(
+    [stretch("S-1", 99, 1, [line_road, county_road])],
+    [
+      stretch("S-2", 61, 99, [county_road, line_road]),
+      stretch("S-1", 1, 59, [line_road, county_road]),
+      stretch("S-1", 1, 59, [line_road, county_road]),
+      stretch("S-3", 55, 75, [line_road, county_road]),
+    ],
+  )
+  var alder: List<Text> = [on_line_road("A1", 1, 149)]
+  var rows: List<Text> = [
+    "FAIRVIEW,CO RD 12,odd,1,49,alder/1",
+    "FAIRVIEW,CO RD 12,odd,101,199,birch/3",
+    "MILLTON,CO LINE RD,odd,1,49,alder/1",
+    "MILLTON,CO LINE RD,odd,101,149,alder/1",
+  ]
+  if has_even_side {
+    alder.push(on_line_road("A2", 2, 98))
+    rows.push("MILLTON,CO LINE RD,even,2,98,alder/1")
+  }
+
+  with_counties(() => {
+    Peers.list_segments(alder, [on_county_road("B1", 51, 199)])
+    declare([])
+    declare_stretches(declared)
+    run = expect_refresh(1, under_both("conflict", "51-99: {both_segments}"), rows)
+    expect run.stdout.contains("\nfindings: 2 conflict, ")
+    expect run.stdout.contains("\nchange: FAIRVIEW, CO RD 12, odd 1-49: none -> alder/1\n")
+  })
+}
+
+const agreement_on_county_road = """
+  \{"id": "BA-1", "town": "Fairview", "street": "CR 12", "side": "odd", "from": 51, "to": 149,
+   "station": "birch/3", "instead_of": ["alder/1"]}
+  """
+
+fn join_line_and_county_roads(agreements: Str) {
+  Peers.list_segments([on_line_road("A1", 1, 149)], [on_county_road("B1", 51, 199)])
+  declare([], agreements)
+  declare_stretches([stretch("S-1", 99, 1, [line_road, county_road])])
+}
+
+test "an agreement under one name settles the joined houses under both, and no others" {
+  with_counties(() => {
+    join_line_and_county_roads(agreement_on_county_road)
+    _ = expect_refresh(
+      0,
+      under_both("settled", "51-99: {both_segments}; agreement BA-1 names birch/3"),
+      [
+        "FAIRVIEW,CO RD 12,odd,1,49,alder/1",
+        "FAIRVIEW,CO RD 12,odd,51,199,birch/3",
+        "MILLTON,CO LINE RD,odd,1,49,alder/1",
+        "MILLTON,CO LINE RD,odd,51,99,birch/3",
+        "MILLTON,CO LINE RD,odd,101,149,alder/1",
+      ],
+    )
+  })
+}
+
+test "agreements under two names of a house that contradict each other settle nothing" {
+  contrary = """
+    \{"id": "BA-2", "town": "Millton", "street": "County Line Rd", "side": "odd",
+     "from": 91, "to": 99, "station": "alder/1", "instead_of": ["birch/3"]}
+    """
+  agreed = "{both_segments}; agreement BA-1 names birch/3"
+  settled = under_both("settled", "51-89: {agreed}")
+  conflicts = under_both("conflict", "91-99: {agreed}; agreement BA-2 names alder/1")
+  with_counties(() => {
+    join_line_and_county_roads("{agreement_on_county_road}, {contrary}")
+    _ = expect_refresh(
+      1,
+      [settled[0], conflicts[0], settled[1], conflicts[1]],
+      [
+        "FAIRVIEW,CO RD 12,odd,1,49,alder/1",
+        "FAIRVIEW,CO RD 12,odd,51,89,birch/3",
+        "FAIRVIEW,CO RD 12,odd,101,199,birch/3",
+        "MILLTON,CO LINE RD,odd,1,49,alder/1",
+        "MILLTON,CO LINE RD,odd,51,89,birch/3",
+        "MILLTON,CO LINE RD,odd,101,149,alder/1",
+      ],
+    )
+  })
+}
+
+test "stretches that share a name join all their names, number by number" {
+  declared = [
+    stretch("S-1", 1, 69, [line_road, county_road]),
+    stretch("S-2", 41, 99, [county_road, `{"town": "Oakton", "street": "Border Rd"}`]),
+  ]
+  is_reversed = each(false, true)
+  with_counties(() => {
+    Peers.list_segments(
+      [on_line_road("A1", 1, 99)],
+      [on_county_road("B2", 41, 49, ""), segment("B1", "Border Rd", 61, 99, "3", "Oakton")],
+    )
+    declare([])
+    declare_stretches(if is_reversed { declared.reversed() } else { declared })
+    _ = expect_refresh(
+      1,
+      under_both("conflict", "61-69: {both_segments}")
+        + ["conflict: OAKTON, BORDER RD, odd 61-69: {both_segments}"],
+      [
+        "FAIRVIEW,CO RD 12,odd,1,59,alder/1",
+        "FAIRVIEW,CO RD 12,odd,71,99,birch/3",
+        "MILLTON,CO LINE RD,odd,1,59,alder/1",
+        "MILLTON,CO LINE RD,odd,71,99,alder/1",
+        "OAKTON,BORDER RD,odd,41,59,alder/1",
+        "OAKTON,BORDER RD,odd,71,99,birch/3",
+      ],
+    )
+  })
+}
+
 // ## Segments with no houses
 
 const elm_street = """

@@ -15,6 +15,51 @@ pub fn StretchName.place(self, side: Side, renames: Renames) -> StreetSide {
   renames.current(StreetSide { town: @town, street: @street, side })
 }
 
+// ## The rules, for one number at a time
+
 pub spec fn Stretch.covers(self, side: Side, lot: Int) -> Bool {
   any (on, span) in @spans { on == side and span.has(lot) }
+}
+
+// Whether one stretch has the lot under both of these current names.
+pub spec fn share(
+  a: StreetSide,
+  b: StreetSide,
+  lot: Int,
+  declared: [Stretch],
+  renames: Renames,
+) -> Bool {
+  any stretch in declared {
+    stretch.covers(a.side, lot)
+      and (any name in stretch.names { name.place(a.side, renames) == a })
+      and any name in stretch.names { name.place(a.side, renames) == b }
+  }
+}
+
+// Whether the lot is one house under both names, because they're the same or stretches lead from
+// one to the other.
+pub spec fn are_joined(
+  a: StreetSide,
+  b: StreetSide,
+  lot: Int,
+  declared: [Stretch],
+  renames: Renames,
+) -> Bool {
+  any steps: Steps { are_within(steps.count, a, b, lot, declared, renames) }
+}
+
+spec data Steps { count: Int }
+
+spec fn are_within(
+  steps: Int,
+  a: StreetSide,
+  b: StreetSide,
+  lot: Int,
+  declared: [Stretch],
+  renames: Renames,
+) -> Bool {
+  if steps <= 0 { return a == b }
+  any via: StreetSide {
+    are_within(steps - 1, a, via, lot, declared, renames) and share(via, b, lot, declared, renames)
+  }
 }
