@@ -2,19 +2,19 @@
 import ./coverage { Station }
 import ./dispatch { StreetSide, Table }
 import ./joins { Alias, Joins }
-import ./names { Name }
 import ./numbers { Side }
 import ./renames { Renames }
 import ./roster { Roster }
 import ./stretches { Stretch, are_joined }
 import ./survey { Finding, Kind }
 import ./sweep { Ranged }
+import ./unlisted { UnlistedName }
 import ./verdict { Agreement, Claim }
 
 pub data Candidate {
   lookup: Table,
   findings: List<(StreetSide, Finding)>,  // sorted by town, street, side and number
-  unlisted_names: List<(Name, Name)>,     // each a town and a street, sorted
+  unlisted_names: List<UnlistedName>,     // sorted by town, street and stretch
 }
 
 pub fn assemble(
@@ -65,8 +65,9 @@ pub fn assemble(
     result.lookup.coverage_of(place) == result.lookup.coverage_of(renames.current(place))
   }
 
-  // A name is reported exactly when renames finally lead to it, and no house is listed under it.
-  claim has_right_names(result.unlisted_names, claims, renames)
+  // A name is reported exactly when renames finally lead to it or a stretch has it, and the
+  // counties don't list it.
+  claim unlisted.has_right_names(result.unlisted_names, claims, renames, declared)
 
   joined = Joins(declared, renames)
   claims_on = by_side(claims, renames, joined)
@@ -108,22 +109,7 @@ pub fn assemble(
   }
 
   add_former_names(edit lookup, renames)
-  Candidate { lookup, findings, unlisted_names: unlisted_names(claims, renames) }
-}
-
-// A rename whose town or current name is mistyped joins nothing, and so hides conflicts. The sign
-// of one is that it leads to a name that neither county uses.
-fn unlisted_names(claims: [(StreetSide, Ranged<Claim>)], renames: Renames) -> List<(Name, Name)> {
-  claim has_right_names(result, claims, renames)
-
-  var unlisted = Set.of(renames.latest.map(((town, _), current) => (town, current)))
-  for done, (place, _) in claims {
-    invariant has_right_names(unlisted.keys(), claims[..done], renames)
-
-    _ = unlisted.swap_remove((place.town, place.street))
-  }
-
-  unlisted.keys().sorted()
+  Candidate { lookup, findings, unlisted_names: unlisted.find(claims, renames, declared) }
 }
 
 // Puts each item under its street's current name, and the parts of it that stretches join under
@@ -266,25 +252,6 @@ spec fn is_found(
 ) -> Bool {
   any (at, finding) in findings {
     at == place and finding.piece.span.has(lot) and finding.kind == kind
-  }
-}
-
-// ## The rule for renames
-
-spec fn has_right_names(
-  unlisted: [(Name, Name)],
-  claims: [(StreetSide, Ranged<Claim>)],
-  renames: Renames,
-) -> Bool {
-  every town: Name {
-    every street: Name {
-      is_final = any (in_town, _), current in renames.latest {
-        in_town == town and current == street
-      }
-
-      has_house = any (place, _) in claims { place.town == town and place.street == street }
-      unlisted.has((town, street)) == (is_final and not has_house)
-    }
   }
 }
 

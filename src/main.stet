@@ -16,6 +16,7 @@ import ./dispatch { StreetSide }
 import ./report
 import ./sweep { Ranged }
 import ./tables
+import ./unlisted
 import ./verdict { Claim }
 
 // A candidate is only saved once both counties' downloads have succeeded.
@@ -157,9 +158,7 @@ fn refresh(folder: Path) -> Exit {
       and (every (place, finding) in candidate.findings {
         lines.has(report.finding_line(place, finding))
       })
-      and (every (town, street) in candidate.unlisted_names {
-        lines.has(report.unlisted_line(town, street))
-      })
+      and (every name in candidate.unlisted_names { lines.has(report.unlisted_line(name)) })
       and every (place, change) in found { lines.has(report.change_line(place, change)) }
   }
 
@@ -188,6 +187,17 @@ fn refresh(folder: Path) -> Exit {
       }
   }
 
+  // So may a stretch's name under which none of its numbers is listed.
+  claim if succeeds and result is :done {
+    last load_config returned declared
+      and last assemble.assemble(claims) returned _
+      and every stretch in declared.stretches {
+        every name in stretch.names {
+          name.callers_only or unlisted.has_house_under(name, stretch, claims, declared.renames)
+        }
+      }
+  }
+
   declared = load_config() catch e { fail Failure { exit: :bad_config, message: "{e}" } }
 
   // The folder is held during the downloads, or a slow run could overwrite a newer candidate.
@@ -207,7 +217,7 @@ fn refresh(folder: Path) -> Exit {
 
   var lines: List<Text> = [report.listing_line(first), report.listing_line(second)]
   lines.append(candidate.findings.map(((place, finding)) => report.finding_line(place, finding)))
-  lines.append(candidate.unlisted_names.map(((town, street)) => report.unlisted_line(town, street)))
+  lines.append(candidate.unlisted_names.map(name => report.unlisted_line(name)))
   lines.append(found.map(((place, change)) => report.change_line(place, change)))
   lines.append([
     report.findings_summary(candidate),

@@ -914,6 +914,89 @@ test "stretches that share a name join all their names, number by number" {
   })
 }
 
+test "a stretch renames part of a street, and its unlisted name is reported unless it's for callers" {
+  is_for_callers = each(false, true)
+  findings: List<Text> = if is_for_callers {
+    []
+  } else {
+    ["unlisted_name: MILLTON, MILL RD: stretch S-1"]
+  }
+
+  with_counties(() => {
+    Peers.list_segments(
+      [segment("A1", "King Blvd", 1, 99, "1"), segment("A2", "King Blvd", 2, 98, "1")],
+      [segment("B1", "Mill Road", 101, 199, "3")],
+    )
+    declare([])
+    old_name: Text = if is_for_callers { for_callers(mill_road) } else { mill_road }
+    declare_stretches([stretch("S-1", 1, 100, [king_boulevard, old_name], "both")])
+    run = expect_refresh(findings.size, findings, [
+      "MILLTON,KING BLVD,odd,1,99,alder/1",
+      "MILLTON,KING BLVD,even,2,98,alder/1",
+      "MILLTON,MILL RD,odd,1,99,alder/1",
+      "MILLTON,MILL RD,odd,101,199,birch/3",
+      "MILLTON,MILL RD,even,2,98,alder/1",
+    ])
+    expect run.stdout.contains(", {findings.size} unlisted_name\n")
+  })
+}
+
+test "a former name stands for its current one, whose joined numbers bound gaps but aren't listed" {
+  alder = [on_line_road("A1", 1, 99)]
+  old_pike = for_county("alder", segment("B1", "Old Pike", 1, 49, "1", "Fairview"))
+  joined_row = "FAIRVIEW,CO RD 12,odd,1,99,alder/1"
+  with_counties(() => {
+    declare_in_towns([("Fairview", "Old Pike", "CR 12")])
+    declare_stretches([
+      stretch("S-1", 1, 99, [line_road, county_road.replace("CR 12", "Old Pike")]),
+    ])
+    Peers.list_segments(alder, [old_pike])
+    _ = expect_refresh(
+      1,
+      ["unlisted_name: FAIRVIEW, CO RD 12"],
+      [joined_row, "FAIRVIEW,OLD PIKE,odd,1,99,alder/1", "MILLTON,CO LINE RD,odd,1,99,alder/1"],
+    )
+
+    Peers.list_segments(alder, [old_pike, on_county_road("B2", 201, 299)])
+    _ = expect_refresh(
+      1,
+      ["gap: FAIRVIEW, CO RD 12, odd 101-199"],
+      [
+        joined_row,
+        "FAIRVIEW,CO RD 12,odd,201,299,birch/3",
+        "FAIRVIEW,OLD PIKE,odd,1,99,alder/1",
+        "FAIRVIEW,OLD PIKE,odd,201,299,birch/3",
+        "MILLTON,CO LINE RD,odd,1,99,alder/1",
+      ],
+    )
+  })
+}
+
+test "unlisted names are given once, by their current name, and sorted with the renames'" {
+  mistyped = county_road.replace("12", "21")
+  with_counties(() => {
+    Peers.list_segments([on_line_road("A1", 1, 99)], [on_county_road("B1", 1, 99)])
+    declare([("Mill Road", "King Blvd")])
+    declare_stretches([
+      stretch("S-2", 1, 9, [line_road, mill_road, king_boulevard, mistyped]),
+      stretch("S-2", 11, 19, [line_road, mistyped]),
+      stretch("S-10", 1, 9, [line_road, for_callers(mill_road), king_boulevard]),
+      stretch("", 1, 9, [line_road, king_boulevard]),
+      stretch("S-3", 2, 98, [line_road, for_callers(county_road)], "even"),
+    ])
+    run = run_command(refresh_command)
+    expect findings_in(run) == [
+      "unlisted_name: FAIRVIEW, CO RD 21: stretch S-2",
+      "unlisted_name: MILLTON, CO LINE RD: stretch S-3",
+      "unlisted_name: MILLTON, KING BLVD",
+      "unlisted_name: MILLTON, KING BLVD: stretch ",
+      "unlisted_name: MILLTON, KING BLVD: stretch S-10",
+      "unlisted_name: MILLTON, KING BLVD: stretch S-2",
+    ]
+    expect run.exit_code == 1 and run.stdout.contains(", 6 unlisted_name\n")
+  })
+}
+
 // ## Segments with no houses
 
 const elm_street = """

@@ -4,8 +4,8 @@ import ./assemble { Candidate }
 import ./changes { Change }
 import ./county { Listing }
 import ./dispatch { StreetSide }
-import ./names { Name }
 import ./survey { Finding }
+import ./unlisted { UnlistedName }
 import ./verdict { Claim }
 
 pub fn listing_line(listing: Listing) -> Text {
@@ -25,7 +25,10 @@ fn claim_text(made: Claim) -> Text {
   "{made.county} segment {made.segment} names {made.station else "no station"}"
 }
 
-pub fn unlisted_line(town: Name, street: Name) -> Text { "unlisted_name: {town}, {street}" }
+pub fn unlisted_line(name: UnlistedName) -> Text {
+  heading = "unlisted_name: {name.town}, {name.street}"
+  if name.stretch is some(id) { "{heading}: stretch {id}" } else { heading }
+}
 
 pub fn change_line(place: StreetSide, change: Change) -> Text {
   "change: {place.describe(change.span)}: {change.before else "none"} -> {change.after else "none"}"

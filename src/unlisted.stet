@@ -1,0 +1,140 @@
+// Finds the config's names that neither county lists. A mistyped name joins nothing, and so hides
+// conflicts, and this is the sign of one.
+import ./dispatch { StreetSide }
+import ./names { Name }
+import ./numbers { Span }
+import ./renames { Renames }
+import ./stretches { Stretch, StretchName }
+import ./sweep { Ranged }
+import ./verdict { Claim }
+
+// `stretch` is the id of the stretch that has the name, or none if renames lead to it.
+pub data UnlistedName { town: Name, street: Name, stretch: Text? }
+
+// The claims have to be as the counties list them, without those that stretches add.
+pub fn find(
+  claims: [(StreetSide, Ranged<Claim>)],
+  renames: Renames,
+  declared: [Stretch],
+) -> List<UnlistedName> {
+  claim has_right_names(result, claims, renames, declared)
+
+  found = of_renames(claims, renames)
+      .map(((town, street)) => UnlistedName { town, street, stretch: none })
+    + of_stretches(claims, renames, declared).keys()
+
+  // The sort is stable, so a rename's comes before even a stretch's whose id is empty.
+  found.sorted_by(name => (name.town[..], name.street[..], name.stretch else ""))
+}
+
+fn of_renames(claims: [(StreetSide, Ranged<Claim>)], renames: Renames) -> List<(Name, Name)> {
+  claim every town: Name {
+    every street: Name {
+      result.has((town, street)) == is_unlisted_rename(town, street, claims, renames)
+    }
+  }
+
+  var unlisted = Set.of(renames.latest.map(((town, _), current) => (town, current)))
+  for done, (place, _) in claims {
+    invariant every town: Name {
+      every street: Name {
+        unlisted.has((town, street)) == is_unlisted_rename(town, street, claims[..done], renames)
+      }
+    }
+
+    _ = unlisted.swap_remove((place.town, place.street))
+  }
+
+  unlisted.keys()
+}
+
+fn of_stretches(
+  claims: [(StreetSide, Ranged<Claim>)],
+  renames: Renames,
+  declared: [Stretch],
+) -> Set<UnlistedName> {
+  var unlisted = Set<UnlistedName>()
+  if declared.is_empty() { return unlisted }
+
+  var listed = Map<StreetSide, List<Span>>()
+  for (place, item) in claims {
+    listed.get_or_insert(renames.current(place), []).push(item.span)
+  }
+
+  for stretch in declared {
+    for name in stretch.names {
+      if name.callers_only { continue }
+      has_house = stretch.spans.any(((side, span)) => {
+        listed.get(name.place(side, renames)) is some(spans)
+          and spans.any(other => other.overlap(span) is not none)
+      })
+
+      if not has_house {
+        street = renames.name_today(name.town, name.street)
+        unlisted.add(UnlistedName { town: name.town, street, stretch: stretch.id })
+      }
+    }
+  }
+
+  unlisted
+}
+
+// ## The rules
+
+pub spec fn has_right_names(
+  unlisted: [UnlistedName],
+  claims: [(StreetSide, Ranged<Claim>)],
+  renames: Renames,
+  declared: [Stretch],
+) -> Bool {
+  every found: UnlistedName {
+    unlisted.has(found)
+      == if found.stretch is none {
+        is_unlisted_rename(found.town, found.street, claims, renames)
+      } else {
+        any stretch in declared {
+          any name in stretch.names { is_reported_as(found, stretch, name, claims, renames) }
+        }
+      }
+  }
+}
+
+// Whether renames finally lead to the name, and no house is listed under that very name.
+spec fn is_unlisted_rename(
+  town: Name,
+  street: Name,
+  claims: [(StreetSide, Ranged<Claim>)],
+  renames: Renames,
+) -> Bool {
+  is_final = any (in_town, _), current in renames.latest { in_town == town and current == street }
+  has_house = any (place, _) in claims { place.town == town and place.street == street }
+  is_final and not has_house
+}
+
+spec fn is_reported_as(
+  found: UnlistedName,
+  stretch: Stretch,
+  name: StretchName,
+  claims: [(StreetSide, Ranged<Claim>)],
+  renames: Renames,
+) -> Bool {
+  found.stretch == stretch.id
+    and found.town == name.town
+    and found.street == renames.name_today(name.town, name.street)
+    and not name.callers_only
+    and not has_house_under(name, stretch, claims, renames)
+}
+
+// Whether a county lists any of the stretch's numbers under the name, former names included.
+pub spec fn has_house_under(
+  name: StretchName,
+  stretch: Stretch,
+  claims: [(StreetSide, Ranged<Claim>)],
+  renames: Renames,
+) -> Bool {
+  any (place, item) in claims {
+    place.town == name.town
+      and renames.name_today(place.town, place.street) == renames.name_today(name.town, name.street)
+      and any lot: Int { item.span.has(lot) and stretch.covers(place.side, lot) }
+  }
+}
