@@ -57,7 +57,7 @@ pub fn between(before: Table, after: Table) -> List<(StreetSide, Change)> {
   found
 }
 
-fn on_one_side(before: Coverage, after: Coverage) -> List<Change> {
+pub fn on_one_side(before: Coverage, after: Coverage) -> List<Change> {
   claim every change in result { is_true(change, before, after) }
   claim every lot: Int {
     if differs(lot, before, after) {

@@ -1,5 +1,5 @@
-// What the vendor declares: the two counties, the stations, the former street names, the stretches
-// and the boundary agreements.
+// What the vendor declares: the two counties, the stations, the former street names, the stretches,
+// the boundary agreements and the towns that touch.
 import error
 import json { Json }
 import settings
@@ -8,6 +8,7 @@ import web
 import ./county { County }
 import ./coverage { Station }
 import ./dispatch { StreetSide }
+import ./lookalikes { Border }
 import ./names { Name }
 import ./numbers { HouseNumber, Side, Span }
 import ./renames { Rename, Renames }
@@ -23,6 +24,7 @@ pub data Config {
   renames: Renames,
   stretches: List<Stretch>,
   agreements: List<(StreetSide, Ranged<Agreement>)>,
+  borders: Set<Border>,
 }
 
 // The config file, as it's written.
@@ -32,6 +34,7 @@ pub data Declared {
   former_names: List<DeclaredRename> = [],
   stretches: List<DeclaredStretch> = [],
   agreements: List<DeclaredAgreement> = [],
+  border_towns: List<List<Text>> = [],
 }
 
 // A null list of stations is a mistake, and mustn't quietly let every station through.
@@ -99,6 +102,13 @@ pub fn Declared.checked(self) -> Config fails error.Error {
       and every i, stretch in result.stretches { @stretches[i].declares(stretch) }
   }
 
+  // The borders are between the declared pairs of towns, whichever comes first in each.
+  claim if succeeds {
+    every border: Border {
+      result.borders.has(border) == any towns in @border_towns { are_towns_of(border, towns) }
+    }
+  }
+
   // If stations are listed, they're the only ones, and no agreement picks another.
   claim if succeeds {
     every station: Station {
@@ -125,6 +135,7 @@ pub fn Declared.checked(self) -> Config fails error.Error {
     renames: Renames(@former_names.map(declared => declared.checked())),
     stretches: @stretches.map(declared => declared.checked()),
     agreements: @agreements.map(declared => declared.checked(roster)),
+    borders: Set.of(@border_towns.map(towns => border_between(towns))),
   }
 }
 
@@ -187,6 +198,18 @@ fn DeclaredAgreement.checked(self, roster: Roster) -> (StreetSide, Ranged<Agreem
   (place, Ranged { span, value: Agreement { id: @id, station: @station, instead_of } })
 }
 
+fn border_between(towns: [Text]) -> Border fails error.Error {
+  if towns.map(town => names.standard(town))[..] is [some(one), some(other)] and one != other {
+    return if one < other {
+      Border { first: one, second: other }
+    } else {
+      Border { first: other, second: one }
+    }
+  }
+
+  fail error.other("border_towns has {towns.join(", ")}, which isn't two different towns")
+}
+
 fn name_of(written: Str) -> Name fails error.Error {
   names.standard(written) else fail error.other("a town or a street has a blank name")
 }
@@ -224,4 +247,9 @@ spec fn DeclaredAgreement.declares(self, place: StreetSide, item: Ranged<Agreeme
         item.span.has(number / 2) == (@from <= number <= @to or @to <= number <= @from)
       }
     }
+}
+
+spec fn are_towns_of(border: Border, towns: [Text]) -> Bool {
+  (any town in towns { names.standard(town) == border.first })
+    and any town in towns { names.standard(town) == border.second }
 }

@@ -13,6 +13,7 @@ import ./config { Config }
 import ./county { County, Listing }
 import ./coverage { Station }
 import ./dispatch { StreetSide }
+import ./lookalikes
 import ./report
 import ./sweep { Ranged }
 import ./tables
@@ -110,7 +111,7 @@ type Command =
 
 data Refresh {
   tables: cli.File,  // the folder that holds table.csv and candidate.csv
-  config: cli.File,  // the counties, stations, former names, stretches and boundary agreements
+  config: cli.File,  // the counties, stations, former names, stretches, agreements and border towns
 }
 
 data Promote {
@@ -151,14 +152,24 @@ fn refresh(folder: Path) -> Exit {
     last tables.Tables.current returned current and identical(in_use, current)
   }
 
-  // The report has a line for each finding and each change, and it's printed.
+  // The lookalikes are the candidate's, across the config's borders.
+  claim before lookalikes.find(lookup, borders) {
+    last load_config returned declared
+      and last assemble.assemble returned candidate
+      and identical(lookup, candidate.lookup)
+      and identical(borders, declared.borders)
+  }
+
+  // The report has a line for each finding, lookalike and change, and it's printed.
   claim before report.printable(lines) {
     last assemble.assemble returned candidate
+      and last lookalikes.find returned hints
       and last changes.between returned found
       and (every (place, finding) in candidate.findings {
         lines.has(report.finding_line(place, finding))
       })
       and (every name in candidate.unlisted_names { lines.has(report.unlisted_line(name)) })
+      and (every hint in hints { lines.has(report.lookalike_line(hint)) })
       and every (place, change) in found { lines.has(report.change_line(place, change)) }
   }
 
@@ -212,12 +223,14 @@ fn refresh(folder: Path) -> Exit {
     declared.stretches,
     declared.roster,
   )
+  hints = lookalikes.find(candidate.lookup, declared.borders)
   found = changes.between(current, candidate.lookup)
   id = saved.save_candidate(candidate.lookup, current)
 
   var lines: List<Text> = [report.listing_line(first), report.listing_line(second)]
   lines.append(candidate.findings.map(((place, finding)) => report.finding_line(place, finding)))
   lines.append(candidate.unlisted_names.map(name => report.unlisted_line(name)))
+  lines.append(hints.map(hint => report.lookalike_line(hint)))
   lines.append(found.map(((place, change)) => report.change_line(place, change)))
   lines.append([
     report.findings_summary(candidate),

@@ -4,6 +4,7 @@ import ./assemble { Candidate }
 import ./changes { Change }
 import ./county { Listing }
 import ./dispatch { StreetSide }
+import ./lookalikes { Lookalike }
 import ./survey { Finding }
 import ./unlisted { UnlistedName }
 import ./verdict { Claim }
@@ -28,6 +29,11 @@ fn claim_text(made: Claim) -> Text {
 pub fn unlisted_line(name: UnlistedName) -> Text {
   heading = "unlisted_name: {name.town}, {name.street}"
   if name.stretch is some(id) { "{heading}: stretch {id}" } else { heading }
+}
+
+pub fn lookalike_line(found: Lookalike) -> Text {
+  stations = "{found.station}, but {found.other_station} in {found.other_town}"
+  "lookalike: {found.place.describe(found.span)}: {stations}"
 }
 
 pub fn change_line(place: StreetSide, change: Change) -> Text {
