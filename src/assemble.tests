@@ -1,7 +1,9 @@
 // Compares the candidate with a model that works out one house number at a time.
 import ./coverage { Station }
+import ./lookalikes { Border }
 import ./renames { Rename }
 import ./segments { Frontage, Segment }
+import ./stretches { StretchName }
 
 const top_number = 13
 type Number = Int where 1 <= it <= top_number
@@ -12,6 +14,8 @@ table Road   | town: Str  | spelling: Str    | listed_as: Str | identity: Int {
   king_short | "MILLTON"  | "king blvd."     | "KING BLVD"    | 0
   former     | "Millton"  | "Mill Road"      | "MILL RD"      | 0
   elsewhere  | "Fairview" | "Mill Road"      | "MILL RD"      | 1
+  third_town | "Oakton"   | "King Blvd"      | "KING BLVD"    | 2
+  next_door  | "Oakton"   | "Mill Road"      | "MILL RD"      | 3
 }
 
 table Firehouse | county: Str | code: Str {
@@ -33,6 +37,24 @@ data Agreed {
   loser: Firehouse,
 }
 
+// A stretch, which is on both sides if its ends are.
+data Joined { id: Id, from: Number, to: Number, roads: Roads, for_callers: Road }
+type Id = a | b
+type Roads = List<Road> where 2 <= it.size <= 3
+
+fn Joined.stretch(self) -> Stretch {
+  sides = Set.of([numbers.side_of(@from), numbers.side_of(@to)]).keys()
+  Stretch {
+    id: @id.name,
+    spans: sides.filter_map(side => (side, try numbers.span_between(side, @from, @to))),
+    names: @roads.map(road => StretchName {
+      town: road.town.upper_ascii(),
+      street: road.listed_as,
+      callers_only: road == @for_callers,
+    }),
+  }
+}
+
 fn Road.place(self, is_odd: Bool) -> StreetSide {
   StreetSide {
     town: @town.upper_ascii(),
@@ -42,7 +64,12 @@ fn Road.place(self, is_odd: Bool) -> StreetSide {
 }
 
 // `real` is the config's list of stations, if it has one.
-fn assembled(listed: [Listed], agreed: [Agreed], real: List<Firehouse>? = none) -> Candidate {
+fn assembled(
+  listed: [Listed],
+  agreed: [Agreed],
+  real: List<Firehouse>? = none,
+  joined: [Joined] = [],
+) -> Candidate {
   var claims = List<(StreetSide, Ranged<Claim>)>()
   for one in listed {
     frontage = Frontage {
@@ -71,18 +98,42 @@ fn assembled(listed: [Listed], agreed: [Agreed], real: List<Firehouse>? = none) 
     none => :any_station
   }
 
-  assemble(claims, agreements, renames, [], roster)
+  assemble(claims, agreements, renames, joined.map(one => one.stretch()), roster)
 }
 
 // ## The model
 
 fn is_between(number: Int, a: Int, b: Int) -> Bool { min(a, b) <= number <= max(a, b) }
 
-fn listings_of(road: Road, number: Int, listed: [Listed]) -> List<Listed> {
-  listed.filter(one => {
-    one.road.identity == road.identity
+fn is_on(number: Int, from: Int, to: Int) -> Bool {
+  is_between(number, from, to) and (number % 2 == from % 2 or number % 2 == to % 2)
+}
+
+// Returns the identity of each street on which the number is this same house.
+fn names_of(road: Road, number: Int, joined: [Joined]) -> Set<Int> {
+  var found = Set.of([road.identity])
+  for _ in Road.all {
+    for one in joined {
+      if is_on(number, one.from, one.to) and one.roads.any(other => found.has(other.identity)) {
+        found.extend(one.roads.map(other => other.identity))
+      }
+    }
+  }
+
+  found
+}
+
+fn listings_of(road: Road, number: Int, listed: [Listed], joined: [Joined]) -> List<Listed> {
+  same_house = names_of(road, number, joined)
+  listed.filter(one => same_house.has(one.road.identity) and is_on(number, one.from, one.to))
+}
+
+fn deals_on(road: Road, number: Int, agreed: [Agreed], joined: [Joined]) -> List<Agreed> {
+  same_house = names_of(road, number, joined)
+  agreed.filter(one => {
+    same_house.has(one.road.identity)
+      and one.is_odd == (number % 2 == 1)
       and is_between(number, one.from, one.to)
-      and (number % 2 == one.from % 2 or number % 2 == one.to % 2)
   })
 }
 
@@ -93,24 +144,20 @@ fn model(
   listed: [Listed],
   agreed: [Agreed],
   real: [Firehouse],
+  joined: [Joined],
 ) -> (Firehouse?, survey.Kind?) {
-  here = listings_of(road, number, listed)
+  here = listings_of(road, number, listed, joined)
   if here.is_empty() {
     var has_lower = false, has_higher = false
     for other in 1..=top_number {
-      if other % 2 != number % 2 or listings_of(road, other, listed).is_empty() { continue }
+      if other % 2 != number % 2 or listings_of(road, other, listed, joined).is_empty() { continue }
       if other < number { has_lower = true } else { has_higher = true }
     }
 
     return (none, if has_lower and has_higher { :gap } else { none })
   }
 
-  deals = agreed.filter(one => {
-    one.road.identity == road.identity
-      and one.is_odd == (number % 2 == 1)
-      and is_between(number, one.from, one.to)
-  })
-
+  deals = deals_on(road, number, agreed, joined)
   match Set.of(here.filter_map(one => one.house)).keys() {
     [] => (none, :unassigned)
     [sole] if not real.has(sole) => (none, :unknown_station)
@@ -128,26 +175,142 @@ fn model(
   }
 }
 
-test "every address has the model's station and finding" (
-  listed: List<Listed>,
-  agreed: List<Agreed>,
-  real: List<Firehouse>?,
-) {
-  candidate = assembled(listed, agreed, real)
+fn expect_as_model(listed: [Listed], agreed: [Agreed], real: List<Firehouse>?, joined: [Joined]) {
+  candidate = assembled(listed, agreed, real, joined)
   for road in Road.all {
     for number in 0..=top_number + 2 {
-      (house, kind) = model(road, number, listed, agreed, real else Firehouse.all)
+      (house, kind) = model(road, number, listed, agreed, real else Firehouse.all, joined)
       place = road.place(number % 2 == 1)
       rows = candidate.lookup.coverage_of(place).rows.filter(row => row.span.has(number / 2))
       expect rows.map(row => row.value) == [house].filter_map(one => one?.station())
 
       // Findings are only given under a street's current name.
-      kinds = candidate.findings
+      found = candidate.findings
         .filter(((at, finding)) => at == place and finding.piece.span.has(number / 2))
-        .map(((_, finding)) => finding.kind)
-      expect kinds == if road is not :former and kind is some(one) { [one] } else { [] }
+        .map(((_, finding)) => finding)
+      expect found.map(finding => finding.kind)
+        == if road is not :former and kind is some(one) { [one] } else { [] }
+
+      // Each segment and agreement counts once, however many stretches lead to it.
+      for finding in found {
+        expect finding.piece.first.size == listings_of(road, number, listed, joined).size
+        expect finding.piece.second.size == deals_on(road, number, agreed, joined).size
+      }
     }
   }
+}
+
+test "every address has the model's station and finding" (
+  listed: List<Listed>,
+  agreed: List<Agreed>,
+  real: List<Firehouse>?,
+) {
+  expect_as_model(listed, agreed, real, [])
+}
+
+// With many more, nearly every number would be one house with one big conflict.
+type FewListed = List<Listed> where it.size <= 8
+type FewAgreed = List<Agreed> where it.size <= 4
+type FewJoined = List<Joined> where it.size <= 5
+
+test "with stretches, every address has the model's station and finding" (
+  listed: FewListed,
+  agreed: FewAgreed,
+  real: List<Firehouse>?,
+  joined: FewJoined,
+) {
+  expect_as_model(listed, agreed, real, joined)
+}
+
+test "the order and repeats of the stretches change nothing, not even a finding's line" (
+  listed: FewListed,
+  agreed: FewAgreed,
+  joined: FewJoined,
+) {
+  turned = joined.map(one => Joined { ..one, roads: one.roads.reversed() })
+  expect assembled(listed, agreed, none, turned.reversed() + joined)
+    == assembled(listed, agreed, none, joined)
+}
+
+test "a stretch's name is unlisted just if none of its numbers is listed on that street" (
+  listed: FewListed,
+  joined: FewJoined,
+) {
+  var expected = Set<Text>()
+  if not listed.any(one => one.road is :king_long | :king_short) {
+    expected.add("MILLTON, KING BLVD, ")
+  }
+
+  for one in joined {
+    for road in one.roads {
+      has_house = List.filled_by(top_number + 1, number => number).any(number => {
+        is_on(number, one.from, one.to) and not listings_of(road, number, listed, []).is_empty()
+      })
+
+      today = if road is :former { "KING BLVD" } else { road.listed_as }
+      if road != one.for_callers and not has_house {
+        expected.add("{road.town.upper_ascii()}, {today}, {one.id.name}")
+      }
+    }
+  }
+
+  found = assembled(listed, [], none, joined).unlisted_names
+  expect found.map(name => "{name.town}, {name.street}, {name.stretch else ""}")
+    == expected.keys().sorted()
+}
+
+// A town, a street, whether it's even, the first number, the other town, the last and the stations.
+type Hint = (Text, Text, Bool, Int, Text, Int, Text)
+
+test "the lookalikes are the longest runs in which the model has two stations" (
+  listed: FewListed,
+  joined: FewJoined,
+  is_border: [Bool; 4],
+) {
+  // These are all the roads that share a name, with the town that sorts first leading.
+  pairs: List<(Road, Road)> = [
+    (:elsewhere, :former),
+    (:elsewhere, :next_door),
+    (:king_long, :third_town),
+    (:former, :next_door),
+  ]
+  var borders = Set<Border>()
+  for at, (a, b) in pairs {
+    if is_border[at] { borders.add(border_of(a, b)) }
+  }
+
+  var expected = List<Hint>()
+  for (a, b) in pairs.filter(((a, b)) => borders.has(border_of(a, b))) {
+    for first in 1..=top_number {
+      stations = two_stations(a, b, first, listed, joined) else continue
+      if two_stations(a, b, first - 2, listed, joined) == stations { continue }
+
+      var last = first
+      while two_stations(a, b, last + 2, listed, joined) == stations { last += 2 }
+      Border { first: town, second: other_town } = border_of(a, b)
+      expected.push((town, a.listed_as, first % 2 == 0, first, other_town, last, stations))
+    }
+  }
+
+  found = lookalikes.find(assembled(listed, [], none, joined).lookup, borders)
+  hints: List<Hint> = found.map(one => {
+    StreetSide { town, street, side } = one.place
+    (first, last) = (one.span.first_number(side), one.span.last_number(side))
+    (town, street, side is :even, first, one.other_town, last, "{one.station} {one.other_station}")
+  })
+
+  expect hints == expected.sorted()
+}
+
+fn border_of(a: Road, b: Road) -> Border {
+  Border { first: a.town.upper_ascii(), second: b.town.upper_ascii() }
+}
+
+// Returns the number's station on each road, if it has one on both and they differ.
+fn two_stations(a: Road, b: Road, number: Int, listed: [Listed], joined: [Joined]) -> Text? {
+  one = try model(a, number, listed, [], Firehouse.all, joined).0
+  other = try model(b, number, listed, [], Firehouse.all, joined).0
+  if one == other { none } else { "{one.station()} {other.station()}" }
 }
 
 test "the order of the segments and agreements doesn't matter" (
