@@ -3,6 +3,7 @@
 
 Both list one highway of 50,000 blocks, in opposite directions and under different names. Each
 also has a ramp. The config leaves out Birch's station 0, and renames streets that nobody lists.
+The last refresh adds 2,000 stretches, half of them on the highway, and 100 pairs of border towns.
 """
 import json
 import os
@@ -12,6 +13,7 @@ import sys
 import time
 
 STREETS, BLOCKS, HIGHWAY_BLOCKS = 7_500, 20, 50_000
+JOINED = 1_000  # This many stretches are on the highway, and as many on the streets.
 port = os.environ["PORT"]
 
 
@@ -35,6 +37,12 @@ def write_listing(county, highway):
     pathlib.Path(f"{county}.json").write_text(json.dumps(listing))
 
 
+def stretch(side, low, high, *names):
+    return {"id": f"{names[0]}/{low}", "side": side, "from": low, "to": high, "names": [
+        {"town": town, "street": street, "callers_only": town == "Postal"} for town, street in names
+    ]}
+
+
 def run(expected_code, *arguments):
     started = time.monotonic()
     command = [os.environ["PROGRAM"], *arguments, "--tables", "tables"]
@@ -51,7 +59,7 @@ def refresh(expected_code):
 highway = range(HIGHWAY_BLOCKS)
 write_listing("alder", [block("Highway 9", "Border", n, "1") for n in highway])
 write_listing("birch", [block("OLD POST RD", "BORDER", n, "1", True) for n in reversed(highway)])
-pathlib.Path("config.json").write_text(json.dumps({
+config = {
     "counties": [
         {"name": name, "url": f"http://127.0.0.1:{port}/{name}"} for name in ("alder", "birch")
     ],
@@ -63,7 +71,8 @@ pathlib.Path("config.json").write_text(json.dumps({
         "id": "1", "town": "Border", "street": "Hwy 9", "side": "odd",
         "from": 1, "to": HIGHWAY_BLOCKS * 100 - 1, "station": "birch/1", "instead_of": ["alder/1"],
     }],
-}))
+}
+pathlib.Path("config.json").write_text(json.dumps(config))
 os.mkdir("tables")
 
 serve = pathlib.Path(__file__).resolve().parent.parent / "example" / "serve.py"
@@ -87,6 +96,28 @@ try:
         "BORDER,OLD POST RD,odd,1,4999999,birch/1",
     ]
     assert refresh(1)[-2] == "changes: 0 ranges, 0 left with no station"
+
+    # Each stretch of the highway has 50 blocks, and each street's has the odd side of block 1.
+    config["stretches"] = [
+        stretch("both", n * 5_000, n * 5_000 + 4_999, ("Border", "Old Post Rd"), ("Postal", f"Rte {n}"))
+        for n in range(JOINED)
+    ] + [
+        stretch("odd", 101, 199, ("alder", f"{n}th St"), ("birch", f"{n}th St")) for n in range(JOINED)
+    ]
+    config["border_towns"] = [["birch", "alder"]] + [["alder", f"Town {n}"] for n in range(99)]
+    pathlib.Path("config.json").write_text(json.dumps(config))
+    *lines, findings, changes, _ = refresh(1)
+    assert findings == (
+        f"findings: {2 * HIGHWAY_BLOCKS + 2 * JOINED} conflict, 0 unassigned, 0 gap, "
+        f"0 against_agreement, {2 * HIGHWAY_BLOCKS} settled, {unknown} unknown_station, "
+        f"{STREETS} unlisted_name"
+    ), findings
+    assert changes == f"changes: {3 * JOINED:,} ranges, {2 * JOINED} left with no station", changes
+    assert "change: POSTAL, RTE 1, odd 5001-9999: none -> birch/1" in lines
+    lookalikes = [line for line in lines if line.startswith("lookalike: ")]
+    assert len(lookalikes) == STREETS * (BLOCKS - 1) * 2 - JOINED, len(lookalikes)
+    assert lookalikes[0] == "lookalike: ALDER, 0TH ST, odd 201-299: alder/2, but birch/2 in BIRCH"
+    last_candidate = pathlib.Path("tables/candidate.csv").read_text()
 finally:
     server.kill()
     server.wait()
@@ -94,4 +125,4 @@ finally:
 # The counties can't be reached now.
 assert refresh(3) == []
 assert pathlib.Path("tables/table.csv").read_text() == table
-assert pathlib.Path("tables/candidate.csv").read_text() == table
+assert pathlib.Path("tables/candidate.csv").read_text() == last_candidate
