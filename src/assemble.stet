@@ -1,4 +1,6 @@
 // Puts the counties' claims together into a candidate table.
+part proofs/assemble
+
 import ./coverage { Station }
 import ./dispatch { StreetSide, Table }
 import ./joins { Alias, Joins }
@@ -45,17 +47,7 @@ pub fn assemble(
     every lot: Int {
       every kind: Kind {
         is_found(kind, place, lot, result.findings)
-          == if kind is :gap {
-            is_gap(place, lot, claims, declared, renames)
-          } else {
-            survey.should_report(
-              kind,
-              lot,
-              about(place, lot, claims, declared, renames),
-              about(place, lot, agreements, declared, renames),
-              roster,
-            )
-          }
+          == should_find(kind, place, lot, claims, agreements, declared, renames, roster)
       }
     }
   }
@@ -69,9 +61,21 @@ pub fn assemble(
   // counties don't list it.
   claim unlisted.has_right_names(result.unlisted_names, claims, renames, declared)
 
+  // So if none is reported, none is missing.
+  claim if result.unlisted_names.is_empty() {
+    (every (town, _), name in renames.latest {
+      any (place, _) in claims { place.town == town and place.street == name }
+    })
+      and every stretch in declared {
+        every name in stretch.names {
+          name.callers_only or unlisted.has_house_under(name, stretch, claims, renames)
+        }
+      }
+  }
+
   joined = Joins(declared, renames)
-  claims_on = by_side(claims, renames, joined)
-  agreements_on = by_side(agreements, renames, joined)
+  claims_on = by_side(claims, joined)
+  agreements_on = by_side(agreements, joined)
 
   var lookup = Table {}, findings = List<(StreetSide, Finding)>()
   places = dispatch.in_order(claims_on.keys())
@@ -108,34 +112,71 @@ pub fn assemble(
     has_right_stations(lookup, at, claims_on.get(at) else [], agreements_on.get(at) else [], roster)
   }
 
+  prove every at: StreetSide {
+    has_right_findings(
+      findings,
+      at,
+      claims_on.get(at) else [],
+      agreements_on.get(at) else [],
+      roster,
+    )
+  }
+
+  proof follows_the_items(claims_on, agreements_on, claims, agreements, declared, renames, roster)
+
   add_former_names(edit lookup, renames)
-  Candidate { lookup, findings, unlisted_names: unlisted.find(claims, renames, declared) }
+  unlisted_names = unlisted.find(claims, renames, declared)
+  proof unlisted.if_none_is_reported(unlisted_names, claims, renames, declared)
+  Candidate { lookup, findings, unlisted_names }
 }
+
+type Groups<T> = Map<StreetSide, List<Ranged<T>>>
 
 // Puts each item under its street's current name, and the parts of it that stretches join under
 // their other names too.
-fn by_side<T: Copy + Equal>(
-  items: [(StreetSide, Ranged<T>)],
-  renames: Renames,
-  joined: Joins,
-) -> Map<StreetSide, List<Ranged<T>>> {
-  claim every place, _ in result { not renames.latest.has((place.town, place.street)) }
+fn by_side<T: Copy + Equal>(items: [(StreetSide, Ranged<T>)], joined: Joins) -> Groups<T> {
+  claim are_grouped(result, items, joined.declared, joined.renames)
+  claim every place, _ in result { not joined.renames.latest.has((place.town, place.street)) }
 
-  var groups = Map<StreetSide, List<Ranged<T>>>(), aliases = Map<StreetSide, List<Alias>>()
-  for (listed, item) in items {
-    place = renames.current(listed)
-    if not joined.has(place) {
+  var groups: Groups<T> = Map(), aliases = Map<StreetSide, List<Alias>>()
+  for done, (listed, item) in items {
+    invariant are_grouped(groups, items[..done], joined.declared, joined.renames)
+    invariant every at, _ in groups { not joined.renames.latest.has((at.town, at.street)) }
+    invariant every at, known in aliases { joined.are_aliases_of(at, known) }
+
+    place = joined.renames.current(listed)
+    if joined.has(place) {
+      known = aliases.get_or_insert_by(place, () => joined.aliases_of(place))
+      prove joined.are_aliases_of(place, known)
+      prove every alias in known {
+        not joined.renames.latest.has((alias.value.town, alias.value.street))
+      } by {
+        prove joins.has_alias(known, alias.value, alias.span.start)
+        stretches.stays_on_side(
+          place, alias.value, alias.span.start, joined.declared, joined.renames,
+        )
+      }
+
+      add_under(edit groups, known, item)
+    } else {
       groups.get_or_insert(place, []).push(item)
-      continue
-    }
-
-    for alias in aliases.get_or_insert_by(place, () => joined.aliases_of(place)) {
-      span = item.span.overlap(alias.span) else continue
-      groups.get_or_insert(alias.value, []).push(Ranged { span, value: item.value })
     }
   }
 
   groups
+}
+
+fn add_under<T: Copy + Equal>(edit groups: Groups<T>, aliases: [Alias], item: Ranged<T>) {
+  from item
+
+  claim is_added(groups, old groups, aliases, item)
+
+  for done, alias in aliases {
+    invariant is_added(groups, old groups, aliases[..done], item)
+
+    span = item.span.overlap(alias.span) else continue
+    groups.get_or_insert(alias.value, []).push(Ranged { span, value: item.value })
+  }
 }
 
 // Callers go on using a street's old name for years, so it gets the same rows as the new one.
@@ -176,6 +217,26 @@ spec fn about<T: Exact>(
   items
     .filter(((at, _)) => are_joined(renames.current(at), place, lot, declared, renames))
     .map(((_, item)) => item)
+}
+
+spec fn should_find(
+  kind: Kind,
+  place: StreetSide,
+  lot: Int,
+  claims: [(StreetSide, Ranged<Claim>)],
+  agreements: [(StreetSide, Ranged<Agreement>)],
+  declared: [Stretch],
+  renames: Renames,
+  roster: Roster,
+) -> Bool {
+  if kind is :gap { return is_gap(place, lot, claims, declared, renames) }
+  survey.should_report(
+    kind,
+    lot,
+    about(place, lot, claims, declared, renames),
+    about(place, lot, agreements, declared, renames),
+    roster,
+  )
 }
 
 spec fn is_gap(
@@ -280,9 +341,12 @@ pub proof fn no_caller_is_harmed(
         }
       }
     }
+  } by {
+    has_just_its_items(place, lot, claims, declared, renames)
   }
 
-  // No station's claim is passed over for another's, unless an agreement for that address says so.
+  // No station's claim is passed over for another's, unless an agreement for that house says so. So
+  // a stretch never settles a conflict.
   claim every (place, item) in claims {
     every lot in item.span.start..item.span.end {
       every station: Station {
@@ -298,6 +362,17 @@ pub proof fn no_caller_is_harmed(
         }
       }
     }
+  } by {
+    has_just_its_items(place, lot, claims, declared, renames)
+    has_just_its_items(place, lot, agreements, declared, renames)
+    none_is_passed_over(
+      station,
+      lot,
+      item,
+      about(renames.current(place), lot, claims, declared, renames),
+      about(renames.current(place), lot, agreements, declared, renames),
+      roster,
+    )
   }
 
   // No listed address is dropped unnoticed.
@@ -308,7 +383,68 @@ pub proof fn no_caller_is_harmed(
         or is_found(:unassigned, renames.current(place), lot, candidate.findings)
         or is_found(:unknown_station, renames.current(place), lot, candidate.findings)
     }
+  } by {
+    has_just_its_items(place, lot, claims, declared, renames)
+    none_is_dropped(
+      lot,
+      item,
+      about(renames.current(place), lot, claims, declared, renames),
+      about(renames.current(place), lot, agreements, declared, renames),
+      roster,
+    )
   }
+
+  // A house has one station, or none, under all of its names.
+  claim every one: StreetSide {
+    every other: StreetSide {
+      every lot: Int {
+        every station: Station {
+          if is_same_house(one, other, lot, declared, renames) {
+            candidate.lookup.coverage_of(one).sends(station, lot)
+              == candidate.lookup.coverage_of(other).sends(station, lot)
+          }
+        }
+      }
+    }
+  } by {
+    is_about_both(renames.current(one), renames.current(other), lot, claims, declared, renames)
+    is_about_both(renames.current(one), renames.current(other), lot, agreements, declared, renames)
+  }
+}
+
+// An address's station only depends on the stretches that have its side and its number, and not on
+// their order or their repeats. The same goes for its findings, except that a gap also depends on
+// its neighbors.
+pub proof fn stretches_keep_to_their_numbers(
+  claims: [(StreetSide, Ranged<Claim>)],
+  agreements: [(StreetSide, Ranged<Agreement>)],
+  renames: Renames,
+  roster: Roster,
+  these: [Stretch],
+  those: [Stretch],
+  one: Candidate,
+  other: Candidate,
+  place: StreetSide,
+  lot: Int,
+) {
+  require identical(one, assemble(claims, agreements, renames, these, roster))
+  require identical(other, assemble(claims, agreements, renames, those, roster))
+  require stretches.are_among(these, those, place.side, lot)
+  require stretches.are_among(those, these, place.side, lot)
+  claim every station: Station {
+    one.lookup.coverage_of(place).sends(station, lot)
+      == other.lookup.coverage_of(place).sends(station, lot)
+  }
+
+  claim every kind: Kind {
+    kind is :gap
+      or is_found(kind, place, lot, one.findings) == is_found(kind, place, lot, other.findings)
+  }
+
+  is_about_the_same(renames.current(place), lot, claims, these, those, renames)
+  is_about_the_same(renames.current(place), lot, agreements, these, those, renames)
+  is_about_the_same(place, lot, claims, these, those, renames)
+  is_about_the_same(place, lot, agreements, these, those, renames)
 }
 
 // A roster only takes away the addresses of the stations that it leaves off. It hands them to

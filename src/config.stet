@@ -135,7 +135,7 @@ pub fn Declared.checked(self) -> Config fails error.Error {
     renames: Renames(@former_names.map(declared => declared.checked())),
     stretches: @stretches.map(declared => declared.checked()),
     agreements: @agreements.map(declared => declared.checked(roster)),
-    borders: Set.of(@border_towns.map(towns => border_between(towns))),
+    borders: borders_between(@border_towns),
   }
 }
 
@@ -198,7 +198,30 @@ fn DeclaredAgreement.checked(self, roster: Roster) -> (StreetSide, Ranged<Agreem
   (place, Ranged { span, value: Agreement { id: @id, station: @station, instead_of } })
 }
 
+fn borders_between(pairs: [List<Text>]) -> Set<Border> fails error.Error {
+  claim if succeeds {
+    every border: Border {
+      result.has(border) == any towns in pairs { are_towns_of(border, towns) }
+    }
+  }
+
+  var borders = Set<Border>()
+  for done, towns in pairs {
+    invariant every border: Border {
+      borders.has(border) == any earlier in pairs[..done] { are_towns_of(border, earlier) }
+    }
+
+    borders.add(border_between(towns))
+  }
+
+  borders
+}
+
 fn border_between(towns: [Text]) -> Border fails error.Error {
+  claim if succeeds {
+    every border: Border { (result == border) == are_towns_of(border, towns) }
+  }
+
   if towns.map(town => names.standard(town))[..] is [some(one), some(other)] and one != other {
     return if one < other {
       Border { first: one, second: other }

@@ -18,7 +18,12 @@ pub fn Lots.add(edit self, span: Span) -> Bool {
   if @runs.any(run => run.start <= span.start and span.end <= run.end) { return false }
 
   var merged = span
-  for run in @runs {
+  for at, run in @runs {
+    invariant every lot: Int {
+      merged.has(lot)
+        == (span.has(lot) or any done in @runs[..at] { touches(done, span) and done.has(lot) })
+    }
+
     if touches(run, span) {
       merged = Span { start: min(merged.start, run.start), end: max(merged.end, run.end) }
     }

@@ -1,4 +1,6 @@
 // Runs of houses that go by several names, as those on a border road do.
+part proofs/stretches
+
 import ./dispatch { StreetSide }
 import ./names { Name }
 import ./numbers { Side, Span }
@@ -21,7 +23,13 @@ pub spec fn Stretch.covers(self, side: Side, lot: Int) -> Bool {
   any (on, span) in @spans { on == side and span.has(lot) }
 }
 
-// Whether one stretch has the lot under both of these current names.
+// Whether it has the lot under both of these current names.
+pub spec fn Stretch.has(self, a: StreetSide, b: StreetSide, lot: Int, renames: Renames) -> Bool {
+  @covers(a.side, lot)
+    and (any name in @names { name.place(a.side, renames) == a })
+    and any name in @names { name.place(a.side, renames) == b }
+}
+
 pub spec fn share(
   a: StreetSide,
   b: StreetSide,
@@ -29,10 +37,13 @@ pub spec fn share(
   declared: [Stretch],
   renames: Renames,
 ) -> Bool {
-  any stretch in declared {
-    stretch.covers(a.side, lot)
-      and (any name in stretch.names { name.place(a.side, renames) == a })
-      and any name in stretch.names { name.place(a.side, renames) == b }
+  any stretch in declared { stretch.has(a, b, lot, renames) }
+}
+
+// Whether `others` has each of these stretches that covers the lot.
+pub spec fn are_among(these: [Stretch], others: [Stretch], side: Side, lot: Int) -> Bool {
+  every stretch in these {
+    if stretch.covers(side, lot) { others.has(stretch) }
   }
 }
 
@@ -45,6 +56,7 @@ pub spec fn are_joined(
   declared: [Stretch],
   renames: Renames,
 ) -> Bool {
+  opaque
   any steps: Steps { are_within(steps.count, a, b, lot, declared, renames) }
 }
 

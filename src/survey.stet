@@ -232,3 +232,37 @@ pub spec fn is_cut_from(
   sweep.are_covering(piece.first, claims, piece.span)
     and sweep.are_covering(piece.second, agreements, piece.span)
 }
+
+// Apart from gaps, the rules only go by what's said of the lot itself.
+pub proof fn goes_by_the_lot(
+  lot: Int,
+  claims: [Ranged<Claim>],
+  agreements: [Ranged<Agreement>],
+  other_claims: [Ranged<Claim>],
+  other_agreements: [Ranged<Agreement>],
+  roster: Roster,
+) {
+  require sweep.agree_at(claims, other_claims, lot)
+  require sweep.agree_at(agreements, other_agreements, lot)
+  claim every station: Station {
+    should_respond(station, lot, claims, agreements, roster)
+      == should_respond(station, lot, other_claims, other_agreements, roster)
+  }
+
+  claim every kind: Kind {
+    kind is :gap
+      or should_report(kind, lot, claims, agreements, roster)
+        == should_report(kind, lot, other_claims, other_agreements, roster)
+  }
+
+  prove every station: Station {
+    is_claimed_by(station, lot, claims) == is_claimed_by(station, lot, other_claims)
+  }
+
+  prove every station: Station {
+    should_respond(station, lot, claims, agreements, roster)
+      == should_respond(station, lot, other_claims, other_agreements, roster)
+  }
+
+  prove is_contested(lot, claims) == is_contested(lot, other_claims)
+}

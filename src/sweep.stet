@@ -19,6 +19,20 @@ pub spec fn are_covering<T: Equal>(found: [Ranged<T>], items: [Ranged<T>], span:
     }
 }
 
+pub spec fn says<T: Equal>(items: [Ranged<T>], value: T, lot: Int) -> Bool {
+  any item in items { item.span.has(lot) and item.value == value }
+}
+
+// Whether the same things apply to the lot in both sets, however their ranges are cut.
+pub spec fn agree_at<T: Equal>(one: [Ranged<T>], other: [Ranged<T>], lot: Int) -> Bool {
+  (every item in one {
+    if item.span.has(lot) { says(other, item.value, lot) }
+  })
+    and every item in other {
+      if item.span.has(lot) { says(one, item.value, lot) }
+    }
+}
+
 // Returns consecutive pieces, from lot 0 to the end of the last range. The ranges can be in any
 // order.
 pub fn overlay<A: Copy + Equal, B: Copy + Equal>(

@@ -1,5 +1,7 @@
 // Finds the config's names that neither county lists. A mistyped name joins nothing, and so hides
 // conflicts, and this is the sign of one.
+part proofs/unlisted
+
 import ./dispatch { StreetSide }
 import ./names { Name }
 import ./numbers { Span }
@@ -21,7 +23,7 @@ pub fn find(
 
   found = of_renames(claims, renames)
       .map(((town, street)) => UnlistedName { town, street, stretch: none })
-    + of_stretches(claims, renames, declared).keys()
+    + of_stretches(claims, renames, declared)
 
   // The sort is stable, so a rename's comes before even a stretch's whose id is empty.
   found.sorted_by(name => (name.town[..], name.street[..], name.stretch else ""))
@@ -52,31 +54,60 @@ fn of_stretches(
   claims: [(StreetSide, Ranged<Claim>)],
   renames: Renames,
   declared: [Stretch],
-) -> Set<UnlistedName> {
-  var unlisted = Set<UnlistedName>()
-  if declared.is_empty() { return unlisted }
-
-  var listed = Map<StreetSide, List<Span>>()
-  for (place, item) in claims {
-    listed.get_or_insert(renames.current(place), []).push(item.span)
+) -> List<UnlistedName> {
+  claim every found: UnlistedName {
+    result.has(found) == is_unlisted_in(declared, found, claims, renames)
   }
 
-  for stretch in declared {
-    for name in stretch.names {
-      if name.callers_only { continue }
-      has_house = stretch.spans.any(((side, span)) => {
-        listed.get(name.place(side, renames)) is some(spans)
-          and spans.any(other => other.overlap(span) is not none)
-      })
+  if declared.is_empty() { return [] }
 
-      if not has_house {
-        street = renames.name_today(name.town, name.street)
-        unlisted.add(UnlistedName { town: name.town, street, stretch: stretch.id })
+  listed = listed_spans(claims, renames)
+  var unlisted = Set<UnlistedName>()
+  for done, stretch in declared {
+    invariant every found: UnlistedName {
+      unlisted.has(found) == is_unlisted_in(declared[..done], found, claims, renames)
+    }
+
+    for at, name in stretch.names {
+      invariant every found: UnlistedName {
+        unlisted.has(found)
+          == (is_unlisted_in(declared[..done], found, claims, renames)
+            or any earlier in stretch.names[..at] {
+              is_reported_as(found, stretch, earlier, claims, renames)
+            })
       }
+
+      proof is_in_listed(listed, name, stretch, claims, renames)
+      if name.callers_only or has_house(name, stretch, listed, renames) { continue }
+      street = renames.name_today(name.town, name.street)
+      unlisted.add(UnlistedName { town: name.town, street, stretch: stretch.id })
     }
   }
 
-  unlisted
+  unlisted.keys()
+}
+
+// What the counties list on each side of a street, under its current name.
+type Listed = Map<StreetSide, List<Span>>
+
+fn listed_spans(claims: [(StreetSide, Ranged<Claim>)], renames: Renames) -> Listed {
+  claim are_spans_of(result, claims, renames)
+
+  var listed: Listed = Map()
+  for done, (place, item) in claims {
+    invariant are_spans_of(listed, claims[..done], renames)
+
+    listed.get_or_insert(renames.current(place), []).push(item.span)
+  }
+
+  listed
+}
+
+fn has_house(name: StretchName, stretch: Stretch, listed: Listed, renames: Renames) -> Bool {
+  stretch.spans.any(((side, span)) => {
+    listed.get(name.place(side, renames)) is some(spans)
+      and spans.any(other => other.overlap(span) is not none)
+  })
 }
 
 // ## The rules
@@ -92,10 +123,19 @@ pub spec fn has_right_names(
       == if found.stretch is none {
         is_unlisted_rename(found.town, found.street, claims, renames)
       } else {
-        any stretch in declared {
-          any name in stretch.names { is_reported_as(found, stretch, name, claims, renames) }
-        }
+        is_unlisted_in(declared, found, claims, renames)
       }
+  }
+}
+
+spec fn is_unlisted_in(
+  declared: [Stretch],
+  found: UnlistedName,
+  claims: [(StreetSide, Ranged<Claim>)],
+  renames: Renames,
+) -> Bool {
+  any stretch in declared {
+    any name in stretch.names { is_reported_as(found, stretch, name, claims, renames) }
   }
 }
 
@@ -107,8 +147,8 @@ spec fn is_unlisted_rename(
   renames: Renames,
 ) -> Bool {
   is_final = any (in_town, _), current in renames.latest { in_town == town and current == street }
-  has_house = any (place, _) in claims { place.town == town and place.street == street }
-  is_final and not has_house
+  is_listed = any (place, _) in claims { place.town == town and place.street == street }
+  is_final and not is_listed
 }
 
 spec fn is_reported_as(
@@ -132,6 +172,7 @@ pub spec fn has_house_under(
   claims: [(StreetSide, Ranged<Claim>)],
   renames: Renames,
 ) -> Bool {
+  opaque
   any (place, item) in claims {
     place.town == name.town
       and renames.name_today(place.town, place.street) == renames.name_today(name.town, name.street)

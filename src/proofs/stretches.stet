@@ -1,0 +1,230 @@
+// What follows from joining names a step at a time.
+part of stretches
+
+pub proof fn is_joined_to_itself(a: StreetSide, lot: Int, declared: [Stretch], renames: Renames) {
+  claim are_joined(a, a, lot, declared, renames)
+
+  is_witness(Steps { count: 0 }, a, a, lot, declared, renames)
+}
+
+proof fn is_witness(
+  steps: Steps,
+  a: StreetSide,
+  b: StreetSide,
+  lot: Int,
+  declared: [Stretch],
+  renames: Renames,
+) {
+  require are_within(steps.count, a, b, lot, declared, renames)
+  claim are_joined(a, b, lot, declared, renames)
+}
+
+pub proof fn goes_on(
+  a: StreetSide,
+  b: StreetSide,
+  c: StreetSide,
+  lot: Int,
+  declared: [Stretch],
+  renames: Renames,
+) {
+  require are_joined(a, b, lot, declared, renames), share(b, c, lot, declared, renames)
+  claim are_joined(a, c, lot, declared, renames)
+
+  prove every steps: Steps {
+    if are_within(steps.count, a, b, lot, declared, renames) {
+      are_joined(a, c, lot, declared, renames)
+    }
+  } by {
+    prove are_within(max(steps.count, 0), a, b, lot, declared, renames)
+    is_witness(Steps { count: max(steps.count, 0) + 1 }, a, c, lot, declared, renames)
+  }
+}
+
+spec fn is_closed(group: [StreetSide], lot: Int, declared: [Stretch], renames: Renames) -> Bool {
+  every a in group {
+    every b: StreetSide {
+      if share(a, b, lot, declared, renames) { group.has(b) }
+    }
+  }
+}
+
+// A group that no stretch leads out of has every name that's joined to one of its own.
+pub proof fn stays_in(
+  group: [StreetSide],
+  a: StreetSide,
+  b: StreetSide,
+  lot: Int,
+  declared: [Stretch],
+  renames: Renames,
+) {
+  require group.has(a), is_closed(group, lot, declared, renames)
+  claim if are_joined(a, b, lot, declared, renames) { group.has(b) }
+
+  prove every steps: Steps {
+    if are_within(steps.count, a, b, lot, declared, renames) { group.has(b) }
+  } by {
+    stays_in_for(steps.count, group, a, b, lot, declared, renames)
+  }
+}
+
+proof fn stays_in_for(
+  steps: Int,
+  group: [StreetSide],
+  a: StreetSide,
+  b: StreetSide,
+  lot: Int,
+  declared: [Stretch],
+  renames: Renames,
+) {
+  require group.has(a), is_closed(group, lot, declared, renames)
+  claim if are_within(steps, a, b, lot, declared, renames) { group.has(b) }
+
+  if steps > 0 {
+    prove every via: StreetSide {
+      if are_within(steps - 1, a, via, lot, declared, renames) { group.has(via) }
+    } by {
+      stays_in_for(steps - 1, group, a, via, lot, declared, renames)
+    }
+  }
+}
+
+// Joined names are on one side, and a stretch never leads to a former name.
+pub proof fn stays_on_side(
+  a: StreetSide,
+  b: StreetSide,
+  lot: Int,
+  declared: [Stretch],
+  renames: Renames,
+) {
+  claim if are_joined(a, b, lot, declared, renames) {
+    a.side == b.side and (a == b or not renames.latest.has((b.town, b.street)))
+  }
+
+  prove every steps: Steps {
+    if are_within(steps.count, a, b, lot, declared, renames) {
+      a.side == b.side and (a == b or not renames.latest.has((b.town, b.street)))
+    }
+  } by {
+    stays_on_side_for(steps.count, a, b, lot, declared, renames)
+  }
+}
+
+proof fn stays_on_side_for(
+  steps: Int,
+  a: StreetSide,
+  b: StreetSide,
+  lot: Int,
+  declared: [Stretch],
+  renames: Renames,
+) {
+  claim if are_within(steps, a, b, lot, declared, renames) {
+    a.side == b.side and (a == b or not renames.latest.has((b.town, b.street)))
+  }
+
+  if steps > 0 {
+    prove every via: StreetSide {
+      if are_within(steps - 1, a, via, lot, declared, renames) { a.side == via.side }
+    } by {
+      stays_on_side_for(steps - 1, a, via, lot, declared, renames)
+    }
+  }
+}
+
+// Whatever is joined to one of a house's names is joined to the others.
+pub proof fn is_one_house(
+  from: StreetSide,
+  a: StreetSide,
+  b: StreetSide,
+  lot: Int,
+  declared: [Stretch],
+  renames: Renames,
+) {
+  require are_joined(a, b, lot, declared, renames)
+  claim are_joined(from, a, lot, declared, renames) == are_joined(from, b, lot, declared, renames)
+
+  prove every steps: Steps {
+    if are_within(steps.count, a, b, lot, declared, renames) {
+      are_joined(from, a, lot, declared, renames) == are_joined(from, b, lot, declared, renames)
+    }
+  } by {
+    is_one_house_for(steps.count, from, a, b, lot, declared, renames)
+  }
+}
+
+proof fn is_one_house_for(
+  steps: Int,
+  from: StreetSide,
+  a: StreetSide,
+  b: StreetSide,
+  lot: Int,
+  declared: [Stretch],
+  renames: Renames,
+) {
+  require are_within(steps, a, b, lot, declared, renames)
+  claim are_joined(from, a, lot, declared, renames) == are_joined(from, b, lot, declared, renames)
+
+  if steps > 0 {
+    prove every via: StreetSide {
+      if are_within(steps - 1, a, via, lot, declared, renames)
+          and share(via, b, lot, declared, renames) {
+        are_joined(from, a, lot, declared, renames) == are_joined(from, b, lot, declared, renames)
+      }
+    } by {
+      is_one_house_for(steps - 1, from, a, via, lot, declared, renames)
+      prove share(b, via, lot, declared, renames)
+      if are_joined(from, via, lot, declared, renames) {
+        goes_on(from, via, b, lot, declared, renames)
+      }
+
+      if are_joined(from, b, lot, declared, renames) {
+        goes_on(from, b, via, lot, declared, renames)
+      }
+    }
+  }
+}
+
+// Only the stretches that have the lot on this side matter, and not their order or their repeats.
+pub proof fn needs_only_covering(
+  a: StreetSide,
+  b: StreetSide,
+  lot: Int,
+  one: [Stretch],
+  other: [Stretch],
+  renames: Renames,
+) {
+  require are_among(one, other, b.side, lot)
+  claim if are_joined(a, b, lot, one, renames) { are_joined(a, b, lot, other, renames) }
+
+  prove every steps: Steps {
+    if are_within(steps.count, a, b, lot, one, renames) {
+      are_within(steps.count, a, b, lot, other, renames)
+    }
+  } by {
+    needs_only_covering_for(steps.count, a, b, lot, one, other, renames)
+  }
+}
+
+proof fn needs_only_covering_for(
+  steps: Int,
+  a: StreetSide,
+  b: StreetSide,
+  lot: Int,
+  one: [Stretch],
+  other: [Stretch],
+  renames: Renames,
+) {
+  require are_among(one, other, b.side, lot)
+  claim if are_within(steps, a, b, lot, one, renames) {
+    are_within(steps, a, b, lot, other, renames)
+  }
+
+  if steps > 0 {
+    prove every via: StreetSide {
+      if are_within(steps - 1, a, via, lot, one, renames) and share(via, b, lot, one, renames) {
+        are_within(steps - 1, a, via, lot, other, renames) and share(via, b, lot, other, renames)
+      }
+    } by {
+      needs_only_covering_for(steps - 1, a, via, lot, one, other, renames)
+    }
+  }
+}
