@@ -106,7 +106,6 @@ pub fn Joins.has(self, place: StreetSide) -> Bool {
       @links.has(place) or are_joined(place, other, lot, @declared, @renames) == (other == place)
     }
   } by {
-    stretches.is_joined_to_itself(place, lot, @declared, @renames)
     if not @links.has(place) { holds_all_joined(self, [place], place, other, lot) }
   }
 
@@ -228,13 +227,7 @@ fn within(aliases: [Alias], from: Lots) -> List<Alias> {
   }
 
   var found = List<Alias>()
-  for done, alias in aliases {
-    invariant every place: StreetSide {
-      every lot: Int {
-        has_alias(found, place, lot) == (has_alias(aliases[..done], place, lot) and from.has(lot))
-      }
-    }
-
+  for alias in aliases {
     spec before = found
     for at, run in from.runs {
       invariant every place: StreetSide {

@@ -74,12 +74,7 @@ fn across(border: Border, places: [StreetSide], lookup: Table) -> List<Lookalike
   claim every place in places { has_all(result, place, border, lookup) }
 
   var found = List<Lookalike>()
-  for done, place in places {
-    invariant every one in found { is_across(one, border, lookup) }
-    invariant every earlier in places[..done] { has_all(found, earlier, border, lookup) }
-
-    found.append(on_one_side(border, place, lookup))
-  }
+  for place in places { found.append(on_one_side(border, place, lookup)) }
 
   found
 }

@@ -254,15 +254,4 @@ pub proof fn goes_by_the_lot(
       or should_report(kind, lot, claims, agreements, roster)
         == should_report(kind, lot, other_claims, other_agreements, roster)
   }
-
-  prove every station: Station {
-    is_claimed_by(station, lot, claims) == is_claimed_by(station, lot, other_claims)
-  }
-
-  prove every station: Station {
-    should_respond(station, lot, claims, agreements, roster)
-      == should_respond(station, lot, other_claims, other_agreements, roster)
-  }
-
-  prove is_contested(lot, claims) == is_contested(lot, other_claims)
 }

@@ -64,10 +64,6 @@ fn of_stretches(
   listed = listed_spans(claims, renames)
   var unlisted = Set<UnlistedName>()
   for done, stretch in declared {
-    invariant every found: UnlistedName {
-      unlisted.has(found) == is_unlisted_in(declared[..done], found, claims, renames)
-    }
-
     for at, name in stretch.names {
       invariant every found: UnlistedName {
         unlisted.has(found)

@@ -122,10 +122,6 @@ proof fn agrees_with_items<T: Equal>(
     is_in(groups, place, value, lot)
       == sweep.says(about(place, lot, items, declared, renames), value, lot)
   }
-
-  prove every item in groups.get(place) else [] {
-    if item.span.has(lot) { is_in(groups, place, item.value, lot) }
-  }
 }
 
 proof fn has_same_gaps(
@@ -174,7 +170,6 @@ proof fn has_just_its_items<T: Equal>(
     }
   }
 
-  stretches.is_joined_to_itself(renames.current(place), lot, declared, renames)
   prove every (at, _) in items {
     if are_joined(renames.current(at), renames.current(place), lot, declared, renames) {
       at.side == place.side

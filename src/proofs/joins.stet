@@ -53,9 +53,7 @@ spec fn is_grown_by(
 }
 
 proof fn start_is_joined(joins: Joins, start: StreetSide) {
-  claim every lot: Int { are_joined(start, start, lot, joins.declared, joins.renames) } by {
-    stretches.is_joined_to_itself(start, lot, joins.declared, joins.renames)
-  }
+  claim every lot: Int { are_joined(start, start, lot, joins.declared, joins.renames) }
 }
 
 proof fn links_keep_joined(joins: Joins, start: StreetSide) {
@@ -69,7 +67,6 @@ proof fn links_keep_joined(joins: Joins, start: StreetSide) {
       }
     }
   } by {
-    prove stretches.share(a, b, lot, joins.declared, joins.renames)
     stretches.goes_on(start, a, b, lot, joins.declared, joins.renames)
   }
 }
@@ -101,10 +98,8 @@ proof fn holds_all_joined(
     }
   } by {
     hub = stretch.names[0].place(a.side, joins.renames)
-    prove hub == a or ties(stretch, a, hub, lot, joins.renames)
     prove hub == a or is_link(joins.links, a, hub, lot)
     prove hub == b or ties(stretch, hub, b, lot, joins.renames)
-    prove hub == b or is_link(joins.links, hub, b, lot)
   }
 
   stretches.stays_in(group, start, place, lot, joins.declared, joins.renames)

@@ -1,12 +1,6 @@
 // What follows from joining names a step at a time.
 part of stretches
 
-pub proof fn is_joined_to_itself(a: StreetSide, lot: Int, declared: [Stretch], renames: Renames) {
-  claim are_joined(a, a, lot, declared, renames)
-
-  is_witness(Steps { count: 0 }, a, a, lot, declared, renames)
-}
-
 proof fn is_witness(
   steps: Steps,
   a: StreetSide,
@@ -171,7 +165,6 @@ proof fn is_one_house_for(
       }
     } by {
       is_one_house_for(steps - 1, from, a, via, lot, declared, renames)
-      prove share(b, via, lot, declared, renames)
       if are_joined(from, via, lot, declared, renames) {
         goes_on(from, via, b, lot, declared, renames)
       }
