@@ -12,7 +12,7 @@ pub type Renames { pub readonly latest: Map<(Name, Name), Name> }
   // No street's name today is a former name in its town.
   claim every (town, _), current in @latest { not @latest.has((town, current)) }
 
-pub fn Renames.name_today(self, town: Name, street: Name) -> Name {
+pub spec fn Renames.name_today(self, town: Name, street: Name) -> Name {
   @latest.get((town, street)) else street
 }
 

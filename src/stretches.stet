@@ -14,6 +14,9 @@ pub data StretchName { town: Name, street: Name, callers_only: Bool = false }
 
 // Returns a side of the street, under its name today.
 pub fn StretchName.place(self, side: Side, renames: Renames) -> StreetSide {
+  claim result.town == @town and result.side == side
+  claim result.street == renames.name_today(@town, @street)
+
   renames.current(StreetSide { town: @town, street: @street, side })
 }
 

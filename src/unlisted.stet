@@ -75,7 +75,7 @@ fn of_stretches(
 
       proof is_in_listed(listed, name, stretch, claims, renames)
       if name.callers_only or has_house(name, stretch, listed, renames) { continue }
-      street = renames.name_today(name.town, name.street)
+      street = renames.latest.get((name.town, name.street)) else name.street
       unlisted.add(UnlistedName { town: name.town, street, stretch: stretch.id })
     }
   }
