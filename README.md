@@ -1,6 +1,6 @@
 # Street Ranges Across Counties
 
-Downloads two counties' street listings and assembles them into one dispatch lookup table. It reconciles abbreviations, former street names and reversed segments, reports the house numbers that have no station or more than one, and lists every range whose station would change.
+Downloads two counties' street listings and assembles them into one dispatch lookup table. It reconciles abbreviations, former street names, reversed segments and houses that go by two names, reports the house numbers that have no station or more than one, and lists every range whose station would change.
 
 ## Try it
 `stet build` writes the program to tmp/main, and `stet release` to out/. example/serve.py stands in for the counties for ten minutes.
@@ -36,6 +36,8 @@ After those findings comes a line such as `unlisted_name: MILLTON, KIGN BLVD` fo
 - A mistyped `former` isn't caught.
 - A rename that no county has taken up yet is reported too, unless you declare it the other way round, with the new name as `former`.
 
+A [stretch](#stretches) can have an `unlisted_name` too. Then come any [lookalikes](#lookalikes), which are only hints, and then the changes.
+
 | Exit code | Meaning |
 |-|-|
 | 0 | Done |
@@ -46,7 +48,7 @@ After those findings comes a line such as `unlisted_name: MILLTON, KIGN BLVD` fo
 | 5 | The promotion was refused |
 
 ## Formats
-**The config** names the two counties, former street names and boundary agreements, as in [example/config.json](example/config.json). Keep it outside the tables' folder. An agreement covers a range on one side of a street. It settles a conflict if its `station` is among the claimants, all the others are in its `instead_of`, and no other agreement there names a different station.
+**The config** names the two counties, former street names and boundary agreements, as in [example/config.json](example/config.json), and any `stretches` and `border_towns`, as below. Keep it outside the tables' folder. An agreement covers a range on one side of a street. It settles a conflict if its `station` is among the claimants, all the others are in its `instead_of`, and no other agreement there names a different station.
 
 The config may also have `"stations": ["alder/1", "birch/3", "cedar/4"]`, naming every real station, of any county. They're compared exactly. Without that list, any text counts as a station. With it:
 - A station that isn't in it gets no addresses. Against another station its claim is still a `conflict`, which only an agreement settles.
@@ -59,6 +61,32 @@ The config may also have `"stations": ["alder/1", "birch/3", "cedar/4"]`, naming
 - `station`, if one responds, and `station_county` if it's another county's.
 
 **A table** is CSV, with the columns `town,street,side,from,to,station`. Names have their standard spelling, as in `N MAIN ST`, and a station is written with its county, as in `alder/1`. A renamed street has its rows under its former names too, so callers who use one are still found.
+
+## Stretches
+A stretch says that each of some numbers is one house under several names. The first of these is a border road that each county lists in its own town. The second renames part of a street, where a former name would cover all of it.
+
+    "stretches": [
+      {"id": "S-1", "side": "odd", "from": 1, "to": 99, "names": [
+        {"town": "Millton", "street": "County Line Rd"},
+        {"town": "Fairview", "street": "CR 12"}]},
+      {"id": "S-2", "side": "both", "from": 1, "to": 100, "names": [
+        {"town": "Millton", "street": "Unity Way"},
+        {"town": "Millton", "street": "Dam Road", "callers_only": true}]}]
+
+`side` is `odd`, `even` or `both`, and the ends come in either order. A stretch is refused if it has a blank name, fewer than two names that differ in standard spelling, or an end that isn't on its side.
+- On its numbers, a segment or an agreement under any of the names counts once under each, and then the usual rules apply. Rows, findings and changes are given under each name, so one disputed range is a `conflict` for each.
+- On other numbers the names stay apart, even within one segment or agreement.
+- A former name stands for its current one, and still gets that name's rows.
+- Stretches that share a name join all their names, number by number, through any number of steps. Their order and repeats don't matter.
+
+A mistyped name would hide a conflict. So if neither county lists any of a stretch's numbers under one of its names, former names included, there's a line such as `unlisted_name: FAIRVIEW, CO RD 21: stretch S-1`, with the current name. It counts and exits like a rename's, and the name still gets its rows. Mark an old or a postal name `"callers_only": true`, and it gets no such line, so a mistake in it isn't caught. Numbers that a name only has through a stretch never clear an `unlisted_name`, a rename's included.
+
+## Lookalikes
+To find where a stretch is missing, name the towns that touch, as in `"border_towns": [["Millton", "Fairview"]]`. Each pair has to be two different towns, and counts once in either order. Wherever the candidate has the same street name and number in both, with different stations, there's a line for the longest run with those two stations:
+
+    lookalike: FAIRVIEW, CO LINE RD, odd 1-99: birch/3, but alder/1 in MILLTON
+
+Both towns may really have a Main St, so a lookalike changes no row, count or exit code. **It needs the same street name in both towns,** though rows under former names count. Houses that are County Line Rd in one town and CR 12 in the other get no hint.
 
 ## Spellings
 Two streets or towns are the same if they have the same standard spelling, whether they're in a listing, a former name or an agreement. It's in capitals and without apostrophes, whether they're straight, curly or typed as an accent. Commas, hyphens and periods separate words, except that a word of initials, such as `C.R.`, stays one.
@@ -80,29 +108,34 @@ Proved, of what's read:
 - A download only succeeds if all its pages came, name the right county and one edition, and add up to their total. It has just those pages' segments, and repeats no id. Once a page has repeated an id, no further page is asked for. A county that leaves segments out and lowers its total to match can't be told from one with fewer streets. That shows as changes, which `promote` holds back if addresses would lose their station. But where both counties claimed an address, the conflict goes away and the other county's station gets it.
 - A segment claims just the numbers that it lists, odd ones on the odd side and even ones on the even side, whichever way it's drawn. If it has the format's fields, it's refused exactly when it has houses, and a name is blank, null or missing, or their side is in doubt.
 - The agreements are just the config's, each with its own side and numbers. If the config lists stations, those are just the ones that count, and no agreement picks another.
+- The stretches are just the config's, each with its own names, side and numbers, and the border towns are just its pairs.
 - The two names in a declared rename are one street, through any number of renames. A name that isn't declared a former one stays as it is.
-- A name is an `unlisted_name` exactly when declared renames finally lead to it, and neither county lists a house under it in that town.
+- A name is a rename's `unlisted_name` exactly when declared renames finally lead to it, and neither county lists a house under it in that town. It's a stretch's exactly when the stretch has it without `callers_only`, and neither county lists any of that stretch's numbers under it, former names included.
 
 Proved, of every address in the candidate:
 - It never has two stations.
-- It gets a station exactly when that's its only claimant or an agreement picks it, as described above, and the config's `stations`, if there's a list, has it. Claims count under any of its street's names, and never from another street, town or side.
-- No station's claim is passed over unless an agreement for that address names both stations.
+- It gets a station exactly when that's its only claimant or an agreement picks it, as described above, and the config's `stations`, if there's a list, has it. Claims and agreements count under any of its street's names and any that stretches join to it at that number, and never from another street, town or side.
+- If stretches join it to other names, it has one station, or none, under all of them.
+- Its station doesn't depend on a stretch that doesn't have its side and number, or on the stretches' order and repeats. Nor do its findings, apart from a `gap`.
+- No station's claim is passed over unless an agreement for that house, under one of its names, names both stations. So a stretch never settles a conflict.
 - Leaving a station off the list takes away that station's addresses, and changes no other's, so it never hands them to another station.
 - It has a finding exactly when the table of findings above says so, and of that kind. So a listed address with no station is a `conflict`, `unassigned` or `unknown_station`, and never a `gap`.
 - A former name has the same rows as the current one.
+- It's in a lookalike if a border town has another station for the same street name and number. Every lookalike is a real one, with the right stations.
 - It's in a change if its station differs from that in the table in use, as is every address that only the table in use has. Every change is a real one, with the right stations.
 
 Proved, of the commands:
 - A candidate is only saved after two downloads, neither of which failed. They're of the config's two different counties, and the candidate is made from all the claims of both. If the config lists stations, it names no other.
-- A refresh's report has a line for each finding and each change, and the refresh only counts as done if every finding is `settled`, so never while a rename finally leads to a name that neither county lists. It never promotes a candidate.
+- A refresh's report has a line for each finding, lookalike and change, and the refresh only counts as done if every finding is `settled`, so never while a rename or a stretch has an `unlisted_name`. Lookalikes play no part in that, or in the candidate. It never promotes a candidate.
 - `promote` only installs the text of a candidate whose id is on the command line, and only over the table that the id names or one that already has the candidate's rows. Without `--allow-losses`, every address that has a station in the table in use still has one. It refuses for no other reason, though it can fail on a damaged file or the disk.
 - A table in use that's there but can't be read is never taken for an empty one. A table that's read has just the addresses and stations of its rows.
 
 Only tested:
 - Spellings, and putting a station's code together with its county. Every short form is tried, and generated spellings of a town and a street go through whole refreshes.
 - The text itself: JSON, the command line, CSV, the files' names, what an id names and how the report's lines are worded, ordered and joined. Generated listings go through two refreshes and promotions, and the files, the report and the exit codes are compared with a model that takes one address at a time.
-- That good listings and configs are accepted, and that a config is refused for a mistake such as a former name with two current names or an empty list of stations.
-- That unlisted names are sorted and given once, and that the message for a repeated id names it.
+- That good listings and configs are accepted, and that a config is refused for a mistake such as a former name with two current names, a stretch with one name or an empty list of stations.
+- That a finding's line names a segment or an agreement once, however many stretches lead to it, and that the stretches' order and repeats change no line.
+- That unlisted names and lookalikes are sorted and given once, that a lookalike covers the longest run, and that the message for a repeated id names it.
 - That a refresh can't replace the table in use through a link, and that a link to nothing isn't taken for a first run.
 - That runs at once take turns, and that a failing network, a kill, a power cut or a failing disk leaves each file old or wholly new.
-- Size: test/large.py refreshes 400,000 segments, in about 10 s and 650 MB. Ranges that all overlap on one side of one street cost more, by the square of their number: 2,000 can take 540 MB, and 8,000 over 8 GB.
+- Size: test/large.py refreshes 400,000 segments, in about 10 s and 650 MB, and 2,000 stretches and 100 pairs of border towns add about a second. Ranges that all overlap on one side of one street cost more, by the square of their number: 2,000 can take 540 MB, and 8,000 over 8 GB. So do ranges that stretches join into the same houses: 2,000 names for one block, each with its own segment, add 6 s and 900 MB.
