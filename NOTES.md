@@ -1,7 +1,10 @@
 # Notes
 
 ## Open questions
-None.
+- **Should rules 13 and 14 give way to `fill_gaps`?** Its ticket doesn't mention stretches. Going by each name's own rows in the candidate would give one house two stations, or let a stretch give or take a station outside its numbers. The two rules are kept, so near a stretch:
+  - A number is filled going by just the stretches that have that number. So a stretch that ends at 145 can't get 147-199 filled by bringing a neighbor. Nor can it stop that by bringing a conflict, another station's houses or an agreement.
+  - A joined house is filled under all its names or none. It's filled if it's in a gap under some name, and all the gaps that it's in would get the same station.
+  - So part of a gap can be `filled` while the rest is a `gap`.
 
 ## Rules that must always hold
 1. No address has two stations in a table.
@@ -20,6 +23,8 @@ None.
 14. A stretch changes no address's station outside its own side and numbers, and never settles a conflict.
 15. A refresh never exits with 0 while a stretch has a name, not marked `callers_only`, under which neither county lists any of its numbers. Numbers that a name only has through a stretch don't count, here or in rule 10.
 16. A lookalike changes no row, count or exit code.
+17. Filling never changes the station or the finding of an address that a county lists.
+18. Every gap that's filled is reported.
 
 ## Other rules
 - Both counties serve the paged JSON in README.md, with no sign-in. Unknown fields are skipped, so a misspelled `station_county` gives the listing county's station. That's only reported if `stations` is given and doesn't have that station.
@@ -46,11 +51,12 @@ None.
 - Stretches can share an id. Each is checked for unlisted names by its own numbers, and for one on `both` sides, a house on either side is enough.
 - If a stretch has a street twice, in two spellings or under a former name, it's only spared an `unlisted_name` if both are marked `callers_only`.
 - A stretch whose only names are a street's former and current ones is accepted, and joins nothing.
-- Stretches that overlap or touch act as one, so a finding isn't split where they meet. Its line names a segment or an agreement once, however many stretches lead to it, and doesn't say under which name it was listed. As without stretches, a segment whose left and right both have the numbers is named for each.
-- A stretch doesn't list houses, so numbers in it that nobody lists get no row. Each name's gaps are found from its own numbers and those that it has through stretches.
+- Stretches that overlap or touch act as one, so a finding isn't split where they meet. Filling is the exception, by rule 14. A finding's line names a segment or an agreement once, however many stretches lead to it, and doesn't say under which name it was listed. As without stretches, a segment whose left and right both have the numbers is named for each.
+- A stretch doesn't list houses, so numbers in it that nobody lists get no row, unless they're filled. Each name's gaps are found from its own numbers and those that it has through stretches. Filled numbers aren't listed either, so they never bound a gap or clear an `unlisted_name`.
 - An agreement that a stretch brings from another name can settle a conflict, like any other agreement.
 - Lookalikes are sorted by town, street, side and first number, and then by the other town. A number with no station in either town is never one, and a border town that nobody lists isn't reported.
-- A `stretches` or `border_towns` of null is refused.
+- A `stretches`, `border_towns` or `fill_gaps` of null is refused.
+- A `filled` line names no agreement, even if one for its station covers the numbers. A neighbor that's `settled` or `against_agreement` counts with the station that it has in the candidate.
 - Findings are given under a street's current name, and under each current name that a stretch joins to it. Changes compare the tables' rows as they're spelled, so a renamed street's are listed under each of its names.
 - Promoting a candidate that's already the table succeeds, and changes nothing. A table that's edited by hand needs a new refresh, whose report lists the edit being undone.
 - The tables' folder has to exist. If it has no table.csv, every range is listed as new.
