@@ -56,6 +56,7 @@
 - An agreement that a stretch brings from another name can settle a conflict, like any other agreement.
 - Lookalikes are sorted by town, street, side and first number, and then by the other town. A number with no station in either town is never one, and a border town that nobody lists isn't reported.
 - A `stretches`, `border_towns` or `fill_gaps` of null is refused.
+- `fill_gaps` is written like the config's other numbers, in plain digits and below 2^63, so 49.0 and 1e2 are refused.
 - A `filled` line names no agreement, even if one for its station covers the numbers. A neighbor that's `settled` or `against_agreement` counts with the station that it has in the candidate.
 - Findings are given under a street's current name, and under each current name that a stretch joins to it. Changes compare the tables' rows as they're spelled, so a renamed street's are listed under each of its names.
 - Promoting a candidate that's already the table succeeds, and changes nothing. A table that's edited by hand needs a new refresh, whose report lists the edit being undone.

@@ -1,5 +1,5 @@
 // What the vendor declares: the two counties, the stations, the former street names, the stretches,
-// the boundary agreements and the towns that touch.
+// the boundary agreements, the towns that touch and the longest gap to fill.
 import error
 import json { Json }
 import settings
@@ -8,6 +8,7 @@ import web
 import ./county { County }
 import ./coverage { Station }
 import ./dispatch { StreetSide }
+import ./gaps { GapSize }
 import ./lookalikes { Border }
 import ./names { Name }
 import ./numbers { HouseNumber, Side, Span }
@@ -25,6 +26,7 @@ pub data Config {
   stretches: List<Stretch>,
   agreements: List<(StreetSide, Ranged<Agreement>)>,
   borders: Set<Border>,
+  fill_gaps: GapSize,
 }
 
 // The config file, as it's written.
@@ -35,6 +37,7 @@ pub data Declared {
   stretches: List<DeclaredStretch> = [],
   agreements: List<DeclaredAgreement> = [],
   border_towns: List<List<Text>> = [],
+  fill_gaps: GapSize = 0,
 }
 
 // A null list of stations is a mistake, and mustn't quietly let every station through.
@@ -109,6 +112,8 @@ pub fn Declared.checked(self) -> Config fails error.Error {
     }
   }
 
+  claim if succeeds { result.fill_gaps == @fill_gaps }
+
   // If stations are listed, they're the only ones, and no agreement picks another.
   claim if succeeds {
     every station: Station {
@@ -136,6 +141,7 @@ pub fn Declared.checked(self) -> Config fails error.Error {
     stretches: @stretches.map(declared => declared.checked()),
     agreements: @agreements.map(declared => declared.checked(roster)),
     borders: borders_between(@border_towns),
+    fill_gaps: @fill_gaps,
   }
 }
 

@@ -1099,6 +1099,29 @@ test "lookalikes follow unlisted names, count former names, and sort by number b
   })
 }
 
+// ## Filling gaps
+
+fn declare_fill_gaps(value: Str) { add_to_config("fill_gaps", value) }
+
+test "fill_gaps can be any whole number from 0, with or without a list of stations" {
+  value = each("49", "0", "1000000", "{Int.max_value()}")
+  has_stations = each(false, true)
+  with_counties(() => {
+    declare([])
+    declare_fill_gaps(value)
+    if has_stations { declare_stations(two_stations) }
+    expect_config_accepted()
+  })
+}
+
+test "any other fill_gaps is refused by name" {
+  value = each("-1", "2.5", "null", "true", `"49"`, "[49]")
+  with_counties(() => {
+    declare_fill_gaps(value)
+    expect_config_refused("fill_gaps")
+  })
+}
+
 // ## Segments with no houses
 
 const elm_street = """
