@@ -46,3 +46,14 @@ pub fn Coverage.add(edit self, span: Span, station: Station) {
     @rows.push(Ranged { span, value: station })
   }
 }
+
+// Returns these rows, and the other's on the lots that have no station here.
+pub fn Coverage.joined_with(self, other: Coverage) -> Coverage {
+  var joined = Coverage.new()
+  for piece in sweep.overlay(@rows, other.rows) {
+    row = piece.first.first() else piece.second.first() else continue
+    joined.add(piece.span, row.value)
+  }
+
+  joined
+}

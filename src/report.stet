@@ -5,7 +5,7 @@ import ./changes { Change }
 import ./county { Listing }
 import ./dispatch { StreetSide }
 import ./lookalikes { Lookalike }
-import ./survey { Finding }
+import ./survey { Finding, Kind }
 import ./unlisted { UnlistedName }
 import ./verdict { Claim }
 
@@ -19,6 +19,7 @@ pub fn finding_line(place: StreetSide, finding: Finding) -> Text {
   details = piece.first.map(item => claim_text(item.value))
     + piece.second.map(item => "agreement {item.value.id} names {item.value.station}")
   heading = "{finding.kind.name}: {place.describe(piece.span)}"
+  if finding.filled_by is some(station) { return "{heading}: {station}" }
   if details.is_empty() { heading } else { "{heading}: {details.join("; ")}" }
 }
 
@@ -41,11 +42,12 @@ pub fn change_line(place: StreetSide, change: Change) -> Text {
 }
 
 pub fn findings_summary(candidate: Candidate) -> Text {
-  counts = survey.Kind.all.map(kind => {
-    "{candidate.findings.count(((_, finding)) => finding.kind == kind)} {kind.name}"
-  })
-
+  counts = Kind.all.filter(kind => kind is not :filled).map(kind => count_text(candidate, kind))
   "findings: {counts.join(", ")}, {candidate.unlisted_names.size} unlisted_name"
+}
+
+fn count_text(candidate: Candidate, kind: Kind) -> Text {
+  "{candidate.findings.count(((_, finding)) => finding.kind == kind)} {kind.name}"
 }
 
 pub fn changes_summary(found: [(StreetSide, Change)]) -> Text {

@@ -17,6 +17,12 @@ test "a finding names the segments and agreements behind it" {
       + "birch segment 9 names no station; agreement BA-1 names birch/3"
 }
 
+test "a filled gap names its station" {
+  piece = Piece<Claim, Agreement> { span, first: [], second: [] }
+  expect finding_line(main_street, Finding { kind: :filled, piece, filled_by: "alder/1" })
+    == "filled: MILLTON, MAIN ST, odd 101-199: alder/1"
+}
+
 test "a change shows both stations, and losses are counted" {
   lost = Change { span, before: "alder/1", after: none }
   gained = Change { span, before: none, after: "alder/1" }

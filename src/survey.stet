@@ -12,9 +12,10 @@ pub table Kind      | is_served: Bool {
   against_agreement | true   // Only one station claims it, and an agreement names another.
   settled           | true   // Several stations claim it, and an agreement picked one.
   unknown_station   | false  // Only one station claims it, and that isn't on the roster.
+  filled            | true   // It isn't listed, and gets the station of the numbers around it.
 }
 
-pub data Finding { kind: Kind, piece: Piece<Claim, Agreement> }
+pub data Finding { kind: Kind, piece: Piece<Claim, Agreement>, filled_by: Station? = none }
 pub data Survey { coverage: Coverage, findings: List<Finding> }
 
 pub fn survey(claims: [Ranged<Claim>], agreements: [Ranged<Agreement>], roster: Roster) -> Survey {
@@ -131,6 +132,38 @@ fn kind_of(outcome: Verdict, piece: Piece<Claim, Agreement>) -> Kind? {
   }
 }
 
+// Adds rows for lots that aren't listed. Each is reported as filled, and no longer as a gap.
+pub fn Survey.fill(edit self, fills: Coverage) {
+  if fills.rows.is_empty() { return }
+
+  @coverage = @coverage.joined_with(fills)
+  gaps = @findings.filter(finding => finding.kind is :gap)
+  @findings.retain(finding => finding.kind is not :gap)
+  @findings.append(left_open(gaps, fills))
+  @findings.append(fills.rows.map(row => Finding {
+    kind: :filled,
+    piece: Piece { span: row.span, first: [], second: [] },
+    filled_by: row.value,
+  }))
+
+  @findings.sort_by(finding => finding.piece.span.start)
+}
+
+// Returns the parts of the gaps that aren't filled. Near a stretch, a gap can be filled in part.
+fn left_open(gaps: [Finding], fills: Coverage) -> List<Finding> {
+  var open = List<Finding>()
+  for cut in sweep.overlay(
+    gaps.map(gap => Ranged { span: gap.piece.span, value: gap.piece }),
+    fills.rows,
+  ) {
+    if cut.second.is_empty() and cut.first.first() is some(gap) {
+      open.push(Finding { kind: :gap, piece: Piece { ..gap.value, span: cut.span } })
+    }
+  }
+
+  open
+}
+
 // ## The rules, for one address at a time
 
 spec fn is_claimed_by(station: Station, lot: Int, claims: [Ranged<Claim>]) -> Bool {
@@ -189,7 +222,7 @@ spec fn has_finding(kind: Kind, lot: Int, findings: [Finding]) -> Bool {
   any finding in findings { finding.piece.span.has(lot) and finding.kind == kind }
 }
 
-// README.md's table of findings.
+// README.md's table of findings, before any gap is filled.
 pub spec fn should_report(
   kind: Kind,
   lot: Int,
@@ -212,6 +245,7 @@ pub spec fn should_report(
     :against_agreement => is_served and not is_contested(lot, claims) and any item in agreements {
       item.span.has(lot) and not is_claimed_by(item.value.station, lot, claims)
     }
+    :filled => false
   }
 }
 

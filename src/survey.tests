@@ -43,3 +43,28 @@ test "an agreement on a side that nobody lists adds nothing" {
   found = survey([], [agreed(0, 10, "a", "b")], :any_station)
   expect found.row_lines().is_empty() and found.findings.is_empty()
 }
+
+fn filling(start: Lot, end: Lot, station: Station) -> Coverage {
+  var fills = Coverage.new()
+  fills.add(Span { start, end }, station)
+  fills
+}
+
+test "a filled gap merges with its neighbors, and has one finding in the place of its gaps" {
+  claims = [listed(0, 10, "a"), listed(20, 30, "a"), listed(40, 50, none)]
+  var found = survey(claims, [agreed(5, 15, "a", "b")], :any_station)
+  expect found.finding_lines() == ["10..15 gap", "15..20 gap", "30..40 gap", "40..50 unassigned"]
+
+  found.fill(filling(10, 20, "a"))
+  expect found.row_lines() == ["0..30 a"]
+  expect found.finding_lines() == ["10..20 filled", "30..40 gap", "40..50 unassigned"]
+}
+
+test "the rest of a gap that's filled in part is still reported, with its agreements" {
+  claims = [listed(0, 10, "a"), listed(20, 30, "a")]
+  var found = survey(claims, [agreed(15, 25, "a", "b")], :any_station)
+  found.fill(filling(12, 17, "a"))
+  expect found.row_lines() == ["0..10 a", "12..17 a", "20..30 a"]
+  expect found.finding_lines() == ["10..12 gap", "12..17 filled", "17..20 gap"]
+  expect found.findings.map(finding => finding.piece.second.size) == [0, 0, 1]
+}
