@@ -1,10 +1,11 @@
 // Puts the counties' claims together into a candidate table.
-part proofs/assemble
+part fills, proofs/assemble
 
 import ./coverage { Station }
 import ./dispatch { StreetSide, Table }
+import ./gaps { Gap, GapSize }
 import ./joins { Alias, Joins }
-import ./numbers { Side }
+import ./numbers { Lot, Side, Span }
 import ./renames { Renames }
 import ./roster { Roster }
 import ./stretches { Stretch, are_joined }
@@ -25,6 +26,7 @@ pub fn assemble(
   renames: Renames,
   declared: [Stretch],
   roster: Roster,
+  fill_gaps: GapSize = 0,
 ) -> Candidate {
   // An address has the station that the rules give it, from all that's said about that house under
   // any of its names.
@@ -76,9 +78,13 @@ pub fn assemble(
   joined = Joins(declared, renames)
   claims_on = by_side(claims, joined)
   agreements_on = by_side(agreements, joined)
+  fills = find_fills(claims, agreements, joined, roster, fill_gaps)
 
   var lookup = Table {}, findings = List<(StreetSide, Finding)>()
-  places = dispatch.in_order(claims_on.keys())
+
+  // A name that has no listed house can still have one that's filled under another name.
+  places =
+    dispatch.in_order(claims_on.keys() + fills.sides.keys().filter(at => not claims_on.has(at)))
   for done, place in places {
     invariant every at: StreetSide { lookup.sides.has(at) == places[..done].has(at) }
     invariant every (at, _) in findings { places[..done].has(at) }
@@ -102,7 +108,9 @@ pub fn assemble(
       )
     }
 
-    found = survey.survey(claims_on[place], agreements_on.get(place) else [], roster)
+    var found =
+      survey.survey(claims_on.get(place) else [], agreements_on.get(place) else [], roster)
+    found.fill(fills.coverage_of(place))
     lookup.sides[place] = found.coverage
     findings.append(found.findings.map(finding => (place, finding)))
   }

@@ -69,6 +69,7 @@ fn assembled(
   agreed: [Agreed],
   real: List<Firehouse>? = none,
   joined: [Joined] = [],
+  fill_gaps: GapSize = 0,
 ) -> Candidate {
   var claims = List<(StreetSide, Ranged<Claim>)>()
   for one in listed {
@@ -98,7 +99,7 @@ fn assembled(
     none => :any_station
   }
 
-  assemble(claims, agreements, renames, joined.map(one => one.stretch()), roster)
+  assemble(claims, agreements, renames, joined.map(one => one.stretch()), roster, fill_gaps)
 }
 
 // ## The model
@@ -175,11 +176,72 @@ fn model(
   }
 }
 
-fn expect_as_model(listed: [Listed], agreed: [Agreed], real: List<Firehouse>?, joined: [Joined]) {
-  candidate = assembled(listed, agreed, real, joined)
+// Returns the station that an unlisted number's gap would get, going by this one name.
+fn model_gap(
+  road: Road,
+  number: Int,
+  listed: [Listed],
+  agreed: [Agreed],
+  real: [Firehouse],
+  joined: [Joined],
+  fill_gaps: Int,
+) -> Firehouse? {
+  var first = number, last = number
+  while listings_of(road, first - 2, listed, joined).is_empty() { first -= 2 }
+  while listings_of(road, last + 2, listed, joined).is_empty() { last += 2 }
+
+  house = try model(road, first - 2, listed, agreed, real, joined).0
+  if model(road, last + 2, listed, agreed, real, joined).0 != house { return none }
+
+  var size = 0
+  for unlisted_number in first..=last by 2 {
+    if deals_on(road, unlisted_number, agreed, joined).any(one => one.winner != house) {
+      return none
+    }
+
+    size += 1
+  }
+
+  if size <= fill_gaps { house } else { none }
+}
+
+// Only the stretches that have the number count, and every name that has it in a gap has to agree.
+fn model_fill(
+  road: Road,
+  number: Int,
+  listed: [Listed],
+  agreed: [Agreed],
+  real: [Firehouse],
+  joined: [Joined],
+  fill_gaps: Int,
+) -> Firehouse? {
+  here = joined.filter(one => is_on(number, one.from, one.to))
+  same_house = names_of(road, number, here)
+  houses = Road.all
+    .filter(other => same_house.has(other.identity))
+    .filter(other => model(other, number, listed, agreed, real, here).1 == :gap)
+    .map(other => model_gap(other, number, listed, agreed, real, here, fill_gaps))
+  if Set.of(houses).keys()[..] is [house] { house } else { none }
+}
+
+fn expect_as_model(
+  listed: [Listed],
+  agreed: [Agreed],
+  real: List<Firehouse>?,
+  joined: [Joined],
+  fill_gaps: GapSize = 0,
+) {
+  candidate = assembled(listed, agreed, real, joined, fill_gaps)
   for road in Road.all {
     for number in 0..=top_number + 2 {
-      (house, kind) = model(road, number, listed, agreed, real else Firehouse.all, joined)
+      filled_by =
+        model_fill(road, number, listed, agreed, real else Firehouse.all, joined, fill_gaps)
+      (house, kind): (Firehouse?, Kind?) = if filled_by is none {
+        model(road, number, listed, agreed, real else Firehouse.all, joined)
+      } else {
+        (filled_by, :filled)
+      }
+
       place = road.place(number % 2 == 1)
       rows = candidate.lookup.coverage_of(place).rows.filter(row => row.span.has(number / 2))
       expect rows.map(row => row.value) == [house].filter_map(one => one?.station())
@@ -193,6 +255,9 @@ fn expect_as_model(listed: [Listed], agreed: [Agreed], real: List<Firehouse>?, j
 
       // Each segment and agreement counts once, however many stretches lead to it.
       for finding in found {
+        expect finding.filled_by == filled_by?.station()
+        if filled_by is not none { continue }
+
         expect finding.piece.first.size == listings_of(road, number, listed, joined).size
         expect finding.piece.second.size == deals_on(road, number, agreed, joined).size
       }
@@ -220,6 +285,78 @@ test "with stretches, every address has the model's station and finding" (
   joined: FewJoined,
 ) {
   expect_as_model(listed, agreed, real, joined)
+}
+
+// Short blocks on one side leave many more gaps than ranges that are drawn freely.
+data Block { road: Road, at: Place, is_long: Bool, house: Firehouse? }
+type Place = Int where 0 <= it <= 5
+type Blocks = List<Block> where it.size <= 6
+type FewNumbers = Int where 1 <= it <= 5
+
+// Each of these roads has its own blocks, on top of a first and a last house for one station.
+fn with_gaps(roads: [Road], blocks: [Block]) -> List<Listed> {
+  ends = roads.flat_map(road => [1, top_number].map(number => {
+    Listed { road, from: number, to: number, is_left: true, house: :alder_1 }
+  }))
+
+  ends + blocks.map(block => {
+    from = block.at * 2 + 1
+    to = if block.is_long { from + 2 } else { from }
+    Listed { road: block.road, from, to, is_left: true, house: block.house }
+  })
+}
+
+test "with gaps to fill, every address has the model's station and finding" (
+  roads: Roads,
+  blocks: Blocks,
+  agreed: FewAgreed,
+  real: List<Firehouse>?,
+  joined: FewJoined,
+  fill_gaps: FewNumbers,
+) {
+  expect_as_model(with_gaps(roads, blocks), agreed, real, joined, fill_gaps)
+  expect_as_model(with_gaps([], blocks), agreed, none, joined, fill_gaps)
+}
+
+fn Candidate.stations_at(self, road: Road, number: Int) -> List<Station> {
+  rows = @lookup.coverage_of(road.place(number % 2 == 1)).rows
+  rows.filter(row => row.span.has(number / 2)).map(row => row.value)
+}
+
+test "filling leaves a house one station under all its names, whatever stretches are elsewhere" (
+  roads: Roads,
+  blocks: Blocks,
+  agreed: FewAgreed,
+  joined: FewJoined,
+  fill_gaps: FewNumbers,
+) {
+  listed = with_gaps(roads, blocks)
+  candidate = assembled(listed, agreed, none, joined, fill_gaps)
+  for number in 1..=top_number {
+    here = joined.filter(one => is_on(number, one.from, one.to))
+    without_others = assembled(listed, agreed, none, here.reversed() + here, fill_gaps)
+    for road in Road.all {
+      for other in Road.all.filter(other => names_of(road, number, joined).has(other.identity)) {
+        expect candidate.stations_at(road, number) == without_others.stations_at(other, number)
+      }
+    }
+  }
+}
+
+fn Candidate.listed_findings(self) -> List<(StreetSide, Finding)> {
+  @findings.filter(((_, finding)) => finding.kind is not :gap | :filled)
+}
+
+test "filling changes no line about a listed address" (
+  roads: Roads,
+  blocks: Blocks,
+  agreed: FewAgreed,
+  joined: FewJoined,
+  fill_gaps: FewNumbers,
+) {
+  listed = with_gaps(roads, blocks)
+  expect assembled(listed, agreed, none, joined, fill_gaps).listed_findings()
+    == assembled(listed, agreed, none, joined).listed_findings()
 }
 
 test "the order and repeats of the stretches change nothing, not even a finding's line" (

@@ -1,5 +1,5 @@
 // Finds the gaps on one side of a street, and the station that can fill each.
-import ./coverage { Station }
+import ./coverage { Coverage, Station }
 import ./numbers { Lot, Span }
 import ./roster { Roster }
 import ./sweep { Ranged }
@@ -40,4 +40,15 @@ pub fn find(
   }
 
   found
+}
+
+// A house can be in a gap under several names. It's only filled if they all give the same station.
+pub fn unanimous(judged: [Gap]) -> Coverage {
+  var fills = Coverage.new()
+  for piece in sweep.overlay<Station?, Bool>(judged, []) {
+    station = piece.first.first()?.value else continue
+    if piece.first.all(gap => gap.value == station) { fills.add(piece.span, station) }
+  }
+
+  fills
 }

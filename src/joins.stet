@@ -18,7 +18,11 @@ pub spec fn has_alias(aliases: [Alias], place: StreetSide, lot: Int) -> Bool {
 // The aliases that are one step from each side, all by their current names.
 type Links = Map<StreetSide, List<Alias>>
 
-pub type Joins { pub readonly declared: List<Stretch>, pub readonly renames: Renames, links: Links }
+pub type Joins {
+  pub readonly declared: List<Stretch>,
+  pub readonly renames: read Renames,
+  links: Links,
+}
   claim are_links_of(@links, @declared, @renames)
 
 pub fn Joins.new(declared: [Stretch], renames: Renames) -> Joins {
