@@ -26,7 +26,7 @@ pub fn assemble(
   renames: Renames,
   declared: [Stretch],
   roster: Roster,
-  fill_gaps: GapSize = 0,
+  fill_gaps: GapSize,
 ) -> Candidate {
   // An address has the station that the rules give it, from all that's said about that house under
   // any of its names.
@@ -334,7 +334,7 @@ pub proof fn no_caller_is_harmed(
   roster: Roster,
   candidate: Candidate,
 ) {
-  require identical(candidate, assemble(claims, agreements, renames, declared, roster))
+  require identical(candidate, assemble(claims, agreements, renames, declared, roster, 0))
 
   // Nobody is sent a station that didn't claim their own house, on their own side of the street.
   claim every place: StreetSide {
@@ -435,8 +435,8 @@ pub proof fn stretches_keep_to_their_numbers(
   place: StreetSide,
   lot: Int,
 ) {
-  require identical(one, assemble(claims, agreements, renames, these, roster))
-  require identical(other, assemble(claims, agreements, renames, those, roster))
+  require identical(one, assemble(claims, agreements, renames, these, roster, 0))
+  require identical(other, assemble(claims, agreements, renames, those, roster, 0))
   require stretches.are_among(these, those, place.side, lot)
   require stretches.are_among(those, these, place.side, lot)
   claim every station: Station {
@@ -466,8 +466,8 @@ pub proof fn roster_only_takes_away(
   checked: Candidate,
   unchecked: Candidate,
 ) {
-  require identical(checked, assemble(claims, agreements, renames, declared, roster))
-  require identical(unchecked, assemble(claims, agreements, renames, declared, :any_station))
+  require identical(checked, assemble(claims, agreements, renames, declared, roster, 0))
+  require identical(unchecked, assemble(claims, agreements, renames, declared, :any_station, 0))
   claim every place: StreetSide {
     every lot: Int {
       every station: Station {

@@ -26,15 +26,18 @@ claim before tables.Tables.save_candidate(_, _, _) {
 }
 
 // The candidate is assembled from all the claims of two different counties, and no others, with the
-// config's agreements, former names, stretches and stations.
+// config's agreements, former names, stretches, stations and longest gap to fill.
 claim before tables.Tables.save_candidate(_, lookup, _) {
   last load_config returned declared
-    and last assemble.assemble(claims, agreements, renames, stretches, roster) returned candidate
+    and last assemble.assemble(
+      claims, agreements, renames, stretches, roster, fill_gaps,
+    ) returned candidate
     and identical(lookup, candidate.lookup)
     and agreements == declared.agreements
     and identical(renames, declared.renames)
     and stretches == declared.stretches
     and identical(roster, declared.roster)
+    and fill_gaps == declared.fill_gaps
     and any claims_of(first) returned firsts {
       any claims_of(second) returned seconds {
         claims == firsts + seconds
@@ -182,7 +185,7 @@ fn refresh(folder: Path) -> Exit {
     last assemble.assemble returned candidate
       and result
         == if candidate.unlisted_names.is_empty()
-            and (every (_, finding) in candidate.findings { finding.kind is :settled }) {
+            and (every (_, finding) in candidate.findings { finding.kind is :settled | :filled }) {
               :done
             } else {
               :needs_attention
@@ -222,6 +225,7 @@ fn refresh(folder: Path) -> Exit {
     declared.renames,
     declared.stretches,
     declared.roster,
+    declared.fill_gaps,
   )
   hints = lookalikes.find(candidate.lookup, declared.borders)
   found = changes.between(current, candidate.lookup)
@@ -233,13 +237,13 @@ fn refresh(folder: Path) -> Exit {
   lines.append(hints.map(hint => report.lookalike_line(hint)))
   lines.append(found.map(((place, change)) => report.change_line(place, change)))
   lines.append([
-    report.findings_summary(candidate),
+    report.findings_summary(candidate, declared.fill_gaps > 0),
     report.changes_summary(found),
     "candidate: {id}",
   ])
   io.write_stdout(report.printable(lines))
 
-  is_settled = candidate.findings.all(((_, finding)) => finding.kind is :settled)
+  is_settled = candidate.findings.all(((_, finding)) => finding.kind is :settled | :filled)
   if is_settled and candidate.unlisted_names.is_empty() { :done } else { :needs_attention }
 }
 

@@ -1122,6 +1122,181 @@ test "any other fill_gaps is refused by name" {
   })
 }
 
+fn on_main(id: Str, from: Int, to: Int, station: Str = "1") -> Text {
+  segment(id, "Main St", from, to, station)
+}
+
+fn main_agreement(id: Str, from: Int, to: Int, station: Str, instead_of: Str) -> Text {
+  """
+    \{"id": "{id}", "town": "Millton", "street": "Main St", "side": "odd",
+     "from": {from}, "to": {to}, "station": "{station}", "instead_of": ["{instead_of}"]}
+    """
+}
+
+// Alder lists 101-145 too, and Birch lists Oak St.
+fn list_main_street(alder: [Text], birch: [Text] = []) {
+  Peers.list_segments(
+    [on_main("A1", 101, 145)] + alder,
+    [segment("B1", "Oak St", 1, 9, "3")] + birch,
+  )
+}
+
+fn list_three_blocks() {
+  list_main_street([on_main("A2", 201, 245), on_main("A3", 301, 345)])
+}
+
+fn declare_filling(agreements: [Text] = [], fill_gaps: Int = 27) {
+  declare([], agreements.join(","))
+  declare_fill_gaps("{fill_gaps}")
+}
+
+const oak_row = "MILLTON,OAK ST,odd,1,9,birch/3"
+const first_gap = "gap: MILLTON, MAIN ST, odd 147-199"
+const first_filled = "filled: MILLTON, MAIN ST, odd 147-199: alder/1"
+const both_filled: List<Text> = [first_filled, "filled: MILLTON, MAIN ST, odd 247-299: alder/1"]
+
+fn main_row(from: Int, to: Int, station: Str = "alder/1") -> Text {
+  "MILLTON,MAIN ST,odd,{from},{to},{station}"
+}
+
+test "gaps between one station's blocks are filled, unless they're one number too long" {
+  with_counties(() => {
+    list_three_blocks()
+    declare_filling()
+    expect expect_refresh(0, both_filled, [main_row(101, 345), oak_row]).stdout
+      .lines()
+      .has(
+        "findings: 0 conflict, 0 unassigned, 0 gap, 0 against_agreement, 0 settled, 0 unknown_station, 0 unlisted_name, 2 filled"
+      )
+
+    declare_filling(fill_gaps: 26)
+    run = expect_refresh(
+      1,
+      [first_gap, "gap: MILLTON, MAIN ST, odd 247-299"],
+      [main_row(101, 145), main_row(201, 245), main_row(301, 345), oak_row],
+    )
+    expect run.stdout.contains(" 0 unlisted_name, 0 filled\n")
+  })
+}
+
+test "a fill_gaps of 0 is the same as none" {
+  with_counties(() => {
+    list_three_blocks()
+    declare([])
+    without = run_command(refresh_command)
+    declare_fill_gaps("0")
+    expect run_command(refresh_command) == without and not without.stdout.contains("filled")
+  })
+}
+
+test "a gap is filled by its neighbors' station, whichever county lists them" {
+  block = on_main("B2", 201, 245, "3")
+  for_alder = for_county("alder", on_main("B2", 201, 245))
+  with_counties(() => {
+    declare_filling()
+    list_main_street([], [block])
+    _ = expect_refresh(1, [first_gap], [main_row(101, 145), main_row(201, 245, "birch/3"), oak_row])
+
+    list_main_street([], [for_alder])
+    _ = expect_refresh(0, [first_filled], [main_row(101, 245), oak_row])
+
+    list_main_street([on_main("A2", 102, 198, "2")], [for_alder])
+    even_row = "MILLTON,MAIN ST,even,102,198,alder/2"
+    _ = expect_refresh(0, [first_filled], [main_row(101, 245), even_row, oak_row])
+  })
+}
+
+test "a gap is filled once its neighbor is settled, unless an agreement in it names another station" {
+  overlap =
+    "MILLTON, MAIN ST, odd 141-145: alder segment A1 names alder/1; birch segment B2 names birch/3"
+  settled = "settled: {overlap}; agreement BA-1 names alder/1"
+  for_alder = main_agreement("BA-1", 141, 179, "alder/1", "birch/3")
+  with_counties(() => {
+    list_main_street([on_main("A2", 201, 245)], [on_main("B2", 141, 145, "3")])
+    declare_filling()
+    _ = expect_refresh(
+      1,
+      ["conflict: {overlap}", first_gap],
+      [main_row(101, 139), main_row(201, 245), oak_row],
+    )
+
+    declare_filling([for_alder])
+    _ = expect_refresh(0, [settled, first_filled], [main_row(101, 245), oak_row])
+
+    declare_filling([for_alder, main_agreement("BA-2", 191, 195, "birch/3", "alder/1")])
+    _ = expect_refresh(
+      1,
+      [
+        settled,
+        "gap: MILLTON, MAIN ST, odd 147-179: agreement BA-1 names alder/1",
+        "gap: MILLTON, MAIN ST, odd 181-189",
+        "gap: MILLTON, MAIN ST, odd 191-195: agreement BA-2 names birch/3",
+        "gap: MILLTON, MAIN ST, odd 197-199",
+      ],
+      [main_row(101, 145), main_row(201, 245), oak_row],
+    )
+  })
+}
+
+test "houses with no station aren't filled, and neither are the gaps beside them" {
+  with_counties(() => {
+    list_main_street([on_main("A2", 201, 245), on_main("A3", 171, 179, "")])
+    declare_filling()
+    _ = expect_refresh(
+      1,
+      [
+        "gap: MILLTON, MAIN ST, odd 147-169",
+        "unassigned: MILLTON, MAIN ST, odd 171-179: alder segment A3 names no station",
+        "gap: MILLTON, MAIN ST, odd 181-199",
+      ],
+      [main_row(101, 145), main_row(201, 245), oak_row],
+    )
+  })
+}
+
+test "a former name gets the filled rows, and no lines of its own" {
+  with_counties(() => {
+    list_three_blocks()
+    declare([("Mill Road", "Main St")])
+    declare_fill_gaps("27")
+    mill_row = "MILLTON,MILL RD,odd,101,345,alder/1"
+    _ = expect_refresh(0, both_filled, [main_row(101, 345), mill_row, oak_row])
+  })
+}
+
+test "filled numbers are losses when the gaps are no longer filled" {
+  losses =
+    ["147-199", "247-299"].map(range => "change: MILLTON, MAIN ST, odd {range}: alder/1 -> none")
+  with_counties(() => {
+    remove_file("tables/table.csv")
+    list_three_blocks()
+    declare_filling()
+    expect run_command(promote_command(refreshed())).exit_code == 0
+
+    declare([])
+    review = run_command(refresh_command)
+    expect review.stdout.lines().filter(line => line.starts_with("change: ")).join("\n")
+      == losses.join("\n")
+    expect run_command(promote_command(id_in(review))).exit_code == 5
+    expect run_command(promote_command(id_in(review)) + " --allow-losses").exit_code == 0
+  })
+}
+
+test "filled numbers can be lookalikes" {
+  with_counties(() => {
+    list_main_street(
+      [on_main("A2", 201, 245)],
+      [segment("B2", "Main St", 151, 159, "3", "Fairview")],
+    )
+    declare_filling()
+    declare_borders(one_border_twice)
+    expect findings_in(run_command(refresh_command)) == [
+      first_filled,
+      "lookalike: FAIRVIEW, MAIN ST, odd 151-159: birch/3, but alder/1 in MILLTON",
+    ]
+  })
+}
+
 // ## Segments with no houses
 
 const elm_street = """

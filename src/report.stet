@@ -41,9 +41,10 @@ pub fn change_line(place: StreetSide, change: Change) -> Text {
   "change: {place.describe(change.span)}: {change.before else "none"} -> {change.after else "none"}"
 }
 
-pub fn findings_summary(candidate: Candidate) -> Text {
+pub fn findings_summary(candidate: Candidate, is_filling: Bool) -> Text {
   counts = Kind.all.filter(kind => kind is not :filled).map(kind => count_text(candidate, kind))
-  "findings: {counts.join(", ")}, {candidate.unlisted_names.size} unlisted_name"
+  summary = "findings: {counts.join(", ")}, {candidate.unlisted_names.size} unlisted_name"
+  if is_filling { "{summary}, {count_text(candidate, :filled)}" } else { summary }
 }
 
 fn count_text(candidate: Candidate, kind: Kind) -> Text {
