@@ -1297,6 +1297,113 @@ test "filled numbers can be lookalikes" {
   })
 }
 
+// ## Filling gaps near stretches
+
+// Alder lists 101-145 and 201-245 of County Line Rd, and Birch lists Oak St.
+fn join_blocks(from: Int, to: Int, birch: [Text] = []) {
+  Peers.list_segments(
+    [on_line_road("A1", 101, 145), on_line_road("A2", 201, 245)],
+    [segment("B1", "Oak St", 1, 9, "3")] + birch,
+  )
+  declare_filling()
+  declare_stretches([stretch("S-1", from, to, [line_road, for_callers(county_road)])])
+}
+
+fn line_row(from: Int, to: Int) -> Text { "MILLTON,CO LINE RD,odd,{from},{to},alder/1" }
+
+fn county_row(from: Int, to: Int, station: Str = "alder/1") -> Text {
+  "FAIRVIEW,CO RD 12,odd,{from},{to},{station}"
+}
+
+const line_road_filled = "filled: MILLTON, CO LINE RD, odd 147-199: alder/1"
+
+// Filled numbers aren't listed, so a stretch that has no others is still reported.
+const line_road_unlisted = "unlisted_name: MILLTON, CO LINE RD: stretch S-1"
+
+test "within a stretch, a gap's neighbors can be listed under different names" {
+  with_counties(() => {
+    join_blocks(1, 399, [for_county("alder", on_county_road("B2", 301, 345, "1"))])
+    (first, second) =
+      (under_both("filled", "147-199: alder/1"), under_both("filled", "247-299: alder/1"))
+    _ = expect_refresh(
+      0,
+      [first[0], second[0], first[1], second[1]],
+      [county_row(101, 345), line_row(101, 345), oak_row],
+    )
+  })
+}
+
+test "within a stretch, a conflict from another name stops a fill" {
+  with_counties(() => {
+    join_blocks(1, 399, [on_county_road("B2", 145, 145)])
+    conflicts = under_both("conflict", "145-145: {both_segments.replace("B1", "B2")}")
+    open = under_both("gap", "147-199")
+    _ = expect_refresh(
+      1,
+      [conflicts[0], open[0], conflicts[1], open[1]],
+      [county_row(101, 143), county_row(201, 245), line_row(101, 143), line_row(201, 245), oak_row],
+    )
+  })
+}
+
+test "a house that's filled under one name is filled and reported under its others" {
+  with_counties(() => {
+    join_blocks(151, 159)
+    _ = expect_refresh(
+      1,
+      ["filled: FAIRVIEW, CO RD 12, odd 151-159: alder/1", line_road_filled, line_road_unlisted],
+      [county_row(151, 159), line_row(101, 245), oak_row],
+    )
+  })
+}
+
+test "a house whose names' gaps have different stations gets neither, and the rest are filled" {
+  with_counties(() => {
+    join_blocks(151, 159, [on_county_road("B2", 101, 145), on_county_road("B3", 201, 245)])
+    _ = expect_refresh(
+      1,
+      [
+        "filled: FAIRVIEW, CO RD 12, odd 147-149: birch/3",
+        "gap: FAIRVIEW, CO RD 12, odd 151-159",
+        "filled: FAIRVIEW, CO RD 12, odd 161-199: birch/3",
+        "filled: MILLTON, CO LINE RD, odd 147-149: alder/1",
+        "gap: MILLTON, CO LINE RD, odd 151-159",
+        "filled: MILLTON, CO LINE RD, odd 161-199: alder/1",
+        line_road_unlisted,
+      ],
+      [
+        county_row(101, 149, "birch/3"),
+        county_row(161, 245, "birch/3"),
+        line_row(101, 149),
+        line_row(161, 245),
+        oak_row,
+      ],
+    )
+  })
+}
+
+test "a stretch doesn't get numbers outside it filled, by bringing a neighbor" {
+  with_counties(() => {
+    join_blocks(101, 145, [for_county("alder", on_county_road("B2", 201, 245, "1"))])
+    _ = expect_refresh(
+      1,
+      ["gap: FAIRVIEW, CO RD 12, odd 147-199", line_road_filled],
+      [county_row(101, 145), county_row(201, 245), line_row(101, 245), oak_row],
+    )
+  })
+}
+
+test "a stretch doesn't take the station of numbers outside it, by disputing a neighbor" {
+  with_counties(() => {
+    join_blocks(145, 145, [on_county_road("B2", 145, 145)])
+    _ = expect_refresh(
+      1,
+      under_both("conflict", "145-145: {both_segments.replace("B1", "B2")}") + [line_road_filled],
+      [line_row(101, 143), line_row(147, 245), oak_row],
+    )
+  })
+}
+
 // ## Segments with no houses
 
 const elm_street = """
