@@ -3,7 +3,8 @@
 
 Both list one highway of 50,000 blocks, in opposite directions and under different names. Each
 also has a ramp. The config leaves out Birch's station 0, and renames streets that nobody lists.
-The last refresh adds 2,000 stretches, half of them on the highway, and 100 pairs of border towns.
+A later refresh adds 2,000 stretches, half of them on the highway, and 100 pairs of border towns.
+The last one has a gap to fill after every block.
 """
 import json
 import os
@@ -35,6 +36,16 @@ def write_listing(county, highway):
     ]
     listing = {"county": county, "edition": "1", "total": len(segments), "segments": segments}
     pathlib.Path(f"{county}.json").write_text(json.dumps(listing))
+
+
+def shorten_blocks(county):
+    """Writes the listing again with no numbers above 49 in any block, and returns its URL."""
+    listing = json.loads(pathlib.Path(f"{county}.json").read_text())
+    for segment in listing["segments"]:
+        for side in filter(None, (segment.get("left"), segment.get("right"))):
+            side[max("from", "to", key=side.get)] -= 50
+    pathlib.Path(f"short-{county}.json").write_text(json.dumps(listing))
+    return f"http://127.0.0.1:{port}/short-{county}"
 
 
 def stretch(side, low, high, *names):
@@ -117,6 +128,18 @@ try:
     lookalikes = [line for line in lines if line.startswith("lookalike: ")]
     assert len(lookalikes) == STREETS * (BLOCKS - 1) * 2 - JOINED, len(lookalikes)
     assert lookalikes[0] == "lookalike: ALDER, 0TH ST, odd 201-299: alder/2, but birch/2 in BIRCH"
+
+    # Only the highway's odd side has one station throughout. Its gaps at the ends of stretches are
+    # filled under the postal names too, though those have no house above them.
+    for county in config["counties"]:
+        county["url"] = shorten_blocks(county["name"])
+    config["fill_gaps"] = 1_000_000
+    pathlib.Path("config.json").write_text(json.dumps(config))
+    *_, findings, _, _ = refresh(1)
+    assert findings.endswith(f", {2 * (HIGHWAY_BLOCKS - 1)} filled"), findings
+    rows = pathlib.Path("tables/candidate.csv").read_text().splitlines()
+    assert "BORDER,OLD POST RD,odd,1,4999949,birch/1" in rows
+    assert "POSTAL,RTE 1,odd,5001,9999,birch/1" in rows
     last_candidate = pathlib.Path("tables/candidate.csv").read_text()
 finally:
     server.kill()
