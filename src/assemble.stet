@@ -1,5 +1,5 @@
 // Puts the counties' claims together into a candidate table.
-part fills, proofs/assemble
+part fills, proofs/assemble, proofs/fills
 
 import ./coverage { Station }
 import ./dispatch { StreetSide, Table }
@@ -28,18 +28,16 @@ pub fn assemble(
   roster: Roster,
   fill_gaps: GapSize,
 ) -> Candidate {
+  spec rules = Given { claims, agreements, renames, roster, fill_gaps }
+
   // An address has the station that the rules give it, from all that's said about that house under
-  // any of its names.
+  // any of its names, or else the one that fills its gap.
   claim every place: StreetSide {
     every lot: Int {
       every station: Station {
-        result.lookup.coverage_of(place).sends(station, lot) == survey.should_respond(
-          station,
-          lot,
-          about(renames.current(place), lot, claims, declared, renames),
-          about(renames.current(place), lot, agreements, declared, renames),
-          roster,
-        )
+        result.lookup.coverage_of(place).sends(station, lot)
+          == (rules.responds(station, renames.current(place), lot, declared)
+            or rules.should_fill(station, renames.current(place), lot, declared))
       }
     }
   }
@@ -48,8 +46,20 @@ pub fn assemble(
   claim every place: StreetSide {
     every lot: Int {
       every kind: Kind {
-        is_found(kind, place, lot, result.findings)
-          == should_find(kind, place, lot, claims, agreements, declared, renames, roster)
+        is_found(kind, place, lot, result.findings) == survey.once_filled(
+          kind,
+          should_find(kind, place, lot, claims, agreements, declared, renames, roster),
+          rules.is_filled(place, lot, declared),
+        )
+      }
+    }
+  }
+
+  // A filled line gives the station that the rules fill it with.
+  claim every (place, finding) in result.findings {
+    every lot: Int {
+      if finding.filled_by is some(station) and finding.piece.span.has(lot) {
+        rules.should_fill(station, place, lot, declared)
       }
     }
   }
@@ -78,7 +88,81 @@ pub fn assemble(
   joined = Joins(declared, renames)
   claims_on = by_side(claims, joined)
   agreements_on = by_side(agreements, joined)
-  fills = find_fills(claims, agreements, joined, roster, fill_gaps)
+  given = Given { claims, agreements, renames, roster, fill_gaps }
+  fills = find_fills(given, joined)
+  proof fills_keep_to_gaps(fills, claims_on, given, declared)
+  var (lookup, findings) = survey_all(claims_on, agreements_on, roster, fills)
+  proof follows_the_items(claims_on, agreements_on, claims, agreements, declared, renames, roster)
+  prove every at: StreetSide {
+    every lot: Int {
+      every station: Station {
+        lookup.coverage_of(at).sends(station, lot)
+          == (given.responds(station, at, lot, declared)
+            or given.should_fill(station, at, lot, declared))
+      }
+    }
+  } by {
+    prove has_right_stations(
+      lookup,
+      at,
+      claims_on.get(at) else [],
+      agreements_on.get(at) else [],
+      roster,
+      fills,
+    )
+    prove survey.should_respond(
+      station,
+      lot,
+      claims_on.get(at) else [],
+      agreements_on.get(at) else [],
+      roster,
+    ) == given.responds(station, at, lot, declared)
+    prove fills.coverage_of(at).sends(station, lot) == given.should_fill(station, at, lot, declared)
+  }
+
+  add_former_names(edit lookup, renames)
+  unlisted_names = unlisted.find(claims, renames, declared)
+  proof unlisted.if_none_is_reported(unlisted_names, claims, renames, declared)
+  Candidate { lookup, findings, unlisted_names }
+}
+
+// Returns the table and the findings, under the streets' current names.
+fn survey_all(
+  claims_on: Groups<Claim>,
+  agreements_on: Groups<Agreement>,
+  roster: Roster,
+  fills: Table,
+) -> (Table, List<(StreetSide, Finding)>) {
+  proved require every at: StreetSide {
+    every lot: Int {
+      if fills.coverage_of(at).serves(lot) { not gaps.is_listed(lot, claims_on.get(at) else []) }
+    }
+  }
+
+  claim every at, _ in result.0.sides { claims_on.has(at) or fills.sides.has(at) }
+  claim every at: StreetSide {
+    has_right_stations(
+      result.0,
+      at,
+      claims_on.get(at) else [],
+      agreements_on.get(at) else [],
+      roster,
+      fills,
+    )
+  }
+
+  claim every at: StreetSide {
+    has_right_findings(
+      result.1,
+      at,
+      claims_on.get(at) else [],
+      agreements_on.get(at) else [],
+      roster,
+      fills,
+    )
+  }
+
+  claim has_right_fillers(result.1, fills)
 
   var lookup = Table {}, findings = List<(StreetSide, Finding)>()
 
@@ -95,6 +179,7 @@ pub fn assemble(
         claims_on.get(at) else [],
         agreements_on.get(at) else [],
         roster,
+        fills,
       )
     }
 
@@ -105,37 +190,24 @@ pub fn assemble(
         claims_on.get(at) else [],
         agreements_on.get(at) else [],
         roster,
+        fills,
       )
     }
 
-    var found =
-      survey.survey(claims_on.get(place) else [], agreements_on.get(place) else [], roster)
-    found.fill(fills.coverage_of(place))
+    invariant has_right_fillers(findings, fills)
+
+    found = survey.filled(
+      claims_on.get(place) else [],
+      agreements_on.get(place) else [],
+      roster,
+      fills.coverage_of(place),
+    )
     lookup.sides[place] = found.coverage
     findings.append(found.findings.map(finding => (place, finding)))
   }
 
-  prove every at: StreetSide { places.has(at) == claims_on.has(at) }
-  prove every at: StreetSide {
-    has_right_stations(lookup, at, claims_on.get(at) else [], agreements_on.get(at) else [], roster)
-  }
-
-  prove every at: StreetSide {
-    has_right_findings(
-      findings,
-      at,
-      claims_on.get(at) else [],
-      agreements_on.get(at) else [],
-      roster,
-    )
-  }
-
-  proof follows_the_items(claims_on, agreements_on, claims, agreements, declared, renames, roster)
-
-  add_former_names(edit lookup, renames)
-  unlisted_names = unlisted.find(claims, renames, declared)
-  proof unlisted.if_none_is_reported(unlisted_names, claims, renames, declared)
-  Candidate { lookup, findings, unlisted_names }
+  prove every at: StreetSide { places.has(at) == (claims_on.has(at) or fills.sides.has(at)) }
+  (lookup, findings)
 }
 
 type Groups<T> = Map<StreetSide, List<Ranged<T>>>
@@ -283,17 +355,45 @@ spec fn is_same_house(
   a.side == b.side and are_joined(renames.current(a), renames.current(b), lot, declared, renames)
 }
 
+spec fn is_between_claims(
+  station: Station,
+  side: Side,
+  lot: Int,
+  claims: [(StreetSide, Ranged<Claim>)],
+  most: Int,
+) -> Bool {
+  any span: Span {
+    span.has(lot)
+      and span.end - span.start <= most
+      and is_claimed_on(station, side, span.start - 1, claims)
+      and is_claimed_on(station, side, span.end, claims)
+  }
+}
+
+spec fn is_claimed_on(
+  station: Station,
+  side: Side,
+  lot: Int,
+  claims: [(StreetSide, Ranged<Claim>)],
+) -> Bool {
+  any (at, item) in claims {
+    at.side == side and item.span.has(lot) and item.value.station == station
+  }
+}
+
 spec fn has_right_stations(
   lookup: Table,
   place: StreetSide,
   claims: [Ranged<Claim>],
   agreements: [Ranged<Agreement>],
   roster: Roster,
+  fills: Table,
 ) -> Bool {
   every lot: Int {
     every station: Station {
       lookup.coverage_of(place).sends(station, lot)
-        == survey.should_respond(station, lot, claims, agreements, roster)
+        == (survey.should_respond(station, lot, claims, agreements, roster)
+          or fills.coverage_of(place).sends(station, lot))
     }
   }
 }
@@ -304,11 +404,25 @@ spec fn has_right_findings(
   claims: [Ranged<Claim>],
   agreements: [Ranged<Agreement>],
   roster: Roster,
+  fills: Table,
 ) -> Bool {
   every lot: Int {
     every kind: Kind {
-      is_found(kind, place, lot, findings)
-        == survey.should_report(kind, lot, claims, agreements, roster)
+      is_found(kind, place, lot, findings) == survey.once_filled(
+        kind,
+        survey.should_report(kind, lot, claims, agreements, roster),
+        fills.coverage_of(place).serves(lot),
+      )
+    }
+  }
+}
+
+spec fn has_right_fillers(findings: [(StreetSide, Finding)], fills: Table) -> Bool {
+  every (place, finding) in findings {
+    every lot: Int {
+      if finding.filled_by is some(station) and finding.piece.span.has(lot) {
+        fills.coverage_of(place).sends(station, lot)
+      }
     }
   }
 }
@@ -332,15 +446,20 @@ pub proof fn no_caller_is_harmed(
   renames: Renames,
   declared: [Stretch],
   roster: Roster,
+  fill_gaps: GapSize,
   candidate: Candidate,
 ) {
-  require identical(candidate, assemble(claims, agreements, renames, declared, roster, 0))
+  spec given = Given { claims, agreements, renames, roster, fill_gaps }
 
-  // Nobody is sent a station that didn't claim their own house, on their own side of the street.
+  require identical(candidate, assemble(claims, agreements, renames, declared, roster, fill_gaps))
+
+  // Nobody is sent a station that didn't claim their own house, on their own side of the street,
+  // unless the house is reported as filled.
   claim every place: StreetSide {
     every lot: Int {
       every station: Station {
-        if candidate.lookup.coverage_of(place).sends(station, lot) {
+        if candidate.lookup.coverage_of(place).sends(station, lot)
+            and not is_found(:filled, renames.current(place), lot, candidate.findings) {
           any (at, item) in claims {
             is_same_house(at, place, lot, declared, renames)
               and item.span.has(lot)
@@ -351,6 +470,21 @@ pub proof fn no_caller_is_harmed(
     }
   } by {
     has_just_its_items(place, lot, claims, declared, renames)
+  }
+
+  // The station that fills a house claims one on each side of it, with few enough numbers between.
+  claim every place: StreetSide {
+    every lot: Int {
+      every station: Station {
+        if candidate.lookup.coverage_of(place).sends(station, lot)
+            and is_found(:filled, renames.current(place), lot, candidate.findings) {
+          is_between_claims(station, place.side, lot, claims, fill_gaps)
+        }
+      }
+    }
+  } by {
+    fills_only_unlisted(given, renames.current(place), lot, declared)
+    fills_between_claims(given, station, renames.current(place), lot, declared)
   }
 
   // No station's claim is passed over for another's, unless an agreement for that house says so. So
@@ -373,6 +507,7 @@ pub proof fn no_caller_is_harmed(
   } by {
     has_just_its_items(place, lot, claims, declared, renames)
     has_just_its_items(place, lot, agreements, declared, renames)
+    fills_only_unlisted(given, renames.current(place), lot, declared)
     none_is_passed_over(
       station,
       lot,
@@ -417,6 +552,7 @@ pub proof fn no_caller_is_harmed(
   } by {
     is_about_both(renames.current(one), renames.current(other), lot, claims, declared, renames)
     is_about_both(renames.current(one), renames.current(other), lot, agreements, declared, renames)
+    fills_both(given, station, renames.current(one), renames.current(other), lot, declared)
   }
 }
 
@@ -428,6 +564,7 @@ pub proof fn stretches_keep_to_their_numbers(
   agreements: [(StreetSide, Ranged<Agreement>)],
   renames: Renames,
   roster: Roster,
+  fill_gaps: GapSize,
   these: [Stretch],
   those: [Stretch],
   one: Candidate,
@@ -435,8 +572,8 @@ pub proof fn stretches_keep_to_their_numbers(
   place: StreetSide,
   lot: Int,
 ) {
-  require identical(one, assemble(claims, agreements, renames, these, roster, 0))
-  require identical(other, assemble(claims, agreements, renames, those, roster, 0))
+  require identical(one, assemble(claims, agreements, renames, these, roster, fill_gaps))
+  require identical(other, assemble(claims, agreements, renames, those, roster, fill_gaps))
   require stretches.are_among(these, those, place.side, lot)
   require stretches.are_among(those, these, place.side, lot)
   claim every station: Station {
@@ -453,6 +590,10 @@ pub proof fn stretches_keep_to_their_numbers(
   is_about_the_same(renames.current(place), lot, agreements, these, those, renames)
   is_about_the_same(place, lot, claims, these, those, renames)
   is_about_the_same(place, lot, agreements, these, those, renames)
+
+  given = Given { claims, agreements, renames, roster, fill_gaps }
+  fills_the_same(given, renames.current(place), lot, these, those)
+  fills_the_same(given, place, lot, these, those)
 }
 
 // A roster only takes away the addresses of the stations that it leaves off. It hands them to
@@ -463,11 +604,15 @@ pub proof fn roster_only_takes_away(
   renames: Renames,
   declared: [Stretch],
   roster: Roster,
+  fill_gaps: GapSize,
   checked: Candidate,
   unchecked: Candidate,
 ) {
-  require identical(checked, assemble(claims, agreements, renames, declared, roster, 0))
-  require identical(unchecked, assemble(claims, agreements, renames, declared, :any_station, 0))
+  require identical(checked, assemble(claims, agreements, renames, declared, roster, fill_gaps))
+  require identical(
+    unchecked,
+    assemble(claims, agreements, renames, declared, :any_station, fill_gaps),
+  )
   claim every place: StreetSide {
     every lot: Int {
       every station: Station {
@@ -475,5 +620,60 @@ pub proof fn roster_only_takes_away(
           == (roster.has(station) and unchecked.lookup.coverage_of(place).sends(station, lot))
       }
     }
+  } by {
+    fills_if_on_roster(
+      Given { claims, agreements, renames, roster, fill_gaps },
+      Given { claims, agreements, renames, roster: :any_station, fill_gaps },
+      station,
+      renames.current(place),
+      lot,
+      declared,
+    )
   }
+}
+
+pub proof fn filling_only_adds_to_gaps(
+  claims: [(StreetSide, Ranged<Claim>)],
+  agreements: [(StreetSide, Ranged<Agreement>)],
+  renames: Renames,
+  declared: [Stretch],
+  roster: Roster,
+  fill_gaps: GapSize,
+  filled: Candidate,
+  unfilled: Candidate,
+  place: StreetSide,
+  lot: Int,
+) {
+  spec current = renames.current(place)
+  spec is_reported = is_found(:filled, current, lot, filled.findings)
+
+  require identical(filled, assemble(claims, agreements, renames, declared, roster, fill_gaps))
+  require identical(unfilled, assemble(claims, agreements, renames, declared, roster, 0))
+
+  // Filling changes no address's station or finding without reporting it as filled.
+  claim is_reported or every station: Station {
+    filled.lookup.coverage_of(place).sends(station, lot)
+      == unfilled.lookup.coverage_of(place).sends(station, lot)
+  }
+
+  claim is_reported or every kind: Kind {
+    is_found(kind, current, lot, filled.findings) == is_found(kind, current, lot, unfilled.findings)
+  }
+
+  // No house that a county lists is filled, under any of its names, and with a limit of 0 none is.
+  claim every (at, item) in claims {
+    if is_same_house(at, place, lot, declared, renames) and item.span.has(lot) { not is_reported }
+  }
+
+  claim not is_found(:filled, current, lot, unfilled.findings)
+
+  fills_only_unlisted(
+    Given { claims, agreements, renames, roster, fill_gaps },
+    current,
+    lot,
+    declared,
+  )
+  prove not Given { claims, agreements, renames, roster, fill_gaps: 0 }.is_filled(
+    current, lot, declared,
+  )
 }

@@ -25,6 +25,14 @@ pub proof fn no_lot_has_two_stations(coverage: Coverage, lot: Int, one: Station,
   claim if coverage.sends(one, lot) and coverage.sends(other, lot) { one == other }
 }
 
+pub proof fn serves_by_a_station(coverage: Coverage, lot: Int) {
+  claim coverage.serves(lot) == any station: Station { coverage.sends(station, lot) }
+
+  prove every row in coverage.rows {
+    if row.span.has(lot) { coverage.sends(row.value, lot) }
+  }
+}
+
 // Returns the lot after the last one that has a station.
 pub fn Coverage.end(self) -> Int { @rows.last()?.span.end else 0 }
 
@@ -49,8 +57,25 @@ pub fn Coverage.add(edit self, span: Span, station: Station) {
 
 // Returns these rows, and the other's on the lots that have no station here.
 pub fn Coverage.joined_with(self, other: Coverage) -> Coverage {
+  claim every lot: Int {
+    every station: Station {
+      result.sends(station, lot)
+        == if @serves(lot) { @sends(station, lot) } else { other.sends(station, lot) }
+    }
+  }
+
   var joined = Coverage.new()
-  for piece in sweep.overlay(@rows, other.rows) {
+  pieces = sweep.overlay(@rows, other.rows)
+  for at, piece in pieces {
+    invariant joined.end() <= sweep.end_of(pieces[..at])
+    invariant every lot: Int {
+      every station: Station {
+        joined.sends(station, lot)
+          == (lot < sweep.end_of(pieces[..at])
+            and if @serves(lot) { @sends(station, lot) } else { other.sends(station, lot) })
+      }
+    }
+
     row = piece.first.first() else piece.second.first() else continue
     joined.add(piece.span, row.value)
   }

@@ -5,56 +5,134 @@
 // name's gap is judged with only the stretches that have the house, and then the names must agree.
 part of assemble
 
-// The segments and agreements under each current name, before stretches join any.
-type Sources { claims: Groups<Claim>, agreements: Groups<Agreement> }
-
-// Returns just the rows that are filled in, under the streets' current names.
-fn find_fills(
+// All that filling goes by, apart from the stretches.
+type Given {
   claims: [(StreetSide, Ranged<Claim>)],
   agreements: [(StreetSide, Ranged<Agreement>)],
-  joined: Joins,
-  roster: Roster,
+  renames: read Renames,
+  roster: read Roster,
   fill_gaps: GapSize,
-) -> Table {
-  var fills = Table {}
-  if fill_gaps == 0 { return fills }
+}
 
-  for place, judged in by_side(all_gaps(claims, agreements, joined, roster, fill_gaps), joined) {
+// The segments and agreements under each current name, before stretches join any.
+type Sources { given: Given, claims: Groups<Claim>, agreements: Groups<Agreement> }
+  claim are_grouped(@claims, @given.claims, [], @given.renames)
+  claim are_grouped(@agreements, @given.agreements, [], @given.renames)
+
+// Returns just the rows that are filled in, under the streets' current names.
+fn find_fills(given: Given, joined: Joins) -> Table {
+  proved require identical(joined.renames, given.renames)
+  claim every place: StreetSide {
+    every lot: Int {
+      every station: Station {
+        result.coverage_of(place).sends(station, lot)
+          == given.should_fill(station, place, lot, joined.declared)
+      }
+    }
+  }
+
+  claim every place, _ in result.sides { not given.renames.latest.has((place.town, place.street)) }
+
+  var fills = Table {}
+  if given.fill_gaps == 0 { return fills }
+
+  found = all_gaps(given, joined)
+  gaps_on = by_side(found, joined)
+  for place, judged in gaps_on {
+    invariant every at: StreetSide {
+      fills.sides.has(at) == (gaps_on.has(at) and not _rest.has(at))
+    }
+
+    invariant every at, rows in fills.sides {
+      every lot: Int {
+        every station: Station {
+          rows.sends(station, lot) == gaps.all_give(station, lot, gaps_on[at])
+        }
+      }
+    }
+
     fills.sides[place] = gaps.unanimous(judged)
   }
 
+  proof follows_the_gaps(gaps_on, found, given, joined.declared)
   fills
 }
 
-fn all_gaps(
-  claims: [(StreetSide, Ranged<Claim>)],
-  agreements: [(StreetSide, Ranged<Agreement>)],
-  joined: Joins,
-  roster: Roster,
-  fill_gaps: GapSize,
-) -> List<(StreetSide, Gap)> {
-  apart = Joins([], joined.renames)
-  sources = Sources { claims: by_side(claims, apart), agreements: by_side(agreements, apart) }
-  stretches_on = by_side(positions_of(joined.declared), joined)
+// Returns each name's gaps, with every lot judged by the stretches that have it.
+fn all_gaps(given: Given, joined: Joins) -> List<(StreetSide, Gap)> {
+  proved require identical(joined.renames, given.renames)
+  claim every place: StreetSide {
+    every lot: Int {
+      every value: Station? {
+        has_value(result, place, value, lot)
+          == given.gives(value, place, lot, having(joined.declared, place.side, lot))
+      }
+    }
+  }
+
+  apart = Joins([], given.renames)
+  sources = Sources {
+    given,
+    claims: by_side(given.claims, apart),
+    agreements: by_side(given.agreements, apart),
+  }
+
+  positions = positions_of(joined.declared)
+  stretches_on = by_side(positions, joined)
+  proof has_its_stretches(stretches_on, positions, joined.declared, given.renames)
 
   var found = List<(StreetSide, Gap)>()
-  for place in Set.of(sources.claims.keys() + stretches_on.keys()) {
-    // No stretch that the place is joined by starts or ends within a zone.
-    whole_side = Ranged { span: numbers.all_lots, value: true }
-    for zone in sweep.overlay(stretches_on.get(place) else [], [whole_side]) {
-      nearby = zone.first.map(position => joined.declared[position.value])
-      aliases = Joins(nearby, joined.renames).aliases_of(place)
-      found.append(sources.gaps_in(zone.span, aliases, roster, fill_gaps).map(gap => (place, gap)))
+  places = Set.of(sources.claims.keys() + stretches_on.keys())
+  for place in places {
+    invariant every at: StreetSide {
+      every lot: Int {
+        every value: Station? {
+          has_value(found, at, value, lot)
+            == (places.has(at)
+              and not _rest.has(at)
+              and given.gives(value, at, lot, having(joined.declared, at.side, lot)))
+        }
+      }
     }
+
+    on_side = sources.gaps_on(place, stretches_on.get(place) else [], joined.declared)
+    add_at(edit found, place, on_side)
+  }
+
+  prove every at: StreetSide {
+    every lot: Int {
+      places.has(at)
+        or not is_gap(at, lot, given.claims, having(joined.declared, at.side, lot), given.renames)
+    }
+  } by {
+    if not places.has(at) { has_no_gap(sources, at, lot, joined.declared) }
   }
 
   found
 }
 
+fn add_at(edit found: List<(StreetSide, Gap)>, place: StreetSide, added: [Gap]) {
+  claim every at: StreetSide {
+    every lot: Int {
+      every value: Station? {
+        has_value(found, at, value, lot)
+          == (has_value(old found, at, value, lot)
+            or (at == place and sweep.says(added, value, lot)))
+      }
+    }
+  }
+
+  found.append(added.map(gap => (place, gap)))
+}
+
 // Returns each stretch's position in the list, on its lots and under its first name.
 fn positions_of(declared: [Stretch]) -> List<(StreetSide, Ranged<Int>)> {
+  claim are_positions_of(result, declared)
+
   var positions = List<(StreetSide, Ranged<Int>)>()
   for position, stretch in declared {
+    invariant are_positions_of(positions, declared[..position])
+
     name = stretch.names.first() else continue
     positions.append(stretch.spans.map(((side, span)) => {
       (StreetSide { town: name.town, street: name.street, side }, Ranged { span, value: position })
@@ -64,25 +142,111 @@ fn positions_of(declared: [Stretch]) -> List<(StreetSide, Ranged<Int>)> {
   positions
 }
 
-// Returns the parts of a side's gaps that are in the zone, if the side has just these aliases.
-fn Sources.gaps_in(
+// Goes along a side in zones, within which none of the stretches that reach it starts or ends.
+fn Sources.gaps_on(
   self,
-  zone: Span,
-  aliases: [Alias],
-  roster: Roster,
-  fill_gaps: GapSize,
+  place: StreetSide,
+  positions: [Ranged<Int>],
+  declared: [Stretch],
 ) -> List<Gap> {
+  proved require are_positions_on(positions, place, declared, @given.renames)
+  claim every lot: Int {
+    every value: Station? {
+      sweep.says(result, value, lot)
+        == @given.gives(value, place, lot, having(declared, place.side, lot))
+    }
+  }
+
+  var found = List<Gap>()
+  zones = sweep.overlay(positions, [Ranged { span: numbers.all_lots, value: true }])
+  for at, zone in zones {
+    invariant every lot: Int {
+      every value: Station? {
+        sweep.says(found, value, lot)
+          == (0 <= lot < sweep.end_of(zones[..at])
+            and @given.gives(value, place, lot, having(declared, place.side, lot)))
+      }
+    }
+
+    nearby = zone.first.map(position => declared[position.value])
+    prove every lot: Int {
+      every value: Station? {
+        if zone.span.has(lot) {
+          @given.gives(value, place, lot, nearby)
+            == @given.gives(value, place, lot, having(declared, place.side, lot))
+        }
+      }
+    } by {
+      finds_the_nearby(
+        nearby, zone.first, positions, zone.span, place, lot, declared, @given.renames,
+      )
+      needs_only_nearby(@given, nearby, place, lot, declared)
+    }
+
+    found.append(@gaps_in(zone.span, place, nearby))
+  }
+
+  found
+}
+
+// Returns the parts of a side's gaps that are in the zone, as if these were the only stretches.
+fn Sources.gaps_in(self, zone: Span, place: StreetSide, nearby: [Stretch]) -> List<Gap> {
+  claim every lot: Int {
+    every value: Station? {
+      sweep.says(result, value, lot) == (zone.has(lot) and @given.gives(value, place, lot, nearby))
+    }
+  }
+
+  aliases = Joins(nearby, @given.renames).aliases_of(place)
+
   // A long street can have many zones, so this leaves out the lots that are too far to matter.
-  near = within(aliases, reach_of(zone, aliases, @claims))
-  within(gaps.find(under(near, @claims), under(near, @agreements), roster, fill_gaps), zone)
+  reach = reach_of(zone, aliases, @claims)
+  near = within(aliases, reach)
+  (claims, agreements) = (under(near, @claims), under(near, @agreements))
+  proof {
+    aliases_give_its_items(aliases, @claims, @given.claims, place, nearby, @given.renames)
+    aliases_give_its_items(aliases, @agreements, @given.agreements, place, nearby, @given.renames)
+    prove is_part_of(claims, reach, place, @given.claims, nearby, @given.renames)
+    prove is_part_of(agreements, reach, place, @given.agreements, nearby, @given.renames)
+    needs_only_reach(@given, claims, agreements, reach, place, nearby)
+  }
+
+  found = gaps.find(claims, agreements, @given.roster, @given.fill_gaps)
+  prove every lot: Int {
+    every value: Station? {
+      if zone.has(lot) {
+        sweep.says(found, value, lot) == @given.gives(value, place, lot, nearby)
+      }
+    }
+  } by {
+    gives_what_is_found(found, @given, value, place, lot, nearby)
+  }
+
+  within(found, zone)
 }
 
 // Widens the zone until each of its ends is a listed lot, or the end of the side.
 fn reach_of(zone: Span, aliases: [Alias], claims: Groups<Claim>) -> Span {
+  claim result.start <= zone.start and zone.end <= result.end
+  claim result.start == 0 or has_any_under(aliases, claims, result.start)
+  claim result.end == numbers.all_lots.end or has_any_under(aliases, claims, result.end - 1)
+
   var start: Lot = 0, end = numbers.all_lots.end
   for alias in aliases {
+    invariant start <= zone.start and zone.end <= end
+    invariant start == 0 or has_any_under(aliases, claims, start)
+    invariant end == numbers.all_lots.end or has_any_under(aliases, claims, end - 1)
+
     for item in claims.get(alias.value) else [] {
+      invariant start <= zone.start and zone.end <= end
+      invariant start == 0 or has_any_under(aliases, claims, start)
+      invariant end == numbers.all_lots.end or has_any_under(aliases, claims, end - 1)
+
       listed = item.span.overlap(alias.span) else continue
+      prove every lot: Int {
+        if listed.has(lot) { is_under(aliases, claims, item.value, lot) }
+      }
+
       if listed.start <= zone.start { start = max(start, min(listed.end - 1, zone.start)) }
       if listed.end >= zone.end { end = min(end, max(listed.start + 1, zone.end)) }
     }
@@ -93,10 +257,122 @@ fn reach_of(zone: Span, aliases: [Alias], claims: Groups<Claim>) -> Span {
 
 // Returns what's said of each alias's lots under its name.
 fn under<T: Copy + Equal>(aliases: [Alias], groups: Groups<T>) -> List<Ranged<T>> {
-  aliases.flat_map(alias => within(groups.get(alias.value) else [], alias.span))
+  claim every lot: Int {
+    every value: T {
+      sweep.says(result, value, lot) == is_under(aliases, groups, value, lot)
+    }
+  }
+
+  var found = List<Ranged<T>>()
+  for done, alias in aliases {
+    invariant every lot: Int {
+      every value: T {
+        sweep.says(found, value, lot) == is_under(aliases[..done], groups, value, lot)
+      }
+    }
+
+    found.append(within(groups.get(alias.value) else [], alias.span))
+  }
+
+  found
 }
 
 // Returns the parts of the items that are in the span.
 fn within<T: Copy + Equal>(items: [Ranged<T>], span: Span) -> List<Ranged<T>> {
+  claim every lot: Int {
+    every value: T {
+      sweep.says(result, value, lot) == (span.has(lot) and sweep.says(items, value, lot))
+    }
+  }
+
   items.filter_map(item => Ranged { span: try item.span.overlap(span), value: item.value })
+}
+
+// ## The rules, for one address at a time
+
+// A house is filled if it's in a gap under one of its names, and the station can fill every such
+// gap.
+spec fn Given.should_fill(
+  self,
+  station: Station,
+  place: StreetSide,
+  lot: Int,
+  declared: [Stretch],
+) -> Bool {
+  here = having(declared, place.side, lot)
+  (any name: StreetSide {
+    are_joined(name, place, lot, declared, @renames) and is_gap(name, lot, @claims, here, @renames)
+  })
+    and every name: StreetSide {
+      if are_joined(name, place, lot, declared, @renames)
+          and is_gap(name, lot, @claims, here, @renames) {
+        @can_fill(station, name, lot, here)
+      }
+    }
+}
+
+spec fn Given.is_filled(self, place: StreetSide, lot: Int, declared: [Stretch]) -> Bool {
+  any station: Station { @should_fill(station, place, lot, declared) }
+}
+
+spec fn having(declared: [Stretch], side: Side, lot: Int) -> [Stretch] {
+  declared.filter(stretch => stretch.covers(side, lot))
+}
+
+spec fn Given.can_fill(
+  self,
+  station: Station,
+  place: StreetSide,
+  lot: Int,
+  declared: [Stretch],
+) -> Bool {
+  any span: Span {
+    span.has(lot) and @is_bridged(station, place, span, declared)
+  }
+}
+
+// README.md's three conditions, for a run of unlisted lots.
+spec fn Given.is_bridged(
+  self,
+  station: Station,
+  place: StreetSide,
+  span: Span,
+  declared: [Stretch],
+) -> Bool {
+  span.end - span.start <= @fill_gaps
+    and @responds(station, place, span.start - 1, declared)
+    and @responds(station, place, span.end, declared)
+    and every lot: Int {
+      if span.has(lot) { @is_open_to(station, place, lot, declared) }
+    }
+}
+
+spec fn Given.responds(
+  self,
+  station: Station,
+  place: StreetSide,
+  lot: Int,
+  declared: [Stretch],
+) -> Bool {
+  survey.should_respond(
+    station,
+    lot,
+    about(place, lot, @claims, declared, @renames),
+    about(place, lot, @agreements, declared, @renames),
+    @roster,
+  )
+}
+
+// Whether nobody lists the lot, and no agreement on it names another station.
+spec fn Given.is_open_to(
+  self,
+  station: Station,
+  place: StreetSide,
+  lot: Int,
+  declared: [Stretch],
+) -> Bool {
+  not is_listed(place, lot, @claims, declared, @renames)
+    and every deal in about(place, lot, @agreements, declared, @renames) {
+      if deal.span.has(lot) { deal.value.station == station }
+    }
 }

@@ -16,6 +16,8 @@ pub table Kind      | is_served: Bool {
 }
 
 pub data Finding { kind: Kind, piece: Piece<Claim, Agreement>, filled_by: Station? = none }
+  where (kind is :filled) == (filled_by is not none)
+
 pub data Survey { coverage: Coverage, findings: List<Finding> }
 
 pub fn survey(claims: [Ranged<Claim>], agreements: [Ranged<Agreement>], roster: Roster) -> Survey {
@@ -94,7 +96,7 @@ pub fn survey(claims: [Ranged<Claim>], agreements: [Ranged<Agreement>], roster: 
   found
 }
 
-fn judge(
+pub fn judge(
   piece: Piece<Claim, Agreement>,
   claims: [Ranged<Claim>],
   agreements: [Ranged<Agreement>],
@@ -132,8 +134,84 @@ fn kind_of(outcome: Verdict, piece: Piece<Claim, Agreement>) -> Kind? {
   }
 }
 
+// Surveys a side, and fills some lots that it doesn't list.
+pub fn filled(
+  claims: [Ranged<Claim>],
+  agreements: [Ranged<Agreement>],
+  roster: Roster,
+  fills: Coverage,
+) -> Survey {
+  proved require every lot: Int {
+    if fills.serves(lot) {
+      not any item in claims { item.span.has(lot) }
+    }
+  }
+
+  claim every lot: Int {
+    every station: Station {
+      result.coverage.sends(station, lot)
+        == (should_respond(station, lot, claims, agreements, roster) or fills.sends(station, lot))
+    }
+  }
+
+  claim every lot: Int {
+    every kind: Kind {
+      has_finding(kind, lot, result.findings) == once_filled(
+        kind,
+        should_report(kind, lot, claims, agreements, roster),
+        fills.serves(lot),
+      )
+    }
+  }
+
+  claim every finding in result.findings {
+    every lot: Int {
+      if finding.filled_by is some(station) and finding.piece.span.has(lot) {
+        fills.sends(station, lot)
+      }
+    }
+  }
+
+  var found = survey(claims, agreements, roster)
+  prove every lot: Int { not (fills.serves(lot) and found.coverage.serves(lot)) } by {
+    coverage.serves_by_a_station(found.coverage, lot)
+  }
+
+  prove every finding in found.findings { finding.kind is not :filled } by {
+    prove has_finding(finding.kind, finding.piece.span.start, found.findings)
+  }
+
+  found.fill(fills)
+  found
+}
+
 // Adds rows for lots that aren't listed. Each is reported as filled, and no longer as a gap.
-pub fn Survey.fill(edit self, fills: Coverage) {
+fn Survey.fill(edit self, fills: Coverage) {
+  claim every lot: Int {
+    every station: Station {
+      @coverage.sends(station, lot)
+        == if (old self).coverage.serves(lot) {
+          (old self).coverage.sends(station, lot)
+        } else {
+          fills.sends(station, lot)
+        }
+    }
+  }
+
+  claim every lot: Int {
+    every kind: Kind {
+      has_finding(kind, lot, @findings)
+        == once_filled(kind, has_finding(kind, lot, old @findings), fills.serves(lot))
+    }
+  }
+
+  // A filled line gives the station that fills it.
+  claim every finding in @findings {
+    (old @findings).has(finding) or finding.filled_by is none or any row in fills.rows {
+      row.span == finding.piece.span and finding.filled_by == row.value
+    }
+  }
+
   if fills.rows.is_empty() { return }
 
   @coverage = @coverage.joined_with(fills)
@@ -151,11 +229,24 @@ pub fn Survey.fill(edit self, fills: Coverage) {
 
 // Returns the parts of the gaps that aren't filled. Near a stretch, a gap can be filled in part.
 fn left_open(gaps: [Finding], fills: Coverage) -> List<Finding> {
+  claim every finding in result { finding.kind is :gap }
+  claim every lot: Int {
+    is_reported(lot, result)
+      == (not fills.serves(lot) and any gap in gaps { gap.piece.span.has(lot) })
+  }
+
   var open = List<Finding>()
-  for cut in sweep.overlay(
-    gaps.map(gap => Ranged { span: gap.piece.span, value: gap.piece }),
-    fills.rows,
-  ) {
+  ranges = gaps.map(gap => Ranged { span: gap.piece.span, value: gap.piece })
+  cuts = sweep.overlay(ranges, fills.rows)
+  for at, cut in cuts {
+    invariant every finding in open { finding.kind is :gap }
+    invariant every lot: Int {
+      is_reported(lot, open)
+        == (lot < sweep.end_of(cuts[..at])
+          and not fills.serves(lot)
+          and any gap in ranges { gap.span.has(lot) })
+    }
+
     if cut.second.is_empty() and cut.first.first() is some(gap) {
       open.push(Finding { kind: :gap, piece: Piece { ..gap.value, span: cut.span } })
     }
@@ -246,6 +337,15 @@ pub spec fn should_report(
       item.span.has(lot) and not is_claimed_by(item.value.station, lot, claims)
     }
     :filled => false
+  }
+}
+
+// Whether a lot has a kind of finding after filling, given whether it had it before.
+pub spec fn once_filled(kind: Kind, had_it: Bool, is_filled: Bool) -> Bool {
+  match kind {
+    :filled => had_it or is_filled
+    :gap => had_it and not is_filled
+    else => had_it
   }
 }
 

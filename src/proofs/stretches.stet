@@ -221,3 +221,115 @@ proof fn needs_only_covering_for(
     }
   }
 }
+
+pub proof fn none_joins(a: StreetSide, b: StreetSide, lot: Int, renames: Renames) {
+  claim are_joined(a, b, lot, [], renames) == (a == b)
+
+  is_witness(Steps { count: 0 }, a, a, lot, [], renames)
+  stays_in([a], a, b, lot, [], renames)
+}
+
+pub proof fn goes_both_ways(
+  a: StreetSide,
+  b: StreetSide,
+  lot: Int,
+  declared: [Stretch],
+  renames: Renames,
+) {
+  claim are_joined(a, b, lot, declared, renames) == are_joined(b, a, lot, declared, renames)
+
+  is_witness(Steps { count: 0 }, a, a, lot, declared, renames)
+  is_witness(Steps { count: 0 }, b, b, lot, declared, renames)
+  if are_joined(a, b, lot, declared, renames) { is_one_house(b, a, b, lot, declared, renames) }
+  if are_joined(b, a, lot, declared, renames) { is_one_house(a, b, a, lot, declared, renames) }
+}
+
+// Whether `kept` has each of `these` that leads on, at `other_lot`, from a name of the house at
+// `lot`, and each only leads to another of that house's names.
+pub spec fn keeps_connected(
+  start: StreetSide,
+  lot: Int,
+  other_lot: Int,
+  these: [Stretch],
+  kept: [Stretch],
+  declared: [Stretch],
+  renames: Renames,
+) -> Bool {
+  every stretch in these {
+    every a: StreetSide {
+      every b: StreetSide {
+        if are_joined(start, a, lot, declared, renames) and stretch.has(a, b, other_lot, renames) {
+          kept.has(stretch) and are_joined(start, b, lot, declared, renames)
+        }
+      }
+    }
+  }
+}
+
+pub proof fn needs_only_connected(
+  start: StreetSide,
+  name: StreetSide,
+  lot: Int,
+  other_lot: Int,
+  these: [Stretch],
+  kept: [Stretch],
+  declared: [Stretch],
+  renames: Renames,
+) {
+  require keeps_connected(start, lot, other_lot, these, kept, declared, renames)
+  claim if are_joined(start, name, other_lot, these, renames) {
+    are_joined(start, name, other_lot, kept, renames)
+  }
+
+  prove every steps: Steps {
+    if are_within(steps.count, start, name, other_lot, these, renames) {
+      are_within(steps.count, start, name, other_lot, kept, renames)
+    }
+  } by {
+    needs_only_connected_for(
+      steps.count, start, name, lot, other_lot, these, kept, declared, renames,
+    )
+  }
+}
+
+proof fn needs_only_connected_for(
+  steps: Int,
+  start: StreetSide,
+  name: StreetSide,
+  lot: Int,
+  other_lot: Int,
+  these: [Stretch],
+  kept: [Stretch],
+  declared: [Stretch],
+  renames: Renames,
+) {
+  require keeps_connected(start, lot, other_lot, these, kept, declared, renames)
+  claim if are_within(steps, start, name, other_lot, these, renames) {
+    are_within(steps, start, name, other_lot, kept, renames)
+      and are_joined(start, name, lot, declared, renames)
+  }
+
+  is_witness(Steps { count: 0 }, start, start, lot, declared, renames)
+  if steps > 0 {
+    prove every via: StreetSide {
+      if are_within(steps - 1, start, via, other_lot, these, renames)
+          and share(via, name, other_lot, these, renames) {
+        are_within(steps - 1, start, via, other_lot, kept, renames)
+          and share(via, name, other_lot, kept, renames)
+          and are_joined(start, name, lot, declared, renames)
+      }
+    } by {
+      needs_only_connected_for(
+        steps - 1,
+        start,
+        via,
+        lot,
+        other_lot,
+        these,
+        kept,
+        declared,
+        renames,
+      )
+    }
+  }
+}
