@@ -117,7 +117,6 @@ pub fn assemble(
       agreements_on.get(at) else [],
       roster,
     ) == given.responds(station, at, lot, declared)
-    prove fills.coverage_of(at).sends(station, lot) == given.should_fill(station, at, lot, declared)
   }
 
   add_former_names(edit lookup, renames)

@@ -131,8 +131,6 @@ fn positions_of(declared: [Stretch]) -> List<(StreetSide, Ranged<Int>)> {
 
   var positions = List<(StreetSide, Ranged<Int>)>()
   for position, stretch in declared {
-    invariant are_positions_of(positions, declared[..position])
-
     name = stretch.names.first() else continue
     positions.append(stretch.spans.map(((side, span)) => {
       (StreetSide { town: name.town, street: name.street, side }, Ranged { span, value: position })
@@ -264,13 +262,7 @@ fn under<T: Copy + Equal>(aliases: [Alias], groups: Groups<T>) -> List<Ranged<T>
   }
 
   var found = List<Ranged<T>>()
-  for done, alias in aliases {
-    invariant every lot: Int {
-      every value: T {
-        sweep.says(found, value, lot) == is_under(aliases[..done], groups, value, lot)
-      }
-    }
-
+  for alias in aliases {
     found.append(within(groups.get(alias.value) else [], alias.span))
   }
 

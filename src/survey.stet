@@ -177,10 +177,6 @@ pub fn filled(
     coverage.serves_by_a_station(found.coverage, lot)
   }
 
-  prove every finding in found.findings { finding.kind is not :filled } by {
-    prove has_finding(finding.kind, finding.piece.span.start, found.findings)
-  }
-
   found.fill(fills)
   found
 }

@@ -176,19 +176,6 @@ proof fn finds_the_nearby(
   }
 
   claim are_nearby(nearby, place, lot, declared, renames)
-
-  prove every i in 0..nearby.size {
-    declared.has(nearby[i]) and nearby[i].covers(place.side, lot)
-  } by {
-    prove sweep.says(positions, covering[i].value, lot)
-  }
-
-  prove every i in 0..declared.size {
-    if reaches(declared[i], place, lot, declared, renames) { nearby.has(declared[i]) }
-  } by {
-    prove sweep.says(positions, i, lot)
-    prove sweep.says(covering, i, lot)
-  }
 }
 
 proof fn gives_what_is_found(
@@ -209,14 +196,6 @@ proof fn gives_what_is_found(
   }
 
   claim sweep.says(found, value, lot) == given.gives(value, place, lot, declared)
-
-  prove every gap in found {
-    if gap.span.has(lot) {
-      (gap.value == value) == given.gives(value, place, lot, declared)
-    }
-  } by {
-    if gap.value is some(station) { prove given.can_fill(station, place, lot, declared) }
-  }
 }
 
 proof fn aliases_give_its_items<T: Equal>(
@@ -316,8 +295,6 @@ proof fn needs_only_reach(
   prove every item in claims {
     is_listed(place, item.span.start, given.claims, declared, given.renames)
       and is_listed(place, item.span.end - 1, given.claims, declared, given.renames)
-  } by {
-    prove gaps.is_listed(item.span.start, claims) and gaps.is_listed(item.span.end - 1, claims)
   }
 
   prove every lot: Int {
@@ -336,15 +313,6 @@ proof fn needs_only_reach(
       about(place, lot, given.agreements, declared, given.renames),
       given.roster,
     )
-  }
-
-  prove every lot: Int {
-    every station: Station {
-      if reach.has(lot) {
-        given.is_open_to(station, place, lot, declared)
-          == (not gaps.is_listed(lot, claims) and gaps.all_name(station, lot, lot + 1, agreements))
-      }
-    }
   }
 
   prove every span: Span {
@@ -366,11 +334,6 @@ proof fn needs_only_reach(
       }
     }
   } by {
-    prove is_listed(place, span.start - 1, given.claims, declared, given.renames)
-      and is_listed(place, span.end, given.claims, declared, given.renames)
-    prove not span.has(reach.start)
-    prove not span.has(reach.end - 1)
-    prove reach.has(span.start - 1) and reach.has(span.end)
     prove every item in claims {
       not span.has(max(item.span.start, span.start))
         or not item.span.has(max(item.span.start, span.start))
@@ -498,15 +461,12 @@ proof fn joins_as_nearby(
   } by {
     stretches.stays_on_side(place, a, lot, declared, renames)
     hub = stretch.names[0].place(place.side, renames)
-    prove stretch.has(a, b, lot, renames) and stretch.has(a, hub, lot, renames)
     stretches.goes_on(place, a, b, lot, declared, renames)
     stretches.goes_on(place, a, hub, lot, declared, renames)
     stretches.goes_both_ways(place, hub, lot, declared, renames)
   }
 
   stretches.needs_only_connected(place, name, lot, other_lot, here, nearby, declared, renames)
-  stretches.goes_both_ways(place, name, other_lot, here, renames)
-  stretches.goes_both_ways(place, name, other_lot, nearby, renames)
 }
 
 // A side has no gap if nobody lists it and no stretch reaches it.
@@ -522,11 +482,6 @@ proof fn has_no_gap(sources: Sources, place: StreetSide, lot: Int, declared: [St
   )
 
   given = sources.given
-  prove every i in 0..declared.size {
-    not reaches(declared[i], place, lot, declared, given.renames)
-  } by {
-    prove not sweep.says<Int>([], i, lot)
-  }
 
   prove every other_lot: Int {
     not is_listed(place, other_lot, given.claims, having(declared, place.side, lot), given.renames)
@@ -563,22 +518,6 @@ proof fn has_one_filler(
       and given.can_fill(other, place, lot, declared) {
     one == other
   }
-
-  prove every a: Span {
-    every b: Span {
-      if a.has(lot)
-          and b.has(lot)
-          and given.is_bridged(one, place, a, declared)
-          and given.is_bridged(other, place, b, declared) {
-        one == other
-      }
-    }
-  } by {
-    prove is_listed(place, a.start - 1, given.claims, declared, given.renames)
-    prove is_listed(place, b.start - 1, given.claims, declared, given.renames)
-    prove not a.has(b.start - 1) and not b.has(a.start - 1)
-    prove a.start == b.start
-  }
 }
 
 proof fn only_current_names_have_gaps(
@@ -596,8 +535,6 @@ proof fn only_current_names_have_gaps(
         renames.current(place) == place
       }
     }
-  } by {
-    stretches.stays_on_side(renames.current(at), place, other, declared, renames)
   }
 }
 

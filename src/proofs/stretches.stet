@@ -224,9 +224,6 @@ proof fn needs_only_covering_for(
 
 pub proof fn none_joins(a: StreetSide, b: StreetSide, lot: Int, renames: Renames) {
   claim are_joined(a, b, lot, [], renames) == (a == b)
-
-  is_witness(Steps { count: 0 }, a, a, lot, [], renames)
-  stays_in([a], a, b, lot, [], renames)
 }
 
 pub proof fn goes_both_ways(
@@ -238,8 +235,6 @@ pub proof fn goes_both_ways(
 ) {
   claim are_joined(a, b, lot, declared, renames) == are_joined(b, a, lot, declared, renames)
 
-  is_witness(Steps { count: 0 }, a, a, lot, declared, renames)
-  is_witness(Steps { count: 0 }, b, b, lot, declared, renames)
   if are_joined(a, b, lot, declared, renames) { is_one_house(b, a, b, lot, declared, renames) }
   if are_joined(b, a, lot, declared, renames) { is_one_house(a, b, a, lot, declared, renames) }
 }
@@ -309,7 +304,6 @@ proof fn needs_only_connected_for(
       and are_joined(start, name, lot, declared, renames)
   }
 
-  is_witness(Steps { count: 0 }, start, start, lot, declared, renames)
   if steps > 0 {
     prove every via: StreetSide {
       if are_within(steps - 1, start, via, other_lot, these, renames)
