@@ -31,6 +31,7 @@ Once you've reviewed it, make that candidate the table:
 | `settled` | are claimed by several stations, and an agreement picks one | the agreement's station |
 | `against_agreement` | are claimed by one station, and an agreement names another | the station that claims them |
 | `unknown_station` | are claimed by one station, which isn't in the config's `stations`, whatever an agreement names | left out |
+| `filled` | would be a `gap`, but are [filled](#filling-gaps) | their neighbors' station |
 
 After those findings comes a line such as `unlisted_name: MILLTON, KIGN BLVD` for each name that the config's renames finally lead to, if neither county lists a house under that very name in that town. The rename's `town` or `current` may be mistyped, which would hide a conflict. This finding doesn't change the candidate, and it has two limits:
 - A mistyped `former` isn't caught.
@@ -41,14 +42,14 @@ A [stretch](#stretches) can have an `unlisted_name` too. Then come any [lookalik
 | Exit code | Meaning |
 |-|-|
 | 0 | Done |
-| 1 | The candidate was written, and has findings other than `settled` |
+| 1 | The candidate was written, and has findings other than `settled` and `filled` |
 | 2 | The command line or the config is wrong |
 | 3 | A listing was incomplete or unreadable, so nothing was written |
 | 4 | A table is damaged or wrongly linked, or a file or the output couldn't be read or written. It's safe to run the command again |
 | 5 | The promotion was refused |
 
 ## Formats
-**The config** names the two counties, former street names and boundary agreements, as in [example/config.json](example/config.json), and any `stretches` and `border_towns`, as below. Keep it outside the tables' folder. An agreement covers a range on one side of a street. It settles a conflict if its `station` is among the claimants, all the others are in its `instead_of`, and no other agreement there names a different station.
+**The config** names the two counties, former street names and boundary agreements, as in [example/config.json](example/config.json), and any `fill_gaps`, `stretches` and `border_towns`, as below. Keep it outside the tables' folder. An agreement covers a range on one side of a street. It settles a conflict if its `station` is among the claimants, all the others are in its `instead_of`, and no other agreement there names a different station.
 
 The config may also have `"stations": ["alder/1", "birch/3", "cedar/4"]`, naming every real station, of any county. They're compared exactly. Without that list, any text counts as a station. With it:
 - A station that isn't in it gets no addresses. Against another station its claim is still a `conflict`, which only an agreement settles.
@@ -61,6 +62,28 @@ The config may also have `"stations": ["alder/1", "birch/3", "cedar/4"]`, naming
 - `station`, if one responds, and `station_county` if it's another county's.
 
 **A table** is CSV, with the columns `town,street,side,from,to,station`. Names have their standard spelling, as in `N MAIN ST`, and a station is written with its county, as in `alder/1`. A renamed street has its rows under its former names too, so callers who use one are still found.
+
+## Filling gaps
+A county that only lists the houses that stand today, such as 101-145 and 201-245, leaves a gap after every block. To give the short ones a station, add this to the config:
+
+    "fill_gaps": 49
+
+It's a whole number of 0 or more. Left out or 0, it fills nothing. Here a gap is a whole run of unlisted numbers on one side, and it's filled when all of these are true:
+- It has at most that many numbers. Odd 147-199 has 27.
+- The listed numbers directly below and above it have the same station in the candidate. That's the one it gets.
+- No agreement on any of its numbers names another station.
+
+It then has one line in the place of its `gap` lines, which doesn't make the exit code 1:
+
+    filled: MILLTON, MAIN ST, odd 147-199: alder/1
+
+When `fill_gaps` is above 0, the `findings:` line ends with the count of these lines, as in `, 2 filled`. Filled numbers are rows like any others. They merge with their neighbors, former names get them, and they count in changes, losses and lookalikes.
+
+**A block that a county forgot is filled too, if it's short enough,** even if it's really another station's. Only its `filled` line, and any change, shows that.
+
+Near a [stretch](#stretches), two more rules apply, so part of a gap can be `filled` while the rest is a `gap`:
+- **A stretch only counts for its own numbers.** Each number's gap, neighbors and agreements are found as if the stretches that have that number were the only ones. So a stretch that ends at 145 neither gets 147-199 filled nor stops it, even if it makes 145 a `conflict`.
+- **A house is filled under all its names or none.** It's filled if it's in a gap under one of them, and every gap that it's in would get the same station. Each name has its own `filled` line.
 
 ## Stretches
 A stretch says that each of some numbers is one house under several names. The first of these is a border road that each county lists in its own town. The second renames part of a street, where a former name would cover all of it.
@@ -108,25 +131,27 @@ Proved, of what's read:
 - A download only succeeds if all its pages came, name the right county and one edition, and add up to their total. It has just those pages' segments, and repeats no id. Once a page has repeated an id, no further page is asked for. A county that leaves segments out and lowers its total to match can't be told from one with fewer streets. That shows as changes, which `promote` holds back if addresses would lose their station. But where both counties claimed an address, the conflict goes away and the other county's station gets it.
 - A segment claims just the numbers that it lists, odd ones on the odd side and even ones on the even side, whichever way it's drawn. If it has the format's fields, it's refused exactly when it has houses, and a name is blank, null or missing, or their side is in doubt.
 - The agreements are just the config's, each with its own side and numbers. If the config lists stations, those are just the ones that count, and no agreement picks another.
-- The stretches are just the config's, each with its own names, side and numbers, and the border towns are just its pairs.
+- The stretches are just the config's, each with its own names, side and numbers, the border towns are just its pairs, and `fill_gaps` is its number.
 - The two names in a declared rename are one street, through any number of renames. A name that isn't declared a former one stays as it is.
 - A name is a rename's `unlisted_name` exactly when declared renames finally lead to it, and neither county lists a house under it in that town. It's a stretch's exactly when the stretch has it without `callers_only`, and neither county lists any of that stretch's numbers under it, former names included.
 
 Proved, of every address in the candidate:
 - It never has two stations.
-- It gets a station exactly when that's its only claimant or an agreement picks it, as described above, and the config's `stations`, if there's a list, has it. Claims and agreements count under any of its street's names and any that stretches join to it at that number, and never from another street, town or side.
+- If it's listed, it gets a station exactly when that's its only claimant or an agreement picks it, as described above, and the config's `stations`, if there's a list, has it. Claims and agreements count under any of its street's names and any that stretches join to it at that number, and never from another street, town or side.
+- If it isn't listed, it gets a station exactly when the rules for filling gaps give it one, and then it's reported as `filled` for that station. That station claims a house below it and one above it on that side, perhaps under joined names, with at most `fill_gaps` numbers between them.
+- If a county lists it, under any of its names, filling changes neither its station nor its finding. Nor does it change any other address's, unless that's reported as `filled`. With a `fill_gaps` of 0, nothing is.
 - If stretches join it to other names, it has one station, or none, under all of them.
 - Its station doesn't depend on a stretch that doesn't have its side and number, or on the stretches' order and repeats. Nor do its findings, apart from a `gap`.
 - No station's claim is passed over unless an agreement for that house, under one of its names, names both stations. So a stretch never settles a conflict.
 - Leaving a station off the list takes away that station's addresses, and changes no other's, so it never hands them to another station.
-- It has a finding exactly when the table of findings above says so, and of that kind. So a listed address with no station is a `conflict`, `unassigned` or `unknown_station`, and never a `gap`.
+- It has a finding exactly when the table of findings above says so, and of that kind. So a listed address with no station is a `conflict`, `unassigned` or `unknown_station`, and never a `gap` or `filled`.
 - A former name has the same rows as the current one.
 - It's in a lookalike if a border town has another station for the same street name and number. Every lookalike is a real one, with the right stations.
 - It's in a change if its station differs from that in the table in use, as is every address that only the table in use has. Every change is a real one, with the right stations.
 
 Proved, of the commands:
 - A candidate is only saved after two downloads, neither of which failed. They're of the config's two different counties, and the candidate is made from all the claims of both. If the config lists stations, it names no other.
-- A refresh's report has a line for each finding, lookalike and change, and the refresh only counts as done if every finding is `settled`, so never while a rename or a stretch has an `unlisted_name`. Lookalikes play no part in that, or in the candidate. It never promotes a candidate.
+- A refresh's report has a line for each finding, lookalike and change, and the refresh only counts as done if every finding is `settled` or `filled`, so never while a rename or a stretch has an `unlisted_name`. Lookalikes play no part in that, or in the candidate. It never promotes a candidate.
 - `promote` only installs the text of a candidate whose id is on the command line, and only over the table that the id names or one that already has the candidate's rows. Without `--allow-losses`, every address that has a station in the table in use still has one. It refuses for no other reason, though it can fail on a damaged file or the disk.
 - A table in use that's there but can't be read is never taken for an empty one. A table that's read has just the addresses and stations of its rows.
 
@@ -135,7 +160,8 @@ Only tested:
 - The text itself: JSON, the command line, CSV, the files' names, what an id names and how the report's lines are worded, ordered and joined. Generated listings go through two refreshes and promotions, and the files, the report and the exit codes are compared with a model that takes one address at a time.
 - That good listings and configs are accepted, and that a config is refused for a mistake such as a former name with two current names, a stretch with one name or an empty list of stations.
 - That a finding's line names a segment or an agreement once, however many stretches lead to it, and that the stretches' order and repeats change no line.
+- That a filled gap has one line, however agreements cut it, and the count of those lines. Generated gaps, agreements and stretches are also compared with a model that takes one address at a time.
 - That unlisted names and lookalikes are sorted and given once, that a lookalike covers the longest run, and that the message for a repeated id names it.
 - That a refresh can't replace the table in use through a link, and that a link to nothing isn't taken for a first run.
 - That runs at once take turns, and that a failing network, a kill, a power cut or a failing disk leaves each file old or wholly new.
-- Size: test/large.py refreshes 400,000 segments, in about 10 s and 650 MB, and 2,000 stretches and 100 pairs of border towns add about a second. Ranges that all overlap on one side of one street cost more, by the square of their number: 2,000 can take 540 MB, and 8,000 over 8 GB. So do ranges that stretches join into the same houses: 2,000 names for one block, each with its own segment, add 6 s and 900 MB.
+- Size: test/large.py refreshes 400,000 segments, in about 10 s and 650 MB, and 2,000 stretches and 100 pairs of border towns add about a second. Ranges that all overlap on one side of one street cost more, by the square of their number: 2,000 can take 540 MB, and 8,000 over 8 GB. So do ranges that stretches join into the same houses: 2,000 names for one block, each with its own segment, add 6 s and 900 MB. With a gap after every block, `fill_gaps` adds under a second. With stretches it costs more, by a street's segments times its stretches: 4 s for 100,000 and 1,000. It also goes through a house's names for each of them, which adds 9 to 14 s for a block with 2,000 names, and 2.5 s for 200 names whose stretches all end at different numbers.
