@@ -125,35 +125,39 @@ No list catches every spelling. **Other spellings count as different streets,** 
 The table in use is read and compared as it's spelled. A row of it that these rules respell is listed as lost and gained, so `promote` needs `--allow-losses`.
 
 ## What's proved, and what's tested
-The proofs take names in their standard spelling, and stop at the text of the files and the report. Those about results cover the runs that don't crash.
+The proofs take names in their standard spelling, so they can't tell that two other spellings are one street. Reading and writing text is only tested, and that includes the tables' CSV and the report's wording. Proofs about results cover the runs that don't crash.
 
 Proved, of what's read:
-- A download only succeeds if all its pages came, name the right county and one edition, and add up to their total. It has just those pages' segments, and repeats no id. Once a page has repeated an id, no further page is asked for. A county that leaves segments out and lowers its total to match can't be told from one with fewer streets. That shows as changes, which `promote` holds back if addresses would lose their station. But where both counties claimed an address, the conflict goes away and the other county's station gets it.
+- A download only succeeds if all its pages came, name the right county and one edition, and add up to their total. It has just those pages' segments, and repeats no id. Once a page has repeated an id, no further page is asked for.
 - A segment claims just the numbers that it lists, odd ones on the odd side and even ones on the even side, whichever way it's drawn. If it has the format's fields, it's refused exactly when it has houses, and a name is blank, null or missing, or their side is in doubt.
 - The agreements are just the config's, each with its own side and numbers. If the config lists stations, those are just the ones that count, and no agreement picks another.
 - The stretches are just the config's, each with its own names, side and numbers, the border towns are just its pairs, and `fill_gaps` is its number.
 - The two names in a declared rename are one street, through any number of renames. A name that isn't declared a former one stays as it is.
 - A name is a rename's `unlisted_name` exactly when declared renames finally lead to it, and neither county lists a house under it in that town. It's a stretch's exactly when the stretch has it without `callers_only`, and neither county lists any of that stretch's numbers under it, former names included.
 
-Proved, of every address in the candidate:
+**A county that leaves segments out and lowers its total to match isn't caught,** since it looks like one with fewer streets. That shows as changes, which `promote` holds back if addresses would lose their station. It doesn't hold back those that go to another station instead, because the other county claims them too, or because they're now a gap that's filled.
+
+Proved, of every address, whether or not the candidate has a row for it:
 - It never has two stations.
 - If it's listed, it gets a station exactly when that's its only claimant or an agreement picks it, as described above, and the config's `stations`, if there's a list, has it. Claims and agreements count under any of its street's names and any that stretches join to it at that number, and never from another street, town or side.
-- If it isn't listed, it gets a station exactly when the rules for filling gaps give it one, and then it's reported as `filled` for that station. That station claims a house below it and one above it on that side, perhaps under joined names, with at most `fill_gaps` numbers between them.
-- If a county lists it, under any of its names, filling changes neither its station nor its finding. Nor does it change any other address's, unless that's reported as `filled`. With a `fill_gaps` of 0, nothing is.
+- If it isn't listed, it gets a station exactly when the [rules for filling gaps](#filling-gaps) give it one, and then it's reported as `filled` for that station. Next to a stretch, that may not be the station that its neighbors have in the candidate.
+- Filling only changes its station or its finding if it's reported as `filled`. That never happens if a county lists it under any of its names, or if `fill_gaps` is 0.
 - If stretches join it to other names, it has one station, or none, under all of them.
 - Its station doesn't depend on a stretch that doesn't have its side and number, or on the stretches' order and repeats. Nor do its findings, apart from a `gap`.
-- No station's claim is passed over unless an agreement for that house, under one of its names, names both stations. So a stretch never settles a conflict.
+- No station's claim is passed over unless an agreement for that house, under one of its names, names both stations. So a stretch never settles a conflict by itself.
 - Leaving a station off the list takes away that station's addresses, and changes no other's, so it never hands them to another station.
-- It has a finding exactly when the table of findings above says so, and of that kind. So a listed address with no station is a `conflict`, `unassigned` or `unknown_station`, and never a `gap` or `filled`.
+- It has a finding, under its street's current name, exactly when the table of findings above says so, and of that kind. So a listed address with no station is a `conflict`, `unassigned` or `unknown_station`, and never a `gap` or `filled`.
 - A former name has the same rows as the current one.
 - It's in a lookalike if a border town has another station for the same street name and number. Every lookalike is a real one, with the right stations.
 - It's in a change if its station differs from that in the table in use, as is every address that only the table in use has. Every change is a real one, with the right stations.
 
 Proved, of the commands:
 - A candidate is only saved after two downloads, neither of which failed. They're of the config's two different counties, and the candidate is made from all the claims of both. If the config lists stations, it names no other.
-- A refresh's report has a line for each finding, lookalike and change, and the refresh only counts as done if every finding is `settled` or `filled`, so never while a rename or a stretch has an `unlisted_name`. Lookalikes play no part in that, or in the candidate. It never promotes a candidate.
+- A refresh's report has a line for each finding, lookalike and change.
+- A refresh only counts as done if every finding is `settled` or `filled`, so never while there's an `unlisted_name`. Lookalikes play no part in that, or in the candidate.
+- A refresh never promotes a candidate.
 - `promote` only installs the text of a candidate whose id is on the command line, and only over the table that the id names or one that already has the candidate's rows. Without `--allow-losses`, every address that has a station in the table in use still has one. It refuses for no other reason, though it can fail on a damaged file or the disk.
-- A table in use that's there but can't be read is never taken for an empty one. A table that's read has just the addresses and stations of its rows.
+- A table in use that's there but can't be read is never taken for an empty one. A table that's read has just the addresses and stations of its rows. One that's cut short isn't caught if what's left still reads as rows.
 
 Only tested:
 - Spellings, and putting a station's code together with its county. Every short form is tried, and generated spellings of a town and a street go through whole refreshes.
@@ -164,4 +168,4 @@ Only tested:
 - That unlisted names and lookalikes are sorted and given once, that a lookalike covers the longest run, and that the message for a repeated id names it.
 - That a refresh can't replace the table in use through a link, and that a link to nothing isn't taken for a first run.
 - That runs at once take turns, and that a failing network, a kill, a power cut or a failing disk leaves each file old or wholly new.
-- Size: test/large.py refreshes 400,000 segments, in about 10 s and 650 MB, and 2,000 stretches and 100 pairs of border towns add about a second. Ranges that all overlap on one side of one street cost more, by the square of their number: 2,000 can take 540 MB, and 8,000 over 8 GB. So do ranges that stretches join into the same houses: 2,000 names for one block, each with its own segment, add 6 s and 900 MB. With a gap after every block, `fill_gaps` adds under a second. With stretches it costs more, by a street's segments times its stretches: 4 s for 100,000 and 1,000. It also goes through a house's names for each of them, which adds 9 to 14 s for a block with 2,000 names, and 2.5 s for 200 names whose stretches all end at different numbers.
+- Size: test/large.py refreshes 400,000 segments, in about 10 s and 650 MB, and 2,000 stretches and 100 pairs of border towns add about a second. Ranges that all overlap on one side of one street cost more, by the square of their number: 2,000 can take over 1 GB, and 8,000 over 8 GB. So do ranges that stretches join into the same houses: 2,000 names for one block, each with its own segment, add 6 s and 900 MB. With a gap after every block, `fill_gaps` adds under a second. With stretches it costs more, by a street's segments times its stretches: 4 s for 100,000 and 1,000. It also goes through a house's names for each of them, which adds 9 to 14 s for a block with 2,000 names, and 2.5 s for 200 names whose stretches all end at different numbers.
