@@ -1404,6 +1404,103 @@ test "a stretch doesn't take the station of numbers outside it, by disputing a n
   })
 }
 
+const main_street = `{"town": "Millton", "street": "Main St"}`
+
+// Alder lists 101-145 and 201-245 of Main St, and Birch lists Oak St too.
+fn join_main_street(birch: [Text], declared: [Text], agreements: [Text] = []) {
+  list_main_street([on_main("A2", 201, 245)], birch)
+  declare_filling(agreements, fill_gaps: 49)
+  declare_stretches(declared)
+}
+
+test "a gap isn't filled for a station whose blocks on both sides were agreed away" {
+  birch = [on_county_road("B2", 101, 145), on_county_road("B3", 201, 245)]
+  both_names: List<Text> = [main_street, county_road]
+  agreements = [
+    main_agreement("BA-1", 101, 145, "birch/3", "alder/1"),
+    main_agreement("BA-2", 201, 245, "birch/3", "alder/1"),
+  ]
+  below = "101-145: alder segment A1 names alder/1; birch segment B2 names birch/3; agreement BA-1 names birch/3"
+  above = "201-245: alder segment A2 names alder/1; birch segment B3 names birch/3; agreement BA-2 names birch/3"
+  findings: List<Text> = [
+    "settled: FAIRVIEW, CO RD 12, odd {below}",
+    "filled: FAIRVIEW, CO RD 12, odd 147-199: birch/3",
+    "settled: FAIRVIEW, CO RD 12, odd {above}",
+    "settled: MILLTON, MAIN ST, odd {below}",
+    first_gap,
+    "settled: MILLTON, MAIN ST, odd {above}",
+  ]
+  with_counties(() => {
+    join_main_street(
+      birch,
+      [stretch("S-1", 101, 145, both_names), stretch("S-2", 201, 245, both_names)],
+      agreements,
+    )
+    _ = expect_refresh(1, findings, [
+      county_row(101, 245, "birch/3"),
+      main_row(101, 145, "birch/3"),
+      main_row(201, 245, "birch/3"),
+      oak_row,
+    ])
+
+    join_main_street(birch, [stretch("S-1", 101, 245, both_names)], agreements)
+    _ = expect_refresh(
+      0,
+      findings.map(line => line.replace(first_gap, first_filled.replace("alder/1", "birch/3"))),
+      [county_row(101, 245, "birch/3"), main_row(101, 245, "birch/3"), oak_row],
+    )
+  })
+}
+
+test "a gap beside a stretch's conflict is filled under none of its names" {
+  border = stretch("S-1", 101, 145, [main_street, county_road])
+  old_name = stretch("S-2", 151, 159, [for_callers(main_street), for_callers(mill_road)])
+  declared: List<Text> = each([border], [border, old_name])
+  disputed = "101-145: {both_segments.replace("B1", "B2")}"
+  with_counties(() => {
+    join_main_street([on_county_road("B2", 101, 145)], declared)
+    _ = expect_refresh(
+      1,
+      [
+        "conflict: FAIRVIEW, CO RD 12, odd {disputed}",
+        "conflict: MILLTON, MAIN ST, odd {disputed}",
+        first_gap,
+      ],
+      [main_row(201, 245), oak_row],
+    )
+  })
+}
+
+test "a gap is still filled if a stretch brings its neighbor the same station" {
+  with_counties(() => {
+    join_main_street(
+      [for_county("alder", on_county_road("B2", 101, 145, "1"))],
+      [stretch("S-1", 101, 145, [main_street, county_road])],
+    )
+    _ = expect_refresh(0, [first_filled], [county_row(101, 145), main_row(101, 245), oak_row])
+  })
+}
+
+test "a gap isn't filled around another station's block that a stretch puts in it" {
+  with_counties(() => {
+    join_main_street(
+      [on_county_road("B2", 171, 179)],
+      [stretch("S-1", 171, 179, [for_callers(main_street), county_road])],
+    )
+    _ = expect_refresh(
+      1,
+      ["gap: MILLTON, MAIN ST, odd 147-169", "gap: MILLTON, MAIN ST, odd 181-199"],
+      [
+        county_row(171, 179, "birch/3"),
+        main_row(101, 145),
+        main_row(171, 179, "birch/3"),
+        main_row(201, 245),
+        oak_row,
+      ],
+    )
+  })
+}
+
 // ## Segments with no houses
 
 const elm_street = """
