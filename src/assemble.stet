@@ -334,6 +334,21 @@ spec fn is_gap(
     }
 }
 
+// Whether the span is all the lots between two listed ones.
+spec fn is_whole_gap(
+  place: StreetSide,
+  span: Span,
+  claims: [(StreetSide, Ranged<Claim>)],
+  declared: [Stretch],
+  renames: Renames,
+) -> Bool {
+  is_listed(place, span.start - 1, claims, declared, renames)
+    and is_listed(place, span.end, claims, declared, renames)
+    and every lot: Int {
+      if span.has(lot) { not is_listed(place, lot, claims, declared, renames) }
+    }
+}
+
 spec fn is_listed(
   place: StreetSide,
   lot: Int,
@@ -484,6 +499,22 @@ pub proof fn no_caller_is_harmed(
   } by {
     fills_only_unlisted(given, renames.current(place), lot, declared)
     fills_between_claims(given, station, renames.current(place), lot, declared)
+  }
+
+  // A filled house between two listed ones has the station that both have in the candidate.
+  claim every place: StreetSide {
+    every gap: Span {
+      every lot: Int {
+        every station: Station {
+          if is_whole_gap(renames.current(place), gap, claims, declared, renames)
+              and gap.has(lot)
+              and candidate.lookup.coverage_of(place).sends(station, lot) {
+            candidate.lookup.coverage_of(place).sends(station, gap.start - 1)
+              and candidate.lookup.coverage_of(place).sends(station, gap.end)
+          }
+        }
+      }
+    }
   }
 
   // No station's claim is passed over for another's, unless an agreement for that house says so. So

@@ -176,6 +176,19 @@ fn model(
   }
 }
 
+// Returns the nearest listed numbers below and above, if the number is in a gap.
+fn neighbors_of(road: Road, number: Int, listed: [Listed], joined: [Joined]) -> (Int, Int)? {
+  on_side = List.filled_by(top_number + 1, other => other).filter(other => {
+    other % 2 == number % 2 and not listings_of(road, other, listed, joined).is_empty()
+  })
+
+  if on_side.has(number) { return none }
+  (
+    try on_side.last_where(other => other < number),
+    try on_side.first_where(other => other > number),
+  )
+}
+
 // Returns the station that an unlisted number's gap would get, going by this one name.
 fn model_gap(
   road: Road,
@@ -338,6 +351,26 @@ test "filling leaves a house one station under all its names, whatever stretches
     for road in Road.all {
       for other in Road.all.filter(other => names_of(road, number, joined).has(other.identity)) {
         expect candidate.stations_at(road, number) == without_others.stations_at(other, number)
+      }
+    }
+  }
+}
+
+test "a filled number between two listed ones has the station that both have in the candidate" (
+  roads: Roads,
+  blocks: Blocks,
+  agreed: FewAgreed,
+  joined: FewJoined,
+  fill_gaps: FewNumbers,
+) {
+  listed = with_gaps(roads, blocks)
+  candidate = assembled(listed, agreed, none, joined, fill_gaps)
+  for road in Road.all {
+    for number in 1..=top_number {
+      stations = candidate.stations_at(road, number)
+      if not stations.is_empty() and neighbors_of(road, number, listed, joined) is some((a, b)) {
+        expect candidate.stations_at(road, a) == stations
+        expect candidate.stations_at(road, b) == stations
       }
     }
   }
