@@ -1,10 +1,7 @@
 # Notes
 
 ## Open questions
-- **Should rules 13 and 14 give way to `fill_gaps`?** Its ticket doesn't mention stretches. Going by each name's own rows in the candidate would give one house two stations, or let a stretch give or take a station outside its numbers. The two rules are kept, so near a stretch:
-  - A number is filled going by just the stretches that have that number. So a stretch that ends at 145 can't get 147-199 filled by bringing a neighbor. Nor can it stop that by bringing a conflict, another station's houses or an agreement.
-  - A joined house is filled under all its names or none. It's filled if it's in a gap under some name, and all the gaps that it's in would get the same station.
-  - So part of a gap can be `filled` while the rest is a `gap`.
+None.
 
 ## Rules that must always hold
 1. No address has two stations in a table.
@@ -20,11 +17,12 @@
 11. When the config lists the stations, the candidate names no other, and every listed address that's left out is reported.
 12. Leaving a station off that list never hands its addresses to another station.
 13. A house that stretches join has one station, or none, under all of its names.
-14. A stretch changes no address's station outside its own side and numbers, and never settles a conflict.
+14. Outside its own side and numbers, a stretch changes no listed address's station, and never moves any address from one station to another. It never settles a conflict.
 15. A refresh never exits with 0 while a stretch has a name, not marked `callers_only`, under which neither county lists any of its numbers. Numbers that a name only has through a stretch don't count, here or in rule 10.
 16. A lookalike changes no row, count or exit code.
 17. Filling never changes the station or the finding of an address that a county lists.
 18. Every gap that's filled is reported.
+19. A filled number between two listed ones has the station that both have in the candidate.
 
 ## Other rules
 - Both counties serve the paged JSON in README.md, with no sign-in. Unknown fields are skipped, so a misspelled `station_county` gives the listing county's station. That's only reported if `stations` is given and doesn't have that station.
@@ -51,9 +49,9 @@
 - Stretches can share an id. Each is checked for unlisted names by its own numbers, and for one on `both` sides, a house on either side is enough.
 - If a stretch has a street twice, in two spellings or under a former name, it's only spared an `unlisted_name` if both are marked `callers_only`.
 - A stretch whose only names are a street's former and current ones is accepted, and joins nothing.
-- Stretches that overlap or touch act as one, so a finding isn't split where they meet. Filling is the exception, by rule 14. A finding's line names a segment or an agreement once, however many stretches lead to it, and doesn't say under which name it was listed. As without stretches, a segment whose left and right both have the numbers is named for each.
+- Stretches that overlap or touch act as one, so a finding isn't split where they meet. Filling is the exception, since only a number's own stretches choose its station. A finding's line names a segment or an agreement once, however many stretches lead to it, and doesn't say under which name it was listed. As without stretches, a segment whose left and right both have the numbers is named for each.
 - A stretch doesn't list houses, so numbers in it that nobody lists get no row, unless they're filled. Each name's gaps are found from its own numbers and those that it has through stretches. Filled numbers aren't listed either, so they never bound a gap or clear an `unlisted_name`.
-- An agreement that a stretch brings from another name can settle a conflict, like any other agreement.
+- An agreement that a stretch brings from another name can settle a conflict, like any other agreement. In a gap, it only stops the fill of numbers that the stretch has.
 - Lookalikes are sorted by town, street, side and first number, and then by the other town. A number with no station in either town is never one, and a border town that nobody lists isn't reported.
 - A `stretches`, `border_towns` or `fill_gaps` of null is refused.
 - `fill_gaps` is written like the config's other numbers, in plain digits and below 2^63, so 49.0 and 1e2 are refused.

@@ -81,9 +81,10 @@ When `fill_gaps` is above 0, the `findings:` line ends with the count of these l
 
 **A block that a county forgot is filled too, if it's short enough,** even if it's really another station's. Only its `filled` line, and any change, shows that.
 
-Near a [stretch](#stretches), two more rules apply, so part of a gap can be `filled` while the rest is a `gap`:
-- **A stretch only counts for its own numbers.** Each number's gap, neighbors and agreements are found as if the stretches that have that number were the only ones. So a stretch that ends at 145 neither gets 147-199 filled nor stops it, even if it makes 145 a `conflict`.
-- **A house is filled under all its names or none.** It's filled if it's in a gap under one of them, and every gap that it's in would get the same station. Each name has its own `filled` line.
+Near a [stretch](#stretches), three more rules apply, so part of a gap can be `filled` while the rest is a `gap`:
+- **Only a number's own stretches choose its station.** Its gap, neighbors and agreements are found as if the stretches that have that number were the only ones. So a stretch that ends at 145 can't get 147-199 filled by bringing it a neighbor.
+- **A house is filled under all its names or none.** It has to be in a gap under one of them, and every gap that it's in has to give the same station. Each name has its own `filled` line.
+- **Any stretch can stop a fill.** Wherever the house lies between two listed numbers, under any of its names and counting every stretch, the nearest below and above must both have the fill's station in the candidate. Otherwise it's a `gap` wherever it would be without `fill_gaps`. So a stretch that makes 145 a `conflict`, or another station's, keeps 147-199 from being filled.
 
 ## Stretches
 A stretch says that each of some numbers is one house under several names. The first of these is a border road that each county lists in its own town. The second renames part of a street, where a former name would cover all of it.
@@ -140,10 +141,12 @@ Proved, of what's read:
 Proved, of every address, whether or not the candidate has a row for it:
 - It never has two stations.
 - If it's listed, it gets a station exactly when that's its only claimant or an agreement picks it, as described above, and the config's `stations`, if there's a list, has it. Claims and agreements count under any of its street's names and any that stretches join to it at that number, and never from another street, town or side.
-- If it isn't listed, it gets a station exactly when the [rules for filling gaps](#filling-gaps) give it one, and then it's reported as `filled` for that station. Next to a stretch, that may not be the station that its neighbors have in the candidate.
+- If it isn't listed, it gets a station exactly when the [rules for filling gaps](#filling-gaps) give it one, and then it's reported as `filled` for that station.
+- If it's filled and lies between two listed numbers, it has the station that the nearest below and above both have in the candidate.
 - Filling only changes its station or its finding if it's reported as `filled`. That never happens if a county lists it under any of its names, or if `fill_gaps` is 0.
 - If stretches join it to other names, it has one station, or none, under all of them.
-- Its station doesn't depend on a stretch that doesn't have its side and number, or on the stretches' order and repeats. Nor do its findings, apart from a `gap`.
+- A stretch that doesn't have its side and number never moves it from one station to another, and doesn't change its station at all if it's listed. Nor does it change its findings, apart from `gap` and `filled`.
+- Its station doesn't depend on the stretches' order and repeats. Nor do its findings, apart from a `gap`.
 - No station's claim is passed over unless an agreement for that house, under one of its names, names both stations. So a stretch never settles a conflict by itself.
 - Leaving a station off the list takes away that station's addresses, and changes no other's, so it never hands them to another station.
 - It has a finding, under its street's current name, exactly when the table of findings above says so, and of that kind. So a listed address with no station is a `conflict`, `unassigned` or `unknown_station`, and never a `gap` or `filled`.

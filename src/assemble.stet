@@ -89,7 +89,7 @@ pub fn assemble(
   claims_on = by_side(claims, joined)
   agreements_on = by_side(agreements, joined)
   given = Given { claims, agreements, renames, roster, fill_gaps }
-  fills = find_fills(given, joined)
+  fills = find_fills(given, joined, claims_on, agreements_on)
   proof fills_keep_to_gaps(fills, claims_on, given, declared)
   var (lookup, findings) = survey_all(claims_on, agreements_on, roster, fills)
   proof follows_the_items(claims_on, agreements_on, claims, agreements, declared, renames, roster)
@@ -515,6 +515,8 @@ pub proof fn no_caller_is_harmed(
         }
       }
     }
+  } by {
+    fills_like_neighbors(given, station, renames.current(place), gap, lot, declared)
   }
 
   // No station's claim is passed over for another's, unless an agreement for that house says so. So
@@ -586,10 +588,71 @@ pub proof fn no_caller_is_harmed(
   }
 }
 
-// An address's station only depends on the stretches that have its side and its number, and not on
-// their order or their repeats. The same goes for its findings, except that a gap also depends on
-// its neighbors.
+// Compares the candidates for two lists of stretches, which only differ away from an address.
 pub proof fn stretches_keep_to_their_numbers(
+  claims: [(StreetSide, Ranged<Claim>)],
+  agreements: [(StreetSide, Ranged<Agreement>)],
+  renames: Renames,
+  roster: Roster,
+  fill_gaps: GapSize,
+  these: [Stretch],
+  those: [Stretch],
+  one: Candidate,
+  other: Candidate,
+  place: StreetSide,
+  lot: Int,
+) {
+  spec given = Given { claims, agreements, renames, roster, fill_gaps }
+
+  require identical(one, assemble(claims, agreements, renames, these, roster, fill_gaps))
+  require identical(other, assemble(claims, agreements, renames, those, roster, fill_gaps))
+  require stretches.are_among(these, those, place.side, lot)
+  require stretches.are_among(those, these, place.side, lot)
+
+  // A listed address has the same station, or none, in both.
+  claim if is_listed(renames.current(place), lot, claims, these, renames) {
+    every station: Station {
+      one.lookup.coverage_of(place).sends(station, lot)
+        == other.lookup.coverage_of(place).sends(station, lot)
+    }
+  }
+
+  // Any other may be filled in just one, but it's never moved from one station to another.
+  claim every station: Station {
+    every rival: Station {
+      if one.lookup.coverage_of(place).sends(station, lot)
+          and other.lookup.coverage_of(place).sends(rival, lot) {
+        station == rival
+      }
+    }
+  } by {
+    current = renames.current(place)
+    if is_listed(current, lot, claims, these, renames) {
+      prove one.lookup.coverage_of(place).sends(rival, lot)
+      coverage.no_lot_has_two_stations(one.lookup.coverage_of(place), lot, station, rival)
+    } else {
+      prove given.is_offered(station, current, lot, these)
+      prove given.is_offered(rival, current, lot, those)
+      has_one_offer(given, station, rival, current, lot, these)
+    }
+  }
+
+  claim every kind: Kind {
+    kind is :gap | :filled
+      or is_found(kind, place, lot, one.findings) == is_found(kind, place, lot, other.findings)
+  }
+
+  is_about_the_same(renames.current(place), lot, claims, these, those, renames)
+  is_about_the_same(renames.current(place), lot, agreements, these, those, renames)
+  is_about_the_same(place, lot, claims, these, those, renames)
+  is_about_the_same(place, lot, agreements, these, those, renames)
+  offers_the_same(given, renames.current(place), lot, these, those)
+  fills_only_unlisted(given, renames.current(place), lot, these)
+  fills_only_unlisted(given, renames.current(place), lot, those)
+}
+
+// The stretches' order and repeats change no address's station, and no finding but a gap.
+pub proof fn order_of_stretches_is_ignored(
   claims: [(StreetSide, Ranged<Claim>)],
   agreements: [(StreetSide, Ranged<Agreement>)],
   renames: Renames,
@@ -604,8 +667,8 @@ pub proof fn stretches_keep_to_their_numbers(
 ) {
   require identical(one, assemble(claims, agreements, renames, these, roster, fill_gaps))
   require identical(other, assemble(claims, agreements, renames, those, roster, fill_gaps))
-  require stretches.are_among(these, those, place.side, lot)
-  require stretches.are_among(those, these, place.side, lot)
+  require every stretch in these { those.has(stretch) }
+  require every stretch in those { these.has(stretch) }
   claim every station: Station {
     one.lookup.coverage_of(place).sends(station, lot)
       == other.lookup.coverage_of(place).sends(station, lot)

@@ -218,7 +218,8 @@ fn model_gap(
   if size <= fill_gaps { house } else { none }
 }
 
-// Only the stretches that have the number count, and every name that has it in a gap has to agree.
+// Going by just the stretches that have the number, every name that has it in a gap has to agree.
+// Then, counting every stretch, so do its nearest listed numbers under each name.
 fn model_fill(
   road: Road,
   number: Int,
@@ -234,7 +235,15 @@ fn model_fill(
     .filter(other => same_house.has(other.identity))
     .filter(other => model(other, number, listed, agreed, real, here).1 == :gap)
     .map(other => model_gap(other, number, listed, agreed, real, here, fill_gaps))
-  if Set.of(houses).keys()[..] is [house] { house } else { none }
+  [some(house)] = Set.of(houses).keys()[..] else return none
+  for other in Road.all.filter(other => same_house.has(other.identity)) {
+    (below, above) = neighbors_of(other, number, listed, joined) else continue
+    if [below, above].any(near => model(other, near, listed, agreed, real, joined).0 != house) {
+      return none
+    }
+  }
+
+  house
 }
 
 fn expect_as_model(
@@ -336,7 +345,7 @@ fn Candidate.stations_at(self, road: Road, number: Int) -> List<Station> {
   rows.filter(row => row.span.has(number / 2)).map(row => row.value)
 }
 
-test "filling leaves a house one station under all its names, whatever stretches are elsewhere" (
+test "a house has one station under all its names, and stretches elsewhere can only stop its fill" (
   roads: Roads,
   blocks: Blocks,
   agreed: FewAgreed,
@@ -349,8 +358,11 @@ test "filling leaves a house one station under all its names, whatever stretches
     here = joined.filter(one => is_on(number, one.from, one.to))
     without_others = assembled(listed, agreed, none, here.reversed() + here, fill_gaps)
     for road in Road.all {
+      stations = candidate.stations_at(road, number)
+      is_stopped = stations.is_empty() and listings_of(road, number, listed, joined).is_empty()
       for other in Road.all.filter(other => names_of(road, number, joined).has(other.identity)) {
-        expect candidate.stations_at(road, number) == without_others.stations_at(other, number)
+        expect candidate.stations_at(other, number) == stations
+        expect is_stopped or without_others.stations_at(other, number) == stations
       }
     }
   }

@@ -82,3 +82,31 @@ pub fn Coverage.joined_with(self, other: Coverage) -> Coverage {
 
   joined
 }
+
+// Returns these rows, less the parts that are among the others.
+pub fn Coverage.without(self, others: [Ranged<Station>]) -> Coverage {
+  claim every lot: Int {
+    every station: Station {
+      result.sends(station, lot) == (@sends(station, lot) and not sweep.says(others, station, lot))
+    }
+  }
+
+  var kept = Coverage.new()
+  pieces = sweep.overlay(@rows, others)
+  for at, piece in pieces {
+    invariant kept.end() <= sweep.end_of(pieces[..at])
+    invariant every lot: Int {
+      every station: Station {
+        kept.sends(station, lot)
+          == (lot < sweep.end_of(pieces[..at])
+            and @sends(station, lot)
+            and not sweep.says(others, station, lot))
+      }
+    }
+
+    row = piece.first.first() else continue
+    if piece.second.all(other => other.value != row.value) { kept.add(piece.span, row.value) }
+  }
+
+  kept
+}

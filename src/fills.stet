@@ -1,8 +1,10 @@
 // Decides which unlisted houses get a station.
 //
-// A house has one station under all its names, and a stretch can't change a station outside its own
-// numbers. Filling each name's gaps from its rows in the candidate would break both rules. So each
-// name's gap is judged with only the stretches that have the house, and then the names must agree.
+// A house has one station under all its names, and a stretch can't move an address outside its own
+// numbers to another station. Filling each name's gaps from its rows in the candidate would break
+// both rules. So each name's gap is judged with only the stretches that have the house, and if the
+// names agree, the house is offered that station. Then its neighbors in the candidate, counting
+// every stretch, can stop the fill.
 part of assemble
 
 // All that filling goes by, apart from the stretches.
@@ -20,8 +22,15 @@ type Sources { given: Given, claims: Groups<Claim>, agreements: Groups<Agreement
   claim are_grouped(@agreements, @given.agreements, [], @given.renames)
 
 // Returns just the rows that are filled in, under the streets' current names.
-fn find_fills(given: Given, joined: Joins) -> Table {
+fn find_fills(
+  given: Given,
+  joined: Joins,
+  claims_on: Groups<Claim>,
+  agreements_on: Groups<Agreement>,
+) -> Table {
   proved require identical(joined.renames, given.renames)
+  proved require are_grouped(claims_on, given.claims, joined.declared, given.renames)
+  proved require are_grouped(agreements_on, given.agreements, joined.declared, given.renames)
   claim every place: StreetSide {
     every lot: Int {
       every station: Station {
@@ -33,17 +42,113 @@ fn find_fills(given: Given, joined: Joins) -> Table {
 
   claim every place, _ in result.sides { not given.renames.latest.has((place.town, place.street)) }
 
-  var fills = Table {}
-  if given.fill_gaps == 0 { return fills }
+  offers = find_offers(given, joined)
+  unlike = unlike_neighbors(offers, claims_on, agreements_on, given.roster)
+
+  // What's stopped under one of a house's names is stopped under them all.
+  stopped_on = by_side(unlike, joined)
+  proof follows_the_neighbors(
+    stopped_on, unlike, offers, claims_on, agreements_on, given, joined.declared,
+  )
+  without(offers, stopped_on)
+}
+
+// Returns the offers that the neighbors under that same name don't bear out.
+fn unlike_neighbors(
+  offers: Table,
+  claims_on: Groups<Claim>,
+  agreements_on: Groups<Agreement>,
+  roster: Roster,
+) -> List<(StreetSide, Ranged<Station>)> {
+  claim every at: StreetSide {
+    every lot: Int {
+      every station: Station {
+        has_value(result, at, station, lot)
+          == is_unlike(station, at, lot, offers, claims_on, agreements_on, roster)
+      }
+    }
+  }
+
+  var unlike = List<(StreetSide, Ranged<Station>)>()
+  for place, rows in offers.sides {
+    invariant every at: StreetSide {
+      every lot: Int {
+        every station: Station {
+          has_value(unlike, at, station, lot)
+            == (not _rest.has(at)
+              and is_unlike(station, at, lot, offers, claims_on, agreements_on, roster))
+        }
+      }
+    }
+
+    if rows.rows.is_empty() { continue }
+    found = gaps.unlike_neighbors(
+      rows,
+      claims_on.get(place) else [],
+      agreements_on.get(place) else [],
+      roster,
+    )
+    add_at(edit unlike, place, found)
+  }
+
+  unlike
+}
+
+fn without(take offers: Table, stopped_on: Groups<Station>) -> Table {
+  claim every place, _ in result.sides { (old offers).sides.has(place) }
+  claim every place: StreetSide {
+    every lot: Int {
+      every station: Station {
+        result.coverage_of(place).sends(station, lot)
+          == ((old offers).coverage_of(place).sends(station, lot)
+            and not is_in(stopped_on, place, station, lot))
+      }
+    }
+  }
+
+  for place, stopped in stopped_on {
+    invariant every at: StreetSide { offers.sides.has(at) == (old offers).sides.has(at) }
+    invariant every at, rows in offers.sides {
+      every lot: Int {
+        every station: Station {
+          rows.sends(station, lot)
+            == ((old offers).sides[at].sends(station, lot)
+              and (_rest.has(at) or not is_in(stopped_on, at, station, lot)))
+        }
+      }
+    }
+
+    rows = offers.sides.get(place) else continue
+    offers.sides[place] = rows.without(stopped)
+  }
+
+  offers
+}
+
+fn find_offers(given: Given, joined: Joins) -> Table {
+  proved require identical(joined.renames, given.renames)
+  claim every place: StreetSide {
+    every lot: Int {
+      every station: Station {
+        result.coverage_of(place).sends(station, lot)
+          == given.is_offered(station, place, lot, joined.declared)
+      }
+    }
+  }
+
+  claim every place, _ in result.sides { not given.renames.latest.has((place.town, place.street)) }
+
+  var offers = Table {}
+  if given.fill_gaps == 0 { return offers }
 
   found = all_gaps(given, joined)
   gaps_on = by_side(found, joined)
   for place, judged in gaps_on {
     invariant every at: StreetSide {
-      fills.sides.has(at) == (gaps_on.has(at) and not _rest.has(at))
+      offers.sides.has(at) == (gaps_on.has(at) and not _rest.has(at))
     }
 
-    invariant every at, rows in fills.sides {
+    invariant every at, rows in offers.sides {
       every lot: Int {
         every station: Station {
           rows.sends(station, lot) == gaps.all_give(station, lot, gaps_on[at])
@@ -51,11 +156,11 @@ fn find_fills(given: Given, joined: Joins) -> Table {
       }
     }
 
-    fills.sides[place] = gaps.unanimous(judged)
+    offers.sides[place] = gaps.unanimous(judged)
   }
 
   proof follows_the_gaps(gaps_on, found, given, joined.declared)
-  fills
+  offers
 }
 
 // Returns each name's gaps, with every lot judged by the stretches that have it.
@@ -111,10 +216,16 @@ fn all_gaps(given: Given, joined: Joins) -> List<(StreetSide, Gap)> {
   found
 }
 
-fn add_at(edit found: List<(StreetSide, Gap)>, place: StreetSide, added: [Gap]) {
+fn add_at<T: Copy + Equal>(
+  edit found: List<(StreetSide, Ranged<T>)>,
+  place: StreetSide,
+  added: [Ranged<T>],
+) {
+  from added
+
   claim every at: StreetSide {
     every lot: Int {
-      every value: Station? {
+      every value: T {
         has_value(found, at, value, lot)
           == (has_value(old found, at, value, lot)
             or (at == place and sweep.says(added, value, lot)))
@@ -122,7 +233,7 @@ fn add_at(edit found: List<(StreetSide, Gap)>, place: StreetSide, added: [Gap]) 
     }
   }
 
-  found.append(added.map(gap => (place, gap)))
+  found.append(added.map(item => (place, item)))
 }
 
 // Returns each stretch's position in the list, on its lots and under its first name.
@@ -282,9 +393,40 @@ fn within<T: Copy + Equal>(items: [Ranged<T>], span: Span) -> List<Ranged<T>> {
 
 // ## The rules, for one address at a time
 
-// A house is filled if it's in a gap under one of its names, and the station can fill every such
-// gap.
+// A house is filled with the station that it's offered, if that suits it under all of its names.
 spec fn Given.should_fill(
+  self,
+  station: Station,
+  place: StreetSide,
+  lot: Int,
+  declared: [Stretch],
+) -> Bool {
+  @is_offered(station, place, lot, declared) and every name: StreetSide {
+    if are_joined(name, place, lot, declared, @renames) {
+      @suits_neighbors(station, name, lot, declared)
+    }
+  }
+}
+
+// If the lot is between two listed ones under this name, the nearest both have the station.
+spec fn Given.suits_neighbors(
+  self,
+  station: Station,
+  place: StreetSide,
+  lot: Int,
+  declared: [Stretch],
+) -> Bool {
+  every gap: Span {
+    if gap.has(lot) and is_whole_gap(place, gap, @claims, declared, @renames) {
+      @responds(station, place, gap.start - 1, declared)
+        and @responds(station, place, gap.end, declared)
+    }
+  }
+}
+
+// A house is offered a station if it's in a gap under one of its names, and the station can fill
+// every such gap. Only the stretches that have the house count.
+spec fn Given.is_offered(
   self,
   station: Station,
   place: StreetSide,

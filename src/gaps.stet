@@ -30,10 +30,71 @@ pub fn find(
     }
   }
 
-  var found = List<Gap>(), listed_end: Lot? = none
+  whole_gaps(claims, agreements, roster).map(gap => {
+    is_fillable = gap.span.end - gap.span.start <= fill_gaps and not gap.value.is_opposed
+    Ranged { span: gap.span, value: if is_fillable { gap.value.station } else { none } }
+  })
+}
 
-  // The last listed lot's station, until an agreement on an unlisted lot names another.
-  var below: Station? = none
+// Returns the parts of the fills that are in a gap whose neighbors don't both have their station.
+pub fn unlike_neighbors(
+  fills: Coverage,
+  claims: [Ranged<Claim>],
+  agreements: [Ranged<Agreement>],
+  roster: Roster,
+) -> List<Ranged<Station>> {
+  claim every lot: Int {
+    every station: Station {
+      sweep.says(result, station, lot)
+        == (fills.sends(station, lot)
+          and not suits_neighbors(station, lot, claims, agreements, roster))
+    }
+  }
+
+  var unlike = List<Ranged<Station>>()
+  found = whole_gaps(claims, agreements, roster)
+  pieces = sweep.overlay(fills.rows, found)
+  for at, piece in pieces {
+    invariant every lot: Int {
+      every station: Station {
+        sweep.says(unlike, station, lot)
+          == (lot < sweep.end_of(pieces[..at])
+            and fills.sends(station, lot)
+            and any gap in found { gap.span.has(lot) and gap.value.station != station })
+      }
+    }
+
+    station = piece.first.first()?.value else continue
+    if piece.second.any(gap => gap.value.station != station) {
+      unlike.push(Ranged { span: piece.span, value: station })
+    }
+  }
+
+  unlike
+}
+
+// The station that both of a gap's neighbors have, and whether an agreement in it names another.
+data Neighbors { station: Station?, is_opposed: Bool }
+
+fn whole_gaps(
+  claims: [Ranged<Claim>],
+  agreements: [Ranged<Agreement>],
+  roster: Roster,
+) -> List<Ranged<Neighbors>> {
+  claim every lot: Int { has_gap(result, lot) == is_in_gap(lot, claims) }
+  claim every gap in result { is_right(gap, claims, agreements, roster) }
+  claim every gap in result {
+    every lot: Int {
+      every span: Span {
+        if gap.span.has(lot) and span.has(lot) and is_whole_gap(span, claims) { span == gap.span }
+      }
+    }
+  }
+
+  var found = List<Ranged<Neighbors>>(), listed_end: Lot? = none
+
+  // The last listed lot's station, and whether an agreement on a lot since then names another.
+  var below: Station? = none, is_opposed = false
   pieces = sweep.overlay(claims, agreements)
   for at, piece in pieces {
     invariant if listed_end is some(end) {
@@ -48,45 +109,34 @@ pub fn find(
 
     invariant if listed_end is some(end) {
       every station: Station {
-        (below == station)
-          == (survey.should_respond(station, end - 1, claims, agreements, roster)
-            and all_name(station, end, sweep.end_of(pieces[..at]), agreements))
+        (below == station) == survey.should_respond(station, end - 1, claims, agreements, roster)
       }
+    }
+
+    invariant if listed_end is some(end) and below is some(station) {
+      is_opposed != all_name(station, end, sweep.end_of(pieces[..at]), agreements)
     }
 
     invariant every lot: Int {
       has_gap(found, lot) == (lot < (listed_end else 0) and is_in_gap(lot, claims))
     }
 
-    invariant every gap in found {
-      is_whole_gap(gap.span, claims) and every station: Station {
-        (gap.value == station)
-          == is_bridged(station, gap.span, claims, agreements, roster, fill_gaps)
-      }
-    }
+    invariant every gap in found { is_right(gap, claims, agreements, roster) }
 
     if piece.first.is_empty() {
-      if piece.second.any(item => item.value.station != below) { below = none }
+      if piece.second.any(item => item.value.station != below) { is_opposed = true }
       continue
     }
 
     above = survey.judge(piece, claims, agreements, roster).station()
     if listed_end is some(start) and start < piece.span.start {
-      span = Span { start, end: piece.span.start }
-      is_fillable = span.end - span.start <= fill_gaps and below == above
-      found.push(Ranged { span, value: if is_fillable { above } else { none } })
+      value = Neighbors { station: if below == above { above } else { none }, is_opposed }
+      found.push(Ranged { span: Span { start, end: piece.span.start }, value })
     }
 
     listed_end = piece.span.end
     below = above
-  }
-
-  prove every gap in found {
-    every lot: Int {
-      every span: Span {
-        if gap.span.has(lot) and span.has(lot) and is_whole_gap(span, claims) { span == gap.span }
-      }
-    }
+    is_opposed = false
   }
 
   found
@@ -118,7 +168,7 @@ pub fn unanimous(judged: [Gap]) -> Coverage {
 
 // ## The rules, for one side of one street
 
-pub spec fn has_gap(found: [Gap], lot: Int) -> Bool {
+pub spec fn has_gap<T>(found: [Ranged<T>], lot: Int) -> Bool {
   any gap in found { gap.span.has(lot) }
 }
 
@@ -156,6 +206,47 @@ pub spec fn all_name(
   }
 }
 
+// Whether the lots directly below and above the span both have the station.
+pub spec fn surrounds(
+  station: Station,
+  span: Span,
+  claims: [Ranged<Claim>],
+  agreements: [Ranged<Agreement>],
+  roster: Roster,
+) -> Bool {
+  survey.should_respond(station, span.start - 1, claims, agreements, roster)
+    and survey.should_respond(station, span.end, claims, agreements, roster)
+}
+
+spec fn is_right(
+  gap: Ranged<Neighbors>,
+  claims: [Ranged<Claim>],
+  agreements: [Ranged<Agreement>],
+  roster: Roster,
+) -> Bool {
+  is_whole_gap(gap.span, claims)
+    and (every station: Station {
+      (gap.value.station == station) == surrounds(station, gap.span, claims, agreements, roster)
+    })
+    and if gap.value.station is some(station) {
+      gap.value.is_opposed != all_name(station, gap.span.start, gap.span.end, agreements)
+    }
+}
+
+pub spec fn suits_neighbors(
+  station: Station,
+  lot: Int,
+  claims: [Ranged<Claim>],
+  agreements: [Ranged<Agreement>],
+  roster: Roster,
+) -> Bool {
+  every span: Span {
+    if span.has(lot) and is_whole_gap(span, claims) {
+      surrounds(station, span, claims, agreements, roster)
+    }
+  }
+}
+
 pub spec fn is_bridged(
   station: Station,
   span: Span,
@@ -165,8 +256,7 @@ pub spec fn is_bridged(
   fill_gaps: Int,
 ) -> Bool {
   span.end - span.start <= fill_gaps
-    and survey.should_respond(station, span.start - 1, claims, agreements, roster)
-    and survey.should_respond(station, span.end, claims, agreements, roster)
+    and surrounds(station, span, claims, agreements, roster)
     and all_name(station, span.start, span.end, agreements)
 }
 

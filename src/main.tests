@@ -1393,14 +1393,29 @@ test "a stretch doesn't get numbers outside it filled, by bringing a neighbor" {
   })
 }
 
-test "a stretch doesn't take the station of numbers outside it, by disputing a neighbor" {
+test "a stretch keeps numbers outside it from being filled, by disputing a neighbor" {
   with_counties(() => {
     join_blocks(145, 145, [on_county_road("B2", 145, 145)])
     _ = expect_refresh(
       1,
-      under_both("conflict", "145-145: {both_segments.replace("B1", "B2")}") + [line_road_filled],
-      [line_row(101, 143), line_row(147, 245), oak_row],
+      under_both("conflict", "145-145: {both_segments.replace("B1", "B2")}")
+        + ["gap: MILLTON, CO LINE RD, odd 147-199"],
+      [line_row(101, 143), line_row(201, 245), oak_row],
     )
+  })
+}
+
+test "an agreement that a stretch brings into a gap only stops the fill of the stretch's numbers" {
+  with_counties(() => {
+    join_blocks(151, 159)
+    declare_filling([agreement_on_county_road.replace("149", "199")])
+    declare_stretches([stretch("S-1", 151, 159, [line_road, for_callers(county_road)])])
+    run = run_command(refresh_command)
+    expect findings_in(run).first_items(3) == [
+      "filled: MILLTON, CO LINE RD, odd 147-149: alder/1",
+      "gap: MILLTON, CO LINE RD, odd 151-159: agreement BA-1 names birch/3",
+      "filled: MILLTON, CO LINE RD, odd 161-199: alder/1",
+    ]
   })
 }
 

@@ -373,6 +373,13 @@ proof fn goes_by_the_joins(given: Given, place: StreetSide, one: [Stretch], othe
     }
   }
 
+  claim every lot: Int {
+    every station: Station {
+      given.suits_neighbors(station, place, lot, one)
+        == given.suits_neighbors(station, place, lot, other)
+    }
+  }
+
   prove every lot: Int {
     identical(
       about(place, lot, given.claims, one, given.renames),
@@ -558,7 +565,7 @@ proof fn follows_the_gaps(
     every lot: Int {
       every station: Station {
         gaps.all_give(station, lot, groups.get(place) else [])
-          == given.should_fill(station, place, lot, declared)
+          == given.is_offered(station, place, lot, declared)
       }
     }
   } by {
@@ -606,7 +613,7 @@ proof fn gives_one_answer(
     }
   }
 
-  claim gaps.all_give(station, lot, judged) == given.should_fill(station, place, lot, declared)
+  claim gaps.all_give(station, lot, judged) == given.is_offered(station, place, lot, declared)
 
   prove every name: StreetSide {
     if are_joined(name, place, lot, declared, given.renames)
@@ -626,7 +633,7 @@ proof fn gives_one_answer(
   }
 
   prove every gap in judged {
-    if gap.span.has(lot) and given.should_fill(station, place, lot, declared) {
+    if gap.span.has(lot) and given.is_offered(station, place, lot, declared) {
       gap.value == station
     }
   } by {
@@ -637,6 +644,138 @@ proof fn gives_one_answer(
       }
     } by {
       if gap.value is some(other) { has_one_filler(given, station, other, name, lot, here) }
+    }
+  }
+}
+
+spec fn is_unlike(
+  station: Station,
+  place: StreetSide,
+  lot: Int,
+  offers: Table,
+  claims_on: Groups<Claim>,
+  agreements_on: Groups<Agreement>,
+  roster: Roster,
+) -> Bool {
+  offers.coverage_of(place).sends(station, lot)
+    and not gaps.suits_neighbors(
+      station,
+      lot,
+      claims_on.get(place) else [],
+      agreements_on.get(place) else [],
+      roster,
+    )
+}
+
+proof fn has_same_neighbors(
+  claims_on: Groups<Claim>,
+  agreements_on: Groups<Agreement>,
+  given: Given,
+  station: Station,
+  place: StreetSide,
+  lot: Int,
+  declared: [Stretch],
+) {
+  spec claims = claims_on.get(place) else []
+  spec agreements = agreements_on.get(place) else []
+
+  require are_grouped(claims_on, given.claims, declared, given.renames)
+  require are_grouped(agreements_on, given.agreements, declared, given.renames)
+
+  claim gaps.suits_neighbors(station, lot, claims, agreements, given.roster)
+    == given.suits_neighbors(station, place, lot, declared)
+
+  prove every other: Int {
+    gaps.is_listed(other, claims) == is_listed(place, other, given.claims, declared, given.renames)
+      and survey.should_respond(station, other, claims, agreements, given.roster)
+        == given.responds(station, place, other, declared)
+  } by {
+    agrees_with_items(claims_on, given.claims, place, other, declared, given.renames)
+    agrees_with_items(agreements_on, given.agreements, place, other, declared, given.renames)
+    survey.goes_by_the_lot(
+      other,
+      claims,
+      agreements,
+      about(place, other, given.claims, declared, given.renames),
+      about(place, other, given.agreements, declared, given.renames),
+      given.roster,
+    )
+  }
+
+  prove every span: Span {
+    gaps.is_whole_gap(span, claims)
+      == is_whole_gap(place, span, given.claims, declared, given.renames)
+  } by {
+    prove every item in claims {
+      if item.span.start < span.end and span.start < item.span.end {
+        is_listed(place, max(item.span.start, span.start), given.claims, declared, given.renames)
+      }
+    }
+  }
+}
+
+proof fn follows_the_neighbors(
+  stopped_on: Groups<Station>,
+  unlike: [(StreetSide, Ranged<Station>)],
+  offers: Table,
+  claims_on: Groups<Claim>,
+  agreements_on: Groups<Agreement>,
+  given: Given,
+  declared: [Stretch],
+) {
+  require are_grouped(claims_on, given.claims, declared, given.renames)
+  require are_grouped(agreements_on, given.agreements, declared, given.renames)
+  require are_grouped(stopped_on, unlike, declared, given.renames)
+  require every place, _ in offers.sides {
+    not given.renames.latest.has((place.town, place.street))
+  }
+
+  require every place: StreetSide {
+    every lot: Int {
+      every station: Station {
+        offers.coverage_of(place).sends(station, lot)
+          == given.is_offered(station, place, lot, declared)
+      }
+    }
+  }
+
+  require every place: StreetSide {
+    every lot: Int {
+      every station: Station {
+        has_value(unlike, place, station, lot)
+          == is_unlike(station, place, lot, offers, claims_on, agreements_on, given.roster)
+      }
+    }
+  }
+
+  claim every place: StreetSide {
+    every lot: Int {
+      every station: Station {
+        (given.is_offered(station, place, lot, declared)
+            and not is_in(stopped_on, place, station, lot))
+          == given.should_fill(station, place, lot, declared)
+      }
+    }
+  } by {
+    prove every (at, item) in unlike { given.renames.current(at) == at } by {
+      prove has_value(unlike, at, item.value, item.span.start)
+    }
+
+    prove is_in(stopped_on, place, station, lot) == any name: StreetSide {
+      are_joined(name, place, lot, declared, given.renames)
+        and has_value(unlike, name, station, lot)
+    }
+
+    prove every name: StreetSide {
+      if are_joined(name, place, lot, declared, given.renames) {
+        has_value(unlike, name, station, lot)
+          == (given.is_offered(station, place, lot, declared)
+            and not given.suits_neighbors(station, name, lot, declared))
+      }
+    } by {
+      stretches.stays_on_side(name, place, lot, declared, given.renames)
+      fills_both(given, station, name, place, lot, declared)
+      has_same_neighbors(claims_on, agreements_on, given, station, name, lot, declared)
     }
   }
 }
@@ -721,6 +860,25 @@ proof fn fills_between_claims(
   }
 }
 
+proof fn fills_like_neighbors(
+  given: Given,
+  station: Station,
+  place: StreetSide,
+  gap: Span,
+  lot: Int,
+  declared: [Stretch],
+) {
+  require is_whole_gap(place, gap, given.claims, declared, given.renames), gap.has(lot)
+  claim not given.responds(station, place, lot, declared)
+  claim if given.should_fill(station, place, lot, declared) {
+    given.responds(station, place, gap.start - 1, declared)
+      and given.responds(station, place, gap.end, declared)
+  }
+
+  prove not is_listed(place, lot, given.claims, declared, given.renames)
+  prove are_joined(place, place, lot, declared, given.renames)
+}
+
 proof fn fills_both(
   given: Given,
   station: Station,
@@ -730,6 +888,7 @@ proof fn fills_both(
   declared: [Stretch],
 ) {
   require are_joined(a, b, lot, declared, given.renames), a.side == b.side
+  claim given.is_offered(station, a, lot, declared) == given.is_offered(station, b, lot, declared)
   claim given.should_fill(station, a, lot, declared) == given.should_fill(station, b, lot, declared)
 
   prove every name: StreetSide {
@@ -740,7 +899,7 @@ proof fn fills_both(
   }
 }
 
-proof fn fills_the_same(
+proof fn offers_the_same(
   given: Given,
   place: StreetSide,
   lot: Int,
@@ -750,7 +909,7 @@ proof fn fills_the_same(
   require stretches.are_among(these, those, place.side, lot),
     stretches.are_among(those, these, place.side, lot)
   claim every station: Station {
-    given.should_fill(station, place, lot, these) == given.should_fill(station, place, lot, those)
+    given.is_offered(station, place, lot, these) == given.is_offered(station, place, lot, those)
   }
 
   (one, other) = (having(these, place.side, lot), having(those, place.side, lot))
@@ -785,6 +944,65 @@ proof fn fills_the_same(
   }
 }
 
+proof fn has_one_offer(
+  given: Given,
+  one: Station,
+  other: Station,
+  place: StreetSide,
+  lot: Int,
+  declared: [Stretch],
+) {
+  claim if given.is_offered(one, place, lot, declared)
+      and given.is_offered(other, place, lot, declared) {
+    one == other
+  }
+
+  here = having(declared, place.side, lot)
+  prove every name: StreetSide {
+    if given.can_fill(one, name, lot, here) and given.can_fill(other, name, lot, here) {
+      one == other
+    }
+  } by {
+    has_one_filler(given, one, other, name, lot, here)
+  }
+}
+
+proof fn fills_the_same(
+  given: Given,
+  place: StreetSide,
+  lot: Int,
+  these: [Stretch],
+  those: [Stretch],
+) {
+  require every stretch in these { those.has(stretch) }
+  require every stretch in those { these.has(stretch) }
+  claim every station: Station {
+    given.should_fill(station, place, lot, these) == given.should_fill(station, place, lot, those)
+  }
+
+  offers_the_same(given, place, lot, these, those)
+  prove every from: StreetSide {
+    every name: StreetSide {
+      every other_lot: Int {
+        are_joined(from, name, other_lot, these, given.renames)
+          == are_joined(from, name, other_lot, those, given.renames)
+      }
+    }
+  } by {
+    stretches.needs_only_covering(from, name, other_lot, these, those, given.renames)
+    stretches.needs_only_covering(from, name, other_lot, those, these, given.renames)
+  }
+
+  prove every name: StreetSide {
+    every station: Station {
+      given.suits_neighbors(station, name, lot, these)
+        == given.suits_neighbors(station, name, lot, those)
+    }
+  } by {
+    goes_by_the_joins(given, name, these, those)
+  }
+}
+
 proof fn fills_if_on_roster(
   checked: Given,
   unchecked: Given,
@@ -796,6 +1014,13 @@ proof fn fills_if_on_roster(
   require identical(unchecked, Given { ..checked, roster: :any_station })
   claim checked.should_fill(station, place, lot, declared)
     == (checked.roster.has(station) and unchecked.should_fill(station, place, lot, declared))
+
+  prove every name: StreetSide {
+    if checked.roster.has(station) {
+      checked.suits_neighbors(station, name, lot, declared)
+        == unchecked.suits_neighbors(station, name, lot, declared)
+    }
+  }
 
   here = having(declared, place.side, lot)
   prove every name: StreetSide {
