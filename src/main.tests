@@ -1560,6 +1560,66 @@ test "houses with a null or missing name are refused, and their segment is named
   })
 }
 
+// ## Misspelled fields
+
+// Birch's segment B1 gets these fields, each of which ends with a comma.
+fn list_with_fields(on_segment: Str, in_left: Str = "") {
+  listed = segment("B1", "Oak St", 1, 9, "1")
+    .replace(`"street"`, on_segment + `"street"`)
+    .replace(`"town"`, in_left + `"town"`)
+  Peers.list_segments([on_main("A1", 101, 145)], [listed])
+  declare([])
+}
+
+fn expect_fields_refused(fields: [Str]) {
+  run = run_command(refresh_command)
+  expect run.exit_code == 3 and run.stdout == "" and is_untouched()
+  for field in fields {
+    expect run.stderr.lines()
+      .any(line => line.contains("birch segment B1") and line.contains(field))
+  }
+}
+
+test "a side's misspelled field is refused, and named with its segment" {
+  field = each("stationCounty", "Station County", "STATION", "Parity")
+  with_counties(() => {
+    list_with_fields("", "\"{field}\": \"alder\",")
+    expect_fields_refused([field])
+  })
+}
+
+test "a misspelled side is refused, even if it's null" {
+  field = each("Right", "_left")
+  value = each("null", `{"town": "Millton", "from": 2, "to": 8, "station": "3"}`)
+  with_counties(() => {
+    list_with_fields("\"{field}\": {value},")
+    expect_fields_refused([field])
+  })
+}
+
+test "every misspelled field is named, however it's escaped or repeated" {
+  with_counties(() => {
+    list_with_fields(`"Right": 1, "Right": 2, "\u004ceft": 3,`, `"parity": "even", "Parity": 4,`)
+    expect_fields_refused(["Right", "Left", "Parity"])
+  })
+}
+
+test "other unknown fields are skipped, whatever they hold and however often they come" {
+  deep = "[".repeat(200) + "]".repeat(200)
+  (on_segment, in_left): (Text, Text) = each(
+    (`"left_zip": "12345",`, `"station_name": "North",`),
+    (`"rigth": {"Parity": 1}, "Station": "2", "": 1,`, `"Left": {}, "station.county": 1, "_": 1,`),
+    (`"fid": 1, "fid": 2, "misspelled": ["a"],`, `"fid": {"a": 1, "a": 2}, "fid": "\ud83d",`),
+    ("\"shape\": {deep},", "\"shape\": {deep},"),
+  )
+  with_counties(() => {
+    list_with_fields("")
+    without = run_command(refresh_command)
+    list_with_fields(on_segment, in_left)
+    expect run_command(refresh_command) == without and without.exit_code == 0
+  })
+}
+
 // ## When something goes wrong
 
 test "a county that fails on its last page replaces nothing" {
