@@ -1604,6 +1604,77 @@ test "every misspelled field is named, however it's escaped or repeated" {
   })
 }
 
+// The fields that a listing can leave out without being refused.
+table Optional   | is_in_side: Bool {
+  left           | false
+  right          | false
+  parity         | true
+  station        | true
+  station_county | true
+}
+
+table Separator   | text: Str {
+  underscore      | "_"
+  hyphen          | "-"
+  space           | " "
+  no_break_space  | "\u{a0}"
+  no_break_hyphen | "\u{2011}"
+}
+
+table Held | text: Str {
+  null     | "null"
+  word     | `"alder"`
+  number   | "7"
+  side     | `{"town": "Millton", "from": 2, "to": 8}`
+}
+
+// Either one is applied at a position in the name's letters.
+type Slip = capital(u8) | separator(u8, Separator)
+
+fn Optional.written_with(self, slips: [Slip]) -> Text {
+  var letters = @name.replace("_", "").char_list().map(c => "{c}")
+  for slip in slips {
+    match slip {
+      :capital(at) => {
+        edit letter = letters[Int(at) % letters.size]
+        letter = letter.upper_ascii()
+      }
+      :separator(at, mark) => letters.insert(Int(at) % (letters.size + 1), mark.text)
+    }
+  }
+
+  letters.join("")
+}
+
+type FewSlips = List<Slip> where it.size <= 8
+
+test "however a field is respelled, on either side and with or without houses, it's refused" (
+  field: Optional,
+  slips: FewSlips,
+  value: Held,
+  is_right: Bool,
+  has_houses: Bool,
+) {
+  written = field.written_with(slips)
+  if written == field.name { return }
+
+  member = "\"{written}\": {value.text},"
+  number = if has_houses { 1 } else { 0 }
+  (on_segment, in_side): (Str, Str) = if field.is_in_side { ("", member) } else { (member, "") }
+  listed = """
+    \{"id": "B1", {on_segment} "street": "Oak St", "{if is_right { "right" } else { "left" }}":
+     \{"town": "Millton", {in_side} "from": {number}, "to": {number}}}
+    """
+  with_counties(() => {
+    // This puts it on a later page.
+    Peers.list_segments(
+      [on_main("A1", 101, 145)],
+      [on_main("B2", 2, 2), on_main("B3", 4, 4), on_main("B4", 6, 6), listed],
+    )
+    expect_fields_refused([written])
+  })
+}
+
 test "other unknown fields are skipped, whatever they hold and however often they come" {
   deep = "[".repeat(200) + "]".repeat(200)
   (on_segment, in_left): (Text, Text) = each(
