@@ -25,7 +25,8 @@ None.
 19. A filled number between two listed ones has the station that both have in the candidate.
 
 ## Other rules
-- Both counties serve the paged JSON in README.md, with no sign-in. Unknown fields are skipped, so a misspelled `station_county` gives the listing county's station. That's only reported if `stations` is given and doesn't have that station.
+- Both counties serve the paged JSON in README.md, with no sign-in. A mistake that isn't refused, such as `station_cnty`, gives the listing county's station. That's only reported if `stations` is given and doesn't have that station.
+- A misspelled field is refused even where there are no houses, and each has its own message. Unicode's other spaces and dashes count as spaces and hyphens there. A side's field on a segment, such as `Station`, is just an unknown one, and so is `Left` in a side.
 - An address is a town, a street and a number. If the counties give a border address different towns, such as Millton and Millton Twp, it's two addresses, and no conflict is found unless a stretch joins them.
 - CR12, C. R. 12 and C.R.12 stay apart from CR 12, as do Twentyfirst from 21st, U.S.Hwy 9 from U.S. Hwy 9, and South Loop West from S Loop West. Each gets its own station, with no finding.
 - An unsettled conflict is left out, and doesn't keep its old station. So `promote` needs `--allow-losses` if the address has a station today.

@@ -61,6 +61,8 @@ The config may also have `"stations": ["alder/1", "birch/3", "cedar/4"]`, naming
 - `parity`, which is `odd`, `even` or `both`. It can be left out if `from` and `to` are both odd or both even.
 - `station`, if one responds, and `station_county` if it's another county's.
 
+Unknown fields are skipped, unless they're misspellings. A segment's field that differs from `left` or `right` only in capitals, underscores, hyphens or spaces stops the refresh with exit code 3, and so does a side's that differs in that way from `parity`, `station` or `station_county`. That's whatever its value, even beside the real field, and the message names the segment and the field. **Other mistakes aren't caught,** so a side under `rigth` is skipped, along with any conflict that it has.
+
 **A table** is CSV, with the columns `town,street,side,from,to,station`. Names have their standard spelling, as in `N MAIN ST`, and a station is written with its county, as in `alder/1`. A renamed street has its rows under its former names too, so callers who use one are still found.
 
 ## Filling gaps
@@ -130,7 +132,8 @@ The proofs take names in their standard spelling, so they can't tell that two ot
 
 Proved, of what's read:
 - A download only succeeds if all its pages came, name the right county and one edition, and add up to their total. It has just those pages' segments, and repeats no id. Once a page has repeated an id, no further page is asked for.
-- A segment claims just the numbers that it lists, odd ones on the odd side and even ones on the even side, whichever way it's drawn. If it has the format's fields, it's refused exactly when it has houses, and a name is blank, null or missing, or their side is in doubt.
+- A segment claims just the numbers that it lists, odd ones on the odd side and even ones on the even side, whichever way it's drawn. If it has the format's fields and no misspelled one, it's refused exactly when it has houses, and a name is blank, null or missing, or their side is in doubt.
+- A listing is refused if a misspelled field was found in it. Finding them is only tested.
 - The agreements are just the config's, each with its own side and numbers. If the config lists stations, those are just the ones that count, and no agreement picks another.
 - The stretches are just the config's, each with its own names, side and numbers, the border towns are just its pairs, and `fill_gaps` is its number.
 - The two names in a declared rename are one street, through any number of renames. A name that isn't declared a former one stays as it is.
@@ -165,6 +168,7 @@ Proved, of the commands:
 Only tested:
 - Spellings, and putting a station's code together with its county. Every short form is tried, and generated spellings of a town and a street go through whole refreshes.
 - The text itself: JSON, the command line, CSV, the files' names, what an id names and how the report's lines are worded, ordered and joined. Generated listings go through two refreshes and promotions, and the files, the report and the exit codes are compared with a model that takes one address at a time.
+- That a field is found and named however it's respelled, and that other unknown fields change nothing.
 - That good listings and configs are accepted, and that a config is refused for a mistake such as a former name with two current names, a stretch with one name or an empty list of stations.
 - That a finding's line names a segment or an agreement once, however many stretches lead to it, and that the stretches' order and repeats change no line.
 - That a filled gap has one line, however agreements cut it, and the count of those lines. Generated gaps, agreements and stretches are also compared with a model that takes one address at a time.

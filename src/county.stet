@@ -103,8 +103,25 @@ pub fn County.download(self) -> Listing fails error.Error {
   Listing { county: @name, edition: first.edition, segments: received.segments }
 }
 
+// This asks as `get_json` would, but keeps the body, to look at the names of unknown fields.
 fn fetch_page(api: web.Client, offset: Int) -> Page fails error.Error {
-  api.get_json<Page>("/segments?offset={offset}&limit={page_size}")
+  response = api.request("/segments?offset={offset}&limit={page_size}", web.Request {
+    headers: [("accept", "application/json")],
+    decompress: true,
+    allow_close_delimited: true,
+  })
+
+  var page = response.parse_json<Page>()
+  page.note_misspellings(response.body) catch e { fail error.other("{e}") }
+  page
+}
+
+fn Page.note_misspellings(edit self, body: [u8]) fails json.Error {
+  // An unknown field may be repeated, and may be of any depth.
+  written = json.parse_with(body, json.Options { allow_duplicates: true, keep_deeper_raw: true })
+  for at, segment in written.at("segments").items().list() {
+    @segments[at].misspelled = segments.misspelled_fields(segment)
+  }
 }
 
 // The segments that have come so far, and their ids.

@@ -21,6 +21,12 @@ test "pages are joined, and a busy server is asked again" {
   expect outcome([page([1, 2]), web.reply(503), page([3])]) == "1 2 3"
 }
 
+test "a page is asked for as JSON" {
+  var http = web.FakeHttp { replies: [page([1, 2, 3])] }
+  expect outcome_from(edit http) == "1 2 3"
+  expect http.sent[0].header("accept") == "application/json"
+}
+
 test "a page gets four tries, and no more" {
   busy = web.reply(503)
   expect outcome([busy, busy, busy, page([1, 2, 3])]) == "1 2 3"

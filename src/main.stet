@@ -287,15 +287,26 @@ fn claims_of(listing: Listing) -> List<(StreetSide, Ranged<Claim>)> fails Failur
   }
 
   claim if succeeds { not result.is_empty() }
+  claim if succeeds {
+    every segment in listing.segments { segment.misspelled.is_empty() }
+  }
 
   name = system.unquoted_line(listing.county)
   var claims = List<(StreetSide, Ranged<Claim>)>(), is_readable = true
   for at, segment in listing.segments {
     invariant if is_readable {
       every earlier in listing.segments[..at] {
-        earlier.claims(listing.county) returns made and every item in made { claims.has(item) }
+        earlier.misspelled.is_empty()
+          and earlier.claims(listing.county) returns made
+          and every item in made { claims.has(item) }
       }
     }
+
+    for field in segment.misspelled {
+      Log.line("{name} segment {segment.id}: the field {field} is misspelled")
+    }
+
+    if not segment.misspelled.is_empty() { is_readable = false }
 
     claims.append(segment.claims(listing.county) catch problem {
       Log.line("{name} segment {segment.id}: {system.unquoted_line(problem.message)}")

@@ -9,8 +9,15 @@ import ./sweep { Ranged }
 import ./verdict { Claim }
 
 // One with no houses, such as a ramp, needn't have a street.
-pub data Segment { id: Text, street: Text?, left: Frontage?, right: Frontage? }
-pub Segment is Json
+pub data Segment {
+  id: Text,
+  street: Text?,
+  left: Frontage?,
+  right: Frontage?,
+  misspelled: List<Text> = [],  // what `misspelled_fields` found in its JSON
+}
+
+pub Segment is Json { skip misspelled }
 
 // The addresses along the left or the right of a segment. On a border road, the two can be in
 // different towns.
@@ -29,6 +36,43 @@ pub table Problem | message: Str {
   no_street       | "it has house numbers but no street name"
   no_town         | "it has house numbers but no town"
   mixed_parity    | "a range mixes odd and even, and its parity isn't \"both\""
+}
+
+// Reading a segment skips unknown fields, so a misspelled one that can be left out would quietly
+// lose a side or change a station. Returns those of the segment and its sides, as they're written.
+pub fn misspelled_fields(segment: json.Node) -> List<Text> {
+  misspellings_of(segment_fields, segment)
+    + misspellings_of(side_fields, segment.at("left"))
+    + misspellings_of(side_fields, segment.at("right"))
+}
+
+const segment_fields: Map<Text, Text> = by_bare_name(["left", "right"])
+const side_fields: Map<Text, Text> = by_bare_name(["parity", "station", "station_county"])
+
+fn by_bare_name(fields: [Str]) -> Map<Text, Text> {
+  Map.of(fields, field => (bare_name(field), copy field))
+}
+
+fn misspellings_of(fields: Map<Text, Text>, object: json.Node) -> List<Text> {
+  :object(members) = object.value() else return []
+  var found = List<Text>()
+  for member in members {
+    if fields.get(bare_name(member.name)) is some(field) and field != member.name {
+      found.push(member.name)
+    }
+  }
+
+  found
+}
+
+// Returns the name without capitals, underscores, hyphens or spaces.
+fn bare_name(name: Str) -> Text {
+  var bare = ""
+  for c in name.chars {
+    if not (c is '_' | '-' | '‐'..='―' or c.is_space()) { bare.push_char(c.lower_ascii()) }
+  }
+
+  bare
 }
 
 // Left and right depend on which way the county drew the segment, so they're dropped here, and each
