@@ -383,6 +383,8 @@ test "two spellings of a former name can't have different current names" {
     ("N. E. Main St", "Northeast Main St", "NE MAIN ST"),
     ("Forty-Second Street", "42nd St", "42ND ST"),
     ("North Grove", "N Grv", "N GROVE"),
+    ("CR 2 Third St", "County Road 2 3rd Street", "CO RD 2 3RD ST"),
+    ("Twenty 1st St", "21st Street", "21ST ST"),
   )
   with_counties(() => {
     declare([(first, "Oak 1 Rd"), (second, "Oak 2 Rd")])
@@ -409,6 +411,34 @@ test "former names that only look alike can have different current names" {
   ]
   with_counties(() => {
     declare(List.filled_by(formers.size, i => (copy formers[i], "Oak {i + 1} Rd")))
+    expect_config_accepted()
+  })
+}
+
+test "a number stays apart from the ordinal after it" {
+  with_counties(() => {
+    Peers.list_segments(
+      [segment("A1", "CR 2 Third St", 1, 99, "1"), segment("A2", "Pier 3 Second St", 1, 99, "1")],
+      [segment("B1", "Pier 32nd St", 1, 99, "3"), segment("B2", "Oak St", 1, 9, "3")],
+    )
+    declare([])
+    _ = expect_refresh(
+      0,
+      [],
+      [
+        "MILLTON,CO RD 2 3RD ST,odd,1,99,alder/1",
+        oak_row,
+        "MILLTON,PIER 3 2ND ST,odd,1,99,alder/1",
+        "MILLTON,PIER 32ND ST,odd,1,99,birch/3",
+      ],
+    )
+  })
+}
+
+test "a number stays apart from an ordinal in the config's streets and towns too" {
+  with_counties(() => {
+    declare([("Pier 3 Second St", "Oak 1 Rd"), ("Pier 32nd St", "Oak 2 Rd")])
+    declare_borders(`[["Ward 2 First District", "Ward 21st District"]]`)
     expect_config_accepted()
   })
 }
