@@ -134,6 +134,40 @@ test "a number that isn't part of an ordinal stays as it is" {
   expect_spelled("Twenty 1", "TWENTY 1")
 }
 
+const tens = "Twenty Thirty Forty Fifty Sixty Seventy Eighty Ninety"
+
+const units = """
+  First 1ST, Second 2ND, Third 3RD, Fourth 4TH, Fifth 5TH, Sixth 6TH, Seventh 7TH, Eighth 8TH,
+  Ninth 9TH
+  """
+
+fn words_in(text: Str) -> List<Text> { text.replace(",", "").words().map(word => copy word) }
+
+// Returns a word's spelling where it has no neighbor to join.
+fn spelled_alone(word: Str) -> Text {
+  (standard("{word} Oak") else panic("it has letters")).trim_suffix(" OAK")
+}
+
+// Whether README.md has a rule for these two words together.
+fn has_rule_for(first: Str, second: Str) -> Bool {
+  (tens.upper_ascii().words().has(first) and words_in(units).has(second))
+    or (first is "N" | "S" and second is "E" | "W")
+    or (first is "CR" | "SR" and second[0].is_digit())
+}
+
+test "two words stay two, each spelled as it is alone, unless a rule joins them" {
+  lists = [kinds_of_road, other_short_forms, short_directions, spelled_in_full, tens, units]
+  words = lists.flat_map(list => words_in(list))
+    + words_in("CR SR State Tenth 10th Twentieth 20th 21st 9A")
+    + List.filled_by(31, number => "{number}")
+  spelled = words.map(word => (copy word, spelled_alone(word)))
+  (first, first_alone) = spelled[each(0..spelled.size)]
+  for (second, second_alone) in spelled {
+    if has_rule_for(first_alone, second_alone) { continue }
+    expect standard("{first} {second} Oak") == "{first_alone} {second_alone} OAK"
+  }
+}
+
 test "only N or S and then E or W make one direction" {
   expect standard("North South East West Main") == "N SE W MAIN"
   expect standard("East North Main") == "E N MAIN"
