@@ -119,7 +119,7 @@ Two streets or towns are the same if they have the same standard spelling, wheth
 
 - **Kinds of road** are abbreviated. They're Alley, Avenue, Boulevard, Bypass, Circle, Court, Cove, Crescent, Crossing, Drive, Expressway, Extension, Freeway, Highway, Lane, Loop, Parkway, Pike, Place, Plaza, Road, Route, Square, Street, Terrace, Trail, Turnpike and Way. So are some other words, such as County, Mount and Saint. src/names.stet has their short forms.
 - **These words are spelled in full,** in place of the abbreviation after each: Beach BCH, Bend BND, Bluff BLF, Bridge BRG, Brook BRK, Canyon CYN, Causeway CSWY, Commons CMNS, Corners CORS, Crest CRST, Estates ESTS, Falls FLS, Field FLD, Forest FRST, Fork FRK, Garden GDN, Gardens GDNS, Glen GLN, Green GRN, Grove GRV, Harbor HBR, Haven HVN, Hill HL, Hills HLS, Hollow HOLW, Knoll KNL, Landing LNDG, Manor MNR, Meadow MDW, Meadows MDWS, Orchard ORCH, Ranch RNCH, River RIV, Shore SHR, Spring SPG, Summit SMT, Trace TRCE, View VW, Village VLG.
-- **Ordinals** are written in digits up to Ninety-Ninth, so Twenty-First St is `21ST ST`.
+- **Ordinals** are written in digits up to Ninety-Ninth, so Twenty-First St is `21ST ST`. A number in digits stays apart from one, so Pier 3 Second St is `PIER 3 2ND ST`.
 - **Numbered routes.** Directly before a word that starts with a digit, County Road, County Route and CR are `CO RD`, and State Route, State Road and SR are `STATE RTE`. Short forms count too, as in Cnty Rt 12. Elsewhere CR and SR stay as they are.
 - **Directions.** If a name has a word that's neither a direction nor a kind of road, every direction in it is abbreviated, and N or S directly followed by E or W is one direction. So Old North Main St is `OLD N MAIN ST`, and N. E. Main St is `NE MAIN ST`. In any other name, only a direction at either end is abbreviated, and not if the rest is nothing or just one kind of road. An abbreviated direction at the end doesn't count as part of the rest. So North Court St is `N CT ST`, but North St and N St stay apart, as do North St NW and N St NW, and Avenue North and Avenue N. Saint and Doctor count as kinds of road here, since they're `ST` and `DR`.
 
@@ -166,7 +166,7 @@ Proved, of the commands:
 - A table in use that's there but can't be read is never taken for an empty one. A table that's read has just the addresses and stations of its rows. One that's cut short isn't caught if what's left still reads as rows.
 
 Only tested:
-- Spellings, and putting a station's code together with its county. Every short form is tried, and generated spellings of a town and a street go through whole refreshes.
+- Spellings, and putting a station's code together with its county. Every short form is tried, alone and beside every other, and generated spellings of a town and a street go through whole refreshes.
 - The text itself: JSON, the command line, CSV, the files' names, what an id names and how the report's lines are worded, ordered and joined. Generated listings go through two refreshes and promotions, and the files, the report and the exit codes are compared with a model that takes one address at a time.
 - That a field is found and named however it's respelled, and that other unknown fields change nothing.
 - That good listings and configs are accepted, and that a config is refused for a mistake such as a former name with two current names, a stretch with one name or an empty list of stations.

@@ -38,8 +38,15 @@ const other_words: Map<Text, Text> = by_spelling([
   "SPRING SPG", "SUMMIT SMT", "TRACE TRCE", "VIEW VW", "VILLAGE VLG",
 ])
 
-const tens_digits: Map<Text, Text> = by_spelling([
-  "2 TWENTY", "3 THIRTY", "4 FORTY", "5 FIFTY", "6 SIXTY", "7 SEVENTY", "8 EIGHTY", "9 NINETY",
+const tens_digits: Map<Text, Text> = Map.of_pairs([
+  ("TWENTY", "2"),
+  ("THIRTY", "3"),
+  ("FORTY", "4"),
+  ("FIFTY", "5"),
+  ("SIXTY", "6"),
+  ("SEVENTY", "7"),
+  ("EIGHTY", "8"),
+  ("NINETY", "9"),
 ])
 
 // Maps each word of a group to the group's first.
