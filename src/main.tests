@@ -1546,6 +1546,82 @@ test "a gap isn't filled around another station's block that a stretch puts in i
   })
 }
 
+// ## Agreements on names that nobody lists
+
+// It would keep Main St 147-199 from being filled.
+fn guarding(id: Str, street: Str, town: Str = "Millton") -> Text {
+  main_agreement(id, 147, 199, "birch/3", "alder/1")
+    .replace("Main St", street)
+    .replace("Millton", town)
+}
+
+test "an agreement on a mistyped street or town is reported, and changes no row" {
+  (street, town, in_table) =
+    each(("Mian St", "Millton", "MILLTON, MIAN ST"), ("Main St", "Milton", "MILTON, MAIN ST"))
+  with_counties(() => {
+    list_main_street([on_main("A2", 201, 245)])
+    declare_filling([guarding("G-1", street, town)], fill_gaps: 49)
+    run = expect_refresh(
+      1,
+      [first_filled, "unlisted_name: {in_table}: agreement G-1"],
+      [main_row(101, 245), oak_row],
+    )
+    expect run.stdout.contains(" 1 unlisted_name, 1 filled\n")
+  })
+}
+
+test "an agreement under a former name of a listed street isn't reported" {
+  with_counties(() => {
+    list_main_street([on_main("A2", 201, 245)])
+    declare([("Mill Rd", "Main St")], guarding("G-1", "Mill Rd"))
+    declare_fill_gaps("49")
+    expect findings_in(run_command(refresh_command)) == ["{first_gap}: agreement G-1 names birch/3"]
+  })
+}
+
+test "nor is one on a listed street's empty side, or on a name that's only for callers" {
+  agreed = each(
+    main_agreement("G-1", 2, 98, "birch/3", "alder/1").replace("odd", "even"),
+    guarding("G-1", "Mill Rd"),
+  )
+  with_counties(() => {
+    join_main_street(
+      [],
+      [stretch("S-1", 101, 109, [main_street, for_callers(mill_road)])],
+      [agreed],
+    )
+    run = run_command(refresh_command)
+    expect run.exit_code == 0 and findings_in(run) == [first_filled]
+  })
+}
+
+test "agreements' names are given once, by their current name, and after a rename's" {
+  with_counties(() => {
+    list_main_street([])
+    agreed = [
+      guarding("G-2", "Mill Road"),
+      guarding("G-2", "King Blvd"),
+      guarding("G-10", "King Blvd"),
+      guarding("", "King Blvd"),
+      guarding("G-3", "Ash St", "Oakton"),
+      guarding("G-4", "Ash St"),
+    ]
+    declare([("Mill Road", "King Blvd")], agreed.join(","))
+    declare_stretches([stretch("S-1", 101, 109, [main_street, line_road])])
+    run = run_command(refresh_command)
+    expect findings_in(run) == [
+      "unlisted_name: MILLTON, ASH ST: agreement G-4",
+      "unlisted_name: MILLTON, CO LINE RD: stretch S-1",
+      "unlisted_name: MILLTON, KING BLVD",
+      "unlisted_name: MILLTON, KING BLVD: agreement ",
+      "unlisted_name: MILLTON, KING BLVD: agreement G-10",
+      "unlisted_name: MILLTON, KING BLVD: agreement G-2",
+      "unlisted_name: OAKTON, ASH ST: agreement G-3",
+    ]
+    expect run.exit_code == 1 and run.stdout.contains(", 7 unlisted_name\n")
+  })
+}
+
 // ## Segments with no houses
 
 const elm_street = """
