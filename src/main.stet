@@ -212,6 +212,15 @@ fn refresh(folder: Path) -> Exit {
       }
   }
 
+  // An agreement on a name that nobody else has guards nothing, and may be mistyped too.
+  claim if succeeds and result is :done {
+    last load_config returned declared
+      and last assemble.assemble(claims) returned _
+      and every (place, _) in declared.agreements {
+        unlisted.is_known(place, claims, declared.renames, declared.stretches)
+      }
+  }
+
   declared = load_config() catch e { fail Failure { exit: :bad_config, message: "{e}" } }
 
   // The folder is held during the downloads, or a slow run could overwrite a newer candidate.

@@ -175,3 +175,21 @@ pub spec fn has_house_under(
       and any lot: Int { item.span.has(lot) and stretch.covers(place.side, lot) }
   }
 }
+
+// Whether a county lists any house on the street, or a stretch has it, former names included.
+pub spec fn is_known(
+  place: StreetSide,
+  claims: [(StreetSide, Ranged<Claim>)],
+  renames: Renames,
+  declared: [Stretch],
+) -> Bool {
+  today = renames.name_today(place.town, place.street)
+  (any (at, _) in claims {
+    at.town == place.town and renames.name_today(at.town, at.street) == today
+  })
+    or any stretch in declared {
+      any name in stretch.names {
+        name.town == place.town and renames.name_today(name.town, name.street) == today
+      }
+    }
+}
