@@ -23,6 +23,7 @@ None.
 17. Filling never changes the station or the finding of an address that a county lists.
 18. Every gap that's filled is reported.
 19. A filled number between two listed ones has the station that both have in the candidate.
+20. A refresh never exits with 0 while an agreement's name is one that neither county lists and no stretch has.
 
 ## Other rules
 - Both counties serve the paged JSON in README.md, with no sign-in. A mistake that isn't refused, such as `station_cnty`, gives the listing county's station. That's only reported if `stations` is given and doesn't have that station.
@@ -40,13 +41,13 @@ None.
 - Station codes and county names are compared exactly. Spaces around a segment's `station` and `station_county` are dropped.
 - An entry in `stations` is cut at its first slash, and neither part can be blank, so alder/N/A is one and alder/ isn't. A `stations` of null is refused like an empty list.
 - An `unknown_station` line names any agreement on its numbers, as the other findings' lines do.
-- An agreement never gives a station to numbers that it doesn't claim. One for numbers that nobody lists is ignored, except inside a gap.
+- An agreement never gives a station to numbers that it doesn't claim. One for numbers that nobody lists is ignored, except inside a gap or as an `unlisted_name`. A stretch that has its name spares it that line, whatever the stretch's side and numbers.
 - A side of a street that neither county lists isn't a gap, since many streets have houses on one side only.
 - An ordinal in words counts as a route's number, so CR First is `CO RD 1ST`.
 - An ordinal can be partly in digits, so Twenty 1st St is `21ST ST`.
 - A former name applies to the whole street within one town, and can lead on through later renames. It can't have two current names, or lead back to itself.
 - A rename between two spellings of one name is ignored, so it's never an `unlisted_name`.
-- Unlisted names are sorted by town, street and then the stretch's id, with a rename's first, and each line is given once. Ids sort as text, so S-10 comes before S-2. A house with no station counts as listed, and a 0 to 0 side doesn't.
+- Unlisted names are sorted by town and street, then with a rename's first and agreements' last, and then by id. Each line is given once. Ids sort as text, so S-10 comes before S-2. A house with no station counts as listed, and a 0 to 0 side doesn't.
 - Stretches can share an id. Each is checked for unlisted names by its own numbers, and for one on `both` sides, a house on either side is enough.
 - If a stretch has a street twice, in two spellings or under a former name, it's only spared an `unlisted_name` if both are marked `callers_only`.
 - A stretch whose only names are a street's former and current ones is accepted, and joins nothing.

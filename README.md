@@ -37,7 +37,9 @@ After those findings comes a line such as `unlisted_name: MILLTON, KIGN BLVD` fo
 - A mistyped `former` isn't caught.
 - A rename that no county has taken up yet is reported too, unless you declare it the other way round, with the new name as `former`.
 
-A [stretch](#stretches) can have an `unlisted_name` too. Then come any [lookalikes](#lookalikes), which are only hints, and then the changes.
+A [stretch](#stretches) can have an `unlisted_name` too. So can an agreement, if neither county lists any house on its street in its town, and no stretch has that name. Former names count as their current one, which the line gives, as in `unlisted_name: MILLTON, MIAN ST: agreement G-1`. **An agreement with the wrong numbers, or on another real street, isn't caught.**
+
+Then come any [lookalikes](#lookalikes), which are only hints, and then the changes.
 
 | Exit code | Meaning |
 |-|-|
@@ -137,7 +139,7 @@ Proved, of what's read:
 - The agreements are just the config's, each with its own side and numbers. If the config lists stations, those are just the ones that count, and no agreement picks another.
 - The stretches are just the config's, each with its own names, side and numbers, the border towns are just its pairs, and `fill_gaps` is its number.
 - The two names in a declared rename are one street, through any number of renames. A name that isn't declared a former one stays as it is.
-- A name is a rename's `unlisted_name` exactly when declared renames finally lead to it, and neither county lists a house under it in that town. It's a stretch's exactly when the stretch has it without `callers_only`, and neither county lists any of that stretch's numbers under it, former names included.
+- A name is a rename's `unlisted_name` exactly when declared renames finally lead to it, and neither county lists a house under it in that town. It's a stretch's exactly when the stretch has it without `callers_only`, and neither county lists any of that stretch's numbers under it, former names included. It's an agreement's exactly when the agreement has it, neither county lists a house under it and no stretch has it, former names included.
 
 **A county that leaves segments out and lowers its total to match isn't caught,** since it looks like one with fewer streets. That shows as changes, which `promote` holds back if addresses would lose their station. It doesn't hold back those that go to another station instead, because the other county claims them too, or because they're now a gap that's filled.
 

@@ -17,7 +17,7 @@ import ./verdict { Agreement, Claim }
 pub data Candidate {
   lookup: Table,
   findings: List<(StreetSide, Finding)>,  // sorted by town, street, side and number
-  unlisted_names: List<UnlistedName>,     // sorted by town, street and stretch
+  unlisted_names: List<UnlistedName>,     // sorted by town, street and source
 }
 
 pub fn assemble(
@@ -70,8 +70,8 @@ pub fn assemble(
   }
 
   // A name is reported exactly when renames finally lead to it or a stretch has it, and the
-  // counties don't list it.
-  claim unlisted.has_right_names(result.unlisted_names, claims, renames, declared)
+  // counties don't list it, or when just an agreement has it.
+  claim unlisted.has_right_names(result.unlisted_names, claims, agreements, renames, declared)
 
   // So if none is reported, none is missing.
   claim if result.unlisted_names.is_empty() {
@@ -83,6 +83,10 @@ pub fn assemble(
           name.callers_only or unlisted.has_house_under(name, stretch, claims, renames)
         }
       }
+  }
+
+  claim if result.unlisted_names.is_empty() {
+    every (place, _) in agreements { unlisted.is_known(place, claims, renames, declared) }
   }
 
   joined = Joins(declared, renames)
@@ -120,8 +124,8 @@ pub fn assemble(
   }
 
   add_former_names(edit lookup, renames)
-  unlisted_names = unlisted.find(claims, renames, declared)
-  proof unlisted.if_none_is_reported(unlisted_names, claims, renames, declared)
+  unlisted_names = unlisted.find(claims, agreements, renames, declared)
+  proof unlisted.if_none_is_reported(unlisted_names, claims, agreements, renames, declared)
   Candidate { lookup, findings, unlisted_names }
 }
 

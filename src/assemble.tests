@@ -55,6 +55,10 @@ fn Joined.stretch(self) -> Stretch {
   }
 }
 
+fn Road.today(self) -> Text {
+  if self is :former { "KING BLVD" } else { @listed_as }
+}
+
 fn Road.place(self, is_odd: Bool) -> StreetSide {
   StreetSide {
     town: @town.upper_ascii(),
@@ -414,13 +418,14 @@ test "the order and repeats of the stretches change nothing, not even a finding'
     == assembled(listed, agreed, none, joined)
 }
 
-test "a stretch's name is unlisted just if none of its numbers is listed on that street" (
+test "a name is unlisted just if its rename, its stretch or its agreement finds no house there" (
   listed: FewListed,
+  agreed: FewAgreed,
   joined: FewJoined,
 ) {
-  var expected = Set<Text>()
+  var expected = Set<(Text, Text, Int, Text)>()
   if not listed.any(one => one.road is :king_long | :king_short) {
-    expected.add("MILLTON, KING BLVD, ")
+    expected.add(("MILLTON", "KING BLVD", 0, ""))
   }
 
   for one in joined {
@@ -429,16 +434,32 @@ test "a stretch's name is unlisted just if none of its numbers is listed on that
         is_on(number, one.from, one.to) and not listings_of(road, number, listed, []).is_empty()
       })
 
-      today = if road is :former { "KING BLVD" } else { road.listed_as }
       if road != one.for_callers and not has_house {
-        expected.add("{road.town.upper_ascii()}, {today}, {one.id.name}")
+        expected.add((road.town.upper_ascii(), road.today(), 1, one.id.name))
       }
     }
   }
 
-  found = assembled(listed, [], none, joined).unlisted_names
-  expect found.map(name => "{name.town}, {name.street}, {name.stretch else ""}")
-    == expected.keys().sorted()
+  known = (listed.map(one => one.road) + joined.flat_map(one => copy one.roads)).map(
+    road => road.identity
+  )
+  for one in agreed {
+    has_numbers = one.from != one.to or one.is_odd == (one.from % 2 == 1)
+    if has_numbers and not known.has(one.road.identity) {
+      expected.add((one.road.town.upper_ascii(), one.road.today(), 2, "1"))
+    }
+  }
+
+  found: List<(Text, Text, Int, Text)> = assembled(listed, agreed, none, joined).unlisted_names
+    .map(name => {
+      match name.source {
+        :rename => (name.town, name.street, 0, "")
+        :stretch(id) => (name.town, name.street, 1, id)
+        :agreement(id) => (name.town, name.street, 2, id)
+      }
+    })
+
+  expect found == expected.keys().sorted()
 }
 
 // A town, a street, whether it's even, the first number, the other town, the last and the stations.

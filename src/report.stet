@@ -29,7 +29,11 @@ fn claim_text(made: Claim) -> Text {
 
 pub fn unlisted_line(name: UnlistedName) -> Text {
   heading = "unlisted_name: {name.town}, {name.street}"
-  if name.stretch is some(id) { "{heading}: stretch {id}" } else { heading }
+  match name.source {
+    :rename => heading
+    :stretch(id) => "{heading}: stretch {id}"
+    :agreement(id) => "{heading}: agreement {id}"
+  }
 }
 
 pub fn lookalike_line(found: Lookalike) -> Text {

@@ -1,5 +1,5 @@
-// Finds the config's names that neither county lists. A mistyped name joins nothing, and so hides
-// conflicts, and this is the sign of one.
+// Finds the config's names that neither county lists. That's the sign of a mistyped one, which
+// hides conflicts by joining nothing, or leaves a gap without the agreement that guards it.
 part proofs/unlisted
 
 import ./dispatch { StreetSide }
@@ -8,25 +8,36 @@ import ./numbers { Span }
 import ./renames { Renames }
 import ./stretches { Stretch, StretchName }
 import ./sweep { Ranged }
-import ./verdict { Claim }
+import ./verdict { Agreement, Claim }
 
-// `stretch` is the id of the stretch that has the name, or none if renames lead to it.
-pub data UnlistedName { town: Name, street: Name, stretch: Text? }
+pub data UnlistedName { town: Name, street: Name, source: Source }
+
+// What in the config has the name.
+pub type Source = rename | stretch(id: Text) | agreement(id: Text)
+
+fn Source.sort_key(self) -> (Int, Str) {
+  match self {
+    :rename => (0, "")
+    :stretch(id) => (1, id)
+    :agreement(id) => (2, id)
+  }
+}
 
 // The claims have to be as the counties list them, without those that stretches add.
 pub fn find(
   claims: [(StreetSide, Ranged<Claim>)],
+  agreements: [(StreetSide, Ranged<Agreement>)],
   renames: Renames,
   declared: [Stretch],
 ) -> List<UnlistedName> {
-  claim has_right_names(result, claims, renames, declared)
+  claim has_right_names(result, claims, agreements, renames, declared)
 
   found = of_renames(claims, renames)
-      .map(((town, street)) => UnlistedName { town, street, stretch: none })
+      .map(((town, street)) => UnlistedName { town, street, source: :rename })
     + of_stretches(claims, renames, declared)
+    + of_agreements(claims, agreements, renames, declared)
 
-  // The sort is stable, so a rename's comes before even a stretch's whose id is empty.
-  found.sorted_by(name => (name.town[..], name.street[..], name.stretch else ""))
+  found.sorted_by(name => (name.town[..], name.street[..], name.source.sort_key()))
 }
 
 fn of_renames(claims: [(StreetSide, Ranged<Claim>)], renames: Renames) -> List<(Name, Name)> {
@@ -76,11 +87,75 @@ fn of_stretches(
       proof is_in_listed(listed, name, stretch, claims, renames)
       if name.callers_only or has_house(name, stretch, listed, renames) { continue }
       street = renames.latest.get((name.town, name.street)) else name.street
-      unlisted.add(UnlistedName { town: name.town, street, stretch: stretch.id })
+      unlisted.add(UnlistedName { town: name.town, street, source: :stretch(stretch.id) })
     }
   }
 
   unlisted.keys()
+}
+
+fn of_agreements(
+  claims: [(StreetSide, Ranged<Claim>)],
+  agreements: [(StreetSide, Ranged<Agreement>)],
+  renames: Renames,
+  declared: [Stretch],
+) -> List<UnlistedName> {
+  claim every found: UnlistedName {
+    result.has(found) == is_unlisted_agreement(found, claims, agreements, renames, declared)
+  }
+
+  if agreements.is_empty() { return [] }
+
+  known = known_streets(claims, renames, declared)
+  var unlisted = Set<UnlistedName>()
+  for done, (place, item) in agreements {
+    invariant every found: UnlistedName {
+      unlisted.has(found)
+        == is_unlisted_agreement(found, claims, agreements[..done], renames, declared)
+    }
+
+    (town, street) = street_today(place.town, place.street, renames)
+    if known.has((town, street)) { continue }
+    unlisted.add(UnlistedName { town, street, source: :agreement(item.value.id) })
+  }
+
+  unlisted.keys()
+}
+
+// Returns the town and the current name of each street that a county lists or a stretch has.
+fn known_streets(
+  claims: [(StreetSide, Ranged<Claim>)],
+  renames: Renames,
+  declared: [Stretch],
+) -> Set<(Name, Name)> {
+  claim every street: (Name, Name) {
+    result.has(street)
+      == (is_claimed(street, claims, renames) or is_in_stretch(street, declared, renames))
+  }
+
+  var known = Set<(Name, Name)>()
+  for done, (place, _) in claims {
+    invariant every street: (Name, Name) {
+      known.has(street) == is_claimed(street, claims[..done], renames)
+    }
+
+    known.add(street_today(place.town, place.street, renames))
+  }
+
+  for done, stretch in declared {
+    invariant every street: (Name, Name) {
+      known.has(street)
+        == (is_claimed(street, claims, renames) or is_in_stretch(street, declared[..done], renames))
+    }
+
+    known.extend(stretch.names.map(name => street_today(name.town, name.street, renames)))
+  }
+
+  known
+}
+
+fn street_today(town: Name, street: Name, renames: Renames) -> (Name, Name) {
+  (town, renames.latest.get((town, street)) else street)
 }
 
 // What the counties list on each side of a street, under its current name.
@@ -111,16 +186,16 @@ fn has_house(name: StretchName, stretch: Stretch, listed: Listed, renames: Renam
 pub spec fn has_right_names(
   unlisted: [UnlistedName],
   claims: [(StreetSide, Ranged<Claim>)],
+  agreements: [(StreetSide, Ranged<Agreement>)],
   renames: Renames,
   declared: [Stretch],
 ) -> Bool {
   every found: UnlistedName {
-    unlisted.has(found)
-      == if found.stretch is none {
-        is_unlisted_rename(found.town, found.street, claims, renames)
-      } else {
-        is_unlisted_in(declared, found, claims, renames)
-      }
+    unlisted.has(found) == match found.source {
+      :rename => is_unlisted_rename(found.town, found.street, claims, renames)
+      :stretch(_) => is_unlisted_in(declared, found, claims, renames)
+      :agreement(_) => is_unlisted_agreement(found, claims, agreements, renames, declared)
+    }
   }
 }
 
@@ -154,7 +229,7 @@ spec fn is_reported_as(
   claims: [(StreetSide, Ranged<Claim>)],
   renames: Renames,
 ) -> Bool {
-  found.stretch == stretch.id
+  found.source == :stretch(stretch.id)
     and found.town == name.town
     and found.street == renames.name_today(name.town, name.street)
     and not name.callers_only
@@ -176,6 +251,21 @@ pub spec fn has_house_under(
   }
 }
 
+spec fn is_unlisted_agreement(
+  found: UnlistedName,
+  claims: [(StreetSide, Ranged<Claim>)],
+  agreements: [(StreetSide, Ranged<Agreement>)],
+  renames: Renames,
+  declared: [Stretch],
+) -> Bool {
+  any (place, item) in agreements {
+    found.source == :agreement(item.value.id)
+      and found.town == place.town
+      and found.street == renames.name_today(place.town, place.street)
+      and not is_known(place, claims, renames, declared)
+  }
+}
+
 // Whether a county lists any house on the street, or a stretch has it, former names included.
 pub spec fn is_known(
   place: StreetSide,
@@ -183,13 +273,22 @@ pub spec fn is_known(
   renames: Renames,
   declared: [Stretch],
 ) -> Bool {
-  today = renames.name_today(place.town, place.street)
-  (any (at, _) in claims {
-    at.town == place.town and renames.name_today(at.town, at.street) == today
-  })
-    or any stretch in declared {
-      any name in stretch.names {
-        name.town == place.town and renames.name_today(name.town, name.street) == today
-      }
+  street = (place.town, renames.name_today(place.town, place.street))
+  is_claimed(street, claims, renames) or is_in_stretch(street, declared, renames)
+}
+
+spec fn is_claimed(
+  street: (Name, Name),
+  claims: [(StreetSide, Ranged<Claim>)],
+  renames: Renames,
+) -> Bool {
+  any (at, _) in claims { street == (at.town, renames.name_today(at.town, at.street)) }
+}
+
+spec fn is_in_stretch(street: (Name, Name), declared: [Stretch], renames: Renames) -> Bool {
+  any stretch in declared {
+    any name in stretch.names {
+      street == (name.town, renames.name_today(name.town, name.street))
     }
+  }
 }

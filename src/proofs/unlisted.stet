@@ -43,10 +43,11 @@ proof fn is_in_listed(
 pub proof fn if_none_is_reported(
   unlisted: [UnlistedName],
   claims: [(StreetSide, Ranged<Claim>)],
+  agreements: [(StreetSide, Ranged<Agreement>)],
   renames: Renames,
   declared: [Stretch],
 ) {
-  require has_right_names(unlisted, claims, renames, declared)
+  require has_right_names(unlisted, claims, agreements, renames, declared)
   claim if unlisted.is_empty() {
     every (town, _), name in renames.latest {
       any (place, _) in claims { place.town == town and place.street == name }
@@ -61,11 +62,22 @@ pub proof fn if_none_is_reported(
     }
   }
 
+  claim if unlisted.is_empty() {
+    every (place, _) in agreements { is_known(place, claims, renames, declared) }
+  }
+
   if unlisted.is_empty() {
+    prove every (place, item) in agreements { is_known(place, claims, renames, declared) } by {
+      street = renames.name_today(place.town, place.street)
+      found = UnlistedName { town: place.town, street, source: :agreement(item.value.id) }
+      prove not unlisted.has(found)
+      prove not is_unlisted_agreement(found, claims, agreements, renames, declared)
+    }
+
     prove every (town, _), street in renames.latest {
       not is_unlisted_rename(town, street, claims, renames)
     } by {
-      prove not unlisted.has(UnlistedName { town, street, stretch: none })
+      prove not unlisted.has(UnlistedName { town, street, source: :rename })
     }
 
     prove every stretch in declared {
@@ -76,7 +88,7 @@ pub proof fn if_none_is_reported(
       found = UnlistedName {
         town: name.town,
         street: renames.name_today(name.town, name.street),
-        stretch: stretch.id,
+        source: :stretch(stretch.id),
       }
 
       prove not unlisted.has(found)
