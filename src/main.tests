@@ -2033,6 +2033,38 @@ test "a slow refresh doesn't overwrite the candidate of one that started later" 
   })
 }
 
+// ## The folder's name
+
+test "a folder works the same however its path ends" {
+  folder = each("tables/.", "tables/./.", "tables//.", "./tables/.", "tables/./", "tables/")
+  with_counties(() => {
+    review = run_command(refresh_command.replace(" tables ", " {folder} "))
+    expect read_file("tables/candidate.csv") == example_table
+    expect review == run_command(refresh_command)
+
+    expect run_command(promote_command().replace(" tables ", " {folder} ")).exit_code == 0
+    expect read_file("tables/table.csv") == example_table
+  })
+}
+
+test "a missing folder is named however its path ends, and isn't made" {
+  folder = each("missing", "missing/", "missing/.")
+  command = each(copy refresh_command, promote_command())
+  with_counties(() => {
+    run = run_command(command.replace(" tables ", " {folder} "))
+    expect run.exit_code == 4 and run.stdout == "" and run.stderr.contains("missing")
+    expect read_file("missing") is none and read_file("missing/candidate.csv") is none
+  })
+}
+
+test "runs take turns however they name the folder" {
+  with_counties(() => {
+    write_file("tables/candidate.csv", example_table)
+    Peers.edit_birch(`"station": "3"`, `"station": "4"`)
+    check_concurrent(refresh_command.replace(" tables ", " tables/. "), promote_command())
+  })
+}
+
 // ## Links in the tables' folder
 
 fn link(name: Str, target: Path) {
