@@ -10,9 +10,9 @@ import ./dispatch { Table }
 pub unique type Tables { folder: Path, lock: io.Lock }
 
 pub fn open(folder: Path) -> Tables fails io.Error | error.Error {
-  claim never uses files except [io.lock, files.read]
+  claim never uses files except [io.Folder.open_to_edit, io.Folder.lock, files.read]
 
-  lock = io.lock("{folder}/")
+  lock = io.Folder.open_to_edit(folder).lock()
 
   // A save follows links, so saving the candidate would replace the table in use.
   if real_name(folder, "table.csv") == real_name(folder, "candidate.csv") {
