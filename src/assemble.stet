@@ -564,13 +564,6 @@ pub proof fn no_caller_is_harmed(
     }
   } by {
     has_just_its_items(place, lot, claims, declared, renames)
-    none_is_dropped(
-      lot,
-      item,
-      about(renames.current(place), lot, claims, declared, renames),
-      about(renames.current(place), lot, agreements, declared, renames),
-      roster,
-    )
   }
 
   // A house has one station, or none, under all of its names.

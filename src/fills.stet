@@ -327,8 +327,6 @@ fn Sources.gaps_in(self, zone: Span, place: StreetSide, nearby: [Stretch]) -> Li
         sweep.says(found, value, lot) == @given.gives(value, place, lot, nearby)
       }
     }
-  } by {
-    gives_what_is_found(found, @given, value, place, lot, nearby)
   }
 
   within(found, zone)

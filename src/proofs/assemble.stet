@@ -236,19 +236,3 @@ proof fn none_is_passed_over(
     }
   }
 }
-
-proof fn none_is_dropped(
-  lot: Int,
-  item: Ranged<Claim>,
-  claims: [Ranged<Claim>],
-  agreements: [Ranged<Agreement>],
-  roster: Roster,
-) {
-  require claims.has(item), item.span.has(lot)
-  claim (any station: Station {
-    survey.should_respond(station, lot, claims, agreements, roster)
-  })
-    or survey.should_report(:conflict, lot, claims, agreements, roster)
-    or survey.should_report(:unassigned, lot, claims, agreements, roster)
-    or survey.should_report(:unknown_station, lot, claims, agreements, roster)
-}

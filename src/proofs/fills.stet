@@ -178,26 +178,6 @@ proof fn finds_the_nearby(
   claim are_nearby(nearby, place, lot, declared, renames)
 }
 
-proof fn gives_what_is_found(
-  found: [Gap],
-  given: Given,
-  value: Station?,
-  place: StreetSide,
-  lot: Int,
-  declared: [Stretch],
-) {
-  require gaps.has_gap(found, lot) == is_gap(place, lot, given.claims, declared, given.renames)
-  require every gap in found {
-    every station: Station {
-      if gap.span.has(lot) {
-        (gap.value == station) == given.can_fill(station, place, lot, declared)
-      }
-    }
-  }
-
-  claim sweep.says(found, value, lot) == given.gives(value, place, lot, declared)
-}
-
 proof fn aliases_give_its_items<T: Equal>(
   aliases: [Alias],
   groups: Groups<T>,
@@ -690,6 +670,7 @@ proof fn has_same_neighbors(
       and survey.should_respond(station, other, claims, agreements, given.roster)
         == given.responds(station, place, other, declared)
   } by {
+    // At each lot, the groups say just what the claims and the agreements do.
     agrees_with_items(claims_on, given.claims, place, other, declared, given.renames)
     agrees_with_items(agreements_on, given.agreements, place, other, declared, given.renames)
     survey.goes_by_the_lot(
@@ -875,7 +856,6 @@ proof fn fills_like_neighbors(
       and given.responds(station, place, gap.end, declared)
   }
 
-  prove not is_listed(place, lot, given.claims, declared, given.renames)
   prove are_joined(place, place, lot, declared, given.renames)
 }
 
@@ -962,8 +942,6 @@ proof fn has_one_offer(
     if given.can_fill(one, name, lot, here) and given.can_fill(other, name, lot, here) {
       one == other
     }
-  } by {
-    has_one_filler(given, one, other, name, lot, here)
   }
 }
 
@@ -1014,13 +992,6 @@ proof fn fills_if_on_roster(
   require identical(unchecked, Given { ..checked, roster: :any_station })
   claim checked.should_fill(station, place, lot, declared)
     == (checked.roster.has(station) and unchecked.should_fill(station, place, lot, declared))
-
-  prove every name: StreetSide {
-    if checked.roster.has(station) {
-      checked.suits_neighbors(station, name, lot, declared)
-        == unchecked.suits_neighbors(station, name, lot, declared)
-    }
-  }
 
   here = having(declared, place.side, lot)
   prove every name: StreetSide {

@@ -28,7 +28,6 @@ proof fn is_in_listed(
   require are_spans_of(listed, claims, renames)
   claim has_house(name, stretch, listed, renames) == has_house_under(name, stretch, claims, renames)
 
-  prove every (at, item) in claims { lists(listed, renames.current(at), item.span) }
   prove every (side, span) in stretch.spans {
     every other in listed.get(name.place(side, renames)) else [] {
       if other.overlap(span) is not none { has_house_under(name, stretch, claims, renames) }
