@@ -199,6 +199,28 @@ test "a mistake in the config is refused" {
   })
 }
 
+test "a mistake in the config is named before the folder is looked at" {
+  (from, to, message) = each(
+    (`"to": 299`, `"to": 298`, "BA-12"),
+    (`"agreements"`, `"fill_gap": 49, "agreements"`, "fill_gap"),
+  )
+  with_counties(() => {
+    write_file("config.json", config_text().replace(from, to))
+    expect_config_refused(message)
+  })
+}
+
+test "former names that go in a circle are refused, however they're spelled" {
+  with_counties(() => {
+    declare_in_towns([
+      ("Millton", "Mill Road", "King Boulevard"),
+      ("Millton", "King Blvd", "Dam Rd"),
+      ("MILLTON", "Dam Road", "Mill Rd"),
+    ])
+    expect_config_refused("circle")
+  })
+}
+
 // ## Spellings
 
 // Alder's spelling, Birch's and the table's.
@@ -1868,6 +1890,18 @@ test "a damaged table or a mistyped folder isn't taken for a first run" {
   })
 }
 
+test "a table with two rows for one address stops a refresh, and both files stay as they were" {
+  damaged = main_street_table + "MILLTON,MAIN ST,odd,99,101,birch/3\n"
+  with_counties(() => {
+    write_file("tables/table.csv", damaged)
+    write_file("tables/candidate.csv", main_street_candidate)
+    run = run_command(refresh_command)
+    expect run.exit_code == 4 and run.stdout == "" and run.stderr.contains("damaged")
+    expect read_file("tables/table.csv") == damaged
+    expect read_file("tables/candidate.csv") == main_street_candidate
+  })
+}
+
 test "whatever fails in the network or the machine, the candidate is the old one or the whole new one" {
   with_counties(() => {
     run = simulate(() => run_command(refresh_command))
@@ -1967,6 +2001,55 @@ test "a table that was only saved again since the review can still be replaced" 
     command = promote_command(refreshed())
     write_file("tables/table.csv", old_table.replace("\n", "\r\n"))
     expect run_command(command).exit_code == 0 and read_file("tables/table.csv") == example_table
+  })
+}
+
+const main_street_table: Text =
+  header + "MILLTON,MAIN ST,odd,1,99,alder/1\n" + "MILLTON,MAIN ST,even,2,98,alder/1\n"
+
+const main_street_candidate: Text = header
+  + "MILLTON,MAIN ST,odd,1,49,alder/1\n"
+  + "MILLTON,MAIN ST,odd,51,99,birch/3\n"
+  + "MILLTON,MAIN ST,even,2,98,alder/1\n"
+  + "MILLTON,OAK ST,odd,1,9,birch/3\n"
+
+const main_street_id = "76f43a3c3cc8dfa7-875e4ba14ae303a9"
+
+test "a table whose rows were only split and reordered can be replaced, and then again" {
+  reordered = header
+    + "MILLTON,MAIN ST,even,2,98,alder/1\n"
+    + "MILLTON,MAIN ST,odd,41,99,alder/1\n"
+    + "MILLTON,MAIN ST,odd,1,39,alder/1\n"
+  with_counties(() => {
+    write_file("tables/table.csv", reordered.replace("\n", "\r\n"))
+    write_file("tables/candidate.csv", main_street_candidate)
+    for ranges in [2, 0] {
+      expect run_command(promote_command(main_street_id)) == CommandResult {
+        stdout: "changes: {ranges} ranges, 0 left with no station\npromoted: {main_street_id}\n",
+      }
+
+      expect read_file("tables/table.csv") == main_street_candidate
+      expect read_file("tables/candidate.csv") == main_street_candidate
+    }
+  })
+}
+
+test "allowing losses doesn't allow an edit to either file, and both stay as they were" {
+  (in_use, candidate, message): (Text, Text, Str) = each(
+    (main_street_table.replace("98,alder/1", "98,alder/7"), main_street_candidate, "changed"),
+    (
+      main_street_table,
+      main_street_candidate.replace("1,9,birch/3", "1,9,birch/4"),
+      main_street_id,
+    ),
+  )
+  with_counties(() => {
+    write_file("tables/table.csv", in_use)
+    write_file("tables/candidate.csv", candidate)
+    run = run_command(promote_command(main_street_id) + " --allow-losses")
+    expect run.exit_code == 5 and run.stdout == "" and run.stderr.contains(message)
+    expect read_file("tables/table.csv") == in_use
+      and read_file("tables/candidate.csv") == candidate
   })
 }
 
