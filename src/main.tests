@@ -104,7 +104,8 @@ fn config_text() -> Text {
     .replace("http://127.0.0.1:8700/birch", peer_address("birch"))
 }
 
-fn with_counties(scene: fn()) {
+// Starts from the listings and the config in example/, with `old_table` in both files.
+fn with_example(scene: fn()) {
   scenarios.run(
     main,
     autostart: false,
@@ -115,6 +116,15 @@ fn with_counties(scene: fn()) {
     ],
     scene,
   )
+}
+
+// The same, but the config only has the counties.
+fn with_counties(scene: fn()) {
+  with_example(() => {
+    undeclare("former_names")
+    undeclare("agreements")
+    scene()
+  })
 }
 
 fn is_untouched() -> Bool {
@@ -138,10 +148,47 @@ const example_table: Text = header
 const example_id = "8256a9d788b75bc6-694bd5423449ea74"
 const first_id = "8256a9d788b75bc6-0a333c8b723ba157"
 
+// ## Writing the config
+
+type Fields = Map<Text, json.RawJson>
+
+fn edit_config(change: fn(edit Fields)) {
+  text = read_file("config.json") else panic("there's a config")
+  var fields = json.try_decode<Fields>(text) else panic("the config is an object")
+  change(edit fields)
+  write_file("config.json", json.encode(fields))
+}
+
+// Sets one field of the config to some JSON, and leaves the others as they are.
+fn declare(field: Str, value: Str) {
+  written = json.try_decode<json.RawJson>(value) else panic("the value is JSON")
+  edit_config(fields => fields[field] = written)
+}
+
+fn undeclare(field: Str) {
+  edit_config(fields => fields.retain((name, _) => name != field))
+}
+
+fn declare_list(field: Str, items: [Text]) { declare(field, "[{items.join(", ")}]") }
+
+fn declare_agreements(agreements: [Text]) { declare_list("agreements", agreements) }
+fn declare_stretches(stretches: [Text]) { declare_list("stretches", stretches) }
+
+// Each is a former name in Millton, and its current one.
+fn declare_renames(renames: [(Text, Text)]) {
+  declare_renames_in_towns(renames.map(((former, current)) => ("Millton", former, current)))
+}
+
+fn declare_renames_in_towns(renames: [(Text, Text, Text)]) {
+  declare_list("former_names", renames.map(((town, former, current)) => {
+    "\{\"town\": \"{town}\", \"former\": \"{former}\", \"current\": \"{current}\"}"
+  }))
+}
+
 // ## Refreshing
 
 test "a refresh writes a candidate, lists findings and changes, and leaves the table alone" {
-  with_counties(() => {
+  with_example(() => {
     run = run_command(refresh_command)
     expect run.exit_code == 1 and run.stderr == ""
     expect run.stdout.lines() == [
@@ -170,7 +217,7 @@ test "a refresh writes a candidate, lists findings and changes, and leaves the t
 }
 
 test "a refresh exits with 0 when every overlap is settled and there's no gap" {
-  with_counties(() => {
+  with_example(() => {
     Peers.edit_birch(`"from": 91`, `"from": 101`)
     Peers.edit_birch(`"from": 61`, `"from": 51`)
     expect run_command(refresh_command).exit_code == 0
@@ -192,7 +239,7 @@ test "a mistake in the config is refused" {
     (`["alder/1"]`, `[]`, "must name a station"),
     (`"Mill Road"`, `" "`, "blank name"),
   )
-  with_counties(() => {
+  with_example(() => {
     write_file("config.json", config_text().replace(from, to))
     run = run_command(refresh_command)
     expect run.exit_code == 2 and run.stderr.contains(message) and is_untouched()
@@ -204,7 +251,7 @@ test "a mistake in the config is named before the folder is looked at" {
     (`"to": 299`, `"to": 298`, "BA-12"),
     (`"agreements"`, `"fill_gap": 49, "agreements"`, "fill_gap"),
   )
-  with_counties(() => {
+  with_example(() => {
     write_file("config.json", config_text().replace(from, to))
     expect_config_refused(message)
   })
@@ -212,7 +259,7 @@ test "a mistake in the config is named before the folder is looked at" {
 
 test "former names that go in a circle are refused, however they're spelled" {
   with_counties(() => {
-    declare_in_towns([
+    declare_renames_in_towns([
       ("Millton", "Mill Road", "King Boulevard"),
       ("Millton", "King Blvd", "Dam Rd"),
       ("MILLTON", "Dam Road", "Mill Rd"),
@@ -238,26 +285,6 @@ const spelling_pairs: List<(Text, Text, Text)> = [
   ("Rock 'n' Roll Blvd", "Rock ‘n’ Roll Blvd", "ROCK N ROLL BLVD"),
 ]
 
-// Replaces the config's former names and agreements.
-fn declare(former_names: [(Text, Text)], agreements: Str = "") {
-  declare_in_towns(
-    former_names.map(((former, current)) => ("Millton", former, current)),
-    agreements,
-  )
-}
-
-fn declare_in_towns(former_names: [(Text, Text, Text)], agreements: Str = "") {
-  (counties, _) = config_text().cut_text(`"former_names"`)
-  declared = former_names.map(((town, former, current)) => {
-    "\{\"town\": \"{town}\", \"former\": \"{former}\", \"current\": \"{current}\"}"
-  })
-
-  write_file(
-    "config.json",
-    "{counties}\"former_names\": [{declared.join(",")}], \"agreements\": [{agreements}]}",
-  )
-}
-
 fn agreement_on(place: Spelled) -> Text {
   """
     \{"id": "1", "town": "{place.town}", "street": "{place.street}", "side": "odd",
@@ -274,14 +301,14 @@ fn expect_only_conflict(place: Str) {
 
 test "a street that the counties spell differently is a conflict, and gets no rows" {
   (alder, birch, in_table) = spelling_pairs[each(0..spelling_pairs.size)]
-  with_counties(() => {
+  with_example(() => {
     Peers.list_only(Spelled { street: alder }, Spelled { street: birch })
     expect_only_conflict("MILLTON, {in_table}")
   })
 }
 
 test "a town that the counties spell differently is one town" {
-  with_counties(() => {
+  with_example(() => {
     Peers.list_only(
       Spelled { town: "Old North Harbor", street: "Main St" },
       Spelled { town: "Old N Hbr", street: "Main St" },
@@ -296,7 +323,7 @@ test "an agreement settles a conflict however it spells the street and the town"
       Spelled { town: "Fox Hollow", street: "County Road 12" },
       Spelled { town: "Fox Hollow", street: "CR 12" },
     )
-    declare([], agreement_on(Spelled { town: "Fox Holw", street: "Cnty Rt 12" }))
+    declare_agreements([agreement_on(Spelled { town: "Fox Holw", street: "Cnty Rt 12" })])
     expect run_command(refresh_command).exit_code == 0
     expect read_file("tables/candidate.csv") == header + "FOX HOLLOW,CO RD 12,odd,1,9,birch/1\n"
   })
@@ -361,7 +388,9 @@ test "however each part of a name is spelled, an address has one station or none
     )
     expect_only_conflict("{town.in_table()}, {street.in_table()}")
 
-    declare([], agreement_on(Spelled { town: town.written_by(2), street: street.written_by(2) }))
+    declare_agreements([
+      agreement_on(Spelled { town: town.written_by(2), street: street.written_by(2) }),
+    ])
     expect run_command(refresh_command).exit_code == 0
     expect read_file("tables/candidate.csv")
       == header + "{town.in_table()},{street.in_table()},odd,1,9,birch/1\n"
@@ -371,20 +400,19 @@ test "however each part of a name is spelled, an address has one station or none
 test "other spellings are different streets, until one is declared a former name" {
   with_counties(() => {
     Peers.list_only(Spelled { street: "Martin Luther King Blvd" }, Spelled { street: "MLK Blvd" })
-    declare([])
     expect run_command(refresh_command).exit_code == 0
     expect read_file("tables/candidate.csv")
       == header
         + "MILLTON,MARTIN LUTHER KING BLVD,odd,1,9,alder/1\n"
         + "MILLTON,MLK BLVD,odd,1,9,birch/1\n"
 
-    declare([("MLK Blvd", "Martin Luther King Blvd")])
+    declare_renames([("MLK Blvd", "Martin Luther King Blvd")])
     expect_only_conflict("MILLTON, MARTIN LUTHER KING BLVD")
   })
 }
 
 test "a row that the table in use spells another way is listed as lost and gained" {
-  with_counties(() => {
+  with_example(() => {
     write_file("tables/table.csv", header + "MILLTON,CR 12,odd,1,9,alder/1\n")
     Peers.list_only(Spelled { street: "CR 12" }, Spelled { street: "Main St" })
     expect run_command(refresh_command).stdout.lines().filter(line => line.contains(" 12,")) == [
@@ -409,7 +437,7 @@ test "two spellings of a former name can't have different current names" {
     ("Twenty 1st St", "21st Street", "21ST ST"),
   )
   with_counties(() => {
-    declare([(first, "Oak 1 Rd"), (second, "Oak 2 Rd")])
+    declare_renames([(first, "Oak 1 Rd"), (second, "Oak 2 Rd")])
     run = run_command(refresh_without_tables)
     expect run.exit_code == 2 and run.stdout == ""
     expect run.stderr.contains("\"{in_table}\" in MILLTON has two current names")
@@ -432,7 +460,7 @@ test "former names that only look alike can have different current names" {
     "Cedar Hls",
   ]
   with_counties(() => {
-    declare(List.filled_by(formers.size, i => (copy formers[i], "Oak {i + 1} Rd")))
+    declare_renames(List.filled_by(formers.size, i => (copy formers[i], "Oak {i + 1} Rd")))
     expect_config_accepted()
   })
 }
@@ -443,7 +471,6 @@ test "a number stays apart from the ordinal after it" {
       [segment("A1", "CR 2 Third St", 1, 99, "1"), segment("A2", "Pier 3 Second St", 1, 99, "1")],
       [segment("B1", "Pier 32nd St", 1, 99, "3"), segment("B2", "Oak St", 1, 9, "3")],
     )
-    declare([])
     _ = expect_refresh(
       0,
       [],
@@ -459,8 +486,8 @@ test "a number stays apart from the ordinal after it" {
 
 test "a number stays apart from an ordinal in the config's streets and towns too" {
   with_counties(() => {
-    declare([("Pier 3 Second St", "Oak 1 Rd"), ("Pier 32nd St", "Oak 2 Rd")])
-    declare_borders(`[["Ward 2 First District", "Ward 21st District"]]`)
+    declare_renames([("Pier 3 Second St", "Oak 1 Rd"), ("Pier 32nd St", "Oak 2 Rd")])
+    declare("border_towns", `[["Ward 2 First District", "Ward 21st District"]]`)
     expect_config_accepted()
   })
 }
@@ -485,7 +512,7 @@ fn list_mill_and_king() {
 test "a rename to a mistyped street is reported, and is still applied" {
   with_counties(() => {
     list_mill_and_king()
-    declare([("Mill Road", "Kign Boulevard")])
+    declare_renames([("Mill Road", "Kign Boulevard")])
     run = run_command(refresh_command)
     expect run.exit_code == 1 and findings_in(run) == ["unlisted_name: MILLTON, KIGN BLVD"]
     expect run.stdout.contains(", 1 unlisted_name\n")
@@ -500,7 +527,7 @@ test "a rename to a mistyped street is reported, and is still applied" {
 test "a rename in a mistyped town is reported" {
   with_counties(() => {
     list_mill_and_king()
-    declare_in_towns([("Milton", "Mill Road", "King Boulevard")])
+    declare_renames_in_towns([("Milton", "Mill Road", "King Boulevard")])
     run = run_command(refresh_command)
     expect run.exit_code == 1 and findings_in(run) == ["unlisted_name: MILTON, KING BLVD"]
   })
@@ -513,11 +540,11 @@ test "only the last name of a chain of renames needs a house" {
   birch: List<Text> = each([king], [king, segment("B2", "Unity Way", 0, 0, "3")])
   with_counties(() => {
     Peers.list_segments([mill], birch)
-    declare(chain)
+    declare_renames(chain)
     taken_up = run_command(refresh_command)
     expect taken_up.exit_code == 0 and findings_in(taken_up) == []
 
-    declare(chain + [("King Blvd", "Unity Way")])
+    declare_renames(chain + [("King Blvd", "Unity Way")])
     run = run_command(refresh_command)
     expect run.exit_code == 1 and findings_in(run) == ["unlisted_name: MILLTON, UNITY WAY"]
   })
@@ -599,7 +626,7 @@ test "whatever is renamed and listed, just the final names that have no house ar
 
   with_counties(() => {
     Peers.list_segments(alder, birch)
-    declare_in_towns(renames.map(one => {
+    declare_renames_in_towns(renames.map(one => {
       (one.town.spelling, one.former.spelling, one.current.spelling)
     }))
 
@@ -611,14 +638,6 @@ test "whatever is renamed and listed, just the final names that have no house ar
 }
 
 // ## The list of stations
-
-// Adds a field to the config as it stands.
-fn add_to_config(field: Str, value: Str) {
-  declared = read_file("config.json") else panic("there's a config")
-  write_file("config.json", declared.replace(`"counties"`, "\"{field}\": {value}, \"counties\""))
-}
-
-fn declare_stations(listed: Str) { add_to_config("stations", listed) }
 
 const two_stations = `["alder/1", "birch/3"]`
 
@@ -643,8 +662,7 @@ fn expect_config_refused(naming: Str) {
 test "stations can be of any county, and can be repeated" {
   listed = each(`["alder/1", "birch/3", "cedar/4", "alder/1"]`, `["alder/N/A"]`)
   with_counties(() => {
-    declare([])
-    declare_stations(listed)
+    declare("stations", listed)
     expect_config_accepted()
   })
 }
@@ -662,26 +680,25 @@ test "a list of stations has at least one, and each has a county and a code" {
     `["alder/ "]`,
   )
   with_counties(() => {
-    declare([])
-    declare_stations(listed)
+    declare("stations", listed)
     expect_config_refused("stations")
   })
 }
 
 test "an agreement has to pick a listed station, spelled exactly" {
   with_counties(() => {
-    declare([], oak_agreement(each("Birch/3", "Brich/3"), "alder/1"))
+    declare_agreements([oak_agreement(each("Birch/3", "Brich/3"), "alder/1")])
     expect_config_accepted()
 
-    declare_stations(two_stations)
+    declare("stations", two_stations)
     expect_config_refused("BA-77")
   })
 }
 
 test "an agreement can pass over a station that isn't listed" {
   with_counties(() => {
-    declare([], oak_agreement("birch/3", "alder/N/A"))
-    declare_stations(two_stations)
+    declare_agreements([oak_agreement("birch/3", "alder/N/A")])
+    declare("stations", two_stations)
     expect_config_accepted()
   })
 }
@@ -696,8 +713,7 @@ fn list_oak_street() {
 test "an unknown station gets no rows, and still conflicts with a real one" {
   with_counties(() => {
     list_oak_street()
-    declare([])
-    declare_stations(two_stations)
+    declare("stations", two_stations)
     run = run_command(refresh_command)
     expect read_file("tables/candidate.csv") == header + "MILLTON,OAK ST,odd,21,29,birch/3\n"
     expect run.exit_code == 1
@@ -714,8 +730,8 @@ test "an unknown station gets no rows, and still conflicts with a real one" {
 test "an agreement settles a conflict with an unknown station, but doesn't get its other numbers" {
   with_counties(() => {
     list_oak_street()
-    declare([], oak_agreement("birch/3", "alder/N/A"))
-    declare_stations(two_stations)
+    declare_agreements([oak_agreement("birch/3", "alder/N/A")])
+    declare("stations", two_stations)
     run = run_command(refresh_command)
     expect read_file("tables/candidate.csv") == header + "MILLTON,OAK ST,odd,11,29,birch/3\n"
     expect run.exit_code == 1
@@ -733,10 +749,9 @@ test "a station of a mistyped county is unknown, if the stations are listed" {
       [segment("A1", "Elm St", 1, 9, "1")],
       [for_county(county_name, segment("B1", "Oak St", 1, 9, "3"))],
     )
-    declare([])
     expect run_command(refresh_command).exit_code == 0
 
-    declare_stations(two_stations)
+    declare("stations", two_stations)
     run = run_command(refresh_command)
     expect run.exit_code == 1
       and findings_in(run)
@@ -753,8 +768,7 @@ test "an unknown station in the table in use is a loss like any other" {
       header + "MILLTON,OAK ST,odd,1,9,alder/N/A\nMILLTON,OAK ST,odd,21,29,birch/3\n",
     )
     list_oak_street()
-    declare([])
-    declare_stations(two_stations)
+    declare("stations", two_stations)
     review = run_command(refresh_command)
     expect review.stdout.contains(loss) and id_in(review) == id
 
@@ -781,14 +795,12 @@ fn stretch(id: Str, from: Int, to: Int, joined_names: [Text], side: Str = "odd")
     """
 }
 
-fn declare_stretches(declared: [Text]) { add_to_config("stretches", "[{declared.join(", ")}]") }
-
 test "stretches can be reversed, repeated or on both sides, and there needn't be any" {
   border = stretch("S-1", 99, 1, [line_road, county_road])
   king_again = king_boulevard.replace("Blvd", "Boulevard")
   renamed = stretch("S-2", 1, 100, [king_boulevard, for_callers(mill_road), king_again], "both")
   declared: List<Text> = each([], [border, border, renamed])
-  with_counties(() => {
+  with_example(() => {
     declare_stretches(declared)
     expect_config_accepted()
   })
@@ -806,7 +818,7 @@ test "a stretch with a blank name, too few names or an end on the other side is 
     stretch("S-77", 2, 98, [line_road, county_road, `{"town": "Oakton", "street": " "}`], "even"),
     stretch("S-77", 1, 99, [line_road, county_road, `{"town": "", "street": "Border Rd"}`]),
   )
-  with_counties(() => {
+  with_example(() => {
     declare_stretches([stretch("S-1", 99, 1, [line_road, county_road]), wrong])
     expect_config_refused("S-77")
   })
@@ -820,8 +832,8 @@ test "a stretch that's malformed, or a null list of them, is refused" {
     (border.replace("99", "-1"), "to must be"),
     (border.replace("callers_only", "caller_only"), "caller_only"),
   )
-  with_counties(() => {
-    add_to_config("stretches", wrong)
+  with_example(() => {
+    declare("stretches", wrong)
     expect_config_refused(message)
   })
 }
@@ -876,7 +888,6 @@ test "houses that a stretch joins are a conflict under each name, and the others
 
   with_counties(() => {
     Peers.list_segments(alder, [on_county_road("B1", 51, 199)])
-    declare([])
     declare_stretches(declared)
     run = expect_refresh(1, under_both("conflict", "51-99: {both_segments}"), rows)
     expect run.stdout.contains("\nfindings: 2 conflict, ")
@@ -889,15 +900,15 @@ const agreement_on_county_road = """
    "station": "birch/3", "instead_of": ["alder/1"]}
   """
 
-fn join_line_and_county_roads(agreements: Str) {
+fn join_line_and_county_roads(agreements: [Text]) {
   Peers.list_segments([on_line_road("A1", 1, 149)], [on_county_road("B1", 51, 199)])
-  declare([], agreements)
+  declare_agreements(agreements)
   declare_stretches([stretch("S-1", 99, 1, [line_road, county_road])])
 }
 
 test "an agreement under one name settles the joined houses under both, and no others" {
   with_counties(() => {
-    join_line_and_county_roads(agreement_on_county_road)
+    join_line_and_county_roads([agreement_on_county_road])
     _ = expect_refresh(
       0,
       under_both("settled", "51-99: {both_segments}; agreement BA-1 names birch/3"),
@@ -921,7 +932,7 @@ test "agreements under two names of a house that contradict each other settle no
   settled = under_both("settled", "51-89: {agreed}")
   conflicts = under_both("conflict", "91-99: {agreed}; agreement BA-2 names alder/1")
   with_counties(() => {
-    join_line_and_county_roads("{agreement_on_county_road}, {contrary}")
+    join_line_and_county_roads([agreement_on_county_road, contrary])
     _ = expect_refresh(
       1,
       [settled[0], conflicts[0], settled[1], conflicts[1]],
@@ -948,7 +959,6 @@ test "stretches that share a name join all their names, number by number" {
       [on_line_road("A1", 1, 99)],
       [on_county_road("B2", 41, 49, ""), segment("B1", "Border Rd", 61, 99, "3", "Oakton")],
     )
-    declare([])
     declare_stretches(if is_reversed { declared.reversed() } else { declared })
     _ = expect_refresh(
       1,
@@ -979,7 +989,6 @@ test "a stretch renames part of a street, and its unlisted name is reported unle
       [segment("A1", "King Blvd", 1, 99, "1"), segment("A2", "King Blvd", 2, 98, "1")],
       [segment("B1", "Mill Road", 101, 199, "3")],
     )
-    declare([])
     old_name: Text = if is_for_callers { for_callers(mill_road) } else { mill_road }
     declare_stretches([stretch("S-1", 1, 100, [king_boulevard, old_name], "both")])
     run = expect_refresh(findings.size, findings, [
@@ -998,7 +1007,7 @@ test "a former name stands for its current one, whose joined numbers bound gaps 
   old_pike = for_county("alder", segment("B1", "Old Pike", 1, 49, "1", "Fairview"))
   joined_row = "FAIRVIEW,CO RD 12,odd,1,99,alder/1"
   with_counties(() => {
-    declare_in_towns([("Fairview", "Old Pike", "CR 12")])
+    declare_renames_in_towns([("Fairview", "Old Pike", "CR 12")])
     declare_stretches([
       stretch("S-1", 1, 99, [line_road, county_road.replace("CR 12", "Old Pike")]),
     ])
@@ -1028,7 +1037,7 @@ test "unlisted names are given once, by their current name, and sorted with the 
   mistyped = county_road.replace("12", "21")
   with_counties(() => {
     Peers.list_segments([on_line_road("A1", 1, 99)], [on_county_road("B1", 1, 99)])
-    declare([("Mill Road", "King Blvd")])
+    declare_renames([("Mill Road", "King Blvd")])
     declare_stretches([
       stretch("S-2", 1, 9, [line_road, mill_road, king_boulevard, mistyped]),
       stretch("S-2", 11, 19, [line_road, mistyped]),
@@ -1051,14 +1060,12 @@ test "unlisted names are given once, by their current name, and sorted with the 
 
 // ## Lookalikes
 
-fn declare_borders(pairs: Str) { add_to_config("border_towns", pairs) }
-
 const one_border_twice = `[["Millton", "Fairview"], ["FAIRVIEW", "Millton"]]`
 
 test "border towns can be repeated, and there needn't be any" {
   pairs = each("[]", one_border_twice)
-  with_counties(() => {
-    declare_borders(pairs)
+  with_example(() => {
+    declare("border_towns", pairs)
     expect_config_accepted()
   })
 }
@@ -1078,8 +1085,8 @@ test "a border has to be between two different towns" {
     `["Millton", "Fairview"]`,
     `null`,
   )
-  with_counties(() => {
-    declare_borders(pairs)
+  with_example(() => {
+    declare("border_towns", pairs)
     expect_config_refused("border_towns")
   })
 }
@@ -1090,14 +1097,13 @@ test "a lookalike is one line that changes nothing else, until a stretch makes i
       [on_line_road("A1", 1, 49), on_line_road("A2", 51, 149)],
       [segment("B1", "County Line Road", 21, 199, "3", "Fairview")],
     )
-    declare([])
     rows: List<Text> = [
       "FAIRVIEW,CO LINE RD,odd,21,199,birch/3",
       "MILLTON,CO LINE RD,odd,1,149,alder/1",
     ]
     without = expect_refresh(0, [], rows)
 
-    declare_borders(one_border_twice)
+    declare("border_towns", one_border_twice)
     hint = "lookalike: FAIRVIEW, CO LINE RD, odd 21-149: birch/3, but alder/1 in MILLTON"
     expect expect_refresh(0, [hint], rows).stdout.replace("{hint}\n", "") == without.stdout
 
@@ -1139,8 +1145,11 @@ test "lookalikes follow unlisted names, count former names, and sort by number b
         segment("B4", "Mill Road", 11, 11, "5", "Oakton"),
       ],
     )
-    declare([("Mill Road", "King Blvd")])
-    declare_borders(`[["Oakton", "Fairview"], ["Fairview", "Millton"], ["Ashby", "Nowhere"]]`)
+    declare_renames([("Mill Road", "King Blvd")])
+    declare(
+      "border_towns",
+      `[["Oakton", "Fairview"], ["Fairview", "Millton"], ["Ashby", "Nowhere"]]`,
+    )
     expect findings_in(run_command(refresh_command)) == [
       "unlisted_name: MILLTON, KING BLVD",
       "lookalike: FAIRVIEW, MILL RD, odd 1-9: alder/1, but birch/4 in OAKTON",
@@ -1153,23 +1162,20 @@ test "lookalikes follow unlisted names, count former names, and sort by number b
 
 // ## Filling gaps
 
-fn declare_fill_gaps(value: Str) { add_to_config("fill_gaps", value) }
-
 test "fill_gaps can be any whole number from 0, with or without a list of stations" {
   value = each("49", "0", "1000000", "{Int.max_value()}")
   has_stations = each(false, true)
   with_counties(() => {
-    declare([])
-    declare_fill_gaps(value)
-    if has_stations { declare_stations(two_stations) }
+    declare("fill_gaps", value)
+    if has_stations { declare("stations", two_stations) }
     expect_config_accepted()
   })
 }
 
 test "any other fill_gaps is refused by name" {
   value = each("-1", "2.5", "null", "true", `"49"`, "[49]")
-  with_counties(() => {
-    declare_fill_gaps(value)
+  with_example(() => {
+    declare("fill_gaps", value)
     expect_config_refused("fill_gaps")
   })
 }
@@ -1198,8 +1204,8 @@ fn list_three_blocks() {
 }
 
 fn declare_filling(agreements: [Text] = [], fill_gaps: Int = 27) {
-  declare([], agreements.join(","))
-  declare_fill_gaps("{fill_gaps}")
+  declare_agreements(agreements)
+  declare("fill_gaps", "{fill_gaps}")
 }
 
 const oak_row = "MILLTON,OAK ST,odd,1,9,birch/3"
@@ -1234,9 +1240,8 @@ test "gaps between one station's blocks are filled, unless they're one number to
 test "a fill_gaps of 0 is the same as none" {
   with_counties(() => {
     list_three_blocks()
-    declare([])
     without = run_command(refresh_command)
-    declare_fill_gaps("0")
+    declare("fill_gaps", "0")
     expect run_command(refresh_command) == without and not without.stdout.contains("filled")
   })
 }
@@ -1309,8 +1314,8 @@ test "houses with no station aren't filled, and neither are the gaps beside them
 test "a former name gets the filled rows, and no lines of its own" {
   with_counties(() => {
     list_three_blocks()
-    declare([("Mill Road", "Main St")])
-    declare_fill_gaps("27")
+    declare_renames([("Mill Road", "Main St")])
+    declare("fill_gaps", "27")
     mill_row = "MILLTON,MILL RD,odd,101,345,alder/1"
     _ = expect_refresh(0, both_filled, [main_row(101, 345), mill_row, oak_row])
   })
@@ -1325,7 +1330,7 @@ test "filled numbers are losses when the gaps are no longer filled" {
     declare_filling()
     expect run_command(promote_command(refreshed())).exit_code == 0
 
-    declare([])
+    undeclare("fill_gaps")
     review = run_command(refresh_command)
     expect review.stdout.lines().filter(line => line.starts_with("change: ")).join("\n")
       == losses.join("\n")
@@ -1341,7 +1346,7 @@ test "filled numbers can be lookalikes" {
       [segment("B2", "Main St", 151, 159, "3", "Fairview")],
     )
     declare_filling()
-    declare_borders(one_border_twice)
+    declare("border_towns", one_border_twice)
     expect findings_in(run_command(refresh_command)) == [
       first_filled,
       "lookalike: FAIRVIEW, MAIN ST, odd 151-159: birch/3, but alder/1 in MILLTON",
@@ -1460,8 +1465,7 @@ test "a stretch keeps numbers outside it from being filled, by disputing a neigh
 test "an agreement that a stretch brings into a gap only stops the fill of the stretch's numbers" {
   with_counties(() => {
     join_blocks(151, 159)
-    declare_filling([agreement_on_county_road.replace("149", "199")])
-    declare_stretches([stretch("S-1", 151, 159, [line_road, for_callers(county_road)])])
+    declare_agreements([agreement_on_county_road.replace("149", "199")])
     run = run_command(refresh_command)
     expect findings_in(run).first_items(3) == [
       "filled: MILLTON, CO LINE RD, odd 147-149: alder/1",
@@ -1595,8 +1599,9 @@ test "an agreement on a mistyped street or town is reported, and changes no row"
 test "an agreement under a former name of a listed street isn't reported" {
   with_counties(() => {
     list_main_street([on_main("A2", 201, 245)])
-    declare([("Mill Rd", "Main St")], guarding("G-1", "Mill Rd"))
-    declare_fill_gaps("49")
+    declare_renames([("Mill Rd", "Main St")])
+    declare_agreements([guarding("G-1", "Mill Rd")])
+    declare("fill_gaps", "49")
     expect findings_in(run_command(refresh_command)) == ["{first_gap}: agreement G-1 names birch/3"]
   })
 }
@@ -1628,7 +1633,8 @@ test "agreements' names are given once, by their current name, and after a renam
       guarding("G-3", "Ash St", "Oakton"),
       guarding("G-4", "Ash St"),
     ]
-    declare([("Mill Road", "King Blvd")], agreed.join(","))
+    declare_renames([("Mill Road", "King Blvd")])
+    declare_agreements(agreed)
     declare_stretches([stretch("S-1", 101, 109, [main_street, line_road])])
     run = run_command(refresh_command)
     expect findings_in(run) == [
@@ -1656,7 +1662,6 @@ fn list_ramp_and(other: Str) {
     [segment("A1", "Mill Road", 1, 99, "1"), `{"id": "R1", "street": null}`, other],
     [segment("B1", "King Blvd", 101, 199, "3")],
   )
-  declare([])
 }
 
 test "a ramp with no street and an empty side with no town don't stop a refresh" {
@@ -1696,7 +1701,6 @@ fn list_with_fields(on_segment: Str, in_left: Str = "") {
     .replace(`"street"`, on_segment + `"street"`)
     .replace(`"town"`, in_left + `"town"`)
   Peers.list_segments([on_main("A1", 101, 145)], [listed])
-  declare([])
 }
 
 fn expect_fields_refused(fields: [Str]) {
@@ -1793,7 +1797,7 @@ test "however a field is respelled, on either side and with or without houses, i
     \{"id": "B1", {on_segment} "street": "Oak St", "{if is_right { "right" } else { "left" }}":
      \{"town": "Millton", {in_side} "from": {number}, "to": {number}}}
     """
-  with_counties(() => {
+  with_example(() => {
     // This puts it on a later page.
     Peers.list_segments(
       [on_main("A1", 101, 145)],
@@ -1830,7 +1834,7 @@ test "a county that fails on its last page replaces nothing" {
     FakeResponse { body: "<html>Down for maintenance</html>" },
     FakeResponse { body: `{"county": "birch", "edition": "118", "total": 3, "segments": []}` },
   )
-  with_counties(() => {
+  with_example(() => {
     Peers.break_last_page(county_name, last_page)
     run = run_command(refresh_command)
     expect run.exit_code == 3 and run.stdout == "" and is_untouched()
@@ -1839,7 +1843,7 @@ test "a county that fails on its last page replaces nothing" {
 }
 
 test "a page that's sent for every offset is only asked for twice, whatever the total" {
-  with_counties(() => {
+  with_example(() => {
     Peers.edit_birch(`"total": 3`, `"total": 1000000000`)
     Peers.ignore_birch_offset()
     run = run_command(refresh_command)
@@ -1850,7 +1854,7 @@ test "a page that's sent for every offset is only asked for twice, whatever the 
 }
 
 test "one county's listing, sent twice, doesn't stand in for the other's" {
-  with_counties(() => {
+  with_example(() => {
     write_file("config.json", config_text().replace(peer_address("birch"), peer_address("alder")))
     run = run_command(refresh_command)
     expect run.exit_code == 3 and run.stdout == "" and is_untouched()
@@ -1859,7 +1863,7 @@ test "one county's listing, sent twice, doesn't stand in for the other's" {
 }
 
 test "every unreadable segment is named, and nothing is replaced" {
-  with_counties(() => {
+  with_example(() => {
     Peers.edit_birch(`"to": 199`, `"to": 200`)
     Peers.edit_birch("N. MAIN ST", "")
     run = run_command(refresh_command)
@@ -1870,7 +1874,7 @@ test "every unreadable segment is named, and nothing is replaced" {
 }
 
 test "a listing that has lost its ranges replaces nothing" {
-  with_counties(() => {
+  with_example(() => {
     Peers.edit_birch(`"left"`, `"l"`)
     Peers.edit_birch(`"right"`, `"r"`)
     expect run_command(refresh_command)
@@ -1880,7 +1884,7 @@ test "a listing that has lost its ranges replaces nothing" {
 }
 
 test "a damaged table or a mistyped folder isn't taken for a first run" {
-  with_counties(() => {
+  with_example(() => {
     expect run_command("refresh --tables tabels --config config.json").exit_code == 4
 
     write_file("tables/table.csv", old_table + "MILLTON,CO LINE RD,odd,299,301,birch/1\n")
@@ -1892,7 +1896,7 @@ test "a damaged table or a mistyped folder isn't taken for a first run" {
 
 test "a table with two rows for one address stops a refresh, and both files stay as they were" {
   damaged = main_street_table + "MILLTON,MAIN ST,odd,99,101,birch/3\n"
-  with_counties(() => {
+  with_example(() => {
     write_file("tables/table.csv", damaged)
     write_file("tables/candidate.csv", main_street_candidate)
     run = run_command(refresh_command)
@@ -1903,7 +1907,7 @@ test "a table with two rows for one address stops a refresh, and both files stay
 }
 
 test "whatever fails in the network or the machine, the candidate is the old one or the whole new one" {
-  with_counties(() => {
+  with_example(() => {
     run = simulate(() => run_command(refresh_command))
     candidate = read_file("tables/candidate.csv")
     expect candidate == example_table or (candidate == old_table and run.exit_code > 1)
@@ -1927,7 +1931,7 @@ fn id_in(run: CommandResult) -> Text {
 }
 
 test "the first candidate becomes the table, and then nothing would change" {
-  with_counties(() => {
+  with_example(() => {
     remove_file("tables/table.csv")
     expect run_command(promote_command(refreshed())) == CommandResult {
       stdout: "changes: 11 ranges, 0 left with no station\npromoted: {first_id}\n",
@@ -1939,7 +1943,7 @@ test "the first candidate becomes the table, and then nothing would change" {
 }
 
 test "a candidate that was replaced after its review isn't promoted" {
-  with_counties(() => {
+  with_example(() => {
     reviewed = refreshed()
     Peers.edit_birch(`"station": "3"`, `"station": "4"`)
     expect refreshed() != reviewed
@@ -1949,7 +1953,7 @@ test "a candidate that was replaced after its review isn't promoted" {
 }
 
 test "a candidate that has been cut short isn't promoted" {
-  with_counties(() => {
+  with_example(() => {
     write_file(
       "tables/candidate.csv",
       example_table.trim_suffix("MILLTON,N MAIN ST,odd,61,99,birch/3\n"),
@@ -1960,7 +1964,7 @@ test "a candidate that has been cut short isn't promoted" {
 }
 
 test "a new conflict only takes an address's station away if that's allowed" {
-  with_counties(() => {
+  with_example(() => {
     Peers.edit_birch(`"to": 251`, `"to": 241`)
     command = promote_command(refreshed())
     run = run_command(command)
@@ -1973,7 +1977,7 @@ test "a new conflict only takes an address's station away if that's allowed" {
 }
 
 test "a street that was added to the table after the review isn't lost unnoticed" {
-  with_counties(() => {
+  with_example(() => {
     command = promote_command(refreshed())
     edited = old_table + "MILLTON,OAK ST,even,2,2,alder/1\n"
     write_file("tables/table.csv", edited)
@@ -1986,7 +1990,7 @@ test "a street that was added to the table after the review isn't lost unnoticed
 }
 
 test "a station that was changed in the table after the review isn't changed back unlisted" {
-  with_counties(() => {
+  with_example(() => {
     command = promote_command(refreshed())
     edited = old_table.replace("alder/1", "alder/7")
     write_file("tables/table.csv", edited)
@@ -1997,7 +2001,7 @@ test "a station that was changed in the table after the review isn't changed bac
 }
 
 test "a table that was only saved again since the review can still be replaced" {
-  with_counties(() => {
+  with_example(() => {
     command = promote_command(refreshed())
     write_file("tables/table.csv", old_table.replace("\n", "\r\n"))
     expect run_command(command).exit_code == 0 and read_file("tables/table.csv") == example_table
@@ -2020,7 +2024,7 @@ test "a table whose rows were only split and reordered can be replaced, and then
     + "MILLTON,MAIN ST,even,2,98,alder/1\n"
     + "MILLTON,MAIN ST,odd,41,99,alder/1\n"
     + "MILLTON,MAIN ST,odd,1,39,alder/1\n"
-  with_counties(() => {
+  with_example(() => {
     write_file("tables/table.csv", reordered.replace("\n", "\r\n"))
     write_file("tables/candidate.csv", main_street_candidate)
     for ranges in [2, 0] {
@@ -2043,7 +2047,7 @@ test "allowing losses doesn't allow an edit to either file, and both stay as the
       main_street_id,
     ),
   )
-  with_counties(() => {
+  with_example(() => {
     write_file("tables/table.csv", in_use)
     write_file("tables/candidate.csv", candidate)
     run = run_command(promote_command(main_street_id) + " --allow-losses")
@@ -2054,7 +2058,7 @@ test "allowing losses doesn't allow an edit to either file, and both stay as the
 }
 
 test "an address that only moves to another station isn't a loss" {
-  with_counties(() => {
+  with_example(() => {
     expect run_command(promote_command(refreshed())) == CommandResult {
       stdout: "changes: 10 ranges, 0 left with no station\npromoted: {example_id}\n",
     }
@@ -2066,7 +2070,7 @@ test "an address that only moves to another station isn't a loss" {
 test "a candidate that gives an address two stations isn't promoted, even by its own id" {
   forged = example_table + "MILLTON,N MAIN ST,odd,49,49,birch/3\n"
   id = [forged, old_table].map(text => codec.hex(sha256.sha256(text)[..8])).join("-")
-  with_counties(() => {
+  with_example(() => {
     write_file("tables/candidate.csv", forged)
     run = run_command(promote_command(id) + " --allow-losses")
     expect run.exit_code == 4 and run.stderr.contains("candidate.csv is damaged")
@@ -2075,7 +2079,7 @@ test "a candidate that gives an address two stations isn't promoted, even by its
 }
 
 test "a kill, a power cut or a failing disk leaves the old table or the whole new one" {
-  with_counties(() => {
+  with_example(() => {
     write_file("tables/candidate.csv", example_table)
     check_all_or_nothing(promote_command())
   })
@@ -2084,7 +2088,7 @@ test "a kill, a power cut or a failing disk leaves the old table or the whole ne
 test "a refresh and a promotion at once act as if one ran after the other" {
   commands: [Text] = [refresh_command, promote_command()]
   first = each(0, 1)
-  with_counties(() => {
+  with_example(() => {
     write_file("tables/candidate.csv", example_table)
     Peers.edit_birch(`"station": "3"`, `"station": "4"`)
     check_concurrent(commands[first], commands[1 - first])
@@ -2092,14 +2096,14 @@ test "a refresh and a promotion at once act as if one ran after the other" {
 }
 
 test "two refreshes at once act as if one ran after the other" {
-  with_counties(() => {
+  with_example(() => {
     write_file("other.json", config_text().replace("Mill Road", "Old Mill Road"))
     check_concurrent(refresh_command, "refresh --tables tables --config other.json")
   })
 }
 
 test "a slow refresh doesn't overwrite the candidate of one that started later" {
-  with_counties(() => {
+  with_example(() => {
     Peers.set_delay(10_000)
     (slow_id, later_id) = tasks.all(
       () => refreshed(),
@@ -2120,7 +2124,7 @@ test "a slow refresh doesn't overwrite the candidate of one that started later" 
 
 test "a folder works the same however its path ends" {
   folder = each("tables/.", "tables/./.", "tables//.", "./tables/.", "tables/./", "tables/")
-  with_counties(() => {
+  with_example(() => {
     review = run_command(refresh_command.replace(" tables ", " {folder} "))
     expect read_file("tables/candidate.csv") == example_table
     expect review == run_command(refresh_command)
@@ -2133,7 +2137,7 @@ test "a folder works the same however its path ends" {
 test "a missing folder is named however its path ends, and isn't made" {
   folder = each("missing", "missing/", "missing/.")
   command = each(copy refresh_command, promote_command())
-  with_counties(() => {
+  with_example(() => {
     run = run_command(command.replace(" tables ", " {folder} "))
     expect run.exit_code == 4 and run.stdout == "" and run.stderr.contains("missing")
     expect read_file("missing") is none and read_file("missing/candidate.csv") is none
@@ -2141,7 +2145,7 @@ test "a missing folder is named however its path ends, and isn't made" {
 }
 
 test "runs take turns however they name the folder" {
-  with_counties(() => {
+  with_example(() => {
     write_file("tables/candidate.csv", example_table)
     Peers.edit_birch(`"station": "3"`, `"station": "4"`)
     check_concurrent(refresh_command.replace(" tables ", " tables/. "), promote_command())
@@ -2172,7 +2176,7 @@ fn table_in_use() -> Text? {
 
 test "a refresh doesn't replace the table in use through a link" {
   is_table_the_link = each(true, false)
-  with_counties(() => {
+  with_example(() => {
     if is_table_the_link {
       link("table.csv", "candidate.csv")
     } else {
@@ -2186,7 +2190,7 @@ test "a refresh doesn't replace the table in use through a link" {
 }
 
 test "a table that's a link to nothing isn't taken for a first run" {
-  with_counties(() => {
+  with_example(() => {
     link("table.csv", "moved.csv")
     run = run_command(refresh_command)
     expect run.exit_code == 4 and run.stdout == "" and run.stderr.contains("table.csv")
@@ -2215,7 +2219,7 @@ fn end_of(entries: [Entry], start: Int) -> Int? {
 test "however the files are linked, only a promotion changes the table in use" {
   choices: List<Entry> = [:nothing, :file, :link(0), :link(1), :link(2)]
   entries = [each(choices), each(choices), each(choices)]
-  with_counties(() => {
+  with_example(() => {
     for at, name in ["table.csv", "candidate.csv", "other.csv"] {
       match entries[at] {
         :nothing => remove_file("tables/{name}")
@@ -2344,7 +2348,7 @@ test "the report, the files and the exit codes agree with a model of two refresh
   later: Blocks,
 ) {
   with_counties(() => {
-    declare([("Mill Road", "King Boulevard")])
+    declare_renames([("Mill Road", "King Boulevard")])
     table_before = install(earlier)
 
     Peers.list(later)
@@ -2385,8 +2389,8 @@ test "whichever stations are listed, the others' addresses are reported and go t
   listed: List<Text> = ["alder/9", "birch/9"]
     + real.map(one => "{if one.is_alder { "alder" } else { "birch" }}/{one.code.name}")
   with_counties(() => {
-    declare([("Mill Road", "King Boulevard")])
-    declare_stations(json.encode(listed))
+    declare_renames([("Mill Road", "King Boulevard")])
+    declare("stations", json.encode(listed))
     remove_file("tables/table.csv")
     Peers.list(blocks)
     run = run_command(refresh_command)
@@ -2418,7 +2422,7 @@ test "whatever happens to the table after the review, a promotion only makes the
   meanwhile: Blocks,
 ) {
   with_counties(() => {
-    declare([("Mill Road", "King Boulevard")])
+    declare_renames([("Mill Road", "King Boulevard")])
     other_table = install(meanwhile)
     reviewed_table = install(earlier)
     Peers.list(later)
