@@ -1,13 +1,4 @@
-fn listed(start: Lot, end: Lot, station: Station?) -> Ranged<Claim> {
-  Ranged { span: Span { start, end }, value: Claim { county: "alder", segment: "1", station } }
-}
-
-fn agreed(start: Lot, end: Lot, station: Station, instead_of: Station) -> Ranged<Agreement> {
-  Ranged {
-    span: Span { start, end },
-    value: Agreement { id: "BA-1", station, instead_of: [instead_of] },
-  }
-}
+import ./samples { agreed, listed }
 
 fn gap_lines(
   claims: [Ranged<Claim>],

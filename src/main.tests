@@ -185,6 +185,22 @@ fn declare_renames_in_towns(renames: [(Text, Text, Text)]) {
   }))
 }
 
+// It's on the side that `from` is on.
+fn agreement(
+  id: Str,
+  street: Str,
+  from: Int,
+  to: Int,
+  station: Str = "birch/3",
+  instead_of: Str = "alder/1",
+  town: Str = "Millton",
+) -> Text {
+  """
+    \{"id": "{id}", "town": "{town}", "street": "{street}", "side": "{["even", "odd"][from % 2]}",
+     "from": {from}, "to": {to}, "station": "{station}", "instead_of": ["{instead_of}"]}
+    """
+}
+
 // ## Refreshing
 
 test "a refresh writes a candidate, lists findings and changes, and leaves the table alone" {
@@ -285,13 +301,6 @@ const spelling_pairs: List<(Text, Text, Text)> = [
   ("Rock 'n' Roll Blvd", "Rock ‘n’ Roll Blvd", "ROCK N ROLL BLVD"),
 ]
 
-fn agreement_on(place: Spelled) -> Text {
-  """
-    \{"id": "1", "town": "{place.town}", "street": "{place.street}", "side": "odd",
-     "from": 1, "to": 9, "station": "birch/1", "instead_of": ["alder/1"]}
-    """
-}
-
 fn expect_only_conflict(place: Str) {
   run = run_command(refresh_command)
   expect run.stdout.lines().filter(line => line.starts_with("conflict: "))
@@ -323,7 +332,7 @@ test "an agreement settles a conflict however it spells the street and the town"
       Spelled { town: "Fox Hollow", street: "County Road 12" },
       Spelled { town: "Fox Hollow", street: "CR 12" },
     )
-    declare_agreements([agreement_on(Spelled { town: "Fox Holw", street: "Cnty Rt 12" })])
+    declare_agreements([agreement("1", "Cnty Rt 12", 1, 9, "birch/1", town: "Fox Holw")])
     expect run_command(refresh_command).exit_code == 0
     expect read_file("tables/candidate.csv") == header + "FOX HOLLOW,CO RD 12,odd,1,9,birch/1\n"
   })
@@ -389,7 +398,7 @@ test "however each part of a name is spelled, an address has one station or none
     expect_only_conflict("{town.in_table()}, {street.in_table()}")
 
     declare_agreements([
-      agreement_on(Spelled { town: town.written_by(2), street: street.written_by(2) }),
+      agreement("1", street.written_by(2), 1, 9, "birch/1", town: town.written_by(2)),
     ])
     expect run_command(refresh_command).exit_code == 0
     expect read_file("tables/candidate.csv")
@@ -641,13 +650,6 @@ test "whatever is renamed and listed, just the final names that have no house ar
 
 const two_stations = `["alder/1", "birch/3"]`
 
-fn oak_agreement(station: Str, instead_of: Str) -> Text {
-  """
-    \{"id": "BA-77", "town": "Millton", "street": "Oak St", "side": "odd", "from": 1, "to": 19,
-     "station": "{station}", "instead_of": ["{instead_of}"]}
-    """
-}
-
 // The config is read first, so a run that gets as far as the missing folder has accepted it.
 fn expect_config_accepted() {
   run = run_command(refresh_without_tables)
@@ -687,7 +689,7 @@ test "a list of stations has at least one, and each has a county and a code" {
 
 test "an agreement has to pick a listed station, spelled exactly" {
   with_counties(() => {
-    declare_agreements([oak_agreement(each("Birch/3", "Brich/3"), "alder/1")])
+    declare_agreements([agreement("BA-77", "Oak St", 1, 19, each("Birch/3", "Brich/3"))])
     expect_config_accepted()
 
     declare("stations", two_stations)
@@ -697,7 +699,7 @@ test "an agreement has to pick a listed station, spelled exactly" {
 
 test "an agreement can pass over a station that isn't listed" {
   with_counties(() => {
-    declare_agreements([oak_agreement("birch/3", "alder/N/A")])
+    declare_agreements([agreement("BA-77", "Oak St", 1, 19, instead_of: "alder/N/A")])
     declare("stations", two_stations)
     expect_config_accepted()
   })
@@ -730,7 +732,7 @@ test "an unknown station gets no rows, and still conflicts with a real one" {
 test "an agreement settles a conflict with an unknown station, but doesn't get its other numbers" {
   with_counties(() => {
     list_oak_street()
-    declare_agreements([oak_agreement("birch/3", "alder/N/A")])
+    declare_agreements([agreement("BA-77", "Oak St", 1, 19, instead_of: "alder/N/A")])
     declare("stations", two_stations)
     run = run_command(refresh_command)
     expect read_file("tables/candidate.csv") == header + "MILLTON,OAK ST,odd,11,29,birch/3\n"
@@ -799,9 +801,9 @@ test "stretches can be reversed, repeated or on both sides, and there needn't be
   border = stretch("S-1", 99, 1, [line_road, county_road])
   king_again = king_boulevard.replace("Blvd", "Boulevard")
   renamed = stretch("S-2", 1, 100, [king_boulevard, for_callers(mill_road), king_again], "both")
-  declared: List<Text> = each([], [border, border, renamed])
+  stretches: List<Text> = each([], [border, border, renamed])
   with_example(() => {
-    declare_stretches(declared)
+    declare_stretches(stretches)
     expect_config_accepted()
   })
 }
@@ -865,7 +867,7 @@ const both_segments = "alder segment A1 names alder/1; birch segment B1 names bi
 
 test "houses that a stretch joins are a conflict under each name, and the others stay apart" {
   has_even_side = each(false, true)
-  declared: List<Text> = each(
+  stretches: List<Text> = each(
     [stretch("S-1", 99, 1, [line_road, county_road])],
     [
       stretch("S-2", 61, 99, [county_road, line_road]),
@@ -888,17 +890,14 @@ test "houses that a stretch joins are a conflict under each name, and the others
 
   with_counties(() => {
     Peers.list_segments(alder, [on_county_road("B1", 51, 199)])
-    declare_stretches(declared)
+    declare_stretches(stretches)
     run = expect_refresh(1, under_both("conflict", "51-99: {both_segments}"), rows)
     expect run.stdout.contains("\nfindings: 2 conflict, ")
     expect run.stdout.contains("\nchange: FAIRVIEW, CO RD 12, odd 1-49: none -> alder/1\n")
   })
 }
 
-const agreement_on_county_road = """
-  \{"id": "BA-1", "town": "Fairview", "street": "CR 12", "side": "odd", "from": 51, "to": 149,
-   "station": "birch/3", "instead_of": ["alder/1"]}
-  """
+const agreement_on_county_road: Text = agreement("BA-1", "CR 12", 51, 149, town: "Fairview")
 
 fn join_line_and_county_roads(agreements: [Text]) {
   Peers.list_segments([on_line_road("A1", 1, 149)], [on_county_road("B1", 51, 199)])
@@ -924,10 +923,7 @@ test "an agreement under one name settles the joined houses under both, and no o
 }
 
 test "agreements under two names of a house that contradict each other settle nothing" {
-  contrary = """
-    \{"id": "BA-2", "town": "Millton", "street": "County Line Rd", "side": "odd",
-     "from": 91, "to": 99, "station": "alder/1", "instead_of": ["birch/3"]}
-    """
+  contrary = agreement("BA-2", "County Line Rd", 91, 99, "alder/1", "birch/3")
   agreed = "{both_segments}; agreement BA-1 names birch/3"
   settled = under_both("settled", "51-89: {agreed}")
   conflicts = under_both("conflict", "91-99: {agreed}; agreement BA-2 names alder/1")
@@ -949,7 +945,7 @@ test "agreements under two names of a house that contradict each other settle no
 }
 
 test "stretches that share a name join all their names, number by number" {
-  declared = [
+  stretches = [
     stretch("S-1", 1, 69, [line_road, county_road]),
     stretch("S-2", 41, 99, [county_road, `{"town": "Oakton", "street": "Border Rd"}`]),
   ]
@@ -959,7 +955,7 @@ test "stretches that share a name join all their names, number by number" {
       [on_line_road("A1", 1, 99)],
       [on_county_road("B2", 41, 49, ""), segment("B1", "Border Rd", 61, 99, "3", "Oakton")],
     )
-    declare_stretches(if is_reversed { declared.reversed() } else { declared })
+    declare_stretches(if is_reversed { stretches.reversed() } else { stretches })
     _ = expect_refresh(
       1,
       under_both("conflict", "61-69: {both_segments}")
@@ -1184,13 +1180,6 @@ fn on_main(id: Str, from: Int, to: Int, station: Str = "1") -> Text {
   segment(id, "Main St", from, to, station)
 }
 
-fn main_agreement(id: Str, from: Int, to: Int, station: Str, instead_of: Str) -> Text {
-  """
-    \{"id": "{id}", "town": "Millton", "street": "Main St", "side": "odd",
-     "from": {from}, "to": {to}, "station": "{station}", "instead_of": ["{instead_of}"]}
-    """
-}
-
 // Alder lists 101-145 too, and Birch lists Oak St.
 fn list_main_street(alder: [Text], birch: [Text] = []) {
   Peers.list_segments(
@@ -1203,9 +1192,15 @@ fn list_three_blocks() {
   list_main_street([on_main("A2", 201, 245), on_main("A3", 301, 345)])
 }
 
-fn declare_filling(agreements: [Text] = [], fill_gaps: Int = 27) {
-  declare_agreements(agreements)
-  declare("fill_gaps", "{fill_gaps}")
+fn declare_fill_gaps(most: Int) { declare("fill_gaps", "{most}") }
+
+// Streets as a table spells them.
+const main_st = "MILLTON,MAIN ST"
+const co_line_rd = "MILLTON,CO LINE RD"
+const co_rd_12 = "FAIRVIEW,CO RD 12"
+
+fn row(street: Str, from: Int, to: Int, station: Str = "alder/1") -> Text {
+  "{street},odd,{from},{to},{station}"
 }
 
 const oak_row = "MILLTON,OAK ST,odd,1,9,birch/3"
@@ -1213,25 +1208,21 @@ const first_gap = "gap: MILLTON, MAIN ST, odd 147-199"
 const first_filled = "filled: MILLTON, MAIN ST, odd 147-199: alder/1"
 const both_filled: List<Text> = [first_filled, "filled: MILLTON, MAIN ST, odd 247-299: alder/1"]
 
-fn main_row(from: Int, to: Int, station: Str = "alder/1") -> Text {
-  "MILLTON,MAIN ST,odd,{from},{to},{station}"
-}
-
 test "gaps between one station's blocks are filled, unless they're one number too long" {
   with_counties(() => {
     list_three_blocks()
-    declare_filling()
-    expect expect_refresh(0, both_filled, [main_row(101, 345), oak_row]).stdout
+    declare_fill_gaps(27)
+    expect expect_refresh(0, both_filled, [row(main_st, 101, 345), oak_row]).stdout
       .lines()
       .has(
         "findings: 0 conflict, 0 unassigned, 0 gap, 0 against_agreement, 0 settled, 0 unknown_station, 0 unlisted_name, 2 filled"
       )
 
-    declare_filling(fill_gaps: 26)
+    declare_fill_gaps(26)
     run = expect_refresh(
       1,
       [first_gap, "gap: MILLTON, MAIN ST, odd 247-299"],
-      [main_row(101, 145), main_row(201, 245), main_row(301, 345), oak_row],
+      [row(main_st, 101, 145), row(main_st, 201, 245), row(main_st, 301, 345), oak_row],
     )
     expect run.stdout.contains(" 0 unlisted_name, 0 filled\n")
   })
@@ -1241,7 +1232,7 @@ test "a fill_gaps of 0 is the same as none" {
   with_counties(() => {
     list_three_blocks()
     without = run_command(refresh_command)
-    declare("fill_gaps", "0")
+    declare_fill_gaps(0)
     expect run_command(refresh_command) == without and not without.stdout.contains("filled")
   })
 }
@@ -1250,16 +1241,20 @@ test "a gap is filled by its neighbors' station, whichever county lists them" {
   block = on_main("B2", 201, 245, "3")
   for_alder = for_county("alder", on_main("B2", 201, 245))
   with_counties(() => {
-    declare_filling()
+    declare_fill_gaps(27)
     list_main_street([], [block])
-    _ = expect_refresh(1, [first_gap], [main_row(101, 145), main_row(201, 245, "birch/3"), oak_row])
+    _ = expect_refresh(
+      1,
+      [first_gap],
+      [row(main_st, 101, 145), row(main_st, 201, 245, "birch/3"), oak_row],
+    )
 
     list_main_street([], [for_alder])
-    _ = expect_refresh(0, [first_filled], [main_row(101, 245), oak_row])
+    _ = expect_refresh(0, [first_filled], [row(main_st, 101, 245), oak_row])
 
     list_main_street([on_main("A2", 102, 198, "2")], [for_alder])
     even_row = "MILLTON,MAIN ST,even,102,198,alder/2"
-    _ = expect_refresh(0, [first_filled], [main_row(101, 245), even_row, oak_row])
+    _ = expect_refresh(0, [first_filled], [row(main_st, 101, 245), even_row, oak_row])
   })
 }
 
@@ -1267,20 +1262,20 @@ test "a gap is filled once its neighbor is settled, unless an agreement in it na
   overlap =
     "MILLTON, MAIN ST, odd 141-145: alder segment A1 names alder/1; birch segment B2 names birch/3"
   settled = "settled: {overlap}; agreement BA-1 names alder/1"
-  for_alder = main_agreement("BA-1", 141, 179, "alder/1", "birch/3")
+  for_alder = agreement("BA-1", "Main St", 141, 179, "alder/1", "birch/3")
   with_counties(() => {
     list_main_street([on_main("A2", 201, 245)], [on_main("B2", 141, 145, "3")])
-    declare_filling()
+    declare_fill_gaps(27)
     _ = expect_refresh(
       1,
       ["conflict: {overlap}", first_gap],
-      [main_row(101, 139), main_row(201, 245), oak_row],
+      [row(main_st, 101, 139), row(main_st, 201, 245), oak_row],
     )
 
-    declare_filling([for_alder])
-    _ = expect_refresh(0, [settled, first_filled], [main_row(101, 245), oak_row])
+    declare_agreements([for_alder])
+    _ = expect_refresh(0, [settled, first_filled], [row(main_st, 101, 245), oak_row])
 
-    declare_filling([for_alder, main_agreement("BA-2", 191, 195, "birch/3", "alder/1")])
+    declare_agreements([for_alder, agreement("BA-2", "Main St", 191, 195)])
     _ = expect_refresh(
       1,
       [
@@ -1290,7 +1285,7 @@ test "a gap is filled once its neighbor is settled, unless an agreement in it na
         "gap: MILLTON, MAIN ST, odd 191-195: agreement BA-2 names birch/3",
         "gap: MILLTON, MAIN ST, odd 197-199",
       ],
-      [main_row(101, 145), main_row(201, 245), oak_row],
+      [row(main_st, 101, 145), row(main_st, 201, 245), oak_row],
     )
   })
 }
@@ -1298,7 +1293,7 @@ test "a gap is filled once its neighbor is settled, unless an agreement in it na
 test "houses with no station aren't filled, and neither are the gaps beside them" {
   with_counties(() => {
     list_main_street([on_main("A2", 201, 245), on_main("A3", 171, 179, "")])
-    declare_filling()
+    declare_fill_gaps(27)
     _ = expect_refresh(
       1,
       [
@@ -1306,7 +1301,7 @@ test "houses with no station aren't filled, and neither are the gaps beside them
         "unassigned: MILLTON, MAIN ST, odd 171-179: alder segment A3 names no station",
         "gap: MILLTON, MAIN ST, odd 181-199",
       ],
-      [main_row(101, 145), main_row(201, 245), oak_row],
+      [row(main_st, 101, 145), row(main_st, 201, 245), oak_row],
     )
   })
 }
@@ -1315,9 +1310,9 @@ test "a former name gets the filled rows, and no lines of its own" {
   with_counties(() => {
     list_three_blocks()
     declare_renames([("Mill Road", "Main St")])
-    declare("fill_gaps", "27")
+    declare_fill_gaps(27)
     mill_row = "MILLTON,MILL RD,odd,101,345,alder/1"
-    _ = expect_refresh(0, both_filled, [main_row(101, 345), mill_row, oak_row])
+    _ = expect_refresh(0, both_filled, [row(main_st, 101, 345), mill_row, oak_row])
   })
 }
 
@@ -1327,7 +1322,7 @@ test "filled numbers are losses when the gaps are no longer filled" {
   with_counties(() => {
     remove_file("tables/table.csv")
     list_three_blocks()
-    declare_filling()
+    declare_fill_gaps(27)
     expect run_command(promote_command(refreshed())).exit_code == 0
 
     undeclare("fill_gaps")
@@ -1345,7 +1340,7 @@ test "filled numbers can be lookalikes" {
       [on_main("A2", 201, 245)],
       [segment("B2", "Main St", 151, 159, "3", "Fairview")],
     )
-    declare_filling()
+    declare_fill_gaps(27)
     declare("border_towns", one_border_twice)
     expect findings_in(run_command(refresh_command)) == [
       first_filled,
@@ -1356,20 +1351,19 @@ test "filled numbers can be lookalikes" {
 
 // ## Filling gaps near stretches
 
-// Alder lists 101-145 and 201-245 of County Line Rd, and Birch lists Oak St.
-fn join_blocks(from: Int, to: Int, birch: [Text] = []) {
+// Alder lists 101-145 and 201-245 of the street, and Birch lists Oak St too. The gap between them
+// is tried as the longest that can be filled, and with room to spare.
+fn join_blocks(street: Str, stretches: [Text], birch: [Text] = []) {
   Peers.list_segments(
-    [on_line_road("A1", 101, 145), on_line_road("A2", 201, 245)],
+    [segment("A1", street, 101, 145, "1"), segment("A2", street, 201, 245, "1")],
     [segment("B1", "Oak St", 1, 9, "3")] + birch,
   )
-  declare_filling()
-  declare_stretches([stretch("S-1", from, to, [line_road, for_callers(county_road)])])
+  declare_fill_gaps(each(27, 49))
+  declare_stretches(stretches)
 }
 
-fn line_row(from: Int, to: Int) -> Text { "MILLTON,CO LINE RD,odd,{from},{to},alder/1" }
-
-fn county_row(from: Int, to: Int, station: Str = "alder/1") -> Text {
-  "FAIRVIEW,CO RD 12,odd,{from},{to},{station}"
+fn line_stretch(from: Int, to: Int) -> Text {
+  stretch("S-1", from, to, [line_road, for_callers(county_road)])
 }
 
 const line_road_filled = "filled: MILLTON, CO LINE RD, odd 147-199: alder/1"
@@ -1379,44 +1373,58 @@ const line_road_unlisted = "unlisted_name: MILLTON, CO LINE RD: stretch S-1"
 
 test "within a stretch, a gap's neighbors can be listed under different names" {
   with_counties(() => {
-    join_blocks(1, 399, [for_county("alder", on_county_road("B2", 301, 345, "1"))])
+    join_blocks(
+      "County Line Rd",
+      [line_stretch(1, 399)],
+      [for_county("alder", on_county_road("B2", 301, 345, "1"))],
+    )
     (first, second) =
       (under_both("filled", "147-199: alder/1"), under_both("filled", "247-299: alder/1"))
     _ = expect_refresh(
       0,
       [first[0], second[0], first[1], second[1]],
-      [county_row(101, 345), line_row(101, 345), oak_row],
+      [row(co_rd_12, 101, 345), row(co_line_rd, 101, 345), oak_row],
     )
   })
 }
 
 test "within a stretch, a conflict from another name stops a fill" {
   with_counties(() => {
-    join_blocks(1, 399, [on_county_road("B2", 145, 145)])
+    join_blocks("County Line Rd", [line_stretch(1, 399)], [on_county_road("B2", 145, 145)])
     conflicts = under_both("conflict", "145-145: {both_segments.replace("B1", "B2")}")
     open = under_both("gap", "147-199")
     _ = expect_refresh(
       1,
       [conflicts[0], open[0], conflicts[1], open[1]],
-      [county_row(101, 143), county_row(201, 245), line_row(101, 143), line_row(201, 245), oak_row],
+      [
+        row(co_rd_12, 101, 143),
+        row(co_rd_12, 201, 245),
+        row(co_line_rd, 101, 143),
+        row(co_line_rd, 201, 245),
+        oak_row,
+      ],
     )
   })
 }
 
 test "a house that's filled under one name is filled and reported under its others" {
   with_counties(() => {
-    join_blocks(151, 159)
+    join_blocks("County Line Rd", [line_stretch(151, 159)])
     _ = expect_refresh(
       1,
       ["filled: FAIRVIEW, CO RD 12, odd 151-159: alder/1", line_road_filled, line_road_unlisted],
-      [county_row(151, 159), line_row(101, 245), oak_row],
+      [row(co_rd_12, 151, 159), row(co_line_rd, 101, 245), oak_row],
     )
   })
 }
 
 test "a house whose names' gaps have different stations gets neither, and the rest are filled" {
   with_counties(() => {
-    join_blocks(151, 159, [on_county_road("B2", 101, 145), on_county_road("B3", 201, 245)])
+    join_blocks(
+      "County Line Rd",
+      [line_stretch(151, 159)],
+      [on_county_road("B2", 101, 145), on_county_road("B3", 201, 245)],
+    )
     _ = expect_refresh(
       1,
       [
@@ -1429,10 +1437,10 @@ test "a house whose names' gaps have different stations gets neither, and the re
         line_road_unlisted,
       ],
       [
-        county_row(101, 149, "birch/3"),
-        county_row(161, 245, "birch/3"),
-        line_row(101, 149),
-        line_row(161, 245),
+        row(co_rd_12, 101, 149, "birch/3"),
+        row(co_rd_12, 161, 245, "birch/3"),
+        row(co_line_rd, 101, 149),
+        row(co_line_rd, 161, 245),
         oak_row,
       ],
     )
@@ -1441,31 +1449,35 @@ test "a house whose names' gaps have different stations gets neither, and the re
 
 test "a stretch doesn't get numbers outside it filled, by bringing a neighbor" {
   with_counties(() => {
-    join_blocks(101, 145, [for_county("alder", on_county_road("B2", 201, 245, "1"))])
+    join_blocks(
+      "County Line Rd",
+      [line_stretch(101, 145)],
+      [for_county("alder", on_county_road("B2", 201, 245, "1"))],
+    )
     _ = expect_refresh(
       1,
       ["gap: FAIRVIEW, CO RD 12, odd 147-199", line_road_filled],
-      [county_row(101, 145), county_row(201, 245), line_row(101, 245), oak_row],
+      [row(co_rd_12, 101, 145), row(co_rd_12, 201, 245), row(co_line_rd, 101, 245), oak_row],
     )
   })
 }
 
 test "a stretch keeps numbers outside it from being filled, by disputing a neighbor" {
   with_counties(() => {
-    join_blocks(145, 145, [on_county_road("B2", 145, 145)])
+    join_blocks("County Line Rd", [line_stretch(145, 145)], [on_county_road("B2", 145, 145)])
     _ = expect_refresh(
       1,
       under_both("conflict", "145-145: {both_segments.replace("B1", "B2")}")
         + ["gap: MILLTON, CO LINE RD, odd 147-199"],
-      [line_row(101, 143), line_row(201, 245), oak_row],
+      [row(co_line_rd, 101, 143), row(co_line_rd, 201, 245), oak_row],
     )
   })
 }
 
 test "an agreement that a stretch brings into a gap only stops the fill of the stretch's numbers" {
   with_counties(() => {
-    join_blocks(151, 159)
-    declare_agreements([agreement_on_county_road.replace("149", "199")])
+    join_blocks("County Line Rd", [line_stretch(151, 159)])
+    declare_agreements([agreement("BA-1", "CR 12", 51, 199, town: "Fairview")])
     run = run_command(refresh_command)
     expect findings_in(run).first_items(3) == [
       "filled: MILLTON, CO LINE RD, odd 147-149: alder/1",
@@ -1477,20 +1489,10 @@ test "an agreement that a stretch brings into a gap only stops the fill of the s
 
 const main_street = `{"town": "Millton", "street": "Main St"}`
 
-// Alder lists 101-145 and 201-245 of Main St, and Birch lists Oak St too.
-fn join_main_street(birch: [Text], declared: [Text], agreements: [Text] = []) {
-  list_main_street([on_main("A2", 201, 245)], birch)
-  declare_filling(agreements, fill_gaps: 49)
-  declare_stretches(declared)
-}
-
 test "a gap isn't filled for a station whose blocks on both sides were agreed away" {
   birch = [on_county_road("B2", 101, 145), on_county_road("B3", 201, 245)]
   both_names: List<Text> = [main_street, county_road]
-  agreements = [
-    main_agreement("BA-1", 101, 145, "birch/3", "alder/1"),
-    main_agreement("BA-2", 201, 245, "birch/3", "alder/1"),
-  ]
+  agreements = [agreement("BA-1", "Main St", 101, 145), agreement("BA-2", "Main St", 201, 245)]
   below = "101-145: alder segment A1 names alder/1; birch segment B2 names birch/3; agreement BA-1 names birch/3"
   above = "201-245: alder segment A2 names alder/1; birch segment B3 names birch/3; agreement BA-2 names birch/3"
   findings: List<Text> = [
@@ -1502,23 +1504,24 @@ test "a gap isn't filled for a station whose blocks on both sides were agreed aw
     "settled: MILLTON, MAIN ST, odd {above}",
   ]
   with_counties(() => {
-    join_main_street(
-      birch,
+    join_blocks(
+      "Main St",
       [stretch("S-1", 101, 145, both_names), stretch("S-2", 201, 245, both_names)],
-      agreements,
+      birch,
     )
+    declare_agreements(agreements)
     _ = expect_refresh(1, findings, [
-      county_row(101, 245, "birch/3"),
-      main_row(101, 145, "birch/3"),
-      main_row(201, 245, "birch/3"),
+      row(co_rd_12, 101, 245, "birch/3"),
+      row(main_st, 101, 145, "birch/3"),
+      row(main_st, 201, 245, "birch/3"),
       oak_row,
     ])
 
-    join_main_street(birch, [stretch("S-1", 101, 245, both_names)], agreements)
+    declare_stretches([stretch("S-1", 101, 245, both_names)])
     _ = expect_refresh(
       0,
       findings.map(line => line.replace(first_gap, first_filled.replace("alder/1", "birch/3"))),
-      [county_row(101, 245, "birch/3"), main_row(101, 245, "birch/3"), oak_row],
+      [row(co_rd_12, 101, 245, "birch/3"), row(main_st, 101, 245, "birch/3"), oak_row],
     )
   })
 }
@@ -1526,10 +1529,10 @@ test "a gap isn't filled for a station whose blocks on both sides were agreed aw
 test "a gap beside a stretch's conflict is filled under none of its names" {
   border = stretch("S-1", 101, 145, [main_street, county_road])
   old_name = stretch("S-2", 151, 159, [for_callers(main_street), for_callers(mill_road)])
-  declared: List<Text> = each([border], [border, old_name])
+  stretches: List<Text> = each([border], [border, old_name])
   disputed = "101-145: {both_segments.replace("B1", "B2")}"
   with_counties(() => {
-    join_main_street([on_county_road("B2", 101, 145)], declared)
+    join_blocks("Main St", stretches, [on_county_road("B2", 101, 145)])
     _ = expect_refresh(
       1,
       [
@@ -1537,35 +1540,41 @@ test "a gap beside a stretch's conflict is filled under none of its names" {
         "conflict: MILLTON, MAIN ST, odd {disputed}",
         first_gap,
       ],
-      [main_row(201, 245), oak_row],
+      [row(main_st, 201, 245), oak_row],
     )
   })
 }
 
 test "a gap is still filled if a stretch brings its neighbor the same station" {
   with_counties(() => {
-    join_main_street(
-      [for_county("alder", on_county_road("B2", 101, 145, "1"))],
+    join_blocks(
+      "Main St",
       [stretch("S-1", 101, 145, [main_street, county_road])],
+      [for_county("alder", on_county_road("B2", 101, 145, "1"))],
     )
-    _ = expect_refresh(0, [first_filled], [county_row(101, 145), main_row(101, 245), oak_row])
+    _ = expect_refresh(
+      0,
+      [first_filled],
+      [row(co_rd_12, 101, 145), row(main_st, 101, 245), oak_row],
+    )
   })
 }
 
 test "a gap isn't filled around another station's block that a stretch puts in it" {
   with_counties(() => {
-    join_main_street(
-      [on_county_road("B2", 171, 179)],
+    join_blocks(
+      "Main St",
       [stretch("S-1", 171, 179, [for_callers(main_street), county_road])],
+      [on_county_road("B2", 171, 179)],
     )
     _ = expect_refresh(
       1,
       ["gap: MILLTON, MAIN ST, odd 147-169", "gap: MILLTON, MAIN ST, odd 181-199"],
       [
-        county_row(171, 179, "birch/3"),
-        main_row(101, 145),
-        main_row(171, 179, "birch/3"),
-        main_row(201, 245),
+        row(co_rd_12, 171, 179, "birch/3"),
+        row(main_st, 101, 145),
+        row(main_st, 171, 179, "birch/3"),
+        row(main_st, 201, 245),
         oak_row,
       ],
     )
@@ -1574,23 +1583,17 @@ test "a gap isn't filled around another station's block that a stretch puts in i
 
 // ## Agreements on names that nobody lists
 
-// It would keep Main St 147-199 from being filled.
-fn guarding(id: Str, street: Str, town: Str = "Millton") -> Text {
-  main_agreement(id, 147, 199, "birch/3", "alder/1")
-    .replace("Main St", street)
-    .replace("Millton", town)
-}
-
 test "an agreement on a mistyped street or town is reported, and changes no row" {
   (street, town, in_table) =
     each(("Mian St", "Millton", "MILLTON, MIAN ST"), ("Main St", "Milton", "MILTON, MAIN ST"))
   with_counties(() => {
     list_main_street([on_main("A2", 201, 245)])
-    declare_filling([guarding("G-1", street, town)], fill_gaps: 49)
+    declare_agreements([agreement("G-1", street, 147, 199, town: town)])
+    declare_fill_gaps(49)
     run = expect_refresh(
       1,
       [first_filled, "unlisted_name: {in_table}: agreement G-1"],
-      [main_row(101, 245), oak_row],
+      [row(main_st, 101, 245), oak_row],
     )
     expect run.stdout.contains(" 1 unlisted_name, 1 filled\n")
   })
@@ -1600,23 +1603,17 @@ test "an agreement under a former name of a listed street isn't reported" {
   with_counties(() => {
     list_main_street([on_main("A2", 201, 245)])
     declare_renames([("Mill Rd", "Main St")])
-    declare_agreements([guarding("G-1", "Mill Rd")])
-    declare("fill_gaps", "49")
+    declare_agreements([agreement("G-1", "Mill Rd", 147, 199)])
+    declare_fill_gaps(49)
     expect findings_in(run_command(refresh_command)) == ["{first_gap}: agreement G-1 names birch/3"]
   })
 }
 
 test "nor is one on a listed street's empty side, or on a name that's only for callers" {
-  agreed = each(
-    main_agreement("G-1", 2, 98, "birch/3", "alder/1").replace("odd", "even"),
-    guarding("G-1", "Mill Rd"),
-  )
+  agreed = each(agreement("G-1", "Main St", 2, 98), agreement("G-1", "Mill Rd", 147, 199))
   with_counties(() => {
-    join_main_street(
-      [],
-      [stretch("S-1", 101, 109, [main_street, for_callers(mill_road)])],
-      [agreed],
-    )
+    join_blocks("Main St", [stretch("S-1", 101, 109, [main_street, for_callers(mill_road)])])
+    declare_agreements([agreed])
     run = run_command(refresh_command)
     expect run.exit_code == 0 and findings_in(run) == [first_filled]
   })
@@ -1626,12 +1623,12 @@ test "agreements' names are given once, by their current name, and after a renam
   with_counties(() => {
     list_main_street([])
     agreed = [
-      guarding("G-2", "Mill Road"),
-      guarding("G-2", "King Blvd"),
-      guarding("G-10", "King Blvd"),
-      guarding("", "King Blvd"),
-      guarding("G-3", "Ash St", "Oakton"),
-      guarding("G-4", "Ash St"),
+      agreement("G-2", "Mill Road", 147, 199),
+      agreement("G-2", "King Blvd", 147, 199),
+      agreement("G-10", "King Blvd", 147, 199),
+      agreement("", "King Blvd", 147, 199),
+      agreement("G-3", "Ash St", 147, 199, town: "Oakton"),
+      agreement("G-4", "Ash St", 147, 199),
     ]
     declare_renames([("Mill Road", "King Blvd")])
     declare_agreements(agreed)

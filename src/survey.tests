@@ -1,15 +1,5 @@
 import ./numbers { Lot, Span }
-
-fn listed(start: Lot, end: Lot, station: Station?) -> Ranged<Claim> {
-  Ranged { span: Span { start, end }, value: Claim { county: "alder", segment: "1", station } }
-}
-
-fn agreed(start: Lot, end: Lot, station: Station, instead_of: Station) -> Ranged<Agreement> {
-  Ranged {
-    span: Span { start, end },
-    value: Agreement { id: "BA-1", station, instead_of: [instead_of] },
-  }
-}
+import ./samples { agreed, listed }
 
 fn Survey.row_lines(self) -> List<Text> {
   @coverage.rows.map(row => "{row.span.start}..{row.span.end} {row.value}")
