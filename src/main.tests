@@ -2,107 +2,30 @@
 import codec
 import file_details
 import json
-import server/scenarios {
-  CommandResult, check_all_or_nothing, check_concurrent, remove_file, FakeResponse, PeerRequest,
-  Peers, peer_address, read_file, run_command, write_file,
-}
 import sha256
 import tasks
+import server/scenarios {
+  CommandResult, FakeResponse, Peers, check_all_or_nothing, check_concurrent, peer_address,
+  read_file, remove_file, run_command, write_file,
+}
+import ./helpers/blocks { first_filled, first_gap, join_blocks, list_main_street }
+import ./helpers/configs {
+  agreement, config_text, county_road, declare, declare_agreements, declare_fill_gaps,
+  declare_renames, declare_renames_in_towns, declare_stretches, for_callers, king_boulevard,
+  line_road, main_street, mill_road, one_border_twice, stretch, two_stations, undeclare,
+}
+import ./helpers/counties { Counties, for_county, on_county_road, on_line_road, on_main, segment }
+import ./helpers/runs {
+  both_segments, co_line_rd, co_rd_12, example_id, example_table, expect_config_accepted,
+  expect_config_refused, expect_refresh, findings_in, first_id, header, id_in, is_untouched,
+  main_st, main_street_candidate, main_street_id, main_street_table, oak_row, old_table,
+  promote_command, refresh_command, refresh_without_tables, refreshed, row, under_both,
+}
 
 with scenarios
-
-const alder_listing: Str = embed "../example/alder.json"
-const birch_listing: Str = embed "../example/birch.json"
-const example_config: Str = embed "../example/config.json"
-
-// ## The fake counties
-
-data Served { county: Text, edition: Text, total: Int, segments: List<json.RawJson> }
-Served is json.Json
-
-shared type Counties {
-  alder: Text = alder_listing,
-  birch: Text = birch_listing,
-  last_pages: Map<Text, FakeResponse> = Map(),  // what a county sends in place of its last page
-  delay_ms: Int = 0,
-  birch_ignores_offset: Bool = false,
-  birch_calls: Int = 0,
-}
-
-// A page has two segments, whatever limit is asked for.
-Counties is Peers {
-  fn respond(edit self, request: PeerRequest) -> FakeResponse {
-    expect request.route == ["GET", "segments"]
-    var offset = request.query["offset"].to_int() else panic("the offset is a number")
-    if request.peer == "birch" and @birch_ignores_offset {
-      @birch_calls += 1
-      if @birch_calls > 20 { return FakeResponse { status: 404 } }  // So that a test can't hang.
-      offset = 0
-    }
-
-    if offset == 2 and @last_pages.get(request.peer) is some(broken) { return broken }
-
-    listing = if request.peer == "alder" { @alder[..] } else { @birch[..] }
-    var page = json.try_decode<Served>(listing) else panic("the fake's listing is valid")
-    page.segments = copy page.segments[offset..].first_items(2)
-    FakeResponse { body: json.encode(page), delay_ms: @delay_ms }
-  }
-}
-
-fn Counties.edit_birch(edit self, from: Str, to: Str) { @birch = @birch.replace(from, to) }
-
-// Has both counties list the odd numbers from 1 to 9 and no others, each for its own station 1.
-fn Counties.list_only(edit self, alder: Spelled, birch: Spelled) {
-  @list_segments(
-    [segment("1", alder.street, 1, 9, "1", alder.town)],
-    [segment("1", birch.street, 9, 1, "1", birch.town)],
-  )
-}
-
-data Spelled { town: Text = "Millton", street: Text }
-
-fn Counties.list_segments(edit self, alder: [Text], birch: [Text]) {
-  @alder = listing_text("alder", alder)
-  @birch = listing_text("birch", birch)
-}
-
-fn listing_text(name: Str, listed: [Text]) -> Text {
-  """
-    \{"county": "{name}", "edition": "1", "total": {listed.size}, "segments": [{listed.join(",")}]}
-    """
-}
-
-fn segment(id: Str, street: Str, from: Int, to: Int, station: Str, town: Str = "Millton") -> Text {
-  """
-    \{"id": "{id}", "street": "{street}",
-     "left": \{"town": "{town}", "from": {from}, "to": {to}, "station": "{station}"}}
-    """
-}
-
-// Makes the segment's station another county's.
-fn for_county(name: Str, listed: Str) -> Text {
-  listed.replace(`"station"`, "\"station_county\": \"{name}\", \"station\"")
-}
-
-fn Counties.break_last_page(edit self, name: Str, page: FakeResponse) { @last_pages[name] = page }
-
-fn Counties.ignore_birch_offset(edit self) { @birch_ignores_offset = true }
-
-fn Counties.set_delay(edit self, delay_ms: Int) { @delay_ms = delay_ms }
-
-with Peers = Counties {}
+with Peers = Counties.new()
 
 // ## Running the tool
-
-const refresh_command = "refresh --tables tables --config config.json"
-const header = "town,street,side,from,to,station\n"
-const old_table: Text = header + "MILLTON,CO LINE RD,odd,101,299,alder/1\n"
-
-fn config_text() -> Text {
-  example_config
-    .replace("http://127.0.0.1:8700/alder", peer_address("alder"))
-    .replace("http://127.0.0.1:8700/birch", peer_address("birch"))
-}
 
 // Starts from the listings and the config in example/, with `old_table` in both files.
 fn with_example(scene: fn()) {
@@ -125,80 +48,6 @@ fn with_counties(scene: fn()) {
     undeclare("agreements")
     scene()
   })
-}
-
-fn is_untouched() -> Bool {
-  read_file("tables/table.csv") == old_table and read_file("tables/candidate.csv") == old_table
-}
-
-const example_table: Text = header
-  + "FAIRVIEW,CO LINE RD,even,100,298,birch/1\n"
-  + "MILLTON,CO LINE RD,odd,101,249,alder/1\n"
-  + "MILLTON,CO LINE RD,odd,251,299,birch/1\n"
-  + "MILLTON,KING BLVD,odd,1,89,alder/2\n"
-  + "MILLTON,KING BLVD,odd,101,199,birch/3\n"
-  + "MILLTON,KING BLVD,even,2,98,alder/2\n"
-  + "MILLTON,MILL RD,odd,1,89,alder/2\n"
-  + "MILLTON,MILL RD,odd,101,199,birch/3\n"
-  + "MILLTON,MILL RD,even,2,98,alder/2\n"
-  + "MILLTON,N MAIN ST,odd,1,49,alder/1\n"
-  + "MILLTON,N MAIN ST,odd,61,99,birch/3\n"
-
-// The example's id when the table in use is `old_table`, and when there's none, as in README.md.
-const example_id = "8256a9d788b75bc6-694bd5423449ea74"
-const first_id = "8256a9d788b75bc6-0a333c8b723ba157"
-
-// ## Writing the config
-
-type Fields = Map<Text, json.RawJson>
-
-fn edit_config(change: fn(edit Fields)) {
-  text = read_file("config.json") else panic("there's a config")
-  var fields = json.try_decode<Fields>(text) else panic("the config is an object")
-  change(edit fields)
-  write_file("config.json", json.encode(fields))
-}
-
-// Sets one field of the config to some JSON, and leaves the others as they are.
-fn declare(field: Str, value: Str) {
-  written = json.try_decode<json.RawJson>(value) else panic("the value is JSON")
-  edit_config(fields => fields[field] = written)
-}
-
-fn undeclare(field: Str) {
-  edit_config(fields => fields.retain((name, _) => name != field))
-}
-
-fn declare_list(field: Str, items: [Text]) { declare(field, "[{items.join(", ")}]") }
-
-fn declare_agreements(agreements: [Text]) { declare_list("agreements", agreements) }
-fn declare_stretches(stretches: [Text]) { declare_list("stretches", stretches) }
-
-// Each is a former name in Millton, and its current one.
-fn declare_renames(renames: [(Text, Text)]) {
-  declare_renames_in_towns(renames.map(((former, current)) => ("Millton", former, current)))
-}
-
-fn declare_renames_in_towns(renames: [(Text, Text, Text)]) {
-  declare_list("former_names", renames.map(((town, former, current)) => {
-    "\{\"town\": \"{town}\", \"former\": \"{former}\", \"current\": \"{current}\"}"
-  }))
-}
-
-// It's on the side that `from` is on.
-fn agreement(
-  id: Str,
-  street: Str,
-  from: Int,
-  to: Int,
-  station: Str = "birch/3",
-  instead_of: Str = "alder/1",
-  town: Str = "Millton",
-) -> Text {
-  """
-    \{"id": "{id}", "town": "{town}", "street": "{street}", "side": "{["even", "odd"][from % 2]}",
-     "from": {from}, "to": {to}, "station": "{station}", "instead_of": ["{instead_of}"]}
-    """
 }
 
 // ## Refreshing
@@ -301,6 +150,16 @@ const spelling_pairs: List<(Text, Text, Text)> = [
   ("Rock 'n' Roll Blvd", "Rock ‘n’ Roll Blvd", "ROCK N ROLL BLVD"),
 ]
 
+data Spelled { town: Text = "Millton", street: Text }
+
+// Has both counties list the odd numbers from 1 to 9 and no others, each for its own station 1.
+fn list_only(alder: Spelled, birch: Spelled) {
+  Peers.list_segments(
+    [segment("1", alder.street, 1, 9, "1", alder.town)],
+    [segment("1", birch.street, 9, 1, "1", birch.town)],
+  )
+}
+
 fn expect_only_conflict(place: Str) {
   run = run_command(refresh_command)
   expect run.stdout.lines().filter(line => line.starts_with("conflict: "))
@@ -311,14 +170,14 @@ fn expect_only_conflict(place: Str) {
 test "a street that the counties spell differently is a conflict, and gets no rows" {
   (alder, birch, in_table) = spelling_pairs[each(0..spelling_pairs.size)]
   with_example(() => {
-    Peers.list_only(Spelled { street: alder }, Spelled { street: birch })
+    list_only(Spelled { street: alder }, Spelled { street: birch })
     expect_only_conflict("MILLTON, {in_table}")
   })
 }
 
 test "a town that the counties spell differently is one town" {
   with_example(() => {
-    Peers.list_only(
+    list_only(
       Spelled { town: "Old North Harbor", street: "Main St" },
       Spelled { town: "Old N Hbr", street: "Main St" },
     )
@@ -328,7 +187,7 @@ test "a town that the counties spell differently is one town" {
 
 test "an agreement settles a conflict however it spells the street and the town" {
   with_counties(() => {
-    Peers.list_only(
+    list_only(
       Spelled { town: "Fox Hollow", street: "County Road 12" },
       Spelled { town: "Fox Hollow", street: "CR 12" },
     )
@@ -391,7 +250,7 @@ test "however each part of a name is spelled, an address has one station or none
   street: DrawnName,
 ) {
   with_counties(() => {
-    Peers.list_only(
+    list_only(
       Spelled { town: town.written_by(0), street: street.written_by(0) },
       Spelled { town: town.written_by(1), street: street.written_by(1) },
     )
@@ -408,7 +267,7 @@ test "however each part of a name is spelled, an address has one station or none
 
 test "other spellings are different streets, until one is declared a former name" {
   with_counties(() => {
-    Peers.list_only(Spelled { street: "Martin Luther King Blvd" }, Spelled { street: "MLK Blvd" })
+    list_only(Spelled { street: "Martin Luther King Blvd" }, Spelled { street: "MLK Blvd" })
     expect run_command(refresh_command).exit_code == 0
     expect read_file("tables/candidate.csv")
       == header
@@ -423,15 +282,13 @@ test "other spellings are different streets, until one is declared a former name
 test "a row that the table in use spells another way is listed as lost and gained" {
   with_example(() => {
     write_file("tables/table.csv", header + "MILLTON,CR 12,odd,1,9,alder/1\n")
-    Peers.list_only(Spelled { street: "CR 12" }, Spelled { street: "Main St" })
+    list_only(Spelled { street: "CR 12" }, Spelled { street: "Main St" })
     expect run_command(refresh_command).stdout.lines().filter(line => line.contains(" 12,")) == [
       "change: MILLTON, CO RD 12, odd 1-9: none -> alder/1",
       "change: MILLTON, CR 12, odd 1-9: alder/1 -> none",
     ]
   })
 }
-
-const refresh_without_tables = "refresh --tables missing --config config.json"
 
 test "two spellings of a former name can't have different current names" {
   (first, second, in_table) = each(
@@ -502,14 +359,6 @@ test "a number stays apart from an ordinal in the config's streets and towns too
 }
 
 // ## Renames that lead to no listed name
-
-// Returns the lines between the two listings' and the first change or the summary.
-fn findings_in(run: CommandResult) -> List<Text> {
-  lines = run.stdout.lines()
-  end = lines.find_where(line => line.starts_with("change: ") or line.starts_with("findings: "))
-    else panic("there's a report")
-  lines[2..end].map(line => copy line)
-}
 
 fn list_mill_and_king() {
   Peers.list_segments(
@@ -648,19 +497,6 @@ test "whatever is renamed and listed, just the final names that have no house ar
 
 // ## The list of stations
 
-const two_stations = `["alder/1", "birch/3"]`
-
-// The config is read first, so a run that gets as far as the missing folder has accepted it.
-fn expect_config_accepted() {
-  run = run_command(refresh_without_tables)
-  expect run.exit_code == 4 and run.stdout == "" and run.stderr.contains("missing")
-}
-
-fn expect_config_refused(naming: Str) {
-  run = run_command(refresh_without_tables)
-  expect run.exit_code == 2 and run.stdout == "" and run.stderr.contains(naming)
-}
-
 test "stations can be of any county, and can be repeated" {
   listed = each(`["alder/1", "birch/3", "cedar/4", "alder/1"]`, `["alder/N/A"]`)
   with_counties(() => {
@@ -783,20 +619,6 @@ test "an unknown station in the table in use is a loss like any other" {
 
 // ## Stretches
 
-const line_road = `{"town": "Millton", "street": "County Line Rd"}`
-const county_road = `{"town": "Fairview", "street": "CR 12"}`
-const king_boulevard = `{"town": "Millton", "street": "King Blvd"}`
-const mill_road = `{"town": "Millton", "street": "Mill Road"}`
-
-fn for_callers(name: Str) -> Text { name.replace("}", `, "callers_only": true}`) }
-
-fn stretch(id: Str, from: Int, to: Int, joined_names: [Text], side: Str = "odd") -> Text {
-  """
-    \{"id": "{id}", "side": "{side}", "from": {from}, "to": {to},
-     "names": [{joined_names.join(", ")}]}
-    """
-}
-
 test "stretches can be reversed, repeated or on both sides, and there needn't be any" {
   border = stretch("S-1", 99, 1, [line_road, county_road])
   king_again = king_boulevard.replace("Blvd", "Boulevard")
@@ -839,31 +661,6 @@ test "a stretch that's malformed, or a null list of them, is refused" {
     expect_config_refused(message)
   })
 }
-
-fn on_line_road(id: Str, from: Int, to: Int) -> Text {
-  segment(id, "County Line Rd", from, to, "1")
-}
-
-fn on_county_road(id: Str, from: Int, to: Int, station: Str = "3") -> Text {
-  segment(id, "CR 12", from, to, station, "Fairview")
-}
-
-// The rows are given without the header.
-fn expect_refresh(exit_code: Int, findings: [Text], rows: [Text]) -> CommandResult {
-  remove_file("tables/table.csv")
-  run = run_command(refresh_command)
-  expect findings_in(run) == findings
-  expect read_file("tables/candidate.csv") == header + rows.map(row => row + "\n").join("")
-  expect run.exit_code == exit_code
-  run
-}
-
-// Returns a finding's lines for County Line Rd and CR 12.
-fn under_both(kind: Str, rest: Str) -> List<Text> {
-  ["{kind}: FAIRVIEW, CO RD 12, odd {rest}", "{kind}: MILLTON, CO LINE RD, odd {rest}"]
-}
-
-const both_segments = "alder segment A1 names alder/1; birch segment B1 names birch/3"
 
 test "houses that a stretch joins are a conflict under each name, and the others stay apart" {
   has_even_side = each(false, true)
@@ -1056,8 +853,6 @@ test "unlisted names are given once, by their current name, and sorted with the 
 
 // ## Lookalikes
 
-const one_border_twice = `[["Millton", "Fairview"], ["FAIRVIEW", "Millton"]]`
-
 test "border towns can be repeated, and there needn't be any" {
   pairs = each("[]", one_border_twice)
   with_example(() => {
@@ -1176,36 +971,10 @@ test "any other fill_gaps is refused by name" {
   })
 }
 
-fn on_main(id: Str, from: Int, to: Int, station: Str = "1") -> Text {
-  segment(id, "Main St", from, to, station)
-}
-
-// Alder lists 101-145 too, and Birch lists Oak St.
-fn list_main_street(alder: [Text], birch: [Text] = []) {
-  Peers.list_segments(
-    [on_main("A1", 101, 145)] + alder,
-    [segment("B1", "Oak St", 1, 9, "3")] + birch,
-  )
-}
-
 fn list_three_blocks() {
   list_main_street([on_main("A2", 201, 245), on_main("A3", 301, 345)])
 }
 
-fn declare_fill_gaps(most: Int) { declare("fill_gaps", "{most}") }
-
-// Streets as a table spells them.
-const main_st = "MILLTON,MAIN ST"
-const co_line_rd = "MILLTON,CO LINE RD"
-const co_rd_12 = "FAIRVIEW,CO RD 12"
-
-fn row(street: Str, from: Int, to: Int, station: Str = "alder/1") -> Text {
-  "{street},odd,{from},{to},{station}"
-}
-
-const oak_row = "MILLTON,OAK ST,odd,1,9,birch/3"
-const first_gap = "gap: MILLTON, MAIN ST, odd 147-199"
-const first_filled = "filled: MILLTON, MAIN ST, odd 147-199: alder/1"
 const both_filled: List<Text> = [first_filled, "filled: MILLTON, MAIN ST, odd 247-299: alder/1"]
 
 test "gaps between one station's blocks are filled, unless they're one number too long" {
@@ -1351,17 +1120,6 @@ test "filled numbers can be lookalikes" {
 
 // ## Filling gaps near stretches
 
-// Alder lists 101-145 and 201-245 of the street, and Birch lists Oak St too. The gap between them
-// is tried as the longest that can be filled, and with room to spare.
-fn join_blocks(street: Str, stretches: [Text], birch: [Text] = []) {
-  Peers.list_segments(
-    [segment("A1", street, 101, 145, "1"), segment("A2", street, 201, 245, "1")],
-    [segment("B1", "Oak St", 1, 9, "3")] + birch,
-  )
-  declare_fill_gaps(each(27, 49))
-  declare_stretches(stretches)
-}
-
 fn line_stretch(from: Int, to: Int) -> Text {
   stretch("S-1", from, to, [line_road, for_callers(county_road)])
 }
@@ -1486,8 +1244,6 @@ test "an agreement that a stretch brings into a gap only stops the fill of the s
     ]
   })
 }
-
-const main_street = `{"town": "Millton", "street": "Main St"}`
 
 test "a gap isn't filled for a station whose blocks on both sides were agreed away" {
   birch = [on_county_road("B2", 101, 145), on_county_road("B3", 201, 245)]
@@ -1917,16 +1673,6 @@ test "whatever fails in the network or the machine, the candidate is the old one
 
 // ## Promoting
 
-fn promote_command(id: Str = example_id) -> Text { "promote --tables tables --candidate {id}" }
-
-// Refreshes, and returns the candidate's id.
-fn refreshed() -> Text { id_in(run_command(refresh_command)) }
-
-fn id_in(run: CommandResult) -> Text {
-  last_line = run.stdout.lines().last() else panic("there's a report")
-  last_line.trim_prefix("candidate: ")
-}
-
 test "the first candidate becomes the table, and then nothing would change" {
   with_example(() => {
     remove_file("tables/table.csv")
@@ -2004,17 +1750,6 @@ test "a table that was only saved again since the review can still be replaced" 
     expect run_command(command).exit_code == 0 and read_file("tables/table.csv") == example_table
   })
 }
-
-const main_street_table: Text =
-  header + "MILLTON,MAIN ST,odd,1,99,alder/1\n" + "MILLTON,MAIN ST,even,2,98,alder/1\n"
-
-const main_street_candidate: Text = header
-  + "MILLTON,MAIN ST,odd,1,49,alder/1\n"
-  + "MILLTON,MAIN ST,odd,51,99,birch/3\n"
-  + "MILLTON,MAIN ST,even,2,98,alder/1\n"
-  + "MILLTON,OAK ST,odd,1,9,birch/3\n"
-
-const main_street_id = "76f43a3c3cc8dfa7-875e4ba14ae303a9"
 
 test "a table whose rows were only split and reordered can be replaced, and then again" {
   reordered = header
@@ -2269,7 +2004,7 @@ fn Block.lists(self, road: Road, number: Int) -> Bool {
 }
 
 // Each county also lists one house in a town of its own, since an empty listing is refused.
-fn listing_of(county_name: Str, blocks: [Block]) -> Text {
+fn segments_of(county_name: Str, blocks: [Block]) -> List<Text> {
   var listed: List<Text> = [
     `{"id": "0", "street": "Elm", "right": {"from": 1, "to": 1, "station": "9", "town": "`
       + county_name
@@ -2284,12 +2019,11 @@ fn listing_of(county_name: Str, blocks: [Block]) -> Text {
       """)
   }
 
-  listing_text(county_name, listed)
+  listed
 }
 
-fn Counties.list(edit self, blocks: [Block]) {
-  @alder = listing_of("alder", blocks)
-  @birch = listing_of("birch", blocks)
+fn list_blocks(blocks: [Block]) {
+  Peers.list_segments(segments_of("alder", blocks), segments_of("birch", blocks))
 }
 
 // Returns the address's station, or else "none", and the kind of its finding if it has one.
@@ -2348,7 +2082,7 @@ test "the report, the files and the exit codes agree with a model of two refresh
     declare_renames([("Mill Road", "King Boulevard")])
     table_before = install(earlier)
 
-    Peers.list(later)
+    list_blocks(later)
     run = run_command(refresh_command)
     var has_finding = false, has_loss = false
     for road in Road.all {
@@ -2389,7 +2123,7 @@ test "whichever stations are listed, the others' addresses are reported and go t
     declare_renames([("Mill Road", "King Boulevard")])
     declare("stations", json.encode(listed))
     remove_file("tables/table.csv")
-    Peers.list(blocks)
+    list_blocks(blocks)
     run = run_command(refresh_command)
     var has_finding = not blocks.any(block => block.road is :king)
     for road in Road.all {
@@ -2422,7 +2156,7 @@ test "whatever happens to the table after the review, a promotion only makes the
     declare_renames([("Mill Road", "King Boulevard")])
     other_table = install(meanwhile)
     reviewed_table = install(earlier)
-    Peers.list(later)
+    list_blocks(later)
     review = run_command(refresh_command)
     candidate = read_file("tables/candidate.csv")
 
@@ -2444,7 +2178,7 @@ test "whatever happens to the table after the review, a promotion only makes the
 
 // Makes these blocks the table in use, and returns its text.
 fn install(blocks: [Block]) -> Text {
-  Peers.list(blocks)
+  list_blocks(blocks)
   expect run_command(promote_command(refreshed()) + " --allow-losses").exit_code == 0
   read_file("tables/table.csv") else panic("there's a table")
 }
