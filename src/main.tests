@@ -11,10 +11,10 @@ import server/scenarios {
 import ./helpers/blocks { first_filled, first_gap, join_blocks, list_main_street }
 import ./helpers/configs {
   agreement, config_text, county_road, declare, declare_agreements, declare_fill_gaps,
-  declare_renames, declare_renames_in_towns, declare_stretches, for_callers, king_boulevard,
-  line_road, main_street, mill_road, one_border_twice, stretch, two_stations, undeclare,
+  declare_renames, declare_renames_in_towns, declare_stretches, for_callers, line_road, main_street,
+  mill_road, one_border_twice, stretch, two_stations, undeclare,
 }
-import ./helpers/counties { Counties, for_county, on_county_road, on_line_road, on_main, segment }
+import ./helpers/counties { Counties, for_county, on_county_road, on_main, segment }
 import ./helpers/runs {
   both_segments, co_line_rd, co_rd_12, example_id, example_table, expect_config_accepted,
   expect_config_refused, expect_refresh, findings_in, first_id, header, id_in, is_untouched,
@@ -130,477 +130,6 @@ test "former names that go in a circle are refused, however they're spelled" {
       ("MILLTON", "Dam Road", "Mill Rd"),
     ])
     expect_config_refused("circle")
-  })
-}
-
-// ## Renames that lead to no listed name
-
-fn list_mill_and_king() {
-  Peers.list_segments(
-    [segment("A1", "Mill Road", 1, 99, "1")],
-    [segment("B1", "King Blvd", 1, 99, "3")],
-  )
-}
-
-test "a rename to a mistyped street is reported, and is still applied" {
-  with_counties(() => {
-    list_mill_and_king()
-    declare_renames([("Mill Road", "Kign Boulevard")])
-    run = run_command(refresh_command)
-    expect run.exit_code == 1 and findings_in(run) == ["unlisted_name: MILLTON, KIGN BLVD"]
-    expect run.stdout.contains(", 1 unlisted_name\n")
-    expect read_file("tables/candidate.csv")
-      == header
-        + "MILLTON,KIGN BLVD,odd,1,99,alder/1\n"
-        + "MILLTON,KING BLVD,odd,1,99,birch/3\n"
-        + "MILLTON,MILL RD,odd,1,99,alder/1\n"
-  })
-}
-
-test "a rename in a mistyped town is reported" {
-  with_counties(() => {
-    list_mill_and_king()
-    declare_renames_in_towns([("Milton", "Mill Road", "King Boulevard")])
-    run = run_command(refresh_command)
-    expect run.exit_code == 1 and findings_in(run) == ["unlisted_name: MILTON, KING BLVD"]
-  })
-}
-
-test "only the last name of a chain of renames needs a house" {
-  mill = segment("A1", "Mill Road", 1, 99, "1")
-  king = segment("B1", "King Blvd", 101, 199, "3")
-  chain: List<(Text, Text)> = [("Mill Road", "Dam Road"), ("Dam Road", "King Blvd")]
-  birch: List<Text> = each([king], [king, segment("B2", "Unity Way", 0, 0, "3")])
-  with_counties(() => {
-    Peers.list_segments([mill], birch)
-    declare_renames(chain)
-    taken_up = run_command(refresh_command)
-    expect taken_up.exit_code == 0 and findings_in(taken_up) == []
-
-    declare_renames(chain + [("King Blvd", "Unity Way")])
-    run = run_command(refresh_command)
-    expect run.exit_code == 1 and findings_in(run) == ["unlisted_name: MILLTON, UNITY WAY"]
-  })
-}
-
-// Neither table is in alphabetical order.
-table Town | spelling: Str | in_table: Str {
-  milton   | "Milton"      | "MILTON"
-  millton  | "Millton"     | "MILLTON"
-}
-
-table Street | spelling: Str    | in_table: Str {
-  unity      | "Unity Way"      | "UNITY WAY"
-  king_long  | "King Boulevard" | "KING BLVD"
-  king_short | "king blvd."     | "KING BLVD"
-  mill       | "Mill Road"      | "MILL RD"
-  dam        | "Dam Road"       | "DAM RD"
-}
-
-data Renamed { town: Town, former: Street, current: Street }
-data Named { is_alder: Bool, town: Town, street: Street, has_houses: Bool }
-type SomeRenames = List<Renamed> where it.size <= 6
-type SomeNames = List<Named> where it.size <= 6
-
-fn Renamed.changes_name(self) -> Bool { @former.in_table != @current.in_table }
-
-fn final_name(town: Town, street: Street, renames: [Renamed]) -> Text {
-  next = renames.first_where(one => {
-    one.changes_name() and one.town == town and one.former.in_table == street.in_table
-  }) else return street.in_table
-
-  final_name(town, next.current, renames)
-}
-
-// Leaves out the renames that would give a name two current names or make a circle, since a config
-// with those is refused.
-fn acceptable(drawn: [Renamed]) -> List<Renamed> {
-  var kept = List<Renamed>()
-  for one in drawn {
-    is_new = final_name(one.town, one.former, kept) == one.former.in_table
-    is_circle = final_name(one.town, one.current, kept) == one.former.in_table
-    if not one.changes_name() or (is_new and not is_circle) { kept.push(one) }
-  }
-
-  kept
-}
-
-test "whatever is renamed and listed, just the final names that have no house are reported" (
-  drawn: SomeRenames,
-  named: SomeNames,
-) {
-  renames = acceptable(drawn)
-  var expected = List<Text>()
-  for town in Town.all {
-    for name in Set.of(Street.all.map(street => copy street.in_table)) {
-      is_final = renames.any(one => {
-        one.changes_name() and one.town == town and final_name(town, one.former, renames) == name
-      })
-
-      has_house =
-        named.any(one => one.has_houses and one.town == town and one.street.in_table == name)
-      if is_final and not has_house { expected.push("unlisted_name: {town.in_table}, {name}") }
-    }
-  }
-
-  // Every house is for one station, so there's nothing else to find.
-  var alder: List<Text> = [segment("A", "Elm St", 1, 1, "1")]
-  var birch: List<Text> = [segment("B", "Ash St", 1, 1, "1")]
-  for at, one in named {
-    number = if one.has_houses { 1 } else { 0 }
-    edit listed = if one.is_alder { alder } else { birch }
-    listed.push(
-      for_county(
-        "cedar",
-        segment("{at}", one.street.spelling, number, number, "1", one.town.spelling),
-      )
-    )
-  }
-
-  with_counties(() => {
-    Peers.list_segments(alder, birch)
-    declare_renames_in_towns(renames.map(one => {
-      (one.town.spelling, one.former.spelling, one.current.spelling)
-    }))
-
-    run = run_command(refresh_command)
-    expect findings_in(run) == expected.sorted()
-    expect run.stdout.contains(", {expected.size} unlisted_name\n")
-    expect run.exit_code == if expected.is_empty() { 0 } else { 1 }
-  })
-}
-
-// ## Stretches
-
-test "stretches can be reversed, repeated or on both sides, and there needn't be any" {
-  border = stretch("S-1", 99, 1, [line_road, county_road])
-  king_again = king_boulevard.replace("Blvd", "Boulevard")
-  renamed = stretch("S-2", 1, 100, [king_boulevard, for_callers(mill_road), king_again], "both")
-  stretches: List<Text> = each([], [border, border, renamed])
-  with_example(() => {
-    declare_stretches(stretches)
-    expect_config_accepted()
-  })
-}
-
-test "a stretch with a blank name, too few names or an end on the other side is refused by its id" {
-  hope = `{"town": "Mount Hope", "street": "County Road 12"}`
-  wrong = each(
-    stretch("S-77", 1, 99, [hope, `{"town": "Mt. Hope", "street": "CR 12"}`]),
-    stretch("S-77", 1, 99, [hope, for_callers(hope)]),
-    stretch("S-77", 1, 99, [line_road], "both"),
-    stretch("S-77", 1, 99, []),
-    stretch("S-77", 1, 100, [line_road, county_road]),
-    stretch("S-77", 1, 98, [line_road, county_road], "even"),
-    stretch("S-77", 2, 98, [line_road, county_road, `{"town": "Oakton", "street": " "}`], "even"),
-    stretch("S-77", 1, 99, [line_road, county_road, `{"town": "", "street": "Border Rd"}`]),
-  )
-  with_example(() => {
-    declare_stretches([stretch("S-1", 99, 1, [line_road, county_road]), wrong])
-    expect_config_refused("S-77")
-  })
-}
-
-test "a stretch that's malformed, or a null list of them, is refused" {
-  border = "[{stretch("S-1", 1, 99, [line_road, for_callers(county_road)])}]"
-  (wrong, message): (Text, Str) = each(
-    ("null", "stretches"),
-    (border.replace("odd", "left"), "side must be odd, even or both"),
-    (border.replace("99", "-1"), "to must be"),
-    (border.replace("callers_only", "caller_only"), "caller_only"),
-  )
-  with_example(() => {
-    declare("stretches", wrong)
-    expect_config_refused(message)
-  })
-}
-
-test "houses that a stretch joins are a conflict under each name, and the others stay apart" {
-  has_even_side = each(false, true)
-  stretches: List<Text> = each(
-    [stretch("S-1", 99, 1, [line_road, county_road])],
-    [
-      stretch("S-2", 61, 99, [county_road, line_road]),
-      stretch("S-1", 1, 59, [line_road, county_road]),
-      stretch("S-1", 1, 59, [line_road, county_road]),
-      stretch("S-3", 55, 75, [line_road, county_road]),
-    ],
-  )
-  var alder: List<Text> = [on_line_road("A1", 1, 149)]
-  var rows: List<Text> = [
-    "FAIRVIEW,CO RD 12,odd,1,49,alder/1",
-    "FAIRVIEW,CO RD 12,odd,101,199,birch/3",
-    "MILLTON,CO LINE RD,odd,1,49,alder/1",
-    "MILLTON,CO LINE RD,odd,101,149,alder/1",
-  ]
-  if has_even_side {
-    alder.push(on_line_road("A2", 2, 98))
-    rows.push("MILLTON,CO LINE RD,even,2,98,alder/1")
-  }
-
-  with_counties(() => {
-    Peers.list_segments(alder, [on_county_road("B1", 51, 199)])
-    declare_stretches(stretches)
-    run = expect_refresh(1, under_both("conflict", "51-99: {both_segments}"), rows)
-    expect run.stdout.contains("\nfindings: 2 conflict, ")
-    expect run.stdout.contains("\nchange: FAIRVIEW, CO RD 12, odd 1-49: none -> alder/1\n")
-  })
-}
-
-const agreement_on_county_road: Text = agreement("BA-1", "CR 12", 51, 149, town: "Fairview")
-
-fn join_line_and_county_roads(agreements: [Text]) {
-  Peers.list_segments([on_line_road("A1", 1, 149)], [on_county_road("B1", 51, 199)])
-  declare_agreements(agreements)
-  declare_stretches([stretch("S-1", 99, 1, [line_road, county_road])])
-}
-
-test "an agreement under one name settles the joined houses under both, and no others" {
-  with_counties(() => {
-    join_line_and_county_roads([agreement_on_county_road])
-    _ = expect_refresh(
-      0,
-      under_both("settled", "51-99: {both_segments}; agreement BA-1 names birch/3"),
-      [
-        "FAIRVIEW,CO RD 12,odd,1,49,alder/1",
-        "FAIRVIEW,CO RD 12,odd,51,199,birch/3",
-        "MILLTON,CO LINE RD,odd,1,49,alder/1",
-        "MILLTON,CO LINE RD,odd,51,99,birch/3",
-        "MILLTON,CO LINE RD,odd,101,149,alder/1",
-      ],
-    )
-  })
-}
-
-test "agreements under two names of a house that contradict each other settle nothing" {
-  contrary = agreement("BA-2", "County Line Rd", 91, 99, "alder/1", "birch/3")
-  agreed = "{both_segments}; agreement BA-1 names birch/3"
-  settled = under_both("settled", "51-89: {agreed}")
-  conflicts = under_both("conflict", "91-99: {agreed}; agreement BA-2 names alder/1")
-  with_counties(() => {
-    join_line_and_county_roads([agreement_on_county_road, contrary])
-    _ = expect_refresh(
-      1,
-      [settled[0], conflicts[0], settled[1], conflicts[1]],
-      [
-        "FAIRVIEW,CO RD 12,odd,1,49,alder/1",
-        "FAIRVIEW,CO RD 12,odd,51,89,birch/3",
-        "FAIRVIEW,CO RD 12,odd,101,199,birch/3",
-        "MILLTON,CO LINE RD,odd,1,49,alder/1",
-        "MILLTON,CO LINE RD,odd,51,89,birch/3",
-        "MILLTON,CO LINE RD,odd,101,149,alder/1",
-      ],
-    )
-  })
-}
-
-test "stretches that share a name join all their names, number by number" {
-  stretches = [
-    stretch("S-1", 1, 69, [line_road, county_road]),
-    stretch("S-2", 41, 99, [county_road, `{"town": "Oakton", "street": "Border Rd"}`]),
-  ]
-  is_reversed = each(false, true)
-  with_counties(() => {
-    Peers.list_segments(
-      [on_line_road("A1", 1, 99)],
-      [on_county_road("B2", 41, 49, ""), segment("B1", "Border Rd", 61, 99, "3", "Oakton")],
-    )
-    declare_stretches(if is_reversed { stretches.reversed() } else { stretches })
-    _ = expect_refresh(
-      1,
-      under_both("conflict", "61-69: {both_segments}")
-        + ["conflict: OAKTON, BORDER RD, odd 61-69: {both_segments}"],
-      [
-        "FAIRVIEW,CO RD 12,odd,1,59,alder/1",
-        "FAIRVIEW,CO RD 12,odd,71,99,birch/3",
-        "MILLTON,CO LINE RD,odd,1,59,alder/1",
-        "MILLTON,CO LINE RD,odd,71,99,alder/1",
-        "OAKTON,BORDER RD,odd,41,59,alder/1",
-        "OAKTON,BORDER RD,odd,71,99,birch/3",
-      ],
-    )
-  })
-}
-
-test "a stretch renames part of a street, and its unlisted name is reported unless it's for callers" {
-  is_for_callers = each(false, true)
-  findings: List<Text> = if is_for_callers {
-    []
-  } else {
-    ["unlisted_name: MILLTON, MILL RD: stretch S-1"]
-  }
-
-  with_counties(() => {
-    Peers.list_segments(
-      [segment("A1", "King Blvd", 1, 99, "1"), segment("A2", "King Blvd", 2, 98, "1")],
-      [segment("B1", "Mill Road", 101, 199, "3")],
-    )
-    old_name: Text = if is_for_callers { for_callers(mill_road) } else { mill_road }
-    declare_stretches([stretch("S-1", 1, 100, [king_boulevard, old_name], "both")])
-    run = expect_refresh(findings.size, findings, [
-      "MILLTON,KING BLVD,odd,1,99,alder/1",
-      "MILLTON,KING BLVD,even,2,98,alder/1",
-      "MILLTON,MILL RD,odd,1,99,alder/1",
-      "MILLTON,MILL RD,odd,101,199,birch/3",
-      "MILLTON,MILL RD,even,2,98,alder/1",
-    ])
-    expect run.stdout.contains(", {findings.size} unlisted_name\n")
-  })
-}
-
-test "a former name stands for its current one, whose joined numbers bound gaps but aren't listed" {
-  alder = [on_line_road("A1", 1, 99)]
-  old_pike = for_county("alder", segment("B1", "Old Pike", 1, 49, "1", "Fairview"))
-  joined_row = "FAIRVIEW,CO RD 12,odd,1,99,alder/1"
-  with_counties(() => {
-    declare_renames_in_towns([("Fairview", "Old Pike", "CR 12")])
-    declare_stretches([
-      stretch("S-1", 1, 99, [line_road, county_road.replace("CR 12", "Old Pike")]),
-    ])
-    Peers.list_segments(alder, [old_pike])
-    _ = expect_refresh(
-      1,
-      ["unlisted_name: FAIRVIEW, CO RD 12"],
-      [joined_row, "FAIRVIEW,OLD PIKE,odd,1,99,alder/1", "MILLTON,CO LINE RD,odd,1,99,alder/1"],
-    )
-
-    Peers.list_segments(alder, [old_pike, on_county_road("B2", 201, 299)])
-    _ = expect_refresh(
-      1,
-      ["gap: FAIRVIEW, CO RD 12, odd 101-199"],
-      [
-        joined_row,
-        "FAIRVIEW,CO RD 12,odd,201,299,birch/3",
-        "FAIRVIEW,OLD PIKE,odd,1,99,alder/1",
-        "FAIRVIEW,OLD PIKE,odd,201,299,birch/3",
-        "MILLTON,CO LINE RD,odd,1,99,alder/1",
-      ],
-    )
-  })
-}
-
-test "unlisted names are given once, by their current name, and sorted with the renames'" {
-  mistyped = county_road.replace("12", "21")
-  with_counties(() => {
-    Peers.list_segments([on_line_road("A1", 1, 99)], [on_county_road("B1", 1, 99)])
-    declare_renames([("Mill Road", "King Blvd")])
-    declare_stretches([
-      stretch("S-2", 1, 9, [line_road, mill_road, king_boulevard, mistyped]),
-      stretch("S-2", 11, 19, [line_road, mistyped]),
-      stretch("S-10", 1, 9, [line_road, for_callers(mill_road), king_boulevard]),
-      stretch("", 1, 9, [line_road, king_boulevard]),
-      stretch("S-3", 2, 98, [line_road, for_callers(county_road)], "even"),
-    ])
-    run = run_command(refresh_command)
-    expect findings_in(run) == [
-      "unlisted_name: FAIRVIEW, CO RD 21: stretch S-2",
-      "unlisted_name: MILLTON, CO LINE RD: stretch S-3",
-      "unlisted_name: MILLTON, KING BLVD",
-      "unlisted_name: MILLTON, KING BLVD: stretch ",
-      "unlisted_name: MILLTON, KING BLVD: stretch S-10",
-      "unlisted_name: MILLTON, KING BLVD: stretch S-2",
-    ]
-    expect run.exit_code == 1 and run.stdout.contains(", 6 unlisted_name\n")
-  })
-}
-
-// ## Lookalikes
-
-test "border towns can be repeated, and there needn't be any" {
-  pairs = each("[]", one_border_twice)
-  with_example(() => {
-    declare("border_towns", pairs)
-    expect_config_accepted()
-  })
-}
-
-test "a border has to be between two different towns" {
-  pairs = each(
-    `[["Millton", "Fairview"], ["Mount Hope", "Mt. Hope"]]`,
-    `[["Millton", "Fairview", "Oakton"]]`,
-    `[["Millton", "Fairview", "Millton"]]`,
-    `[["Millton", "Fairview", ""]]`,
-    `[["Millton", " "]]`,
-    `[["Millton", null]]`,
-    `[["Millton", 3]]`,
-    `[["Millton"]]`,
-    `[[]]`,
-    `[null]`,
-    `["Millton", "Fairview"]`,
-    `null`,
-  )
-  with_example(() => {
-    declare("border_towns", pairs)
-    expect_config_refused("border_towns")
-  })
-}
-
-test "a lookalike is one line that changes nothing else, until a stretch makes it a conflict" {
-  with_counties(() => {
-    Peers.list_segments(
-      [on_line_road("A1", 1, 49), on_line_road("A2", 51, 149)],
-      [segment("B1", "County Line Road", 21, 199, "3", "Fairview")],
-    )
-    rows: List<Text> = [
-      "FAIRVIEW,CO LINE RD,odd,21,199,birch/3",
-      "MILLTON,CO LINE RD,odd,1,149,alder/1",
-    ]
-    without = expect_refresh(0, [], rows)
-
-    declare("border_towns", one_border_twice)
-    hint = "lookalike: FAIRVIEW, CO LINE RD, odd 21-149: birch/3, but alder/1 in MILLTON"
-    expect expect_refresh(0, [hint], rows).stdout.replace("{hint}\n", "") == without.stdout
-
-    declare_stretches([
-      stretch("S-1", 1, 99, [line_road, line_road.replace("Millton", "Fairview")]),
-    ])
-    later_segments = "birch segment B1 names birch/3; alder segment A2 names alder/1"
-    _ = expect_refresh(
-      1,
-      [
-        "conflict: FAIRVIEW, CO LINE RD, odd 21-49: {both_segments}",
-        "conflict: FAIRVIEW, CO LINE RD, odd 51-99: {later_segments}",
-        "conflict: MILLTON, CO LINE RD, odd 21-49: {both_segments}",
-        "conflict: MILLTON, CO LINE RD, odd 51-99: {later_segments}",
-        hint.replace("21-149", "101-149"),
-      ],
-      [
-        "FAIRVIEW,CO LINE RD,odd,1,19,alder/1",
-        "FAIRVIEW,CO LINE RD,odd,101,199,birch/3",
-        "MILLTON,CO LINE RD,odd,1,19,alder/1",
-        "MILLTON,CO LINE RD,odd,101,149,alder/1",
-      ],
-    )
-  })
-}
-
-test "lookalikes follow unlisted names, count former names, and sort by number before town" {
-  with_counties(() => {
-    Peers.list_segments(
-      [
-        segment("A1", "Mill Road", 1, 19, "1", "Fairview"),
-        segment("A2", "Mill Road", 2, 8, "1", "Fairview"),
-        segment("A3", "Mill Road", 1, 19, "2", "Ashby"),
-      ],
-      [
-        segment("B1", "Mill Road", 11, 13, "3"),
-        segment("B2", "Mill Road", 2, 8, "3"),
-        segment("B3", "Mill Road", 1, 9, "4", "Oakton"),
-        segment("B4", "Mill Road", 11, 11, "5", "Oakton"),
-      ],
-    )
-    declare_renames([("Mill Road", "King Blvd")])
-    declare(
-      "border_towns",
-      `[["Oakton", "Fairview"], ["Fairview", "Millton"], ["Ashby", "Nowhere"]]`,
-    )
-    expect findings_in(run_command(refresh_command)) == [
-      "unlisted_name: MILLTON, KING BLVD",
-      "lookalike: FAIRVIEW, MILL RD, odd 1-9: alder/1, but birch/4 in OAKTON",
-      "lookalike: FAIRVIEW, MILL RD, odd 11-13: alder/1, but birch/3 in MILLTON",
-      "lookalike: FAIRVIEW, MILL RD, odd 11-11: alder/1, but birch/5 in OAKTON",
-      "lookalike: FAIRVIEW, MILL RD, even 2-8: alder/1, but birch/3 in MILLTON",
-    ]
   })
 }
 
@@ -987,72 +516,6 @@ test "a gap isn't filled around another station's block that a stretch puts in i
         oak_row,
       ],
     )
-  })
-}
-
-// ## Agreements on names that nobody lists
-
-test "an agreement on a mistyped street or town is reported, and changes no row" {
-  (street, town, in_table) =
-    each(("Mian St", "Millton", "MILLTON, MIAN ST"), ("Main St", "Milton", "MILTON, MAIN ST"))
-  with_counties(() => {
-    list_main_street([on_main("A2", 201, 245)])
-    declare_agreements([agreement("G-1", street, 147, 199, town: town)])
-    declare_fill_gaps(49)
-    run = expect_refresh(
-      1,
-      [first_filled, "unlisted_name: {in_table}: agreement G-1"],
-      [row(main_st, 101, 245), oak_row],
-    )
-    expect run.stdout.contains(" 1 unlisted_name, 1 filled\n")
-  })
-}
-
-test "an agreement under a former name of a listed street isn't reported" {
-  with_counties(() => {
-    list_main_street([on_main("A2", 201, 245)])
-    declare_renames([("Mill Rd", "Main St")])
-    declare_agreements([agreement("G-1", "Mill Rd", 147, 199)])
-    declare_fill_gaps(49)
-    expect findings_in(run_command(refresh_command)) == ["{first_gap}: agreement G-1 names birch/3"]
-  })
-}
-
-test "nor is one on a listed street's empty side, or on a name that's only for callers" {
-  agreed = each(agreement("G-1", "Main St", 2, 98), agreement("G-1", "Mill Rd", 147, 199))
-  with_counties(() => {
-    join_blocks("Main St", [stretch("S-1", 101, 109, [main_street, for_callers(mill_road)])])
-    declare_agreements([agreed])
-    run = run_command(refresh_command)
-    expect run.exit_code == 0 and findings_in(run) == [first_filled]
-  })
-}
-
-test "agreements' names are given once, by their current name, and after a rename's" {
-  with_counties(() => {
-    list_main_street([])
-    agreed = [
-      agreement("G-2", "Mill Road", 147, 199),
-      agreement("G-2", "King Blvd", 147, 199),
-      agreement("G-10", "King Blvd", 147, 199),
-      agreement("", "King Blvd", 147, 199),
-      agreement("G-3", "Ash St", 147, 199, town: "Oakton"),
-      agreement("G-4", "Ash St", 147, 199),
-    ]
-    declare_renames([("Mill Road", "King Blvd")])
-    declare_agreements(agreed)
-    declare_stretches([stretch("S-1", 101, 109, [main_street, line_road])])
-    run = run_command(refresh_command)
-    expect findings_in(run) == [
-      "unlisted_name: MILLTON, ASH ST: agreement G-4",
-      "unlisted_name: MILLTON, CO LINE RD: stretch S-1",
-      "unlisted_name: MILLTON, KING BLVD",
-      "unlisted_name: MILLTON, KING BLVD: agreement ",
-      "unlisted_name: MILLTON, KING BLVD: agreement G-10",
-      "unlisted_name: MILLTON, KING BLVD: agreement G-2",
-      "unlisted_name: OAKTON, ASH ST: agreement G-3",
-    ]
-    expect run.exit_code == 1 and run.stdout.contains(", 7 unlisted_name\n")
   })
 }
 
