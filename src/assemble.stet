@@ -218,12 +218,12 @@ type Groups<T> = Map<StreetSide, List<Ranged<T>>>
 // Puts each item under its street's current name, and the parts of it that stretches join under
 // their other names too.
 fn by_side<T: Copy + Equal>(items: [(StreetSide, Ranged<T>)], joined: Joins) -> Groups<T> {
-  claim are_grouped(result, items, joined.declared, joined.renames)
+  claim are_grouped(result, items, joined.stretches, joined.renames)
   claim every place, _ in result { not joined.renames.latest.has((place.town, place.street)) }
 
   var groups: Groups<T> = Map(), aliases = Map<StreetSide, List<Alias>>()
   for done, (listed, item) in items {
-    invariant are_grouped(groups, items[..done], joined.declared, joined.renames)
+    invariant are_grouped(groups, items[..done], joined.stretches, joined.renames)
     invariant every at, _ in groups { not joined.renames.latest.has((at.town, at.street)) }
     invariant every at, known in aliases { joined.are_aliases_of(at, known) }
 
@@ -236,7 +236,7 @@ fn by_side<T: Copy + Equal>(items: [(StreetSide, Ranged<T>)], joined: Joins) -> 
       } by {
         prove joins.has_alias(known, alias.value, alias.span.start)
         stretches.stays_on_side(
-          place, alias.value, alias.span.start, joined.declared, joined.renames,
+          place, alias.value, alias.span.start, joined.stretches, joined.renames,
         )
       }
 
@@ -735,24 +735,24 @@ pub proof fn filling_only_adds_to_gaps(
   lot: Int,
 ) {
   spec current = renames.current(place)
-  spec is_reported = is_found(:filled, current, lot, filled.findings)
+  spec is_filled = is_found(:filled, current, lot, filled.findings)
 
   require identical(filled, assemble(claims, agreements, renames, declared, roster, fill_gaps))
   require identical(unfilled, assemble(claims, agreements, renames, declared, roster, 0))
 
   // Filling changes no address's station or finding without reporting it as filled.
-  claim is_reported or every station: Station {
+  claim is_filled or every station: Station {
     filled.lookup.coverage_of(place).sends(station, lot)
       == unfilled.lookup.coverage_of(place).sends(station, lot)
   }
 
-  claim is_reported or every kind: Kind {
+  claim is_filled or every kind: Kind {
     is_found(kind, current, lot, filled.findings) == is_found(kind, current, lot, unfilled.findings)
   }
 
   // No house that a county lists is filled, under any of its names, and with a limit of 0 none is.
   claim every (at, item) in claims {
-    if is_same_house(at, place, lot, declared, renames) and item.span.has(lot) { not is_reported }
+    if is_same_house(at, place, lot, declared, renames) and item.span.has(lot) { not is_filled }
   }
 
   claim not is_found(:filled, current, lot, unfilled.findings)

@@ -20,7 +20,7 @@ pub fn between(before: Table, after: Table) -> List<(StreetSide, Change)> {
   claim every place: StreetSide {
     every lot: Int {
       if differs(lot, before.coverage_of(place), after.coverage_of(place)) {
-        is_listed(place, lot, result)
+        has_change(place, lot, result)
       }
     }
   }
@@ -41,7 +41,9 @@ pub fn between(before: Table, after: Table) -> List<(StreetSide, Change)> {
 
     invariant every at in places[..done] {
       every lot: Int {
-        if differs(lot, before.coverage_of(at), after.coverage_of(at)) { is_listed(at, lot, found) }
+        if differs(lot, before.coverage_of(at), after.coverage_of(at)) {
+          has_change(at, lot, found)
+        }
       }
     }
 
@@ -109,7 +111,7 @@ spec fn drops_a_lot(before: Coverage, after: Coverage) -> Bool {
   any lot: Int { before.serves(lot) and not after.serves(lot) }
 }
 
-spec fn is_listed(place: StreetSide, lot: Int, found: [(StreetSide, Change)]) -> Bool {
+spec fn has_change(place: StreetSide, lot: Int, found: [(StreetSide, Change)]) -> Bool {
   any (at, change) in found { at == place and change.span.has(lot) }
 }
 

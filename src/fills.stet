@@ -29,13 +29,13 @@ fn find_fills(
   agreements_on: Groups<Agreement>,
 ) -> Table {
   proved require identical(joined.renames, given.renames)
-  proved require are_grouped(claims_on, given.claims, joined.declared, given.renames)
-  proved require are_grouped(agreements_on, given.agreements, joined.declared, given.renames)
+  proved require are_grouped(claims_on, given.claims, joined.stretches, given.renames)
+  proved require are_grouped(agreements_on, given.agreements, joined.stretches, given.renames)
   claim every place: StreetSide {
     every lot: Int {
       every station: Station {
         result.coverage_of(place).sends(station, lot)
-          == given.should_fill(station, place, lot, joined.declared)
+          == given.should_fill(station, place, lot, joined.stretches)
       }
     }
   }
@@ -48,7 +48,7 @@ fn find_fills(
   // What's stopped under one of a house's names is stopped under them all.
   stopped_on = by_side(unlike, joined)
   proof follows_the_neighbors(
-    stopped_on, unlike, offers, claims_on, agreements_on, given, joined.declared,
+    stopped_on, unlike, offers, claims_on, agreements_on, given, joined.stretches,
   )
   without(offers, stopped_on)
 }
@@ -131,7 +131,7 @@ fn find_offers(given: Given, joined: Joins) -> Table {
     every lot: Int {
       every station: Station {
         result.coverage_of(place).sends(station, lot)
-          == given.is_offered(station, place, lot, joined.declared)
+          == given.is_offered(station, place, lot, joined.stretches)
       }
     }
   }
@@ -159,7 +159,7 @@ fn find_offers(given: Given, joined: Joins) -> Table {
     offers.sides[place] = gaps.unanimous(judged)
   }
 
-  proof follows_the_gaps(gaps_on, found, given, joined.declared)
+  proof follows_the_gaps(gaps_on, found, given, joined.stretches)
   offers
 }
 
@@ -170,7 +170,7 @@ fn all_gaps(given: Given, joined: Joins) -> List<(StreetSide, Gap)> {
     every lot: Int {
       every value: Station? {
         has_value(result, place, value, lot)
-          == given.gives(value, place, lot, having(joined.declared, place.side, lot))
+          == given.gives(value, place, lot, having(joined.stretches, place.side, lot))
       }
     }
   }
@@ -182,9 +182,9 @@ fn all_gaps(given: Given, joined: Joins) -> List<(StreetSide, Gap)> {
     agreements: by_side(given.agreements, apart),
   }
 
-  positions = positions_of(joined.declared)
+  positions = positions_of(joined.stretches)
   stretches_on = by_side(positions, joined)
-  proof has_its_stretches(stretches_on, positions, joined.declared, given.renames)
+  proof has_its_stretches(stretches_on, positions, joined.stretches, given.renames)
 
   var found = List<(StreetSide, Gap)>()
   places = Set.of(sources.claims.keys() + stretches_on.keys())
@@ -195,22 +195,22 @@ fn all_gaps(given: Given, joined: Joins) -> List<(StreetSide, Gap)> {
           has_value(found, at, value, lot)
             == (places.has(at)
               and not _rest.has(at)
-              and given.gives(value, at, lot, having(joined.declared, at.side, lot)))
+              and given.gives(value, at, lot, having(joined.stretches, at.side, lot)))
         }
       }
     }
 
-    on_side = sources.gaps_on(place, stretches_on.get(place) else [], joined.declared)
+    on_side = sources.gaps_on(place, stretches_on.get(place) else [], joined.stretches)
     add_at(edit found, place, on_side)
   }
 
   prove every at: StreetSide {
     every lot: Int {
       places.has(at)
-        or not is_gap(at, lot, given.claims, having(joined.declared, at.side, lot), given.renames)
+        or not is_gap(at, lot, given.claims, having(joined.stretches, at.side, lot), given.renames)
     }
   } by {
-    if not places.has(at) { has_no_gap(sources, at, lot, joined.declared) }
+    if not places.has(at) { has_no_gap(sources, at, lot, joined.stretches) }
   }
 
   found

@@ -19,23 +19,23 @@ pub spec fn has_alias(aliases: [Alias], place: StreetSide, lot: Int) -> Bool {
 type Links = Map<StreetSide, List<Alias>>
 
 pub type Joins {
-  pub readonly declared: List<Stretch>,
+  pub readonly stretches: List<Stretch>,
   pub readonly renames: read Renames,
   links: Links,
 }
-  claim are_links_of(@links, @declared, @renames)
+  claim are_links_of(@links, @stretches, @renames)
 
-pub fn Joins.new(declared: [Stretch], renames: Renames) -> Joins {
-  claim result.declared == declared and identical(result.renames, renames)
+pub fn Joins.new(stretches: [Stretch], renames: Renames) -> Joins {
+  claim result.stretches == stretches and identical(result.renames, renames)
 
   var links: Links = Map()
-  for done, stretch in declared {
-    invariant are_links_of(links, declared[..done], renames)
+  for done, stretch in stretches {
+    invariant are_links_of(links, stretches[..done], renames)
 
     add_links(edit links, stretch, renames)
   }
 
-  Joins { declared: copy declared, renames, links }
+  Joins { stretches: copy stretches, renames, links }
 }
 
 // Linking each name with the first joins them all, without a link for every pair.
@@ -101,13 +101,13 @@ fn link(edit links: Links, from: StreetSide, to: StreetSide, span: Span) {
 pub fn Joins.has(self, place: StreetSide) -> Bool {
   claim result or every other: StreetSide {
     every lot: Int {
-      are_joined(place, other, lot, @declared, @renames) == (other == place)
+      are_joined(place, other, lot, @stretches, @renames) == (other == place)
     }
   }
 
   prove every other: StreetSide {
     every lot: Int {
-      @links.has(place) or are_joined(place, other, lot, @declared, @renames) == (other == place)
+      @links.has(place) or are_joined(place, other, lot, @stretches, @renames) == (other == place)
     }
   } by {
     if not @links.has(place) { holds_all_joined(self, [place], place, other, lot) }
@@ -128,7 +128,7 @@ pub fn Joins.aliases_of(self, start: StreetSide) -> List<Alias> {
     invariant every place: StreetSide {
       every lot: Int {
         if is_reached(reached, place, lot) or has_alias(found, place, lot) {
-          are_joined(start, place, lot, @declared, @renames)
+          are_joined(start, place, lot, @stretches, @renames)
         }
       }
     }
@@ -157,7 +157,7 @@ pub fn Joins.aliases_of(self, start: StreetSide) -> List<Alias> {
   aliases = runs_of(reached)
   prove every place: StreetSide {
     every lot: Int {
-      if numbers.all_lots.has(lot) and are_joined(start, place, lot, @declared, @renames) {
+      if numbers.all_lots.has(lot) and are_joined(start, place, lot, @stretches, @renames) {
         has_alias(aliases, place, lot)
       }
     }
@@ -174,7 +174,7 @@ pub spec fn Joins.are_aliases_of(self, start: StreetSide, aliases: [Alias]) -> B
   every place: StreetSide {
     every lot: Int {
       if numbers.all_lots.has(lot) {
-        has_alias(aliases, place, lot) == are_joined(start, place, lot, @declared, @renames)
+        has_alias(aliases, place, lot) == are_joined(start, place, lot, @stretches, @renames)
       }
     }
   }

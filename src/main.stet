@@ -9,7 +9,7 @@ import settings
 import system
 import ./assemble
 import ./changes
-import ./config { Config }
+import ./config { Config, Declared }
 import ./county { County, Listing }
 import ./coverage { Station }
 import ./dispatch { StreetSide }
@@ -28,21 +28,21 @@ claim before tables.Tables.save_candidate(_, _, _) {
 // The candidate is assembled from all the claims of two different counties, and no others, with the
 // config's agreements, former names, stretches, stations and longest gap to fill.
 claim before tables.Tables.save_candidate(_, lookup, _) {
-  last load_config returned declared
+  last load_config returned config
     and last assemble.assemble(
       claims, agreements, renames, stretches, roster, fill_gaps,
     ) returned candidate
     and identical(lookup, candidate.lookup)
-    and agreements == declared.agreements
-    and identical(renames, declared.renames)
-    and stretches == declared.stretches
-    and identical(roster, declared.roster)
-    and fill_gaps == declared.fill_gaps
+    and agreements == config.agreements
+    and identical(renames, config.renames)
+    and stretches == config.stretches
+    and identical(roster, config.roster)
+    and fill_gaps == config.fill_gaps
     and any claims_of(first) returned firsts {
       any claims_of(second) returned seconds {
         claims == firsts + seconds
-          and first.county == declared.counties.0.name
-          and second.county == declared.counties.1.name
+          and first.county == config.counties.0.name
+          and second.county == config.counties.1.name
           and first.county != second.county
       }
     }
@@ -50,10 +50,10 @@ claim before tables.Tables.save_candidate(_, lookup, _) {
 
 // If the config lists the stations, the candidate sends no other to any address.
 claim before tables.Tables.save_candidate(_, lookup, _) {
-  last load_config returned declared and every place: StreetSide {
+  last load_config returned config and every place: StreetSide {
     every lot: Int {
       every station: Station {
-        if lookup.coverage_of(place).sends(station, lot) { declared.roster.has(station) }
+        if lookup.coverage_of(place).sends(station, lot) { config.roster.has(station) }
       }
     }
   }
@@ -157,10 +157,10 @@ fn refresh(folder: Path) -> Exit {
 
   // The lookalikes are the candidate's, across the config's borders.
   claim before lookalikes.find(lookup, borders) {
-    last load_config returned declared
+    last load_config returned config
       and last assemble.assemble returned candidate
       and identical(lookup, candidate.lookup)
-      and identical(borders, declared.borders)
+      and identical(borders, config.borders)
   }
 
   // The report has a line for each finding, lookalike and change, and it's printed.
@@ -194,49 +194,49 @@ fn refresh(folder: Path) -> Exit {
 
   // A rename that leads to a name with no listed house may be mistyped, and hide a conflict.
   claim if succeeds and result is :done {
-    last load_config returned declared
+    last load_config returned config
       and last assemble.assemble(claims) returned _
-      and every (town, _), name in declared.renames.latest {
+      and every (town, _), name in config.renames.latest {
         any (place, _) in claims { place.town == town and place.street == name }
       }
   }
 
   // So may a stretch's name under which none of its numbers is listed.
   claim if succeeds and result is :done {
-    last load_config returned declared
+    last load_config returned config
       and last assemble.assemble(claims) returned _
-      and every stretch in declared.stretches {
+      and every stretch in config.stretches {
         every name in stretch.names {
-          name.callers_only or unlisted.has_house_under(name, stretch, claims, declared.renames)
+          name.callers_only or unlisted.has_house_under(name, stretch, claims, config.renames)
         }
       }
   }
 
   // An agreement on a name that nobody else has guards nothing, and may be mistyped too.
   claim if succeeds and result is :done {
-    last load_config returned declared
+    last load_config returned config
       and last assemble.assemble(claims) returned _
-      and every (place, _) in declared.agreements {
-        unlisted.is_known(place, claims, declared.renames, declared.stretches)
+      and every (place, _) in config.agreements {
+        unlisted.is_known(place, claims, config.renames, config.stretches)
       }
   }
 
-  declared = load_config() catch e { fail Failure { exit: :bad_config, message: "{e}" } }
+  config = load_config() catch e { fail Failure { exit: :bad_config, message: "{e}" } }
 
   // The folder is held during the downloads, or a slow run could overwrite a newer candidate.
   saved = tables.open(folder)
   current = saved.current()
-  first = download(declared.counties.0)
-  second = download(declared.counties.1)
+  first = download(config.counties.0)
+  second = download(config.counties.1)
   candidate = assemble.assemble(
     claims_of(first) + claims_of(second),
-    declared.agreements,
-    declared.renames,
-    declared.stretches,
-    declared.roster,
-    declared.fill_gaps,
+    config.agreements,
+    config.renames,
+    config.stretches,
+    config.roster,
+    config.fill_gaps,
   )
-  hints = lookalikes.find(candidate.lookup, declared.borders)
+  hints = lookalikes.find(candidate.lookup, config.borders)
   found = changes.between(current, candidate.lookup)
   id = saved.save_candidate(candidate.lookup, current)
 
@@ -246,7 +246,7 @@ fn refresh(folder: Path) -> Exit {
   lines.append(hints.map(hint => report.lookalike_line(hint)))
   lines.append(found.map(((place, change)) => report.change_line(place, change)))
   lines.append([
-    report.findings_summary(candidate, declared.fill_gaps > 0),
+    report.findings_summary(candidate, config.fill_gaps > 0),
     report.changes_summary(found),
     "candidate: {id}",
   ])
@@ -259,12 +259,12 @@ fn refresh(folder: Path) -> Exit {
 fn load_config() -> Config {
   claim if succeeds { result.counties.0.name != result.counties.1.name }
   claim if succeeds {
-    last config.Declared.checked returned checked and identical(result, checked)
+    last Declared.checked returned checked and identical(result, checked)
   }
 
   declared = settings.load(() => {
     :refresh(options) = cli.given<Options>().command else panic("only refresh has a config")
-    settings.read_json<config.Declared>(options.config.path())
+    settings.read_json<Declared>(options.config.path())
   })
 
   declared.checked()

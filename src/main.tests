@@ -1,4 +1,5 @@
-// These tests run the real main against two fake counties, which serve the listings in example/.
+// Runs the real main against two fake counties. The tests here are of the example and its config.
+// Those of each other subject are in scenes/, and what they share is in helpers/.
 import server/scenarios { Peers, read_file, run_command, write_file }
 import ./helpers/configs { config_text, declare_renames_in_towns, undeclare }
 import ./helpers/counties { Counties }

@@ -18,10 +18,10 @@ pub spec fn Renames.name_today(self, town: Name, street: Name) -> Name {
 
 // The renames can be in any order, and a street can have been renamed several times. Fails unless
 // each former name leads to just one name.
-pub fn Renames.new(declared: [Rename]) -> Renames fails error.Error {
+pub fn Renames.new(renames: [Rename]) -> Renames fails error.Error {
   // The two names in each rename are one street.
   claim if succeeds {
-    every rename in declared {
+    every rename in renames {
       result.name_today(rename.town, rename.former)
         == result.name_today(rename.town, rename.current)
     }
@@ -30,7 +30,7 @@ pub fn Renames.new(declared: [Rename]) -> Renames fails error.Error {
   // Any other street keeps its name.
   claim if succeeds {
     every (town, former), _ in result.latest {
-      any rename in declared {
+      any rename in renames {
         rename.town == town and rename.former == former and rename.current != former
       }
     }
@@ -38,20 +38,20 @@ pub fn Renames.new(declared: [Rename]) -> Renames fails error.Error {
 
   // Each rename counts, unless it's between two spellings of one name.
   claim if succeeds {
-    every rename in declared {
+    every rename in renames {
       rename.former == rename.current or result.latest.has((rename.town, rename.former))
     }
   }
 
   var next = Map<(Name, Name), Name>()
-  for at, rename in declared {
-    invariant every earlier in declared[..at] {
+  for at, rename in renames {
+    invariant every earlier in renames[..at] {
       earlier.former == earlier.current
         or next.get((earlier.town, earlier.former)) == earlier.current
     }
 
     invariant every (town, former), _ in next {
-      any earlier in declared {
+      any earlier in renames {
         earlier.town == town and earlier.former == former and earlier.current != former
       }
     }

@@ -37,10 +37,10 @@ pub spec fn share(
   a: StreetSide,
   b: StreetSide,
   lot: Int,
-  declared: [Stretch],
+  stretches: [Stretch],
   renames: Renames,
 ) -> Bool {
-  any stretch in declared { stretch.has(a, b, lot, renames) }
+  any stretch in stretches { stretch.has(a, b, lot, renames) }
 }
 
 // Whether `others` has each of these stretches that covers the lot.
@@ -56,11 +56,11 @@ pub spec fn are_joined(
   a: StreetSide,
   b: StreetSide,
   lot: Int,
-  declared: [Stretch],
+  stretches: [Stretch],
   renames: Renames,
 ) -> Bool {
   opaque
-  any steps: Steps { are_within(steps.count, a, b, lot, declared, renames) }
+  any steps: Steps { are_within(steps.count, a, b, lot, stretches, renames) }
 }
 
 spec data Steps { count: Int }
@@ -70,11 +70,12 @@ spec fn are_within(
   a: StreetSide,
   b: StreetSide,
   lot: Int,
-  declared: [Stretch],
+  stretches: [Stretch],
   renames: Renames,
 ) -> Bool {
   if steps <= 0 { return a == b }
   any via: StreetSide {
-    are_within(steps - 1, a, via, lot, declared, renames) and share(via, b, lot, declared, renames)
+    are_within(steps - 1, a, via, lot, stretches, renames)
+      and share(via, b, lot, stretches, renames)
   }
 }

@@ -42,7 +42,7 @@ pub fn survey(claims: [Ranged<Claim>], agreements: [Ranged<Agreement>], roster: 
   // Nobody is left without a station unnoticed.
   claim every lot: Int {
     if is_within_listing(lot, claims) {
-      result.coverage.serves(lot) or is_reported(lot, result.findings)
+      result.coverage.serves(lot) or is_reported_unserved(lot, result.findings)
     }
   }
 
@@ -73,7 +73,7 @@ pub fn survey(claims: [Ranged<Claim>], agreements: [Ranged<Agreement>], roster: 
 
     invariant every lot: Int {
       if lot < sweep.end_of(pieces[..at]) and is_within_listing(lot, claims) {
-        found.coverage.serves(lot) or is_reported(lot, found.findings)
+        found.coverage.serves(lot) or is_reported_unserved(lot, found.findings)
       }
     }
 
@@ -227,7 +227,7 @@ fn Survey.fill(edit self, fills: Coverage) {
 fn left_open(gaps: [Finding], fills: Coverage) -> List<Finding> {
   claim every finding in result { finding.kind is :gap }
   claim every lot: Int {
-    is_reported(lot, result)
+    has_finding(:gap, lot, result)
       == (not fills.serves(lot) and any gap in gaps { gap.piece.span.has(lot) })
   }
 
@@ -237,7 +237,7 @@ fn left_open(gaps: [Finding], fills: Coverage) -> List<Finding> {
   for at, cut in cuts {
     invariant every finding in open { finding.kind is :gap }
     invariant every lot: Int {
-      is_reported(lot, open)
+      has_finding(:gap, lot, open)
         == (lot < sweep.end_of(cuts[..at])
           and not fills.serves(lot)
           and any gap in ranges { gap.span.has(lot) })
@@ -301,7 +301,8 @@ spec fn is_within_listing(lot: Int, claims: [Ranged<Claim>]) -> Bool {
   (any item in claims { item.span.start <= lot }) and any item in claims { lot < item.span.end }
 }
 
-spec fn is_reported(lot: Int, findings: [Finding]) -> Bool {
+// Whether a finding says that the lot has no station.
+spec fn is_reported_unserved(lot: Int, findings: [Finding]) -> Bool {
   any finding in findings { finding.piece.span.has(lot) and not finding.kind.is_served }
 }
 

@@ -28,14 +28,14 @@ pub fn find(
   claims: [(StreetSide, Ranged<Claim>)],
   agreements: [(StreetSide, Ranged<Agreement>)],
   renames: Renames,
-  declared: [Stretch],
+  stretches: [Stretch],
 ) -> List<UnlistedName> {
-  claim has_right_names(result, claims, agreements, renames, declared)
+  claim has_right_names(result, claims, agreements, renames, stretches)
 
   found = of_renames(claims, renames)
       .map(((town, street)) => UnlistedName { town, street, source: :rename })
-    + of_stretches(claims, renames, declared)
-    + of_agreements(claims, agreements, renames, declared)
+    + of_stretches(claims, renames, stretches)
+    + of_agreements(claims, agreements, renames, stretches)
 
   found.sorted_by(name => (name.town[..], name.street[..], name.source.sort_key()))
 }
@@ -64,21 +64,21 @@ fn of_renames(claims: [(StreetSide, Ranged<Claim>)], renames: Renames) -> List<(
 fn of_stretches(
   claims: [(StreetSide, Ranged<Claim>)],
   renames: Renames,
-  declared: [Stretch],
+  stretches: [Stretch],
 ) -> List<UnlistedName> {
   claim every found: UnlistedName {
-    result.has(found) == is_unlisted_in(declared, found, claims, renames)
+    result.has(found) == is_unlisted_in(stretches, found, claims, renames)
   }
 
-  if declared.is_empty() { return [] }
+  if stretches.is_empty() { return [] }
 
   listed = listed_spans(claims, renames)
   var unlisted = Set<UnlistedName>()
-  for done, stretch in declared {
+  for done, stretch in stretches {
     for at, name in stretch.names {
       invariant every found: UnlistedName {
         unlisted.has(found)
-          == (is_unlisted_in(declared[..done], found, claims, renames)
+          == (is_unlisted_in(stretches[..done], found, claims, renames)
             or any earlier in stretch.names[..at] {
               is_reported_as(found, stretch, earlier, claims, renames)
             })
@@ -98,20 +98,20 @@ fn of_agreements(
   claims: [(StreetSide, Ranged<Claim>)],
   agreements: [(StreetSide, Ranged<Agreement>)],
   renames: Renames,
-  declared: [Stretch],
+  stretches: [Stretch],
 ) -> List<UnlistedName> {
   claim every found: UnlistedName {
-    result.has(found) == is_unlisted_agreement(found, claims, agreements, renames, declared)
+    result.has(found) == is_unlisted_agreement(found, claims, agreements, renames, stretches)
   }
 
   if agreements.is_empty() { return [] }
 
-  known = known_streets(claims, renames, declared)
+  known = known_streets(claims, renames, stretches)
   var unlisted = Set<UnlistedName>()
   for done, (place, item) in agreements {
     invariant every found: UnlistedName {
       unlisted.has(found)
-        == is_unlisted_agreement(found, claims, agreements[..done], renames, declared)
+        == is_unlisted_agreement(found, claims, agreements[..done], renames, stretches)
     }
 
     (town, street) = street_today(place.town, place.street, renames)
@@ -126,11 +126,11 @@ fn of_agreements(
 fn known_streets(
   claims: [(StreetSide, Ranged<Claim>)],
   renames: Renames,
-  declared: [Stretch],
+  stretches: [Stretch],
 ) -> Set<(Name, Name)> {
   claim every street: (Name, Name) {
     result.has(street)
-      == (is_claimed(street, claims, renames) or is_in_stretch(street, declared, renames))
+      == (is_claimed(street, claims, renames) or is_in_stretch(street, stretches, renames))
   }
 
   var known = Set<(Name, Name)>()
@@ -142,10 +142,11 @@ fn known_streets(
     known.add(street_today(place.town, place.street, renames))
   }
 
-  for done, stretch in declared {
+  for done, stretch in stretches {
     invariant every street: (Name, Name) {
       known.has(street)
-        == (is_claimed(street, claims, renames) or is_in_stretch(street, declared[..done], renames))
+        == (is_claimed(street, claims, renames)
+          or is_in_stretch(street, stretches[..done], renames))
     }
 
     known.extend(stretch.names.map(name => street_today(name.town, name.street, renames)))
@@ -188,24 +189,24 @@ pub spec fn has_right_names(
   claims: [(StreetSide, Ranged<Claim>)],
   agreements: [(StreetSide, Ranged<Agreement>)],
   renames: Renames,
-  declared: [Stretch],
+  stretches: [Stretch],
 ) -> Bool {
   every found: UnlistedName {
     unlisted.has(found) == match found.source {
       :rename => is_unlisted_rename(found.town, found.street, claims, renames)
-      :stretch(_) => is_unlisted_in(declared, found, claims, renames)
-      :agreement(_) => is_unlisted_agreement(found, claims, agreements, renames, declared)
+      :stretch(_) => is_unlisted_in(stretches, found, claims, renames)
+      :agreement(_) => is_unlisted_agreement(found, claims, agreements, renames, stretches)
     }
   }
 }
 
 spec fn is_unlisted_in(
-  declared: [Stretch],
+  stretches: [Stretch],
   found: UnlistedName,
   claims: [(StreetSide, Ranged<Claim>)],
   renames: Renames,
 ) -> Bool {
-  any stretch in declared {
+  any stretch in stretches {
     any name in stretch.names { is_reported_as(found, stretch, name, claims, renames) }
   }
 }
@@ -256,13 +257,13 @@ spec fn is_unlisted_agreement(
   claims: [(StreetSide, Ranged<Claim>)],
   agreements: [(StreetSide, Ranged<Agreement>)],
   renames: Renames,
-  declared: [Stretch],
+  stretches: [Stretch],
 ) -> Bool {
   any (place, item) in agreements {
     found.source == :agreement(item.value.id)
       and found.town == place.town
       and found.street == renames.name_today(place.town, place.street)
-      and not is_known(place, claims, renames, declared)
+      and not is_known(place, claims, renames, stretches)
   }
 }
 
@@ -271,10 +272,10 @@ pub spec fn is_known(
   place: StreetSide,
   claims: [(StreetSide, Ranged<Claim>)],
   renames: Renames,
-  declared: [Stretch],
+  stretches: [Stretch],
 ) -> Bool {
   street = (place.town, renames.name_today(place.town, place.street))
-  is_claimed(street, claims, renames) or is_in_stretch(street, declared, renames)
+  is_claimed(street, claims, renames) or is_in_stretch(street, stretches, renames)
 }
 
 spec fn is_claimed(
@@ -285,8 +286,8 @@ spec fn is_claimed(
   any (at, _) in claims { street == (at.town, renames.name_today(at.town, at.street)) }
 }
 
-spec fn is_in_stretch(street: (Name, Name), declared: [Stretch], renames: Renames) -> Bool {
-  any stretch in declared {
+spec fn is_in_stretch(street: (Name, Name), stretches: [Stretch], renames: Renames) -> Bool {
+  any stretch in stretches {
     any name in stretch.names {
       street == (name.town, renames.name_today(name.town, name.street))
     }

@@ -23,11 +23,11 @@ spec fn ties(stretch: Stretch, a: StreetSide, b: StreetSide, lot: Int, renames: 
   }
 }
 
-spec fn are_links_of(links: Links, declared: [Stretch], renames: Renames) -> Bool {
+spec fn are_links_of(links: Links, stretches: [Stretch], renames: Renames) -> Bool {
   every a: StreetSide {
     every b: StreetSide {
       every lot: Int {
-        is_link(links, a, b, lot) == any stretch in declared { ties(stretch, a, b, lot, renames) }
+        is_link(links, a, b, lot) == any stretch in stretches { ties(stretch, a, b, lot, renames) }
       }
     }
   }
@@ -53,21 +53,23 @@ spec fn is_grown_by(
 }
 
 proof fn start_is_joined(joins: Joins, start: StreetSide) {
-  claim every lot: Int { are_joined(start, start, lot, joins.declared, joins.renames) }
+  claim every lot: Int {
+    are_joined(start, start, lot, joins.stretches, joins.renames)
+  }
 }
 
 proof fn links_keep_joined(joins: Joins, start: StreetSide) {
   claim every a: StreetSide {
     every b: StreetSide {
       every lot: Int {
-        if are_joined(start, a, lot, joins.declared, joins.renames)
+        if are_joined(start, a, lot, joins.stretches, joins.renames)
             and is_link(joins.links, a, b, lot) {
-          are_joined(start, b, lot, joins.declared, joins.renames)
+          are_joined(start, b, lot, joins.stretches, joins.renames)
         }
       }
     }
   } by {
-    stretches.goes_on(start, a, b, lot, joins.declared, joins.renames)
+    stretches.goes_on(start, a, b, lot, joins.stretches, joins.renames)
   }
 }
 
@@ -88,11 +90,11 @@ proof fn holds_all_joined(
   lot: Int,
 ) {
   require group.has(start), is_closed(group, joins.links, lot)
-  claim if are_joined(start, place, lot, joins.declared, joins.renames) { group.has(place) }
+  claim if are_joined(start, place, lot, joins.stretches, joins.renames) { group.has(place) }
 
   prove every a in group {
     every b: StreetSide {
-      every stretch in joins.declared {
+      every stretch in joins.stretches {
         if stretch.has(a, b, lot, joins.renames) { group.has(b) }
       }
     }
@@ -102,5 +104,5 @@ proof fn holds_all_joined(
     prove hub == b or ties(stretch, hub, b, lot, joins.renames)
   }
 
-  stretches.stays_in(group, start, place, lot, joins.declared, joins.renames)
+  stretches.stays_in(group, start, place, lot, joins.stretches, joins.renames)
 }

@@ -6,11 +6,11 @@ proof fn is_witness(
   a: StreetSide,
   b: StreetSide,
   lot: Int,
-  declared: [Stretch],
+  stretches: [Stretch],
   renames: Renames,
 ) {
-  require are_within(steps.count, a, b, lot, declared, renames)
-  claim are_joined(a, b, lot, declared, renames)
+  require are_within(steps.count, a, b, lot, stretches, renames)
+  claim are_joined(a, b, lot, stretches, renames)
 }
 
 pub proof fn goes_on(
@@ -18,26 +18,26 @@ pub proof fn goes_on(
   b: StreetSide,
   c: StreetSide,
   lot: Int,
-  declared: [Stretch],
+  stretches: [Stretch],
   renames: Renames,
 ) {
-  require are_joined(a, b, lot, declared, renames), share(b, c, lot, declared, renames)
-  claim are_joined(a, c, lot, declared, renames)
+  require are_joined(a, b, lot, stretches, renames), share(b, c, lot, stretches, renames)
+  claim are_joined(a, c, lot, stretches, renames)
 
   prove every steps: Steps {
-    if are_within(steps.count, a, b, lot, declared, renames) {
-      are_joined(a, c, lot, declared, renames)
+    if are_within(steps.count, a, b, lot, stretches, renames) {
+      are_joined(a, c, lot, stretches, renames)
     }
   } by {
-    prove are_within(max(steps.count, 0), a, b, lot, declared, renames)
-    is_witness(Steps { count: max(steps.count, 0) + 1 }, a, c, lot, declared, renames)
+    prove are_within(max(steps.count, 0), a, b, lot, stretches, renames)
+    is_witness(Steps { count: max(steps.count, 0) + 1 }, a, c, lot, stretches, renames)
   }
 }
 
-spec fn is_closed(group: [StreetSide], lot: Int, declared: [Stretch], renames: Renames) -> Bool {
+spec fn is_closed(group: [StreetSide], lot: Int, stretches: [Stretch], renames: Renames) -> Bool {
   every a in group {
     every b: StreetSide {
-      if share(a, b, lot, declared, renames) { group.has(b) }
+      if share(a, b, lot, stretches, renames) { group.has(b) }
     }
   }
 }
@@ -48,16 +48,16 @@ pub proof fn stays_in(
   a: StreetSide,
   b: StreetSide,
   lot: Int,
-  declared: [Stretch],
+  stretches: [Stretch],
   renames: Renames,
 ) {
-  require group.has(a), is_closed(group, lot, declared, renames)
-  claim if are_joined(a, b, lot, declared, renames) { group.has(b) }
+  require group.has(a), is_closed(group, lot, stretches, renames)
+  claim if are_joined(a, b, lot, stretches, renames) { group.has(b) }
 
   prove every steps: Steps {
-    if are_within(steps.count, a, b, lot, declared, renames) { group.has(b) }
+    if are_within(steps.count, a, b, lot, stretches, renames) { group.has(b) }
   } by {
-    stays_in_for(steps.count, group, a, b, lot, declared, renames)
+    stays_in_for(steps.count, group, a, b, lot, stretches, renames)
   }
 }
 
@@ -67,17 +67,17 @@ proof fn stays_in_for(
   a: StreetSide,
   b: StreetSide,
   lot: Int,
-  declared: [Stretch],
+  stretches: [Stretch],
   renames: Renames,
 ) {
-  require group.has(a), is_closed(group, lot, declared, renames)
-  claim if are_within(steps, a, b, lot, declared, renames) { group.has(b) }
+  require group.has(a), is_closed(group, lot, stretches, renames)
+  claim if are_within(steps, a, b, lot, stretches, renames) { group.has(b) }
 
   if steps > 0 {
     prove every via: StreetSide {
-      if are_within(steps - 1, a, via, lot, declared, renames) { group.has(via) }
+      if are_within(steps - 1, a, via, lot, stretches, renames) { group.has(via) }
     } by {
-      stays_in_for(steps - 1, group, a, via, lot, declared, renames)
+      stays_in_for(steps - 1, group, a, via, lot, stretches, renames)
     }
   }
 }
@@ -87,19 +87,19 @@ pub proof fn stays_on_side(
   a: StreetSide,
   b: StreetSide,
   lot: Int,
-  declared: [Stretch],
+  stretches: [Stretch],
   renames: Renames,
 ) {
-  claim if are_joined(a, b, lot, declared, renames) {
+  claim if are_joined(a, b, lot, stretches, renames) {
     a.side == b.side and (a == b or not renames.latest.has((b.town, b.street)))
   }
 
   prove every steps: Steps {
-    if are_within(steps.count, a, b, lot, declared, renames) {
+    if are_within(steps.count, a, b, lot, stretches, renames) {
       a.side == b.side and (a == b or not renames.latest.has((b.town, b.street)))
     }
   } by {
-    stays_on_side_for(steps.count, a, b, lot, declared, renames)
+    stays_on_side_for(steps.count, a, b, lot, stretches, renames)
   }
 }
 
@@ -108,18 +108,18 @@ proof fn stays_on_side_for(
   a: StreetSide,
   b: StreetSide,
   lot: Int,
-  declared: [Stretch],
+  stretches: [Stretch],
   renames: Renames,
 ) {
-  claim if are_within(steps, a, b, lot, declared, renames) {
+  claim if are_within(steps, a, b, lot, stretches, renames) {
     a.side == b.side and (a == b or not renames.latest.has((b.town, b.street)))
   }
 
   if steps > 0 {
     prove every via: StreetSide {
-      if are_within(steps - 1, a, via, lot, declared, renames) { a.side == via.side }
+      if are_within(steps - 1, a, via, lot, stretches, renames) { a.side == via.side }
     } by {
-      stays_on_side_for(steps - 1, a, via, lot, declared, renames)
+      stays_on_side_for(steps - 1, a, via, lot, stretches, renames)
     }
   }
 }
@@ -130,18 +130,18 @@ pub proof fn is_one_house(
   a: StreetSide,
   b: StreetSide,
   lot: Int,
-  declared: [Stretch],
+  stretches: [Stretch],
   renames: Renames,
 ) {
-  require are_joined(a, b, lot, declared, renames)
-  claim are_joined(from, a, lot, declared, renames) == are_joined(from, b, lot, declared, renames)
+  require are_joined(a, b, lot, stretches, renames)
+  claim are_joined(from, a, lot, stretches, renames) == are_joined(from, b, lot, stretches, renames)
 
   prove every steps: Steps {
-    if are_within(steps.count, a, b, lot, declared, renames) {
-      are_joined(from, a, lot, declared, renames) == are_joined(from, b, lot, declared, renames)
+    if are_within(steps.count, a, b, lot, stretches, renames) {
+      are_joined(from, a, lot, stretches, renames) == are_joined(from, b, lot, stretches, renames)
     }
   } by {
-    is_one_house_for(steps.count, from, a, b, lot, declared, renames)
+    is_one_house_for(steps.count, from, a, b, lot, stretches, renames)
   }
 }
 
@@ -151,26 +151,26 @@ proof fn is_one_house_for(
   a: StreetSide,
   b: StreetSide,
   lot: Int,
-  declared: [Stretch],
+  stretches: [Stretch],
   renames: Renames,
 ) {
-  require are_within(steps, a, b, lot, declared, renames)
-  claim are_joined(from, a, lot, declared, renames) == are_joined(from, b, lot, declared, renames)
+  require are_within(steps, a, b, lot, stretches, renames)
+  claim are_joined(from, a, lot, stretches, renames) == are_joined(from, b, lot, stretches, renames)
 
   if steps > 0 {
     prove every via: StreetSide {
-      if are_within(steps - 1, a, via, lot, declared, renames)
-          and share(via, b, lot, declared, renames) {
-        are_joined(from, a, lot, declared, renames) == are_joined(from, b, lot, declared, renames)
+      if are_within(steps - 1, a, via, lot, stretches, renames)
+          and share(via, b, lot, stretches, renames) {
+        are_joined(from, a, lot, stretches, renames) == are_joined(from, b, lot, stretches, renames)
       }
     } by {
-      is_one_house_for(steps - 1, from, a, via, lot, declared, renames)
-      if are_joined(from, via, lot, declared, renames) {
-        goes_on(from, via, b, lot, declared, renames)
+      is_one_house_for(steps - 1, from, a, via, lot, stretches, renames)
+      if are_joined(from, via, lot, stretches, renames) {
+        goes_on(from, via, b, lot, stretches, renames)
       }
 
-      if are_joined(from, b, lot, declared, renames) {
-        goes_on(from, b, via, lot, declared, renames)
+      if are_joined(from, b, lot, stretches, renames) {
+        goes_on(from, b, via, lot, stretches, renames)
       }
     }
   }
@@ -230,13 +230,13 @@ pub proof fn goes_both_ways(
   a: StreetSide,
   b: StreetSide,
   lot: Int,
-  declared: [Stretch],
+  stretches: [Stretch],
   renames: Renames,
 ) {
-  claim are_joined(a, b, lot, declared, renames) == are_joined(b, a, lot, declared, renames)
+  claim are_joined(a, b, lot, stretches, renames) == are_joined(b, a, lot, stretches, renames)
 
-  if are_joined(a, b, lot, declared, renames) { is_one_house(b, a, b, lot, declared, renames) }
-  if are_joined(b, a, lot, declared, renames) { is_one_house(a, b, a, lot, declared, renames) }
+  if are_joined(a, b, lot, stretches, renames) { is_one_house(b, a, b, lot, stretches, renames) }
+  if are_joined(b, a, lot, stretches, renames) { is_one_house(a, b, a, lot, stretches, renames) }
 }
 
 // Whether `kept` has each of `these` that leads on, at `other_lot`, from a name of the house at
@@ -247,14 +247,14 @@ pub spec fn keeps_connected(
   other_lot: Int,
   these: [Stretch],
   kept: [Stretch],
-  declared: [Stretch],
+  stretches: [Stretch],
   renames: Renames,
 ) -> Bool {
   every stretch in these {
     every a: StreetSide {
       every b: StreetSide {
-        if are_joined(start, a, lot, declared, renames) and stretch.has(a, b, other_lot, renames) {
-          kept.has(stretch) and are_joined(start, b, lot, declared, renames)
+        if are_joined(start, a, lot, stretches, renames) and stretch.has(a, b, other_lot, renames) {
+          kept.has(stretch) and are_joined(start, b, lot, stretches, renames)
         }
       }
     }
@@ -268,10 +268,10 @@ pub proof fn needs_only_connected(
   other_lot: Int,
   these: [Stretch],
   kept: [Stretch],
-  declared: [Stretch],
+  stretches: [Stretch],
   renames: Renames,
 ) {
-  require keeps_connected(start, lot, other_lot, these, kept, declared, renames)
+  require keeps_connected(start, lot, other_lot, these, kept, stretches, renames)
   claim if are_joined(start, name, other_lot, these, renames) {
     are_joined(start, name, other_lot, kept, renames)
   }
@@ -282,7 +282,7 @@ pub proof fn needs_only_connected(
     }
   } by {
     needs_only_connected_for(
-      steps.count, start, name, lot, other_lot, these, kept, declared, renames,
+      steps.count, start, name, lot, other_lot, these, kept, stretches, renames,
     )
   }
 }
@@ -295,13 +295,13 @@ proof fn needs_only_connected_for(
   other_lot: Int,
   these: [Stretch],
   kept: [Stretch],
-  declared: [Stretch],
+  stretches: [Stretch],
   renames: Renames,
 ) {
-  require keeps_connected(start, lot, other_lot, these, kept, declared, renames)
+  require keeps_connected(start, lot, other_lot, these, kept, stretches, renames)
   claim if are_within(steps, start, name, other_lot, these, renames) {
     are_within(steps, start, name, other_lot, kept, renames)
-      and are_joined(start, name, lot, declared, renames)
+      and are_joined(start, name, lot, stretches, renames)
   }
 
   if steps > 0 {
@@ -310,7 +310,7 @@ proof fn needs_only_connected_for(
           and share(via, name, other_lot, these, renames) {
         are_within(steps - 1, start, via, other_lot, kept, renames)
           and share(via, name, other_lot, kept, renames)
-          and are_joined(start, name, lot, declared, renames)
+          and are_joined(start, name, lot, stretches, renames)
       }
     } by {
       needs_only_connected_for(
@@ -321,7 +321,7 @@ proof fn needs_only_connected_for(
         other_lot,
         these,
         kept,
-        declared,
+        stretches,
         renames,
       )
     }

@@ -44,9 +44,9 @@ pub proof fn if_none_is_reported(
   claims: [(StreetSide, Ranged<Claim>)],
   agreements: [(StreetSide, Ranged<Agreement>)],
   renames: Renames,
-  declared: [Stretch],
+  stretches: [Stretch],
 ) {
-  require has_right_names(unlisted, claims, agreements, renames, declared)
+  require has_right_names(unlisted, claims, agreements, renames, stretches)
   claim if unlisted.is_empty() {
     every (town, _), name in renames.latest {
       any (place, _) in claims { place.town == town and place.street == name }
@@ -54,7 +54,7 @@ pub proof fn if_none_is_reported(
   }
 
   claim if unlisted.is_empty() {
-    every stretch in declared {
+    every stretch in stretches {
       every name in stretch.names {
         name.callers_only or has_house_under(name, stretch, claims, renames)
       }
@@ -62,15 +62,15 @@ pub proof fn if_none_is_reported(
   }
 
   claim if unlisted.is_empty() {
-    every (place, _) in agreements { is_known(place, claims, renames, declared) }
+    every (place, _) in agreements { is_known(place, claims, renames, stretches) }
   }
 
   if unlisted.is_empty() {
-    prove every (place, item) in agreements { is_known(place, claims, renames, declared) } by {
+    prove every (place, item) in agreements { is_known(place, claims, renames, stretches) } by {
       street = renames.name_today(place.town, place.street)
       found = UnlistedName { town: place.town, street, source: :agreement(item.value.id) }
       prove not unlisted.has(found)
-      prove not is_unlisted_agreement(found, claims, agreements, renames, declared)
+      prove not is_unlisted_agreement(found, claims, agreements, renames, stretches)
     }
 
     prove every (town, _), street in renames.latest {
@@ -79,7 +79,7 @@ pub proof fn if_none_is_reported(
       prove not unlisted.has(UnlistedName { town, street, source: :rename })
     }
 
-    prove every stretch in declared {
+    prove every stretch in stretches {
       every name in stretch.names {
         name.callers_only or has_house_under(name, stretch, claims, renames)
       }
