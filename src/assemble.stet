@@ -3,13 +3,14 @@ part fills, proofs/assemble, proofs/fills
 
 import ./coverage { Station }
 import ./dispatch { StreetSide, Table }
+import ./findings { Finding, Kind }
 import ./gaps { Gap, GapSize }
 import ./joins { Alias, Joins }
 import ./numbers { Lot, Side, Span }
 import ./renames { Renames }
 import ./roster { Roster }
 import ./stretches { Stretch, are_joined }
-import ./survey { Finding, Kind }
+import ./survey
 import ./sweep { Ranged }
 import ./unlisted { UnlistedName }
 import ./verdict { Agreement, Claim }
@@ -58,7 +59,7 @@ pub fn assemble(
   // A filled line gives the station that the rules fill it with.
   claim every (place, finding) in result.findings {
     every lot: Int {
-      if finding.filled_by is some(station) and finding.piece.span.has(lot) {
+      if finding.filled_by is some(station) and finding.span.has(lot) {
         rules.should_fill(station, place, lot, declared)
       }
     }
@@ -438,7 +439,7 @@ spec fn has_right_findings(
 spec fn has_right_fillers(findings: [(StreetSide, Finding)], fills: Table) -> Bool {
   every (place, finding) in findings {
     every lot: Int {
-      if finding.filled_by is some(station) and finding.piece.span.has(lot) {
+      if finding.filled_by is some(station) and finding.span.has(lot) {
         fills.coverage_of(place).sends(station, lot)
       }
     }
@@ -452,7 +453,7 @@ spec fn is_found(
   findings: [(StreetSide, Finding)],
 ) -> Bool {
   any (at, finding) in findings {
-    at == place and finding.piece.span.has(lot) and finding.kind == kind
+    at == place and finding.span.has(lot) and finding.kind == kind
   }
 }
 

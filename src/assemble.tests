@@ -150,7 +150,7 @@ fn model(
   agreed: [Agreed],
   real: [Firehouse],
   joined: [Joined],
-) -> (Firehouse?, survey.Kind?) {
+) -> (Firehouse?, Kind?) {
   here = listings_of(road, number, listed, joined)
   if here.is_empty() {
     var has_lower = false, has_higher = false
@@ -274,7 +274,7 @@ fn expect_as_model(
 
       // Findings are only given under a street's current name.
       found = candidate.findings
-        .filter(((at, finding)) => at == place and finding.piece.span.has(number / 2))
+        .filter(((at, finding)) => at == place and finding.span.has(number / 2))
         .map(((_, finding)) => finding)
       expect found.map(finding => finding.kind)
         == if road is not :former and kind is some(one) { [one] } else { [] }
@@ -284,8 +284,8 @@ fn expect_as_model(
         expect finding.filled_by == filled_by?.station()
         if filled_by is not none { continue }
 
-        expect finding.piece.first.size == listings_of(road, number, listed, joined).size
-        expect finding.piece.second.size == deals_on(road, number, agreed, joined).size
+        expect finding.claims.size == listings_of(road, number, listed, joined).size
+        expect finding.agreements.size == deals_on(road, number, agreed, joined).size
       }
     }
   }

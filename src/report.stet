@@ -4,8 +4,8 @@ import ./assemble { Candidate }
 import ./changes { Change }
 import ./county { Listing }
 import ./dispatch { StreetSide }
+import ./findings { Finding, Kind }
 import ./lookalikes { Lookalike }
-import ./survey { Finding, Kind }
 import ./unlisted { UnlistedName }
 import ./verdict { Claim }
 
@@ -15,10 +15,9 @@ pub fn listing_line(listing: Listing) -> Text {
 }
 
 pub fn finding_line(place: StreetSide, finding: Finding) -> Text {
-  piece = finding.piece
-  details = piece.first.map(item => claim_text(item.value))
-    + piece.second.map(item => "agreement {item.value.id} names {item.value.station}")
-  heading = "{finding.kind.name}: {place.describe(piece.span)}"
+  details = finding.claims.map(item => claim_text(item.value))
+    + finding.agreements.map(item => "agreement {item.value.id} names {item.value.station}")
+  heading = "{finding.kind.name}: {place.describe(finding.span)}"
   if finding.filled_by is some(station) { return "{heading}: {station}" }
   if details.is_empty() { heading } else { "{heading}: {details.join("; ")}" }
 }

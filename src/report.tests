@@ -1,25 +1,24 @@
 import ./numbers { Span }
-import ./sweep { Piece, Ranged }
+import ./sweep { Ranged }
 import ./verdict { Agreement }
 
 const main_street = StreetSide { town: "MILLTON", street: "MAIN ST", side: :odd }
 const span = Span { start: 50, end: 100 }
 
 test "a finding names the segments and agreements behind it" {
-  first: List<Ranged<Claim>> = [
+  claims: List<Ranged<Claim>> = [
     Ranged { span, value: Claim { county: "alder", segment: "17", station: "alder/1" } },
     Ranged { span, value: Claim { county: "birch", segment: "9", station: none } },
   ]
   agreement = Ranged { span, value: Agreement { id: "BA-1", station: "birch/3", instead_of: [] } }
-  finding = Finding { kind: :against_agreement, piece: Piece { span, first, second: [agreement] } }
+  finding = Finding { kind: :against_agreement, span, claims, agreements: [agreement] }
   expect finding_line(main_street, finding)
     == "against_agreement: MILLTON, MAIN ST, odd 101-199: alder segment 17 names alder/1; "
       + "birch segment 9 names no station; agreement BA-1 names birch/3"
 }
 
 test "a filled gap names its station" {
-  piece = Piece<Claim, Agreement> { span, first: [], second: [] }
-  expect finding_line(main_street, Finding { kind: :filled, piece, filled_by: "alder/1" })
+  expect finding_line(main_street, Finding { kind: :filled, span, filled_by: "alder/1" })
     == "filled: MILLTON, MAIN ST, odd 101-199: alder/1"
 }
 

@@ -1,22 +1,9 @@
 // Goes along one side of a street, giving each lot its station and noting the gaps and overlaps.
 import ./coverage { Coverage, Station }
+import ./findings { Finding, Kind }
 import ./roster { Roster }
 import ./sweep { Piece, Ranged }
 import ./verdict { Agreement, Claim, Verdict }
-
-// Something for a person to know about a range. `is_served` says whether the range has a station.
-pub table Kind      | is_served: Bool {
-  conflict          | false  // Several stations claim it.
-  unassigned        | false  // It's listed, but with no station.
-  gap               | false  // It isn't listed, though lower and higher numbers are.
-  against_agreement | true   // Only one station claims it, and an agreement names another.
-  settled           | true   // Several stations claim it, and an agreement picked one.
-  unknown_station   | false  // Only one station claims it, and that isn't on the roster.
-  filled            | true   // It isn't listed, and gets the station of the numbers around it.
-}
-
-pub data Finding { kind: Kind, piece: Piece<Claim, Agreement>, filled_by: Station? = none }
-  where (kind is :filled) == (filled_by is not none)
 
 pub data Survey { coverage: Coverage, findings: List<Finding> }
 
@@ -55,7 +42,7 @@ pub fn survey(claims: [Ranged<Claim>], agreements: [Ranged<Agreement>], roster: 
   }
 
   // A finding names just the segments and the agreements that cover its range.
-  claim every finding in result.findings { is_cut_from(finding.piece, claims, agreements) }
+  claim every finding in result.findings { names_just(finding, claims, agreements) }
 
   var found = Survey { coverage: Coverage.new(), findings: [] }
   listed_start = claims.min_by(item => item.span.start)?.span.start else return found
@@ -85,12 +72,19 @@ pub fn survey(claims: [Ranged<Claim>], agreements: [Ranged<Agreement>], roster: 
       }
     }
 
-    invariant every finding in found.findings { is_cut_from(finding.piece, claims, agreements) }
+    invariant every finding in found.findings { names_just(finding, claims, agreements) }
 
     if piece.span.end <= listed_start or piece.span.start >= listed_end { continue }
     outcome = judge(piece, claims, agreements, roster)
     if outcome.station() is some(station) { found.coverage.add(piece.span, station) }
-    if kind_of(outcome, piece) is some(kind) { found.findings.push(Finding { kind, piece }) }
+    if kind_of(outcome, piece.first, piece.second) is some(kind) {
+      found.findings.push(Finding {
+        kind,
+        span: piece.span,
+        claims: piece.first,
+        agreements: piece.second,
+      })
+    }
   }
 
   found
@@ -114,7 +108,8 @@ pub fn judge(
   claim every lot: Int {
     every kind: Kind {
       if piece.span.has(lot) and is_within_listing(lot, claims) {
-        (kind_of(result, piece) == kind) == should_report(kind, lot, claims, agreements, roster)
+        (kind_of(result, piece.first, piece.second) == kind)
+          == should_report(kind, lot, claims, agreements, roster)
       }
     }
   }
@@ -122,13 +117,13 @@ pub fn judge(
   verdict.decide(piece.first, piece.second, roster)
 }
 
-fn kind_of(outcome: Verdict, piece: Piece<Claim, Agreement>) -> Kind? {
+fn kind_of(outcome: Verdict, claims: [Ranged<Claim>], agreements: [Ranged<Agreement>]) -> Kind? {
   match outcome {
     :disputed => :conflict
-    :unclaimed => if piece.first.is_empty() { :gap } else { :unassigned }
+    :unclaimed => if claims.is_empty() { :gap } else { :unassigned }
     :settled(_) => :settled
     :unknown_station => :unknown_station
-    :undisputed(station) if piece.second.any(item => item.value.station != station) =>
+    :undisputed(station) if agreements.any(item => item.value.station != station) =>
       :against_agreement
     :undisputed(_) => none
   }
@@ -166,9 +161,7 @@ pub fn filled(
 
   claim every finding in result.findings {
     every lot: Int {
-      if finding.filled_by is some(station) and finding.piece.span.has(lot) {
-        fills.sends(station, lot)
-      }
+      if finding.filled_by is some(station) and finding.span.has(lot) { fills.sends(station, lot) }
     }
   }
 
@@ -203,9 +196,9 @@ fn Survey.fill(edit self, fills: Coverage) {
 
   // A filled line gives the station that fills it.
   claim every finding in @findings {
-    (old @findings).has(finding) or finding.filled_by is none or any row in fills.rows {
-      row.span == finding.piece.span and finding.filled_by == row.value
-    }
+    (old @findings).has(finding)
+      or finding.filled_by is none
+      or any row in fills.rows { row.span == finding.span and finding.filled_by == row.value }
   }
 
   if fills.rows.is_empty() { return }
@@ -216,11 +209,11 @@ fn Survey.fill(edit self, fills: Coverage) {
   @findings.append(left_open(gaps, fills))
   @findings.append(fills.rows.map(row => Finding {
     kind: :filled,
-    piece: Piece { span: row.span, first: [], second: [] },
+    span: row.span,
     filled_by: row.value,
   }))
 
-  @findings.sort_by(finding => finding.piece.span.start)
+  @findings.sort_by(finding => finding.span.start)
 }
 
 // Returns the parts of the gaps that aren't filled. Near a stretch, a gap can be filled in part.
@@ -228,11 +221,11 @@ fn left_open(gaps: [Finding], fills: Coverage) -> List<Finding> {
   claim every finding in result { finding.kind is :gap }
   claim every lot: Int {
     has_finding(:gap, lot, result)
-      == (not fills.serves(lot) and any gap in gaps { gap.piece.span.has(lot) })
+      == (not fills.serves(lot) and any gap in gaps { gap.span.has(lot) })
   }
 
   var open = List<Finding>()
-  ranges = gaps.map(gap => Ranged { span: gap.piece.span, value: gap.piece })
+  ranges = gaps.map(gap => Ranged { span: gap.span, value: gap.agreements })
   cuts = sweep.overlay(ranges, fills.rows)
   for at, cut in cuts {
     invariant every finding in open { finding.kind is :gap }
@@ -244,7 +237,7 @@ fn left_open(gaps: [Finding], fills: Coverage) -> List<Finding> {
     }
 
     if cut.second.is_empty() and cut.first.first() is some(gap) {
-      open.push(Finding { kind: :gap, piece: Piece { ..gap.value, span: cut.span } })
+      open.push(Finding { kind: :gap, span: cut.span, agreements: gap.value })
     }
   }
 
@@ -303,11 +296,11 @@ spec fn is_within_listing(lot: Int, claims: [Ranged<Claim>]) -> Bool {
 
 // Whether a finding says that the lot has no station.
 spec fn is_reported_unserved(lot: Int, findings: [Finding]) -> Bool {
-  any finding in findings { finding.piece.span.has(lot) and not finding.kind.is_served }
+  any finding in findings { finding.span.has(lot) and not finding.kind.is_served }
 }
 
 spec fn has_finding(kind: Kind, lot: Int, findings: [Finding]) -> Bool {
-  any finding in findings { finding.piece.span.has(lot) and finding.kind == kind }
+  any finding in findings { finding.span.has(lot) and finding.kind == kind }
 }
 
 // README.md's table of findings, before any gap is filled.
@@ -362,6 +355,15 @@ pub spec fn is_cut_from(
 ) -> Bool {
   sweep.are_covering(piece.first, claims, piece.span)
     and sweep.are_covering(piece.second, agreements, piece.span)
+}
+
+spec fn names_just(
+  finding: Finding,
+  claims: [Ranged<Claim>],
+  agreements: [Ranged<Agreement>],
+) -> Bool {
+  sweep.are_covering(finding.claims, claims, finding.span)
+    and sweep.are_covering(finding.agreements, agreements, finding.span)
 }
 
 // Apart from gaps, the rules only go by what's said of the lot itself.

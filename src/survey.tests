@@ -6,7 +6,7 @@ fn Survey.row_lines(self) -> List<Text> {
 }
 
 fn Survey.finding_lines(self) -> List<Text> {
-  @findings.map(found => "{found.piece.span.start}..{found.piece.span.end} {found.kind.name}")
+  @findings.map(found => "{found.span.start}..{found.span.end} {found.kind.name}")
 }
 
 test "gaps are found between listed lots, and not before or after them" {
@@ -56,5 +56,5 @@ test "the rest of a gap that's filled in part is still reported, with its agreem
   found.fill(filling(12, 17, "a"))
   expect found.row_lines() == ["0..10 a", "12..17 a", "20..30 a"]
   expect found.finding_lines() == ["10..12 gap", "12..17 filled", "17..20 gap"]
-  expect found.findings.map(finding => finding.piece.second.size) == [0, 0, 1]
+  expect found.findings.map(finding => finding.agreements.size) == [0, 0, 1]
 }
