@@ -151,34 +151,6 @@ proof fn has_same_gaps(
   }
 }
 
-proof fn has_just_its_items<T: Equal>(
-  place: StreetSide,
-  lot: Int,
-  items: [(StreetSide, T)],
-  declared: [Stretch],
-  renames: Renames,
-) {
-  claim every found in about(renames.current(place), lot, items, declared, renames) {
-    any (at, item) in items {
-      is_same_house(at, place, lot, declared, renames) and item == found
-    }
-  }
-
-  claim every (at, item) in items {
-    if at == place {
-      about(renames.current(place), lot, items, declared, renames).has(item)
-    }
-  }
-
-  prove every (at, _) in items {
-    if are_joined(renames.current(at), renames.current(place), lot, declared, renames) {
-      at.side == place.side
-    }
-  } by {
-    stretches.stays_on_side(renames.current(at), renames.current(place), lot, declared, renames)
-  }
-}
-
 proof fn is_about_both<T: Exact>(
   a: StreetSide,
   b: StreetSide,
@@ -216,23 +188,5 @@ proof fn is_about_the_same<T: Exact>(
   } by {
     stretches.needs_only_covering(renames.current(at), place, lot, one, other, renames)
     stretches.needs_only_covering(renames.current(at), place, lot, other, one, renames)
-  }
-}
-
-proof fn none_is_passed_over(
-  station: Station,
-  lot: Int,
-  item: Ranged<Claim>,
-  claims: [Ranged<Claim>],
-  agreements: [Ranged<Agreement>],
-  roster: Roster,
-) {
-  require claims.has(item), item.span.has(lot)
-  claim if survey.should_respond(station, lot, claims, agreements, roster)
-      and item.value.station is some(other)
-      and other != station {
-    any deal in agreements {
-      deal.span.has(lot) and deal.value.station == station and deal.value.instead_of.has(other)
-    }
   }
 }
