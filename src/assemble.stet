@@ -4,11 +4,12 @@ part fills, guarantees, proofs/assemble, proofs/fills, proofs/guarantees
 import ./coverage { Station }
 import ./dispatch { StreetSide, Table }
 import ./findings { Finding, Kind }
-import ./gaps { Gap, GapSize }
+import ./gaps { Gap }
 import ./joins { Alias, Joins }
-import ./numbers { Lot, Side, Span }
+import ./numbers { GapSize, Lot, Side, Span }
 import ./renames { Renames }
 import ./roster { Roster }
+import ./rules { Given, about, having, is_gap, is_listed, is_same_house, is_whole_gap, should_find }
 import ./stretches { Stretch, are_joined }
 import ./survey
 import ./sweep { Ranged }
@@ -29,7 +30,7 @@ pub fn assemble(
   roster: Roster,
   fill_gaps: GapSize,
 ) -> Candidate {
-  spec rules = Given { claims, agreements, renames, roster, fill_gaps }
+  spec inputs = Given { claims, agreements, renames, roster, fill_gaps }
 
   // An address has the station that the rules give it, from all that's said about that house under
   // any of its names, or else the one that fills its gap.
@@ -37,8 +38,8 @@ pub fn assemble(
     every lot: Int {
       every station: Station {
         result.lookup.coverage_of(place).sends(station, lot)
-          == (rules.responds(station, renames.current(place), lot, declared)
-            or rules.should_fill(station, renames.current(place), lot, declared))
+          == (inputs.responds(station, renames.current(place), lot, declared)
+            or inputs.should_fill(station, renames.current(place), lot, declared))
       }
     }
   }
@@ -47,10 +48,10 @@ pub fn assemble(
   claim every place: StreetSide {
     every lot: Int {
       every kind: Kind {
-        is_found(kind, place, lot, result.findings) == survey.once_filled(
+        is_found(kind, place, lot, result.findings) == rules.once_filled(
           kind,
           should_find(kind, place, lot, claims, agreements, declared, renames, roster),
-          rules.is_filled(place, lot, declared),
+          inputs.is_filled(place, lot, declared),
         )
       }
     }
@@ -60,7 +61,7 @@ pub fn assemble(
   claim every (place, finding) in result.findings {
     every lot: Int {
       if finding.filled_by is some(station) and finding.span.has(lot) {
-        rules.should_fill(station, place, lot, declared)
+        inputs.should_fill(station, place, lot, declared)
       }
     }
   }
@@ -115,7 +116,7 @@ pub fn assemble(
       roster,
       fills,
     )
-    prove survey.should_respond(
+    prove rules.should_respond(
       station,
       lot,
       claims_on.get(at) else [],
@@ -287,93 +288,6 @@ fn add_former_names(edit lookup: Table, renames: Renames) {
   }
 }
 
-// ## The rules, for one side of one street
-
-// The items under any name that's joined to this one at the lot, whether they give its current form
-// or a former one.
-spec fn about<T: Exact>(
-  place: StreetSide,
-  lot: Int,
-  items: [(StreetSide, T)],
-  declared: [Stretch],
-  renames: Renames,
-) -> [T] {
-  items
-    .filter(((at, _)) => are_joined(renames.current(at), place, lot, declared, renames))
-    .map(((_, item)) => item)
-}
-
-spec fn should_find(
-  kind: Kind,
-  place: StreetSide,
-  lot: Int,
-  claims: [(StreetSide, Ranged<Claim>)],
-  agreements: [(StreetSide, Ranged<Agreement>)],
-  declared: [Stretch],
-  renames: Renames,
-  roster: Roster,
-) -> Bool {
-  if kind is :gap { return is_gap(place, lot, claims, declared, renames) }
-  survey.should_report(
-    kind,
-    lot,
-    about(place, lot, claims, declared, renames),
-    about(place, lot, agreements, declared, renames),
-    roster,
-  )
-}
-
-spec fn is_gap(
-  place: StreetSide,
-  lot: Int,
-  claims: [(StreetSide, Ranged<Claim>)],
-  declared: [Stretch],
-  renames: Renames,
-) -> Bool {
-  not is_listed(place, lot, claims, declared, renames)
-    and (any lower: Int {
-      lower < lot and is_listed(place, lower, claims, declared, renames)
-    })
-    and any higher: Int {
-      lot < higher and is_listed(place, higher, claims, declared, renames)
-    }
-}
-
-// Whether the span is all the lots between two listed ones.
-spec fn is_whole_gap(
-  place: StreetSide,
-  span: Span,
-  claims: [(StreetSide, Ranged<Claim>)],
-  declared: [Stretch],
-  renames: Renames,
-) -> Bool {
-  is_listed(place, span.start - 1, claims, declared, renames)
-    and is_listed(place, span.end, claims, declared, renames)
-    and every lot: Int {
-      if span.has(lot) { not is_listed(place, lot, claims, declared, renames) }
-    }
-}
-
-spec fn is_listed(
-  place: StreetSide,
-  lot: Int,
-  claims: [(StreetSide, Ranged<Claim>)],
-  declared: [Stretch],
-  renames: Renames,
-) -> Bool {
-  any item in about(place, lot, claims, declared, renames) { item.span.has(lot) }
-}
-
-spec fn is_same_house(
-  a: StreetSide,
-  b: StreetSide,
-  lot: Int,
-  declared: [Stretch],
-  renames: Renames,
-) -> Bool {
-  a.side == b.side and are_joined(renames.current(a), renames.current(b), lot, declared, renames)
-}
-
 spec fn has_right_stations(
   lookup: Table,
   place: StreetSide,
@@ -385,7 +299,7 @@ spec fn has_right_stations(
   every lot: Int {
     every station: Station {
       lookup.coverage_of(place).sends(station, lot)
-        == (survey.should_respond(station, lot, claims, agreements, roster)
+        == (rules.should_respond(station, lot, claims, agreements, roster)
           or fills.coverage_of(place).sends(station, lot))
     }
   }
@@ -401,9 +315,9 @@ spec fn has_right_findings(
 ) -> Bool {
   every lot: Int {
     every kind: Kind {
-      is_found(kind, place, lot, findings) == survey.once_filled(
+      is_found(kind, place, lot, findings) == rules.once_filled(
         kind,
-        survey.should_report(kind, lot, claims, agreements, roster),
+        rules.should_report(kind, lot, claims, agreements, roster),
         fills.coverage_of(place).serves(lot),
       )
     }

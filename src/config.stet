@@ -8,10 +8,9 @@ import web
 import ./county { County }
 import ./coverage { Station }
 import ./dispatch { StreetSide }
-import ./gaps { GapSize }
 import ./lookalikes { Border }
 import ./names { Name }
-import ./numbers { HouseNumber, Side, Span }
+import ./numbers { GapSize, HouseNumber, Side, Span }
 import ./renames { Rename, Renames }
 import ./roster { Roster }
 import ./segments { Parity }

@@ -7,15 +7,6 @@
 // every stretch, can stop the fill.
 part of assemble
 
-// All that filling goes by, apart from the stretches.
-type Given {
-  claims: [(StreetSide, Ranged<Claim>)],
-  agreements: [(StreetSide, Ranged<Agreement>)],
-  renames: read Renames,
-  roster: read Roster,
-  fill_gaps: GapSize,
-}
-
 // The segments and agreements under each current name, before stretches join any.
 type Sources { given: Given, claims: Groups<Claim>, agreements: Groups<Agreement> }
   claim are_grouped(@claims, @given.claims, [], @given.renames)
@@ -387,124 +378,4 @@ fn within<T: Copy + Equal>(items: [Ranged<T>], span: Span) -> List<Ranged<T>> {
   }
 
   items.filter_map(item => Ranged { span: try item.span.overlap(span), value: item.value })
-}
-
-// ## The rules, for one address at a time
-
-// A house is filled with the station that it's offered, if that suits it under all of its names.
-spec fn Given.should_fill(
-  self,
-  station: Station,
-  place: StreetSide,
-  lot: Int,
-  declared: [Stretch],
-) -> Bool {
-  @is_offered(station, place, lot, declared) and every name: StreetSide {
-    if are_joined(name, place, lot, declared, @renames) {
-      @suits_neighbors(station, name, lot, declared)
-    }
-  }
-}
-
-// If the lot is between two listed ones under this name, the nearest both have the station.
-spec fn Given.suits_neighbors(
-  self,
-  station: Station,
-  place: StreetSide,
-  lot: Int,
-  declared: [Stretch],
-) -> Bool {
-  every gap: Span {
-    if gap.has(lot) and is_whole_gap(place, gap, @claims, declared, @renames) {
-      @responds(station, place, gap.start - 1, declared)
-        and @responds(station, place, gap.end, declared)
-    }
-  }
-}
-
-// A house is offered a station if it's in a gap under one of its names, and the station can fill
-// every such gap. Only the stretches that have the house count.
-spec fn Given.is_offered(
-  self,
-  station: Station,
-  place: StreetSide,
-  lot: Int,
-  declared: [Stretch],
-) -> Bool {
-  here = having(declared, place.side, lot)
-  (any name: StreetSide {
-    are_joined(name, place, lot, declared, @renames) and is_gap(name, lot, @claims, here, @renames)
-  })
-    and every name: StreetSide {
-      if are_joined(name, place, lot, declared, @renames)
-          and is_gap(name, lot, @claims, here, @renames) {
-        @can_fill(station, name, lot, here)
-      }
-    }
-}
-
-spec fn Given.is_filled(self, place: StreetSide, lot: Int, declared: [Stretch]) -> Bool {
-  any station: Station { @should_fill(station, place, lot, declared) }
-}
-
-spec fn having(declared: [Stretch], side: Side, lot: Int) -> [Stretch] {
-  declared.filter(stretch => stretch.covers(side, lot))
-}
-
-spec fn Given.can_fill(
-  self,
-  station: Station,
-  place: StreetSide,
-  lot: Int,
-  declared: [Stretch],
-) -> Bool {
-  any span: Span {
-    span.has(lot) and @is_bridged(station, place, span, declared)
-  }
-}
-
-// README.md's three conditions, for a run of unlisted lots.
-spec fn Given.is_bridged(
-  self,
-  station: Station,
-  place: StreetSide,
-  span: Span,
-  declared: [Stretch],
-) -> Bool {
-  span.end - span.start <= @fill_gaps
-    and @responds(station, place, span.start - 1, declared)
-    and @responds(station, place, span.end, declared)
-    and every lot: Int {
-      if span.has(lot) { @is_open_to(station, place, lot, declared) }
-    }
-}
-
-spec fn Given.responds(
-  self,
-  station: Station,
-  place: StreetSide,
-  lot: Int,
-  declared: [Stretch],
-) -> Bool {
-  survey.should_respond(
-    station,
-    lot,
-    about(place, lot, @claims, declared, @renames),
-    about(place, lot, @agreements, declared, @renames),
-    @roster,
-  )
-}
-
-// Whether nobody lists the lot, and no agreement on it names another station.
-spec fn Given.is_open_to(
-  self,
-  station: Station,
-  place: StreetSide,
-  lot: Int,
-  declared: [Stretch],
-) -> Bool {
-  not is_listed(place, lot, @claims, declared, @renames)
-    and every deal in about(place, lot, @agreements, declared, @renames) {
-      if deal.span.has(lot) { deal.value.station == station }
-    }
 }

@@ -1,13 +1,11 @@
 // Finds the gaps on one side of a street, and the station that can fill each.
 import ./coverage { Coverage, Station }
-import ./numbers { Lot, Span }
+import ./numbers { GapSize, Lot, Span }
 import ./roster { Roster }
+import ./rules
 import ./survey
 import ./sweep { Ranged }
 import ./verdict { Agreement, Claim }
-
-// A count of house numbers on one side.
-pub type GapSize = Int where it >= 0
 
 // A run of unlisted lots between listed ones, with the station that can fill it, if one can.
 pub type Gap = Ranged<Station?>
@@ -109,7 +107,7 @@ fn whole_gaps(
 
     invariant if listed_end is some(end) {
       every station: Station {
-        (below == station) == survey.should_respond(station, end - 1, claims, agreements, roster)
+        (below == station) == rules.should_respond(station, end - 1, claims, agreements, roster)
       }
     }
 
@@ -214,8 +212,8 @@ pub spec fn surrounds(
   agreements: [Ranged<Agreement>],
   roster: Roster,
 ) -> Bool {
-  survey.should_respond(station, span.start - 1, claims, agreements, roster)
-    and survey.should_respond(station, span.end, claims, agreements, roster)
+  rules.should_respond(station, span.start - 1, claims, agreements, roster)
+    and rules.should_respond(station, span.end, claims, agreements, roster)
 }
 
 spec fn is_right(

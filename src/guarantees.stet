@@ -45,7 +45,7 @@ pub proof fn no_caller_is_harmed(
       }
     }
   } by {
-    fills_only_unlisted(given, renames.current(place), lot, declared)
+    rules.fills_only_unlisted(given, renames.current(place), lot, declared)
     fills_between_claims(given, station, renames.current(place), lot, declared)
   }
 
@@ -87,7 +87,7 @@ pub proof fn no_caller_is_harmed(
   } by {
     has_just_its_items(place, lot, claims, declared, renames)
     has_just_its_items(place, lot, agreements, declared, renames)
-    fills_only_unlisted(given, renames.current(place), lot, declared)
+    rules.fills_only_unlisted(given, renames.current(place), lot, declared)
     none_is_passed_over(
       station,
       lot,
@@ -123,9 +123,23 @@ pub proof fn no_caller_is_harmed(
       }
     }
   } by {
-    is_about_both(renames.current(one), renames.current(other), lot, claims, declared, renames)
-    is_about_both(renames.current(one), renames.current(other), lot, agreements, declared, renames)
-    fills_both(given, station, renames.current(one), renames.current(other), lot, declared)
+    rules.is_about_both(
+      renames.current(one),
+      renames.current(other),
+      lot,
+      claims,
+      declared,
+      renames,
+    )
+    rules.is_about_both(
+      renames.current(one),
+      renames.current(other),
+      lot,
+      agreements,
+      declared,
+      renames,
+    )
+    rules.fills_both(given, station, renames.current(one), renames.current(other), lot, declared)
   }
 }
 
@@ -183,13 +197,13 @@ pub proof fn stretches_keep_to_their_numbers(
       or is_found(kind, place, lot, one.findings) == is_found(kind, place, lot, other.findings)
   }
 
-  is_about_the_same(renames.current(place), lot, claims, these, those, renames)
-  is_about_the_same(renames.current(place), lot, agreements, these, those, renames)
-  is_about_the_same(place, lot, claims, these, those, renames)
-  is_about_the_same(place, lot, agreements, these, those, renames)
+  rules.is_about_the_same(renames.current(place), lot, claims, these, those, renames)
+  rules.is_about_the_same(renames.current(place), lot, agreements, these, those, renames)
+  rules.is_about_the_same(place, lot, claims, these, those, renames)
+  rules.is_about_the_same(place, lot, agreements, these, those, renames)
   offers_the_same(given, renames.current(place), lot, these, those)
-  fills_only_unlisted(given, renames.current(place), lot, these)
-  fills_only_unlisted(given, renames.current(place), lot, those)
+  rules.fills_only_unlisted(given, renames.current(place), lot, these)
+  rules.fills_only_unlisted(given, renames.current(place), lot, those)
 }
 
 // The stretches' order and repeats change no address's station, and no finding but a gap.
@@ -220,10 +234,10 @@ pub proof fn order_of_stretches_is_ignored(
       or is_found(kind, place, lot, one.findings) == is_found(kind, place, lot, other.findings)
   }
 
-  is_about_the_same(renames.current(place), lot, claims, these, those, renames)
-  is_about_the_same(renames.current(place), lot, agreements, these, those, renames)
-  is_about_the_same(place, lot, claims, these, those, renames)
-  is_about_the_same(place, lot, agreements, these, those, renames)
+  rules.is_about_the_same(renames.current(place), lot, claims, these, those, renames)
+  rules.is_about_the_same(renames.current(place), lot, agreements, these, those, renames)
+  rules.is_about_the_same(place, lot, claims, these, those, renames)
+  rules.is_about_the_same(place, lot, agreements, these, those, renames)
 
   given = Given { claims, agreements, renames, roster, fill_gaps }
   fills_the_same(given, renames.current(place), lot, these, those)
@@ -301,7 +315,7 @@ pub proof fn filling_only_adds_to_gaps(
 
   claim not is_found(:filled, current, lot, unfilled.findings)
 
-  fills_only_unlisted(
+  rules.fills_only_unlisted(
     Given { claims, agreements, renames, roster, fill_gaps },
     current,
     lot,

@@ -14,6 +14,9 @@ const lot_limit = Int.max_value() / 2 + 1
 
 pub type Lot = Int where 0 <= it <= lot_limit
 
+// A count of house numbers on one side.
+pub type GapSize = Int where it >= 0
+
 // The lots from `start` up to `end`, which isn't included.
 pub data Span { start: Lot, end: Lot } where start < end
 

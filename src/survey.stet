@@ -2,6 +2,7 @@
 import ./coverage { Coverage, Station }
 import ./findings { Finding, Kind }
 import ./roster { Roster }
+import ./rules { is_claimed_by, is_within_listing, once_filled, should_report, should_respond }
 import ./sweep { Piece, Ranged }
 import ./verdict { Agreement, Claim, Verdict }
 
@@ -244,56 +245,6 @@ fn left_open(gaps: [Finding], fills: Coverage) -> List<Finding> {
   open
 }
 
-// ## The rules, for one address at a time
-
-spec fn is_claimed_by(station: Station, lot: Int, claims: [Ranged<Claim>]) -> Bool {
-  any item in claims { item.span.has(lot) and item.value.station == station }
-}
-
-// Whether every other station that claims the lot is one of `rivals`.
-spec fn has_only_rivals(
-  station: Station,
-  rivals: [Station],
-  lot: Int,
-  claims: [Ranged<Claim>],
-) -> Bool {
-  every item in claims {
-    if item.span.has(lot) and item.value.station is some(other) {
-      other == station or rivals.has(other)
-    }
-  }
-}
-
-spec fn is_agreed(
-  station: Station,
-  lot: Int,
-  claims: [Ranged<Claim>],
-  agreements: [Ranged<Agreement>],
-) -> Bool {
-  (any item in agreements {
-    item.span.has(lot) and has_only_rivals(station, item.value.instead_of, lot, claims)
-  })
-    and every item in agreements {
-      if item.span.has(lot) { item.value.station == station }
-    }
-}
-
-pub spec fn should_respond(
-  station: Station,
-  lot: Int,
-  claims: [Ranged<Claim>],
-  agreements: [Ranged<Agreement>],
-  roster: Roster,
-) -> Bool {
-  roster.has(station)
-    and is_claimed_by(station, lot, claims)
-    and (has_only_rivals(station, [], lot, claims) or is_agreed(station, lot, claims, agreements))
-}
-
-spec fn is_within_listing(lot: Int, claims: [Ranged<Claim>]) -> Bool {
-  (any item in claims { item.span.start <= lot }) and any item in claims { lot < item.span.end }
-}
-
 // Whether a finding says that the lot has no station.
 spec fn is_reported_unserved(lot: Int, findings: [Finding]) -> Bool {
   any finding in findings { finding.span.has(lot) and not finding.kind.is_served }
@@ -301,51 +252,6 @@ spec fn is_reported_unserved(lot: Int, findings: [Finding]) -> Bool {
 
 spec fn has_finding(kind: Kind, lot: Int, findings: [Finding]) -> Bool {
   any finding in findings { finding.span.has(lot) and finding.kind == kind }
-}
-
-// README.md's table of findings, before any gap is filled.
-pub spec fn should_report(
-  kind: Kind,
-  lot: Int,
-  claims: [Ranged<Claim>],
-  agreements: [Ranged<Agreement>],
-  roster: Roster,
-) -> Bool {
-  is_listed = any item in claims { item.span.has(lot) }
-  is_named = any item in claims { item.span.has(lot) and item.value.station is not none }
-  is_served = any item in claims {
-    item.value.station is some(station) and should_respond(station, lot, claims, agreements, roster)
-  }
-
-  match kind {
-    :conflict => is_contested(lot, claims) and not is_served
-    :unassigned => is_listed and not is_named
-    :gap => is_within_listing(lot, claims) and not is_listed
-    :settled => is_contested(lot, claims) and is_served
-    :unknown_station => is_named and not is_contested(lot, claims) and not is_served
-    :against_agreement => is_served and not is_contested(lot, claims) and any item in agreements {
-      item.span.has(lot) and not is_claimed_by(item.value.station, lot, claims)
-    }
-    :filled => false
-  }
-}
-
-// Whether a lot has a kind of finding after filling, given whether it had it before.
-pub spec fn once_filled(kind: Kind, had_it: Bool, is_filled: Bool) -> Bool {
-  match kind {
-    :filled => had_it or is_filled
-    :gap => had_it and not is_filled
-    else => had_it
-  }
-}
-
-// Whether several stations claim the lot.
-spec fn is_contested(lot: Int, claims: [Ranged<Claim>]) -> Bool {
-  any item in claims {
-    item.span.has(lot)
-      and item.value.station is some(station)
-      and not has_only_rivals(station, [], lot, claims)
-  }
 }
 
 pub spec fn is_cut_from(
@@ -364,27 +270,4 @@ spec fn names_just(
 ) -> Bool {
   sweep.are_covering(finding.claims, claims, finding.span)
     and sweep.are_covering(finding.agreements, agreements, finding.span)
-}
-
-// Apart from gaps, the rules only go by what's said of the lot itself.
-pub proof fn goes_by_the_lot(
-  lot: Int,
-  claims: [Ranged<Claim>],
-  agreements: [Ranged<Agreement>],
-  other_claims: [Ranged<Claim>],
-  other_agreements: [Ranged<Agreement>],
-  roster: Roster,
-) {
-  require sweep.agree_at(claims, other_claims, lot)
-  require sweep.agree_at(agreements, other_agreements, lot)
-  claim every station: Station {
-    should_respond(station, lot, claims, agreements, roster)
-      == should_respond(station, lot, other_claims, other_agreements, roster)
-  }
-
-  claim every kind: Kind {
-    kind is :gap
-      or should_report(kind, lot, claims, agreements, roster)
-        == should_report(kind, lot, other_claims, other_agreements, roster)
-  }
 }

@@ -58,14 +58,14 @@ proof fn follows_the_items(
   claim every at: StreetSide {
     every lot: Int {
       (every station: Station {
-        survey.should_respond(
+        rules.should_respond(
           station,
           lot,
           claims_on.get(at) else [],
           agreements_on.get(at) else [],
           roster,
         )
-          == survey.should_respond(
+          == rules.should_respond(
             station,
             lot,
             about(at, lot, claims, declared, renames),
@@ -74,7 +74,7 @@ proof fn follows_the_items(
           )
       })
         and every kind: Kind {
-          survey.should_report(
+          rules.should_report(
             kind,
             lot,
             claims_on.get(at) else [],
@@ -86,7 +86,7 @@ proof fn follows_the_items(
   } by {
     agrees_with_items(claims_on, claims, at, lot, declared, renames)
     agrees_with_items(agreements_on, agreements, at, lot, declared, renames)
-    survey.goes_by_the_lot(
+    rules.goes_by_the_lot(
       lot,
       claims_on.get(at) else [],
       agreements_on.get(at) else [],
@@ -135,7 +135,7 @@ proof fn has_same_gaps(
   roster: Roster,
 ) {
   require are_grouped(groups, claims, declared, renames)
-  claim survey.should_report(:gap, lot, groups.get(place) else [], agreements, roster)
+  claim rules.should_report(:gap, lot, groups.get(place) else [], agreements, roster)
     == is_gap(place, lot, claims, declared, renames)
 
   group = groups.get(place) else []
@@ -148,45 +148,5 @@ proof fn has_same_gaps(
   prove every item in group {
     is_listed(place, item.span.start, claims, declared, renames)
       and is_listed(place, item.span.end - 1, claims, declared, renames)
-  }
-}
-
-proof fn is_about_both<T: Exact>(
-  a: StreetSide,
-  b: StreetSide,
-  lot: Int,
-  items: [(StreetSide, T)],
-  declared: [Stretch],
-  renames: Renames,
-) {
-  require are_joined(a, b, lot, declared, renames)
-  claim identical(about(a, lot, items, declared, renames), about(b, lot, items, declared, renames))
-
-  prove every (at, _) in items {
-    are_joined(renames.current(at), a, lot, declared, renames)
-      == are_joined(renames.current(at), b, lot, declared, renames)
-  } by {
-    stretches.is_one_house(renames.current(at), a, b, lot, declared, renames)
-  }
-}
-
-proof fn is_about_the_same<T: Exact>(
-  place: StreetSide,
-  lot: Int,
-  items: [(StreetSide, T)],
-  one: [Stretch],
-  other: [Stretch],
-  renames: Renames,
-) {
-  require stretches.are_among(one, other, place.side, lot),
-    stretches.are_among(other, one, place.side, lot)
-  claim identical(about(place, lot, items, one, renames), about(place, lot, items, other, renames))
-
-  prove every (at, _) in items {
-    are_joined(renames.current(at), place, lot, one, renames)
-      == are_joined(renames.current(at), place, lot, other, renames)
-  } by {
-    stretches.needs_only_covering(renames.current(at), place, lot, one, other, renames)
-    stretches.needs_only_covering(renames.current(at), place, lot, other, one, renames)
   }
 }

@@ -1,21 +1,6 @@
 // Why judging the gaps a zone at a time, from what's near it, gives each house the rules' answer.
 part of assemble
 
-// Whether the lot is in a gap under this name, and this is the station that can fill it, if any
-// can.
-spec fn Given.gives(
-  self,
-  value: Station?,
-  place: StreetSide,
-  lot: Int,
-  declared: [Stretch],
-) -> Bool {
-  is_gap(place, lot, @claims, declared, @renames) and match value {
-    some(station) => @can_fill(station, place, lot, declared)
-    none => every station: Station { not @can_fill(station, place, lot, declared) }
-  }
-}
-
 spec fn has_value<T: Equal>(
   items: [(StreetSide, Ranged<T>)],
   place: StreetSide,
@@ -280,12 +265,12 @@ proof fn needs_only_reach(
   prove every lot: Int {
     every station: Station {
       if reach.has(lot) {
-        survey.should_respond(station, lot, claims, agreements, given.roster)
+        rules.should_respond(station, lot, claims, agreements, given.roster)
           == given.responds(station, place, lot, declared)
       }
     }
   } by {
-    survey.goes_by_the_lot(
+    rules.goes_by_the_lot(
       lot,
       claims,
       agreements,
@@ -333,69 +318,6 @@ proof fn needs_only_reach(
   }
 }
 
-// Two lists of stretches that join the same names to a place give it the same gaps.
-proof fn goes_by_the_joins(given: Given, place: StreetSide, one: [Stretch], other: [Stretch]) {
-  require every name: StreetSide {
-    every lot: Int {
-      are_joined(name, place, lot, one, given.renames)
-        == are_joined(name, place, lot, other, given.renames)
-    }
-  }
-
-  claim every lot: Int {
-    is_gap(place, lot, given.claims, one, given.renames)
-      == is_gap(place, lot, given.claims, other, given.renames)
-  }
-
-  claim every lot: Int {
-    every station: Station {
-      given.can_fill(station, place, lot, one) == given.can_fill(station, place, lot, other)
-    }
-  }
-
-  claim every lot: Int {
-    every station: Station {
-      given.suits_neighbors(station, place, lot, one)
-        == given.suits_neighbors(station, place, lot, other)
-    }
-  }
-
-  prove every lot: Int {
-    identical(
-      about(place, lot, given.claims, one, given.renames),
-      about(place, lot, given.claims, other, given.renames),
-    )
-      and identical(
-        about(place, lot, given.agreements, one, given.renames),
-        about(place, lot, given.agreements, other, given.renames),
-      )
-  } by {
-    is_about_its_names(place, lot, given.claims, one, other, given.renames)
-    is_about_its_names(place, lot, given.agreements, one, other, given.renames)
-  }
-
-  prove every span: Span {
-    every station: Station {
-      given.is_bridged(station, place, span, one) == given.is_bridged(station, place, span, other)
-    }
-  }
-}
-
-proof fn is_about_its_names<T: Exact>(
-  place: StreetSide,
-  lot: Int,
-  items: [(StreetSide, T)],
-  one: [Stretch],
-  other: [Stretch],
-  renames: Renames,
-) {
-  require every name: StreetSide {
-    are_joined(name, place, lot, one, renames) == are_joined(name, place, lot, other, renames)
-  }
-
-  claim identical(about(place, lot, items, one, renames), about(place, lot, items, other, renames))
-}
-
 proof fn needs_only_nearby(
   given: Given,
   nearby: [Stretch],
@@ -419,7 +341,7 @@ proof fn needs_only_nearby(
     joins_as_nearby(name, place, lot, other_lot, nearby, declared, given.renames)
   }
 
-  goes_by_the_joins(given, place, nearby, here)
+  rules.goes_by_the_joins(given, place, nearby, here)
 }
 
 proof fn joins_as_nearby(
@@ -480,7 +402,7 @@ proof fn has_no_gap(sources: Sources, place: StreetSide, lot: Int, declared: [St
       joins_as_nearby(name, place, lot, other_lot, [], declared, given.renames)
     }
 
-    is_about_its_names(
+    rules.is_about_its_names(
       place,
       other_lot,
       given.claims,
@@ -489,39 +411,6 @@ proof fn has_no_gap(sources: Sources, place: StreetSide, lot: Int, declared: [St
       given.renames,
     )
     agrees_with_items(sources.claims, given.claims, place, other_lot, [], given.renames)
-  }
-}
-
-// Only one station can fill a gap, since it has to be that of the lot just below.
-proof fn has_one_filler(
-  given: Given,
-  one: Station,
-  other: Station,
-  place: StreetSide,
-  lot: Int,
-  declared: [Stretch],
-) {
-  claim if given.can_fill(one, place, lot, declared)
-      and given.can_fill(other, place, lot, declared) {
-    one == other
-  }
-}
-
-proof fn only_current_names_have_gaps(
-  place: StreetSide,
-  lot: Int,
-  claims: [(StreetSide, Ranged<Claim>)],
-  declared: [Stretch],
-  renames: Renames,
-) {
-  claim if is_gap(place, lot, claims, declared, renames) { renames.current(place) == place }
-
-  prove every other: Int {
-    every (at, _) in claims {
-      if are_joined(renames.current(at), place, other, declared, renames) {
-        renames.current(place) == place
-      }
-    }
   }
 }
 
@@ -558,7 +447,7 @@ proof fn follows_the_gaps(
 
     prove every (at, gap) in found { given.renames.current(at) == at } by {
       prove has_value(found, at, gap.value, gap.span.start)
-      only_current_names_have_gaps(
+      rules.only_current_names_have_gaps(
         at,
         gap.span.start,
         given.claims,
@@ -623,7 +512,7 @@ proof fn gives_one_answer(
         gap.value == station
       }
     } by {
-      if gap.value is some(other) { has_one_filler(given, station, other, name, lot, here) }
+      if gap.value is some(other) { rules.has_one_filler(given, station, other, name, lot, here) }
     }
   }
 }
@@ -667,13 +556,13 @@ proof fn has_same_neighbors(
 
   prove every other: Int {
     gaps.is_listed(other, claims) == is_listed(place, other, given.claims, declared, given.renames)
-      and survey.should_respond(station, other, claims, agreements, given.roster)
+      and rules.should_respond(station, other, claims, agreements, given.roster)
         == given.responds(station, place, other, declared)
   } by {
     // At each lot, the groups say just what the claims and the agreements do.
     agrees_with_items(claims_on, given.claims, place, other, declared, given.renames)
     agrees_with_items(agreements_on, given.agreements, place, other, declared, given.renames)
-    survey.goes_by_the_lot(
+    rules.goes_by_the_lot(
       other,
       claims,
       agreements,
@@ -755,29 +644,9 @@ proof fn follows_the_neighbors(
       }
     } by {
       stretches.stays_on_side(name, place, lot, declared, given.renames)
-      fills_both(given, station, name, place, lot, declared)
+      rules.fills_both(given, station, name, place, lot, declared)
       has_same_neighbors(claims_on, agreements_on, given, station, name, lot, declared)
     }
-  }
-}
-
-// ## What follows from the rules
-
-proof fn fills_only_unlisted(given: Given, place: StreetSide, lot: Int, declared: [Stretch]) {
-  claim if given.is_filled(place, lot, declared) {
-    not is_listed(place, lot, given.claims, declared, given.renames)
-  }
-
-  here = having(declared, place.side, lot)
-  prove every name: StreetSide {
-    if are_joined(name, place, lot, declared, given.renames)
-        and is_gap(name, lot, given.claims, here, given.renames) {
-      not is_listed(place, lot, given.claims, declared, given.renames)
-    }
-  } by {
-    stretches.stays_on_side(name, place, lot, declared, given.renames)
-    is_about_both(name, place, lot, given.claims, declared, given.renames)
-    is_about_the_same(name, lot, given.claims, declared, here, given.renames)
   }
 }
 
@@ -805,27 +674,7 @@ proof fn fills_keep_to_gaps(
     }
   } by {
     coverage.serves_by_a_station(fills.coverage_of(place), lot)
-    fills_only_unlisted(given, place, lot, declared)
+    rules.fills_only_unlisted(given, place, lot, declared)
     agrees_with_items(claims_on, given.claims, place, lot, declared, given.renames)
-  }
-}
-
-proof fn fills_both(
-  given: Given,
-  station: Station,
-  a: StreetSide,
-  b: StreetSide,
-  lot: Int,
-  declared: [Stretch],
-) {
-  require are_joined(a, b, lot, declared, given.renames), a.side == b.side
-  claim given.is_offered(station, a, lot, declared) == given.is_offered(station, b, lot, declared)
-  claim given.should_fill(station, a, lot, declared) == given.should_fill(station, b, lot, declared)
-
-  prove every name: StreetSide {
-    are_joined(name, a, lot, declared, given.renames)
-      == are_joined(name, b, lot, declared, given.renames)
-  } by {
-    stretches.is_one_house(name, a, b, lot, declared, given.renames)
   }
 }

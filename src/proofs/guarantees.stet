@@ -38,7 +38,7 @@ proof fn none_is_passed_over(
   roster: Roster,
 ) {
   require claims.has(item), item.span.has(lot)
-  claim if survey.should_respond(station, lot, claims, agreements, roster)
+  claim if rules.should_respond(station, lot, claims, agreements, roster)
       and item.value.station is some(other)
       and other != station {
     any deal in agreements {
@@ -137,7 +137,7 @@ proof fn offers_the_same(
       stretches.needs_only_covering(from, name, other_lot, other, one, given.renames)
     }
 
-    goes_by_the_joins(given, name, one, other)
+    rules.goes_by_the_joins(given, name, one, other)
   }
 }
 
@@ -194,7 +194,7 @@ proof fn fills_the_same(
         == given.suits_neighbors(station, name, lot, those)
     }
   } by {
-    goes_by_the_joins(given, name, these, those)
+    rules.goes_by_the_joins(given, name, these, those)
   }
 }
 
