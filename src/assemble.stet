@@ -9,7 +9,7 @@ import ./joins { Alias, Joins }
 import ./numbers { GapSize, Lot, Side, Span }
 import ./renames { Renames }
 import ./roster { Roster }
-import ./rules { Given, about, having, is_gap, is_listed, is_same_house, is_whole_gap, should_find }
+import ./rules { Given }
 import ./stretches { Stretch, are_joined }
 import ./survey
 import ./sweep { Ranged }
@@ -22,24 +22,15 @@ pub data Candidate {
   unlisted_names: List<UnlistedName>,     // sorted by town, street and source
 }
 
-pub fn assemble(
-  claims: [(StreetSide, Ranged<Claim>)],
-  agreements: [(StreetSide, Ranged<Agreement>)],
-  renames: Renames,
-  declared: [Stretch],
-  roster: Roster,
-  fill_gaps: GapSize,
-) -> Candidate {
-  spec inputs = Given { claims, agreements, renames, roster, fill_gaps }
-
+pub fn assemble(given: Given) -> Candidate {
   // An address has the station that the rules give it, from all that's said about that house under
   // any of its names, or else the one that fills its gap.
   claim every place: StreetSide {
     every lot: Int {
       every station: Station {
         result.lookup.coverage_of(place).sends(station, lot)
-          == (inputs.responds(station, renames.current(place), lot, declared)
-            or inputs.should_fill(station, renames.current(place), lot, declared))
+          == (given.responds(station, given.renames.current(place), lot)
+            or given.should_fill(station, given.renames.current(place), lot))
       }
     }
   }
@@ -50,8 +41,8 @@ pub fn assemble(
       every kind: Kind {
         is_found(kind, place, lot, result.findings) == rules.once_filled(
           kind,
-          should_find(kind, place, lot, claims, agreements, declared, renames, roster),
-          inputs.is_filled(place, lot, declared),
+          given.should_find(kind, place, lot),
+          given.is_filled(place, lot),
         )
       }
     }
@@ -61,50 +52,52 @@ pub fn assemble(
   claim every (place, finding) in result.findings {
     every lot: Int {
       if finding.filled_by is some(station) and finding.span.has(lot) {
-        inputs.should_fill(station, place, lot, declared)
+        given.should_fill(station, place, lot)
       }
     }
   }
 
   // A former name has the same rows as the current one.
   claim every place: StreetSide {
-    result.lookup.coverage_of(place) == result.lookup.coverage_of(renames.current(place))
+    result.lookup.coverage_of(place) == result.lookup.coverage_of(given.renames.current(place))
   }
 
   // A name is reported exactly when renames finally lead to it or a stretch has it, and the
   // counties don't list it, or when just an agreement has it.
-  claim unlisted.has_right_names(result.unlisted_names, claims, agreements, renames, declared)
+  claim unlisted.has_right_names(
+    result.unlisted_names, given.claims, given.agreements, given.renames, given.stretches,
+  )
 
   // So if none is reported, none is missing.
   claim if result.unlisted_names.is_empty() {
-    (every (town, _), name in renames.latest {
-      any (place, _) in claims { place.town == town and place.street == name }
+    (every (town, _), name in given.renames.latest {
+      any (place, _) in given.claims { place.town == town and place.street == name }
     })
-      and every stretch in declared {
+      and every stretch in given.stretches {
         every name in stretch.names {
-          name.callers_only or unlisted.has_house_under(name, stretch, claims, renames)
+          name.callers_only or unlisted.has_house_under(name, stretch, given.claims, given.renames)
         }
       }
   }
 
   claim if result.unlisted_names.is_empty() {
-    every (place, _) in agreements { unlisted.is_known(place, claims, renames, declared) }
+    every (place, _) in given.agreements {
+      unlisted.is_known(place, given.claims, given.renames, given.stretches)
+    }
   }
 
-  joined = Joins(declared, renames)
-  claims_on = by_side(claims, joined)
-  agreements_on = by_side(agreements, joined)
-  given = Given { claims, agreements, renames, roster, fill_gaps }
+  joined = Joins(given.stretches, given.renames)
+  claims_on = by_side(given.claims, joined)
+  agreements_on = by_side(given.agreements, joined)
   fills = find_fills(given, joined, claims_on, agreements_on)
-  proof fills_keep_to_gaps(fills, claims_on, given, declared)
-  var (lookup, findings) = survey_all(claims_on, agreements_on, roster, fills)
-  proof follows_the_items(claims_on, agreements_on, claims, agreements, declared, renames, roster)
+  proof fills_keep_to_gaps(fills, claims_on, given)
+  var (lookup, findings) = survey_all(claims_on, agreements_on, given.roster, fills)
+  proof follows_the_items(given, claims_on, agreements_on)
   prove every at: StreetSide {
     every lot: Int {
       every station: Station {
         lookup.coverage_of(at).sends(station, lot)
-          == (given.responds(station, at, lot, declared)
-            or given.should_fill(station, at, lot, declared))
+          == (given.responds(station, at, lot) or given.should_fill(station, at, lot))
       }
     }
   } by {
@@ -113,7 +106,7 @@ pub fn assemble(
       at,
       claims_on.get(at) else [],
       agreements_on.get(at) else [],
-      roster,
+      given.roster,
       fills,
     )
     prove rules.should_respond(
@@ -121,13 +114,15 @@ pub fn assemble(
       lot,
       claims_on.get(at) else [],
       agreements_on.get(at) else [],
-      roster,
-    ) == given.responds(station, at, lot, declared)
+      given.roster,
+    ) == given.responds(station, at, lot)
   }
 
-  add_former_names(edit lookup, renames)
-  unlisted_names = unlisted.find(claims, agreements, renames, declared)
-  proof unlisted.if_none_is_reported(unlisted_names, claims, agreements, renames, declared)
+  add_former_names(edit lookup, given.renames)
+  unlisted_names = unlisted.find(given.claims, given.agreements, given.renames, given.stretches)
+  proof unlisted.if_none_is_reported(
+    unlisted_names, given.claims, given.agreements, given.renames, given.stretches,
+  )
   Candidate { lookup, findings, unlisted_names }
 }
 

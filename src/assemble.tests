@@ -103,7 +103,14 @@ fn assembled(
     none => :any_station
   }
 
-  assemble(claims, agreements, renames, joined.map(one => one.stretch()), roster, fill_gaps)
+  assemble(Given {
+    claims,
+    agreements,
+    renames,
+    stretches: joined.map(one => one.stretch()),
+    roster,
+    fill_gaps,
+  })
 }
 
 // ## The model

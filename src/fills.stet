@@ -19,14 +19,14 @@ fn find_fills(
   claims_on: Groups<Claim>,
   agreements_on: Groups<Agreement>,
 ) -> Table {
-  proved require identical(joined.renames, given.renames)
-  proved require are_grouped(claims_on, given.claims, joined.stretches, given.renames)
-  proved require are_grouped(agreements_on, given.agreements, joined.stretches, given.renames)
+  proved require identical(joined.renames, given.renames),
+    identical(joined.stretches[..], given.stretches)
+  proved require are_grouped(claims_on, given.claims, given.stretches, given.renames)
+  proved require are_grouped(agreements_on, given.agreements, given.stretches, given.renames)
   claim every place: StreetSide {
     every lot: Int {
       every station: Station {
-        result.coverage_of(place).sends(station, lot)
-          == given.should_fill(station, place, lot, joined.stretches)
+        result.coverage_of(place).sends(station, lot) == given.should_fill(station, place, lot)
       }
     }
   }
@@ -38,9 +38,7 @@ fn find_fills(
 
   // What's stopped under one of a house's names is stopped under them all.
   stopped_on = by_side(unlike, joined)
-  proof follows_the_neighbors(
-    stopped_on, unlike, offers, claims_on, agreements_on, given, joined.stretches,
-  )
+  proof follows_the_neighbors(stopped_on, unlike, offers, claims_on, agreements_on, given)
   without(offers, stopped_on)
 }
 
@@ -117,12 +115,12 @@ fn without(take offers: Table, stopped_on: Groups<Station>) -> Table {
 }
 
 fn find_offers(given: Given, joined: Joins) -> Table {
-  proved require identical(joined.renames, given.renames)
+  proved require identical(joined.renames, given.renames),
+    identical(joined.stretches[..], given.stretches)
   claim every place: StreetSide {
     every lot: Int {
       every station: Station {
-        result.coverage_of(place).sends(station, lot)
-          == given.is_offered(station, place, lot, joined.stretches)
+        result.coverage_of(place).sends(station, lot) == given.is_offered(station, place, lot)
       }
     }
   }
@@ -150,18 +148,18 @@ fn find_offers(given: Given, joined: Joins) -> Table {
     offers.sides[place] = gaps.unanimous(judged)
   }
 
-  proof follows_the_gaps(gaps_on, found, given, joined.stretches)
+  proof follows_the_gaps(gaps_on, found, given)
   offers
 }
 
 // Returns each name's gaps, with every lot judged by the stretches that have it.
 fn all_gaps(given: Given, joined: Joins) -> List<(StreetSide, Gap)> {
-  proved require identical(joined.renames, given.renames)
+  proved require identical(joined.renames, given.renames),
+    identical(joined.stretches[..], given.stretches)
   claim every place: StreetSide {
     every lot: Int {
       every value: Station? {
-        has_value(result, place, value, lot)
-          == given.gives(value, place, lot, having(joined.stretches, place.side, lot))
+        has_value(result, place, value, lot) == given.near(place.side, lot).gives(value, place, lot)
       }
     }
   }
@@ -173,9 +171,9 @@ fn all_gaps(given: Given, joined: Joins) -> List<(StreetSide, Gap)> {
     agreements: by_side(given.agreements, apart),
   }
 
-  positions = positions_of(joined.stretches)
+  positions = positions_of(given.stretches)
   stretches_on = by_side(positions, joined)
-  proof has_its_stretches(stretches_on, positions, joined.stretches, given.renames)
+  proof has_its_stretches(stretches_on, positions, given.stretches, given.renames)
 
   var found = List<(StreetSide, Gap)>()
   places = Set.of(sources.claims.keys() + stretches_on.keys())
@@ -186,22 +184,21 @@ fn all_gaps(given: Given, joined: Joins) -> List<(StreetSide, Gap)> {
           has_value(found, at, value, lot)
             == (places.has(at)
               and not _rest.has(at)
-              and given.gives(value, at, lot, having(joined.stretches, at.side, lot)))
+              and given.near(at.side, lot).gives(value, at, lot))
         }
       }
     }
 
-    on_side = sources.gaps_on(place, stretches_on.get(place) else [], joined.stretches)
+    on_side = sources.gaps_on(place, stretches_on.get(place) else [])
     add_at(edit found, place, on_side)
   }
 
   prove every at: StreetSide {
     every lot: Int {
-      places.has(at)
-        or not is_gap(at, lot, given.claims, having(joined.stretches, at.side, lot), given.renames)
+      places.has(at) or not given.near(at.side, lot).is_gap(at, lot)
     }
   } by {
-    if not places.has(at) { has_no_gap(sources, at, lot, joined.stretches) }
+    if not places.has(at) { has_no_gap(sources, at, lot) }
   }
 
   found
@@ -228,11 +225,11 @@ fn add_at<T: Copy + Equal>(
 }
 
 // Returns each stretch's position in the list, on its lots and under its first name.
-fn positions_of(declared: [Stretch]) -> List<(StreetSide, Ranged<Int>)> {
-  claim are_positions_of(result, declared)
+fn positions_of(all: [Stretch]) -> List<(StreetSide, Ranged<Int>)> {
+  claim are_positions_of(result, all)
 
   var positions = List<(StreetSide, Ranged<Int>)>()
-  for position, stretch in declared {
+  for position, stretch in all {
     name = stretch.names.first() else continue
     positions.append(stretch.spans.map(((side, span)) => {
       (StreetSide { town: name.town, street: name.street, side }, Ranged { span, value: position })
@@ -243,17 +240,11 @@ fn positions_of(declared: [Stretch]) -> List<(StreetSide, Ranged<Int>)> {
 }
 
 // Goes along a side in zones, within which none of the stretches that reach it starts or ends.
-fn Sources.gaps_on(
-  self,
-  place: StreetSide,
-  positions: [Ranged<Int>],
-  declared: [Stretch],
-) -> List<Gap> {
-  proved require are_positions_on(positions, place, declared, @given.renames)
+fn Sources.gaps_on(self, place: StreetSide, positions: [Ranged<Int>]) -> List<Gap> {
+  proved require are_positions_on(positions, place, @given.stretches, @given.renames)
   claim every lot: Int {
     every value: Station? {
-      sweep.says(result, value, lot)
-        == @given.gives(value, place, lot, having(declared, place.side, lot))
+      sweep.says(result, value, lot) == @given.near(place.side, lot).gives(value, place, lot)
     }
   }
 
@@ -264,23 +255,23 @@ fn Sources.gaps_on(
       every value: Station? {
         sweep.says(found, value, lot)
           == (0 <= lot < sweep.end_of(zones[..at])
-            and @given.gives(value, place, lot, having(declared, place.side, lot)))
+            and @given.near(place.side, lot).gives(value, place, lot))
       }
     }
 
-    nearby = zone.first.map(position => declared[position.value])
+    nearby = zone.first.map(position => @given.stretches[position.value])
     prove every lot: Int {
       every value: Station? {
         if zone.span.has(lot) {
-          @given.gives(value, place, lot, nearby)
-            == @given.gives(value, place, lot, having(declared, place.side, lot))
+          @given.with_stretches(nearby).gives(value, place, lot)
+            == @given.near(place.side, lot).gives(value, place, lot)
         }
       }
     } by {
       finds_the_nearby(
-        nearby, zone.first, positions, zone.span, place, lot, declared, @given.renames,
+        nearby, zone.first, positions, zone.span, place, lot, @given.stretches, @given.renames,
       )
-      needs_only_nearby(@given, nearby, place, lot, declared)
+      needs_only_nearby(@given, nearby, place, lot)
     }
 
     found.append(@gaps_in(zone.span, place, nearby))
@@ -293,7 +284,8 @@ fn Sources.gaps_on(
 fn Sources.gaps_in(self, zone: Span, place: StreetSide, nearby: [Stretch]) -> List<Gap> {
   claim every lot: Int {
     every value: Station? {
-      sweep.says(result, value, lot) == (zone.has(lot) and @given.gives(value, place, lot, nearby))
+      sweep.says(result, value, lot)
+        == (zone.has(lot) and @given.with_stretches(nearby).gives(value, place, lot))
     }
   }
 
@@ -304,18 +296,24 @@ fn Sources.gaps_in(self, zone: Span, place: StreetSide, nearby: [Stretch]) -> Li
   near = within(aliases, reach)
   (claims, agreements) = (under(near, @claims), under(near, @agreements))
   proof {
-    aliases_give_its_items(aliases, @claims, @given.claims, place, nearby, @given.renames)
-    aliases_give_its_items(aliases, @agreements, @given.agreements, place, nearby, @given.renames)
-    prove is_part_of(claims, reach, place, @given.claims, nearby, @given.renames)
-    prove is_part_of(agreements, reach, place, @given.agreements, nearby, @given.renames)
-    needs_only_reach(@given, claims, agreements, reach, place, nearby)
+    aliases_give_its_items(aliases, @claims, @given.claims, place, @given.with_stretches(nearby))
+    aliases_give_its_items(
+      aliases,
+      @agreements,
+      @given.agreements,
+      place,
+      @given.with_stretches(nearby),
+    )
+    prove is_part_of(claims, reach, place, @given.claims, @given.with_stretches(nearby))
+    prove is_part_of(agreements, reach, place, @given.agreements, @given.with_stretches(nearby))
+    needs_only_reach(@given.with_stretches(nearby), claims, agreements, reach, place)
   }
 
   found = gaps.find(claims, agreements, @given.roster, @given.fill_gaps)
   prove every lot: Int {
     every value: Station? {
       if zone.has(lot) {
-        sweep.says(found, value, lot) == @given.gives(value, place, lot, nearby)
+        sweep.says(found, value, lot) == @given.with_stretches(nearby).gives(value, place, lot)
       }
     }
   }

@@ -2,18 +2,8 @@
 // `assemble`'s candidates, so that a mistake in a rule shows up here.
 part of assemble
 
-pub proof fn no_caller_is_harmed(
-  claims: [(StreetSide, Ranged<Claim>)],
-  agreements: [(StreetSide, Ranged<Agreement>)],
-  renames: Renames,
-  declared: [Stretch],
-  roster: Roster,
-  fill_gaps: GapSize,
-  candidate: Candidate,
-) {
-  spec given = Given { claims, agreements, renames, roster, fill_gaps }
-
-  require identical(candidate, assemble(claims, agreements, renames, declared, roster, fill_gaps))
+pub proof fn no_caller_is_harmed(given: Given, candidate: Candidate) {
+  require identical(candidate, assemble(given))
 
   // Nobody is sent a station that didn't claim their own house, on their own side of the street,
   // unless the house is reported as filled.
@@ -21,9 +11,9 @@ pub proof fn no_caller_is_harmed(
     every lot: Int {
       every station: Station {
         if candidate.lookup.coverage_of(place).sends(station, lot)
-            and not is_found(:filled, renames.current(place), lot, candidate.findings) {
-          any (at, item) in claims {
-            is_same_house(at, place, lot, declared, renames)
+            and not is_found(:filled, given.renames.current(place), lot, candidate.findings) {
+          any (at, item) in given.claims {
+            given.is_same_house(at, place, lot)
               and item.span.has(lot)
               and item.value.station == station
           }
@@ -31,7 +21,7 @@ pub proof fn no_caller_is_harmed(
       }
     }
   } by {
-    has_just_its_items(place, lot, claims, declared, renames)
+    has_just_its_items(given, given.claims, place, lot)
   }
 
   // The station that fills a house claims one on each side of it, with few enough numbers between.
@@ -39,14 +29,14 @@ pub proof fn no_caller_is_harmed(
     every lot: Int {
       every station: Station {
         if candidate.lookup.coverage_of(place).sends(station, lot)
-            and is_found(:filled, renames.current(place), lot, candidate.findings) {
-          is_between_claims(station, place.side, lot, claims, fill_gaps)
+            and is_found(:filled, given.renames.current(place), lot, candidate.findings) {
+          is_between_claims(station, place.side, lot, given.claims, given.fill_gaps)
         }
       }
     }
   } by {
-    rules.fills_only_unlisted(given, renames.current(place), lot, declared)
-    fills_between_claims(given, station, renames.current(place), lot, declared)
+    rules.fills_only_unlisted(given, given.renames.current(place), lot)
+    fills_between_claims(given, station, given.renames.current(place), lot)
   }
 
   // A filled house between two listed ones has the station that both have in the candidate.
@@ -54,7 +44,7 @@ pub proof fn no_caller_is_harmed(
     every gap: Span {
       every lot: Int {
         every station: Station {
-          if is_whole_gap(renames.current(place), gap, claims, declared, renames)
+          if given.is_whole_gap(given.renames.current(place), gap)
               and gap.has(lot)
               and candidate.lookup.coverage_of(place).sends(station, lot) {
             candidate.lookup.coverage_of(place).sends(station, gap.start - 1)
@@ -64,19 +54,19 @@ pub proof fn no_caller_is_harmed(
       }
     }
   } by {
-    fills_like_neighbors(given, station, renames.current(place), gap, lot, declared)
+    fills_like_neighbors(given, station, given.renames.current(place), gap, lot)
   }
 
   // No station's claim is passed over for another's, unless an agreement for that house says so. So
   // a stretch never settles a conflict.
-  claim every (place, item) in claims {
+  claim every (place, item) in given.claims {
     every lot in item.span.start..item.span.end {
       every station: Station {
         if candidate.lookup.coverage_of(place).sends(station, lot)
             and item.value.station is some(other)
             and other != station {
-          any (at, deal) in agreements {
-            is_same_house(at, place, lot, declared, renames)
+          any (at, deal) in given.agreements {
+            given.is_same_house(at, place, lot)
               and deal.span.has(lot)
               and deal.value.station == station
               and deal.value.instead_of.has(other)
@@ -85,29 +75,29 @@ pub proof fn no_caller_is_harmed(
       }
     }
   } by {
-    has_just_its_items(place, lot, claims, declared, renames)
-    has_just_its_items(place, lot, agreements, declared, renames)
-    rules.fills_only_unlisted(given, renames.current(place), lot, declared)
+    has_just_its_items(given, given.claims, place, lot)
+    has_just_its_items(given, given.agreements, place, lot)
+    rules.fills_only_unlisted(given, given.renames.current(place), lot)
     none_is_passed_over(
       station,
       lot,
       item,
-      about(renames.current(place), lot, claims, declared, renames),
-      about(renames.current(place), lot, agreements, declared, renames),
-      roster,
+      given.claims_at(given.renames.current(place), lot),
+      given.agreements_at(given.renames.current(place), lot),
+      given.roster,
     )
   }
 
   // No listed address is dropped unnoticed.
-  claim every (place, item) in claims {
+  claim every (place, item) in given.claims {
     every lot in item.span.start..item.span.end {
       candidate.lookup.coverage_of(place).serves(lot)
-        or is_found(:conflict, renames.current(place), lot, candidate.findings)
-        or is_found(:unassigned, renames.current(place), lot, candidate.findings)
-        or is_found(:unknown_station, renames.current(place), lot, candidate.findings)
+        or is_found(:conflict, given.renames.current(place), lot, candidate.findings)
+        or is_found(:unassigned, given.renames.current(place), lot, candidate.findings)
+        or is_found(:unknown_station, given.renames.current(place), lot, candidate.findings)
     }
   } by {
-    has_just_its_items(place, lot, claims, declared, renames)
+    has_just_its_items(given, given.claims, place, lot)
   }
 
   // A house has one station, or none, under all of its names.
@@ -115,7 +105,7 @@ pub proof fn no_caller_is_harmed(
     every other: StreetSide {
       every lot: Int {
         every station: Station {
-          if is_same_house(one, other, lot, declared, renames) {
+          if given.is_same_house(one, other, lot) {
             candidate.lookup.coverage_of(one).sends(station, lot)
               == candidate.lookup.coverage_of(other).sends(station, lot)
           }
@@ -123,49 +113,29 @@ pub proof fn no_caller_is_harmed(
       }
     }
   } by {
-    rules.is_about_both(
-      renames.current(one),
-      renames.current(other),
-      lot,
-      claims,
-      declared,
-      renames,
-    )
-    rules.is_about_both(
-      renames.current(one),
-      renames.current(other),
-      lot,
-      agreements,
-      declared,
-      renames,
-    )
-    rules.fills_both(given, station, renames.current(one), renames.current(other), lot, declared)
+    (a, b) = (given.renames.current(one), given.renames.current(other))
+    rules.is_about_both(given, given.claims, a, b, lot)
+    rules.is_about_both(given, given.agreements, a, b, lot)
+    rules.fills_both(given, station, a, b, lot)
   }
 }
 
 // Compares the candidates for two lists of stretches, which only differ away from an address.
 pub proof fn stretches_keep_to_their_numbers(
-  claims: [(StreetSide, Ranged<Claim>)],
-  agreements: [(StreetSide, Ranged<Agreement>)],
-  renames: Renames,
-  roster: Roster,
-  fill_gaps: GapSize,
-  these: [Stretch],
-  those: [Stretch],
+  these: Given,
+  those: Given,
   one: Candidate,
   other: Candidate,
   place: StreetSide,
   lot: Int,
 ) {
-  spec given = Given { claims, agreements, renames, roster, fill_gaps }
-
-  require identical(one, assemble(claims, agreements, renames, these, roster, fill_gaps))
-  require identical(other, assemble(claims, agreements, renames, those, roster, fill_gaps))
-  require stretches.are_among(these, those, place.side, lot)
-  require stretches.are_among(those, these, place.side, lot)
+  require these.is_like(those)
+  require identical(one, assemble(these))
+  require identical(other, assemble(those))
+  require these.has_stretches_of(those, place.side, lot)
 
   // A listed address has the same station, or none, in both.
-  claim if is_listed(renames.current(place), lot, claims, these, renames) {
+  claim if these.is_listed(these.renames.current(place), lot) {
     every station: Station {
       one.lookup.coverage_of(place).sends(station, lot)
         == other.lookup.coverage_of(place).sends(station, lot)
@@ -181,14 +151,14 @@ pub proof fn stretches_keep_to_their_numbers(
       }
     }
   } by {
-    current = renames.current(place)
-    if is_listed(current, lot, claims, these, renames) {
+    current = these.renames.current(place)
+    if these.is_listed(current, lot) {
       prove one.lookup.coverage_of(place).sends(rival, lot)
       coverage.no_lot_has_two_stations(one.lookup.coverage_of(place), lot, station, rival)
     } else {
-      prove given.is_offered(station, current, lot, these)
-      prove given.is_offered(rival, current, lot, those)
-      has_one_offer(given, station, rival, current, lot, these)
+      prove these.is_offered(station, current, lot)
+      prove those.is_offered(rival, current, lot)
+      has_one_offer(these, station, rival, current, lot)
     }
   }
 
@@ -197,33 +167,27 @@ pub proof fn stretches_keep_to_their_numbers(
       or is_found(kind, place, lot, one.findings) == is_found(kind, place, lot, other.findings)
   }
 
-  rules.is_about_the_same(renames.current(place), lot, claims, these, those, renames)
-  rules.is_about_the_same(renames.current(place), lot, agreements, these, those, renames)
-  rules.is_about_the_same(place, lot, claims, these, those, renames)
-  rules.is_about_the_same(place, lot, agreements, these, those, renames)
-  offers_the_same(given, renames.current(place), lot, these, those)
-  rules.fills_only_unlisted(given, renames.current(place), lot, these)
-  rules.fills_only_unlisted(given, renames.current(place), lot, those)
+  judges_the_same(these, those, these.renames.current(place), lot)
+  judges_the_same(these, those, place, lot)
+  offers_the_same(these, those, these.renames.current(place), lot)
+  rules.fills_only_unlisted(these, these.renames.current(place), lot)
+  rules.fills_only_unlisted(those, these.renames.current(place), lot)
 }
 
 // The stretches' order and repeats change no address's station, and no finding but a gap.
 pub proof fn order_of_stretches_is_ignored(
-  claims: [(StreetSide, Ranged<Claim>)],
-  agreements: [(StreetSide, Ranged<Agreement>)],
-  renames: Renames,
-  roster: Roster,
-  fill_gaps: GapSize,
-  these: [Stretch],
-  those: [Stretch],
+  these: Given,
+  those: Given,
   one: Candidate,
   other: Candidate,
   place: StreetSide,
   lot: Int,
 ) {
-  require identical(one, assemble(claims, agreements, renames, these, roster, fill_gaps))
-  require identical(other, assemble(claims, agreements, renames, those, roster, fill_gaps))
-  require every stretch in these { those.has(stretch) }
-  require every stretch in those { these.has(stretch) }
+  require these.is_like(those)
+  require identical(one, assemble(these))
+  require identical(other, assemble(those))
+  require every stretch in these.stretches { those.stretches.has(stretch) }
+  require every stretch in those.stretches { these.stretches.has(stretch) }
   claim every station: Station {
     one.lookup.coverage_of(place).sends(station, lot)
       == other.lookup.coverage_of(place).sends(station, lot)
@@ -234,69 +198,46 @@ pub proof fn order_of_stretches_is_ignored(
       or is_found(kind, place, lot, one.findings) == is_found(kind, place, lot, other.findings)
   }
 
-  rules.is_about_the_same(renames.current(place), lot, claims, these, those, renames)
-  rules.is_about_the_same(renames.current(place), lot, agreements, these, those, renames)
-  rules.is_about_the_same(place, lot, claims, these, those, renames)
-  rules.is_about_the_same(place, lot, agreements, these, those, renames)
+  judges_the_same(these, those, these.renames.current(place), lot)
+  judges_the_same(these, those, place, lot)
 
-  given = Given { claims, agreements, renames, roster, fill_gaps }
-  fills_the_same(given, renames.current(place), lot, these, those)
-  fills_the_same(given, place, lot, these, those)
+  fills_the_same(these, those, these.renames.current(place), lot)
+  fills_the_same(these, those, place, lot)
 }
 
 // A roster only takes away the addresses of the stations that it leaves off. It hands them to
 // nobody.
-pub proof fn roster_only_takes_away(
-  claims: [(StreetSide, Ranged<Claim>)],
-  agreements: [(StreetSide, Ranged<Agreement>)],
-  renames: Renames,
-  declared: [Stretch],
-  roster: Roster,
-  fill_gaps: GapSize,
-  checked: Candidate,
-  unchecked: Candidate,
-) {
-  require identical(checked, assemble(claims, agreements, renames, declared, roster, fill_gaps))
-  require identical(
-    unchecked,
-    assemble(claims, agreements, renames, declared, :any_station, fill_gaps),
-  )
+pub proof fn roster_only_takes_away(given: Given, checked: Candidate, unchecked: Candidate) {
+  spec without_roster = Given { ..given, roster: :any_station }
+
+  require identical(checked, assemble(given))
+  require identical(unchecked, assemble(without_roster))
+
   claim every place: StreetSide {
     every lot: Int {
       every station: Station {
         checked.lookup.coverage_of(place).sends(station, lot)
-          == (roster.has(station) and unchecked.lookup.coverage_of(place).sends(station, lot))
+          == (given.roster.has(station) and unchecked.lookup.coverage_of(place).sends(station, lot))
       }
     }
   } by {
-    fills_if_on_roster(
-      Given { claims, agreements, renames, roster, fill_gaps },
-      Given { claims, agreements, renames, roster: :any_station, fill_gaps },
-      station,
-      renames.current(place),
-      lot,
-      declared,
-    )
+    fills_if_on_roster(given, without_roster, station, given.renames.current(place), lot)
   }
 }
 
 pub proof fn filling_only_adds_to_gaps(
-  claims: [(StreetSide, Ranged<Claim>)],
-  agreements: [(StreetSide, Ranged<Agreement>)],
-  renames: Renames,
-  declared: [Stretch],
-  roster: Roster,
-  fill_gaps: GapSize,
+  given: Given,
   filled: Candidate,
   unfilled: Candidate,
   place: StreetSide,
   lot: Int,
 ) {
-  spec current = renames.current(place)
+  spec without_filling = Given { ..given, fill_gaps: 0 }
+  spec current = given.renames.current(place)
   spec is_filled = is_found(:filled, current, lot, filled.findings)
 
-  require identical(filled, assemble(claims, agreements, renames, declared, roster, fill_gaps))
-  require identical(unfilled, assemble(claims, agreements, renames, declared, roster, 0))
+  require identical(filled, assemble(given))
+  require identical(unfilled, assemble(without_filling))
 
   // Filling changes no address's station or finding without reporting it as filled.
   claim is_filled or every station: Station {
@@ -309,21 +250,18 @@ pub proof fn filling_only_adds_to_gaps(
   }
 
   // No house that a county lists is filled, under any of its names, and with a limit of 0 none is.
-  claim every (at, item) in claims {
-    if is_same_house(at, place, lot, declared, renames) and item.span.has(lot) { not is_filled }
+  claim every (at, item) in given.claims {
+    if given.is_same_house(at, place, lot) and item.span.has(lot) { not is_filled }
+  } by {
+    if given.is_same_house(at, place, lot) { prove given.claims_at(current, lot).has(item) }
   }
 
   claim not is_found(:filled, current, lot, unfilled.findings)
 
-  rules.fills_only_unlisted(
-    Given { claims, agreements, renames, roster, fill_gaps },
-    current,
-    lot,
-    declared,
-  )
-  prove not Given { claims, agreements, renames, roster, fill_gaps: 0 }.is_filled(
-    current, lot, declared,
-  )
+  rules.fills_only_unlisted(given, current, lot)
+  prove not without_filling.is_filled(current, lot)
+  ignores_fill_gaps(given, without_filling, current, lot)
+  prove is_filled == given.is_filled(current, lot)
 }
 
 spec fn is_between_claims(

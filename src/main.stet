@@ -15,6 +15,7 @@ import ./coverage { Station }
 import ./dispatch { StreetSide }
 import ./lookalikes
 import ./report
+import ./rules { Given }
 import ./sweep { Ranged }
 import ./tables
 import ./unlisted
@@ -29,23 +30,25 @@ claim before tables.Tables.save_candidate(_, _, _) {
 // config's agreements, former names, stretches, stations and longest gap to fill.
 claim before tables.Tables.save_candidate(_, lookup, _) {
   last load_config returned config
-    and last assemble.assemble(
-      claims, agreements, renames, stretches, roster, fill_gaps,
-    ) returned candidate
+    and last assemble.assemble(given) returned candidate
     and identical(lookup, candidate.lookup)
-    and agreements == config.agreements
-    and identical(renames, config.renames)
-    and stretches == config.stretches
-    and identical(roster, config.roster)
-    and fill_gaps == config.fill_gaps
+    and follows(given, config)
     and any claims_of(first) returned firsts {
       any claims_of(second) returned seconds {
-        claims == firsts + seconds
+        given.claims == firsts + seconds
           and first.county == config.counties.0.name
           and second.county == config.counties.1.name
           and first.county != second.county
       }
     }
+}
+
+spec fn follows(given: Given, config: Config) -> Bool {
+  given.agreements == config.agreements
+    and identical(given.renames, config.renames)
+    and given.stretches == config.stretches
+    and identical(given.roster, config.roster)
+    and given.fill_gaps == config.fill_gaps
 }
 
 // If the config lists the stations, the candidate sends no other to any address.
@@ -195,19 +198,19 @@ fn refresh(folder: Path) -> Exit {
   // A rename that leads to a name with no listed house may be mistyped, and hide a conflict.
   claim if succeeds and result is :done {
     last load_config returned config
-      and last assemble.assemble(claims) returned _
+      and last assemble.assemble(given) returned _
       and every (town, _), name in config.renames.latest {
-        any (place, _) in claims { place.town == town and place.street == name }
+        any (place, _) in given.claims { place.town == town and place.street == name }
       }
   }
 
   // So may a stretch's name under which none of its numbers is listed.
   claim if succeeds and result is :done {
     last load_config returned config
-      and last assemble.assemble(claims) returned _
+      and last assemble.assemble(given) returned _
       and every stretch in config.stretches {
         every name in stretch.names {
-          name.callers_only or unlisted.has_house_under(name, stretch, claims, config.renames)
+          name.callers_only or unlisted.has_house_under(name, stretch, given.claims, config.renames)
         }
       }
   }
@@ -215,9 +218,9 @@ fn refresh(folder: Path) -> Exit {
   // An agreement on a name that nobody else has guards nothing, and may be mistyped too.
   claim if succeeds and result is :done {
     last load_config returned config
-      and last assemble.assemble(claims) returned _
+      and last assemble.assemble(given) returned _
       and every (place, _) in config.agreements {
-        unlisted.is_known(place, claims, config.renames, config.stretches)
+        unlisted.is_known(place, given.claims, config.renames, config.stretches)
       }
   }
 
@@ -228,14 +231,15 @@ fn refresh(folder: Path) -> Exit {
   current = saved.current()
   first = download(config.counties.0)
   second = download(config.counties.1)
-  candidate = assemble.assemble(
-    claims_of(first) + claims_of(second),
-    config.agreements,
-    config.renames,
-    config.stretches,
-    config.roster,
-    config.fill_gaps,
-  )
+  candidate = assemble.assemble(Given {
+    claims: claims_of(first) + claims_of(second),
+    agreements: config.agreements,
+    renames: config.renames,
+    stretches: config.stretches,
+    roster: config.roster,
+    fill_gaps: config.fill_gaps,
+  })
+
   hints = lookalikes.find(candidate.lookup, config.borders)
   found = changes.between(current, candidate.lookup)
   id = saved.save_candidate(candidate.lookup, current)

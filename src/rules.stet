@@ -12,11 +12,12 @@ import ./stretches { Stretch, are_joined }
 import ./sweep { Ranged }
 import ./verdict { Agreement, Claim }
 
-// All that filling goes by, apart from the stretches.
+// All that the counties list and the config declares, which is all that a candidate goes by.
 pub data Given {
   claims: [(StreetSide, Ranged<Claim>)],
   agreements: [(StreetSide, Ranged<Agreement>)],
   renames: read Renames,
+  stretches: [Stretch],
   roster: read Roster,
   fill_gaps: GapSize,
 }
@@ -109,209 +110,127 @@ pub spec fn is_within_listing(lot: Int, claims: [Ranged<Claim>]) -> Bool {
 
 // ## Under all of a house's names
 
+// Whether the lot is one house under both of these current names.
+pub spec fn Given.joins(self, a: StreetSide, b: StreetSide, lot: Int) -> Bool {
+  are_joined(a, b, lot, @stretches, @renames)
+}
+
+// The same, for names that may be former ones.
+pub spec fn Given.is_same_house(self, a: StreetSide, b: StreetSide, lot: Int) -> Bool {
+  a.side == b.side and @joins(@renames.current(a), @renames.current(b), lot)
+}
+
 // The items under any name that's joined to this one at the lot, whether they give its current form
 // or a former one.
-pub spec fn about<T: Exact>(
+pub spec fn Given.about<T: Exact>(
+  self,
+  items: [(StreetSide, T)],
   place: StreetSide,
   lot: Int,
-  items: [(StreetSide, T)],
-  declared: [Stretch],
-  renames: Renames,
 ) -> [T] {
+  Given { stretches, renames, .. } = self
   items
-    .filter(((at, _)) => are_joined(renames.current(at), place, lot, declared, renames))
+    .filter(((at, _)) => are_joined(renames.current(at), place, lot, stretches, renames))
     .map(((_, item)) => item)
 }
 
-pub spec fn is_same_house(
-  a: StreetSide,
-  b: StreetSide,
-  lot: Int,
-  declared: [Stretch],
-  renames: Renames,
-) -> Bool {
-  a.side == b.side and are_joined(renames.current(a), renames.current(b), lot, declared, renames)
+pub spec fn Given.claims_at(self, place: StreetSide, lot: Int) -> [Ranged<Claim>] {
+  @about(@claims, place, lot)
 }
 
-pub spec fn Given.responds(
-  self,
-  station: Station,
-  place: StreetSide,
-  lot: Int,
-  declared: [Stretch],
-) -> Bool {
-  should_respond(
-    station,
-    lot,
-    about(place, lot, @claims, declared, @renames),
-    about(place, lot, @agreements, declared, @renames),
-    @roster,
-  )
+pub spec fn Given.agreements_at(self, place: StreetSide, lot: Int) -> [Ranged<Agreement>] {
+  @about(@agreements, place, lot)
 }
 
-pub spec fn should_find(
-  kind: Kind,
-  place: StreetSide,
-  lot: Int,
-  claims: [(StreetSide, Ranged<Claim>)],
-  agreements: [(StreetSide, Ranged<Agreement>)],
-  declared: [Stretch],
-  renames: Renames,
-  roster: Roster,
-) -> Bool {
-  if kind is :gap { return is_gap(place, lot, claims, declared, renames) }
-  should_report(
-    kind,
-    lot,
-    about(place, lot, claims, declared, renames),
-    about(place, lot, agreements, declared, renames),
-    roster,
-  )
+// Whether a listed address has the station.
+pub spec fn Given.responds(self, station: Station, place: StreetSide, lot: Int) -> Bool {
+  should_respond(station, lot, @claims_at(place, lot), @agreements_at(place, lot), @roster)
 }
 
-pub spec fn is_listed(
-  place: StreetSide,
-  lot: Int,
-  claims: [(StreetSide, Ranged<Claim>)],
-  declared: [Stretch],
-  renames: Renames,
-) -> Bool {
-  any item in about(place, lot, claims, declared, renames) { item.span.has(lot) }
+// Whether an address has the kind of finding, before any gap is filled.
+pub spec fn Given.should_find(self, kind: Kind, place: StreetSide, lot: Int) -> Bool {
+  if kind is :gap { return @is_gap(place, lot) }
+  should_report(kind, lot, @claims_at(place, lot), @agreements_at(place, lot), @roster)
 }
 
-pub spec fn is_gap(
-  place: StreetSide,
-  lot: Int,
-  claims: [(StreetSide, Ranged<Claim>)],
-  declared: [Stretch],
-  renames: Renames,
-) -> Bool {
-  not is_listed(place, lot, claims, declared, renames)
-    and (any lower: Int {
-      lower < lot and is_listed(place, lower, claims, declared, renames)
-    })
-    and any higher: Int {
-      lot < higher and is_listed(place, higher, claims, declared, renames)
-    }
+pub spec fn Given.is_listed(self, place: StreetSide, lot: Int) -> Bool {
+  any item in @claims_at(place, lot) { item.span.has(lot) }
+}
+
+pub spec fn Given.is_gap(self, place: StreetSide, lot: Int) -> Bool {
+  not @is_listed(place, lot)
+    and (any lower: Int { lower < lot and @is_listed(place, lower) })
+    and any higher: Int { lot < higher and @is_listed(place, higher) }
 }
 
 // Whether the span is all the lots between two listed ones.
-pub spec fn is_whole_gap(
-  place: StreetSide,
-  span: Span,
-  claims: [(StreetSide, Ranged<Claim>)],
-  declared: [Stretch],
-  renames: Renames,
-) -> Bool {
-  is_listed(place, span.start - 1, claims, declared, renames)
-    and is_listed(place, span.end, claims, declared, renames)
-    and every lot: Int {
-      if span.has(lot) { not is_listed(place, lot, claims, declared, renames) }
-    }
+pub spec fn Given.is_whole_gap(self, place: StreetSide, span: Span) -> Bool {
+  @is_listed(place, span.start - 1) and @is_listed(place, span.end) and every lot: Int {
+    if span.has(lot) { not @is_listed(place, lot) }
+  }
 }
 
 // ## Filling gaps
 
 // A house is filled with the station that it's offered, if that suits it under all of its names.
-pub spec fn Given.should_fill(
-  self,
-  station: Station,
-  place: StreetSide,
-  lot: Int,
-  declared: [Stretch],
-) -> Bool {
-  @is_offered(station, place, lot, declared) and every name: StreetSide {
-    if are_joined(name, place, lot, declared, @renames) {
-      @suits_neighbors(station, name, lot, declared)
-    }
+pub spec fn Given.should_fill(self, station: Station, place: StreetSide, lot: Int) -> Bool {
+  @is_offered(station, place, lot) and every name: StreetSide {
+    if @joins(name, place, lot) { @suits_neighbors(station, name, lot) }
   }
 }
 
 // A house is offered a station if it's in a gap under one of its names, and the station can fill
 // every such gap. Only the stretches that have the house count.
-pub spec fn Given.is_offered(
-  self,
-  station: Station,
-  place: StreetSide,
-  lot: Int,
-  declared: [Stretch],
-) -> Bool {
-  here = having(declared, place.side, lot)
-  (any name: StreetSide {
-    are_joined(name, place, lot, declared, @renames) and is_gap(name, lot, @claims, here, @renames)
-  })
+pub spec fn Given.is_offered(self, station: Station, place: StreetSide, lot: Int) -> Bool {
+  here = @near(place.side, lot)
+  (any name: StreetSide { @joins(name, place, lot) and here.is_gap(name, lot) })
     and every name: StreetSide {
-      if are_joined(name, place, lot, declared, @renames)
-          and is_gap(name, lot, @claims, here, @renames) {
-        @can_fill(station, name, lot, here)
-      }
+      if @joins(name, place, lot) and here.is_gap(name, lot) { here.can_fill(station, name, lot) }
     }
 }
 
-pub spec fn having(declared: [Stretch], side: Side, lot: Int) -> [Stretch] {
-  declared.filter(stretch => stretch.covers(side, lot))
+// The same inputs, with only the stretches that have the lot.
+pub spec fn Given.near(self, side: Side, lot: Int) -> Given {
+  @with_stretches(@stretches.filter(stretch => stretch.covers(side, lot)))
 }
 
-pub spec fn Given.can_fill(
-  self,
-  station: Station,
-  place: StreetSide,
-  lot: Int,
-  declared: [Stretch],
-) -> Bool {
-  any span: Span {
-    span.has(lot) and @is_bridged(station, place, span, declared)
-  }
+pub spec fn Given.with_stretches(self, others: [Stretch]) -> Given {
+  Given { ..self, stretches: others }
 }
 
-// README.md's three conditions, for a run of unlisted lots.
-pub spec fn Given.is_bridged(
-  self,
-  station: Station,
-  place: StreetSide,
-  span: Span,
-  declared: [Stretch],
-) -> Bool {
+pub spec fn Given.can_fill(self, station: Station, place: StreetSide, lot: Int) -> Bool {
+  any span: Span { span.has(lot) and @is_bridged(station, place, span) }
+}
+
+// Whether a run of lots is short enough, the lots directly below and above it both have the
+// station, and each of its own is open to that station.
+pub spec fn Given.is_bridged(self, station: Station, place: StreetSide, span: Span) -> Bool {
   span.end - span.start <= @fill_gaps
-    and @responds(station, place, span.start - 1, declared)
-    and @responds(station, place, span.end, declared)
+    and @responds(station, place, span.start - 1)
+    and @responds(station, place, span.end)
     and every lot: Int {
-      if span.has(lot) { @is_open_to(station, place, lot, declared) }
+      if span.has(lot) { @is_open_to(station, place, lot) }
     }
 }
 
 // Whether nobody lists the lot, and no agreement on it names another station.
-pub spec fn Given.is_open_to(
-  self,
-  station: Station,
-  place: StreetSide,
-  lot: Int,
-  declared: [Stretch],
-) -> Bool {
-  not is_listed(place, lot, @claims, declared, @renames)
-    and every deal in about(place, lot, @agreements, declared, @renames) {
-      if deal.span.has(lot) { deal.value.station == station }
-    }
+pub spec fn Given.is_open_to(self, station: Station, place: StreetSide, lot: Int) -> Bool {
+  not @is_listed(place, lot) and every deal in @agreements_at(place, lot) {
+    if deal.span.has(lot) { deal.value.station == station }
+  }
 }
 
 // If the lot is between two listed ones under this name, the nearest both have the station.
-pub spec fn Given.suits_neighbors(
-  self,
-  station: Station,
-  place: StreetSide,
-  lot: Int,
-  declared: [Stretch],
-) -> Bool {
+pub spec fn Given.suits_neighbors(self, station: Station, place: StreetSide, lot: Int) -> Bool {
   every gap: Span {
-    if gap.has(lot) and is_whole_gap(place, gap, @claims, declared, @renames) {
-      @responds(station, place, gap.start - 1, declared)
-        and @responds(station, place, gap.end, declared)
+    if gap.has(lot) and @is_whole_gap(place, gap) {
+      @responds(station, place, gap.start - 1) and @responds(station, place, gap.end)
     }
   }
 }
 
-pub spec fn Given.is_filled(self, place: StreetSide, lot: Int, declared: [Stretch]) -> Bool {
-  any station: Station { @should_fill(station, place, lot, declared) }
+pub spec fn Given.is_filled(self, place: StreetSide, lot: Int) -> Bool {
+  any station: Station { @should_fill(station, place, lot) }
 }
 
 // Whether a lot has a kind of finding after filling, given whether it had it before.
@@ -325,15 +244,22 @@ pub spec fn once_filled(kind: Kind, had_it: Bool, is_filled: Bool) -> Bool {
 
 // Whether the lot is in a gap under this name, and this is the station that can fill it, if any
 // can.
-pub spec fn Given.gives(
-  self,
-  value: Station?,
-  place: StreetSide,
-  lot: Int,
-  declared: [Stretch],
-) -> Bool {
-  is_gap(place, lot, @claims, declared, @renames) and match value {
-    some(station) => @can_fill(station, place, lot, declared)
-    none => every station: Station { not @can_fill(station, place, lot, declared) }
+pub spec fn Given.gives(self, value: Station?, place: StreetSide, lot: Int) -> Bool {
+  @is_gap(place, lot) and match value {
+    some(station) => @can_fill(station, place, lot)
+    none => every station: Station { not @can_fill(station, place, lot) }
   }
+}
+
+// ## Comparing two sets of inputs
+
+// Whether they differ in nothing but their stretches.
+pub spec fn Given.is_like(self, other: Given) -> Bool {
+  identical(other, @with_stretches(other.stretches))
+}
+
+// Whether the same stretches have the lot in both, whatever their order and repeats.
+pub spec fn Given.has_stretches_of(self, other: Given, side: Side, lot: Int) -> Bool {
+  stretches.are_among(@stretches, other.stretches, side, lot)
+    and stretches.are_among(other.stretches, @stretches, side, lot)
 }

@@ -45,16 +45,12 @@ spec fn is_added<T: Equal>(
 }
 
 proof fn follows_the_items(
+  given: Given,
   claims_on: Groups<Claim>,
   agreements_on: Groups<Agreement>,
-  claims: [(StreetSide, Ranged<Claim>)],
-  agreements: [(StreetSide, Ranged<Agreement>)],
-  declared: [Stretch],
-  renames: Renames,
-  roster: Roster,
 ) {
-  require are_grouped(claims_on, claims, declared, renames)
-  require are_grouped(agreements_on, agreements, declared, renames)
+  require are_grouped(claims_on, given.claims, given.stretches, given.renames)
+  require are_grouped(agreements_on, given.agreements, given.stretches, given.renames)
   claim every at: StreetSide {
     every lot: Int {
       (every station: Station {
@@ -63,14 +59,14 @@ proof fn follows_the_items(
           lot,
           claims_on.get(at) else [],
           agreements_on.get(at) else [],
-          roster,
+          given.roster,
         )
           == rules.should_respond(
             station,
             lot,
-            about(at, lot, claims, declared, renames),
-            about(at, lot, agreements, declared, renames),
-            roster,
+            given.claims_at(at, lot),
+            given.agreements_at(at, lot),
+            given.roster,
           )
       })
         and every kind: Kind {
@@ -79,74 +75,59 @@ proof fn follows_the_items(
             lot,
             claims_on.get(at) else [],
             agreements_on.get(at) else [],
-            roster,
-          ) == should_find(kind, at, lot, claims, agreements, declared, renames, roster)
+            given.roster,
+          ) == given.should_find(kind, at, lot)
         }
     }
   } by {
-    agrees_with_items(claims_on, claims, at, lot, declared, renames)
-    agrees_with_items(agreements_on, agreements, at, lot, declared, renames)
+    agrees_with_items(given, claims_on, given.claims, at, lot)
+    agrees_with_items(given, agreements_on, given.agreements, at, lot)
     rules.goes_by_the_lot(
       lot,
       claims_on.get(at) else [],
       agreements_on.get(at) else [],
-      about(at, lot, claims, declared, renames),
-      about(at, lot, agreements, declared, renames),
-      roster,
+      given.claims_at(at, lot),
+      given.agreements_at(at, lot),
+      given.roster,
     )
-    has_same_gaps(
-      claims_on,
-      claims,
-      agreements_on.get(at) else [],
-      at,
-      lot,
-      declared,
-      renames,
-      roster,
-    )
+    has_same_gaps(given, claims_on, agreements_on.get(at) else [], at, lot)
   }
 }
 
 proof fn agrees_with_items<T: Equal>(
+  given: Given,
   groups: Groups<T>,
   items: [(StreetSide, Ranged<T>)],
   place: StreetSide,
   lot: Int,
-  declared: [Stretch],
-  renames: Renames,
 ) {
-  require are_grouped(groups, items, declared, renames)
-  claim sweep.agree_at(groups.get(place) else [], about(place, lot, items, declared, renames), lot)
+  require are_grouped(groups, items, given.stretches, given.renames)
+  claim sweep.agree_at(groups.get(place) else [], given.about(items, place, lot), lot)
 
   prove every value: T {
-    is_in(groups, place, value, lot)
-      == sweep.says(about(place, lot, items, declared, renames), value, lot)
+    is_in(groups, place, value, lot) == sweep.says(given.about(items, place, lot), value, lot)
   }
 }
 
 proof fn has_same_gaps(
+  given: Given,
   groups: Groups<Claim>,
-  claims: [(StreetSide, Ranged<Claim>)],
   agreements: [Ranged<Agreement>],
   place: StreetSide,
   lot: Int,
-  declared: [Stretch],
-  renames: Renames,
-  roster: Roster,
 ) {
-  require are_grouped(groups, claims, declared, renames)
-  claim rules.should_report(:gap, lot, groups.get(place) else [], agreements, roster)
-    == is_gap(place, lot, claims, declared, renames)
+  require are_grouped(groups, given.claims, given.stretches, given.renames)
+  claim rules.should_report(:gap, lot, groups.get(place) else [], agreements, given.roster)
+    == given.is_gap(place, lot)
 
   group = groups.get(place) else []
   prove every other: Int {
-    is_listed(place, other, claims, declared, renames) == any item in group { item.span.has(other) }
+    given.is_listed(place, other) == any item in group { item.span.has(other) }
   } by {
-    agrees_with_items(groups, claims, place, other, declared, renames)
+    agrees_with_items(given, groups, given.claims, place, other)
   }
 
   prove every item in group {
-    is_listed(place, item.span.start, claims, declared, renames)
-      and is_listed(place, item.span.end - 1, claims, declared, renames)
+    given.is_listed(place, item.span.start) and given.is_listed(place, item.span.end - 1)
   }
 }

@@ -27,12 +27,12 @@ spec fn is_first_on(stretch: Stretch, place: StreetSide, lot: Int) -> Bool {
     and stretch.names[0].street == place.street
 }
 
-spec fn are_positions_of(positions: [(StreetSide, Ranged<Int>)], declared: [Stretch]) -> Bool {
+spec fn are_positions_of(positions: [(StreetSide, Ranged<Int>)], all: [Stretch]) -> Bool {
   every place: StreetSide {
     every lot: Int {
       every i: Int {
         has_value(positions, place, i, lot)
-          == (0 <= i < declared.size and is_first_on(declared[i], place, lot))
+          == (0 <= i < all.size and is_first_on(all[i], place, lot))
       }
     }
   }
@@ -43,24 +43,24 @@ spec fn reaches(
   stretch: Stretch,
   place: StreetSide,
   lot: Int,
-  declared: [Stretch],
+  all: [Stretch],
   renames: Renames,
 ) -> Bool {
   stretch.covers(place.side, lot)
     and stretch.names.size > 0
-    and are_joined(stretch.names[0].place(place.side, renames), place, lot, declared, renames)
+    and are_joined(stretch.names[0].place(place.side, renames), place, lot, all, renames)
 }
 
 spec fn are_positions_on(
   positions: [Ranged<Int>],
   place: StreetSide,
-  declared: [Stretch],
+  all: [Stretch],
   renames: Renames,
 ) -> Bool {
   every lot: Int {
     every i: Int {
       sweep.says(positions, i, lot)
-        == (0 <= i < declared.size and reaches(declared[i], place, lot, declared, renames))
+        == (0 <= i < all.size and reaches(all[i], place, lot, all, renames))
     }
   }
 }
@@ -69,12 +69,12 @@ spec fn are_nearby(
   nearby: [Stretch],
   place: StreetSide,
   lot: Int,
-  declared: [Stretch],
+  all: [Stretch],
   renames: Renames,
 ) -> Bool {
-  (every stretch in nearby { declared.has(stretch) and stretch.covers(place.side, lot) })
-    and every stretch in declared {
-      if reaches(stretch, place, lot, declared, renames) { nearby.has(stretch) }
+  (every stretch in nearby { all.has(stretch) and stretch.covers(place.side, lot) })
+    and every stretch in all {
+      if reaches(stretch, place, lot, all, renames) { nearby.has(stretch) }
     }
 }
 
@@ -84,13 +84,12 @@ spec fn is_part_of<T: Equal>(
   reach: Span,
   place: StreetSide,
   items: [(StreetSide, Ranged<T>)],
-  declared: [Stretch],
-  renames: Renames,
+  given: Given,
 ) -> Bool {
   every lot: Int {
     every value: T {
       sweep.says(part, value, lot)
-        == (reach.has(lot) and sweep.says(about(place, lot, items, declared, renames), value, lot))
+        == (reach.has(lot) and sweep.says(given.about(items, place, lot), value, lot))
     }
   }
 }
@@ -98,19 +97,19 @@ spec fn is_part_of<T: Equal>(
 proof fn has_its_stretches(
   groups: Groups<Int>,
   positions: [(StreetSide, Ranged<Int>)],
-  declared: [Stretch],
+  all: [Stretch],
   renames: Renames,
 ) {
-  require are_positions_of(positions, declared), are_grouped(groups, positions, declared, renames)
+  require are_positions_of(positions, all), are_grouped(groups, positions, all, renames)
   claim every place: StreetSide {
-    are_positions_on(groups.get(place) else [], place, declared, renames)
+    are_positions_on(groups.get(place) else [], place, all, renames)
   }
 
   prove every place: StreetSide {
     every lot: Int {
       every i: Int {
         if is_in(groups, place, i, lot) {
-          0 <= i < declared.size and reaches(declared[i], place, lot, declared, renames)
+          0 <= i < all.size and reaches(all[i], place, lot, all, renames)
         }
       }
     }
@@ -118,23 +117,23 @@ proof fn has_its_stretches(
     prove every (at, item) in positions {
       if item.value == i
           and item.span.has(lot)
-          and are_joined(renames.current(at), place, lot, declared, renames) {
-        0 <= i < declared.size and reaches(declared[i], place, lot, declared, renames)
+          and are_joined(renames.current(at), place, lot, all, renames) {
+        0 <= i < all.size and reaches(all[i], place, lot, all, renames)
       }
     } by {
-      stretches.stays_on_side(renames.current(at), place, lot, declared, renames)
+      stretches.stays_on_side(renames.current(at), place, lot, all, renames)
       prove has_value(positions, at, i, lot)
     }
   }
 
   prove every place: StreetSide {
     every lot: Int {
-      every i in 0..declared.size {
-        if reaches(declared[i], place, lot, declared, renames) { is_in(groups, place, i, lot) }
+      every i in 0..all.size {
+        if reaches(all[i], place, lot, all, renames) { is_in(groups, place, i, lot) }
       }
     }
   } by {
-    name = declared[i].names[0]
+    name = all[i].names[0]
     prove has_value(
       positions,
       StreetSide { town: name.town, street: name.street, side: place.side },
@@ -151,16 +150,16 @@ proof fn finds_the_nearby(
   zone: Span,
   place: StreetSide,
   lot: Int,
-  declared: [Stretch],
+  all: [Stretch],
   renames: Renames,
 ) {
-  require are_positions_on(positions, place, declared, renames)
+  require are_positions_on(positions, place, all, renames)
   require sweep.are_covering(covering, positions, zone), zone.has(lot), nearby.size == covering.size
   require every i, position in covering {
-    declared.get(position.value) is some(stretch) and stretch == nearby[i]
+    all.get(position.value) is some(stretch) and stretch == nearby[i]
   }
 
-  claim are_nearby(nearby, place, lot, declared, renames)
+  claim are_nearby(nearby, place, lot, all, renames)
 }
 
 proof fn aliases_give_its_items<T: Equal>(
@@ -168,14 +167,13 @@ proof fn aliases_give_its_items<T: Equal>(
   groups: Groups<T>,
   items: [(StreetSide, Ranged<T>)],
   place: StreetSide,
-  declared: [Stretch],
-  renames: Renames,
+  given: Given,
 ) {
-  require are_grouped(groups, items, [], renames)
+  require are_grouped(groups, items, [], given.renames)
   require every name: StreetSide {
     every lot: Int {
       if numbers.all_lots.has(lot) {
-        joins.has_alias(aliases, name, lot) == are_joined(place, name, lot, declared, renames)
+        joins.has_alias(aliases, name, lot) == given.joins(place, name, lot)
       }
     }
   }
@@ -183,26 +181,25 @@ proof fn aliases_give_its_items<T: Equal>(
   claim every lot: Int {
     every value: T {
       is_under(aliases, groups, value, lot)
-        == sweep.says(about(place, lot, items, declared, renames), value, lot)
+        == sweep.says(given.about(items, place, lot), value, lot)
     }
   } by {
     prove every a: StreetSide {
-      every b: StreetSide { are_joined(a, b, lot, [], renames) == (a == b) }
+      every b: StreetSide { are_joined(a, b, lot, [], given.renames) == (a == b) }
     } by {
-      stretches.none_joins(a, b, lot, renames)
+      stretches.none_joins(a, b, lot, given.renames)
     }
 
     prove every name: StreetSide {
-      are_joined(place, name, lot, declared, renames)
-        == are_joined(name, place, lot, declared, renames)
+      given.joins(place, name, lot) == given.joins(name, place, lot)
     } by {
-      stretches.goes_both_ways(place, name, lot, declared, renames)
+      stretches.goes_both_ways(place, name, lot, given.stretches, given.renames)
     }
 
     prove is_under(aliases, groups, value, lot) == any (at, item) in items {
       item.value == value
         and item.span.has(lot)
-        and joins.has_alias(aliases, renames.current(at), lot)
+        and joins.has_alias(aliases, given.renames.current(at), lot)
     }
   }
 }
@@ -214,36 +211,28 @@ proof fn needs_only_reach(
   agreements: [Ranged<Agreement>],
   reach: Span,
   place: StreetSide,
-  declared: [Stretch],
 ) {
-  require is_part_of(claims, reach, place, given.claims, declared, given.renames)
-  require is_part_of(agreements, reach, place, given.agreements, declared, given.renames)
-  require reach.start == 0 or is_listed(place, reach.start, given.claims, declared, given.renames)
-  require reach.end == numbers.all_lots.end
-    or is_listed(place, reach.end - 1, given.claims, declared, given.renames)
+  require is_part_of(claims, reach, place, given.claims, given)
+  require is_part_of(agreements, reach, place, given.agreements, given)
+  require reach.start == 0 or given.is_listed(place, reach.start)
+  require reach.end == numbers.all_lots.end or given.is_listed(place, reach.end - 1)
   claim every lot: Int {
-    if reach.has(lot) {
-      gaps.is_in_gap(lot, claims) == is_gap(place, lot, given.claims, declared, given.renames)
-    }
+    if reach.has(lot) { gaps.is_in_gap(lot, claims) == given.is_gap(place, lot) }
   }
 
   claim every lot: Int {
     every station: Station {
       if reach.has(lot) {
         gaps.can_fill(station, lot, claims, agreements, given.roster, given.fill_gaps)
-          == given.can_fill(station, place, lot, declared)
+          == given.can_fill(station, place, lot)
       }
     }
   }
 
   prove every lot: Int {
     if reach.has(lot) {
-      sweep.agree_at(claims, about(place, lot, given.claims, declared, given.renames), lot)
-        and sweep.agree_at(
-          agreements,
-          about(place, lot, given.agreements, declared, given.renames),
-          lot,
-        )
+      sweep.agree_at(claims, given.claims_at(place, lot), lot)
+        and sweep.agree_at(agreements, given.agreements_at(place, lot), lot)
     }
   }
 
@@ -253,20 +242,18 @@ proof fn needs_only_reach(
   }
 
   prove every lot: Int {
-    gaps.is_listed(lot, claims)
-      == (reach.has(lot) and is_listed(place, lot, given.claims, declared, given.renames))
+    gaps.is_listed(lot, claims) == (reach.has(lot) and given.is_listed(place, lot))
   }
 
   prove every item in claims {
-    is_listed(place, item.span.start, given.claims, declared, given.renames)
-      and is_listed(place, item.span.end - 1, given.claims, declared, given.renames)
+    given.is_listed(place, item.span.start) and given.is_listed(place, item.span.end - 1)
   }
 
   prove every lot: Int {
     every station: Station {
       if reach.has(lot) {
         rules.should_respond(station, lot, claims, agreements, given.roster)
-          == given.responds(station, place, lot, declared)
+          == given.responds(station, place, lot)
       }
     }
   } by {
@@ -274,8 +261,8 @@ proof fn needs_only_reach(
       lot,
       claims,
       agreements,
-      about(place, lot, given.claims, declared, given.renames),
-      about(place, lot, given.agreements, declared, given.renames),
+      given.claims_at(place, lot),
+      given.agreements_at(place, lot),
       given.roster,
     )
   }
@@ -284,7 +271,7 @@ proof fn needs_only_reach(
     every station: Station {
       if gaps.is_whole_gap(span, claims)
           and gaps.is_bridged(station, span, claims, agreements, given.roster, given.fill_gaps) {
-        given.is_bridged(station, place, span, declared)
+        given.is_bridged(station, place, span)
       }
     }
   }
@@ -293,7 +280,7 @@ proof fn needs_only_reach(
     every station: Station {
       if span.start < reach.end
           and reach.start < span.end
-          and given.is_bridged(station, place, span, declared) {
+          and given.is_bridged(station, place, span) {
         gaps.is_whole_gap(span, claims)
           and gaps.is_bridged(station, span, claims, agreements, given.roster, given.fill_gaps)
       }
@@ -304,7 +291,7 @@ proof fn needs_only_reach(
         or not item.span.has(max(item.span.start, span.start))
     } by {
       if span.has(max(item.span.start, span.start)) {
-        prove given.is_open_to(station, place, max(item.span.start, span.start), declared)
+        prove given.is_open_to(station, place, max(item.span.start, span.start))
       }
     }
 
@@ -313,119 +300,94 @@ proof fn needs_only_reach(
         item.value.station == station
       }
     } by {
-      prove given.is_open_to(station, place, max(item.span.start, span.start), declared)
+      prove given.is_open_to(station, place, max(item.span.start, span.start))
     }
   }
 }
 
-proof fn needs_only_nearby(
-  given: Given,
-  nearby: [Stretch],
-  place: StreetSide,
-  lot: Int,
-  declared: [Stretch],
-) {
-  require are_nearby(nearby, place, lot, declared, given.renames)
+proof fn needs_only_nearby(given: Given, nearby: [Stretch], place: StreetSide, lot: Int) {
+  require are_nearby(nearby, place, lot, given.stretches, given.renames)
   claim every value: Station? {
-    given.gives(value, place, lot, nearby)
-      == given.gives(value, place, lot, having(declared, place.side, lot))
+    given.with_stretches(nearby).gives(value, place, lot)
+      == given.near(place.side, lot).gives(value, place, lot)
   }
 
-  here = having(declared, place.side, lot)
+  here = given.near(place.side, lot)
   prove every name: StreetSide {
     every other_lot: Int {
       are_joined(name, place, other_lot, nearby, given.renames)
-        == are_joined(name, place, other_lot, here, given.renames)
+        == are_joined(name, place, other_lot, here.stretches, given.renames)
     }
   } by {
-    joins_as_nearby(name, place, lot, other_lot, nearby, declared, given.renames)
+    joins_as_nearby(given, name, place, lot, other_lot, nearby)
   }
 
-  rules.goes_by_the_joins(given, place, nearby, here)
+  rules.goes_by_the_joins(given.with_stretches(nearby), here, place)
 }
 
 proof fn joins_as_nearby(
+  given: Given,
   name: StreetSide,
   place: StreetSide,
   lot: Int,
   other_lot: Int,
   nearby: [Stretch],
-  declared: [Stretch],
-  renames: Renames,
 ) {
-  require are_nearby(nearby, place, lot, declared, renames)
-  claim are_joined(name, place, other_lot, nearby, renames)
-    == are_joined(name, place, other_lot, having(declared, place.side, lot), renames)
+  require are_nearby(nearby, place, lot, given.stretches, given.renames)
+  claim are_joined(name, place, other_lot, nearby, given.renames)
+    == given.near(place.side, lot).joins(name, place, other_lot)
 
-  here = having(declared, place.side, lot)
-  stretches.needs_only_covering(name, place, other_lot, nearby, here, renames)
+  here = given.near(place.side, lot).stretches
+  stretches.needs_only_covering(name, place, other_lot, nearby, here, given.renames)
   prove every stretch in here {
     every a: StreetSide {
       every b: StreetSide {
-        if are_joined(place, a, lot, declared, renames) and stretch.has(a, b, other_lot, renames) {
-          nearby.has(stretch) and are_joined(place, b, lot, declared, renames)
+        if given.joins(place, a, lot) and stretch.has(a, b, other_lot, given.renames) {
+          nearby.has(stretch) and given.joins(place, b, lot)
         }
       }
     }
   } by {
-    stretches.stays_on_side(place, a, lot, declared, renames)
-    hub = stretch.names[0].place(place.side, renames)
-    stretches.goes_on(place, a, b, lot, declared, renames)
-    stretches.goes_on(place, a, hub, lot, declared, renames)
-    stretches.goes_both_ways(place, hub, lot, declared, renames)
+    stretches.stays_on_side(place, a, lot, given.stretches, given.renames)
+    hub = stretch.names[0].place(place.side, given.renames)
+    stretches.goes_on(place, a, b, lot, given.stretches, given.renames)
+    stretches.goes_on(place, a, hub, lot, given.stretches, given.renames)
+    stretches.goes_both_ways(place, hub, lot, given.stretches, given.renames)
   }
 
-  stretches.needs_only_connected(place, name, lot, other_lot, here, nearby, declared, renames)
+  stretches.needs_only_connected(
+    place, name, lot, other_lot, here, nearby, given.stretches, given.renames,
+  )
 }
 
 // A side has no gap if nobody lists it and no stretch reaches it.
-proof fn has_no_gap(sources: Sources, place: StreetSide, lot: Int, declared: [Stretch]) {
-  require not sources.claims.has(place),
-    are_positions_on([], place, declared, sources.given.renames)
-  claim not is_gap(
-    place,
-    lot,
-    sources.given.claims,
-    having(declared, place.side, lot),
-    sources.given.renames,
-  )
+proof fn has_no_gap(sources: Sources, place: StreetSide, lot: Int) {
+  spec given = sources.given
+  spec here = given.near(place.side, lot)
 
-  given = sources.given
+  require not sources.claims.has(place), are_positions_on([], place, given.stretches, given.renames)
 
-  prove every other_lot: Int {
-    not is_listed(place, other_lot, given.claims, having(declared, place.side, lot), given.renames)
-  } by {
+  claim not here.is_gap(place, lot)
+
+  apart = given.with_stretches([])
+  prove every other_lot: Int { not here.is_listed(place, other_lot) } by {
     prove every name: StreetSide {
-      are_joined(name, place, other_lot, [], given.renames)
-        == are_joined(name, place, other_lot, having(declared, place.side, lot), given.renames)
+      apart.joins(name, place, other_lot) == here.joins(name, place, other_lot)
     } by {
-      joins_as_nearby(name, place, lot, other_lot, [], declared, given.renames)
+      joins_as_nearby(given, name, place, lot, other_lot, [])
     }
 
-    rules.is_about_its_names(
-      place,
-      other_lot,
-      given.claims,
-      [],
-      having(declared, place.side, lot),
-      given.renames,
-    )
-    agrees_with_items(sources.claims, given.claims, place, other_lot, [], given.renames)
+    rules.is_about_its_names(apart, here, given.claims, place, other_lot)
+    agrees_with_items(apart, sources.claims, given.claims, place, other_lot)
   }
 }
 
-proof fn follows_the_gaps(
-  groups: Groups<Station?>,
-  found: [(StreetSide, Gap)],
-  given: Given,
-  declared: [Stretch],
-) {
-  require are_grouped(groups, found, declared, given.renames)
+proof fn follows_the_gaps(groups: Groups<Station?>, found: [(StreetSide, Gap)], given: Given) {
+  require are_grouped(groups, found, given.stretches, given.renames)
   require every place: StreetSide {
     every lot: Int {
       every value: Station? {
-        has_value(found, place, value, lot)
-          == given.gives(value, place, lot, having(declared, place.side, lot))
+        has_value(found, place, value, lot) == given.near(place.side, lot).gives(value, place, lot)
       }
     }
   }
@@ -434,35 +396,29 @@ proof fn follows_the_gaps(
     every lot: Int {
       every station: Station {
         gaps.all_give(station, lot, groups.get(place) else [])
-          == given.is_offered(station, place, lot, declared)
+          == given.is_offered(station, place, lot)
       }
     }
   } by {
-    here = having(declared, place.side, lot)
+    here = given.near(place.side, lot)
     prove every name: StreetSide {
-      if are_joined(name, place, lot, declared, given.renames) { name.side == place.side }
+      if given.joins(name, place, lot) { name.side == place.side }
     } by {
-      stretches.stays_on_side(name, place, lot, declared, given.renames)
+      stretches.stays_on_side(name, place, lot, given.stretches, given.renames)
     }
 
     prove every (at, gap) in found { given.renames.current(at) == at } by {
       prove has_value(found, at, gap.value, gap.span.start)
-      rules.only_current_names_have_gaps(
-        at,
-        gap.span.start,
-        given.claims,
-        having(declared, at.side, gap.span.start),
-        given.renames,
-      )
+      rules.only_current_names_have_gaps(given.near(at.side, gap.span.start), at, gap.span.start)
     }
 
     prove every value: Station? {
       is_in(groups, place, value, lot) == any name: StreetSide {
-        are_joined(name, place, lot, declared, given.renames) and has_value(found, name, value, lot)
+        given.joins(name, place, lot) and has_value(found, name, value, lot)
       }
     }
 
-    gives_one_answer(groups.get(place) else [], given, station, place, lot, declared)
+    gives_one_answer(groups.get(place) else [], given, station, place, lot)
   }
 }
 
@@ -472,47 +428,41 @@ proof fn gives_one_answer(
   station: Station,
   place: StreetSide,
   lot: Int,
-  declared: [Stretch],
 ) {
-  spec here = having(declared, place.side, lot)
+  spec here = given.near(place.side, lot)
 
   require every value: Station? {
     sweep.says(judged, value, lot) == any name: StreetSide {
-      are_joined(name, place, lot, declared, given.renames) and given.gives(value, name, lot, here)
+      given.joins(name, place, lot) and here.gives(value, name, lot)
     }
   }
 
-  claim gaps.all_give(station, lot, judged) == given.is_offered(station, place, lot, declared)
+  claim gaps.all_give(station, lot, judged) == given.is_offered(station, place, lot)
 
   prove every name: StreetSide {
-    if are_joined(name, place, lot, declared, given.renames)
-        and is_gap(name, lot, given.claims, here, given.renames) {
-      any gap in judged {
-        gap.span.has(lot) and given.gives(gap.value, name, lot, here)
-      }
+    if given.joins(name, place, lot) and here.is_gap(name, lot) {
+      any gap in judged { gap.span.has(lot) and here.gives(gap.value, name, lot) }
     }
   } by {
     prove every other: Station {
-      if given.can_fill(other, name, lot, here) { sweep.says(judged, some(other), lot) }
+      if here.can_fill(other, name, lot) { sweep.says(judged, some(other), lot) }
     } by {
-      prove given.gives(some(other), name, lot, here)
+      prove here.gives(some(other), name, lot)
     }
 
-    if given.gives(none, name, lot, here) { prove sweep.says(judged, none, lot) }
+    if here.gives(none, name, lot) { prove sweep.says(judged, none, lot) }
   }
 
   prove every gap in judged {
-    if gap.span.has(lot) and given.is_offered(station, place, lot, declared) {
-      gap.value == station
-    }
+    if gap.span.has(lot) and given.is_offered(station, place, lot) { gap.value == station }
   } by {
     prove sweep.says(judged, gap.value, lot)
     prove every name: StreetSide {
-      if given.gives(gap.value, name, lot, here) and given.can_fill(station, name, lot, here) {
+      if here.gives(gap.value, name, lot) and here.can_fill(station, name, lot) {
         gap.value == station
       }
     } by {
-      if gap.value is some(other) { rules.has_one_filler(given, station, other, name, lot, here) }
+      if gap.value is some(other) { rules.has_one_filler(here, station, other, name, lot) }
     }
   }
 }
@@ -543,42 +493,40 @@ proof fn has_same_neighbors(
   station: Station,
   place: StreetSide,
   lot: Int,
-  declared: [Stretch],
 ) {
   spec claims = claims_on.get(place) else []
   spec agreements = agreements_on.get(place) else []
 
-  require are_grouped(claims_on, given.claims, declared, given.renames)
-  require are_grouped(agreements_on, given.agreements, declared, given.renames)
+  require are_grouped(claims_on, given.claims, given.stretches, given.renames)
+  require are_grouped(agreements_on, given.agreements, given.stretches, given.renames)
 
   claim gaps.suits_neighbors(station, lot, claims, agreements, given.roster)
-    == given.suits_neighbors(station, place, lot, declared)
+    == given.suits_neighbors(station, place, lot)
 
   prove every other: Int {
-    gaps.is_listed(other, claims) == is_listed(place, other, given.claims, declared, given.renames)
+    gaps.is_listed(other, claims) == given.is_listed(place, other)
       and rules.should_respond(station, other, claims, agreements, given.roster)
-        == given.responds(station, place, other, declared)
+        == given.responds(station, place, other)
   } by {
     // At each lot, the groups say just what the claims and the agreements do.
-    agrees_with_items(claims_on, given.claims, place, other, declared, given.renames)
-    agrees_with_items(agreements_on, given.agreements, place, other, declared, given.renames)
+    agrees_with_items(given, claims_on, given.claims, place, other)
+    agrees_with_items(given, agreements_on, given.agreements, place, other)
     rules.goes_by_the_lot(
       other,
       claims,
       agreements,
-      about(place, other, given.claims, declared, given.renames),
-      about(place, other, given.agreements, declared, given.renames),
+      given.claims_at(place, other),
+      given.agreements_at(place, other),
       given.roster,
     )
   }
 
   prove every span: Span {
-    gaps.is_whole_gap(span, claims)
-      == is_whole_gap(place, span, given.claims, declared, given.renames)
+    gaps.is_whole_gap(span, claims) == given.is_whole_gap(place, span)
   } by {
     prove every item in claims {
       if item.span.start < span.end and span.start < item.span.end {
-        is_listed(place, max(item.span.start, span.start), given.claims, declared, given.renames)
+        given.is_listed(place, max(item.span.start, span.start))
       }
     }
   }
@@ -591,11 +539,10 @@ proof fn follows_the_neighbors(
   claims_on: Groups<Claim>,
   agreements_on: Groups<Agreement>,
   given: Given,
-  declared: [Stretch],
 ) {
-  require are_grouped(claims_on, given.claims, declared, given.renames)
-  require are_grouped(agreements_on, given.agreements, declared, given.renames)
-  require are_grouped(stopped_on, unlike, declared, given.renames)
+  require are_grouped(claims_on, given.claims, given.stretches, given.renames)
+  require are_grouped(agreements_on, given.agreements, given.stretches, given.renames)
+  require are_grouped(stopped_on, unlike, given.stretches, given.renames)
   require every place, _ in offers.sides {
     not given.renames.latest.has((place.town, place.street))
   }
@@ -603,8 +550,7 @@ proof fn follows_the_neighbors(
   require every place: StreetSide {
     every lot: Int {
       every station: Station {
-        offers.coverage_of(place).sends(station, lot)
-          == given.is_offered(station, place, lot, declared)
+        offers.coverage_of(place).sends(station, lot) == given.is_offered(station, place, lot)
       }
     }
   }
@@ -621,9 +567,8 @@ proof fn follows_the_neighbors(
   claim every place: StreetSide {
     every lot: Int {
       every station: Station {
-        (given.is_offered(station, place, lot, declared)
-            and not is_in(stopped_on, place, station, lot))
-          == given.should_fill(station, place, lot, declared)
+        (given.is_offered(station, place, lot) and not is_in(stopped_on, place, station, lot))
+          == given.should_fill(station, place, lot)
       }
     }
   } by {
@@ -632,49 +577,42 @@ proof fn follows_the_neighbors(
     }
 
     prove is_in(stopped_on, place, station, lot) == any name: StreetSide {
-      are_joined(name, place, lot, declared, given.renames)
-        and has_value(unlike, name, station, lot)
+      given.joins(name, place, lot) and has_value(unlike, name, station, lot)
     }
 
     prove every name: StreetSide {
-      if are_joined(name, place, lot, declared, given.renames) {
+      if given.joins(name, place, lot) {
         has_value(unlike, name, station, lot)
-          == (given.is_offered(station, place, lot, declared)
-            and not given.suits_neighbors(station, name, lot, declared))
+          == (given.is_offered(station, place, lot)
+            and not given.suits_neighbors(station, name, lot))
       }
     } by {
-      stretches.stays_on_side(name, place, lot, declared, given.renames)
-      rules.fills_both(given, station, name, place, lot, declared)
-      has_same_neighbors(claims_on, agreements_on, given, station, name, lot, declared)
+      stretches.stays_on_side(name, place, lot, given.stretches, given.renames)
+      rules.fills_both(given, station, name, place, lot)
+      has_same_neighbors(claims_on, agreements_on, given, station, name, lot)
     }
   }
 }
 
-proof fn fills_keep_to_gaps(
-  fills: Table,
-  claims_on: Groups<Claim>,
-  given: Given,
-  declared: [Stretch],
-) {
-  require are_grouped(claims_on, given.claims, declared, given.renames)
+proof fn fills_keep_to_gaps(fills: Table, claims_on: Groups<Claim>, given: Given) {
+  require are_grouped(claims_on, given.claims, given.stretches, given.renames)
   require every place: StreetSide {
     every lot: Int {
       every station: Station {
-        fills.coverage_of(place).sends(station, lot)
-          == given.should_fill(station, place, lot, declared)
+        fills.coverage_of(place).sends(station, lot) == given.should_fill(station, place, lot)
       }
     }
   }
 
   claim every place: StreetSide {
     every lot: Int {
-      fills.coverage_of(place).serves(lot) == given.is_filled(place, lot, declared)
+      fills.coverage_of(place).serves(lot) == given.is_filled(place, lot)
         and not (fills.coverage_of(place).serves(lot)
           and gaps.is_listed(lot, claims_on.get(place) else []))
     }
   } by {
     coverage.serves_by_a_station(fills.coverage_of(place), lot)
-    rules.fills_only_unlisted(given, place, lot, declared)
-    agrees_with_items(claims_on, given.claims, place, lot, declared, given.renames)
+    rules.fills_only_unlisted(given, place, lot)
+    agrees_with_items(given, claims_on, given.claims, place, lot)
   }
 }

@@ -2,30 +2,33 @@
 part of assemble
 
 proof fn has_just_its_items<T: Equal>(
+  given: Given,
+  items: [(StreetSide, T)],
   place: StreetSide,
   lot: Int,
-  items: [(StreetSide, T)],
-  declared: [Stretch],
-  renames: Renames,
 ) {
-  claim every found in about(renames.current(place), lot, items, declared, renames) {
-    any (at, item) in items {
-      is_same_house(at, place, lot, declared, renames) and item == found
-    }
+  claim every found in given.about(items, given.renames.current(place), lot) {
+    any (at, item) in items { given.is_same_house(at, place, lot) and item == found }
   }
 
   claim every (at, item) in items {
     if at == place {
-      about(renames.current(place), lot, items, declared, renames).has(item)
+      given.about(items, given.renames.current(place), lot).has(item)
     }
   }
 
   prove every (at, _) in items {
-    if are_joined(renames.current(at), renames.current(place), lot, declared, renames) {
+    if given.joins(given.renames.current(at), given.renames.current(place), lot) {
       at.side == place.side
     }
   } by {
-    stretches.stays_on_side(renames.current(at), renames.current(place), lot, declared, renames)
+    stretches.stays_on_side(
+      given.renames.current(at),
+      given.renames.current(place),
+      lot,
+      given.stretches,
+      given.renames,
+    )
   }
 }
 
@@ -47,33 +50,30 @@ proof fn none_is_passed_over(
   }
 }
 
-proof fn fills_between_claims(
-  given: Given,
-  station: Station,
-  place: StreetSide,
-  lot: Int,
-  declared: [Stretch],
-) {
-  claim if given.should_fill(station, place, lot, declared) {
+proof fn fills_between_claims(given: Given, station: Station, place: StreetSide, lot: Int) {
+  claim if given.should_fill(station, place, lot) {
     is_between_claims(station, place.side, lot, given.claims, given.fill_gaps)
   }
 
-  here = having(declared, place.side, lot)
+  here = given.near(place.side, lot)
   prove every name: StreetSide {
     every other_lot: Int {
-      if are_joined(name, place, lot, declared, given.renames)
-          and given.responds(station, name, other_lot, here) {
+      if given.joins(name, place, lot) and here.responds(station, name, other_lot) {
         is_claimed_on(station, place.side, other_lot, given.claims)
       }
     }
   } by {
-    stretches.stays_on_side(name, place, lot, declared, given.renames)
+    stretches.stays_on_side(name, place, lot, given.stretches, given.renames)
     prove every (at, _) in given.claims {
-      if are_joined(given.renames.current(at), name, other_lot, here, given.renames) {
-        at.side == name.side
-      }
+      if here.joins(given.renames.current(at), name, other_lot) { at.side == name.side }
     } by {
-      stretches.stays_on_side(given.renames.current(at), name, other_lot, here, given.renames)
+      stretches.stays_on_side(
+        given.renames.current(at),
+        name,
+        other_lot,
+        here.stretches,
+        given.renames,
+      )
     }
   }
 }
@@ -84,117 +84,112 @@ proof fn fills_like_neighbors(
   place: StreetSide,
   gap: Span,
   lot: Int,
-  declared: [Stretch],
 ) {
-  require is_whole_gap(place, gap, given.claims, declared, given.renames), gap.has(lot)
-  claim not given.responds(station, place, lot, declared)
-  claim if given.should_fill(station, place, lot, declared) {
-    given.responds(station, place, gap.start - 1, declared)
-      and given.responds(station, place, gap.end, declared)
+  require given.is_whole_gap(place, gap), gap.has(lot)
+  claim not given.responds(station, place, lot)
+  claim if given.should_fill(station, place, lot) {
+    given.responds(station, place, gap.start - 1) and given.responds(station, place, gap.end)
   }
 
-  prove are_joined(place, place, lot, declared, given.renames)
+  prove given.joins(place, place, lot)
 }
 
-proof fn offers_the_same(
-  given: Given,
-  place: StreetSide,
-  lot: Int,
-  these: [Stretch],
-  those: [Stretch],
-) {
-  require stretches.are_among(these, those, place.side, lot),
-    stretches.are_among(those, these, place.side, lot)
+proof fn judges_the_same(these: Given, those: Given, place: StreetSide, lot: Int) {
+  require these.is_like(those), these.has_stretches_of(those, place.side, lot)
+  claim these.is_listed(place, lot) == those.is_listed(place, lot)
   claim every station: Station {
-    given.is_offered(station, place, lot, these) == given.is_offered(station, place, lot, those)
+    these.responds(station, place, lot) == those.responds(station, place, lot)
   }
 
-  (one, other) = (having(these, place.side, lot), having(those, place.side, lot))
+  claim every kind: Kind {
+    kind is :gap or these.should_find(kind, place, lot) == those.should_find(kind, place, lot)
+  }
+
+  rules.is_about_the_same(these, those, these.claims, place, lot)
+  rules.is_about_the_same(these, those, these.agreements, place, lot)
+  prove identical(these.claims_at(place, lot), those.claims_at(place, lot))
+  prove identical(these.agreements_at(place, lot), those.agreements_at(place, lot))
+}
+
+proof fn offers_the_same(these: Given, those: Given, place: StreetSide, lot: Int) {
+  require these.is_like(those), these.has_stretches_of(those, place.side, lot)
+  claim every station: Station {
+    these.is_offered(station, place, lot) == those.is_offered(station, place, lot)
+  }
+
+  (one, other) = (these.near(place.side, lot), those.near(place.side, lot))
   prove every name: StreetSide {
-    are_joined(name, place, lot, these, given.renames)
-      == are_joined(name, place, lot, those, given.renames)
+    these.joins(name, place, lot) == those.joins(name, place, lot)
   } by {
-    stretches.needs_only_covering(name, place, lot, these, those, given.renames)
-    stretches.needs_only_covering(name, place, lot, those, these, given.renames)
+    stretches.needs_only_covering(name, place, lot, these.stretches, those.stretches, these.renames)
+    stretches.needs_only_covering(name, place, lot, those.stretches, these.stretches, these.renames)
   }
 
-  prove (every stretch in one { other.has(stretch) })
-    and every stretch in other { one.has(stretch) }
+  prove (every stretch in one.stretches { other.stretches.has(stretch) })
+    and every stretch in other.stretches { one.stretches.has(stretch) }
   prove every name: StreetSide {
-    is_gap(name, lot, given.claims, one, given.renames)
-        == is_gap(name, lot, given.claims, other, given.renames)
-      and every station: Station {
-        given.can_fill(station, name, lot, one) == given.can_fill(station, name, lot, other)
-      }
+    one.is_gap(name, lot) == other.is_gap(name, lot) and every station: Station {
+      one.can_fill(station, name, lot) == other.can_fill(station, name, lot)
+    }
   } by {
     prove every from: StreetSide {
       every other_lot: Int {
-        are_joined(from, name, other_lot, one, given.renames)
-          == are_joined(from, name, other_lot, other, given.renames)
+        one.joins(from, name, other_lot) == other.joins(from, name, other_lot)
       }
     } by {
-      stretches.needs_only_covering(from, name, other_lot, one, other, given.renames)
-      stretches.needs_only_covering(from, name, other_lot, other, one, given.renames)
+      stretches.needs_only_covering(
+        from, name, other_lot, one.stretches, other.stretches, these.renames,
+      )
+      stretches.needs_only_covering(
+        from, name, other_lot, other.stretches, one.stretches, these.renames,
+      )
     }
 
-    rules.goes_by_the_joins(given, name, one, other)
+    rules.goes_by_the_joins(one, other, name)
   }
 }
 
-proof fn has_one_offer(
-  given: Given,
-  one: Station,
-  other: Station,
-  place: StreetSide,
-  lot: Int,
-  declared: [Stretch],
-) {
-  claim if given.is_offered(one, place, lot, declared)
-      and given.is_offered(other, place, lot, declared) {
+proof fn has_one_offer(given: Given, one: Station, other: Station, place: StreetSide, lot: Int) {
+  claim if given.is_offered(one, place, lot) and given.is_offered(other, place, lot) {
     one == other
   }
 
-  here = having(declared, place.side, lot)
+  here = given.near(place.side, lot)
   prove every name: StreetSide {
-    if given.can_fill(one, name, lot, here) and given.can_fill(other, name, lot, here) {
-      one == other
-    }
+    if here.can_fill(one, name, lot) and here.can_fill(other, name, lot) { one == other }
   }
 }
 
-proof fn fills_the_same(
-  given: Given,
-  place: StreetSide,
-  lot: Int,
-  these: [Stretch],
-  those: [Stretch],
-) {
-  require every stretch in these { those.has(stretch) }
-  require every stretch in those { these.has(stretch) }
+proof fn fills_the_same(these: Given, those: Given, place: StreetSide, lot: Int) {
+  require these.is_like(those)
+  require every stretch in these.stretches { those.stretches.has(stretch) }
+  require every stretch in those.stretches { these.stretches.has(stretch) }
   claim every station: Station {
-    given.should_fill(station, place, lot, these) == given.should_fill(station, place, lot, those)
+    these.should_fill(station, place, lot) == those.should_fill(station, place, lot)
   }
 
-  offers_the_same(given, place, lot, these, those)
+  offers_the_same(these, those, place, lot)
   prove every from: StreetSide {
     every name: StreetSide {
       every other_lot: Int {
-        are_joined(from, name, other_lot, these, given.renames)
-          == are_joined(from, name, other_lot, those, given.renames)
+        these.joins(from, name, other_lot) == those.joins(from, name, other_lot)
       }
     }
   } by {
-    stretches.needs_only_covering(from, name, other_lot, these, those, given.renames)
-    stretches.needs_only_covering(from, name, other_lot, those, these, given.renames)
+    stretches.needs_only_covering(
+      from, name, other_lot, these.stretches, those.stretches, these.renames,
+    )
+    stretches.needs_only_covering(
+      from, name, other_lot, those.stretches, these.stretches, these.renames,
+    )
   }
 
   prove every name: StreetSide {
     every station: Station {
-      given.suits_neighbors(station, name, lot, these)
-        == given.suits_neighbors(station, name, lot, those)
+      these.suits_neighbors(station, name, lot) == those.suits_neighbors(station, name, lot)
     }
   } by {
-    rules.goes_by_the_joins(given, name, these, those)
+    rules.goes_by_the_joins(these, those, name)
   }
 }
 
@@ -204,17 +199,23 @@ proof fn fills_if_on_roster(
   station: Station,
   place: StreetSide,
   lot: Int,
-  declared: [Stretch],
 ) {
   require identical(unchecked, Given { ..checked, roster: :any_station })
-  claim checked.should_fill(station, place, lot, declared)
-    == (checked.roster.has(station) and unchecked.should_fill(station, place, lot, declared))
+  claim checked.should_fill(station, place, lot)
+    == (checked.roster.has(station) and unchecked.should_fill(station, place, lot))
 
-  here = having(declared, place.side, lot)
   prove every name: StreetSide {
     every span: Span {
-      checked.is_bridged(station, name, span, here)
-        == (checked.roster.has(station) and unchecked.is_bridged(station, name, span, here))
+      checked.near(place.side, lot).is_bridged(station, name, span)
+        == (checked.roster.has(station)
+          and unchecked.near(place.side, lot).is_bridged(station, name, span))
     }
+  }
+}
+
+proof fn ignores_fill_gaps(given: Given, without_filling: Given, place: StreetSide, lot: Int) {
+  require identical(without_filling, Given { ..given, fill_gaps: 0 })
+  claim every kind: Kind {
+    given.should_find(kind, place, lot) == without_filling.should_find(kind, place, lot)
   }
 }

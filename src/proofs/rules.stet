@@ -25,104 +25,99 @@ pub proof fn goes_by_the_lot(
 }
 
 pub proof fn is_about_both<T: Exact>(
+  given: Given,
+  items: [(StreetSide, T)],
   a: StreetSide,
   b: StreetSide,
   lot: Int,
-  items: [(StreetSide, T)],
-  declared: [Stretch],
-  renames: Renames,
 ) {
-  require are_joined(a, b, lot, declared, renames)
-  claim identical(about(a, lot, items, declared, renames), about(b, lot, items, declared, renames))
+  require given.joins(a, b, lot)
+  claim identical(given.about(items, a, lot), given.about(items, b, lot))
 
   prove every (at, _) in items {
-    are_joined(renames.current(at), a, lot, declared, renames)
-      == are_joined(renames.current(at), b, lot, declared, renames)
+    given.joins(given.renames.current(at), a, lot) == given.joins(given.renames.current(at), b, lot)
   } by {
-    stretches.is_one_house(renames.current(at), a, b, lot, declared, renames)
+    stretches.is_one_house(given.renames.current(at), a, b, lot, given.stretches, given.renames)
   }
 }
 
 pub proof fn is_about_the_same<T: Exact>(
+  one: Given,
+  other: Given,
+  items: [(StreetSide, T)],
   place: StreetSide,
   lot: Int,
-  items: [(StreetSide, T)],
-  one: [Stretch],
-  other: [Stretch],
-  renames: Renames,
 ) {
-  require stretches.are_among(one, other, place.side, lot),
-    stretches.are_among(other, one, place.side, lot)
-  claim identical(about(place, lot, items, one, renames), about(place, lot, items, other, renames))
+  require one.is_like(other), one.has_stretches_of(other, place.side, lot)
+  claim identical(one.about(items, place, lot), other.about(items, place, lot))
 
+  renames = one.renames
   prove every (at, _) in items {
-    are_joined(renames.current(at), place, lot, one, renames)
-      == are_joined(renames.current(at), place, lot, other, renames)
+    one.joins(renames.current(at), place, lot) == other.joins(renames.current(at), place, lot)
   } by {
-    stretches.needs_only_covering(renames.current(at), place, lot, one, other, renames)
-    stretches.needs_only_covering(renames.current(at), place, lot, other, one, renames)
+    stretches.needs_only_covering(
+      renames.current(at),
+      place,
+      lot,
+      one.stretches,
+      other.stretches,
+      renames,
+    )
+    stretches.needs_only_covering(
+      renames.current(at),
+      place,
+      lot,
+      other.stretches,
+      one.stretches,
+      renames,
+    )
   }
 }
 
 pub proof fn is_about_its_names<T: Exact>(
+  one: Given,
+  other: Given,
+  items: [(StreetSide, T)],
   place: StreetSide,
   lot: Int,
-  items: [(StreetSide, T)],
-  one: [Stretch],
-  other: [Stretch],
-  renames: Renames,
 ) {
-  require every name: StreetSide {
-    are_joined(name, place, lot, one, renames) == are_joined(name, place, lot, other, renames)
-  }
-
-  claim identical(about(place, lot, items, one, renames), about(place, lot, items, other, renames))
+  require one.is_like(other)
+  require every name: StreetSide { one.joins(name, place, lot) == other.joins(name, place, lot) }
+  claim identical(one.about(items, place, lot), other.about(items, place, lot))
 }
 
 // Two lists of stretches that join the same names to a place give it the same gaps.
-pub proof fn goes_by_the_joins(given: Given, place: StreetSide, one: [Stretch], other: [Stretch]) {
+pub proof fn goes_by_the_joins(one: Given, other: Given, place: StreetSide) {
+  require one.is_like(other)
   require every name: StreetSide {
-    every lot: Int {
-      are_joined(name, place, lot, one, given.renames)
-        == are_joined(name, place, lot, other, given.renames)
-    }
+    every lot: Int { one.joins(name, place, lot) == other.joins(name, place, lot) }
   }
 
-  claim every lot: Int {
-    is_gap(place, lot, given.claims, one, given.renames)
-      == is_gap(place, lot, given.claims, other, given.renames)
-  }
+  claim every lot: Int { one.is_gap(place, lot) == other.is_gap(place, lot) }
 
   claim every lot: Int {
     every station: Station {
-      given.can_fill(station, place, lot, one) == given.can_fill(station, place, lot, other)
+      one.can_fill(station, place, lot) == other.can_fill(station, place, lot)
     }
   }
 
   claim every lot: Int {
     every station: Station {
-      given.suits_neighbors(station, place, lot, one)
-        == given.suits_neighbors(station, place, lot, other)
+      one.suits_neighbors(station, place, lot) == other.suits_neighbors(station, place, lot)
     }
   }
 
   prove every lot: Int {
-    identical(
-      about(place, lot, given.claims, one, given.renames),
-      about(place, lot, given.claims, other, given.renames),
-    )
-      and identical(
-        about(place, lot, given.agreements, one, given.renames),
-        about(place, lot, given.agreements, other, given.renames),
-      )
+    identical(one.claims_at(place, lot), other.claims_at(place, lot))
+      and identical(one.agreements_at(place, lot), other.agreements_at(place, lot))
   } by {
-    is_about_its_names(place, lot, given.claims, one, other, given.renames)
-    is_about_its_names(place, lot, given.agreements, one, other, given.renames)
+    is_about_its_names(one, other, one.claims, place, lot)
+    is_about_its_names(one, other, one.agreements, place, lot)
   }
 
   prove every span: Span {
     every station: Station {
-      given.is_bridged(station, place, span, one) == given.is_bridged(station, place, span, other)
+      one.is_bridged(station, place, span) == other.is_bridged(station, place, span)
     }
   }
 }
@@ -134,66 +129,41 @@ pub proof fn has_one_filler(
   other: Station,
   place: StreetSide,
   lot: Int,
-  declared: [Stretch],
 ) {
-  claim if given.can_fill(one, place, lot, declared)
-      and given.can_fill(other, place, lot, declared) {
-    one == other
-  }
+  claim if given.can_fill(one, place, lot) and given.can_fill(other, place, lot) { one == other }
 }
 
-pub proof fn only_current_names_have_gaps(
-  place: StreetSide,
-  lot: Int,
-  claims: [(StreetSide, Ranged<Claim>)],
-  declared: [Stretch],
-  renames: Renames,
-) {
-  claim if is_gap(place, lot, claims, declared, renames) { renames.current(place) == place }
+pub proof fn only_current_names_have_gaps(given: Given, place: StreetSide, lot: Int) {
+  claim if given.is_gap(place, lot) { given.renames.current(place) == place }
 
   prove every other: Int {
-    every (at, _) in claims {
-      if are_joined(renames.current(at), place, other, declared, renames) {
-        renames.current(place) == place
+    every (at, _) in given.claims {
+      if given.joins(given.renames.current(at), place, other) {
+        given.renames.current(place) == place
       }
     }
   }
 }
 
-pub proof fn fills_only_unlisted(given: Given, place: StreetSide, lot: Int, declared: [Stretch]) {
-  claim if given.is_filled(place, lot, declared) {
-    not is_listed(place, lot, given.claims, declared, given.renames)
-  }
+pub proof fn fills_only_unlisted(given: Given, place: StreetSide, lot: Int) {
+  claim if given.is_filled(place, lot) { not given.is_listed(place, lot) }
 
-  here = having(declared, place.side, lot)
+  here = given.near(place.side, lot)
   prove every name: StreetSide {
-    if are_joined(name, place, lot, declared, given.renames)
-        and is_gap(name, lot, given.claims, here, given.renames) {
-      not is_listed(place, lot, given.claims, declared, given.renames)
-    }
+    if given.joins(name, place, lot) and here.is_gap(name, lot) { not given.is_listed(place, lot) }
   } by {
-    stretches.stays_on_side(name, place, lot, declared, given.renames)
-    is_about_both(name, place, lot, given.claims, declared, given.renames)
-    is_about_the_same(name, lot, given.claims, declared, here, given.renames)
+    stretches.stays_on_side(name, place, lot, given.stretches, given.renames)
+    is_about_both(given, given.claims, name, place, lot)
+    is_about_the_same(given, here, given.claims, name, lot)
   }
 }
 
-pub proof fn fills_both(
-  given: Given,
-  station: Station,
-  a: StreetSide,
-  b: StreetSide,
-  lot: Int,
-  declared: [Stretch],
-) {
-  require are_joined(a, b, lot, declared, given.renames), a.side == b.side
-  claim given.is_offered(station, a, lot, declared) == given.is_offered(station, b, lot, declared)
-  claim given.should_fill(station, a, lot, declared) == given.should_fill(station, b, lot, declared)
+pub proof fn fills_both(given: Given, station: Station, a: StreetSide, b: StreetSide, lot: Int) {
+  require given.joins(a, b, lot), a.side == b.side
+  claim given.is_offered(station, a, lot) == given.is_offered(station, b, lot)
+  claim given.should_fill(station, a, lot) == given.should_fill(station, b, lot)
 
-  prove every name: StreetSide {
-    are_joined(name, a, lot, declared, given.renames)
-      == are_joined(name, b, lot, declared, given.renames)
-  } by {
-    stretches.is_one_house(name, a, b, lot, declared, given.renames)
+  prove every name: StreetSide { given.joins(name, a, lot) == given.joins(name, b, lot) } by {
+    stretches.is_one_house(name, a, b, lot, given.stretches, given.renames)
   }
 }
