@@ -1,10 +1,11 @@
 // Puts the counties' claims together into a candidate table.
-part fills, guarantees, proofs/assemble, proofs/fills, proofs/guarantees
+part fills, guarantees, proofs/fills, proofs/guarantees
 
 import ./coverage { Station }
 import ./dispatch { StreetSide, Table }
 import ./findings { Finding, Kind }
 import ./gaps { Gap }
+import ./groups { Grouped, Groups, are_grouped, is_in }
 import ./joins { Alias, Joins }
 import ./numbers { GapSize, Lot, Side, Span }
 import ./renames { Renames }
@@ -86,13 +87,11 @@ pub fn assemble(given: Given) -> Candidate {
     }
   }
 
-  joined = Joins(given.stretches, given.renames)
-  claims_on = by_side(given.claims, joined)
-  agreements_on = by_side(given.agreements, joined)
-  fills = find_fills(given, joined, claims_on, agreements_on)
-  proof fills_keep_to_gaps(fills, claims_on, given)
-  var (lookup, findings) = survey_all(claims_on, agreements_on, given.roster, fills)
-  proof follows_the_items(given, claims_on, agreements_on)
+  grouped = Grouped(given)
+  fills = find_fills(grouped)
+  proof fills_keep_to_gaps(fills, grouped)
+  var (lookup, findings) = survey_all(grouped, fills)
+  proof groups.follows_the_rules(grouped)
   prove every at: StreetSide {
     every lot: Int {
       every station: Station {
@@ -101,21 +100,7 @@ pub fn assemble(given: Given) -> Candidate {
       }
     }
   } by {
-    prove has_right_stations(
-      lookup,
-      at,
-      claims_on.get(at) else [],
-      agreements_on.get(at) else [],
-      given.roster,
-      fills,
-    )
-    prove rules.should_respond(
-      station,
-      lot,
-      claims_on.get(at) else [],
-      agreements_on.get(at) else [],
-      given.roster,
-    ) == given.responds(station, at, lot)
+    prove has_right_stations(lookup, at, grouped, fills)
   }
 
   add_former_names(edit lookup, given.renames)
@@ -127,136 +112,50 @@ pub fn assemble(given: Given) -> Candidate {
 }
 
 // Returns the table and the findings, under the streets' current names.
-fn survey_all(
-  claims_on: Groups<Claim>,
-  agreements_on: Groups<Agreement>,
-  roster: Roster,
-  fills: Table,
-) -> (Table, List<(StreetSide, Finding)>) {
+fn survey_all(grouped: Grouped, fills: Table) -> (Table, List<(StreetSide, Finding)>) {
   proved require every at: StreetSide {
     every lot: Int {
-      if fills.coverage_of(at).serves(lot) { not gaps.is_listed(lot, claims_on.get(at) else []) }
+      if fills.coverage_of(at).serves(lot) { not gaps.is_listed(lot, grouped.claims_on(at)) }
     }
   }
 
-  claim every at, _ in result.0.sides { claims_on.has(at) or fills.sides.has(at) }
-  claim every at: StreetSide {
-    has_right_stations(
-      result.0,
-      at,
-      claims_on.get(at) else [],
-      agreements_on.get(at) else [],
-      roster,
-      fills,
-    )
-  }
+  claim every at, _ in result.0.sides { grouped.claims.has(at) or fills.sides.has(at) }
+  claim every at: StreetSide { has_right_stations(result.0, at, grouped, fills) }
 
-  claim every at: StreetSide {
-    has_right_findings(
-      result.1,
-      at,
-      claims_on.get(at) else [],
-      agreements_on.get(at) else [],
-      roster,
-      fills,
-    )
-  }
+  claim every at: StreetSide { has_right_findings(result.1, at, grouped, fills) }
 
   claim has_right_fillers(result.1, fills)
 
   var lookup = Table {}, findings = List<(StreetSide, Finding)>()
 
   // A name that has no listed house can still have one that's filled under another name.
-  places =
-    dispatch.in_order(claims_on.keys() + fills.sides.keys().filter(at => not claims_on.has(at)))
+  places = dispatch.in_order(
+    grouped.claims.keys() + fills.sides.keys().filter(at => not grouped.claims.has(at))
+  )
   for done, place in places {
     invariant every at: StreetSide { lookup.sides.has(at) == places[..done].has(at) }
     invariant every (at, _) in findings { places[..done].has(at) }
-    invariant every at in places[..done] {
-      has_right_stations(
-        lookup,
-        at,
-        claims_on.get(at) else [],
-        agreements_on.get(at) else [],
-        roster,
-        fills,
-      )
-    }
+    invariant every at in places[..done] { has_right_stations(lookup, at, grouped, fills) }
 
-    invariant every at in places[..done] {
-      has_right_findings(
-        findings,
-        at,
-        claims_on.get(at) else [],
-        agreements_on.get(at) else [],
-        roster,
-        fills,
-      )
-    }
+    invariant every at in places[..done] { has_right_findings(findings, at, grouped, fills) }
 
     invariant has_right_fillers(findings, fills)
 
     found = survey.filled(
-      claims_on.get(place) else [],
-      agreements_on.get(place) else [],
-      roster,
+      grouped.claims_on(place),
+      grouped.agreements_on(place),
+      grouped.given.roster,
       fills.coverage_of(place),
     )
     lookup.sides[place] = found.coverage
     findings.append(found.findings.map(finding => (place, finding)))
   }
 
-  prove every at: StreetSide { places.has(at) == (claims_on.has(at) or fills.sides.has(at)) }
+  prove every at: StreetSide {
+    places.has(at) == (grouped.claims.has(at) or fills.sides.has(at))
+  }
+
   (lookup, findings)
-}
-
-type Groups<T> = Map<StreetSide, List<Ranged<T>>>
-
-// Puts each item under its street's current name, and the parts of it that stretches join under
-// their other names too.
-fn by_side<T: Copy + Equal>(items: [(StreetSide, Ranged<T>)], joined: Joins) -> Groups<T> {
-  claim are_grouped(result, items, joined.stretches, joined.renames)
-  claim every place, _ in result { not joined.renames.latest.has((place.town, place.street)) }
-
-  var groups: Groups<T> = Map(), aliases = Map<StreetSide, List<Alias>>()
-  for done, (listed, item) in items {
-    invariant are_grouped(groups, items[..done], joined.stretches, joined.renames)
-    invariant every at, _ in groups { not joined.renames.latest.has((at.town, at.street)) }
-    invariant every at, known in aliases { joined.are_aliases_of(at, known) }
-
-    place = joined.renames.current(listed)
-    if joined.has(place) {
-      known = aliases.get_or_insert_by(place, () => joined.aliases_of(place))
-      prove joined.are_aliases_of(place, known)
-      prove every alias in known {
-        not joined.renames.latest.has((alias.value.town, alias.value.street))
-      } by {
-        prove joins.has_alias(known, alias.value, alias.span.start)
-        stretches.stays_on_side(
-          place, alias.value, alias.span.start, joined.stretches, joined.renames,
-        )
-      }
-
-      add_under(edit groups, known, item)
-    } else {
-      groups.get_or_insert(place, []).push(item)
-    }
-  }
-
-  groups
-}
-
-fn add_under<T: Copy + Equal>(edit groups: Groups<T>, aliases: [Alias], item: Ranged<T>) {
-  from item
-
-  claim is_added(groups, old groups, aliases, item)
-
-  for done, alias in aliases {
-    invariant is_added(groups, old groups, aliases[..done], item)
-
-    span = item.span.overlap(alias.span) else continue
-    groups.get_or_insert(alias.value, []).push(Ranged { span, value: item.value })
-  }
 }
 
 // Callers go on using a street's old name for years, so it gets the same rows as the new one.
@@ -286,16 +185,19 @@ fn add_former_names(edit lookup: Table, renames: Renames) {
 spec fn has_right_stations(
   lookup: Table,
   place: StreetSide,
-  claims: [Ranged<Claim>],
-  agreements: [Ranged<Agreement>],
-  roster: Roster,
+  grouped: Grouped,
   fills: Table,
 ) -> Bool {
   every lot: Int {
     every station: Station {
       lookup.coverage_of(place).sends(station, lot)
-        == (rules.should_respond(station, lot, claims, agreements, roster)
-          or fills.coverage_of(place).sends(station, lot))
+        == (rules.should_respond(
+          station,
+          lot,
+          grouped.claims_on(place),
+          grouped.agreements_on(place),
+          grouped.given.roster,
+        ) or fills.coverage_of(place).sends(station, lot))
     }
   }
 }
@@ -303,16 +205,20 @@ spec fn has_right_stations(
 spec fn has_right_findings(
   findings: [(StreetSide, Finding)],
   place: StreetSide,
-  claims: [Ranged<Claim>],
-  agreements: [Ranged<Agreement>],
-  roster: Roster,
+  grouped: Grouped,
   fills: Table,
 ) -> Bool {
   every lot: Int {
     every kind: Kind {
       is_found(kind, place, lot, findings) == rules.once_filled(
         kind,
-        rules.should_report(kind, lot, claims, agreements, roster),
+        rules.should_report(
+          kind,
+          lot,
+          grouped.claims_on(place),
+          grouped.agreements_on(place),
+          grouped.given.roster,
+        ),
         fills.coverage_of(place).serves(lot),
       )
     }

@@ -7,22 +7,10 @@
 // every stretch, can stop the fill.
 part of assemble
 
-// The segments and agreements under each current name, before stretches join any.
-type Sources { given: Given, claims: Groups<Claim>, agreements: Groups<Agreement> }
-  claim are_grouped(@claims, @given.claims, [], @given.renames)
-  claim are_grouped(@agreements, @given.agreements, [], @given.renames)
-
 // Returns just the rows that are filled in, under the streets' current names.
-fn find_fills(
-  given: Given,
-  joined: Joins,
-  claims_on: Groups<Claim>,
-  agreements_on: Groups<Agreement>,
-) -> Table {
-  proved require identical(joined.renames, given.renames),
-    identical(joined.stretches[..], given.stretches)
-  proved require are_grouped(claims_on, given.claims, given.stretches, given.renames)
-  proved require are_grouped(agreements_on, given.agreements, given.stretches, given.renames)
+fn find_fills(grouped: Grouped) -> Table {
+  spec given = grouped.given
+
   claim every place: StreetSide {
     every lot: Int {
       every station: Station {
@@ -33,27 +21,21 @@ fn find_fills(
 
   claim every place, _ in result.sides { not given.renames.latest.has((place.town, place.street)) }
 
-  offers = find_offers(given, joined)
-  unlike = unlike_neighbors(offers, claims_on, agreements_on, given.roster)
+  offers = find_offers(grouped)
+  unlike = unlike_neighbors(offers, grouped)
 
   // What's stopped under one of a house's names is stopped under them all.
-  stopped_on = by_side(unlike, joined)
-  proof follows_the_neighbors(stopped_on, unlike, offers, claims_on, agreements_on, given)
+  stopped_on = grouped.under_all_names(unlike)
+  proof follows_the_neighbors(stopped_on, unlike, offers, grouped)
   without(offers, stopped_on)
 }
 
 // Returns the offers that the neighbors under that same name don't bear out.
-fn unlike_neighbors(
-  offers: Table,
-  claims_on: Groups<Claim>,
-  agreements_on: Groups<Agreement>,
-  roster: Roster,
-) -> List<(StreetSide, Ranged<Station>)> {
+fn unlike_neighbors(offers: Table, grouped: Grouped) -> List<(StreetSide, Ranged<Station>)> {
   claim every at: StreetSide {
     every lot: Int {
       every station: Station {
-        has_value(result, at, station, lot)
-          == is_unlike(station, at, lot, offers, claims_on, agreements_on, roster)
+        has_value(result, at, station, lot) == is_unlike(station, at, lot, offers, grouped)
       }
     }
   }
@@ -64,8 +46,7 @@ fn unlike_neighbors(
       every lot: Int {
         every station: Station {
           has_value(unlike, at, station, lot)
-            == (not _rest.has(at)
-              and is_unlike(station, at, lot, offers, claims_on, agreements_on, roster))
+            == (not _rest.has(at) and is_unlike(station, at, lot, offers, grouped))
         }
       }
     }
@@ -73,9 +54,9 @@ fn unlike_neighbors(
     if rows.rows.is_empty() { continue }
     found = gaps.unlike_neighbors(
       rows,
-      claims_on.get(place) else [],
-      agreements_on.get(place) else [],
-      roster,
+      grouped.claims_on(place),
+      grouped.agreements_on(place),
+      grouped.given.roster,
     )
     add_at(edit unlike, place, found)
   }
@@ -114,9 +95,9 @@ fn without(take offers: Table, stopped_on: Groups<Station>) -> Table {
   offers
 }
 
-fn find_offers(given: Given, joined: Joins) -> Table {
-  proved require identical(joined.renames, given.renames),
-    identical(joined.stretches[..], given.stretches)
+fn find_offers(grouped: Grouped) -> Table {
+  spec given = grouped.given
+
   claim every place: StreetSide {
     every lot: Int {
       every station: Station {
@@ -128,10 +109,10 @@ fn find_offers(given: Given, joined: Joins) -> Table {
   claim every place, _ in result.sides { not given.renames.latest.has((place.town, place.street)) }
 
   var offers = Table {}
-  if given.fill_gaps == 0 { return offers }
+  if grouped.given.fill_gaps == 0 { return offers }
 
-  found = all_gaps(given, joined)
-  gaps_on = by_side(found, joined)
+  found = all_gaps(grouped)
+  gaps_on = grouped.under_all_names(found)
   for place, judged in gaps_on {
     invariant every at: StreetSide {
       offers.sides.has(at) == (gaps_on.has(at) and not _rest.has(at))
@@ -153,9 +134,9 @@ fn find_offers(given: Given, joined: Joins) -> Table {
 }
 
 // Returns each name's gaps, with every lot judged by the stretches that have it.
-fn all_gaps(given: Given, joined: Joins) -> List<(StreetSide, Gap)> {
-  proved require identical(joined.renames, given.renames),
-    identical(joined.stretches[..], given.stretches)
+fn all_gaps(grouped: Grouped) -> List<(StreetSide, Gap)> {
+  spec given = grouped.given
+
   claim every place: StreetSide {
     every lot: Int {
       every value: Station? {
@@ -164,19 +145,13 @@ fn all_gaps(given: Given, joined: Joins) -> List<(StreetSide, Gap)> {
     }
   }
 
-  apart = Joins([], given.renames)
-  sources = Sources {
-    given,
-    claims: by_side(given.claims, apart),
-    agreements: by_side(given.agreements, apart),
-  }
-
-  positions = positions_of(given.stretches)
-  stretches_on = by_side(positions, joined)
+  apart = Grouped(Given { ..grouped.given, stretches: [] })
+  positions = positions_of(grouped.given.stretches)
+  stretches_on = grouped.under_all_names(positions)
   proof has_its_stretches(stretches_on, positions, given.stretches, given.renames)
 
   var found = List<(StreetSide, Gap)>()
-  places = Set.of(sources.claims.keys() + stretches_on.keys())
+  places = Set.of(apart.claims.keys() + stretches_on.keys())
   for place in places {
     invariant every at: StreetSide {
       every lot: Int {
@@ -189,7 +164,7 @@ fn all_gaps(given: Given, joined: Joins) -> List<(StreetSide, Gap)> {
       }
     }
 
-    on_side = sources.gaps_on(place, stretches_on.get(place) else [])
+    on_side = gaps_on_side(grouped.given, apart, place, stretches_on.get(place) else [])
     add_at(edit found, place, on_side)
   }
 
@@ -198,7 +173,7 @@ fn all_gaps(given: Given, joined: Joins) -> List<(StreetSide, Gap)> {
       places.has(at) or not given.near(at.side, lot).is_gap(at, lot)
     }
   } by {
-    if not places.has(at) { has_no_gap(sources, at, lot) }
+    if not places.has(at) { has_no_gap(given, apart, at, lot) }
   }
 
   found
@@ -240,11 +215,17 @@ fn positions_of(all: [Stretch]) -> List<(StreetSide, Ranged<Int>)> {
 }
 
 // Goes along a side in zones, within which none of the stretches that reach it starts or ends.
-fn Sources.gaps_on(self, place: StreetSide, positions: [Ranged<Int>]) -> List<Gap> {
-  proved require are_positions_on(positions, place, @given.stretches, @given.renames)
+fn gaps_on_side(
+  given: Given,
+  apart: Grouped,
+  place: StreetSide,
+  positions: [Ranged<Int>],
+) -> List<Gap> {
+  proved require identical(apart.given, given.with_stretches([]))
+  proved require are_positions_on(positions, place, given.stretches, given.renames)
   claim every lot: Int {
     every value: Station? {
-      sweep.says(result, value, lot) == @given.near(place.side, lot).gives(value, place, lot)
+      sweep.says(result, value, lot) == given.near(place.side, lot).gives(value, place, lot)
     }
   }
 
@@ -255,65 +236,72 @@ fn Sources.gaps_on(self, place: StreetSide, positions: [Ranged<Int>]) -> List<Ga
       every value: Station? {
         sweep.says(found, value, lot)
           == (0 <= lot < sweep.end_of(zones[..at])
-            and @given.near(place.side, lot).gives(value, place, lot))
+            and given.near(place.side, lot).gives(value, place, lot))
       }
     }
 
-    nearby = zone.first.map(position => @given.stretches[position.value])
+    nearby = zone.first.map(position => given.stretches[position.value])
     prove every lot: Int {
       every value: Station? {
         if zone.span.has(lot) {
-          @given.with_stretches(nearby).gives(value, place, lot)
-            == @given.near(place.side, lot).gives(value, place, lot)
+          given.with_stretches(nearby).gives(value, place, lot)
+            == given.near(place.side, lot).gives(value, place, lot)
         }
       }
     } by {
       finds_the_nearby(
-        nearby, zone.first, positions, zone.span, place, lot, @given.stretches, @given.renames,
+        nearby, zone.first, positions, zone.span, place, lot, given.stretches, given.renames,
       )
-      needs_only_nearby(@given, nearby, place, lot)
+      needs_only_nearby(given, nearby, place, lot)
     }
 
-    found.append(@gaps_in(zone.span, place, nearby))
+    found.append(gaps_in(given, apart, zone.span, place, nearby))
   }
 
   found
 }
 
 // Returns the parts of a side's gaps that are in the zone, as if these were the only stretches.
-fn Sources.gaps_in(self, zone: Span, place: StreetSide, nearby: [Stretch]) -> List<Gap> {
+fn gaps_in(
+  given: Given,
+  apart: Grouped,
+  zone: Span,
+  place: StreetSide,
+  nearby: [Stretch],
+) -> List<Gap> {
+  proved require identical(apart.given, given.with_stretches([]))
   claim every lot: Int {
     every value: Station? {
       sweep.says(result, value, lot)
-        == (zone.has(lot) and @given.with_stretches(nearby).gives(value, place, lot))
+        == (zone.has(lot) and given.with_stretches(nearby).gives(value, place, lot))
     }
   }
 
-  aliases = Joins(nearby, @given.renames).aliases_of(place)
+  aliases = Joins(nearby, given.renames).aliases_of(place)
 
   // A long street can have many zones, so this leaves out the lots that are too far to matter.
-  reach = reach_of(zone, aliases, @claims)
+  reach = reach_of(zone, aliases, apart.claims)
   near = within(aliases, reach)
-  (claims, agreements) = (under(near, @claims), under(near, @agreements))
+  (claims, agreements) = (under(near, apart.claims), under(near, apart.agreements))
   proof {
-    aliases_give_its_items(aliases, @claims, @given.claims, place, @given.with_stretches(nearby))
+    aliases_give_its_items(aliases, apart.claims, given.claims, place, given.with_stretches(nearby))
     aliases_give_its_items(
       aliases,
-      @agreements,
-      @given.agreements,
+      apart.agreements,
+      given.agreements,
       place,
-      @given.with_stretches(nearby),
+      given.with_stretches(nearby),
     )
-    prove is_part_of(claims, reach, place, @given.claims, @given.with_stretches(nearby))
-    prove is_part_of(agreements, reach, place, @given.agreements, @given.with_stretches(nearby))
-    needs_only_reach(@given.with_stretches(nearby), claims, agreements, reach, place)
+    prove is_part_of(claims, reach, place, given.claims, given.with_stretches(nearby))
+    prove is_part_of(agreements, reach, place, given.agreements, given.with_stretches(nearby))
+    needs_only_reach(given.with_stretches(nearby), claims, agreements, reach, place)
   }
 
-  found = gaps.find(claims, agreements, @given.roster, @given.fill_gaps)
+  found = gaps.find(claims, agreements, given.roster, given.fill_gaps)
   prove every lot: Int {
     every value: Station? {
       if zone.has(lot) {
-        sweep.says(found, value, lot) == @given.with_stretches(nearby).gives(value, place, lot)
+        sweep.says(found, value, lot) == given.with_stretches(nearby).gives(value, place, lot)
       }
     }
   }

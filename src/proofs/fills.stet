@@ -10,9 +10,9 @@ spec fn has_value<T: Equal>(
   any (at, item) in items { at == place and item.value == value and item.span.has(lot) }
 }
 
-spec fn is_under<T: Equal>(aliases: [Alias], groups: Groups<T>, value: T, lot: Int) -> Bool {
+spec fn is_under<T: Equal>(aliases: [Alias], by_side: Groups<T>, value: T, lot: Int) -> Bool {
   any alias in aliases {
-    alias.span.has(lot) and is_in(groups, alias.value, value, lot)
+    alias.span.has(lot) and is_in(by_side, alias.value, value, lot)
   }
 }
 
@@ -95,20 +95,20 @@ spec fn is_part_of<T: Equal>(
 }
 
 proof fn has_its_stretches(
-  groups: Groups<Int>,
+  by_side: Groups<Int>,
   positions: [(StreetSide, Ranged<Int>)],
   all: [Stretch],
   renames: Renames,
 ) {
-  require are_positions_of(positions, all), are_grouped(groups, positions, all, renames)
+  require are_positions_of(positions, all), are_grouped(by_side, positions, all, renames)
   claim every place: StreetSide {
-    are_positions_on(groups.get(place) else [], place, all, renames)
+    are_positions_on(by_side.get(place) else [], place, all, renames)
   }
 
   prove every place: StreetSide {
     every lot: Int {
       every i: Int {
-        if is_in(groups, place, i, lot) {
+        if is_in(by_side, place, i, lot) {
           0 <= i < all.size and reaches(all[i], place, lot, all, renames)
         }
       }
@@ -129,7 +129,7 @@ proof fn has_its_stretches(
   prove every place: StreetSide {
     every lot: Int {
       every i in 0..all.size {
-        if reaches(all[i], place, lot, all, renames) { is_in(groups, place, i, lot) }
+        if reaches(all[i], place, lot, all, renames) { is_in(by_side, place, i, lot) }
       }
     }
   } by {
@@ -164,12 +164,12 @@ proof fn finds_the_nearby(
 
 proof fn aliases_give_its_items<T: Equal>(
   aliases: [Alias],
-  groups: Groups<T>,
+  by_side: Groups<T>,
   items: [(StreetSide, Ranged<T>)],
   place: StreetSide,
   given: Given,
 ) {
-  require are_grouped(groups, items, [], given.renames)
+  require are_grouped(by_side, items, [], given.renames)
   require every name: StreetSide {
     every lot: Int {
       if numbers.all_lots.has(lot) {
@@ -180,7 +180,7 @@ proof fn aliases_give_its_items<T: Equal>(
 
   claim every lot: Int {
     every value: T {
-      is_under(aliases, groups, value, lot)
+      is_under(aliases, by_side, value, lot)
         == sweep.says(given.about(items, place, lot), value, lot)
     }
   } by {
@@ -196,7 +196,7 @@ proof fn aliases_give_its_items<T: Equal>(
       stretches.goes_both_ways(place, name, lot, given.stretches, given.renames)
     }
 
-    prove is_under(aliases, groups, value, lot) == any (at, item) in items {
+    prove is_under(aliases, by_side, value, lot) == any (at, item) in items {
       item.value == value
         and item.span.has(lot)
         and joins.has_alias(aliases, given.renames.current(at), lot)
@@ -361,29 +361,28 @@ proof fn joins_as_nearby(
 }
 
 // A side has no gap if nobody lists it and no stretch reaches it.
-proof fn has_no_gap(sources: Sources, place: StreetSide, lot: Int) {
-  spec given = sources.given
+proof fn has_no_gap(given: Given, apart: Grouped, place: StreetSide, lot: Int) {
   spec here = given.near(place.side, lot)
 
-  require not sources.claims.has(place), are_positions_on([], place, given.stretches, given.renames)
+  require identical(apart.given, given.with_stretches([]))
+  require not apart.claims.has(place), are_positions_on([], place, given.stretches, given.renames)
 
   claim not here.is_gap(place, lot)
 
-  apart = given.with_stretches([])
   prove every other_lot: Int { not here.is_listed(place, other_lot) } by {
     prove every name: StreetSide {
-      apart.joins(name, place, other_lot) == here.joins(name, place, other_lot)
+      apart.given.joins(name, place, other_lot) == here.joins(name, place, other_lot)
     } by {
       joins_as_nearby(given, name, place, lot, other_lot, [])
     }
 
-    rules.is_about_its_names(apart, here, given.claims, place, other_lot)
-    agrees_with_items(apart, sources.claims, given.claims, place, other_lot)
+    rules.is_about_its_names(apart.given, here, given.claims, place, other_lot)
+    groups.agrees_with_items(apart.given, apart.claims, given.claims, place, other_lot)
   }
 }
 
-proof fn follows_the_gaps(groups: Groups<Station?>, found: [(StreetSide, Gap)], given: Given) {
-  require are_grouped(groups, found, given.stretches, given.renames)
+proof fn follows_the_gaps(by_side: Groups<Station?>, found: [(StreetSide, Gap)], given: Given) {
+  require are_grouped(by_side, found, given.stretches, given.renames)
   require every place: StreetSide {
     every lot: Int {
       every value: Station? {
@@ -395,7 +394,7 @@ proof fn follows_the_gaps(groups: Groups<Station?>, found: [(StreetSide, Gap)], 
   claim every place: StreetSide {
     every lot: Int {
       every station: Station {
-        gaps.all_give(station, lot, groups.get(place) else [])
+        gaps.all_give(station, lot, by_side.get(place) else [])
           == given.is_offered(station, place, lot)
       }
     }
@@ -413,12 +412,12 @@ proof fn follows_the_gaps(groups: Groups<Station?>, found: [(StreetSide, Gap)], 
     }
 
     prove every value: Station? {
-      is_in(groups, place, value, lot) == any name: StreetSide {
+      is_in(by_side, place, value, lot) == any name: StreetSide {
         given.joins(name, place, lot) and has_value(found, name, value, lot)
       }
     }
 
-    gives_one_answer(groups.get(place) else [], given, station, place, lot)
+    gives_one_answer(by_side.get(place) else [], given, station, place, lot)
   }
 }
 
@@ -472,33 +471,22 @@ spec fn is_unlike(
   place: StreetSide,
   lot: Int,
   offers: Table,
-  claims_on: Groups<Claim>,
-  agreements_on: Groups<Agreement>,
-  roster: Roster,
+  grouped: Grouped,
 ) -> Bool {
   offers.coverage_of(place).sends(station, lot)
     and not gaps.suits_neighbors(
       station,
       lot,
-      claims_on.get(place) else [],
-      agreements_on.get(place) else [],
-      roster,
+      grouped.claims_on(place),
+      grouped.agreements_on(place),
+      grouped.given.roster,
     )
 }
 
-proof fn has_same_neighbors(
-  claims_on: Groups<Claim>,
-  agreements_on: Groups<Agreement>,
-  given: Given,
-  station: Station,
-  place: StreetSide,
-  lot: Int,
-) {
-  spec claims = claims_on.get(place) else []
-  spec agreements = agreements_on.get(place) else []
-
-  require are_grouped(claims_on, given.claims, given.stretches, given.renames)
-  require are_grouped(agreements_on, given.agreements, given.stretches, given.renames)
+proof fn has_same_neighbors(grouped: Grouped, station: Station, place: StreetSide, lot: Int) {
+  spec given = grouped.given
+  spec claims = grouped.claims_on(place)
+  spec agreements = grouped.agreements_on(place)
 
   claim gaps.suits_neighbors(station, lot, claims, agreements, given.roster)
     == given.suits_neighbors(station, place, lot)
@@ -509,8 +497,8 @@ proof fn has_same_neighbors(
         == given.responds(station, place, other)
   } by {
     // At each lot, the groups say just what the claims and the agreements do.
-    agrees_with_items(given, claims_on, given.claims, place, other)
-    agrees_with_items(given, agreements_on, given.agreements, place, other)
+    groups.agrees_with_items(given, grouped.claims, given.claims, place, other)
+    groups.agrees_with_items(given, grouped.agreements, given.agreements, place, other)
     rules.goes_by_the_lot(
       other,
       claims,
@@ -536,12 +524,10 @@ proof fn follows_the_neighbors(
   stopped_on: Groups<Station>,
   unlike: [(StreetSide, Ranged<Station>)],
   offers: Table,
-  claims_on: Groups<Claim>,
-  agreements_on: Groups<Agreement>,
-  given: Given,
+  grouped: Grouped,
 ) {
-  require are_grouped(claims_on, given.claims, given.stretches, given.renames)
-  require are_grouped(agreements_on, given.agreements, given.stretches, given.renames)
+  spec given = grouped.given
+
   require are_grouped(stopped_on, unlike, given.stretches, given.renames)
   require every place, _ in offers.sides {
     not given.renames.latest.has((place.town, place.street))
@@ -558,8 +544,7 @@ proof fn follows_the_neighbors(
   require every place: StreetSide {
     every lot: Int {
       every station: Station {
-        has_value(unlike, place, station, lot)
-          == is_unlike(station, place, lot, offers, claims_on, agreements_on, given.roster)
+        has_value(unlike, place, station, lot) == is_unlike(station, place, lot, offers, grouped)
       }
     }
   }
@@ -589,13 +574,14 @@ proof fn follows_the_neighbors(
     } by {
       stretches.stays_on_side(name, place, lot, given.stretches, given.renames)
       rules.fills_both(given, station, name, place, lot)
-      has_same_neighbors(claims_on, agreements_on, given, station, name, lot)
+      has_same_neighbors(grouped, station, name, lot)
     }
   }
 }
 
-proof fn fills_keep_to_gaps(fills: Table, claims_on: Groups<Claim>, given: Given) {
-  require are_grouped(claims_on, given.claims, given.stretches, given.renames)
+proof fn fills_keep_to_gaps(fills: Table, grouped: Grouped) {
+  spec given = grouped.given
+
   require every place: StreetSide {
     every lot: Int {
       every station: Station {
@@ -608,11 +594,11 @@ proof fn fills_keep_to_gaps(fills: Table, claims_on: Groups<Claim>, given: Given
     every lot: Int {
       fills.coverage_of(place).serves(lot) == given.is_filled(place, lot)
         and not (fills.coverage_of(place).serves(lot)
-          and gaps.is_listed(lot, claims_on.get(place) else []))
+          and gaps.is_listed(lot, grouped.claims_on(place)))
     }
   } by {
     coverage.serves_by_a_station(fills.coverage_of(place), lot)
     rules.fills_only_unlisted(given, place, lot)
-    agrees_with_items(given, claims_on, given.claims, place, lot)
+    groups.agrees_with_items(given, grouped.claims, given.claims, place, lot)
   }
 }

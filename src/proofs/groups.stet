@@ -1,28 +1,5 @@
 // Why cutting the items at the ends of the stretches gives each house just what's said about it.
-part of assemble
-
-spec fn is_in<T: Equal>(groups: Groups<T>, place: StreetSide, value: T, lot: Int) -> Bool {
-  groups.get(place) is some(group) and sweep.says(group, value, lot)
-}
-
-spec fn are_grouped<T: Equal>(
-  groups: Groups<T>,
-  items: [(StreetSide, Ranged<T>)],
-  declared: [Stretch],
-  renames: Renames,
-) -> Bool {
-  every place: StreetSide {
-    every lot: Int {
-      every value: T {
-        is_in(groups, place, value, lot) == any (at, item) in items {
-          item.value == value
-            and item.span.has(lot)
-            and are_joined(renames.current(at), place, lot, declared, renames)
-        }
-      }
-    }
-  }
-}
+part of groups
 
 spec fn is_added<T: Equal>(
   after: Groups<T>,
@@ -44,57 +21,47 @@ spec fn is_added<T: Equal>(
     }
 }
 
-proof fn follows_the_items(
-  given: Given,
-  claims_on: Groups<Claim>,
-  agreements_on: Groups<Agreement>,
-) {
-  require are_grouped(claims_on, given.claims, given.stretches, given.renames)
-  require are_grouped(agreements_on, given.agreements, given.stretches, given.renames)
+// Each side's own claims and agreements give its addresses the answers of the rules.
+pub proof fn follows_the_rules(grouped: Grouped) {
+  spec given = grouped.given
+
   claim every at: StreetSide {
     every lot: Int {
       (every station: Station {
         rules.should_respond(
           station,
           lot,
-          claims_on.get(at) else [],
-          agreements_on.get(at) else [],
+          grouped.claims_on(at),
+          grouped.agreements_on(at),
           given.roster,
-        )
-          == rules.should_respond(
-            station,
-            lot,
-            given.claims_at(at, lot),
-            given.agreements_at(at, lot),
-            given.roster,
-          )
+        ) == given.responds(station, at, lot)
       })
         and every kind: Kind {
           rules.should_report(
             kind,
             lot,
-            claims_on.get(at) else [],
-            agreements_on.get(at) else [],
+            grouped.claims_on(at),
+            grouped.agreements_on(at),
             given.roster,
           ) == given.should_find(kind, at, lot)
         }
     }
   } by {
-    agrees_with_items(given, claims_on, given.claims, at, lot)
-    agrees_with_items(given, agreements_on, given.agreements, at, lot)
+    agrees_with_items(given, grouped.claims, given.claims, at, lot)
+    agrees_with_items(given, grouped.agreements, given.agreements, at, lot)
     rules.goes_by_the_lot(
       lot,
-      claims_on.get(at) else [],
-      agreements_on.get(at) else [],
+      grouped.claims_on(at),
+      grouped.agreements_on(at),
       given.claims_at(at, lot),
       given.agreements_at(at, lot),
       given.roster,
     )
-    has_same_gaps(given, claims_on, agreements_on.get(at) else [], at, lot)
+    has_same_gaps(given, grouped.claims, grouped.agreements_on(at), at, lot)
   }
 }
 
-proof fn agrees_with_items<T: Equal>(
+pub proof fn agrees_with_items<T: Equal>(
   given: Given,
   groups: Groups<T>,
   items: [(StreetSide, Ranged<T>)],
