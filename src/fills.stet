@@ -230,17 +230,17 @@ fn gaps_on_side(
   }
 
   var found = List<Gap>()
-  zones = sweep.overlay(positions, [Ranged { span: numbers.all_lots, value: true }])
+  zones = sweep.zones_of(positions)
   for at, zone in zones {
     invariant every lot: Int {
       every value: Station? {
         sweep.says(found, value, lot)
-          == (0 <= lot < sweep.end_of(zones[..at])
+          == (0 <= lot < sweep.end_of_zones(zones[..at])
             and given.near(place.side, lot).gives(value, place, lot))
       }
     }
 
-    nearby = zone.first.map(position => given.stretches[position.value])
+    nearby = zone.items.map(position => given.stretches[position.value])
     prove every lot: Int {
       every value: Station? {
         if zone.span.has(lot) {
@@ -250,7 +250,7 @@ fn gaps_on_side(
       }
     } by {
       finds_the_nearby(
-        nearby, zone.first, positions, zone.span, place, lot, given.stretches, given.renames,
+        nearby, zone.items, positions, zone.span, place, lot, given.stretches, given.renames,
       )
       needs_only_nearby(given, nearby, place, lot)
     }

@@ -147,18 +147,18 @@ pub fn unanimous(judged: [Gap]) -> Coverage {
   }
 
   var fills = Coverage.new()
-  pieces = sweep.overlay<Station?, Bool>(judged, [])
-  for at, piece in pieces {
-    invariant fills.end() <= sweep.end_of(pieces[..at])
+  zones = sweep.zones_of(judged)
+  for at, zone in zones {
+    invariant fills.end() <= sweep.end_of_zones(zones[..at])
     invariant every lot: Int {
       every station: Station {
         fills.sends(station, lot)
-          == (lot < sweep.end_of(pieces[..at]) and all_give(station, lot, judged))
+          == (lot < sweep.end_of_zones(zones[..at]) and all_give(station, lot, judged))
       }
     }
 
-    station = piece.first.first()?.value else continue
-    if piece.first.all(gap => gap.value == station) { fills.add(piece.span, station) }
+    station = zone.items.first()?.value else continue
+    if zone.items.all(gap => gap.value == station) { fills.add(zone.span, station) }
   }
 
   fills

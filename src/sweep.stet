@@ -75,6 +75,39 @@ pub spec fn end_of<A, B>(pieces: [Piece<A, B>]) -> Int {
   if pieces.size == 0 { 0 } else { pieces[pieces.size - 1].span.end }
 }
 
+// Like a piece, for just one set of ranges.
+pub data Zone<T> { span: Span, items: List<Ranged<T>> }
+
+// Returns consecutive zones that have every lot, including those beyond the last range.
+pub fn zones_of<T: Copy + Equal>(items: [Ranged<T>]) -> List<Zone<T>> {
+  claim every zone in result { are_covering(zone.items, items, zone.span) }
+  claim are_consecutive_zones(result) and end_of_zones(result) == numbers.all_lots.end
+
+  var zones = List<Zone<T>>(), start: Lot = 0, cursor = Cursor.new(items)
+  while start < numbers.all_lots.end {
+    invariant cursor.is_at(start, items)
+    invariant are_consecutive_zones(zones) and end_of_zones(zones) == start
+    invariant every zone in zones { are_covering(zone.items, items, zone.span) }
+
+    end = cursor.next_edge() else numbers.all_lots.end
+    zones.push(Zone { span: Span { start, end }, items: cursor.open })
+    cursor.move_to(end)
+    start = end
+  }
+
+  zones
+}
+
+pub spec fn are_consecutive_zones<T>(zones: [Zone<T>]) -> Bool {
+  every i in 0..zones.size {
+    zones[i].span.start == if i == 0 { 0 } else { zones[i - 1].span.end }
+  }
+}
+
+pub spec fn end_of_zones<T>(zones: [Zone<T>]) -> Int {
+  if zones.size == 0 { 0 } else { zones[zones.size - 1].span.end }
+}
+
 fn earlier(a: Lot?, b: Lot?) -> Lot? {
   if a is some(x) and b is some(y) { min(x, y) } else { a else b }
 }

@@ -32,3 +32,13 @@ test "a gap is a piece too" {
   expect pieces.map(piece => (piece.span.start, piece.first.size, piece.second.size))
     == [(0, 0, 0), (1, 1, 0), (2, 0, 0), (5, 1, 0), (6, 1, 1), (7, 0, 1)]
 }
+
+test "each lot is in one zone, which has just the ranges that cover it" (a: List<(Small, Small)>) {
+  items = numbered(a)
+  zones = zones_of(items)
+  for lot in List.filled_by(20, i => i) + [numbers.all_lots.end - 1] {
+    here = zones.filter(zone => zone.span.has(lot))
+    expect here.size == 1
+    expect here[0].items.map(item => item.value).sorted() == values_at(items, lot)
+  }
+}
