@@ -4,10 +4,11 @@ part fills, guarantees, proofs/fills, proofs/guarantees
 import ./coverage { Station }
 import ./dispatch { StreetSide, Table }
 import ./findings { Finding, Kind }
-import ./gaps { Gap }
-import ./groups { Grouped, Groups, are_grouped, is_in }
+import ./gaps
+import ./groups { Grouped, Groups, are_grouped, has_value, is_in }
 import ./joins { Alias, Joins }
 import ./numbers { GapSize, Lot, Side, Span }
+import ./proposals { Proposal }
 import ./renames { Renames }
 import ./roster { Roster }
 import ./rules { Given }

@@ -1,84 +1,19 @@
-// Finds the gaps on one side of a street, and the station that can fill each.
+// Finds the gaps on one side of a street, and the station around each.
 import ./coverage { Coverage, Station }
-import ./numbers { GapSize, Lot, Span }
+import ./numbers { Lot, Span }
 import ./roster { Roster }
 import ./rules
 import ./survey
 import ./sweep { Ranged }
 import ./verdict { Agreement, Claim }
 
-// A run of unlisted lots between listed ones, with the station that can fill it, if one can.
-pub type Gap = Ranged<Station?>
-
-// Returns each gap whole, however the agreements cut it.
-pub fn find(
-  claims: [Ranged<Claim>],
-  agreements: [Ranged<Agreement>],
-  roster: Roster,
-  fill_gaps: GapSize,
-) -> List<Gap> {
-  claim every lot: Int { has_gap(result, lot) == is_in_gap(lot, claims) }
-  claim every gap in result {
-    every lot: Int {
-      every station: Station {
-        if gap.span.has(lot) {
-          (gap.value == station) == can_fill(station, lot, claims, agreements, roster, fill_gaps)
-        }
-      }
-    }
-  }
-
-  whole_gaps(claims, agreements, roster).map(gap => {
-    is_fillable = gap.span.end - gap.span.start <= fill_gaps and not gap.value.is_opposed
-    Ranged { span: gap.span, value: if is_fillable { gap.value.station } else { none } }
-  })
-}
-
-// Returns the parts of the fills that are in a gap whose neighbors don't both have their station.
-pub fn unlike_neighbors(
-  fills: Coverage,
-  claims: [Ranged<Claim>],
-  agreements: [Ranged<Agreement>],
-  roster: Roster,
-) -> List<Ranged<Station>> {
-  claim every lot: Int {
-    every station: Station {
-      sweep.says(result, station, lot)
-        == (fills.sends(station, lot)
-          and not suits_neighbors(station, lot, claims, agreements, roster))
-    }
-  }
-
-  var unlike = List<Ranged<Station>>()
-  found = whole_gaps(claims, agreements, roster)
-  pieces = sweep.overlay(fills.rows, found)
-  for at, piece in pieces {
-    invariant every lot: Int {
-      every station: Station {
-        sweep.says(unlike, station, lot)
-          == (lot < sweep.end_of(pieces[..at])
-            and fills.sends(station, lot)
-            and any gap in found { gap.span.has(lot) and gap.value.station != station })
-      }
-    }
-
-    station = piece.first.first()?.value else continue
-    if piece.second.any(gap => gap.value.station != station) {
-      unlike.push(Ranged { span: piece.span, value: station })
-    }
-  }
-
-  unlike
-}
-
 // The station that both of a gap's neighbors have, and whether an agreement in it names another.
-data Neighbors { station: Station?, is_opposed: Bool }
+pub data Neighbors { station: Station?, is_opposed: Bool }
 
-fn whole_gaps(
-  claims: [Ranged<Claim>],
-  agreements: [Ranged<Agreement>],
-  roster: Roster,
-) -> List<Ranged<Neighbors>> {
+// A whole run of unlisted lots between listed ones, however the agreements cut it.
+pub type Gap = Ranged<Neighbors>
+
+pub fn find(claims: [Ranged<Claim>], agreements: [Ranged<Agreement>], roster: Roster) -> List<Gap> {
   claim every lot: Int { has_gap(result, lot) == is_in_gap(lot, claims) }
   claim every gap in result { is_right(gap, claims, agreements, roster) }
   claim every gap in result {
@@ -89,7 +24,7 @@ fn whole_gaps(
     }
   }
 
-  var found = List<Ranged<Neighbors>>(), listed_end: Lot? = none
+  var found = List<Gap>(), listed_end: Lot? = none
 
   // The last listed lot's station, and whether an agreement on a lot since then names another.
   var below: Station? = none, is_opposed = false
@@ -140,8 +75,45 @@ fn whole_gaps(
   found
 }
 
+// Returns the parts of the fills that are in a gap whose neighbors don't both have their station.
+pub fn unlike_neighbors(
+  fills: Coverage,
+  claims: [Ranged<Claim>],
+  agreements: [Ranged<Agreement>],
+  roster: Roster,
+) -> List<Ranged<Station>> {
+  claim every lot: Int {
+    every station: Station {
+      sweep.says(result, station, lot)
+        == (fills.sends(station, lot)
+          and not suits_neighbors(station, lot, claims, agreements, roster))
+    }
+  }
+
+  var unlike = List<Ranged<Station>>()
+  found = find(claims, agreements, roster)
+  pieces = sweep.overlay(fills.rows, found)
+  for at, piece in pieces {
+    invariant every lot: Int {
+      every station: Station {
+        sweep.says(unlike, station, lot)
+          == (lot < sweep.end_of(pieces[..at])
+            and fills.sends(station, lot)
+            and any gap in found { gap.span.has(lot) and gap.value.station != station })
+      }
+    }
+
+    station = piece.first.first()?.value else continue
+    if piece.second.any(gap => gap.value.station != station) {
+      unlike.push(Ranged { span: piece.span, value: station })
+    }
+  }
+
+  unlike
+}
+
 // A house can be in a gap under several names. It's only filled if they all give the same station.
-pub fn unanimous(judged: [Gap]) -> Coverage {
+pub fn unanimous(judged: [Ranged<Station?>]) -> Coverage {
   claim every lot: Int {
     every station: Station { result.sends(station, lot) == all_give(station, lot, judged) }
   }
@@ -170,7 +142,7 @@ pub spec fn has_gap<T>(found: [Ranged<T>], lot: Int) -> Bool {
   any gap in found { gap.span.has(lot) }
 }
 
-pub spec fn all_give(station: Station, lot: Int, judged: [Gap]) -> Bool {
+pub spec fn all_give(station: Station, lot: Int, judged: [Ranged<Station?>]) -> Bool {
   has_gap(judged, lot) and every gap in judged {
     if gap.span.has(lot) { gap.value == station }
   }
@@ -216,8 +188,8 @@ pub spec fn surrounds(
     and rules.should_respond(station, span.end, claims, agreements, roster)
 }
 
-spec fn is_right(
-  gap: Ranged<Neighbors>,
+pub spec fn is_right(
+  gap: Gap,
   claims: [Ranged<Claim>],
   agreements: [Ranged<Agreement>],
   roster: Roster,
@@ -242,33 +214,5 @@ pub spec fn suits_neighbors(
     if span.has(lot) and is_whole_gap(span, claims) {
       surrounds(station, span, claims, agreements, roster)
     }
-  }
-}
-
-pub spec fn is_bridged(
-  station: Station,
-  span: Span,
-  claims: [Ranged<Claim>],
-  agreements: [Ranged<Agreement>],
-  roster: Roster,
-  fill_gaps: Int,
-) -> Bool {
-  span.end - span.start <= fill_gaps
-    and surrounds(station, span, claims, agreements, roster)
-    and all_name(station, span.start, span.end, agreements)
-}
-
-pub spec fn can_fill(
-  station: Station,
-  lot: Int,
-  claims: [Ranged<Claim>],
-  agreements: [Ranged<Agreement>],
-  roster: Roster,
-  fill_gaps: Int,
-) -> Bool {
-  any span: Span {
-    span.has(lot)
-      and is_whole_gap(span, claims)
-      and is_bridged(station, span, claims, agreements, roster, fill_gaps)
   }
 }

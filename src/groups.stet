@@ -103,6 +103,27 @@ fn add_under<T: Copy + Equal>(edit groups: Groups<T>, aliases: [Alias], item: Ra
   }
 }
 
+// Adds one side's items to a list that can be grouped.
+pub fn add_at<T: Copy + Equal>(
+  edit found: List<(StreetSide, Ranged<T>)>,
+  place: StreetSide,
+  added: [Ranged<T>],
+) {
+  from added
+
+  claim every at: StreetSide {
+    every lot: Int {
+      every value: T {
+        has_value(found, at, value, lot)
+          == (has_value(old found, at, value, lot)
+            or (at == place and sweep.says(added, value, lot)))
+      }
+    }
+  }
+
+  found.append(added.map(item => (place, item)))
+}
+
 pub spec fn is_in<T: Equal>(groups: Groups<T>, place: StreetSide, value: T, lot: Int) -> Bool {
   groups.get(place) is some(group) and sweep.says(group, value, lot)
 }
@@ -110,7 +131,7 @@ pub spec fn is_in<T: Equal>(groups: Groups<T>, place: StreetSide, value: T, lot:
 pub spec fn are_grouped<T: Equal>(
   groups: Groups<T>,
   items: [(StreetSide, Ranged<T>)],
-  all_stretches: [Stretch],
+  stretches: [Stretch],
   renames: Renames,
 ) -> Bool {
   every place: StreetSide {
@@ -119,9 +140,18 @@ pub spec fn are_grouped<T: Equal>(
         is_in(groups, place, value, lot) == any (at, item) in items {
           item.value == value
             and item.span.has(lot)
-            and are_joined(renames.current(at), place, lot, all_stretches, renames)
+            and are_joined(renames.current(at), place, lot, stretches, renames)
         }
       }
     }
   }
+}
+
+pub spec fn has_value<T: Equal>(
+  items: [(StreetSide, Ranged<T>)],
+  place: StreetSide,
+  value: T,
+  lot: Int,
+) -> Bool {
+  any (at, item) in items { at == place and item.value == value and item.span.has(lot) }
 }
