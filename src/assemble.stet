@@ -1,22 +1,21 @@
 // Puts the counties' claims together into a candidate table.
-part fills, guarantees, proofs/fills, proofs/guarantees
+part guarantees, proofs/guarantees
 
 import ./coverage { Station }
 import ./dispatch { StreetSide, Table }
+import ./fills
 import ./findings { Finding, Kind }
-import ./gaps
-import ./groups { Grouped, Groups, are_grouped, has_value, is_in }
-import ./joins { Alias, Joins }
-import ./numbers { GapSize, Lot, Side, Span }
-import ./proposals { Proposal }
+import ./groups { Grouped }
+import ./numbers { Side, Span }
 import ./renames { Renames }
 import ./roster { Roster }
 import ./rules { Given }
-import ./stretches { Stretch, are_joined }
+import ./stretches
 import ./survey
 import ./sweep { Ranged }
 import ./unlisted { UnlistedName }
 import ./verdict { Agreement, Claim }
+import ./gaps
 
 pub data Candidate {
   lookup: Table,
@@ -89,9 +88,9 @@ pub fn assemble(given: Given) -> Candidate {
   }
 
   grouped = Grouped(given)
-  fills = find_fills(grouped)
-  proof fills_keep_to_gaps(fills, grouped)
-  var (lookup, findings) = survey_all(grouped, fills)
+  filled = fills.find(grouped)
+  proof fills.keep_to_gaps(filled, grouped)
+  var (lookup, findings) = survey_all(grouped, filled)
   proof groups.follows_the_rules(grouped)
   prove every at: StreetSide {
     every lot: Int {
@@ -101,7 +100,7 @@ pub fn assemble(given: Given) -> Candidate {
       }
     }
   } by {
-    prove has_right_stations(lookup, at, grouped, fills)
+    prove has_right_stations(lookup, at, grouped, filled)
   }
 
   add_former_names(edit lookup, given.renames)
@@ -113,47 +112,50 @@ pub fn assemble(given: Given) -> Candidate {
 }
 
 // Returns the table and the findings, under the streets' current names.
-fn survey_all(grouped: Grouped, fills: Table) -> (Table, List<(StreetSide, Finding)>) {
+fn survey_all(grouped: Grouped, filled: Table) -> (Table, List<(StreetSide, Finding)>) {
   proved require every at: StreetSide {
     every lot: Int {
-      if fills.coverage_of(at).serves(lot) { not gaps.is_listed(lot, grouped.claims_on(at)) }
+      if filled.coverage_of(at).serves(lot) { not gaps.is_listed(lot, grouped.claims_on(at)) }
     }
   }
 
-  claim every at, _ in result.0.sides { grouped.claims.has(at) or fills.sides.has(at) }
-  claim every at: StreetSide { has_right_stations(result.0, at, grouped, fills) }
+  claim every at, _ in result.0.sides { grouped.claims.has(at) or filled.sides.has(at) }
+  claim every at: StreetSide { has_right_stations(result.0, at, grouped, filled) }
 
-  claim every at: StreetSide { has_right_findings(result.1, at, grouped, fills) }
+  claim every at: StreetSide { has_right_findings(result.1, at, grouped, filled) }
 
-  claim has_right_fillers(result.1, fills)
+  claim has_right_fillers(result.1, filled)
 
   var lookup = Table {}, findings = List<(StreetSide, Finding)>()
 
   // A name that has no listed house can still have one that's filled under another name.
   places = dispatch.in_order(
-    grouped.claims.keys() + fills.sides.keys().filter(at => not grouped.claims.has(at))
+    grouped.claims.keys() + filled.sides.keys().filter(at => not grouped.claims.has(at))
   )
   for done, place in places {
     invariant every at: StreetSide { lookup.sides.has(at) == places[..done].has(at) }
     invariant every (at, _) in findings { places[..done].has(at) }
-    invariant every at in places[..done] { has_right_stations(lookup, at, grouped, fills) }
+    invariant every at in places[..done] { has_right_stations(lookup, at, grouped, filled) }
 
-    invariant every at in places[..done] { has_right_findings(findings, at, grouped, fills) }
+    invariant every at in places[..done] { has_right_findings(findings, at, grouped, filled) }
 
-    invariant has_right_fillers(findings, fills)
+    invariant has_right_fillers(findings, filled)
 
-    found = survey.filled(
-      grouped.claims_on(place),
-      grouped.agreements_on(place),
-      grouped.given.roster,
-      fills.coverage_of(place),
-    )
+    var found =
+      survey.survey(grouped.claims_on(place), grouped.agreements_on(place), grouped.given.roster)
+    prove every lot: Int {
+      not (filled.coverage_of(place).serves(lot) and found.coverage.serves(lot))
+    } by {
+      coverage.serves_by_a_station(found.coverage, lot)
+    }
+
+    fills.add_to(edit found, filled.coverage_of(place))
     lookup.sides[place] = found.coverage
     findings.append(found.findings.map(finding => (place, finding)))
   }
 
   prove every at: StreetSide {
-    places.has(at) == (grouped.claims.has(at) or fills.sides.has(at))
+    places.has(at) == (grouped.claims.has(at) or filled.sides.has(at))
   }
 
   (lookup, findings)
@@ -187,7 +189,7 @@ spec fn has_right_stations(
   lookup: Table,
   place: StreetSide,
   grouped: Grouped,
-  fills: Table,
+  filled: Table,
 ) -> Bool {
   every lot: Int {
     every station: Station {
@@ -198,7 +200,7 @@ spec fn has_right_stations(
           grouped.claims_on(place),
           grouped.agreements_on(place),
           grouped.given.roster,
-        ) or fills.coverage_of(place).sends(station, lot))
+        ) or filled.coverage_of(place).sends(station, lot))
     }
   }
 }
@@ -207,7 +209,7 @@ spec fn has_right_findings(
   findings: [(StreetSide, Finding)],
   place: StreetSide,
   grouped: Grouped,
-  fills: Table,
+  filled: Table,
 ) -> Bool {
   every lot: Int {
     every kind: Kind {
@@ -220,17 +222,17 @@ spec fn has_right_findings(
           grouped.agreements_on(place),
           grouped.given.roster,
         ),
-        fills.coverage_of(place).serves(lot),
+        filled.coverage_of(place).serves(lot),
       )
     }
   }
 }
 
-spec fn has_right_fillers(findings: [(StreetSide, Finding)], fills: Table) -> Bool {
+spec fn has_right_fillers(findings: [(StreetSide, Finding)], filled: Table) -> Bool {
   every (place, finding) in findings {
     every lot: Int {
       if finding.filled_by is some(station) and finding.span.has(lot) {
-        fills.coverage_of(place).sends(station, lot)
+        filled.coverage_of(place).sends(station, lot)
       }
     }
   }

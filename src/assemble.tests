@@ -1,9 +1,10 @@
 // Compares the candidate with a model that works out one house number at a time.
 import ./coverage { Station }
 import ./lookalikes { Border }
+import ./numbers { GapSize }
 import ./renames { Rename }
 import ./segments { Frontage, Segment }
-import ./stretches { StretchName }
+import ./stretches { Stretch, StretchName }
 
 const top_number = 13
 type Number = Int where 1 <= it <= top_number

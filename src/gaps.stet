@@ -1,5 +1,5 @@
 // Finds the gaps on one side of a street, and the station around each.
-import ./coverage { Coverage, Station }
+import ./coverage { Station }
 import ./numbers { Lot, Span }
 import ./roster { Roster }
 import ./rules
@@ -75,77 +75,10 @@ pub fn find(claims: [Ranged<Claim>], agreements: [Ranged<Agreement>], roster: Ro
   found
 }
 
-// Returns the parts of the fills that are in a gap whose neighbors don't both have their station.
-pub fn unlike_neighbors(
-  fills: Coverage,
-  claims: [Ranged<Claim>],
-  agreements: [Ranged<Agreement>],
-  roster: Roster,
-) -> List<Ranged<Station>> {
-  claim every lot: Int {
-    every station: Station {
-      sweep.says(result, station, lot)
-        == (fills.sends(station, lot)
-          and not suits_neighbors(station, lot, claims, agreements, roster))
-    }
-  }
-
-  var unlike = List<Ranged<Station>>()
-  found = find(claims, agreements, roster)
-  pieces = sweep.overlay(fills.rows, found)
-  for at, piece in pieces {
-    invariant every lot: Int {
-      every station: Station {
-        sweep.says(unlike, station, lot)
-          == (lot < sweep.end_of(pieces[..at])
-            and fills.sends(station, lot)
-            and any gap in found { gap.span.has(lot) and gap.value.station != station })
-      }
-    }
-
-    station = piece.first.first()?.value else continue
-    if piece.second.any(gap => gap.value.station != station) {
-      unlike.push(Ranged { span: piece.span, value: station })
-    }
-  }
-
-  unlike
-}
-
-// A house can be in a gap under several names. It's only filled if they all give the same station.
-pub fn unanimous(judged: [Ranged<Station?>]) -> Coverage {
-  claim every lot: Int {
-    every station: Station { result.sends(station, lot) == all_give(station, lot, judged) }
-  }
-
-  var fills = Coverage.new()
-  zones = sweep.zones_of(judged)
-  for at, zone in zones {
-    invariant fills.end() <= sweep.end_of_zones(zones[..at])
-    invariant every lot: Int {
-      every station: Station {
-        fills.sends(station, lot)
-          == (lot < sweep.end_of_zones(zones[..at]) and all_give(station, lot, judged))
-      }
-    }
-
-    station = zone.items.first()?.value else continue
-    if zone.items.all(gap => gap.value == station) { fills.add(zone.span, station) }
-  }
-
-  fills
-}
-
-// ## The rules, for one side of one street
+// ## What the claims mean by a gap
 
 pub spec fn has_gap<T>(found: [Ranged<T>], lot: Int) -> Bool {
   any gap in found { gap.span.has(lot) }
-}
-
-pub spec fn all_give(station: Station, lot: Int, judged: [Ranged<Station?>]) -> Bool {
-  has_gap(judged, lot) and every gap in judged {
-    if gap.span.has(lot) { gap.value == station }
-  }
 }
 
 pub spec fn is_listed(lot: Int, claims: [Ranged<Claim>]) -> Bool {

@@ -2,7 +2,7 @@
 import ./coverage { Coverage, Station }
 import ./findings { Finding, Kind }
 import ./roster { Roster }
-import ./rules { is_claimed_by, is_within_listing, once_filled, should_report, should_respond }
+import ./rules { is_claimed_by, is_within_listing, should_report, should_respond }
 import ./sweep { Piece, Ranged }
 import ./verdict { Agreement, Claim, Verdict }
 
@@ -130,127 +130,12 @@ fn kind_of(outcome: Verdict, claims: [Ranged<Claim>], agreements: [Ranged<Agreem
   }
 }
 
-// Surveys a side, and fills some lots that it doesn't list.
-pub fn filled(
-  claims: [Ranged<Claim>],
-  agreements: [Ranged<Agreement>],
-  roster: Roster,
-  fills: Coverage,
-) -> Survey {
-  proved require every lot: Int {
-    if fills.serves(lot) {
-      not any item in claims { item.span.has(lot) }
-    }
-  }
-
-  claim every lot: Int {
-    every station: Station {
-      result.coverage.sends(station, lot)
-        == (should_respond(station, lot, claims, agreements, roster) or fills.sends(station, lot))
-    }
-  }
-
-  claim every lot: Int {
-    every kind: Kind {
-      has_finding(kind, lot, result.findings) == once_filled(
-        kind,
-        should_report(kind, lot, claims, agreements, roster),
-        fills.serves(lot),
-      )
-    }
-  }
-
-  claim every finding in result.findings {
-    every lot: Int {
-      if finding.filled_by is some(station) and finding.span.has(lot) { fills.sends(station, lot) }
-    }
-  }
-
-  var found = survey(claims, agreements, roster)
-  prove every lot: Int { not (fills.serves(lot) and found.coverage.serves(lot)) } by {
-    coverage.serves_by_a_station(found.coverage, lot)
-  }
-
-  found.fill(fills)
-  found
-}
-
-// Adds rows for lots that aren't listed. Each is reported as filled, and no longer as a gap.
-fn Survey.fill(edit self, fills: Coverage) {
-  claim every lot: Int {
-    every station: Station {
-      @coverage.sends(station, lot)
-        == if (old self).coverage.serves(lot) {
-          (old self).coverage.sends(station, lot)
-        } else {
-          fills.sends(station, lot)
-        }
-    }
-  }
-
-  claim every lot: Int {
-    every kind: Kind {
-      has_finding(kind, lot, @findings)
-        == once_filled(kind, has_finding(kind, lot, old @findings), fills.serves(lot))
-    }
-  }
-
-  // A filled line gives the station that fills it.
-  claim every finding in @findings {
-    (old @findings).has(finding)
-      or finding.filled_by is none
-      or any row in fills.rows { row.span == finding.span and finding.filled_by == row.value }
-  }
-
-  if fills.rows.is_empty() { return }
-
-  @coverage = @coverage.joined_with(fills)
-  gaps = @findings.filter(finding => finding.kind is :gap)
-  @findings.retain(finding => finding.kind is not :gap)
-  @findings.append(left_open(gaps, fills))
-  @findings.append(fills.rows.map(row => Finding {
-    kind: :filled,
-    span: row.span,
-    filled_by: row.value,
-  }))
-
-  @findings.sort_by(finding => finding.span.start)
-}
-
-// Returns the parts of the gaps that aren't filled. Near a stretch, a gap can be filled in part.
-fn left_open(gaps: [Finding], fills: Coverage) -> List<Finding> {
-  claim every finding in result { finding.kind is :gap }
-  claim every lot: Int {
-    has_finding(:gap, lot, result)
-      == (not fills.serves(lot) and any gap in gaps { gap.span.has(lot) })
-  }
-
-  var open = List<Finding>()
-  ranges = gaps.map(gap => Ranged { span: gap.span, value: gap.agreements })
-  cuts = sweep.overlay(ranges, fills.rows)
-  for at, cut in cuts {
-    invariant every finding in open { finding.kind is :gap }
-    invariant every lot: Int {
-      has_finding(:gap, lot, open)
-        == (lot < sweep.end_of(cuts[..at])
-          and not fills.serves(lot)
-          and any gap in ranges { gap.span.has(lot) })
-    }
-
-    if cut.second.is_empty() and cut.first.first() is some(gap) {
-      open.push(Finding { kind: :gap, span: cut.span, agreements: gap.value })
-    }
-  }
-
-  open
-}
-
 // Whether a finding says that the lot has no station.
 spec fn is_reported_unserved(lot: Int, findings: [Finding]) -> Bool {
   any finding in findings { finding.span.has(lot) and not finding.kind.is_served }
 }
 
-spec fn has_finding(kind: Kind, lot: Int, findings: [Finding]) -> Bool {
+pub spec fn has_finding(kind: Kind, lot: Int, findings: [Finding]) -> Bool {
   any finding in findings { finding.span.has(lot) and finding.kind == kind }
 }
 

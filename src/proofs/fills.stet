@@ -1,7 +1,13 @@
 // Why the steps of filling give each house the rules' answer.
-part of assemble
+part of fills
 
-proof fn follows_the_gaps(
+spec fn all_give(station: Station, lot: Int, proposed: [Proposal]) -> Bool {
+  gaps.has_gap(proposed, lot) and every gap in proposed {
+    if gap.span.has(lot) { gap.value == station }
+  }
+}
+
+proof fn follows_the_proposals(
   by_side: Groups<Station?>,
   found: [(StreetSide, Proposal)],
   given: Given,
@@ -18,8 +24,7 @@ proof fn follows_the_gaps(
   claim every place: StreetSide {
     every lot: Int {
       every station: Station {
-        gaps.all_give(station, lot, by_side.get(place) else [])
-          == given.is_offered(station, place, lot)
+        all_give(station, lot, by_side.get(place) else []) == given.is_offered(station, place, lot)
       }
     }
   } by {
@@ -46,7 +51,7 @@ proof fn follows_the_gaps(
 }
 
 proof fn gives_one_answer(
-  judged: [Proposal],
+  proposed: [Proposal],
   given: Given,
   station: Station,
   place: StreetSide,
@@ -55,31 +60,31 @@ proof fn gives_one_answer(
   spec here = given.near(place.side, lot)
 
   require every value: Station? {
-    sweep.says(judged, value, lot) == any name: StreetSide {
+    sweep.says(proposed, value, lot) == any name: StreetSide {
       given.joins(name, place, lot) and here.gives(value, name, lot)
     }
   }
 
-  claim gaps.all_give(station, lot, judged) == given.is_offered(station, place, lot)
+  claim all_give(station, lot, proposed) == given.is_offered(station, place, lot)
 
   prove every name: StreetSide {
     if given.joins(name, place, lot) and here.is_gap(name, lot) {
-      any gap in judged { gap.span.has(lot) and here.gives(gap.value, name, lot) }
+      any gap in proposed { gap.span.has(lot) and here.gives(gap.value, name, lot) }
     }
   } by {
     prove every other: Station {
-      if here.can_fill(other, name, lot) { sweep.says(judged, some(other), lot) }
+      if here.can_fill(other, name, lot) { sweep.says(proposed, some(other), lot) }
     } by {
       prove here.gives(some(other), name, lot)
     }
 
-    if here.gives(none, name, lot) { prove sweep.says(judged, none, lot) }
+    if here.gives(none, name, lot) { prove sweep.says(proposed, none, lot) }
   }
 
-  prove every gap in judged {
+  prove every gap in proposed {
     if gap.span.has(lot) and given.is_offered(station, place, lot) { gap.value == station }
   } by {
-    prove sweep.says(judged, gap.value, lot)
+    prove sweep.says(proposed, gap.value, lot)
     prove every name: StreetSide {
       if here.gives(gap.value, name, lot) and here.can_fill(station, name, lot) {
         gap.value == station
@@ -90,7 +95,7 @@ proof fn gives_one_answer(
   }
 }
 
-spec fn is_unlike(
+spec fn is_objected_to(
   station: Station,
   place: StreetSide,
   lot: Int,
@@ -145,14 +150,14 @@ proof fn has_same_neighbors(grouped: Grouped, station: Station, place: StreetSid
 }
 
 proof fn follows_the_neighbors(
-  stopped_on: Groups<Station>,
-  unlike: [(StreetSide, Ranged<Station>)],
+  stopped: Groups<Station>,
+  objections: [(StreetSide, Ranged<Station>)],
   offers: Table,
   grouped: Grouped,
 ) {
   spec given = grouped.given
 
-  require are_grouped(stopped_on, unlike, given.stretches, given.renames)
+  require are_grouped(stopped, objections, given.stretches, given.renames)
   require every place, _ in offers.sides {
     not given.renames.latest.has((place.town, place.street))
   }
@@ -168,7 +173,8 @@ proof fn follows_the_neighbors(
   require every place: StreetSide {
     every lot: Int {
       every station: Station {
-        has_value(unlike, place, station, lot) == is_unlike(station, place, lot, offers, grouped)
+        has_value(objections, place, station, lot)
+          == is_objected_to(station, place, lot, offers, grouped)
       }
     }
   }
@@ -176,22 +182,22 @@ proof fn follows_the_neighbors(
   claim every place: StreetSide {
     every lot: Int {
       every station: Station {
-        (given.is_offered(station, place, lot) and not is_in(stopped_on, place, station, lot))
+        (given.is_offered(station, place, lot) and not is_in(stopped, place, station, lot))
           == given.should_fill(station, place, lot)
       }
     }
   } by {
-    prove every (at, item) in unlike { given.renames.current(at) == at } by {
-      prove has_value(unlike, at, item.value, item.span.start)
+    prove every (at, item) in objections { given.renames.current(at) == at } by {
+      prove has_value(objections, at, item.value, item.span.start)
     }
 
-    prove is_in(stopped_on, place, station, lot) == any name: StreetSide {
-      given.joins(name, place, lot) and has_value(unlike, name, station, lot)
+    prove is_in(stopped, place, station, lot) == any name: StreetSide {
+      given.joins(name, place, lot) and has_value(objections, name, station, lot)
     }
 
     prove every name: StreetSide {
       if given.joins(name, place, lot) {
-        has_value(unlike, name, station, lot)
+        has_value(objections, name, station, lot)
           == (given.is_offered(station, place, lot)
             and not given.suits_neighbors(station, name, lot))
       }
@@ -203,7 +209,7 @@ proof fn follows_the_neighbors(
   }
 }
 
-proof fn fills_keep_to_gaps(fills: Table, grouped: Grouped) {
+pub proof fn keep_to_gaps(fills: Table, grouped: Grouped) {
   spec given = grouped.given
 
   require every place: StreetSide {
