@@ -65,27 +65,10 @@ pub fn assemble(given: Given) -> Candidate {
 
   // A name is reported exactly when renames finally lead to it or a stretch has it, and the
   // counties don't list it, or when just an agreement has it.
-  claim unlisted.has_right_names(
-    result.unlisted_names, given.claims, given.agreements, given.renames, given.stretches,
-  )
+  claim unlisted.has_right_names(result.unlisted_names, given)
 
   // So if none is reported, none is missing.
-  claim if result.unlisted_names.is_empty() {
-    (every (town, _), name in given.renames.latest {
-      any (place, _) in given.claims { place.town == town and place.street == name }
-    })
-      and every stretch in given.stretches {
-        every name in stretch.names {
-          name.callers_only or unlisted.has_house_under(name, stretch, given.claims, given.renames)
-        }
-      }
-  }
-
-  claim if result.unlisted_names.is_empty() {
-    every (place, _) in given.agreements {
-      unlisted.is_known(place, given.claims, given.renames, given.stretches)
-    }
-  }
+  claim if result.unlisted_names.is_empty() { unlisted.none_is_missing(given) }
 
   grouped = Grouped(given)
   filled = fills.find(grouped)
@@ -104,10 +87,8 @@ pub fn assemble(given: Given) -> Candidate {
   }
 
   add_former_names(edit lookup, given.renames)
-  unlisted_names = unlisted.find(given.claims, given.agreements, given.renames, given.stretches)
-  proof unlisted.if_none_is_reported(
-    unlisted_names, given.claims, given.agreements, given.renames, given.stretches,
-  )
+  unlisted_names = unlisted.find(given)
+  proof unlisted.if_none_is_reported(unlisted_names, given)
   Candidate { lookup, findings, unlisted_names }
 }
 

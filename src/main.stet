@@ -43,14 +43,6 @@ claim before tables.Tables.save_candidate(_, lookup, _) {
     }
 }
 
-spec fn follows(given: Given, config: Config) -> Bool {
-  given.agreements == config.agreements
-    and identical(given.renames, config.renames)
-    and given.stretches == config.stretches
-    and identical(given.roster, config.roster)
-    and given.fill_gaps == config.fill_gaps
-}
-
 // If the config lists the stations, the candidate sends no other to any address.
 claim before tables.Tables.save_candidate(_, lookup, _) {
   last load_config returned config and every place: StreetSide {
@@ -195,33 +187,12 @@ fn refresh(folder: Path) -> Exit {
             }
   }
 
-  // A rename that leads to a name with no listed house may be mistyped, and hide a conflict.
+  // A name in the config that nobody lists may be mistyped, and hide a conflict or guard nothing.
   claim if succeeds and result is :done {
     last load_config returned config
       and last assemble.assemble(given) returned _
-      and every (town, _), name in config.renames.latest {
-        any (place, _) in given.claims { place.town == town and place.street == name }
-      }
-  }
-
-  // So may a stretch's name under which none of its numbers is listed.
-  claim if succeeds and result is :done {
-    last load_config returned config
-      and last assemble.assemble(given) returned _
-      and every stretch in config.stretches {
-        every name in stretch.names {
-          name.callers_only or unlisted.has_house_under(name, stretch, given.claims, config.renames)
-        }
-      }
-  }
-
-  // An agreement on a name that nobody else has guards nothing, and may be mistyped too.
-  claim if succeeds and result is :done {
-    last load_config returned config
-      and last assemble.assemble(given) returned _
-      and every (place, _) in config.agreements {
-        unlisted.is_known(place, given.claims, config.renames, config.stretches)
-      }
+      and follows(given, config)
+      and unlisted.none_is_missing(given)
   }
 
   config = load_config() catch e { fail Failure { exit: :bad_config, message: "{e}" } }
@@ -397,4 +368,13 @@ fn main() -> u8 {
   }
 
   exit.code
+}
+
+// Whether the inputs have just the config's declarations.
+spec fn follows(given: Given, config: Config) -> Bool {
+  given.agreements == config.agreements
+    and identical(given.renames, config.renames)
+    and given.stretches == config.stretches
+    and identical(given.roster, config.roster)
+    and given.fill_gaps == config.fill_gaps
 }

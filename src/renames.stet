@@ -97,10 +97,16 @@ pub fn Renames.new(renames: [Rename]) -> Renames fails error.Error {
   Renames { latest }
 }
 
+pub fn Renames.current_name(self, town: Name, street: Name) -> Name {
+  claim result == @name_today(town, street)
+
+  @latest.get((town, street)) else street
+}
+
 // Returns the same side of the same street, under its name today.
 pub fn Renames.current(self, place: StreetSide) -> StreetSide {
   claim result.town == place.town and result.side == place.side
   claim result.street == @name_today(place.town, place.street)
 
-  StreetSide { ..place, street: @latest.get((place.town, place.street)) else place.street }
+  StreetSide { ..place, street: @current_name(place.town, place.street) }
 }
