@@ -10,10 +10,9 @@ import ./coverage { Station }
 import ./dispatch { StreetSide }
 import ./lookalikes { Border }
 import ./names { Name }
-import ./numbers { GapSize, HouseNumber, Side, Span }
+import ./numbers { GapSize, HouseNumber, Parity, Side }
 import ./renames { Rename, Renames }
 import ./roster { Roster }
-import ./segments { Parity }
 import ./stretches { Stretch, StretchName }
 import ./sweep { Ranged }
 import ./verdict { Agreement }
@@ -129,7 +128,7 @@ pub fn Declared.checked(self) -> Config fails error.Error {
   if first.name == second.name { fail error.other("both counties are called {first.name}") }
 
   roster: Roster = match @stations {
-    some(listed) => :only(Set<Station>.of(listed.map(station => station)))
+    some(listed) => :only(Set<Station>.of(listed))
     none => :any_station
   }
 
@@ -167,19 +166,9 @@ fn DeclaredStretch.checked(self) -> Stretch fails error.Error {
     fail error.other("stretch {@id} needs two names that differ in standard spelling")
   }
 
-  spans = @spans() else fail error.other("stretch {@id} has to start and end on {@side} numbers")
+  spans = @side.spans(@from, @to)
+    else fail error.other("stretch {@id} has to start and end on {@side} numbers")
   Stretch { id: @id, spans, names: spelled }
-}
-
-// Returns none if an end isn't on the stretch's side.
-fn DeclaredStretch.spans(self) -> List<(Side, Span)>? {
-  side: Side = match @side {
-    :both => return Side.all.filter_map(side => (side, try numbers.span_between(side, @from, @to)))
-    :odd => :odd
-    :even => :even
-  }
-
-  [(side, try numbers.span_on(side, @from, @to))]
 }
 
 fn DeclaredName.checked(self) -> StretchName? {
@@ -199,7 +188,7 @@ fn DeclaredAgreement.checked(self, roster: Roster) -> (StreetSide, Ranged<Agreem
   span = numbers.span_on(@side, @from, @to)
     else fail error.other("agreement {@id} has to start and end on {@side} numbers")
   place = StreetSide { town: name_of(@town), street: name_of(@street), side: @side }
-  instead_of: List<Station> = @instead_of.map(rival => rival)
+  instead_of: List<Station> = @instead_of
   (place, Ranged { span, value: Agreement { id: @id, station: @station, instead_of } })
 }
 

@@ -80,3 +80,21 @@ pub fn span_on(side: Side, from: HouseNumber, to: HouseNumber) -> Span? {
   if side_of(from) != side or side_of(to) != side { return none }
   span_between(side, from, to)
 }
+
+// Which of the numbers between two ends a range has.
+pub type Parity = odd | even | both
+
+pub fn parity_of(number: HouseNumber) -> Parity {
+  if side_of(number) is :odd { :odd } else { :even }
+}
+
+// Returns a range's lots on each of its sides, or none if an end doesn't have its parity.
+pub fn Parity.spans(self, from: HouseNumber, to: HouseNumber) -> List<(Side, Span)>? {
+  side: Side = match self {
+    :both => return Side.all.filter_map(side => (side, try span_between(side, from, to)))
+    :odd => :odd
+    :even => :even
+  }
+
+  [(side, try span_on(side, from, to))]
+}

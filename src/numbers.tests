@@ -13,6 +13,13 @@ test "a range on one side can't end on the other" {
   expect span_on(:even, 101, 199) is none
 }
 
+test "a range has a span on each side of its parity, unless an end doesn't have that parity" {
+  expect Parity.both.spans(5, 2)
+    == [(:odd, Span { start: 1, end: 3 }), (:even, Span { start: 1, end: 3 })]
+  expect Parity.even.spans(2, 4) == [(:even, Span { start: 1, end: 3 })]
+  expect each(Parity.odd, Parity.even).spans(5, 2) is none
+}
+
 test "the smallest and largest numbers come back unchanged" {
   number = each(0, 1, Int.max_value() - 1, Int.max_value())
   side = side_of(number)

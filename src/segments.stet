@@ -4,7 +4,7 @@ import unicode
 import ./coverage { Station }
 import ./dispatch { StreetSide }
 import ./names { Name }
-import ./numbers { HouseNumber, Side, Span }
+import ./numbers { HouseNumber, Parity, Side, Span }
 import ./sweep { Ranged }
 import ./verdict { Claim }
 
@@ -29,8 +29,6 @@ pub data Frontage {
   station: Text?,
   station_county: Text?,  // Whose station it is, if it isn't the listing county's.
 }
-
-pub type Parity = odd | even | both
 
 pub table Problem | message: Str {
   no_street       | "it has house numbers but no street name"
@@ -148,15 +146,8 @@ fn Frontage.spans(self) -> List<(Side, Span)> fails Problem {
     }
   }
 
-  side: Side = match @parity {
-    some(:both) =>
-      return Side.all.filter_map(side => (side, try numbers.span_between(side, @from, @to)))
-    some(:odd) => :odd
-    some(:even) => :even
-    none => numbers.side_of(@from)
-  }
-
-  [(side, numbers.span_on(side, @from, @to) else fail Problem.mixed_parity)]
+  parity = @parity else numbers.parity_of(@from)
+  parity.spans(@from, @to) else fail Problem.mixed_parity
 }
 
 // Each county numbers its own stations, so "7" only means something together with a county.
