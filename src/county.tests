@@ -1,6 +1,6 @@
 fn page(ids: [Int], total: Int = 3, edition: Str = "7", county: Str = "alder") -> web.SendResult {
   listed = ids.map(id => Segment { id: "{id}", street: "Main St", left: none, right: none })
-  web.reply(200, json.encode(Page { county, edition, total, segments: listed }))
+  web.reply(200, json.encode(Sent { county, edition, total, segments: listed }))
 }
 
 // Returns the ids that were downloaded, or why they weren't.
@@ -13,7 +13,7 @@ fn outcome_from(edit http: web.FakeHttp) -> Text {
   alder = County { name: "alder", site: web.site("https://alder.example") }
   with Http = edit http {
     listing = alder.download() catch e { return e.operator_message() }
-    listing.segments.map(segment => segment.id).join(" ")
+    listing.entries.map(entry => entry.segment.id).join(" ")
   }
 }
 

@@ -63,9 +63,9 @@ claim before claims_of(listing) {
 // losses, it leaves a station to every address that has one in the table in use.
 claim before tables.Tables.promote(_, candidate) {
   any cli.read<Options>(_, _, _, _, _) returned options {
-    options.command is :promote(given)
-      and candidate.has_id(given.candidate)
-      and (given.allow_losses
+    options.command is :promote(asked)
+      and candidate.has_id(asked.candidate)
+      and (asked.allow_losses
         or (last tables.Tables.current returned current
           and not changes.takes_a_station_away(current, candidate.lookup)))
   }
@@ -74,18 +74,18 @@ claim before tables.Tables.promote(_, candidate) {
 // Unless it changes nothing, it replaces the table that it was reviewed against.
 claim before tables.Tables.promote(_, candidate) {
   any cli.read<Options>(_, _, _, _, _) returned options {
-    options.command is :promote(given)
+    options.command is :promote(asked)
       and last tables.Tables.current returned current
-      and (tables.names_table(given.candidate, current) or current == candidate.lookup)
+      and (tables.names_table(asked.candidate, current) or current == candidate.lookup)
   }
 }
 
 // The command gets the id and the flag as they were given, so it can't refuse by a mix-up either.
 claim before promote(_, id, allow_losses) {
   any cli.read<Options>(_, _, _, _, _) returned options {
-    options.command is :promote(given)
-      and id == given.candidate
-      and allow_losses == given.allow_losses
+    options.command is :promote(asked)
+      and id == asked.candidate
+      and allow_losses == asked.allow_losses
   }
 }
 
@@ -257,43 +257,40 @@ fn download(source: County) -> Listing fails Failure {
 fn claims_of(listing: Listing) -> List<(StreetSide, Ranged<Claim>)> fails Failure {
   // No segment is skipped, and nothing is added.
   claim if succeeds {
-    every segment in listing.segments {
-      segment.claims(listing.county) returns made and every item in made { result.has(item) }
+    every entry in listing.entries {
+      entry.segment.claims(listing.county) returns made and every item in made { result.has(item) }
     }
   }
 
   claim if succeeds {
     every item in result {
-      any segment in listing.segments {
-        segment.claims(listing.county) returns made and made.has(item)
+      any entry in listing.entries {
+        entry.segment.claims(listing.county) returns made and made.has(item)
       }
     }
   }
 
   claim if succeeds { not result.is_empty() }
   claim if succeeds {
-    every segment in listing.segments { segment.misspelled.is_empty() }
+    every entry in listing.entries { entry.misspelled.is_empty() }
   }
 
   name = system.unquoted_line(listing.county)
   var claims = List<(StreetSide, Ranged<Claim>)>(), is_readable = true
-  for at, segment in listing.segments {
+  for at, entry in listing.entries {
     invariant if is_readable {
-      every earlier in listing.segments[..at] {
+      every earlier in listing.entries[..at] {
         earlier.misspelled.is_empty()
-          and earlier.claims(listing.county) returns made
+          and earlier.segment.claims(listing.county) returns made
           and every item in made { claims.has(item) }
       }
     }
 
-    for field in segment.misspelled {
-      Log.line("{name} segment {segment.id}: the field {field} is misspelled")
-    }
+    claims.append(entry.claims(listing.county) catch unreadable {
+      for problem in unreadable.problems {
+        Log.line("{name} segment {entry.segment.id}: {problem.message()}")
+      }
 
-    if not segment.misspelled.is_empty() { is_readable = false }
-
-    claims.append(segment.claims(listing.county) catch problem {
-      Log.line("{name} segment {segment.id}: {system.unquoted_line(problem.message)}")
       is_readable = false
       continue
     })
@@ -357,8 +354,8 @@ fn promote(folder: Path, id: Str, allow_losses: Bool) -> Exit {
 fn main() -> u8 {
   options = cli.read<Options>("street-ranges") catch e { return cli.report(e) }
   exit = match options.command {
-    :refresh(given) => refresh(given.tables.path())
-    :promote(given) => promote(given.tables.path(), given.candidate, given.allow_losses)
+    :refresh(asked) => refresh(asked.tables.path())
+    :promote(asked) => promote(asked.tables.path(), asked.candidate, asked.allow_losses)
   } catch e {
     return match e {
       Failure(failure) => io.report(failure.exit.code, "street-ranges: {failure.message}")

@@ -10,7 +10,7 @@ import ./unlisted { UnlistedName }
 import ./verdict { Claim }
 
 pub fn listing_line(listing: Listing) -> Text {
-  size = listing.segments.size.with_noun("segment", "segments")
+  size = listing.entries.size.with_noun("segment", "segments")
   "listing: {listing.county}, edition {listing.edition}, {size}"
 }
 

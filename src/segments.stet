@@ -9,15 +9,9 @@ import ./sweep { Ranged }
 import ./verdict { Claim }
 
 // One with no houses, such as a ramp, needn't have a street.
-pub data Segment {
-  id: Text,
-  street: Text?,
-  left: Frontage?,
-  right: Frontage?,
-  misspelled: List<Text> = [],  // what `misspelled_fields` found in its JSON
-}
+pub data Segment { id: Text, street: Text?, left: Frontage?, right: Frontage? }
 
-pub Segment is Json { skip misspelled }
+pub Segment is Json
 
 // The addresses along the left or the right of a segment. On a border road, the two can be in
 // different towns.
@@ -30,10 +24,36 @@ pub data Frontage {
   station_county: Text?,  // Whose station it is, if it isn't the listing county's.
 }
 
-pub table Problem | message: Str {
-  no_street       | "it has house numbers but no street name"
-  no_town         | "it has house numbers but no town"
-  mixed_parity    | "a range mixes odd and even, and its parity isn't \"both\""
+// What a listing has for one segment. `misspelled` is what `misspelled_fields` finds in its JSON.
+pub data Entry { segment: Segment, misspelled: List<Text> }
+
+pub type Problem = misspelled(field: Text) | no_street | no_town | mixed_parity
+
+pub fn Problem.message(self) -> LogLine {
+  match self {
+    :misspelled(field) => "the field {field} is misspelled"
+    :no_street => "it has house numbers but no street name"
+    :no_town => "it has house numbers but no town"
+    :mixed_parity => "a range mixes odd and even, and its parity isn't \"both\""
+  }
+}
+
+pub data Unreadable { problems: List<Problem> }
+
+// Returns the segment's claims, unless anything is wrong with it.
+pub fn Entry.claims(self, county: Str) -> List<(StreetSide, Ranged<Claim>)> fails Unreadable {
+  claim if succeeds {
+    @misspelled.is_empty() and @segment.claims(county) returns made and identical(result, made)
+  }
+
+  var problems = @misspelled.map(field => Problem.misspelled(field))
+  claims = @segment.claims(county) catch problem {
+    problems.push(problem)
+    []
+  }
+
+  if not problems.is_empty() { fail Unreadable { problems } }
+  claims
 }
 
 // Reading a segment skips unknown fields, so a misspelled one that can be left out would quietly

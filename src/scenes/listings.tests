@@ -96,6 +96,21 @@ test "every misspelled field is named, however it's escaped or repeated" {
   })
 }
 
+test "a segment's misspelled fields are logged before its other problem, whatever its id" {
+  (id, logged) = each(("B1", "B1"), ("", `""`), (`\u0042 1`, `"B 1"`), (`\ud83d`, "\"\u{fffd}\""))
+  listed = segment(id, "", 1, 9, "1").replace(`"street"`, `"Left side": 1, "R ight": 1, "street"`)
+  with_counties(() => {
+    Peers.list_segments([on_main("A1", 101, 145)], [on_main("B2", 2, 2), listed])
+    run = run_command(refresh_command)
+    expect run.exit_code == 3 and run.stdout == "" and is_untouched()
+    expect run.stderr.lines() == [
+      "birch segment {logged}: the field \"R ight\" is misspelled",
+      "birch segment {logged}: it has house numbers but no street name",
+      "street-ranges: birch has segments that can't be read",
+    ]
+  })
+}
+
 // The fields that a listing can leave out without being refused.
 table Optional   | is_in_side: Bool {
   left           | false
