@@ -1,4 +1,5 @@
-// Puts the counties' claims together into a candidate table.
+// Puts the counties' claims together into a candidate table. Its claims go by rules.stet, and
+// guarantees.stet has what they mean for a caller.
 part guarantees, proofs/guarantees
 
 import ./coverage { Station }
@@ -11,11 +12,10 @@ import ./renames { Renames }
 import ./roster { Roster }
 import ./rules { Given }
 import ./stretches
-import ./survey
+import ./survey { Survey, has_finding }
 import ./sweep { Ranged }
 import ./unlisted { UnlistedName }
 import ./verdict { Agreement, Claim }
-import ./gaps
 
 pub data Candidate {
   lookup: Table,
@@ -30,33 +30,16 @@ pub fn assemble(given: Given) -> Candidate {
     every lot: Int {
       every station: Station {
         result.lookup.coverage_of(place).sends(station, lot)
-          == (given.responds(station, given.renames.current(place), lot)
-            or given.should_fill(station, given.renames.current(place), lot))
+          == given.should_send(station, given.renames.current(place), lot)
       }
     }
   }
 
   // The findings are just those that the rules give, under each street's current name.
-  claim every place: StreetSide {
-    every lot: Int {
-      every kind: Kind {
-        is_found(kind, place, lot, result.findings) == rules.once_filled(
-          kind,
-          given.should_find(kind, place, lot),
-          given.is_filled(place, lot),
-        )
-      }
-    }
-  }
+  claim every place: StreetSide { has_right_findings(result.findings, place, given) }
 
   // A filled line gives the station that the rules fill it with.
-  claim every (place, finding) in result.findings {
-    every lot: Int {
-      if finding.filled_by is some(station) and finding.span.has(lot) {
-        given.should_fill(station, place, lot)
-      }
-    }
-  }
+  claim has_right_fillers(result.findings, given)
 
   // A former name has the same rows as the current one.
   claim every place: StreetSide {
@@ -71,21 +54,7 @@ pub fn assemble(given: Given) -> Candidate {
   claim if result.unlisted_names.is_empty() { unlisted.none_is_missing(given) }
 
   grouped = Grouped(given)
-  filled = fills.find(grouped)
-  proof fills.keep_to_gaps(filled, grouped)
-  var (lookup, findings) = survey_all(grouped, filled)
-  proof groups.follows_the_rules(grouped)
-  prove every at: StreetSide {
-    every lot: Int {
-      every station: Station {
-        lookup.coverage_of(at).sends(station, lot)
-          == (given.responds(station, at, lot) or given.should_fill(station, at, lot))
-      }
-    }
-  } by {
-    prove has_right_stations(lookup, at, grouped, filled)
-  }
-
+  var (lookup, findings) = survey_all(grouped, fills.find(grouped))
   add_former_names(edit lookup, given.renames)
   unlisted_names = unlisted.find(given)
   proof unlisted.if_none_is_reported(unlisted_names, given)
@@ -94,18 +63,13 @@ pub fn assemble(given: Given) -> Candidate {
 
 // Returns the table and the findings, under the streets' current names.
 fn survey_all(grouped: Grouped, filled: Table) -> (Table, List<(StreetSide, Finding)>) {
-  proved require every at: StreetSide {
-    every lot: Int {
-      if filled.coverage_of(at).serves(lot) { not gaps.is_listed(lot, grouped.claims_on(at)) }
-    }
-  }
+  spec given = grouped.given
 
+  proved require fills.are_right(filled, given)
   claim every at, _ in result.0.sides { grouped.claims.has(at) or filled.sides.has(at) }
-  claim every at: StreetSide { has_right_stations(result.0, at, grouped, filled) }
-
-  claim every at: StreetSide { has_right_findings(result.1, at, grouped, filled) }
-
-  claim has_right_fillers(result.1, filled)
+  claim every at: StreetSide { has_right_stations(result.0, at, given) }
+  claim every at: StreetSide { has_right_findings(result.1, at, given) }
+  claim has_right_fillers(result.1, given)
 
   var lookup = Table {}, findings = List<(StreetSide, Finding)>()
 
@@ -116,21 +80,11 @@ fn survey_all(grouped: Grouped, filled: Table) -> (Table, List<(StreetSide, Find
   for done, place in places {
     invariant every at: StreetSide { lookup.sides.has(at) == places[..done].has(at) }
     invariant every (at, _) in findings { places[..done].has(at) }
-    invariant every at in places[..done] { has_right_stations(lookup, at, grouped, filled) }
+    invariant every at in places[..done] { has_right_stations(lookup, at, given) }
+    invariant every at in places[..done] { has_right_findings(findings, at, given) }
+    invariant has_right_fillers(findings, given)
 
-    invariant every at in places[..done] { has_right_findings(findings, at, grouped, filled) }
-
-    invariant has_right_fillers(findings, filled)
-
-    var found =
-      survey.survey(grouped.claims_on(place), grouped.agreements_on(place), grouped.given.roster)
-    prove every lot: Int {
-      not (filled.coverage_of(place).serves(lot) and found.coverage.serves(lot))
-    } by {
-      coverage.serves_by_a_station(found.coverage, lot)
-    }
-
-    fills.add_to(edit found, filled.coverage_of(place))
+    found = survey_side(grouped, filled, place)
     lookup.sides[place] = found.coverage
     findings.append(found.findings.map(finding => (place, finding)))
   }
@@ -139,7 +93,48 @@ fn survey_all(grouped: Grouped, filled: Table) -> (Table, List<(StreetSide, Find
     places.has(at) == (grouped.claims.has(at) or filled.sides.has(at))
   }
 
+  proof fills.keep_to_gaps(filled, grouped)
+  proof groups.follows_the_rules(grouped)
+
   (lookup, findings)
+}
+
+fn survey_side(grouped: Grouped, filled: Table, place: StreetSide) -> Survey {
+  spec given = grouped.given
+
+  proved require fills.are_right(filled, given)
+  claim every lot: Int {
+    every station: Station {
+      result.coverage.sends(station, lot) == given.should_send(station, place, lot)
+    }
+  }
+
+  claim every lot: Int {
+    every kind: Kind {
+      has_finding(kind, lot, result.findings) == given.should_show(kind, place, lot)
+    }
+  }
+
+  claim every finding in result.findings {
+    every lot: Int {
+      if finding.filled_by is some(station) and finding.span.has(lot) {
+        given.should_fill(station, place, lot)
+      }
+    }
+  }
+
+  proof fills.keep_to_gaps(filled, grouped)
+  proof groups.follows_the_rules(grouped)
+  var found =
+    survey.survey(grouped.claims_on(place), grouped.agreements_on(place), grouped.given.roster)
+  prove every lot: Int {
+    not (filled.coverage_of(place).serves(lot) and found.coverage.serves(lot))
+  } by {
+    coverage.serves_by_a_station(found.coverage, lot)
+  }
+
+  fills.add_to(edit found, filled.coverage_of(place))
+  found
 }
 
 // Callers go on using a street's old name for years, so it gets the same rows as the new one.
@@ -166,22 +161,10 @@ fn add_former_names(edit lookup: Table, renames: Renames) {
   }
 }
 
-spec fn has_right_stations(
-  lookup: Table,
-  place: StreetSide,
-  grouped: Grouped,
-  filled: Table,
-) -> Bool {
+spec fn has_right_stations(lookup: Table, place: StreetSide, given: Given) -> Bool {
   every lot: Int {
     every station: Station {
-      lookup.coverage_of(place).sends(station, lot)
-        == (rules.should_respond(
-          station,
-          lot,
-          grouped.claims_on(place),
-          grouped.agreements_on(place),
-          grouped.given.roster,
-        ) or filled.coverage_of(place).sends(station, lot))
+      lookup.coverage_of(place).sends(station, lot) == given.should_send(station, place, lot)
     }
   }
 }
@@ -189,31 +172,20 @@ spec fn has_right_stations(
 spec fn has_right_findings(
   findings: [(StreetSide, Finding)],
   place: StreetSide,
-  grouped: Grouped,
-  filled: Table,
+  given: Given,
 ) -> Bool {
   every lot: Int {
     every kind: Kind {
-      is_found(kind, place, lot, findings) == rules.once_filled(
-        kind,
-        rules.should_report(
-          kind,
-          lot,
-          grouped.claims_on(place),
-          grouped.agreements_on(place),
-          grouped.given.roster,
-        ),
-        filled.coverage_of(place).serves(lot),
-      )
+      is_found(kind, place, lot, findings) == given.should_show(kind, place, lot)
     }
   }
 }
 
-spec fn has_right_fillers(findings: [(StreetSide, Finding)], filled: Table) -> Bool {
+spec fn has_right_fillers(findings: [(StreetSide, Finding)], given: Given) -> Bool {
   every (place, finding) in findings {
     every lot: Int {
       if finding.filled_by is some(station) and finding.span.has(lot) {
-        filled.coverage_of(place).sends(station, lot)
+        given.should_fill(station, place, lot)
       }
     }
   }

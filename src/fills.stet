@@ -28,14 +28,7 @@ import ./verdict { Agreement, Claim }
 pub fn find(grouped: Grouped) -> Table {
   spec given = grouped.given
 
-  claim every place: StreetSide {
-    every lot: Int {
-      every station: Station {
-        result.coverage_of(place).sends(station, lot) == given.should_fill(station, place, lot)
-      }
-    }
-  }
-
+  claim are_right(result, given)
   claim every place, _ in result.sides { not given.renames.latest.has((place.town, place.street)) }
 
   if grouped.given.fill_gaps == 0 { return Table {} }
@@ -48,6 +41,16 @@ pub fn find(grouped: Grouped) -> Table {
   proof follows_the_neighbors(stopped, objections, offers, grouped)
   withdraw(edit offers, stopped)
   offers
+}
+
+pub spec fn are_right(fills: Table, given: Given) -> Bool {
+  every place: StreetSide {
+    every lot: Int {
+      every station: Station {
+        fills.coverage_of(place).sends(station, lot) == given.should_fill(station, place, lot)
+      }
+    }
+  }
 }
 
 // ## Step 2: making offers

@@ -22,6 +22,7 @@ pub proof fn no_caller_is_harmed(given: Given, candidate: Candidate) {
     }
   } by {
     has_just_its_items(given, given.claims, place, lot)
+    rules.opens_should_show(given, given.renames.current(place), lot)
   }
 
   // The station that fills a house claims one on each side of it, with few enough numbers between.
@@ -98,6 +99,7 @@ pub proof fn no_caller_is_harmed(given: Given, candidate: Candidate) {
     }
   } by {
     has_just_its_items(given, given.claims, place, lot)
+    rules.opens_should_show(given, given.renames.current(place), lot)
   }
 
   // A house has one station, or none, under all of its names.
@@ -169,6 +171,8 @@ pub proof fn stretches_keep_to_their_numbers(
 
   judges_the_same(these, those, these.renames.current(place), lot)
   judges_the_same(these, those, place, lot)
+  rules.opens_should_show(these, place, lot)
+  rules.opens_should_show(those, place, lot)
   offers_the_same(these, those, these.renames.current(place), lot)
   rules.fills_only_unlisted(these, these.renames.current(place), lot)
   rules.fills_only_unlisted(those, these.renames.current(place), lot)
@@ -200,6 +204,8 @@ pub proof fn order_of_stretches_is_ignored(
 
   judges_the_same(these, those, these.renames.current(place), lot)
   judges_the_same(these, those, place, lot)
+  rules.opens_should_show(these, place, lot)
+  rules.opens_should_show(those, place, lot)
 
   fills_the_same(these, those, these.renames.current(place), lot)
   fills_the_same(these, those, place, lot)
@@ -260,6 +266,8 @@ pub proof fn filling_only_adds_to_gaps(
 
   rules.fills_only_unlisted(given, current, lot)
   prove not without_filling.is_filled(current, lot)
+  rules.opens_should_show(given, current, lot)
+  rules.opens_should_show(without_filling, current, lot)
   ignores_fill_gaps(given, without_filling, current, lot)
   prove is_filled == given.is_filled(current, lot)
 }

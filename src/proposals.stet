@@ -10,7 +10,6 @@ import ./gaps
 import ./groups { Grouped, Groups, are_grouped, has_value, is_in }
 import ./joins { Alias, Joins }
 import ./numbers { GapSize, Lot, Span }
-import ./renames { Renames }
 import ./roster { Roster }
 import ./rules { Given }
 import ./stretches { Stretch, are_joined }

@@ -22,6 +22,18 @@ pub data Given {
   fill_gaps: GapSize,
 }
 
+// ## The answers, under a street's current name
+
+pub spec fn Given.should_send(self, station: Station, place: StreetSide, lot: Int) -> Bool {
+  @responds(station, place, lot) or @should_fill(station, place, lot)
+}
+
+// Whether the report has this kind of finding for the address.
+pub spec fn Given.should_show(self, kind: Kind, place: StreetSide, lot: Int) -> Bool {
+  opaque
+  once_filled(kind, @should_find(kind, place, lot), @is_filled(place, lot))
+}
+
 // ## From the claims and agreements on one side of one street
 
 pub spec fn should_respond(

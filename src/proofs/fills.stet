@@ -212,13 +212,7 @@ proof fn follows_the_neighbors(
 pub proof fn keep_to_gaps(fills: Table, grouped: Grouped) {
   spec given = grouped.given
 
-  require every place: StreetSide {
-    every lot: Int {
-      every station: Station {
-        fills.coverage_of(place).sends(station, lot) == given.should_fill(station, place, lot)
-      }
-    }
-  }
+  require are_right(fills, given)
 
   claim every place: StreetSide {
     every lot: Int {

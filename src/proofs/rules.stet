@@ -167,3 +167,11 @@ pub proof fn fills_both(given: Given, station: Station, a: StreetSide, b: Street
     stretches.is_one_house(name, a, b, lot, given.stretches, given.renames)
   }
 }
+
+// `should_show` is opaque, since a loop over the sides can't be proved with all of it in view.
+pub proof fn opens_should_show(given: Given, place: StreetSide, lot: Int) {
+  claim every kind: Kind {
+    given.should_show(kind, place, lot)
+      == once_filled(kind, given.should_find(kind, place, lot), given.is_filled(place, lot))
+  }
+}
