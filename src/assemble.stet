@@ -82,7 +82,6 @@ fn survey_all(grouped: Grouped, filled: Table) -> (Table, List<(StreetSide, Find
     invariant every (at, _) in findings { places[..done].has(at) }
     invariant every at in places[..done] { has_right_stations(lookup, at, given) }
     invariant every at in places[..done] { has_right_findings(findings, at, given) }
-    invariant has_right_fillers(findings, given)
 
     found = survey_side(grouped, filled, place)
     lookup.sides[place] = found.coverage

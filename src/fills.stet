@@ -283,7 +283,6 @@ fn left_open(reported: [Finding], fills: Coverage) -> List<Finding> {
   ranges = reported.map(gap => Ranged { span: gap.span, value: gap.agreements })
   cuts = sweep.overlay(ranges, fills.rows)
   for at, cut in cuts {
-    invariant every finding in open { finding.kind is :gap }
     invariant every lot: Int {
       has_finding(:gap, lot, open)
         == (lot < sweep.end_of(cuts[..at])

@@ -155,11 +155,8 @@ pub proof fn stretches_keep_to_their_numbers(
   } by {
     current = these.renames.current(place)
     if these.is_listed(current, lot) {
-      prove one.lookup.coverage_of(place).sends(rival, lot)
       coverage.no_lot_has_two_stations(one.lookup.coverage_of(place), lot, station, rival)
     } else {
-      prove these.is_offered(station, current, lot)
-      prove those.is_offered(rival, current, lot)
       has_one_offer(these, station, rival, current, lot)
     }
   }
@@ -169,6 +166,7 @@ pub proof fn stretches_keep_to_their_numbers(
       or is_found(kind, place, lot, one.findings) == is_found(kind, place, lot, other.findings)
   }
 
+  // Stations go by the street's current name, and findings by the name that's asked about.
   judges_the_same(these, those, these.renames.current(place), lot)
   judges_the_same(these, those, place, lot)
   rules.opens_should_show(these, place, lot)

@@ -87,7 +87,6 @@ pub fn zones_of<T: Copy + Equal>(items: [Ranged<T>]) -> List<Zone<T>> {
   while start < numbers.all_lots.end {
     invariant cursor.is_at(start, items)
     invariant are_consecutive_zones(zones) and end_of_zones(zones) == start
-    invariant every zone in zones { are_covering(zone.items, items, zone.span) }
 
     end = cursor.next_edge() else numbers.all_lots.end
     zones.push(Zone { span: Span { start, end }, items: cursor.open })

@@ -107,8 +107,6 @@ proof fn judges_the_same(these: Given, those: Given, place: StreetSide, lot: Int
 
   rules.is_about_the_same(these, those, these.claims, place, lot)
   rules.is_about_the_same(these, those, these.agreements, place, lot)
-  prove identical(these.claims_at(place, lot), those.claims_at(place, lot))
-  prove identical(these.agreements_at(place, lot), those.agreements_at(place, lot))
 }
 
 proof fn offers_the_same(these: Given, those: Given, place: StreetSide, lot: Int) {

@@ -125,7 +125,6 @@ proof fn has_its_stretches(
       }
     } by {
       stretches.stays_on_side(given.renames.current(at), place, lot, given.stretches, given.renames)
-      prove has_value(positions, at, i, lot)
     }
   }
 
@@ -135,14 +134,6 @@ proof fn has_its_stretches(
         if reaches(given.stretches[i], place, lot, given) { is_in(by_side, place, i, lot) }
       }
     }
-  } by {
-    name = given.stretches[i].names[0]
-    prove has_value(
-      positions,
-      StreetSide { town: name.town, street: name.street, side: place.side },
-      i,
-      lot,
-    )
   }
 }
 
